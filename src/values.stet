@@ -1,0 +1,144 @@
+// The values of the handler language, and the calculations on them.
+//
+// No calculation can fail: one that has no answer gives nil. That's what lets the compiler move a
+// calculation past an effect, or to the other machine, without changing what a request does.
+import codec
+import sha256
+
+pub type Value = nil | bool(Bool) | int(Int) | text(Text)
+
+// A value of any type may be nil. The type `any` is that of the literal `nil`, and of a parameter
+// that takes everything.
+pub type Type = any | bool | int | text
+
+// The type that fits both, if there is one.
+pub fn Type.unify(self, other: Type) -> Type? {
+  if self == :any { other } else if other == :any or other == self { self } else { none }
+}
+
+pub table type_of(value: Value) -> Type {
+  :nil     => :any
+  :bool(_) => :bool
+  :int(_)  => :int
+  :text(_) => :text
+}
+
+pub fn Value.is_true(self) -> Bool { self is :bool(true) }
+
+fn Value.as_text(self) -> Text? {
+  match self {
+    :nil => none
+    :bool(flag) => "{flag}"
+    :int(number) => "{number}"
+    :text(text) => text
+  }
+}
+
+// The value as it's written in a program, which is also safe to show in a terminal.
+pub fn Value.literal(self) -> Text {
+  :text(text) = self else return @as_text() else "nil"
+  var quoted = "\""
+  for character in text.chars {
+    match character {
+      '"' | '\\' => quoted.add("\\{character}")
+      '\n' => quoted.add("\\n")
+      _ if character.is_unsafe_to_print() => quoted.add("\\u\{{Int(character).hex(1)}}")
+      else => quoted.push_char(character)
+    }
+  }
+
+  quoted + "\""
+}
+
+// An infix operator has a precedence, and a higher one binds tighter.
+pub type Notation = infix(Int) | prefix(Int) | call
+
+// A function `can_release` if its result doesn't contain its arguments: a comparison or a digest.
+pub table Function | spelling: Str | notation: Notation | parameters: [Type] | gives: Type
+    | can_release: Bool {
+  either      | "or"          | :infix(1)  | [:bool, :bool]        | :bool | false
+  both        | "and"         | :infix(2)  | [:bool, :bool]        | :bool | false
+  opposite    | "not"         | :prefix(3) | [:bool]               | :bool | false
+  equal       | "=="          | :infix(4)  | [:any, :any]          | :bool | true
+  unequal     | "!="          | :infix(4)  | [:any, :any]          | :bool | true
+  at_most     | "<="          | :infix(4)  | [:int, :int]          | :bool | true
+  at_least    | ">="          | :infix(4)  | [:int, :int]          | :bool | true
+  less        | "<"           | :infix(4)  | [:int, :int]          | :bool | true
+  greater     | ">"           | :infix(4)  | [:int, :int]          | :bool | true
+  or_else     | "??"          | :infix(5)  | [:any, :any]          | :any  | false
+  join        | "++"          | :infix(6)  | [:any, :any]          | :text | false
+  add         | "+"           | :infix(7)  | [:int, :int]          | :int  | false
+  subtract    | "-"           | :infix(7)  | [:int, :int]          | :int  | false
+  multiply    | "*"           | :infix(8)  | [:int, :int]          | :int  | false
+  divide      | "/"           | :infix(8)  | [:int, :int]          | :int  | false
+  remainder   | "%"           | :infix(8)  | [:int, :int]          | :int  | false
+  negate      | "-"           | :prefix(9) | [:int]                | :int  | false
+  same        | "copy"        | :call      | [:any]                | :any  | false
+  to_int      | "int"         | :call      | [:text]               | :int  | false
+  length      | "length"      | :call      | [:text]               | :int  | false
+  count       | "count"       | :call      | [:text, :text]        | :int  | false
+  contains    | "contains"    | :call      | [:text, :text]        | :bool | true
+  starts_with | "starts_with" | :call      | [:text, :text]        | :bool | true
+  lower       | "lower"       | :call      | [:text]               | :text | false
+  upper       | "upper"       | :call      | [:text]               | :text | false
+  first       | "first"       | :call      | [:text, :int]         | :text | false
+  before      | "before"      | :call      | [:text, :text]        | :text | false
+  after       | "after"       | :call      | [:text, :text]        | :text | false
+  replace     | "replace"     | :call      | [:text, :text, :text] | :text | false
+  hash        | "hash"        | :call      | [:text]               | :text | true
+  sign        | "sign"        | :call      | [:text, :text]        | :text | true
+}
+
+// Whether the left side alone is the answer, so that the right side isn't evaluated.
+pub fn Function.is_settled_by(self, left: Value) -> Bool {
+  match self {
+    :either => left.is_true()
+    :both => not left.is_true()
+    :or_else => left != :nil
+    else => false
+  }
+}
+
+pub fn apply(function: Function, arguments: [Value]) -> Value {
+  calculate(function, arguments) else :nil
+}
+
+fn calculate(function: Function, arguments: [Value]) -> Value? {
+  match (function, arguments) {
+    (:either | :both | :or_else, [left, right]) => if function.is_settled_by(left) {
+      left
+    } else {
+      right
+    }
+    (:opposite, [value]) => :bool(not value.is_true())
+    (:equal, [left, right]) => :bool(left == right)
+    (:unequal, [left, right]) => :bool(left != right)
+    (:at_most, [:int(left), :int(right)]) => :bool(left <= right)
+    (:at_least, [:int(left), :int(right)]) => :bool(left >= right)
+    (:less, [:int(left), :int(right)]) => :bool(left < right)
+    (:greater, [:int(left), :int(right)]) => :bool(left > right)
+    (:join, [left, right]) => :text((try left.as_text()) + (try right.as_text()))
+    (:add, [:int(left), :int(right)]) => :int(try left.checked_add(right))
+    (:subtract, [:int(left), :int(right)]) => :int(try left.checked_sub(right))
+    (:multiply, [:int(left), :int(right)]) => :int(try left.checked_mul(right))
+    (:divide, [:int(left), :int(right)]) => :int(try left.checked_div(right))
+    (:remainder, [:int(left), :int(right)]) if right != 0 => :int(Int(i128(left) % right))
+    (:negate, [:int(number)]) => :int(try number.checked_mul(-1))
+    (:same, [value]) => value
+    (:to_int, [:text(text)]) => :int(try text.to_int())
+    (:length, [:text(text)]) => :int(text.char_count())
+    (:count, [:text(text), :text(part)]) if part != "" => :int(text.count(part))
+    (:contains, [:text(text), :text(part)]) => :bool(text.contains(part))
+    (:starts_with, [:text(text), :text(part)]) => :bool(text.starts_with(part))
+    (:lower, [:text(text)]) => :text(text.lower_ascii())
+    (:upper, [:text(text)]) => :text(text.upper_ascii())
+    (:first, [:text(text), :int(count)]) if count >= 0 => :text(text.first_chars(count))
+    (:before, [:text(text), :text(part)]) if part != "" => :text(text.cut_text(part).0)
+    (:after, [:text(text), :text(part)]) if part != "" => :text(try text.cut_text(part).1)
+    (:replace, [:text(text), :text(part), :text(new)]) if part != "" =>
+      :text(text.replace(part, new))
+    (:hash, [:text(text)]) => :text(codec.hex(sha256.sha256(text)))
+    (:sign, [:text(key), :text(text)]) => :text(codec.hex(sha256.hmac_bytes(key, text)))
+    else => none
+  }
+}

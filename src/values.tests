@@ -1,0 +1,72 @@
+fn on_ints(function: Function, left: Int, right: Int) -> Value {
+  apply(function, [:int(left), :int(right)])
+}
+
+fn on_texts(function: Function, texts: [Str]) -> Value {
+  apply(function, texts.map(text => Value.text(text)))
+}
+
+test "arithmetic rounds toward zero" {
+  expect on_ints(:add, 7, 2) == :int(9) and on_ints(:subtract, 7, 2) == :int(5)
+  expect on_ints(:multiply, 7, 2) == :int(14) and apply(:negate, [:int(7)]) == :int(-7)
+  expect on_ints(:divide, -7, 2) == :int(-3) and on_ints(:remainder, -7, 2) == :int(-1)
+  expect on_ints(:remainder, Int.min_value(), -1) == :int(0)
+}
+
+test "a calculation that has no answer gives nil" {
+  expect on_ints(each(Function.divide, Function.remainder), 1, 0) == :nil
+  expect on_ints(each(Function.add, Function.multiply), Int.max_value(), 2) == :nil
+  expect on_ints(:divide, Int.min_value(), -1) == :nil
+  expect on_texts(:to_int, ["12x"]) == :nil and on_texts(:count, ["abc", ""]) == :nil
+  expect apply(:join, [:text("a"), :nil]) == :nil
+  expect apply(:first, [:text("a"), :int(-1)]) == :nil
+}
+
+test "comparisons" (left: Int, right: Int) {
+  expect on_ints(:less, left, right) == :bool(left < right)
+  expect on_ints(:greater, right, left) == :bool(left < right)
+  expect on_ints(:at_least, left, right) == :bool(not (left < right))
+  expect on_ints(:at_most, right, left) == :bool(not (left < right))
+}
+
+test "nil counts as false, and ?? replaces it" {
+  expect apply(:opposite, [:nil]) == :bool(true)
+  expect apply(:both, [:nil, :bool(true)]) == :nil
+  expect apply(:either, [:nil, :bool(true)]) == :bool(true)
+  expect apply(:or_else, [:nil, :int(1)]) == :int(1)
+  expect apply(:or_else, [:bool(false), :bool(true)]) == :bool(false)
+}
+
+test "texts" {
+  expect on_texts(:length, ["né"]) == :int(2)
+  expect apply(:first, [:text("née"), :int(2)]) == :text("né")
+  expect apply(:join, [:int(1), :bool(true)]) == :text("1true")
+  expect on_texts(:count, ["a;b;", ";"]) == :int(2)
+  expect on_texts(:before, ["a=b=c", "="]) == :text("a")
+    and on_texts(:before, ["a", "="]) == :text("a")
+  expect on_texts(:after, ["a=b=c", "="]) == :text("b=c") and on_texts(:after, ["a", "="]) == :nil
+  expect on_texts(:replace, ["a-b-c", "-", "+"]) == :text("a+b+c")
+  expect on_texts(:lower, ["aB"]) == :text("ab") and on_texts(:upper, ["aB"]) == :text("AB")
+  expect on_texts(:contains, ["abc", "b"]).is_true()
+  expect not on_texts(:starts_with, ["abc", "b"]).is_true()
+}
+
+test "digests match FIPS 180 and RFC 4231" {
+  expect on_texts(:hash, ["abc"])
+    == :text("ba7816bf8f01cfea414140de5dae2223b00361a396177a9cb410ff61f20015ad")
+  expect on_texts(:sign, ["Jefe", "what do ya want for nothing?"])
+    == :text("5bdcc146bf60754e6a042426089575c75a003f089d2739839dec58b964ec3843")
+}
+
+test "no calculation panics, and each keeps to its signature" (
+  function: Function,
+  values: [Value; 3],
+) {
+  arguments = values[..function.parameters.size]
+  value = apply(function, arguments)
+  for at, argument in arguments {
+    if type_of(argument).unify(function.parameters[at]) is none { return }
+  }
+
+  expect type_of(value).unify(function.gives) is not none
+}
