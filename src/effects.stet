@@ -1,0 +1,51 @@
+// What a handler does to the world, and the simulated stores that answer it.
+import ./syntax { Source }
+import ./values { Value }
+
+// A read has a key, a write has a key and a value, and a response has a status and a body.
+pub type Target = read(store: Text) | write(store: Text) | call(action: Text) | respond
+
+pub data Effect { target: Target, values: List<Value> }
+
+// An effect as it's written in a program, given how its arguments are written.
+pub fn Target.spell(self, arguments: [Text]) -> Text {
+  match self {
+    :read(store) => "{store}[{arguments[0]}]"
+    :write(store) => "{store}[{arguments[0]}] = {arguments[1]}"
+    :call(action) => "{action}({arguments.join(", ")})"
+    :respond => "respond {arguments.join(", ")}"
+  }
+}
+
+// What the stores hold between two requests, by the store's name and the key.
+pub type Stores { entries: Map<(Text, Text), Value> }
+
+pub fn Stores.of(source: Source) -> Stores {
+  var entries = Map<(Text, Text), Value>()
+  for name, store in source.stores {
+    for key, value in store.contents { entries[(name, key)] = value }
+  }
+
+  Stores { entries }
+}
+
+// The result of an effect, which sees the writes among its request's `earlier` ones.
+pub fn Stores.answer(self, earlier: [Effect], effect: Effect) -> Value {
+  (:read(store), [:text(key)]) = (effect.target, effect.values) else return :nil
+  for _, past in reverse earlier {
+    if past.target is :write(written) and written == store and past.values[0] == effect.values[0] {
+      return past.values[1]
+    }
+  }
+
+  @entries.get((store, key)) else :nil
+}
+
+// Keeps a finished request's writes for the next one.
+pub fn Stores.commit(edit self, effects: [Effect]) {
+  for effect in effects {
+    if effect.target is :write(store) and effect.values is [:text(key), value] {
+      @entries[(store, key)] = value
+    }
+  }
+}
