@@ -31,7 +31,7 @@ fn parse_source(edit input: Scanner) -> Source {
       if stores.has(store.field.name.text) { fail repeated(store.field.name) }
       stores[store.field.name.text] = store
     } else if eat(edit input, "action") {
-      action = parse_action(edit input, mark.site)
+      action = parse_action(edit input, mark)
       if actions.has(action.name.text) { fail repeated(action.name) }
       actions[action.name.text] = action
     } else {
@@ -121,8 +121,8 @@ fn parse_store(edit input: Scanner, mark: Mark) -> Store {
   store
 }
 
-fn parse_action(edit input: Scanner, site: Site) -> Action {
-  var action = Action { name: parse_name(edit input), site, parameters: [] }
+fn parse_action(edit input: Scanner, mark: Mark) -> Action {
+  var action = Action { name: parse_name(edit input), mark, parameters: [] }
   require_token(edit input, "(")
   while not eat(edit input, ")") {
     action.parameters.push(parse_type(edit input))

@@ -14,7 +14,7 @@ test "a program is read" {
   source = parse(sample)
   keys = source.stores["keys"]
   expect keys.mark == :central and keys.field.size == 2000 and keys.contents["a"] == :text("x")
-  expect source.actions["log"].site == :edge and source.actions["log"].parameters == [:text, :int]
+  expect source.actions["log"].mark == :edge and source.actions["log"].parameters == [:text, :int]
   expect source.handler.fields[0].size == 40 and source.handler.fields[1].size is none
   expect source.handler.body.map(statement => statement.command) is [
     :declare(Variable { can_change: true, mark: some(:origin), size: some(8), .. }, _),

@@ -45,7 +45,7 @@ pub type Command =
 pub data Field { name: Name, holds: Type, size: Size? }
 
 pub data Store { field: Field, mark: Mark, contents: Map<Text, Value> }
-pub data Action { name: Name, site: Site, parameters: List<Type> }
+pub data Action { name: Name, mark: Mark, parameters: List<Type> }
 pub data Handler { fields: List<Field>, body: List<Statement>, end: Size }
 
 // A sample request, which has a value for each of the handler's fields.

@@ -1,0 +1,210 @@
+// Turns a handler into steps, and finds its mistakes on the way.
+import ./effects { Target }
+import ./sizes
+import ./steps { Arm, Guard, Id, Operand, Operation, Step, Test }
+import ./syntax { Expression, Field, Mark, Mistake, Name, Source, Statement, Store, Variable }
+import ./values { Function, Type }
+
+part lowering_expressions
+
+data Binding { variable: Variable, value: Operand }
+
+// What's known at one point of the handler.
+data Point {
+  guard: Guard = [],
+  bindings: Map<Text, Binding> = Map(),
+  last_effects: List<Id> = [],
+  has_responded: Bool = false,
+}
+
+type Lowering {
+  source: read Source,
+  steps: List<Step> = [],
+  here: Point = Point {},
+  exits: List<Guard> = [],  // The guards under which the handler has responded so far.
+}
+
+pub fn lower(source: Source) -> List<Step> {
+  var lowering = Lowering { source }
+  for index, field in source.handler.fields { lowering.add_input(index, field) }
+  lowering.add_block(source.handler.body)
+  if not lowering.here.has_responded {
+    fail Mistake { at: source.handler.end, message: "the handler can get here without responding" }
+  }
+
+  lowering.steps
+}
+
+fn Lowering.add_step(
+  edit self,
+  take operation: Operation,
+  holds: Type,
+  at: Size,
+  mark: Mark? = none,
+) -> Id {
+  size = Size.of(sizes.estimate(@steps, operation, holds))
+    else fail Mistake { at, message: "this value's size would be over 70 petabytes" }
+
+  @steps.push(Step { guard: @here.guard, operation, holds, size, mark })
+  @steps.size - 1
+}
+
+fn Lowering.add_effect(
+  edit self,
+  take target: Target,
+  take operands: List<Operand>,
+  holds: Type,
+  at: Size,
+  mark: Mark,
+) -> Id {
+  id = @add_step(:effect(target, operands), holds, at, mark)
+  @steps[id].follows = replace(edit @here.last_effects, [id])
+  id
+}
+
+fn Lowering.add_input(edit self, index: Size, field: Field) {
+  id = @add_step(:input(index), field.holds, field.name.at, :edge)
+  @name_step(id, Variable { name: field.name, can_change: false, mark: none, size: field.size })
+}
+
+fn Lowering.name_step(edit self, id: Id, variable: Variable) {
+  @steps[id].name = variable.name.text
+  if variable.size is some(size) { @steps[id].size = size }
+  @here.bindings[variable.name.text] = Binding { variable, value: :step(id) }
+}
+
+fn unknown(what: Str, name: Name) -> Mistake {
+  Mistake { at: name.at, message: "there's no {what} called `{name.text}`" }
+}
+
+fn Lowering.add_block(edit self, statements: [Statement]) {
+  for statement in statements {
+    if @here.has_responded {
+      fail Mistake { at: statement.at, message: "this can't run, since the handler has responded" }
+    }
+
+    @add_statement(statement)
+  }
+}
+
+fn Lowering.add_statement(edit self, statement: Statement) {
+  match statement.command {
+    :declare(variable, expression) => {
+      name = variable.name
+      if @here.bindings.has(name.text) {
+        fail Mistake { at: name.at, message: "`{name.text}` is already defined" }
+      }
+
+      @assign(variable, expression, :any)
+    }
+    :assign(name, expression) => {
+      binding = @here.bindings.get(name.text) else fail unknown("variable", name)
+      if not binding.variable.can_change {
+        fail Mistake { at: name.at, message: "`{name.text}` can't change, since it isn't a `var`" }
+      }
+
+      @assign(binding.variable, expression, binding.value.holds(@steps))
+    }
+    :write(name, key, value) => {
+      (field, mark) = @find_store(name)
+      operands = @operands([key, value], [:text, field.holds], name.at)
+      _ = @add_effect(:write(name.text), operands, :any, name.at, mark)
+    }
+    :call(name, arguments) => {
+      action = @source.actions.get(name.text) else fail unknown("action", name)
+      operands = @operands(arguments, action.parameters, name.at)
+      _ = @add_effect(:call(name.text), operands, :any, name.at, action.mark)
+    }
+    :branch(condition, if_true, if_false) => @add_branch(condition, if_true, if_false)
+    :respond(status, body) => {
+      operands = @operands([status, body], [:int, :text], statement.at)
+      _ = @add_effect(:respond, operands, :any, statement.at, :edge)
+      @here.has_responded = true
+    }
+  }
+}
+
+fn Lowering.find_store(self, name: Name) -> (Field, Mark) {
+  store = @source.stores.get(name.text) else fail unknown("store", name)
+  (store.field, store.mark)
+}
+
+fn Lowering.assign(edit self, variable: Variable, expression: Expression, holds: Type) {
+  first_new = @steps.size
+  value = @operand(expression, holds)
+  if value is :step(id) and id >= first_new {
+    @name_step(id, variable)
+  } else if variable.size is not none {
+    @name_step(@add_copy(value, expression.at), variable)
+  } else {
+    @here.bindings[variable.name.text] = Binding { variable, value }
+  }
+}
+
+fn Lowering.add_branch(
+  edit self,
+  condition: Expression,
+  if_true: [Statement],
+  if_false: [Statement],
+) {
+  id = @as_step(@operand(condition, :bool), condition.at)
+  first_exit = @exits.size
+  true_end = @add_side(Test { id, expected: true }, if_true)
+  false_end = @add_side(Test { id, expected: false }, if_false)
+
+  // If one side always responds, what follows the `if` just continues the other side.
+  if true_end.has_responded {
+    @here = false_end
+  } else if false_end.has_responded {
+    @here = true_end
+  } else {
+    @avoid_exits(first_exit, condition.at)
+    @join(true_end, false_end, condition.at)
+  }
+}
+
+// Adds one side of an `if`, and returns the point at its end.
+fn Lowering.add_side(edit self, test: Test, statements: [Statement]) -> Point {
+  start = copy @here
+  first_exit = @exits.size
+  @here.guard.push(test)
+  @add_block(statements)
+  @here.bindings.retain((name, _) => start.bindings.has(name))
+  if @here.has_responded {
+    @exits.truncate(first_exit)
+    @exits.push(start.guard + [test])
+  }
+
+  replace(edit @here, start)
+}
+
+// Keeps the rest of the handler from running if it responded inside the `if` that just ended.
+fn Lowering.avoid_exits(edit self, first_exit: Size, at: Size) {
+  for index in first_exit..@exits.size {
+    taken = Arm { guard: @exits[index], value: :constant(:bool(true)) }
+    id = @add_step(:merge(taken, Arm { guard: [], value: :constant(:bool(false)) }), :bool, at)
+    @steps[id].name = "responded"
+    @here.guard.push(Test { id, expected: false })
+  }
+}
+
+fn Lowering.join(edit self, true_end: Point, false_end: Point, at: Size) {
+  @here.last_effects = Set.of(true_end.last_effects + false_end.last_effects).keys()
+  for name, binding in true_end.bindings {
+    first = binding.value
+    second = false_end.bindings[name].value
+    if first == second {
+      @here.bindings[name].value = first
+      continue
+    }
+
+    holds = first.holds(@steps).unify(second.holds(@steps))
+      else fail Mistake { at, message: "`{name}` has a different type on each side of this `if`" }
+
+    merge: Operation = :merge(
+      Arm { guard: true_end.guard, value: first },
+      Arm { guard: false_end.guard, value: second },
+    )
+    @name_step(@add_step(merge, holds, at), binding.variable)
+  }
+}

@@ -1,0 +1,106 @@
+part of lowering
+
+// Adds the steps of an expression that has to be of this type.
+fn Lowering.operand(edit self, expression: Expression, wanted: Type) -> Operand {
+  value: Operand = match expression.form {
+    :literal(literal) => :constant(literal)
+    :variable(name) => (@here.bindings.get(name.text) else fail unknown("variable", name)).value
+    :read(name, key) => :step(@add_read(name, key))
+    :release(inner) => @operand(inner, wanted)
+    :apply(function, arguments) => :step(@add_calculation(function, arguments, expression.at))
+  }
+
+  found = value.holds(@steps)
+  if found.unify(wanted) is none {
+    fail Mistake { at: expression.at, message: "expected {wanted.name}, but this is {found.name}" }
+  }
+
+  value
+}
+
+fn Lowering.operands(edit self, arguments: [Expression], types: [Type], at: Size) -> List<Operand> {
+  if arguments.size != types.size {
+    wanted = types.size.with_noun("argument", "arguments")
+    fail Mistake { at, message: "expected {wanted}, but this has {arguments.size}" }
+  }
+
+  var operands = List<Operand>()
+  for index, argument in arguments { operands.push(@operand(argument, types[index])) }
+  operands
+}
+
+fn Lowering.add_copy(edit self, value: Operand, at: Size) -> Id {
+  @add_step(:calculate(:same, [value]), value.holds(@steps), at)
+}
+
+fn Lowering.as_step(edit self, value: Operand, at: Size) -> Id {
+  if value is :step(id) { id } else { @add_copy(value, at) }
+}
+
+fn Lowering.add_read(edit self, name: Name, key: Expression) -> Id {
+  (field, mark) = @find_store(name)
+  id = @add_effect(:read(name.text), [@operand(key, :text)], field.holds, name.at, mark)
+  if field.size is some(size) { @steps[id].size = size }
+  id
+}
+
+fn Lowering.add_calculation(
+  edit self,
+  function: Function,
+  arguments: [Expression],
+  at: Size,
+) -> Id {
+  if function is not (:equal | :unequal | :either | :both | :or_else) {
+    operands = @operands(arguments, function.parameters, at)
+    return @add_step(:calculate(function, operands), function.gives, at)
+  }
+
+  // These take two values of one type.
+  left = @operand(arguments[0], function.parameters[0])
+  wanted = if function.parameters[1] == :any { left.holds(@steps) } else { function.parameters[1] }
+  if function is :either | :both | :or_else and reads_a_store(arguments[1]) {
+    return @add_short_circuit(function, left, arguments[1], wanted, at)
+  }
+
+  right = @operand(arguments[1], wanted)
+  holds = if function == :or_else { @known_type(wanted, right) } else { function.gives }
+  @add_step(:calculate(function, [left, right]), holds, at)
+}
+
+fn Lowering.known_type(self, wanted: Type, value: Operand) -> Type {
+  if wanted == :any { value.holds(@steps) } else { wanted }
+}
+
+fn reads_a_store(expression: Expression) -> Bool {
+  match expression.form {
+    :literal(_) | :variable(_) => false
+    :read(_, _) => true
+    :release(inner) => reads_a_store(inner)
+    :apply(_, arguments) => arguments.any(reads_a_store)
+  }
+}
+
+// Adds an `and`, an `or` or a `??` as a branch, so that its right side may be skipped.
+fn Lowering.add_short_circuit(
+  edit self,
+  function: Function,
+  left: Operand,
+  right: Expression,
+  wanted: Type,
+  at: Size,
+) -> Id {
+  id = if function == :or_else {
+    @add_step(:calculate(:equal, [left, :constant(:nil)]), :bool, at)
+  } else {
+    @as_step(left, at)
+  }
+
+  settled = Arm { guard: @here.guard + [Test { id, expected: function == :either }], value: left }
+  effects_before = copy @here.last_effects
+  @here.guard.push(Test { id, expected: function != :either })
+  value = @operand(right, wanted)
+  unsettled = Arm { guard: @here.guard, value }
+  _ = @here.guard.pop()
+  @here.last_effects.append(effects_before)
+  @add_step(:merge(unsettled, settled), @known_type(wanted, value), at)
+}

@@ -1,0 +1,79 @@
+// A handler as the compiler sees it: a list of steps, each of which makes one value, once.
+//
+// There are no branches. In their place each step has a guard, which lists the conditions of the
+// `if`s around it, so a step can be moved by itself.
+import ./effects { Target }
+import ./syntax { Mark, Site }
+import ./values { Function, Type, Value, type_of }
+
+// A step's position in its list, which also stands for its value.
+pub type Id = Size
+
+pub data Test { id: Id, expected: Bool }
+
+// A guard holds if all its tests pass. They're tried in order, outermost first, since an inner
+// condition is only computed if the outer ones pass.
+pub type Guard = List<Test>
+
+pub type Operand = constant(Value) | step(Id)
+
+pub data Arm { guard: Guard, value: Operand }
+
+pub type Operation =
+  | input(field: Size)
+  | calculate(Function, List<Operand>)
+  | merge(Arm, Arm)  // Where branches meet: the value of the first arm whose guard holds.
+  | effect(Target, List<Operand>)
+
+pub data Step {
+  guard: Guard = [],
+  operation: Operation,
+  holds: Type = :any,
+  size: Size = 0,
+  mark: Mark? = none,  // The compiler chooses where a step with no mark runs.
+  name: Text? = none,
+  follows: List<Id> = [],  // For an effect, those that can come just before it.
+}
+
+pub fn Step.is_effect(self) -> Bool { @operation is :effect(_, _) }
+pub fn Step.is_central(self) -> Bool { @mark is some(:central) }
+pub fn Step.may_run_at(self, site: Site) -> Bool { (@mark?.site else site) == site }
+
+// Calls `visit` with each value that the step may read, and the guard under which it does.
+pub fn Step.each_use(self, visit: fn(Id, [Test])) {
+  each_test(@guard, 0, visit)
+  match @operation {
+    :input(_) => {}
+    :calculate(_, operands) | :effect(_, operands) => for operand in operands {
+      if operand is :step(id) { visit(id, @guard) }
+    }
+    :merge(first, second) => for arm in [first, second] {
+      each_test(arm.guard, shared_size(arm.guard, @guard), visit)
+      if arm.value is :step(id) { visit(id, arm.guard) }
+    }
+  }
+}
+
+// Calls `visit` with each condition of the guard from `start` on, and the tests before it.
+pub fn each_test(guard: [Test], start: Size, visit: fn(Id, [Test])) {
+  for at in start..guard.size { visit(guard[at].id, guard[..at]) }
+}
+
+// The number of tests that two guards both begin with.
+pub fn shared_size(one: [Test], other: [Test]) -> Size {
+  var size: Size = 0
+  while size < one.size and size < other.size and one[size] == other[size] { size += 1 }
+  size
+}
+
+// The part of a guard that the edge may know about.
+pub fn public_part(steps: [Step], guard: [Test]) -> [Test] {
+  guard[..guard.find_where(test => steps[test.id].is_central()) else guard.size]
+}
+
+pub fn Operand.holds(self, steps: [Step]) -> Type {
+  match self {
+    :constant(value) => type_of(value)
+    :step(id) => steps[id].holds
+  }
+}
