@@ -5,7 +5,7 @@ import ./steps { Arm, Guard, Id, Operand, Operation, Step, Test }
 import ./syntax { Expression, Field, Mark, Mistake, Name, Source, Statement, Store, Variable }
 import ./values { Function, Type }
 
-part lowering_expressions
+part lowering_expressions, lowering_marks
 
 data Binding { variable: Variable, value: Operand }
 
@@ -21,7 +21,8 @@ type Lowering {
   source: read Source,
   steps: List<Step> = [],
   here: Point = Point {},
-  exits: List<Guard> = [],  // The guards under which the handler has responded so far.
+  exits: List<Guard> = [],      // The guards under which the handler has responded so far.
+  variable_mark: Mark? = none,  // The mark of the variable whose value is being added.
 }
 
 pub fn lower(source: Source) -> List<Step> {
@@ -45,7 +46,9 @@ fn Lowering.add_step(
   size = Size.of(sizes.estimate(@steps, operation, holds))
     else fail Mistake { at, message: "this value's size would be over 70 petabytes" }
 
-  @steps.push(Step { guard: @here.guard, operation, holds, size, mark })
+  var step = Step { guard: @here.guard, operation, holds, size }
+  step.mark = mark_for(step, mark else @variable_mark, @uses_central(step), at)
+  @steps.push(step)
   @steps.size - 1
 }
 
@@ -131,7 +134,12 @@ fn Lowering.find_store(self, name: Name) -> (Field, Mark) {
 
 fn Lowering.assign(edit self, variable: Variable, expression: Expression, holds: Type) {
   first_new = @steps.size
-  value = @operand(expression, holds)
+  value = if variable.mark is some(mark) {
+    @marked_operand(expression, holds, mark)
+  } else {
+    @operand(expression, holds)
+  }
+
   if value is :step(id) and id >= first_new {
     @name_step(id, variable)
   } else if variable.size is not none {

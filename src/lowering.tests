@@ -70,3 +70,76 @@ test "a handler responds exactly once" {
   expect refusal(`if n > 0 { respond 200, "" } else { respond 400, "" }`)
     == "this can't run, since the handler has responded"
 }
+
+test "a mark covers every calculation in its expression, but no read" {
+  steps = lowered(`edge let a = upper(pages[lower(path)]) respond 200, a ++ ""`)
+  expect steps[2..].map(step => step.mark?.name else "free")
+    == ["edge", "origin", "edge", "free", "edge"]
+  expect named(
+    each("origin let a = path", "origin let a = 1", "origin let a = cache[path]"),
+    "a",
+  ).mark == :origin
+}
+
+test "nothing that depends on a central-only value reaches the edge or a public store" {
+  secret = each(
+    "let s = keys[path]",
+    `central let s = "x"`,
+    "central let s = pages[path]",
+    `central var s = nil s = pages[path]`,
+    `let s = upper(keys[path]) ++ ""`,
+    "let s = hash(keys[path])",
+    "let s = pages[keys[path]]",
+    "let s = cache[path] ?? keys[path]",
+    `var s = "" if n > 0 { s = keys[path] }`,
+    `var s = "no" if keys[path] == path { s = "yes" }`,
+    `var s = "no" if keys[path] == path { s = release(hash(path)) }`,
+  )
+
+  for leak in [
+    "log(s)",
+    "cache[s] = path",
+    "let a = cache[s]",
+    "edge let a = s",
+    `if s == "" { log("") }`,
+    `if n > 0 { respond 200, s }`,
+    "edge let a = release(hash(s))",
+  ] {
+    expect refusal("{secret} {leak}")
+      == "this runs at the edge, so it can't depend on a central-only value"
+  }
+
+  for leak in ["pages[path] = s", "pages[s] = path", `if s == "" { pages[path] = "" }`] {
+    expect refusal("{secret} {leak}").starts_with("`pages` isn't a central store")
+  }
+
+  for fair in [
+    "audit(s)",
+    "keys[s] = s",
+    `if s == "" { audit("") }`,
+    "log(release(sign(s, path)))",
+  ] {
+    expect refusal("{secret} {fair}") == "accepted"
+  }
+}
+
+test "only a comparison or a digest is released, and it's made at the origin" {
+  expect named("let a = release(keys[path] == path)", "a").mark == :origin
+  for inner in [
+    "keys[path]",
+    `keys[path] ++ ""`,
+    "copy(keys[path])",
+    "first(keys[path], 9)",
+    `keys[path] ?? ""`,
+  ] {
+    expect refusal("log(release({inner}))")
+      == "only a comparison, a `hash` or a `sign` can be released"
+  }
+}
+
+test "what the edge has can't be called central" {
+  expect refusal("let a = pages[path] central let s = a")
+    .starts_with("the edge may already have this value")
+  expect refusal("central let s = cache[path]")
+    == "`cache` is at the edge, so what it holds can't be central-only"
+}

@@ -6,7 +6,7 @@ fn Lowering.operand(edit self, expression: Expression, wanted: Type) -> Operand 
     :literal(literal) => :constant(literal)
     :variable(name) => (@here.bindings.get(name.text) else fail unknown("variable", name)).value
     :read(name, key) => :step(@add_read(name, key))
-    :release(inner) => @operand(inner, wanted)
+    :release(inner) => :step(@add_release(inner, expression.at))
     :apply(function, arguments) => :step(@add_calculation(function, arguments, expression.at))
   }
 
@@ -38,7 +38,8 @@ fn Lowering.as_step(edit self, value: Operand, at: Size) -> Id {
 }
 
 fn Lowering.add_read(edit self, name: Name, key: Expression) -> Id {
-  (field, mark) = @find_store(name)
+  (field, store_mark) = @find_store(name)
+  mark = @mark_of_read(store_mark, name)
   id = @add_effect(:read(name.text), [@operand(key, :text)], field.holds, name.at, mark)
   if field.size is some(size) { @steps[id].size = size }
   id

@@ -1,0 +1,80 @@
+// The rules about where a step has to run, and which values are central-only.
+part of lowering
+
+// The mark of a new step. `wanted` is its store's or its action's, or else its variable's.
+fn mark_for(step: Step, wanted: Mark?, uses_central: Bool, at: Size) -> Mark? {
+  // Whatever is made from a central-only value, or under a central-only condition, is central-only.
+  claim if succeeds and uses_central { result == :central }
+
+  // Nothing is moved from where its author put it.
+  claim if succeeds and wanted is some(mark) { result?.site == mark.site }
+
+  if not uses_central { return wanted }
+  if wanted == :edge {
+    fail Mistake {
+      at,
+      message: "this runs at the edge, so it can't depend on a central-only value",
+    }
+  }
+
+  // Otherwise a later request could read the value back, and send it to the edge.
+  if step.operation is :effect(:write(store), _) and wanted != :central {
+    fail Mistake {
+      at,
+      message: "`{store}` isn't a central store, so a write to it can't depend on a central-only value",
+    }
+  }
+
+  :central
+}
+
+fn Lowering.uses_central(self, step: Step) -> Bool {
+  var found = false
+  step.each_use((id, _) => if @steps[id].is_central() { found = true })
+  found
+}
+
+// Adds the value of a marked variable. The mark covers every calculation in the expression.
+fn Lowering.marked_operand(edit self, expression: Expression, holds: Type, mark: Mark) -> Operand {
+  first_new = @steps.size
+  @variable_mark = mark
+  var value = @operand(expression, holds)
+  if value is :step(id) and mark == :central and not @steps[id].is_central() {
+    fail Mistake {
+      at: expression.at,
+      message: "the edge may already have this value, so mark it `central` where it's made",
+    }
+  }
+
+  if not (value is :step(id) and id >= first_new and @steps[id].may_run_at(mark.site)) {
+    value = :step(@add_copy(value, expression.at))
+  }
+
+  @variable_mark = none
+  value
+}
+
+fn Lowering.mark_of_read(self, store_mark: Mark, name: Name) -> Mark {
+  if @variable_mark != :central { return store_mark }
+  if store_mark == :edge {
+    fail Mistake {
+      at: name.at,
+      message: "`{name.text}` is at the edge, so what it holds can't be central-only",
+    }
+  }
+
+  :central
+}
+
+// Lets the edge have the result of a comparison or a digest, though it's made at the origin.
+fn Lowering.add_release(edit self, inner: Expression, at: Size) -> Id {
+  refusal = Mistake { at, message: "only a comparison, a `hash` or a `sign` can be released" }
+  :apply(function, arguments) = inner.form else fail refusal
+  if not function.can_release { fail refusal }
+
+  id = @add_calculation(function, arguments, inner.at)
+  stays_central =
+    @variable_mark == :central or @here.guard.any(test => @steps[test.id].is_central())
+  if @steps[id].is_central() and not stays_central { @steps[id].mark = :origin }
+  id
+}
