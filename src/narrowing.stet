@@ -1,0 +1,77 @@
+// Moves each calculation into the innermost branch that holds all its uses, and drops the ones that
+// have none. A request then never visits the origin for a value that only another branch needs.
+import ./steps { Arm, Guard, Id, Operand, Step, Test, shared_size }
+
+pub fn narrow(take steps: List<Step>) -> List<Step> {
+  var needed_under = List<Guard?>.filled(steps.size, none)
+  for id in reverse 0..steps.size {
+    if not is_kept_in_place(steps[id]) { steps[id].guard = needed_under[id].take() else continue }
+    steps[id].each_use((used, guard) => {
+      if edit needed_under[used] is some(shared) {
+        shared.truncate(shared_size(shared, guard))
+      } else {
+        needed_under[used] = guard
+      }
+    })
+  }
+
+  in_order_of_need(steps)
+}
+
+fn is_kept_in_place(step: Step) -> Bool { step.operation is :input(_) | :effect(_, _) }
+
+// Puts each calculation just before its first use, and so after the conditions of its new guard.
+fn in_order_of_need(steps: [Step]) -> List<Step> {
+  var ordered = List<Step>(), new_ids = List<Id?>.filled(steps.size, none)
+  for root, step in steps {
+    if not is_kept_in_place(step) { continue }
+
+    var waiting: List<Id> = [root]
+    while waiting.last() is some(id) {
+      var missing: Id? = none
+      steps[id].each_use((used, _) => if missing is none and new_ids[used] is none {
+        missing = used
+      })
+
+      if missing is some(used) {
+        waiting.push(used)
+      } else {
+        new_ids[id] = ordered.size
+        ordered.push(renumbered(steps[id], new_ids))
+        _ = waiting.pop()
+      }
+    }
+  }
+
+  ordered
+}
+
+fn renumbered(take step: Step, new_ids: [Id?]) -> Step {
+  renumber_guard(edit step.guard, new_ids)
+  for edit id in step.follows { renumber(edit id, new_ids) }
+  match edit step.operation {
+    :input(_) => {}
+    :calculate(_, operands) | :effect(_, operands) => for edit operand in operands {
+      if edit operand is :step(id) { renumber(edit id, new_ids) }
+    }
+    :merge(first, second) => {
+      renumber_arm(edit first, new_ids)
+      renumber_arm(edit second, new_ids)
+    }
+  }
+
+  step
+}
+
+fn renumber_arm(edit arm: Arm, new_ids: [Id?]) {
+  renumber_guard(edit arm.guard, new_ids)
+  if edit arm.value is :step(id) { renumber(edit id, new_ids) }
+}
+
+fn renumber_guard(edit guard: [Test], new_ids: [Id?]) {
+  for edit test in guard { renumber(edit test.id, new_ids) }
+}
+
+fn renumber(edit id: Id, new_ids: [Id?]) {
+  id = new_ids[id] else panic("a step comes after those that it uses")
+}
