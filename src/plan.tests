@@ -1,0 +1,72 @@
+const if_set: Guard = [Test { id: 0, expected: true }]
+const if_clear: Guard = [Test { id: 0, expected: false }]
+
+// The plan for `if flag { log(far[key]) }`.
+fn sound_plan() -> Plan {
+  Plan {
+    steps: [
+      Step { operation: :input(0), mark: :edge },
+      Step { operation: :input(1), mark: :edge },
+      Step { guard: if_set, operation: :effect(:read("far"), [:step(1)]), mark: :origin },
+      Step { guard: if_set, operation: :effect(:call("log"), [:step(2)]), mark: :edge },
+    ],
+    places: [
+      Place { stage: 0, send: Send { stage: 0, guard: [] } },
+      Place { stage: 0, send: Send { stage: 0, guard: if_set } },
+      Place { stage: 1, send: Send { stage: 1, guard: if_set } },
+      Place { stage: 2 },
+    ],
+    hand_overs: [[if_set], [[]], []],
+  }
+}
+
+fn is_refused(damage: fn(edit Plan)) -> Bool {
+  var plan = sound_plan()
+  damage(edit plan)
+  Split.of(plan) is none
+}
+
+test "a sound plan passes" { expect Split.of(sound_plan()) is not none }
+
+test "a value has to arrive before it's used" {
+  expect is_refused(plan => plan.places[each(0..3)].send = none)
+  expect is_refused(plan => plan.places[1].send = Send { stage: 0, guard: if_clear })
+  expect is_refused(plan => plan.places[1].send = Send { stage: 2, guard: [] })
+  expect is_refused(plan => plan.places[2].send = Send { stage: 1, guard: [] })
+  expect is_refused(plan => plan.hand_overs[0].push([Test { id: 2, expected: true }]))
+}
+
+test "a stage with work to do can't be skipped" {
+  expect is_refused(plan => plan.hand_overs[each(0, 1)] = [if_clear])
+  expect is_refused(plan => plan.places[3].stage = 4)
+}
+
+test "marks are kept" {
+  expect is_refused(plan => plan.steps[2].mark = :central)
+  expect is_refused(plan => plan.places[3].stage = 1)
+}
+
+test "no message depends on a central-only condition" {
+  var plan = sound_plan()
+  plan.steps.push(Step { guard: if_set, operation: :calculate(:same, [:step(2)]), mark: :central })
+  plan.places.push(Place { stage: 1 })
+  expect plan.is_sound()
+
+  guard = if_set + [Test { id: 4, expected: true }]
+  if each(true, false) {
+    plan.hand_overs[1].push(guard)
+  } else {
+    plan.steps[3].operation = :effect(:call("log"), [])
+    plan.places[2].send = Send { stage: 1, guard }
+  }
+
+  expect not plan.is_sound()
+}
+
+test "an effect may overtake another only if no request has both" {
+  guard = each<Guard>([], if_set, if_clear)
+  var plan = sound_plan()
+  plan.steps.push(Step { guard, operation: :effect(:call("log"), []), mark: :edge })
+  plan.places.push(Place { stage: 0 })
+  expect plan.is_sound() == (guard == if_clear)
+}
