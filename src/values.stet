@@ -2,10 +2,13 @@
 //
 // No calculation can fail: one that has no answer gives nil. That's what lets the compiler move a
 // calculation past an effect, or to the other machine, without changing what a request does.
+import bytes { Bytes }
 import codec
 import sha256
 
 pub type Value = nil | bool(Bool) | int(Int) | text(Text)
+
+pub Value is Bytes
 
 // A value of any type may be nil. The type `any` is that of the literal `nil`, and of a parameter
 // that takes everything.
