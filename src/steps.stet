@@ -11,6 +11,8 @@ pub type Id = Size
 
 pub data Test { id: Id, expected: Bool }
 
+Test is Ordered
+
 // A guard holds if all its tests pass. They're tried in order, outermost first, since an inner
 // condition is only computed if the outer ones pass.
 pub type Guard = List<Test>
@@ -76,4 +78,28 @@ pub fn Operand.holds(self, steps: [Step]) -> Type {
     :constant(value) => type_of(value)
     :step(id) => steps[id].holds
   }
+}
+
+// Fewer and shorter guards, of which one holds exactly when one of these does.
+pub fn simplified(take guards: List<Guard>) -> List<Guard> {
+  guards.sort()  // A guard is now followed by those that extend it.
+  var kept = List<Guard>()
+  for guard in guards {
+    if kept.last() is some(previous) and guard.starts_with(previous) { continue }
+
+    var size = guard.size
+    while kept.last() is some(other) and are_two_sides(other, guard[..size]) {
+      size -= 1
+      while kept.last() is some(inner) and inner.starts_with(guard[..size]) { _ = kept.pop() }
+    }
+
+    kept.push(guard[..size])
+  }
+
+  kept
+}
+
+fn are_two_sides(one: [Test], other: [Test]) -> Bool {
+  last = shared_size(one, other)
+  one.size == last + 1 and other.size == last + 1 and one[last].id == other[last].id
 }

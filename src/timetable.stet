@@ -1,0 +1,147 @@
+// Works out the stages in which each step could run without adding a round trip.
+//
+// Each effect takes the earliest stage that its site, its arguments and the effects before it
+// allow. That leaves each calculation a window, between the values that it uses and the steps that
+// use it.
+import ./plan { Stage, site_of }
+import ./steps { Guard, Id, Step, public_part, simplified }
+import ./syntax { Site }
+
+// A step that `must_ride` only goes in a stage that its requests would reach without it.
+data Window { first: Stage = 0, last: Stage = 0, site: Site?, must_ride: Bool = false }
+
+pub type Timetable {
+  pub readonly steps: [Step],
+  pub readonly used: List<List<Id>>,  // The values that each step uses.
+  windows: List<Window>,
+  reached_under: List<List<Guard>> = [],  // For each stage, when it's reached however we choose.
+}
+
+pub fn Timetable.new(steps: [Step]) -> Timetable {
+  var timetable = Timetable {
+    steps,
+    used: steps.map(used_by),
+    windows: steps.map(step => Window { site: step.mark?.site }),
+  }
+
+  timetable.push_forward()
+  last_stage = timetable.windows.map(window => window.first).max() else panic("a handler responds")
+  for id, edit window in timetable.windows {
+    window.last = if steps[id].operation is :input(_) | :effect(_, _) {
+      window.first
+    } else {
+      last_stage
+    }
+  }
+
+  for id in reverse 0..steps.size { timetable.pull_back(id) }
+  timetable.find_reached_stages(last_stage)
+  for id in reverse 0..steps.size {
+    timetable.avoid_detours(id)
+    timetable.pull_back(id)
+  }
+
+  timetable.push_forward()
+  timetable
+}
+
+fn used_by(step: Step) -> List<Id> {
+  var ids = List<Id>()
+  step.each_use((id, _) => ids.push(id))
+  ids
+}
+
+fn Timetable.find_reached_stages(edit self, last_stage: Stage) {
+  var guards = List.filled(last_stage + 1, List<Guard>())
+  guards[0].push([])
+  guards[last_stage].push([])
+  for id, window in @windows {
+    if window.first == window.last {
+      guards[window.first].push(public_part(@steps, @steps[id].guard))
+    }
+  }
+
+  @reached_under = guards.map(stage_guards => simplified(stage_guards))
+}
+
+// Without this, the cut could send a cache hit to the origin just to save some bytes on a miss.
+fn Timetable.avoid_detours(edit self, id: Id) {
+  window = @windows[id]
+  if any stage in window.first..=window.last { @fits(id, stage) and @can_ride(id, stage) } {
+    @windows[id].must_ride = true
+  } else if @can_be_at(id, :edge) {
+    @windows[id].site = :edge
+  }
+}
+
+fn Timetable.can_ride(self, id: Id, stage: Stage) -> Bool {
+  @reached_under[stage].any(guard => @steps[id].guard.starts_with(guard))
+}
+
+fn Timetable.fits(self, id: Id, stage: Stage) -> Bool {
+  window = @windows[id]
+  window.site != site_of(stage).other() and (not window.must_ride or @can_ride(id, stage))
+}
+
+fn Timetable.first_stage_at(self, id: Id, site: Site, ready: Stage) -> Stage? {
+  for stage in ready..=@windows[id].last {
+    if site_of(stage) == site and @fits(id, stage) { return stage }
+  }
+
+  none
+}
+
+fn Timetable.can_be_at(self, id: Id, site: Site) -> Bool {
+  @first_stage_at(id, site, @windows[id].first) is not none
+}
+
+// Opens each window no sooner than those of the steps that have to come first.
+fn Timetable.push_forward(edit self) {
+  for id, step in @steps {
+    var stage = @windows[id].first
+    for earlier in @used[id] + step.follows { stage = max(stage, @windows[earlier].first) }
+    while not @fits(id, stage) { stage += 1 }
+    @windows[id].first = stage
+  }
+}
+
+// Closes the windows of the values that a step uses no later than its own.
+fn Timetable.pull_back(edit self, id: Id) {
+  var stage = @windows[id].last
+  while not @fits(id, stage) { stage -= 1 }
+  @windows[id].last = stage
+  for earlier in @used[id] { @windows[earlier].last = min(@windows[earlier].last, stage) }
+}
+
+// The site of each step that has no choice.
+pub fn Timetable.fixed_sites(self) -> List<Site?> {
+  List<Site?>.filled_by(@steps.size, id => {
+    if not @can_be_at(id, :origin) {
+      :edge
+    } else if not @can_be_at(id, :edge) {
+      :origin
+    } else {
+      none
+    }
+  })
+}
+
+// Gives each step its earliest stage at the wanted site, or at the other if it's too late for that.
+pub fn Timetable.schedule(self, wanted: [Site]) -> List<Stage> {
+  var stages = List<Stage>()
+  for id, site in wanted {
+    var ready = @windows[id].first
+    for earlier in @used[id] { ready = max(ready, stages[earlier]) }
+    stage = @first_stage_at(id, site, ready) else @first_stage_at(id, site.other(), ready)
+    stages.push(stage else panic("a window's last stage fits"))
+  }
+
+  stages
+}
+
+// Keeps these steps at the sites that they have in a schedule.
+pub fn Timetable.pin(edit self, ids: [Id], stages: [Stage]) {
+  for id in ids { @windows[id].site = site_of(stages[id]) }
+  for id in reverse 0..@steps.size { @pull_back(id) }
+  @push_forward()
+}

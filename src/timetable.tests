@@ -1,0 +1,35 @@
+import ./samples { program_with, steps_of }
+
+// The stages in which the variable x may be calculated.
+fn choices(body: Str) -> List<Int> {
+  steps = steps_of(program_with(body))
+  timetable = Timetable.new(steps)
+  id = steps.find_last_where(step => step.name == "x") else panic("there's no x")
+  var stages = List<Int>()
+  for stage in timetable.windows[id].first..=timetable.windows[id].last {
+    if timetable.fits(id, stage) { stages.push(stage) }
+  }
+
+  stages
+}
+
+test "a calculation may run anywhere between its arguments and its uses" {
+  expect choices(`let x = hash(body) audit(x) respond 200, ""`) == [0, 1]
+  expect choices(`let x = hash(pages[path]) log("") audit("") respond 200, x`) == [1, 2, 3, 4]
+  expect choices(`let x = pages[path] ++ body respond 200, pages[x]`) == [1]
+}
+
+test "a mark is kept, even if that takes another stage" {
+  expect choices(`origin let x = hash(pages[path]) log("") audit("") respond 200, x`) == [1, 3]
+  expect choices(`edge let x = pages[path] ++ body respond 200, pages[x]`) == [2]
+}
+
+test "effects on different paths share a stage" {
+  expect choices(
+    `if pages[path] == nil { log("") respond 404, "" } let x = pages["a"] respond 200, x`
+  ) == [1]
+}
+
+test "a calculation stays out of a stage that its requests might skip" {
+  expect choices(`let x = hash(cache[path] ?? pages[path]) respond 200, x`) == [2]
+}
