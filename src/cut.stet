@@ -7,6 +7,13 @@ import ./syntax { Site }
 // is sent, and it's sent once however many of them need it.
 pub data Group { members: List<Id>, cost: Int } where cost > 0
 
+pub fn cost(groups: [Group], sites: [Site]) -> i128 {
+  groups.sum(group => {
+    is_parted = group.members.any(id => sites[id] != sites[group.members[0]])
+    if is_parted { i128(group.cost) } else { 0 }
+  })
+}
+
 // The numbers of the network's nodes.
 const source = 0
 const sink = 1

@@ -100,21 +100,18 @@ fn Writer.statement(edit self, is_central: Bool) -> Text {
 
 fn Writer.declaration(edit self, is_central: Bool) -> Text {
   holds = [Type.text, Type.text, Type.int, Type.bool][@rng.below(4)]
-  mark = if not @shape.has_marks or @rng.chance(0.8) {
-    ""
-  } else {
-    @pick(["origin ", if is_central { "central " } else { "edge " }])
-  }
-
   size = if @rng.chance(0.5) { " ~{@size()}" } else { "" }
-  value = if mark == "central " {
-    "copy({@expression(holds, 1, true)})"
-  } else {
-    @expression(holds, 2, is_central)
+  var value = @expression(holds, 2, is_central), mark = ""
+  if @shape.has_marks and @rng.chance(0.2) { mark = @pick(["origin ", "central ", "edge "]) }
+
+  // An `edge` mark would cover what's inside a `release` too, now or in a later assignment.
+  if mark == "edge " and (is_central or value.contains("release")) { mark = "" }
+  if mark == "central " {
+    (mark, value) = if is_central { (mark, "copy({value})") } else { ("", value) }
   }
 
   name = "v{@scope.size}"
-  @scope.push(Known { name, holds, is_central, can_change: true })
+  @scope.push(Known { name, holds, is_central, can_change: mark != "edge " })
   "{mark}var {name}{size} = {value}\n"
 }
 

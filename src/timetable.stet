@@ -139,9 +139,9 @@ pub fn Timetable.schedule(self, wanted: [Site]) -> List<Stage> {
   stages
 }
 
-// Keeps these steps at the sites that they have in a schedule.
-pub fn Timetable.pin(edit self, ids: [Id], stages: [Stage]) {
-  for id in ids { @windows[id].site = site_of(stages[id]) }
+// Keeps these steps at these sites. There has to be a schedule that does so.
+pub fn Timetable.pin(edit self, pins: [(Id, Site)]) {
+  for (id, site) in pins { @windows[id].site = site }
   for id in reverse 0..@steps.size { @pull_back(id) }
   @push_forward()
 }

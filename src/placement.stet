@@ -1,0 +1,77 @@
+// Gives each step a stage: the timetable keeps the round trips down, and the cut keeps the bytes
+// down.
+import ./cut { Group }
+import ./plan { Stage, site_of }
+import ./steps { Id, Step }
+import ./syntax { Site }
+import ./timetable { Timetable }
+
+// About what a message spends on a value's number, type and length.
+const bytes_per_value = 6
+
+// The search can take exponential time, so it settles for its best schedule after this many cuts.
+const max_cuts = 200
+
+type Search { groups: List<Group>, best: List<Stage> = [], best_cost: i128? = none, cuts: Int = 0 }
+
+pub fn place(steps: [Step], cut_limit: Int = max_cuts) -> List<Stage> {
+  timetable = Timetable.new(steps)
+  var search = Search { groups: groups_of(steps, timetable.used) }
+  search.repair(timetable)
+  search.explore(timetable, cut_limit)
+  search.best
+}
+
+// A cut knows nothing of time, so it may want a step at a site that it's too late to go back to.
+// This pins all such steps to the other site and cuts again, which soon gives a good schedule.
+fn Search.repair(edit self, take timetable: Timetable) {
+  loop {
+    (stages, too_late) = @try_sites(timetable, cut.cheapest_sites(@groups, timetable.fixed_sites()))
+    if too_late.is_empty() { return }
+    timetable.pin(too_late.map(id => (id, site_of(stages[id]))))
+  }
+}
+
+// Looks for the best schedule by branch and bound, since none can be cheaper than the cut.
+fn Search.explore(edit self, timetable: Timetable, cut_limit: Int) {
+  if @cuts >= cut_limit { return }
+  @cuts += 1
+  sites = cut.cheapest_sites(@groups, timetable.fixed_sites())
+  if not @is_beaten_by(sites) { return }
+
+  (_, too_late) = @try_sites(timetable, sites)
+  id = too_late.first() else return
+  for site in [sites[id], sites[id].other()] {
+    var pinned = copy timetable
+    pinned.pin([(id, site)])
+    @explore(pinned, cut_limit)
+  }
+}
+
+// Returns the schedule that's nearest to these sites, and the steps that it had to put elsewhere.
+fn Search.try_sites(edit self, timetable: Timetable, wanted: [Site]) -> (List<Stage>, List<Id>) {
+  stages = timetable.schedule(wanted)
+  sites = stages.map(site_of)
+  if @is_beaten_by(sites) { (@best, @best_cost) = (stages, cut.cost(@groups, sites)) }
+
+  var too_late = List<Id>()
+  for id, site in sites {
+    if site != wanted[id] { too_late.push(id) }
+  }
+
+  (stages, too_late)
+}
+
+fn Search.is_beaten_by(self, sites: [Site]) -> Bool {
+  cut.cost(@groups, sites) < (@best_cost else return true)
+}
+
+fn groups_of(steps: [Step], used: [List<Id>]) -> List<Group> {
+  var groups = List<Group>()
+  for id, step in steps {
+    groups.push(Group { members: [id], cost: step.size + bytes_per_value })
+    for value in used[id] { groups[value].members.push(id) }
+  }
+
+  groups
+}

@@ -1,0 +1,100 @@
+import random
+import ./random_programs { Shape, random_program }
+import ./samples { program_with, steps_of }
+
+fn stage_of_x(body: Str) -> Stage {
+  steps = steps_of(program_with(body))
+  place(steps)[steps.find_where(step => step.name == "x") else panic("there's no x")]
+}
+
+test "a calculation goes to its large values" {
+  expect stage_of_x(`let x = hash(body) audit(x) respond 200, ""`) == 0
+  expect stage_of_x(`let x = hash(pages[path]) respond 200, x`) == 1
+  expect stage_of_x(`let x = body ++ body audit(x) respond 200, ""`) == 1
+  expect stage_of_x(`let x ~9kb = upper(pages[path]) respond 200, x`) == 2
+  expect stage_of_x(`let x ~1kb = upper(pages[path]) respond 200, x`) == 1
+}
+
+test "a value that two steps use is paid for once" {
+  expect stage_of_x(
+    `let page = pages[path] let x ~3kb = upper(page) let y ~3kb = lower(page) log(x) respond 200, y`
+  ) == 2
+}
+
+test "bytes are never saved at the price of a round trip" {
+  expect stage_of_x(`let x = hash(pages[path] ++ body) audit(x) respond 200, ""`) == 1
+}
+
+// A slow model: tries every stage for every step, and returns the fewest bytes, if any way fits.
+fn fewest_bytes(steps: [Step], stage_count: Int, edit stages: List<Stage>) -> Int? {
+  step = steps.get(stages.size) else return bytes_sent(steps, stages)
+  var ready = 0
+  step.each_use((id, _) => ready = max(ready, stages[id]))
+  for id, stage in stages {
+    if step.is_effect() and steps[id].is_effect() { ready = max(ready, stage) }
+  }
+
+  // A later stage at the same site costs the same, and only leaves less room.
+  var costs = List<Int>()
+  for stage in ready..min(ready + 2, stage_count) {
+    if not step.may_run_at(site_of(stage)) { continue }
+    stages.push(stage)
+    if fewest_bytes(steps, stage_count, edit stages) is some(cost) { costs.push(cost) }
+    _ = stages.pop()
+  }
+
+  costs.min()
+}
+
+fn bytes_sent(steps: [Step], stages: [Stage]) -> Int {
+  var sent = Set<Id>()
+  for user, step in steps {
+    step.each_use((id, _) => if stages[id] % 2 != stages[user] % 2 { sent.add(id) })
+  }
+
+  sent.keys().sum(id => steps[id].size + 6)
+}
+
+// A handler with no branches, whose ten calculations are tangled up with its effects.
+fn tangle(seed: Int) -> List<Step> {
+  var rng = random.new(seed), names: List<Text> = ["path"], body = ""
+  for number in 0..16 {
+    recent = names.last_items(4)
+    (left, right) = (recent[rng.below(recent.size)], recent[rng.below(recent.size)])
+    value = match rng.below(8) {
+      0 | 1 => "pages[{left}]"
+      2 => "cache[{left}]"
+      else => "{left} ++ {right}"
+    }
+
+    body.add("let v{number} ~{1 << rng.below(13)} = {value}\n")
+    names.push("v{number}")
+  }
+
+  steps_of(program_with("{body}respond 200, v15"))
+}
+
+fn expect_best(steps: [Step]) {
+  stages = place(steps)
+  stage_count = stages[steps.size - 1] + 1
+  var tried = List<Stage>()
+  expect fewest_bytes(steps, stage_count - 1, edit tried) is none
+  expect fewest_bytes(steps, stage_count, edit tried) == bytes_sent(steps, stages)
+}
+
+test "no placement has fewer stages, or as few and fewer bytes" {
+  set_time_limit(120s)
+  for seed in 0..5000 { expect_best(tangle(seed)) }
+}
+
+test "nor when calculations are marked" {
+  set_time_limit(120s)
+  expect_best(steps_of(random_program(each(0..1000), Shape { statements: 7, has_branches: false })))
+}
+
+test "a search that's cut short has the same stages, and may send more" {
+  steps = tangle(1457)
+  hurried = place(steps, cut_limit: 0)
+  expect hurried.max() == place(steps).max()
+  expect bytes_sent(steps, hurried) == 1052 and bytes_sent(steps, place(steps)) == 54
+}
