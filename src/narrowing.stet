@@ -1,11 +1,17 @@
 // Moves each calculation into the innermost branch that holds all its uses, and drops the ones that
 // have none. A request then never visits the origin for a value that only another branch needs.
-import ./steps { Arm, Guard, Id, Operand, Step, Test, shared_size }
+import ./steps { Arm, Guard, Id, Operand, Step, Test, public_part, shared_size }
 
 pub fn narrow(take steps: List<Step>) -> List<Step> {
   var needed_under = List<Guard?>.filled(steps.size, none)
   for id in reverse 0..steps.size {
-    if not is_kept_in_place(steps[id]) { steps[id].guard = needed_under[id].take() else continue }
+    if not is_kept_in_place(steps[id]) {
+      guard = needed_under[id].take() else continue
+
+      // The edge may have to run a step that isn't central, and can't see a central condition.
+      steps[id].guard = if steps[id].is_central() { guard } else { public_part(steps, guard) }
+    }
+
     steps[id].each_use((used, guard) => {
       if edit needed_under[used] is some(shared) {
         shared.truncate(shared_size(shared, guard))

@@ -41,6 +41,17 @@ pub fn Step.is_effect(self) -> Bool { @operation is :effect(_, _) }
 pub fn Step.is_central(self) -> Bool { @mark is some(:central) }
 pub fn Step.may_run_at(self, site: Site) -> Bool { (@mark?.site else site) == site }
 
+// The values that the step is made from, which leaves out its conditions.
+pub fn Step.arguments(self) -> List<Id> {
+  operands: List<Operand> = match @operation {
+    :input(_) => []
+    :calculate(_, listed) | :effect(_, listed) => listed
+    :merge(first, second) => [first.value, second.value]
+  }
+
+  operands.filter_map(operand => if operand is :step(id) { some(id) } else { none })
+}
+
 // Calls `visit` with each value that the step may read, and the guard under which it does.
 pub fn Step.each_use(self, visit: fn(Id, [Test])) {
   each_test(@guard, 0, visit)

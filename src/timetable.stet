@@ -130,13 +130,18 @@ pub fn Timetable.fixed_sites(self) -> List<Site?> {
 pub fn Timetable.schedule(self, wanted: [Site]) -> List<Stage> {
   var stages = List<Stage>()
   for id, site in wanted {
-    var ready = @windows[id].first
-    for earlier in @used[id] { ready = max(ready, stages[earlier]) }
-    stage = @first_stage_at(id, site, ready) else @first_stage_at(id, site.other(), ready)
+    stage = @earliest_at(id, site, stages) else @earliest_at(id, site.other(), stages)
     stages.push(stage else panic("a window's last stage fits"))
   }
 
   stages
+}
+
+// The first stage at this site that a step could have, given the stages of the steps before it.
+pub fn Timetable.earliest_at(self, id: Id, site: Site, stages: [Stage]) -> Stage? {
+  var ready = @windows[id].first
+  for earlier in @used[id] { ready = max(ready, stages[earlier]) }
+  @first_stage_at(id, site, ready)
 }
 
 // Keeps these steps at these sites. There has to be a schedule that does so.

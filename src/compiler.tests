@@ -1,0 +1,99 @@
+import ./effects { Effect, Stores }
+import ./interpreter
+import ./machine { Message, Run }
+import ./parser
+import ./plan { site_of }
+import ./random_programs { Shape, random_program, secret_prefix }
+import ./samples { program_with }
+
+// Runs a program's requests on its two halves, which must do just what the handler does.
+fn runs_of(program: Str) -> List<Run> {
+  source = parser.parse(program)
+  split = compile(source)
+  var stores = Stores.of(source), runs = List<Run>()
+  for request in source.requests {
+    run = machine.run(split, request.values, stores)
+    expect run.effects == interpreter.run(source.handler, request, stores)
+    expect run.deliveries.size == 2 * run.round_trips()
+    stores.commit(run.effects)
+    runs.push(run)
+  }
+
+  runs
+}
+
+fn messages_to_edge(program: Str) -> List<Message> {
+  runs_of(program)
+    .flat_map(run => run.deliveries.map(delivery => delivery.message))
+    .filter(message => site_of(message.stage) == :edge)
+}
+
+test "a random handler is split, does the same, and sends the edge no central-only text" {
+  set_time_limit(120s)
+  for message in messages_to_edge(random_program(each(0..600), Shape {
+    statements: each(5, 14, 60),
+  })) {
+    for (_, value) in message.values { expect not value.literal().contains(secret_prefix[..1]) }
+  }
+}
+
+test "with nothing released, the edge gets the same messages whatever the central stores hold" {
+  set_time_limit(120s)
+  program = random_program(each(0..600), Shape { has_releases: false })
+  changed = program.replace("\"{secret_prefix}1\"", `"a"`).replace("\"{secret_prefix}22\"", "nil")
+  expect changed != program
+  expect messages_to_edge(program) == messages_to_edge(changed)
+}
+
+test "a calculation at the edge can be used under a central-only condition" {
+  expect trips(`edge let x = hash(body) if keys[path] != nil { audit(x) } respond 200, ""`)
+    == [1, 1, 1]
+}
+
+// The round trips for a page that's cached, one that's at the origin, and one that's nowhere.
+fn trips(body: Str) -> List<Int> { runs_of(program_with(body)).map(run => run.round_trips()) }
+
+test "a request only goes to the origin if it has something to do there" {
+  expect trips(`respond 200, path`) == [0, 0, 0]
+  expect trips(`respond 200, hash(cache[path] ?? pages[path])`) == [0, 1, 1]
+  expect trips(`let big = body ++ body if cache[path] == nil { audit(big) } respond 200, ""`)
+    == [0, 1, 1]
+  expect trips(
+    `if path == "/hot" { audit("") } else if path == "/cold" { audit("") } respond 200, ""`
+  ) == [1, 1, 0]
+}
+
+test "the origin's work is grouped, unless an effect at the edge comes between" {
+  expect trips(`audit(pages[upper(pages[path])]) respond 200, ""`) == [1, 1, 1]
+  expect trips(`audit("") log("") audit("") respond 200, ""`) == [2, 2, 2]
+  expect trips(`if pages[path] == nil { log("") } audit("") respond 200, ""`) == [1, 1, 2]
+  expect trips(`
+    if path != "/hot" { if pages[path] == nil { log("") respond 404, "" } }
+    audit("")
+    respond 200, ""
+    `)
+    == [1, 1, 1]
+}
+
+fn times_body_is_sent(body: Str) -> List<Int> {
+  runs_of(program_with(body)).map(run => {
+    run.deliveries.sum(
+      delivery => delivery.message.values.count(((_, value)) => value == :text("b"))
+    )
+  })
+}
+
+test "a value is sent once, and not at all where it's known not to be needed" {
+  expect times_body_is_sent(`audit(body) log("") audit(body) respond 200, body`) == [1, 1, 1]
+  expect times_body_is_sent(`audit(path) if path == "/hot" { audit(body) } respond 200, ""`)
+    == [1, 0, 0]
+  expect times_body_is_sent(`if pages[path] == nil { log("") audit(body) } respond 200, ""`)
+    == [0, 0, 1]
+}
+
+test "the origin holds back a page that the edge won't use" {
+  runs = runs_of(
+    program_with(`let page = pages[path] if length(page) > 99 { log(page) } respond 200, ""`)
+  )
+  expect not runs[0].deliveries[1].message.values.any(((_, value)) => value is :text(_))
+}

@@ -1,0 +1,93 @@
+// Works out what each stage sends, and when it hands over, once every step has its stage.
+import ./plan { Place, Plan, Send, Stage, site_of }
+import ./steps { Guard, Id, Step, Test, each_test, public_part, shared_size, simplified }
+
+// The other half first needs a value in this stage, and only ever needs it under this guard.
+data Need { stage: Stage, guard: Guard }
+
+pub fn plan_messages(take steps: List<Step>, stages: [Stage]) -> Plan {
+  hand_overs = hand_overs_for(steps, stages)
+  var plan = Plan { steps, places: stages.map(stage => Place { stage }), hand_overs }
+
+  // What may be a condition is sent as soon as it's made, so that other sends can depend on it.
+  needs = needs_of(plan)
+  for id, need in needs {
+    if need is not none {
+      plan.places[id].send = Send { stage: stages[id], guard: plan.steps[id].guard }
+    }
+  }
+
+  for id, need in needs {
+    if need is some(known) and plan.steps[id].holds is :text | :int {
+      plan.places[id].send = sparing_send(plan, id, known)
+    }
+  }
+
+  plan
+}
+
+// A stage hands over if the next has work to do. The origin's last always replies.
+fn hand_overs_for(steps: [Step], stages: [Stage]) -> List<List<Guard>> {
+  last_stage = stages.max() else panic("a handler responds")
+  var guards = List.filled(last_stage + 1, List<Guard>())
+  if last_stage > 0 { guards[last_stage - 1].push([]) }
+  for id, stage in stages {
+    if stage > 0 { guards[stage - 1].push(public_part(steps, steps[id].guard)) }
+  }
+
+  guards.map(stage_guards => simplified(stage_guards))
+}
+
+fn needs_of(plan: Plan) -> List<Need?> {
+  var needs = List<Need?>.filled(plan.steps.size, none)
+  for user, step in plan.steps {
+    step.each_use(
+      (id, guard) => note_use(edit needs[id], plan.places[id], plan.places[user].stage, guard)
+    )
+  }
+
+  for stage, guards in plan.hand_overs {
+    for hand_over in guards {
+      each_test(
+        hand_over,
+        0,
+        (id, guard) => note_use(edit needs[id], plan.places[id], stage, guard),
+      )
+    }
+  }
+
+  needs
+}
+
+fn note_use(edit need: Need?, made: Place, stage: Stage, guard: [Test]) {
+  if site_of(stage) == site_of(made.stage) { return }
+  if edit need is some(known) {
+    known.stage = min(known.stage, stage)
+    known.guard.truncate(shared_size(known.guard, guard))
+  } else {
+    need = Need { stage, guard }
+  }
+}
+
+// Sends a value in as few requests as it can. A later stage may know more about whether it's
+// needed.
+fn sparing_send(plan: Plan, id: Id, need: Need) -> Send {
+  var best = Send { stage: plan.places[id].stage, guard: plan.steps[id].guard }
+  for stage in best.stage..need.stage by 2 {
+    guard = known_part(plan, stage, public_part(plan.steps, need.guard), best.guard.size)
+    if guard.size > best.guard.size and plan.is_reached(stage, guard) {
+      best = Send { stage, guard }
+    }
+  }
+
+  best
+}
+
+// As much of a guard as can be tested at the end of a stage, given that its first tests can.
+fn known_part(plan: Plan, stage: Stage, guard: [Test], known: Size) -> Guard {
+  for at in known..guard.size {
+    if not plan.has_value(plan.end_of(stage), guard[..at], guard[at].id) { return guard[..at] }
+  }
+
+  guard
+}
