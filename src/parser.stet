@@ -123,6 +123,11 @@ fn parse_store(edit input: Scanner, mark: Mark) -> Store {
 
 fn parse_action(edit input: Scanner, mark: Mark) -> Action {
   var action = Action { name: parse_name(edit input), mark, parameters: [] }
+  name = action.name
+  if name.text is "send" | "hand_over" {
+    fail Mistake { at: name.at, message: "`{name.text}` is reserved for the generated programs" }
+  }
+
   require_token(edit input, "(")
   while not eat(edit input, ")") {
     action.parameters.push(parse_type(edit input))

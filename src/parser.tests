@@ -33,6 +33,7 @@ test "mistakes in declarations" {
   expect refusal("") == "0: expected `edge`, `origin`, `central` or `handler`"
   expect refusal("edge table") == "5: expected `store` or `action`"
   expect refusal("edge store a: int edge store a: int") == "29: `a` appears twice"
+  expect refusal("edge action send()") == "12: `send` is reserved for the generated programs"
   expect refusal("edge action a() edge action a()") == "28: `a` appears twice"
   expect refusal(`edge store a: int { "k": 1, "k": 2 }`) == "28: this key appears twice"
   expect refusal(`edge store a: int { "k": "1" }`) == "25: expected a literal of type int"

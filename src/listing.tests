@@ -1,0 +1,139 @@
+import scan
+import ./compiler
+import ./effects { Effect, Stores, Target }
+import ./interpreter
+import ./machine
+import ./parser
+import ./random_programs { Shape, random_program }
+import ./samples { program_with }
+import ./syntax { Expression, Statement }
+import ./values { Value, apply }
+
+test "both halves of a read through a cache" {
+  split =
+    compiler.compile(parser.parse(program_with(`respond 200, upper(cache[path] ?? pages[path])`)))
+  expect half(split, :edge) + half(split, :origin) == `
+    edge(path, body) {
+      stage 0 {
+        cache_1 = cache[path]
+        test_1 = cache_1 == nil
+        send(test_1)  # ~1 byte
+        if test_1 {
+          send(path)  # ~40 bytes
+        }
+        if test_1 { hand_over(1) }
+      }
+      stage 2 {
+        # From stage 1: pages_1
+        if test_1 { value_1 = pages_1 } else { value_1 = cache_1 }
+        respond 200, upper(value_1)
+      }
+    }
+    origin() {
+      stage 1 {
+        # From stage 0: path, test_1
+        if test_1 {
+          pages_1 = pages[path]
+          send(pages_1)  # ~5,000 bytes
+        }
+        hand_over(2)
+      }
+    }
+
+    `
+}
+
+test "a central-only constant is only in the origin's half" {
+  split = compiler.compile(
+    parser.parse(program_with(`central let key = "hush" respond 200, release(sign(key, body))`))
+  )
+  expect half(split, :origin).contains("hush") and not half(split, :edge).contains("hush")
+}
+
+// Runs the printed text of the halves, knowing nothing of the plan. Using a variable that a half
+// hasn't computed or received is a panic.
+type Reader {
+  here: Map<Text, Value>,
+  there: Map<Text, Value> = Map(),
+  queue: Map<Text, Value> = Map(),
+  next_stage: Int = 0,
+  effects: List<Effect> = [],
+  messages: List<Map<Text, Value>> = [],
+}
+
+fn Reader.run(edit self, text: Str, stores: Stores) {
+  while text.cut_text("\n  stage {@next_stage} ").1 is some(rest) {
+    var input = scan.new(rest, scan.Comments { line: "#" })
+    @next_stage += 2
+    @run_block(parser.parse_block(edit input), stores)
+  }
+}
+
+fn Reader.run_block(edit self, statements: [Statement], stores: Stores) {
+  for statement in statements {
+    match statement.command {
+      :declare(_, _) => panic("a half declares nothing")
+      :assign(name, expression) => {
+        value = @evaluate(expression, stores)
+        @here[name.text] = value
+      }
+      :call(action, [Expression { form: :variable(name), .. }]) if action.text == "send" =>
+        @queue[name.text] = @here[name.text]
+      :call(action, [Expression { form: :literal(:int(stage)), .. }])
+          if action.text == "hand_over" => {
+        for name, value in @queue { @there[name] = value }
+        @messages.push(replace(edit @queue, Map()))
+        swap(edit @here, edit @there)
+        @next_stage = stage
+      }
+      :call(action, arguments) => _ = @perform(:call(action.text), arguments, stores)
+      :write(store, key, value) => _ = @perform(:write(store.text), [key, value], stores)
+      :respond(status, body) => _ = @perform(:respond, [status, body], stores)
+      :branch(condition, if_true, if_false) => {
+        is_true = @evaluate(condition, stores).is_true()
+        @run_block(if is_true { if_true } else { if_false }, stores)
+      }
+    }
+  }
+}
+
+fn Reader.perform(edit self, target: Target, arguments: [Expression], stores: Stores) -> Value {
+  effect = Effect { target, values: arguments.map(argument => @evaluate(argument, stores)) }
+  @effects.push(effect)
+  stores.answer(@effects, effect)
+}
+
+fn Reader.evaluate(edit self, expression: Expression, stores: Stores) -> Value {
+  match expression.form {
+    :literal(value) => value
+    :variable(name) => @here[name.text]
+    :read(store, key) => @perform(:read(store.text), [key], stores)
+    :release(_) => panic("a half releases nothing")
+    :apply(function, arguments) => {
+      first = @evaluate(arguments[0], stores)
+      if function.is_settled_by(first) { return first }
+      apply(function, [first] + arguments[1..].map(argument => @evaluate(argument, stores)))
+    }
+  }
+}
+
+test "the printed halves have the handler's effects, and send the messages that are measured" {
+  set_time_limit(120s)
+  source = parser.parse(random_program(each(0..400), Shape { statements: each(14, 40) }))
+  split = compiler.compile(source)
+  text = half(split, :edge) + half(split, :origin)
+  names = naming.names_for(split.plan.steps)
+  stores = Stores.of(source)
+  for request in source.requests {
+    var reader = Reader {
+      here: Map.of_pairs([("key", request.values[0]), ("n", request.values[1])]),
+    }
+
+    reader.run(text, stores)
+    expect reader.effects == interpreter.run(source.handler, request, stores)
+    expect reader.messages
+      == machine.run(split, request.values, stores).deliveries.map(delivery => {
+        Map.of(delivery.message.values, ((id, value)) => (copy names[id], copy value))
+      })
+  }
+}
