@@ -44,7 +44,8 @@ pub fn Plan.is_sound(self) -> Bool {
 }
 
 pub fn Plan.can_run(self, id: Id) -> Bool {
-  (some(step), some(place)) = (@steps.get(id), @places.get(id)) else return false
+  step = @steps.get(id) else return false
+  place = @places.get(id) else return false
   point = Point { stage: place.stage, next: id }
   step.may_run_at(site_of(place.stage))
     and @is_reached(place.stage, step.guard)
@@ -58,7 +59,8 @@ pub fn Plan.can_run(self, id: Id) -> Bool {
 }
 
 pub fn Plan.can_send(self, id: Id) -> Bool {
-  (some(step), some(place)) = (@steps.get(id), @places.get(id)) else return false
+  step = @steps.get(id) else return false
+  place = @places.get(id) else return false
   send = place.send else return true
   not step.is_central()
     and @is_reached(send.stage, send.guard)
