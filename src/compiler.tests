@@ -97,3 +97,8 @@ test "the origin holds back a page that the edge won't use" {
   )
   expect not runs[0].deliveries[1].message.values.any(((_, value)) => value is :text(_))
 }
+
+test "a calculation waits for the stage that needs it, so its arguments can too" {
+  expect times_body_is_sent(`if pages[path] == nil { log("") audit(body ++ body) } respond 200, ""`)
+    == [0, 0, 1]
+}

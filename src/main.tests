@@ -85,7 +85,8 @@ test "a program that has lost any one word is split or refused, with no panic" {
   words = each(article, login, upload).split_text(" ")
   for lost in 0..words.size {
     source = parser.parse((words[..lost] + words[lost + 1..]).join(" ")) catch _ { continue }
-    _ = requests_section(source, compiler.compile(source) catch _ { continue }, has_trace: true)
+    split = compiler.compile(source) catch _ { continue }
+    expect report.run_samples(source, split).size == source.requests.size
   }
 }
 

@@ -5,6 +5,7 @@ import ./plan { Stage, site_of }
 import ./steps { Id, Step }
 import ./syntax { Site }
 import ./timetable { Timetable }
+import ./timing
 
 // About what a message spends on a value's number, type and length.
 const bytes_per_value = 6
@@ -19,42 +20,7 @@ pub fn place(steps: [Step], cut_limit: Int = max_cuts) -> List<Stage> {
   var search = Search { groups: groups_of(steps, timetable.used) }
   search.repair(timetable)
   search.explore(timetable, cut_limit)
-  decide_early(timetable, search.groups, search.best)
-}
-
-// The cut charges for a value even if it's only sent in some branch, so it may leave a condition
-// until after that value has gone. This moves conditions back to where their arguments already are,
-// which costs a few bytes, and lets the sender hold back what the branch doesn't need.
-fn decide_early(timetable: Timetable, groups: [Group], take stages: List<Stage>) -> List<Stage> {
-  for id, is_deciding in deciding_steps(timetable.steps) {
-    if not is_deciding { continue }
-
-    site = site_of(stages[id]).other()
-    stage = timetable.earliest_at(id, site, stages) else continue
-    has_arguments = timetable.steps[id].arguments().all(argument => {
-      groups[argument].members.any(
-        member => site_of(stages[member]) == site and stages[member] <= stage
-      )
-    })
-
-    if stage < stages[id] and has_arguments { stages[id] = stage }
-  }
-
-  stages
-}
-
-// Flags the conditions, and the numbers and bools that they're calculated from.
-fn deciding_steps(steps: [Step]) -> List<Bool> {
-  var is_deciding = List.filled(steps.size, false)
-  for id, step in reverse steps {
-    for test in step.guard { is_deciding[test.id] = true }
-    if not is_deciding[id] { continue }
-    for argument in step.arguments() {
-      if steps[argument].holds != :text { is_deciding[argument] = true }
-    }
-  }
-
-  is_deciding
+  timing.adjust(timetable, search.groups, search.best)
 }
 
 // A cut knows nothing of time, so it may want a step at a site that it's too late to go back to.

@@ -144,6 +144,15 @@ pub fn Timetable.earliest_at(self, id: Id, site: Site, stages: [Stage]) -> Stage
   @first_stage_at(id, site, ready)
 }
 
+// The last stage up to `limit` that a step could have, at the same site as its present one.
+pub fn Timetable.latest_beside(self, id: Id, present: Stage, limit: Stage) -> Stage {
+  for stage in reverse present..=min(limit, @windows[id].last) {
+    if site_of(stage) == site_of(present) and @fits(id, stage) { return stage }
+  }
+
+  present
+}
+
 // Keeps these steps at these sites. There has to be a schedule that does so.
 pub fn Timetable.pin(edit self, pins: [(Id, Site)]) {
   for (id, site) in pins { @windows[id].site = site }

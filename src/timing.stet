@@ -1,0 +1,50 @@
+// The cut charges for a value even if only one branch needs it. This adjusts its schedule so that
+// conditions are known before values have to go, and the sender can hold back what isn't needed.
+import ./cut { Group }
+import ./plan { Stage, site_of }
+import ./steps { Id, Step }
+import ./timetable { Timetable }
+
+pub fn adjust(timetable: Timetable, groups: [Group], take stages: List<Stage>) -> List<Stage> {
+  deciding = deciding_steps(timetable.steps)
+  for id, is_deciding in deciding {
+    if is_deciding and sooner_stage(timetable, groups, stages, id) is some(stage) {
+      stages[id] = stage
+    }
+  }
+
+  for id, is_deciding in reverse deciding {
+    if not is_deciding
+        and groups[id].members[1..].map(user => stages[user]).min() is some(first_use) {
+      stages[id] = timetable.latest_beside(id, stages[id], first_use)
+    }
+  }
+
+  stages
+}
+
+// An earlier stage at the other site, if the step's arguments are there anyway. Moving it there
+// costs only the few bytes of its result.
+fn sooner_stage(timetable: Timetable, groups: [Group], stages: [Stage], id: Id) -> Stage? {
+  site = site_of(stages[id]).other()
+  stage = try timetable.earliest_at(id, site, stages)
+  has_arguments = timetable.steps[id].arguments().all(argument => {
+    groups[argument].members.any(user => site_of(stages[user]) == site and stages[user] <= stage)
+  })
+
+  if stage < stages[id] and has_arguments { stage } else { none }
+}
+
+// Flags the conditions, and the numbers and bools that they're calculated from.
+fn deciding_steps(steps: [Step]) -> List<Bool> {
+  var is_deciding = List.filled(steps.size, false)
+  for id, step in reverse steps {
+    for test in step.guard { is_deciding[test.id] = true }
+    if not is_deciding[id] { continue }
+    for argument in step.arguments() {
+      if steps[argument].holds != :text { is_deciding[argument] = true }
+    }
+  }
+
+  is_deciding
+}
