@@ -1,0 +1,28 @@
+#!/bin/sh
+# Runs the built program, $PROGRAM, on handlers that are far larger than anyone would write.
+set -eu
+
+# Splits the handler whose body is on standard input, and checks its request's round trips.
+expect_trips() {
+  {
+    echo 'origin store far: text ~2kb { "a": "a" } edge action log(text)'
+    echo 'handler(key: text) { var x = key'
+    cat
+    echo 'respond 200, x } request(key: "a")'
+  } > "$1"
+  "$PROGRAM" "$1" > out
+  grep -qE "^total +$2 " out || { echo "$1: expected $2 round trips: $(tail -n 4 out)"; exit 1; }
+}
+
+# Prints a line this many times, with its number in place of each @.
+repeat() {
+  seq "$1" | sed "s/.*/$(echo "$2" | tr @ '&')/"
+}
+
+{ echo 'x = far[x]'; repeat 20000 'x = lower(x)'; } | expect_trips calculations 1
+repeat 2000 'x = lower(far[x]) log(x)' | expect_trips stages 2,000
+repeat 500 'if key == "@" { respond 200, hash(far[key]) }' | expect_trips routes 0
+repeat 500 'if far[key] == "@" { log(key) respond 400, key }' | expect_trips checks 1
+repeat 500 'if key == "@" { x = far[x] log(x) }' | expect_trips branches 0
+{ repeat 500 'if far[x] != "@" { x = lower(x)'; repeat 500 '}'; } | expect_trips nesting 1
+{ echo 'x = far[x]'; repeat 1990 '++ ""'; } | expect_trips expression 1
