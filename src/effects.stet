@@ -33,8 +33,11 @@ pub fn Stores.of(source: Source) -> Stores {
 pub fn Stores.answer(self, earlier: [Effect], effect: Effect) -> Value {
   (:read(store), [:text(key)]) = (effect.target, effect.values) else return :nil
   for _, past in reverse earlier {
-    if past.target is :write(written) and written == store and past.values[0] == effect.values[0] {
-      return past.values[1]
+    if past.target is :write(written)
+        and written == store
+        and past.values is [:text(written_key), value]
+        and written_key == key {
+      return value
     }
   }
 

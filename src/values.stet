@@ -106,7 +106,8 @@ pub fn apply(function: Function, arguments: [Value]) -> Value {
   calculate(function, arguments) else :nil
 }
 
-fn calculate(function: Function, arguments: [Value]) -> Value? {
+// Returns none if there's no answer.
+pub fn calculate(function: Function, arguments: [Value]) -> Value? {
   match (function, arguments) {
     (:either | :both | :or_else, [left, right]) => if function.is_settled_by(left) {
       left
