@@ -5,6 +5,7 @@ import ./parser
 import ./plan { site_of }
 import ./random_programs { Shape, random_program, secret_prefix }
 import ./samples { program_with }
+import ./unsplit
 
 // Runs a program's requests on its two halves, which must do just what the handler does.
 fn runs_of(program: Str) -> List<Run> {
@@ -12,7 +13,8 @@ fn runs_of(program: Str) -> List<Run> {
   split = compile(source)
   var stores = Stores.of(source), runs = List<Run>()
   for request in source.requests {
-    run = machine.run(split, request.values, stores)
+    whole = unsplit.run(split.plan.steps, request.values, stores)
+    run = machine.run(split, request.values, stores, proof_only(whole))
     expect run.effects == interpreter.run(source.handler, request, stores)
     expect run.deliveries.size == 2 * run.round_trips()
     stores.commit(run.effects)

@@ -7,6 +7,7 @@ import ./parser
 import ./random_programs { Shape, random_program }
 import ./samples { program_with }
 import ./syntax { Expression, Statement }
+import ./unsplit
 import ./values { Value, apply }
 
 test "both halves of a read through a cache" {
@@ -131,9 +132,11 @@ test "the printed halves have the handler's effects, and send the messages that 
 
     reader.run(text, stores)
     expect reader.effects == interpreter.run(source.handler, request, stores)
-    expect reader.messages
-      == machine.run(split, request.values, stores).deliveries.map(delivery => {
-        Map.of(delivery.message.values, ((id, value)) => (copy names[id], copy value))
-      })
+
+    whole = unsplit.run(split.plan.steps, request.values, stores)
+    measured = machine.run(split, request.values, stores, proof_only(whole))
+    expect reader.messages == measured.deliveries.map(delivery => {
+      Map.of(delivery.message.values, ((id, value)) => (copy names[id], copy value))
+    })
   }
 }

@@ -1,11 +1,17 @@
 // Runs the two halves of a split program. Each has its own memory, and all that passes between them
 // is encoded as bytes.
+//
+// The proof follows the run against `whole`, the trace of the same steps on one machine. The code
+// can't read it.
 import bytes
 import ./effects { Effect, Stores }
-import ./plan { Plan, Split, Stage, site_of }
-import ./steps { Id, Operand, Step, Test }
+import ./plan { Plan, Point, Split, Stage, excludes, is_made_true, site_of }
+import ./steps { Arm, Id, Operand, Step, Test }
 import ./syntax { Site }
+import ./unsplit { Trace, holds, is_blocked, value_in, values_in }
 import ./values { Value, apply }
+
+part proofs/machine
 
 // `stage` is where the receiver carries on.
 pub data Message { stage: Stage, values: List<(Id, Value)> }
@@ -26,16 +32,42 @@ pub fn Run.bytes_to(self, site: Site) -> Int {
   })
 }
 
-pub fn run(split: Split, inputs: [Value], stores: Stores) -> Run {
+pub fn run(split: Split, inputs: [Value], stores: Stores, whole: ProofOnly<Trace>) -> Run {
+  proved require whole.is_run_of(split.plan.steps, inputs, stores)
+
+  // The halves have the same effects as the unsplit steps, in the same order. The response is one.
+  claim result.effects == whole.effects
+
+  // Each value in a message is that of the step that it names, which isn't central-only.
+  claim every delivery in result.deliveries {
+    are_right(delivery.message.values, whole)
+      and has_nothing_central(split.plan, delivery.message.values)
+  }
+
   plan = split.plan
-  var running = Memory.new(plan.steps.size), waiting = Memory.new(plan.steps.size)
+  var running = Memory.new(plan.steps.size, proof_only(whole))
+  var waiting = Memory.new(plan.steps.size, proof_only(whole))
   var site = Site.edge, queue = List<(Id, Value)>(), so_far = Run {}
-  for stage, guards in plan.hand_overs {
-    if site_of(stage) != site { continue }
+  for stage in 0..plan.hand_overs.size {
+    invariant running.follows(whole) and waiting.follows(whole)
+    invariant running.is_up_to_date(plan, site, stage, [])
+      and waiting.is_up_to_date(plan, site.other(), stage, queue)
+    invariant are_right(queue, whole) and has_nothing_central(plan, queue)
+    invariant site_of(stage) == site or is_skipped(plan, whole, stage)
+    invariant are_effects_before(plan, whole, Point { stage, next: 0 }, so_far.effects)
+    invariant every delivery in so_far.deliveries {
+      are_right(delivery.message.values, whole)
+        and has_nothing_central(plan, delivery.message.values)
+    }
+
+    if site_of(stage) != site {
+      proof skipped_stage_is_idle(plan, whole, stage)
+      continue
+    }
 
     run_steps(plan, stage, inputs, stores, edit running, edit so_far.effects)
     queue_sends(plan, stage, running, edit queue)
-    if guards.any(guard => running.passes(guard)) {
+    if should_hand_over(plan, stage, running) {
       message = Message { stage: stage + 1, values: replace(edit queue, []) }
       size = deliver(message, edit waiting)
       so_far.deliveries.push(Delivery { message, size, effects_before: so_far.effects.size })
@@ -44,7 +76,20 @@ pub fn run(split: Split, inputs: [Value], stores: Stores) -> Run {
     }
   }
 
+  proof all_effects_happened(plan, whole, so_far.effects)
   so_far
+}
+
+pub spec fn are_right(queue: [(Id, Value)], whole: Trace) -> Bool {
+  every entry in queue {
+    entry.0 < whole.values.size and entry.1 == whole.values[entry.0]
+  }
+}
+
+pub spec fn has_nothing_central(plan: Plan, values: [(Id, Value)]) -> Bool {
+  every entry in values {
+    entry.0 < plan.steps.size and plan.steps[entry.0].mark != :central
+  }
 }
 
 fn run_steps(
@@ -55,20 +100,47 @@ fn run_steps(
   edit memory: Memory,
   edit effects: List<Effect>,
 ) {
+  proved require plan.is_sound() and memory.whole.is_run_of(plan.steps, inputs, stores)
+  proved require memory.is_ready(plan, Point { stage, next: 0 })
+  proved require are_effects_before(plan, memory.whole, Point { stage, next: 0 }, effects)
+  claim memory.whole == old memory.whole and memory.is_ready(plan, plan.end_of(stage))
+  claim are_effects_before(plan, memory.whole, plan.end_of(stage), effects)
+
+  // A step only runs at the site that it's marked for.
+  claim before evaluate(step, _, _, _, _, _) {
+    if step.mark is some(mark) { mark.site == site_of(stage) }
+  }
+
   for id, step in plan.steps {
-    if plan.places[id].stage == stage and memory.passes(step.guard) {
-      memory.values[id] = evaluate(step, inputs, stores, memory, edit effects)
+    invariant memory.whole == old memory.whole and memory.is_ready(plan, Point { stage, next: id })
+    invariant are_effects_before(plan, memory.whole, Point { stage, next: id }, effects)
+
+    if plan.places[id].stage != stage { continue }
+
+    proof step_can_run(plan, memory, id)
+    if memory.passes(step.guard) {
+      proof effect_is_next(plan, memory.whole, inputs, stores, id, effects)
+      memory.values[id] = evaluate(step, proof_only(id), inputs, stores, memory, edit effects)
     }
   }
 }
 
 fn evaluate(
   step: Step,
+  id: ProofOnly<Id>,
   inputs: [Value],
   stores: Stores,
   memory: Memory,
   edit effects: List<Effect>,
 ) -> Value {
+  proved require memory.can_evaluate(step) and holds(step.guard, memory.whole.values)
+  proved require memory.whole.explains(id, step, inputs, stores)
+  proved require effects.is_prefix_of(memory.whole.effects)
+  proved require if step.is_effect() { memory.whole.positions.get(id) == effects.size }
+  claim memory.whole.values.get(id) == result
+  claim effects.is_prefix_of(memory.whole.effects)
+  claim effects.size == old effects.size + if step.is_effect() { 1 } else { 0 }
+
   match step.operation {
     :input(field) => inputs[field]
     :calculate(function, operands) => apply(function, memory.values_of(operands))
@@ -86,31 +158,96 @@ fn evaluate(
 }
 
 fn queue_sends(plan: Plan, stage: Stage, memory: Memory, edit queue: List<(Id, Value)>) {
+  proved require plan.is_sound() and memory.is_ready(plan, plan.end_of(stage))
+  proved require are_right(queue, memory.whole) and has_nothing_central(plan, queue)
+  claim are_right(queue, memory.whole) and has_nothing_central(plan, queue)
+  claim every id in 0..plan.steps.size {
+    if is_queued(old queue, id) or is_sent_in(plan, memory.whole, id, stage) {
+      is_queued(queue, id)
+    }
+  }
+
   for id, place in plan.places {
-    if place.send is some(send) and send.stage == stage and memory.passes(send.guard) {
+    invariant are_right(queue, memory.whole) and has_nothing_central(plan, queue)
+    invariant every other in 0..plan.steps.size {
+      if is_queued(old queue, other)
+          or (other < id and is_sent_in(plan, memory.whole, other, stage)) {
+        is_queued(queue, other)
+      }
+    }
+
+    send = place.send else continue
+    if send.stage != stage { continue }
+
+    proof guard_can_be_tested(plan, memory, plan.end_of(stage), send.guard)
+    if memory.passes(send.guard) {
+      proof value_is_there(plan, memory, plan.end_of(stage), send.guard, id)
       queue.push((id, memory.get(id)))
     }
   }
 }
 
+fn should_hand_over(plan: Plan, stage: Stage, memory: Memory) -> Bool {
+  proved require stage < plan.hand_overs.size
+    and plan.is_sound()
+    and memory.is_ready(plan, plan.end_of(stage))
+  claim result or is_skipped(plan, memory.whole, stage + 1)
+
+  for guard in plan.hand_overs[stage] {
+    proof guard_can_be_tested(plan, memory, plan.end_of(stage), guard)
+    if memory.passes(guard) { return true }
+  }
+
+  false
+}
+
 // Returns the message's size on the wire.
 fn deliver(message: Message, edit receiver: Memory) -> Size {
+  proved require receiver.is_right() and are_right(message.values, receiver.whole)
+  claim receiver.follows(old receiver.whole)
+  claim every id in 0..receiver.values.size {
+    if (old receiver).has(id) or is_queued(message.values, id) { receiver.has(id) }
+  }
+
   wire = bytes.encode((message.stage, message.values))
   (_, values) =
     bytes.try_decode<(Stage, List<(Id, Value)>)>(wire) else panic("a message reads back")
-  for (id, value) in values { receiver.values[id] = value }
+  prove values == message.values
+  for at, (id, value) in values {
+    invariant receiver.follows(old receiver.whole)
+    invariant every other in 0..receiver.values.size {
+      if (old receiver).has(other) { receiver.has(other) }
+    }
+
+    invariant every done in 0..at { receiver.has(values[done].0) }
+
+    receiver.values[id] = value
+  }
+
   wire.size
 }
 
 // The values that one half has computed or received.
-type Memory { values: List<Value?> }
+type Memory { values: List<Value?>, whole: ProofOnly<Trace> }
 
-fn Memory.new(size: Size) -> Memory { Memory { values: List<Value?>.filled(size, none) } }
+fn Memory.new(size: Size, whole: ProofOnly<Trace>) -> Memory {
+  Memory { values: List<Value?>.filled(size, none), whole }
+}
 
-fn Memory.get(self, id: Id) -> Value { @values[id] else panic("a value arrives before it's used") }
+fn Memory.get(self, id: Id) -> Value {
+  // Every value is computed or received before it's used.
+  proved require @has(id)
+
+  @values[id] else panic("a value arrives before it's used")
+}
 
 fn Memory.passes(self, guard: [Test]) -> Bool {
-  for test in guard {
+  proved require @is_right() and @can_test(guard)
+  claim if result { holds(guard, @whole.values) } else { is_blocked(guard, @whole.values) }
+
+  for at, test in guard {
+    invariant holds(guard[..at], @whole.values)
+
     if @get(test.id).is_true() != test.expected { return false }
   }
 
@@ -118,6 +255,9 @@ fn Memory.passes(self, guard: [Test]) -> Bool {
 }
 
 fn Memory.value_of(self, operand: Operand) -> Value {
+  proved require @is_right() and @can_use(operand)
+  claim result == value_in(operand, @whole.values)
+
   match operand {
     :constant(value) => value
     :step(id) => @get(id)
@@ -125,5 +265,8 @@ fn Memory.value_of(self, operand: Operand) -> Value {
 }
 
 fn Memory.values_of(self, operands: [Operand]) -> List<Value> {
+  proved require @is_right() and every operand in operands { @can_use(operand) }
+  claim result == values_in(operands, @whole.values)
+
   operands.map(operand => @value_of(operand))
 }

@@ -25,7 +25,8 @@ fn run_with(flag: Bool) -> Run {
   }
 
   stores = Stores.of(parser.parse(`origin store far: text { "a": "hello" } handler() {}`))
-  run(Split.of(plan) else panic("the plan is sound"), [:bool(flag)], stores)
+  whole = unsplit.run(plan.steps, [:bool(flag)], stores)
+  run(Split.of(plan) else panic("the plan is sound"), [:bool(flag)], stores, proof_only(whole))
 }
 
 test "each hand-over is one message" {

@@ -137,7 +137,7 @@ pub fn excludes(steps: [Step], earlier: [Test], later: [Test]) -> Bool {
   }
 }
 
-fn is_made_true(steps: [Step], id: Id, earlier: [Test], later: [Test]) -> Bool {
+pub fn is_made_true(steps: [Step], id: Id, earlier: [Test], later: [Test]) -> Bool {
   flag = steps.get(id) else return false
   flag.operation is :merge(Arm { guard, value: :constant(:bool(true)) }, _)
     and earlier.starts_with(guard)

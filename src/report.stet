@@ -5,25 +5,32 @@ import ./interpreter
 import ./machine { Delivery, Run }
 import ./naming
 import ./plan { Split, site_of }
-import ./syntax { Source }
+import ./syntax { Handler, Request, Source }
+import ./unsplit
 import ./values { Value }
 
 // Each request sees the writes of those before it.
 pub fn run_samples(source: Source, split: Split) -> List<Run> {
   var stores = Stores.of(source), runs = List<Run>()
   for request in source.requests {
-    run = machine.run(split, request.values, stores)
-
-    // The proofs start from the handler's steps, so this covers the passes that make those.
-    if run.effects != interpreter.run(source.handler, request, stores) {
-      panic("the split program differs from the handler")
-    }
-
+    run = run_request(source.handler, split, request, stores)
     stores.commit(run.effects)
     runs.push(run)
   }
 
   runs
+}
+
+fn run_request(handler: Handler, split: Split, request: Request, stores: Stores) -> Run {
+  // From the handler to its steps, this is checked on every call. From there on, it's proved.
+  claim result.effects == interpreter.run(handler, request, stores)
+
+  whole = unsplit.run(split.plan.steps, request.values, stores)
+  if whole.effects != interpreter.run(handler, request, stores) {
+    panic("the handler's steps don't do what the handler does")
+  }
+
+  machine.run(split, request.values, stores, proof_only(whole))
 }
 
 // A table with a row for each request.
