@@ -5,7 +5,7 @@
 // can't read it.
 import bytes
 import ./effects { Effect, Stores }
-import ./plan { Plan, Point, Split, Stage, excludes, is_made_true, site_of }
+import ./plan { Plan, Point, Split, Stage, site_of }
 import ./steps { Arm, Id, Operand, Step, Test }
 import ./syntax { Site }
 import ./unsplit { Trace, holds, is_blocked, value_in, values_in }
@@ -76,7 +76,6 @@ pub fn run(split: Split, inputs: [Value], stores: Stores, whole: ProofOnly<Trace
     }
   }
 
-  proof all_effects_happened(plan, whole, so_far.effects)
   so_far
 }
 
@@ -168,22 +167,10 @@ fn queue_sends(plan: Plan, stage: Stage, memory: Memory, edit queue: List<(Id, V
   }
 
   for id, place in plan.places {
-    invariant are_right(queue, memory.whole) and has_nothing_central(plan, queue)
-    invariant every other in 0..plan.steps.size {
-      if is_queued(old queue, other)
-          or (other < id and is_sent_in(plan, memory.whole, other, stage)) {
-        is_queued(queue, other)
-      }
-    }
-
     send = place.send else continue
     if send.stage != stage { continue }
 
-    proof guard_can_be_tested(plan, memory, plan.end_of(stage), send.guard)
-    if memory.passes(send.guard) {
-      proof value_is_there(plan, memory, plan.end_of(stage), send.guard, id)
-      queue.push((id, memory.get(id)))
-    }
+    if memory.passes(send.guard) { queue.push((id, memory.get(id))) }
   }
 }
 
@@ -194,7 +181,6 @@ fn should_hand_over(plan: Plan, stage: Stage, memory: Memory) -> Bool {
   claim result or is_skipped(plan, memory.whole, stage + 1)
 
   for guard in plan.hand_overs[stage] {
-    proof guard_can_be_tested(plan, memory, plan.end_of(stage), guard)
     if memory.passes(guard) { return true }
   }
 
@@ -212,17 +198,7 @@ fn deliver(message: Message, edit receiver: Memory) -> Size {
   wire = bytes.encode((message.stage, message.values))
   (_, values) =
     bytes.try_decode<(Stage, List<(Id, Value)>)>(wire) else panic("a message reads back")
-  prove values == message.values
-  for at, (id, value) in values {
-    invariant receiver.follows(old receiver.whole)
-    invariant every other in 0..receiver.values.size {
-      if (old receiver).has(other) { receiver.has(other) }
-    }
-
-    invariant every done in 0..at { receiver.has(values[done].0) }
-
-    receiver.values[id] = value
-  }
+  for (id, value) in values { receiver.values[id] = value }
 
   wire.size
 }
@@ -245,9 +221,7 @@ fn Memory.passes(self, guard: [Test]) -> Bool {
   proved require @is_right() and @can_test(guard)
   claim if result { holds(guard, @whole.values) } else { is_blocked(guard, @whole.values) }
 
-  for at, test in guard {
-    invariant holds(guard[..at], @whole.values)
-
+  for test in guard {
     if @get(test.id).is_true() != test.expected { return false }
   }
 

@@ -58,7 +58,7 @@ pub fn Plan.can_run(self, id: Id) -> Bool {
     }
 }
 
-pub fn Plan.can_send(self, id: Id) -> Bool {
+fn Plan.can_send(self, id: Id) -> Bool {
   step = @steps.get(id) else return false
   place = @places.get(id) else return false
   send = place.send else return true
@@ -69,7 +69,7 @@ pub fn Plan.can_send(self, id: Id) -> Bool {
     and @has_value(@end_of(send.stage), send.guard, id)
 }
 
-pub fn Plan.can_hand_over(self, stage: Stage) -> Bool {
+fn Plan.can_hand_over(self, stage: Stage) -> Bool {
   guards = @hand_overs.get(stage) else return false
   guards.all(guard => @is_public(guard) and @can_test(@end_of(stage), guard))
 }
@@ -103,15 +103,15 @@ pub fn Point.follows_send(self, stage: Stage) -> Bool {
   site_of(stage) != site_of(@stage) and stage < @stage
 }
 
-pub fn Plan.can_test(self, point: Point, guard: [Test]) -> Bool {
+fn Plan.can_test(self, point: Point, guard: [Test]) -> Bool {
   every at in 0..guard.size { @has_value(point, guard[..at], guard[at].id) }
 }
 
-pub fn Plan.can_use(self, point: Point, guard: [Test], operand: Operand) -> Bool {
+fn Plan.can_use(self, point: Point, guard: [Test], operand: Operand) -> Bool {
   if operand is :step(id) { @has_value(point, guard, id) } else { true }
 }
 
-pub fn Plan.can_try(self, point: Point, arm: Arm) -> Bool {
+fn Plan.can_try(self, point: Point, arm: Arm) -> Bool {
   @can_test(point, arm.guard) and @can_use(point, arm.guard, arm.value)
 }
 
@@ -128,7 +128,7 @@ pub fn Plan.keeps_its_turn(self, id: Id) -> Bool {
 
 // Whether the two guards can't both hold: they take different sides of an `if`, or the later one
 // tests that the handler didn't respond in a block that the earlier one is in.
-pub fn excludes(steps: [Step], earlier: [Test], later: [Test]) -> Bool {
+fn excludes(steps: [Step], earlier: [Test], later: [Test]) -> Bool {
   any at in 0..later.size {
     (at < earlier.size
         and earlier[at].id == later[at].id
@@ -137,7 +137,7 @@ pub fn excludes(steps: [Step], earlier: [Test], later: [Test]) -> Bool {
   }
 }
 
-pub fn is_made_true(steps: [Step], id: Id, earlier: [Test], later: [Test]) -> Bool {
+fn is_made_true(steps: [Step], id: Id, earlier: [Test], later: [Test]) -> Bool {
   flag = steps.get(id) else return false
   flag.operation is :merge(Arm { guard, value: :constant(:bool(true)) }, _)
     and earlier.starts_with(guard)

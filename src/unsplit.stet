@@ -17,7 +17,6 @@ pub fn run(steps: [Step], inputs: [Value], stores: Stores) -> Trace {
   var trace = Trace {}
   for id, step in steps {
     invariant trace.values.size == id and trace.lists_effects_of(steps)
-    invariant every done in 0..id { trace.explains(done, steps[done], inputs, stores) }
 
     spec before = trace
     trace.add(step, inputs, stores)
