@@ -77,6 +77,18 @@ test "the origin's work is grouped, unless an effect at the edge comes between" 
     == [1, 1, 1]
 }
 
+fn is_at_origin(effect: Effect) -> Bool {
+  effect.target is :read("far" | "vault") | :write("far" | "vault") | :call("audit")
+}
+
+test "with no branches or marked calculations, each run of effects at the origin is one trip" {
+  shape = Shape { has_branches: false, has_marks: false, has_releases: false }
+  for run in runs_of(random_program(each(0..200), shape)) {
+    expect run.round_trips()
+      == run.effects.chunks_by(is_at_origin).count(chunk => is_at_origin(chunk[0]))
+  }
+}
+
 fn times_body_is_sent(body: Str) -> List<Int> {
   runs_of(program_with(body)).map(run => {
     run.deliveries.sum(
