@@ -20,3 +20,24 @@
 5. What I marked for the edge or the origin runs there.
 6. Any handler without a mistake can be split, and saving bytes never adds a stage.
 7. The halves that are printed are the ones that are run and measured.
+
+## Other rules
+- No calculation fails. Division by zero, overflow, a search for an empty part (other than by
+  `contains` or `starts_with`) and a nil argument give nil. `==`, `!=` and `??` accept nil, and `if`,
+  `not`, `and` and `or` count it as false.
+- `and`, `or` and `??` skip their right side, and its reads, if the left one settles the answer.
+- A missing key, or a field that a request leaves out, is nil. Nothing is kept under a nil key.
+- Each sample request sees the writes of the ones before it.
+- `length` and `first` count characters. `lower` and `upper` change only ASCII letters.
+- A variable can't hide another. A calculation that nothing uses is dropped, even if it's marked.
+- Whatever is made under a central-only condition is central-only, even if it's released, and the edge
+  can have no effect there.
+- A write that depends on a central-only value has to be to a `central` store.
+- `central let x = pages[k]` protects that one read. To protect all of them, mark the store.
+- An `edge` variable's value can't release a central-only value, since the mark covers all of it.
+- With no size given, a text counts as 100 bytes, an int as 4 and a bool as 1. A kb is 1,000 bytes.
+  Sizes that add up to over 2 GB are rounded for the cut.
+- If the cut finds both sites as cheap, a calculation stays at the edge. A condition may then move to
+  the other site, at the cost of a few bytes, if it's known sooner there.
+- The bytes that are reported are those of the encoded messages, with no network headers.
+- A file is refused if it nests over 2,000 levels deep, or if a size is over 2^56 bytes.
