@@ -73,7 +73,7 @@ and any contents of the stores, it's **proved** that when the halves are run:
   order. That includes the response.
 - Neither reads a value that it hasn't computed or received.
 - No message carries the value of a step that's marked central-only.
-- A step that's marked for the edge or the origin only runs there.
+- A step that's marked for the edge or the origin only runs in one of that half's stages.
 
 That the steps do what the handler's text says is **checked on each sample request**, against a plain
 interpreter. A failure of either check is a bug in edgesplit, which then panics.
