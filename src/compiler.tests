@@ -41,8 +41,9 @@ test "a random handler is split, does the same, and sends the edge no central-on
 
 test "with nothing released, the edge gets the same messages whatever the central stores hold" {
   set_time_limit(120s)
-  program = random_program(each(0..600), Shape { has_releases: false })
-  changed = program.replace("\"{secret_prefix}1\"", `"a"`).replace("\"{secret_prefix}22\"", "nil")
+  seed = each(0..600)
+  program = random_program(seed, Shape { has_releases: false })
+  changed = random_program(seed, Shape { has_releases: false, has_other_secrets: true })
   expect changed != program
   expect messages_to_edge(program) == messages_to_edge(changed)
 }
@@ -78,7 +79,11 @@ test "the origin's work is grouped, unless an effect at the edge comes between" 
 }
 
 fn is_at_origin(effect: Effect) -> Bool {
-  effect.target is :read("far" | "vault") | :write("far" | "vault") | :call("audit")
+  match effect.target {
+    :read(store) | :write(store) => not store.starts_with("near")
+    :call(action) => action is "audit" | "ping" | "seal"
+    :respond => false
+  }
 }
 
 test "with no branches or marked calculations, each run of effects at the origin is one trip" {

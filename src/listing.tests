@@ -126,10 +126,8 @@ test "the printed halves have the handler's effects, and send the messages that 
   names = naming.names_for(split.plan.steps)
   stores = Stores.of(source)
   for request in source.requests {
-    var reader = Reader {
-      here: Map.of_pairs([("key", request.values[0]), ("n", request.values[1])]),
-    }
-
+    var reader = Reader { here: Map() }
+    for at, field in source.handler.fields { reader.here[field.name.text] = request.values[at] }
     reader.run(text, stores)
     expect reader.effects == interpreter.run(source.handler, request, stores)
 

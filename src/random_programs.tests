@@ -1,4 +1,5 @@
-// Writes random programs that have no mistakes, and use every part of the language.
+// Writes random programs that have no mistakes. coverage.tests checks that they use every part of
+// the language.
 import random
 import ./values { Type }
 
@@ -7,78 +8,158 @@ pub data Shape {
   has_branches: Bool = true,
   has_marks: Bool = true,
   has_releases: Bool = true,
+  has_other_secrets: Bool = false,  // Changes what the central stores hold, and nothing else.
 }
 
 // Every central-only text in the stores starts with this. Changing its case doesn't hide it.
 pub const secret_prefix = "$%"
 
+// The stores whose names begin with `near` are at the edge, `far` at the origin and `vault`
+// central.
 pub fn random_program(seed: Int, shape: Shape = Shape {}) -> Text {
   var writer = Writer { rng: random.new(seed), shape, budget: shape.statements }
-  writer.scope = [Known { name: "key", holds: :text }, Known { name: "n", holds: :int }]
+  writer.scope = [
+    Known { name: "key", holds: :text },
+    Known { name: "n", holds: :int },
+    Known { name: "flag", holds: :bool },
+  ]
+
   var body = ""
   while writer.budget > 0 { body.add(writer.statement(is_central: false)) }
+  body.add(writer.last_uses(3, is_central: false))
+  secrets: List<Text> = if shape.has_other_secrets {
+    [`"a": "a", "c": "2"`, `"a": 0, "c": 1`, `"a": false, "c": true`]
+  } else {
+    ["\"a\": \"{secret_prefix}1\", \"b\": \"{secret_prefix}22\"", `"a": 71, "b": -72`, `"a": true`]
+  }
+
   """
     edge store near: text ~{writer.size()} \{ "a": "b" }
+    edge store near_int: int \{ "a": 1, "b": 5 }
+    edge store near_bool: bool \{ "a": false, "b": true }
     origin store far: text ~{writer.size()} \{ "a": "c", "b": "a", "c": "12" }
-    central store vault: text ~{writer.size()} \{ "a": "{secret_prefix}1", "b": "{secret_prefix}22" }
+    origin store far_int: int ~8 \{ "a": 2, "c": -3 }
+    origin store far_bool: bool \{ "a": true, "c": false }
+    central store vault: text ~{writer.size()} \{ {secrets[0]} }
+    central store vault_int: int \{ {secrets[1]} }
+    central store vault_bool: bool \{ {secrets[2]} }
     edge action log(text)
+    edge action tally(int, bool)
     origin action audit(text)
-    handler(key: text ~{writer.size()}, n: int) \{
+    origin action ping()
+    central action seal(text, int, bool)
+    handler(key: text ~{writer.size()}, n: int, flag: bool) \{
     {body}respond 200, {writer.expression(:text, 2, false)}
     }
-    request(key: "a", n: 0) request(key: "b", n: 1) request(key: "c", n: 2) request()
-    request(key: "a", n: 3) request(key: "b", n: 0)
+    request(key: "a", n: 0, flag: true) request(key: "b", n: 1, flag: false)
+    request(key: "c", n: 2, flag: true) request()
+    request(key: "a", n: 3, flag: false) request(key: "b", n: 0, flag: true)
     """
 }
 
-data Known { name: Text, holds: Type, is_central: Bool = false, can_change: Bool = false }
+// In a template, T, I and B are a text, an int and a bool.
+const text_templates: [Str] = [
+  "(T ++ T)",
+  "(T ++ I)",
+  "(B ++ T)",
+  "(T ?? T)",
+  "copy(T)",
+  "lower(T)",
+  "upper(T)",
+  "first(T, I)",
+  "before(T, T)",
+  "after(T, T)",
+  "replace(T, T, T)",
+  "hash(T)",
+  "sign(T, T)",
+  "release(hash(T))",
+  "release(sign(T, T))",
+]
 
-type Writer { rng: random.Rng, shape: Shape, budget: Int, scope: List<Known> = [] }
+const int_templates: [Str] = [
+  "(I + I)", "(I - I)", "(I * I)", "(I / I)", "(I % I)", "(- I)", "(I ?? I)", "copy(I)", "int(T)",
+  "length(T)", "count(T, T)",
+]
+
+const bool_templates: [Str] = ["(B and B)", "(B or B)", "(not B)", "(B ?? B)", "copy(B)"]
+
+const comparisons: [Str] = [
+  "(T == T)", "(I == I)", "(B == B)", "(T != T)", "(T != nil)", "(I < I)", "(I <= I)", "(I > I)",
+  "(I >= I)", "contains(T, T)", "starts_with(T, T)",
+]
+
+table store_suffix(holds: Type) -> Str {
+  :text or :any => ""
+  :int          => "_int"
+  :bool         => "_bool"
+}
+
+data Known {
+  name: Text,
+  holds: Type,
+  is_central: Bool = false,
+  can_change: Bool = false,
+  mark: Text = "",
+}
+
+type Writer {
+  rng: random.Rng,
+  shape: Shape,
+  budget: Int,
+  scope: List<Known> = [],
+  is_at_edge: Bool = false,  // An `edge` mark would cover what's inside a `release` too.
+}
 
 fn Writer.size(edit self) -> Int { 1 << @rng.below(13) }
 fn Writer.pick(edit self, choices: [Str]) -> Text { choices[@rng.below(choices.size)] }
-fn Writer.text(edit self, may_be_central: Bool) -> Text { @expression(:text, 1, may_be_central) }
+fn Writer.any_type(edit self) -> Type { [Type.text, Type.text, Type.int, Type.bool][@rng.below(4)] }
 
 fn Writer.leaf(edit self, holds: Type, may_be_central: Bool) -> Text {
   fitting =
     @scope.filter(known => known.holds == holds and (may_be_central or not known.is_central))
-  if @rng.chance(0.8) and @rng.choice(fitting.last_items(4)) is some(known) { return known.name }
+  if @rng.chance(0.75) and @rng.choice(fitting.last_items(4)) is some(known) { return known.name }
   match holds {
-    :text => @pick([`"a"`, `"b"`, `"c"`, "nil"])
-    :int => @pick(["0", "1", "2", "-1"])
-    :bool | :any => @pick(["true", "false", "(n > 0)", `(key == "a")`])
+    :text => @pick([`"a"`, `"b"`, `"c"`, "nil", `""`, `"7"`, `"-2"`, `"a" "Bc"`, `"\u{e9}\n\"\\#"`])
+    :int => @pick(["0", "1", "2", "-1", "nil", "9223372036854775807", "-9223372036854775808"])
+    :bool | :any => @pick(["true", "false", "nil", "(n > 0)", `(key == "a")`])
   }
 }
 
-// In a template, T, I and B are a text, an int and a bool. P is a public text, and S may be
-// central.
-fn Writer.expression(edit self, holds: Type, depth: Int, may_be_central: Bool) -> Text {
-  if depth == 0 or @rng.chance(0.2) { return @leaf(holds, may_be_central) }
-  template = match holds {
-    :text => @pick([
-      "(T ++ T)", "upper(T)", "first(T, I)", "far[T]", "near[P]", "vault[T]", "(T ?? T)",
-      "release(hash(S))",
-    ])
-    :int => @pick(["(I + I)", "(I / I)", "(-I)", "length(T)"])
-    :bool | :any => @pick([
-      "(T == T)", "(T != nil)", "(I < I)", "(B and B)", "(B or B)", "(not B)", "release(S != S)",
-    ])
+fn Writer.template(edit self, holds: Type, may_be_central: Bool) -> Text {
+  // Where a central value is allowed, a read at the edge could come to depend on one.
+  if @rng.chance(if holds == :text { 0.33 } else { 0.15 }) {
+    return "{@pick(["far", if may_be_central { "vault" } else { "near" }])}{store_suffix(holds)}[T]"
   }
 
-  // Where a central value is allowed, a read at the edge could come to depend on one.
-  is_refused = template.starts_with(if may_be_central { "near" } else { "vault" })
-    or (template.starts_with("release") and not @shape.has_releases)
-    or (not @shape.has_branches
-      and depth > 1
-      and ["??", "and", "or"].any(word => template.contains(word)))
+  match holds {
+    :text => @pick(text_templates)
+    :int => @pick(int_templates)
+    :bool | :any => match @rng.below(5) {
+      0 | 1 => @pick(bool_templates)
+      2 | 3 => @pick(comparisons)
+      else => "release({@pick(comparisons)})"
+    }
+  }
+}
+
+fn Writer.expression(edit self, holds: Type, depth: Int, may_be_central: Bool) -> Text {
+  if depth == 0 or @rng.chance(0.2) { return @leaf(holds, may_be_central) }
+  template = @template(holds, may_be_central)
+  is_release = template.starts_with("release")
+  can_skip_a_read = depth > 1 and [" ?? ", " and ", " or "].any(word => template.contains(word))
+  is_refused = (is_release and (@is_at_edge or not @shape.has_releases))
+    or (can_skip_a_read and not @shape.has_branches)
   if is_refused { return @expression(holds, depth, may_be_central) }
 
+  @filled(template, depth - 1, may_be_central or is_release)
+}
+
+fn Writer.filled(edit self, template: Str, depth: Int, may_be_central: Bool) -> Text {
   template.char_list()
     .map(letter => match letter {
-      'T' => @expression(:text, depth - 1, may_be_central)
-      'I' => @expression(:int, depth - 1, may_be_central)
-      'B' => @expression(:bool, depth - 1, may_be_central)
-      'P' | 'S' => @expression(:text, depth - 1, letter == 'S')
+      'T' => @expression(:text, depth, may_be_central)
+      'I' => @expression(:int, depth, may_be_central)
+      'B' => @expression(:bool, depth, may_be_central)
       else => "{letter}"
     })
     .join("")
@@ -87,46 +168,66 @@ fn Writer.expression(edit self, holds: Type, depth: Int, may_be_central: Bool) -
 // A statement `is_central` if it's inside an `if` whose condition may be.
 fn Writer.statement(edit self, is_central: Bool) -> Text {
   @budget -= 1
-  match @rng.below(14) {
-    0 | 1 if not is_central => "log({@text(false)})\n"
-    2 if not is_central => "{@pick(["near", "far"])}[{@text(false)}] = {@text(false)}\n"
-    3 => "audit({@text(true)})\n"
-    4 => "vault[{@text(true)}] = {@text(true)}\n"
-    5..=7 if @shape.has_branches => @branch(is_central or @rng.chance(0.15))
+  line = match @rng.below(14) {
+    0 | 1 if not is_central => @filled(@pick(["log(T)", "tally(I, B)"]), 1, false)
+    2 if not is_central => @write(@pick(["near", "far"]), false)
+    3 => @filled(@pick(["audit(T)", "audit(T)", "ping()", "seal(T, I, B)"]), 1, true)
+    4 => @write("vault", true)
+    5..=7 if @shape.has_branches => @branch(is_central, not is_central)
     8..=10 => @assignment(is_central)
     else => @declaration(is_central or @rng.chance(0.2))
   }
+
+  "{line}\n"
+}
+
+fn Writer.write(edit self, store: Str, may_be_central: Bool) -> Text {
+  holds = @any_type()
+  key = @expression(:text, 1, may_be_central)
+  "{store}{store_suffix(holds)}[{key}] = {@expression(holds, 1, may_be_central)}"
 }
 
 fn Writer.declaration(edit self, is_central: Bool) -> Text {
-  holds = [Type.text, Type.text, Type.int, Type.bool][@rng.below(4)]
-  size = if @rng.chance(0.5) { " ~{@size()}" } else { "" }
-  var value = @expression(holds, 2, is_central), mark = ""
-  if @shape.has_marks and @rng.chance(0.2) { mark = @pick(["origin ", "central ", "edge "]) }
-
-  // An `edge` mark would cover what's inside a `release` too, now or in a later assignment.
-  if mark == "edge " and (is_central or value.contains("release")) { mark = "" }
-  if mark == "central " {
-    (mark, value) = if is_central { (mark, "copy({value})") } else { ("", value) }
+  var known = Known { name: "v{@scope.size}", holds: @any_type(), is_central }
+  known.can_change = @rng.chance(0.8)
+  if @shape.has_marks and @rng.chance(0.3) {
+    known.mark = @pick(["origin ", if is_central { "central " } else { "edge " }])
   }
 
-  name = "v{@scope.size}"
-  @scope.push(Known { name, holds, is_central, can_change: mark != "edge " })
-  "{mark}var {name}{size} = {value}\n"
+  size = if @rng.chance(0.5) { " ~{@size()}" } else { "" }
+  value = @value_for(known, if @rng.chance(0.2) { 3 } else { 2 })
+  @scope.push(known)
+  "{known.mark}{if known.can_change { "var" } else { "let" }} {known.name}{size} = {value}"
 }
 
 fn Writer.assignment(edit self, is_central: Bool) -> Text {
   changeable = @scope.filter(known => known.can_change and (known.is_central or not is_central))
   target = @rng.choice(changeable) else return @declaration(is_central)
-  value = @expression(target.holds, 1, target.is_central)
-  if target.is_central { "{target.name} = copy({value})\n" } else { "{target.name} = {value}\n" }
+  "{target.name} = {@value_for(target, 1)}"
 }
 
-fn Writer.branch(edit self, is_central: Bool) -> Text {
+fn Writer.value_for(edit self, variable: Known, depth: Int) -> Text {
+  @is_at_edge = variable.mark == "edge "
+  value = @expression(variable.holds, depth, variable.is_central)
+  @is_at_edge = false
+
+  // A central variable can't be another name for what the edge may have.
+  is_alias = @scope.any(known => known.name == value)
+  if variable.mark == "central " and is_alias { "copy({value})" } else { value }
+}
+
+// At most one side responds, so that more statements can follow.
+fn Writer.branch(edit self, is_in_central: Bool, may_respond: Bool) -> Text {
+  is_central = is_in_central or @rng.chance(0.15)
   condition = @expression(:bool, 2, is_central)
-  responder = if is_central { "neither" } else { @pick(["neither", "neither", "first", "second"]) }
-  first = @block(is_central, responder == "first")
-  "if {condition} {first} else {@block(is_central, responder == "second")}\n"
+  responder = if may_respond and not is_central { @pick(["", "", "first", "second"]) } else { "" }
+  first = "if {condition} {@block(is_central, responder == "first")}"
+  if responder == "second" { return "{first} else {@block(is_central, true)}" }
+  match @rng.below(4) {
+    0 => first
+    1 => "{first} else {@branch(is_central, may_respond)}"
+    else => "{first} else {@block(is_central, false)}"
+  }
 }
 
 fn Writer.block(edit self, is_central: Bool, responds: Bool) -> Text {
@@ -136,7 +237,30 @@ fn Writer.block(edit self, is_central: Bool, responds: Bool) -> Text {
     if @budget > 0 { body.add(@statement(is_central)) }
   }
 
-  if responds { body.add("respond {400 + @budget}, {@text(false)}\n") }
+  body.add(@last_uses(outer_size, is_central))
+  if responds { body.add(@ending()) }
   @scope.truncate(outer_size)
   "\{\n{body}}"
+}
+
+// Passes some of the variables from `first` on to actions, since what nothing uses is dropped.
+fn Writer.last_uses(edit self, first: Size, is_central: Bool) -> Text {
+  var lines = ""
+  for known in copy @scope[first..] {
+    if not @rng.chance(if known.mark == "" { 0.2 } else { 0.7 }) { continue }
+    action = if is_central or known.is_central { "audit" } else { @pick(["audit", "log"]) }
+    lines.add("{action}({known.name} ++ \"\")\n")
+  }
+
+  lines
+}
+
+// Responds on every path.
+fn Writer.ending(edit self) -> Text {
+  if @rng.chance(0.1) {
+    return "if {@expression(:bool, 1, false)} {@block(false, true)} else {@block(false, true)}\n"
+  }
+
+  status = if @rng.chance(0.2) { @expression(:int, 1, false) } else { "{400 + @budget}" }
+  "respond {status}, {@expression(:text, 1, false)}\n"
 }
