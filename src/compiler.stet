@@ -9,5 +9,6 @@ import ./syntax { Source }
 pub fn compile(source: Source) -> Split {
   steps = narrowing.narrow(lowering.lower(source))
   stages = placement.place(steps)
-  Split.of(messages.plan_messages(steps, stages)) else panic("the compiler made an unsound plan")
+  Split.of(messages.plan_messages(steps, stages), source)
+    else panic("the compiler made an unsound plan")
 }

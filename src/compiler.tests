@@ -48,6 +48,24 @@ test "with nothing released, the edge gets the same messages whatever the centra
   expect messages_to_edge(program) == messages_to_edge(changed)
 }
 
+test "a handler that may leak is refused, or else tells the edge nothing" {
+  set_time_limit(120s)
+  var refusals = 0
+  for seed in 0..1000 {
+    shape = Shape { has_releases: false, has_leaks: true }
+    messages = messages_to_edge(random_program(seed, shape)) catch mistake {
+      expect mistake.message.contains("central-only")
+      refusals += 1
+      continue
+    }
+
+    changed = random_program(seed, Shape { ..shape, has_other_secrets: true })
+    expect messages == messages_to_edge(changed)
+  }
+
+  expect 100 < refusals < 900
+}
+
 test "a calculation at the edge can be used under a central-only condition" {
   expect trips(`edge let x = hash(body) if keys[path] != nil { audit(x) } respond 200, ""`)
     == [1, 1, 1]

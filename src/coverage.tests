@@ -22,6 +22,7 @@ fn step_features(step: Step, value: Value, source: Source) -> List<Text> {
   match step.operation {
     :calculate(function, _) => {
       features.push("{step.mark?.name else "free"} {function.name}")
+      if step.is_released { features.push("release {function.name}") }
       if value != :nil { features.push("{function.name} gives a value") }
     }
     :effect(:read(name), _) => if value != :nil {
@@ -51,6 +52,7 @@ test "the random programs keep every calculation under every mark, and every kin
 
   for function in Function.all {
     wanted.push("{function.name} gives a value")
+    if function.can_release { wanted.push("release {function.name}") }
     for mark in marks { wanted.push("{mark} {function.name}") }
   }
 

@@ -75,6 +75,10 @@ fn Lowering.add_release(edit self, inner: Expression, at: Size) -> Id {
   id = @add_calculation(function, arguments, inner.at)
   stays_central =
     @variable_mark == :central or @here.guard.any(test => @steps[test.id].is_central())
-  if @steps[id].is_central() and not stays_central { @steps[id].mark = :origin }
+  if @steps[id].is_central() and not stays_central {
+    @steps[id].mark = :origin
+    @steps[id].is_released = true
+  }
+
   id
 }

@@ -8,11 +8,11 @@ const if_set: Guard = [Test { id: 0, expected: true }]
 fn run_with(flag: Bool) -> Run {
   plan = Plan {
     steps: [
-      Step { operation: :input(0) },
-      Step { operation: :effect(:read("far"), [:constant(:text("a"))]) },
-      Step { guard: if_set, operation: :effect(:call("log"), []) },
-      Step { operation: :effect(:call("audit"), []) },
-      Step { operation: :effect(:call("log"), [:step(1)]) },
+      Step { operation: :input(0), mark: :edge },
+      Step { operation: :effect(:read("far"), [:constant(:text("a"))]), mark: :origin },
+      Step { guard: if_set, operation: :effect(:call("log"), []), mark: :edge },
+      Step { operation: :effect(:call("audit"), []), mark: :origin },
+      Step { operation: :effect(:call("log"), [:step(1)]), mark: :edge },
     ],
     places: [
       Place { stage: 0, send: Send { stage: 0, guard: [] } },
@@ -24,9 +24,13 @@ fn run_with(flag: Bool) -> Run {
     hand_overs: [[[]], [if_set], [[]], [[]], []],
   }
 
-  stores = Stores.of(parser.parse(`origin store far: text { "a": "hello" } handler() {}`))
+  source = parser.parse(
+    `origin store far: text { "a": "hello" } edge action log() origin action audit() handler() {}`
+  )
+  stores = Stores.of(source)
   whole = unsplit.run(plan.steps, [:bool(flag)], stores)
-  run(Split.of(plan) else panic("the plan is sound"), [:bool(flag)], stores, proof_only(whole))
+  split = Split.of(plan, source) else panic("the plan is sound")
+  run(split, [:bool(flag)], stores, proof_only(whole))
 }
 
 test "each hand-over is one message" {

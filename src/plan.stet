@@ -3,8 +3,9 @@
 // The work is done in stages. The edge has the even ones, and the origin the odd ones. A stage runs
 // its steps, and queues what it has to send. Then it either hands over to the next stage, with all
 // that's queued in one message, or skips that stage and carries on with the one after.
+import ./marks
 import ./steps { Arm, Guard, Id, Operand, Step, Test }
-import ./syntax { Site }
+import ./syntax { Site, Source }
 
 pub type Stage = Size
 
@@ -24,11 +25,13 @@ pub data Plan {
 }
 
 // A plan that has passed the check. Only these can be printed or run.
-pub type Split { pub readonly plan: Plan }
+pub type Split { pub readonly plan: Plan, pub readonly source: ProofOnly<Source> }
   claim @plan.is_sound()
+  claim marks.are_sound(@plan.steps, @source)
 
-pub fn Split.of(take plan: Plan) -> Split? {
-  if plan.is_sound() { Split { plan } } else { none }
+pub fn Split.of(take plan: Plan, source: Source) -> Split? {
+  if not (plan.is_sound() and marks.are_sound(plan.steps, source)) { return none }
+  Split { plan, source: proof_only(source) }
 }
 
 // The moment in a stage when it has run its steps that come before `next`.

@@ -1,3 +1,9 @@
+import ./parser
+
+fn declarations() -> Source {
+  parser.parse(`origin store far: text edge action log(text) handler() {}`)
+}
+
 const if_set: Guard = [Test { id: 0, expected: true }]
 const if_clear: Guard = [Test { id: 0, expected: false }]
 
@@ -23,10 +29,10 @@ fn sound_plan() -> Plan {
 fn is_refused(damage: fn(edit Plan)) -> Bool {
   var plan = sound_plan()
   damage(edit plan)
-  Split.of(plan) is none
+  Split.of(plan, declarations()) is none
 }
 
-test "a sound plan passes" { expect Split.of(sound_plan()) is not none }
+test "a sound plan passes" { expect Split.of(sound_plan(), declarations()) is not none }
 
 test "a value has to arrive before it's used" {
   expect is_refused(plan => plan.places[each(0..3)].send = none)
@@ -44,6 +50,23 @@ test "a stage with work to do can't be skipped" {
 test "marks are kept" {
   expect is_refused(plan => plan.steps[2].mark = :central)
   expect is_refused(plan => plan.places[3].stage = 1)
+}
+
+test "a mark that was lost before the plan was made is noticed" {
+  var plan = sound_plan()
+  plan.steps.push(Step {
+    guard: if_set,
+    operation: :calculate(:same, [:constant(:nil)]),
+    mark: :central,
+  })
+
+  plan.steps.push(Step { guard: if_set, operation: :calculate(:upper, [:step(4)]), mark: :central })
+  plan.places.extend([Place { stage: 1 }, Place { stage: 1 }])
+  expect Split.of(plan, declarations()) is not none
+
+  plan.steps[5].mark = none
+  plan.places[5].send = Send { stage: 1, guard: if_set }
+  expect plan.is_sound() and Split.of(plan, declarations()) is none
 }
 
 test "no message depends on a central-only condition" {

@@ -1,5 +1,5 @@
-// Writes random programs that have no mistakes. coverage.tests checks that they use every part of
-// the language.
+// Writes random programs, which have no mistakes unless leaks are asked for. coverage.tests checks
+// that they use every part of the language.
 import random
 import ./values { Type }
 
@@ -8,6 +8,7 @@ pub data Shape {
   has_branches: Bool = true,
   has_marks: Bool = true,
   has_releases: Bool = true,
+  has_leaks: Bool = false,  // Now and then uses a central-only value where that's a mistake.
   has_other_secrets: Bool = false,  // Changes what the central stores hold, and nothing else.
 }
 
@@ -143,6 +144,10 @@ fn Writer.template(edit self, holds: Type, may_be_central: Bool) -> Text {
 }
 
 fn Writer.expression(edit self, holds: Type, depth: Int, may_be_central: Bool) -> Text {
+  if @shape.has_leaks and not may_be_central and @rng.chance(0.06) {
+    return @expression(holds, depth, true)
+  }
+
   if depth == 0 or @rng.chance(0.2) { return @leaf(holds, may_be_central) }
   template = @template(holds, may_be_central)
   is_release = template.starts_with("release")

@@ -32,7 +32,8 @@ pub data Step {
   operation: Operation,
   holds: Type = :any,
   size: Size = 0,
-  mark: Mark? = none,  // The compiler chooses where a step with no mark runs.
+  mark: Mark? = none,         // The compiler chooses where a step with no mark runs.
+  is_released: Bool = false,  // The edge may have its value, though not that of an argument.
   name: Text? = none,
   follows: List<Id> = [],  // For an effect, those that can come just before it.
 }
