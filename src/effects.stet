@@ -31,8 +31,12 @@ pub fn Stores.of(source: Source) -> Stores {
 
 // The result of an effect, which sees the writes among its request's `earlier` ones.
 pub fn Stores.answer(self, earlier: [Effect], effect: Effect) -> Value {
+  claim result == answer_from(self, earlier, effect)
+
   (:read(store), [:text(key)]) = (effect.target, effect.values) else return :nil
-  for _, past in reverse earlier {
+  for at, past in reverse earlier {
+    invariant held_after(self, earlier, store, key) == held_after(self, earlier[..at], store, key)
+
     if past.target is :write(written)
         and written == store
         and past.values is [:text(written_key), value]
@@ -44,9 +48,35 @@ pub fn Stores.answer(self, earlier: [Effect], effect: Effect) -> Value {
   @entries.get((store, key)) else :nil
 }
 
+pub spec fn answer_from(stores: Stores, earlier: [Effect], effect: Effect) -> Value {
+  if effect.target is :read(store) and effect.values is [:text(key)] {
+    held_after(stores, earlier, store, key)
+  } else {
+    :nil
+  }
+}
+
+// What a store holds under a key after these effects: the last value that was written there.
+pub spec fn held_after(stores: Stores, effects: [Effect], store: Text, key: Text) -> Value {
+  last = effects.last() else return stores.entries.get((store, key)) else :nil
+  if last.target == :write(store) and last.values is [:text(written), value] and written == key {
+    value
+  } else {
+    held_after(stores, effects[..effects.size - 1], store, key)
+  }
+}
+
 // Keeps a finished request's writes for the next one.
 pub fn Stores.commit(edit self, effects: [Effect]) {
-  for effect in effects {
+  claim every store: Text, key: Text {
+    held_after(self, [], store, key) == held_after(old self, effects, store, key)
+  }
+
+  for at, effect in effects {
+    invariant every store: Text, key: Text {
+      held_after(self, [], store, key) == held_after(old self, effects[..at], store, key)
+    }
+
     if effect.target is :write(store) and effect.values is [:text(key), value] {
       @entries[(store, key)] = value
     }

@@ -1,6 +1,7 @@
 // What a list of steps means: running them in order on one machine. The proofs compare the split
 // program with this.
 import ./effects { Effect, Stores }
+import ./history { History, history_of }
 import ./steps { Arm, Id, Operand, Step, Test }
 import ./values { Value, apply, calculate }
 
@@ -13,10 +14,12 @@ pub data Trace {
 
 pub fn run(steps: [Step], inputs: [Value], stores: Stores) -> Trace {
   claim result.is_run_of(steps, inputs, stores)
+  claim result.ends_like(history_of(steps, inputs, stores))
 
   var trace = Trace {}
   for id, step in steps {
     invariant trace.values.size == id and trace.lists_effects_of(steps)
+    invariant trace.ends_like(history_of(steps[..id], inputs, stores))
 
     spec before = trace
     trace.add(step, inputs, stores)
@@ -40,6 +43,14 @@ fn Trace.add(edit self, step: Step, inputs: [Value], stores: Stores) {
     }
 
   claim @explains(old @values.size, step, inputs, stores)
+  claim every before: History {
+    if (old self).ends_like(before)
+        and before.inputs == inputs
+        and identical(before.stores, stores) {
+      @values == before.values + [before.value_of(step, before.effects())]
+        and @effects == before.effects() + before.effects_of(step)
+    }
+  }
 
   @positions.push(@effects.size)
   if not @passes(step.guard) {
@@ -101,6 +112,10 @@ pub spec fn Trace.is_run_of(self, steps: [Step], inputs: [Value], stores: Stores
   @values.size == steps.size
     and @lists_effects_of(steps)
     and every id in 0..steps.size { @explains(id, steps[id], inputs, stores) }
+}
+
+pub spec fn Trace.ends_like(self, history: History) -> Bool {
+  @values == history.values and @effects == history.effects()
 }
 
 // The effects come from steps that ran, in the order of those steps.

@@ -1,0 +1,58 @@
+// What a list of steps means, as a value that proofs can compare. `unsplit.run` is proved to agree.
+import ./effects { Effect, Stores, answer_from }
+import ./steps { Arm, Operand, Step, Test }
+import ./unsplit { holds, value_in, values_in }
+import ./values { Value, calculate }
+
+// One request's run of some steps, in order and on one machine.
+pub spec data History {
+  inputs: List<Value>,
+  stores: Stores,
+  values: List<Value>,                 // Each step's value, which is nil if it didn't run.
+  effects_before: List<List<Effect>>,  // For each step, and then for the end.
+}
+
+pub spec fn History.effects_at(self, id: Int) -> [Effect] { @effects_before.get(id) else [] }
+pub spec fn History.effects(self) -> [Effect] { @effects_at(@values.size) }
+
+pub spec fn history_of(steps: [Step], inputs: [Value], stores: Stores) -> History {
+  claim result.inputs == inputs and identical(result.stores, stores)
+  claim result.values.size == steps.size and result.effects_before.size == steps.size + 1
+  claim result.effects_at(0) == []
+
+  step = steps.last() else return History { inputs, stores, values: [], effects_before: [[]] }
+  before = history_of(steps[..steps.size - 1], inputs, stores)
+  History {
+    inputs,
+    stores,
+    values: before.values + [before.value_of(step, before.effects())],
+    effects_before: before.effects_before + [before.effects() + before.effects_of(step)],
+  }
+}
+
+// The value of a step that comes after these effects.
+pub spec fn History.value_of(self, step: Step, earlier: [Effect]) -> Value {
+  if not holds(step.guard, @values) { return :nil }
+  match step.operation {
+    :input(field) => @inputs.get(field) else :nil
+    :calculate(function, operands) => calculate(function, values_in(operands, @values)) else :nil
+    :merge(first, second) => if holds(first.guard, @values) {
+      value_in(first.value, @values)
+    } else if holds(second.guard, @values) {
+      value_in(second.value, @values)
+    } else {
+      :nil
+    }
+    :effect(target, operands) =>
+      answer_from(@stores, earlier, Effect { target, values: values_in(operands, @values) })
+  }
+}
+
+// A step has one effect or none.
+pub spec fn History.effects_of(self, step: Step) -> [Effect] {
+  if step.operation is :effect(target, operands) and holds(step.guard, @values) {
+    [Effect { target, values: values_in(operands, @values) }]
+  } else {
+    []
+  }
+}
