@@ -56,3 +56,28 @@ pub spec fn History.effects_of(self, step: Step) -> [Effect] {
     []
   }
 }
+
+pub proof fn grows_by_a_step(steps: [Step], id: Int, inputs: [Value], stores: Stores) {
+  spec before = history_of(steps[..id], inputs, stores)
+  spec after = history_of(steps[..id + 1], inputs, stores)
+
+  require 0 <= id < steps.size
+
+  claim after.values == before.values + [before.value_of(steps[id], before.effects())]
+  claim after.effects() == before.effects() + before.effects_of(steps[id])
+}
+
+// Later steps only add to a history.
+pub proof fn stays_as_it_was(steps: [Step], count: Int, inputs: [Value], stores: Stores) {
+  spec early = history_of(steps[..count], inputs, stores)
+  spec whole = history_of(steps, inputs, stores)
+
+  require 0 <= count <= steps.size
+
+  claim early.values.is_prefix_of(whole.values)
+  claim early.effects_before.is_prefix_of(whole.effects_before)
+
+  if count < steps.size {
+    stays_as_it_was(steps[..steps.size - 1], count, inputs, stores)
+  }
+}

@@ -6,8 +6,10 @@
 import bytes
 import ./effects { Effect, Stores }
 import ./plan { Plan, Point, Split, Stage, site_of }
+import ./secrecy { public_values }
 import ./steps { Arm, Id, Operand, Step, Test }
 import ./syntax { Site }
+import ./traffic { Sent, hands_over, messages_for, queued_in, traffic_before }
 import ./unsplit { Trace, holds, is_blocked, value_in, values_in }
 import ./values { Value, apply }
 
@@ -44,6 +46,10 @@ pub fn run(split: Split, inputs: [Value], stores: Stores, whole: ProofOnly<Trace
       and has_nothing_central(split.plan, delivery.message.values)
   }
 
+  // Which messages there are, and all that's in them, follows from the values that aren't.
+  spec public = public_values(split.plan.steps, whole.values)
+  claim result.carries(messages_for(split.plan, public))
+
   plan = split.plan
   var running = Memory.new(plan.steps.size, proof_only(whole))
   var waiting = Memory.new(plan.steps.size, proof_only(whole))
@@ -59,6 +65,10 @@ pub fn run(split: Split, inputs: [Value], stores: Stores, whole: ProofOnly<Trace
       are_right(delivery.message.values, whole)
         and has_nothing_central(plan, delivery.message.values)
     }
+
+    spec traffic = traffic_before(plan, public, stage)
+
+    invariant site == traffic.site and queue == traffic.queue and so_far.carries(traffic.messages)
 
     if site_of(stage) != site {
       proof skipped_stage_is_idle(plan, whole, stage)
@@ -77,6 +87,12 @@ pub fn run(split: Split, inputs: [Value], stores: Stores, whole: ProofOnly<Trace
   }
 
   so_far
+}
+
+pub spec fn Run.carries(self, messages: [Sent]) -> Bool {
+  @deliveries.size == messages.size and every at, delivery in @deliveries {
+    delivery.message.stage == messages[at].stage and delivery.message.values == messages[at].values
+  }
 }
 
 pub spec fn are_right(queue: [(Id, Value)], whole: Trace) -> Bool {
@@ -166,7 +182,12 @@ fn queue_sends(plan: Plan, stage: Stage, memory: Memory, edit queue: List<(Id, V
     }
   }
 
+  spec public = public_values(plan.steps, memory.whole.values)
+  claim queue == old queue + queued_in(plan, public, stage, plan.places.size)
+
   for id, place in plan.places {
+    invariant queue == old queue + queued_in(plan, public, stage, id)
+
     send = place.send else continue
     if send.stage != stage { continue }
 
@@ -179,6 +200,7 @@ fn should_hand_over(plan: Plan, stage: Stage, memory: Memory) -> Bool {
     and plan.is_sound()
     and memory.is_ready(plan, plan.end_of(stage))
   claim result or is_skipped(plan, memory.whole, stage + 1)
+  claim result == hands_over(plan, public_values(plan.steps, memory.whole.values), stage)
 
   for guard in plan.hand_overs[stage] {
     if memory.passes(guard) { return true }

@@ -1,0 +1,45 @@
+// The messages of a request, worked out from the plan and the steps' values alone. Only proofs use
+// this.
+import ./plan { Plan, site_of }
+import ./steps { Id }
+import ./syntax { Site }
+import ./unsplit { holds }
+import ./values { Value }
+
+// A message, and the stage at which its receiver carries on.
+pub spec data Sent { stage: Int, values: List<(Id, Value)> }
+
+pub spec data Traffic { site: Site, queue: List<(Id, Value)>, messages: List<Sent> }
+
+pub spec fn messages_for(plan: Plan, values: [Value]) -> [Sent] {
+  traffic_before(plan, values, plan.hand_overs.size).messages
+}
+
+pub spec fn traffic_before(plan: Plan, values: [Value], next: Size) -> Traffic {
+  if next == 0 { return Traffic { site: :edge, queue: [], messages: [] } }
+  stage = next - 1
+  before = traffic_before(plan, values, stage)
+  if site_of(stage) != before.site { return before }
+
+  queue = before.queue + queued_in(plan, values, stage, plan.places.size)
+  if not hands_over(plan, values, stage) { return Traffic { ..before, queue } }
+  Traffic {
+    site: before.site.other(),
+    queue: [],
+    messages: before.messages + [Sent { stage: next, values: queue }],
+  }
+}
+
+// What a stage queues of the steps before `next`.
+pub spec fn queued_in(plan: Plan, values: [Value], stage: Int, next: Id) -> [(Id, Value)] {
+  if next == 0 { return [] }
+  id: Id = next - 1
+  before = queued_in(plan, values, stage, id)
+  send = plan.places.get(id)?.send else return before
+  if send.stage != stage or not holds(send.guard, values) { return before }
+  before + [(id, values.get(id) else :nil)]
+}
+
+pub spec fn hands_over(plan: Plan, values: [Value], stage: Int) -> Bool {
+  plan.hand_overs.get(stage) is some(guards) and any guard in guards { holds(guard, values) }
+}
