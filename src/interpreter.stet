@@ -1,6 +1,7 @@
-// Runs the handler as it was written, on one machine. This defines what a program means, and the
-// split program is compared with it, so it shares nothing with the compiler but the syntax tree.
+// Runs the handler as it was written, on one machine. The split program is compared with this, so
+// it shares nothing with the compiler but the syntax tree.
 import ./effects { Effect, Stores, Target }
+import ./meaning { State, after_block, after_statement, all_evaluated, evaluated }
 import ./syntax { Expression, Handler, Request, Statement }
 import ./values { Value, apply }
 
@@ -11,28 +12,53 @@ type Interpreter {
   effects: List<Effect> = [],
 }
 
+spec fn Interpreter.state(self) -> State {
+  State { variables: SpecMap.of(@variables), effects: @effects }
+}
+
 // The request's effects, of which the last is its response. The handler must have no mistakes.
 pub fn run(handler: Handler, request: Request, stores: Stores) -> List<Effect> {
+  claim result == meaning.effects_of(handler, request.values, stores)
+
   var interpreter = Interpreter { stores }
-  for at, field in handler.fields { interpreter.variables[field.name.text] = request.values[at] }
+  for at, field in handler.fields {
+    invariant identical(
+      SpecMap.of(interpreter.variables),
+      meaning.variables_for(handler.fields[..at], request.values),
+    )
+
+    interpreter.variables[field.name.text] = request.values[at]
+  }
+
   interpreter.run_block(handler.body)
   interpreter.effects
 }
 
 fn Interpreter.run_block(edit self, statements: [Statement]) {
-  for statement in statements {
-    match statement.command {
-      :declare(variable, expression) => @assign(variable.name.text, expression)
-      :assign(name, expression) => @assign(name.text, expression)
-      :write(store, key, value) => _ = @perform(:write(store.text), [key, value])
-      :call(action, arguments) => _ = @perform(:call(action.text), arguments)
-      :branch(condition, if_true, if_false) => {
-        if @evaluate(condition).is_true() { @run_block(if_true) } else { @run_block(if_false) }
-      }
-      :respond(status, body) => _ = @perform(:respond, [status, body])
-    }
+  claim identical(@stores, old @stores)
+  claim identical(@state(), after_block(statements, (old self).state(), @stores))
 
-    if @effects.last() is some(Effect { target: :respond, .. }) { return }
+  for at, statement in statements {
+    invariant identical(@stores, old @stores)
+    invariant identical(@state(), after_block(statements[..at], (old self).state(), @stores))
+
+    if @effects.last() is not some(Effect { target: :respond, .. }) { @run_statement(statement) }
+  }
+}
+
+fn Interpreter.run_statement(edit self, statement: Statement) {
+  claim identical(@stores, old @stores)
+  claim identical(@state(), after_statement(statement, (old self).state(), @stores))
+
+  match statement.command {
+    :declare(variable, expression) => @assign(variable.name.text, expression)
+    :assign(name, expression) => @assign(name.text, expression)
+    :write(store, key, value) => _ = @perform(:write(store.text), @evaluate_all([key, value]))
+    :call(action, arguments) => _ = @perform(:call(action.text), @evaluate_all(arguments))
+    :branch(condition, if_true, if_false) => {
+      if @evaluate(condition).is_true() { @run_block(if_true) } else { @run_block(if_false) }
+    }
+    :respond(status, body) => _ = @perform(:respond, @evaluate_all([status, body]))
   }
 }
 
@@ -41,23 +67,54 @@ fn Interpreter.assign(edit self, name: Str, expression: Expression) {
   @variables[name] = value
 }
 
-fn Interpreter.perform(edit self, target: Target, arguments: [Expression]) -> Value {
-  effect = Effect { target, values: arguments.map(argument => @evaluate(argument)) }
+fn Interpreter.perform(edit self, target: Target, take values: List<Value>) -> Value {
+  effect = Effect { target, values }
   answer = @stores.answer(@effects, effect)
   @effects.push(effect)
   answer
 }
 
+fn Interpreter.evaluate_all(edit self, arguments: [Expression]) -> List<Value> {
+  claim identical(@stores, old @stores)
+  claim identical((result, @state()), all_evaluated(arguments, (old self).state(), @stores))
+
+  var values = List<Value>()
+  for at, argument in arguments {
+    invariant identical(@stores, old @stores)
+    invariant identical(
+      (values, @state()),
+      all_evaluated(arguments[..at], (old self).state(), @stores),
+    )
+
+    values.push(@evaluate(argument))
+  }
+
+  values
+}
+
 fn Interpreter.evaluate(edit self, expression: Expression) -> Value {
+  claim identical(@stores, old @stores)
+  claim identical((result, @state()), evaluated(expression, (old self).state(), @stores))
+
   match expression.form {
     :literal(value) => value
     :variable(name) => @variables[name.text]
-    :read(store, key) => @perform(:read(store.text), [key])
+    :read(store, key) => @perform(:read(store.text), [@evaluate(key)])
     :release(inner) => @evaluate(inner)
     :apply(function, arguments) => {
-      first = @evaluate(arguments[0])
-      if function.is_settled_by(first) { return first }
-      apply(function, [first] + arguments[1..].map(argument => @evaluate(argument)))
+      var values: List<Value> = [@evaluate(arguments[0])]
+      if function.is_settled_by(values[0]) { return values[0] }
+      for at in 1..arguments.size {
+        invariant identical(@stores, old @stores)
+        invariant identical(
+          (values, @state()),
+          all_evaluated(arguments[..at], (old self).state(), @stores),
+        )
+
+        values.push(@evaluate(arguments[at]))
+      }
+
+      apply(function, values)
     }
   }
 }

@@ -1,0 +1,117 @@
+// What a handler's text means. The proofs compare the split program with this, and the interpreter
+// is proved to follow it.
+import ./effects { Effect, Stores, Target, answer_from }
+import ./syntax { Expression, Field, Handler, Statement }
+import ./values { Value, calculate }
+
+// No variable can hide another, so one map serves for all scopes.
+pub spec data State { variables: SpecMap<Text, Value>, effects: List<Effect> }
+
+pub spec fn State.has_responded(self) -> Bool {
+  @effects.last() is some(effect) and effect.target == :respond
+}
+
+// The effects of a request, of which the last is its response.
+pub spec fn effects_of(handler: Handler, inputs: [Value], stores: Stores) -> [Effect] {
+  start = State { variables: variables_for(handler.fields, inputs), effects: [] }
+  after_block(handler.body, start, stores).effects
+}
+
+pub spec fn variables_for(fields: [Field], inputs: [Value]) -> SpecMap<Text, Value> {
+  field = fields.last() else return SpecMap<Text, Value>()
+  at = fields.size - 1
+  variables_for(fields[..at], inputs).with_entry(field.name.text, inputs.get(at) else :nil)
+}
+
+// Nothing runs after a response.
+pub spec fn after_block(statements: [Statement], start: State, stores: Stores) -> State {
+  if statements.is_empty() { return start }
+  last = statements.size - 1
+  state = after_block(statements[..last], start, stores)
+  if state.has_responded() { state } else { after_statement(statements[last], state, stores) }
+}
+
+pub spec fn after_statement(statement: Statement, state: State, stores: Stores) -> State {
+  match statement.command {
+    :declare(variable, expression) => after_assigning(variable.name.text, expression, state, stores)
+    :assign(name, expression) => after_assigning(name.text, expression, state, stores)
+    :write(store, key, value) => after_performing(:write(store.text), [key, value], state, stores)
+    :call(action, arguments) => after_performing(:call(action.text), arguments, state, stores)
+    :respond(status, body) => after_performing(:respond, [status, body], state, stores)
+    :branch(condition, if_true, if_false) => {
+      (value, tested) = evaluated(condition, state, stores)
+      if value.is_true() {
+        after_block(if_true, tested, stores)
+      } else {
+        after_block(if_false, tested, stores)
+      }
+    }
+  }
+}
+
+pub spec fn after_assigning(
+  name: Text,
+  expression: Expression,
+  state: State,
+  stores: Stores,
+) -> State {
+  (value, after) = evaluated(expression, state, stores)
+  State { ..after, variables: after.variables.with_entry(name, value) }
+}
+
+pub spec fn after_performing(
+  target: Target,
+  arguments: [Expression],
+  state: State,
+  stores: Stores,
+) -> State {
+  (values, after) = all_evaluated(arguments, state, stores)
+  after.with_effect(Effect { target, values })
+}
+
+pub spec fn State.with_effect(self, effect: Effect) -> State {
+  State { ..self, effects: @effects + [effect] }
+}
+
+// An expression's value, and the state after its reads.
+pub spec fn evaluated(expression: Expression, state: State, stores: Stores) -> (Value, State) {
+  claim identical(result.1.variables, state.variables)
+  claim if result.1.has_responded() { state.has_responded() }
+
+  match expression.form {
+    :literal(value) => (value, state)
+    :variable(name) => (state.variables.get(name.text) else :nil, state)
+    :release(inner) => evaluated(inner, state, stores)
+    :read(store, key) => {
+      (value, after) = evaluated(key, state, stores)
+      read = Effect { target: :read(store.text), values: [value] }
+      (answer_from(stores, after.effects, read), after.with_effect(read))
+    }
+    :apply(function, arguments) => {
+      if not arguments.is_empty() {
+        (first, after) = evaluated(arguments[0], state, stores)
+        if function.is_settled_by(first) { return (first, after) }
+      }
+
+      (values, after) = all_evaluated(arguments, state, stores)
+      (calculate(function, values) else :nil, after)
+    }
+  }
+}
+
+// Arguments are evaluated from left to right.
+pub spec fn all_evaluated(
+  arguments: [Expression],
+  state: State,
+  stores: Stores,
+) -> ([Value], State) {
+  claim result.0.size == arguments.size
+  claim identical(result.1.variables, state.variables)
+  claim if result.1.has_responded() { state.has_responded() }
+
+  if arguments.is_empty() { return ([], state) }
+  last = arguments.size - 1
+  (values, before) = all_evaluated(arguments[..last], state, stores)
+  (value, after) = evaluated(arguments[last], before, stores)
+  (values + [value], after)
+}
