@@ -1,7 +1,7 @@
 // What a list of steps means, as a value that proofs can compare. `unsplit.run` is proved to agree.
 import ./effects { Effect, Stores, answer_from }
-import ./steps { Arm, Operand, Step, Test }
-import ./unsplit { holds, value_in, values_in }
+import ./steps { Guard, Operand, Operation, Step }
+import ./unsplit { holds, is_made, value_in, values_in }
 import ./values { Value, calculate }
 
 // One request's run of some steps, in order and on one machine.
@@ -80,4 +80,23 @@ pub proof fn stays_as_it_was(steps: [Step], count: Int, inputs: [Value], stores:
   if count < steps.size {
     stays_as_it_was(steps[..steps.size - 1], count, inputs, stores)
   }
+}
+
+// ## The same, as facts about a finished history
+
+// These are its first steps.
+pub spec fn History.fits(self, steps: [Step]) -> Bool {
+  every id, step in steps { @explains(id, step.guard, step.operation) }
+}
+
+pub spec fn History.explains(self, id: Int, guard: Guard, operation: Operation) -> Bool {
+  opaque
+  step = Step { guard, operation }
+  0 <= id < @values.size
+    and @values[id] == @value_of(step, @effects_at(id))
+    and @effects_at(id + 1) == @effects_at(id) + @effects_of(step)
+}
+
+pub spec fn History.gives(self, operand: Operand, value: Value) -> Bool {
+  is_made(operand, @values) and value_in(operand, @values) == value
 }

@@ -1,11 +1,14 @@
 // Turns a handler into steps, and finds its mistakes on the way.
-import ./effects { Target }
+import ./effects { Effect, Stores, Target, answer_from }
+import ./history { History }
+import ./meaning { State, all_evaluated, applied, evaluated, read_from }
 import ./sizes
 import ./steps { Arm, Guard, Id, Operand, Operation, Step, Test }
 import ./syntax { Expression, Field, Mark, Mistake, Name, Source, Statement, Store, Variable }
-import ./values { Function, Type }
+import ./unsplit { holds, is_made, value_in, values_in }
+import ./values { Function, Type, Value, calculate }
 
-part lowering_expressions, lowering_marks
+part lowering_expressions, lowering_marks, proofs/lowering
 
 data Binding { variable: Variable, value: Operand }
 
@@ -43,6 +46,10 @@ fn Lowering.add_step(
   at: Size,
   mark: Mark? = none,
 ) -> Id {
+  claim if succeeds {
+    @has_added(old self, old operation, result) and identical(@here, old @here)
+  }
+
   size = Size.of(sizes.estimate(@steps, operation, holds))
     else fail Mistake { at, message: "this value's size would be over 70 petabytes" }
 
@@ -60,6 +67,10 @@ fn Lowering.add_effect(
   at: Size,
   mark: Mark,
 ) -> Id {
+  claim if succeeds {
+    @has_added(old self, :effect(old target, old operands), result)
+  }
+
   id = @add_step(:effect(target, operands), holds, at, mark)
   @steps[id].follows = replace(edit @here.last_effects, [id])
   id

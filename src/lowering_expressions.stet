@@ -2,6 +2,8 @@ part of lowering
 
 // Adds the steps of an expression that has to be of this type.
 fn Lowering.operand(edit self, expression: Expression, wanted: Type) -> Operand {
+  claim if succeeds { @computes(old self, expression, result) }
+
   value: Operand = match expression.form {
     :literal(literal) => :constant(literal)
     :variable(name) => (@here.bindings.get(name.text) else fail unknown("variable", name)).value
@@ -19,25 +21,38 @@ fn Lowering.operand(edit self, expression: Expression, wanted: Type) -> Operand 
 }
 
 fn Lowering.operands(edit self, arguments: [Expression], types: [Type], at: Size) -> List<Operand> {
+  claim if succeeds { @computes_all(old self, arguments, result) }
+
   if arguments.size != types.size {
     wanted = types.size.with_noun("argument", "arguments")
     fail Mistake { at, message: "expected {wanted}, but this has {arguments.size}" }
   }
 
   var operands = List<Operand>()
-  for index, argument in arguments { operands.push(@operand(argument, types[index])) }
+  for index, argument in arguments {
+    invariant @computes_all(old self, arguments[..index], operands)
+
+    operands.push(@operand(argument, types[index]))
+  }
+
   operands
 }
 
 fn Lowering.add_copy(edit self, value: Operand, at: Size) -> Id {
+  claim if succeeds { @copies(old self, value, result) }
+
   @add_step(:calculate(:same, [value]), value.holds(@steps), at)
 }
 
 fn Lowering.as_step(edit self, value: Operand, at: Size) -> Id {
+  claim if succeeds { @copies(old self, value, result) }
+
   if value is :step(id) { id } else { @add_copy(value, at) }
 }
 
 fn Lowering.add_read(edit self, name: Name, key: Expression) -> Id {
+  claim if succeeds { @computes_read(old self, name, key, :step(result)) }
+
   (field, store_mark) = @find_store(name)
   mark = @mark_of_read(store_mark, name)
   id = @add_effect(:read(name.text), [@operand(key, :text)], field.holds, name.at, mark)
@@ -51,19 +66,23 @@ fn Lowering.add_calculation(
   arguments: [Expression],
   at: Size,
 ) -> Id {
+  claim if succeeds { @computes_call(old self, function, arguments, :step(result)) }
+
   if function is not (:equal | :unequal | :either | :both | :or_else) {
     operands = @operands(arguments, function.parameters, at)
     return @add_step(:calculate(function, operands), function.gives, at)
   }
 
   // These take two values of one type.
-  left = @operand(arguments[0], function.parameters[0])
+  [first, second] = arguments else panic("an infix operator has two sides")
+  proof pair_is_evaluated(arguments)
+  left = @operand(first, function.parameters[0])
   wanted = if function.parameters[1] == :any { left.holds(@steps) } else { function.parameters[1] }
-  if function is :either | :both | :or_else and reads_a_store(arguments[1]) {
-    return @add_short_circuit(function, left, arguments[1], wanted, at)
+  if function is :either | :both | :or_else and reads_a_store(second) {
+    return @add_short_circuit(function, left, second, wanted, at)
   }
 
-  right = @operand(arguments[1], wanted)
+  right = @operand(second, wanted)
   holds = if function == :or_else { @known_type(wanted, right) } else { function.gives }
   @add_step(:calculate(function, [left, right]), holds, at)
 }
@@ -73,6 +92,9 @@ fn Lowering.known_type(self, wanted: Type, value: Operand) -> Type {
 }
 
 fn reads_a_store(expression: Expression) -> Bool {
+  claim result or has_no_effect(expression)
+
+  proof call_has_no_effect(expression)
   match expression.form {
     :literal(_) | :variable(_) => false
     :read(_, _) => true
@@ -90,6 +112,11 @@ fn Lowering.add_short_circuit(
   wanted: Type,
   at: Size,
 ) -> Id {
+  proved require function is :either | :both | :or_else
+  claim if succeeds {
+    @computes_rest(old self, function, left, right, :step(result))
+  }
+
   id = if function == :or_else {
     @add_step(:calculate(:equal, [left, :constant(:nil)]), :bool, at)
   } else {

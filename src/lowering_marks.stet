@@ -36,6 +36,8 @@ fn Lowering.uses_central(self, step: Step) -> Bool {
 
 // Adds the value of a marked variable. The mark covers every calculation in the expression.
 fn Lowering.marked_operand(edit self, expression: Expression, holds: Type, mark: Mark) -> Operand {
+  claim if succeeds { @computes(old self, expression, result) }
+
   first_new = @steps.size
   @variable_mark = mark
   var value = @operand(expression, holds)
@@ -68,6 +70,8 @@ fn Lowering.mark_of_read(self, store_mark: Mark, name: Name) -> Mark {
 
 // Lets the edge have the result of a comparison or a digest, though it's made at the origin.
 fn Lowering.add_release(edit self, inner: Expression, at: Size) -> Id {
+  claim if succeeds { @computes(old self, inner, :step(result)) }
+
   refusal = Mistake { at, message: "only a comparison, a `hash` or a `sign` can be released" }
   :apply(function, arguments) = inner.form else fail refusal
   if not function.can_release { fail refusal }

@@ -2,13 +2,17 @@
 // is proved to follow it.
 import ./effects { Effect, Stores, Target, answer_from }
 import ./syntax { Expression, Field, Handler, Statement }
-import ./values { Value, calculate }
+import ./values { Function, Value, calculate }
 
 // No variable can hide another, so one map serves for all scopes.
 pub spec data State { variables: SpecMap<Text, Value>, effects: List<Effect> }
 
 pub spec fn State.has_responded(self) -> Bool {
   @effects.last() is some(effect) and effect.target == :respond
+}
+
+pub spec fn State.has_only_read_since(self, before: State) -> Bool {
+  identical(@variables, before.variables) and if @has_responded() { before.has_responded() }
 }
 
 // The effects of a request, of which the last is its response.
@@ -75,28 +79,47 @@ pub spec fn State.with_effect(self, effect: Effect) -> State {
 
 // An expression's value, and the state after its reads.
 pub spec fn evaluated(expression: Expression, state: State, stores: Stores) -> (Value, State) {
-  claim identical(result.1.variables, state.variables)
-  claim if result.1.has_responded() { state.has_responded() }
+  claim result.1.has_only_read_since(state)
 
   match expression.form {
     :literal(value) => (value, state)
     :variable(name) => (state.variables.get(name.text) else :nil, state)
     :release(inner) => evaluated(inner, state, stores)
-    :read(store, key) => {
-      (value, after) = evaluated(key, state, stores)
-      read = Effect { target: :read(store.text), values: [value] }
-      (answer_from(stores, after.effects, read), after.with_effect(read))
-    }
-    :apply(function, arguments) => {
-      if not arguments.is_empty() {
-        (first, after) = evaluated(arguments[0], state, stores)
-        if function.is_settled_by(first) { return (first, after) }
-      }
-
-      (values, after) = all_evaluated(arguments, state, stores)
-      (calculate(function, values) else :nil, after)
-    }
+    :read(store, key) => read_from(store.text, key, state, stores)
+    :apply(function, arguments) => applied(function, arguments, state, stores)
   }
+}
+
+pub spec fn read_from(
+  store: Text,
+  key: Expression,
+  state: State,
+  stores: Stores,
+) -> (Value, State) {
+  claim result.1.has_only_read_since(state)
+
+  (value, after) = evaluated(key, state, stores)
+  read = Effect { target: :read(store), values: [value] }
+  (answer_from(stores, after.effects, read), after.with_effect(read))
+}
+
+// `and`, `or` and `??` skip their right side if the left one settles the answer.
+pub spec fn applied(
+  function: Function,
+  arguments: [Expression],
+  state: State,
+  stores: Stores,
+) -> (Value, State) {
+  require arguments.size <= Size.max_items()
+  claim result.1.has_only_read_since(state)
+
+  if not arguments.is_empty() {
+    (first, after) = evaluated(arguments[0], state, stores)
+    if function.is_settled_by(first) { return (first, after) }
+  }
+
+  (values, after) = all_evaluated(arguments, state, stores)
+  (calculate(function, values) else :nil, after)
 }
 
 // Arguments are evaluated from left to right.
@@ -106,8 +129,7 @@ pub spec fn all_evaluated(
   stores: Stores,
 ) -> ([Value], State) {
   claim result.0.size == arguments.size
-  claim identical(result.1.variables, state.variables)
-  claim if result.1.has_responded() { state.has_responded() }
+  claim result.1.has_only_read_since(state)
 
   if arguments.is_empty() { return ([], state) }
   last = arguments.size - 1
