@@ -1,6 +1,6 @@
 // What a list of steps means, as a value that proofs can compare. `unsplit.run` is proved to agree.
 import ./effects { Effect, Stores, answer_from }
-import ./steps { Guard, Operand, Operation, Step }
+import ./steps { Guard, Operand, Operation, Step, Test }
 import ./unsplit { holds, is_made, value_in, values_in }
 import ./values { Value, calculate }
 
@@ -99,4 +99,8 @@ pub spec fn History.explains(self, id: Int, guard: Guard, operation: Operation) 
 
 pub spec fn History.gives(self, operand: Operand, value: Value) -> Bool {
   is_made(operand, @values) and value_in(operand, @values) == value
+}
+
+pub spec fn History.passes(self, test: Test) -> Bool {
+  test.id < @values.size and @values[test.id].is_true() == test.expected
 }

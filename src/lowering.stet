@@ -1,7 +1,10 @@
 // Turns a handler into steps, and finds its mistakes on the way.
 import ./effects { Effect, Stores, Target, answer_from }
 import ./history { History }
-import ./meaning { State, all_evaluated, applied, evaluated, read_from }
+import ./meaning {
+  State, after_assigning, after_block, after_branch, after_statement, all_evaluated, applied,
+  evaluated, read_from,
+}
 import ./sizes
 import ./steps { Arm, Guard, Id, Operand, Operation, Step, Test }
 import ./syntax { Expression, Field, Mark, Mistake, Name, Source, Statement, Store, Variable }
@@ -13,12 +16,13 @@ part lowering_expressions, lowering_marks, proofs/lowering
 data Binding { variable: Variable, value: Operand }
 
 // What's known at one point of the handler.
-data Point {
+type Point {
   guard: Guard = [],
   bindings: Map<Text, Binding> = Map(),
   last_effects: List<Id> = [],
   has_responded: Bool = false,
 }
+  claim every name, binding in @bindings { binding.variable.name.text == name }
 
 type Lowering {
   source: read Source,
@@ -29,11 +33,35 @@ type Lowering {
 }
 
 pub fn lower(source: Source) -> List<Step> {
+  // Any run of the steps has the effects that the handler's text gives that request.
+  claim if succeeds {
+    every run: History {
+      if run.fits(result) and run.effects_at(0) == [] {
+        run.effects_at(result.size) == meaning.effects_of(source.handler, run.inputs, run.stores)
+      }
+    }
+  }
+
   var lowering = Lowering { source }
-  for index, field in source.handler.fields { lowering.add_input(index, field) }
+  for index, field in source.handler.fields {
+    invariant lowering.has_inputs(source.handler.fields[..index])
+
+    lowering.add_input(index, field)
+  }
+
+  spec start = lowering
   lowering.add_block(source.handler.body)
   if not lowering.here.has_responded {
     fail Mistake { at: source.handler.end, message: "the handler can get here without responding" }
+  }
+
+  prove every run: History {
+    if run.fits(lowering.steps) and run.effects_at(0) == [] {
+      start.starts_in(run, State {
+        variables: meaning.variables_for(source.handler.fields, run.inputs),
+        effects: [],
+      })
+    }
   }
 
   lowering.steps
@@ -82,6 +110,8 @@ fn Lowering.add_input(edit self, index: Size, field: Field) {
 }
 
 fn Lowering.name_step(edit self, id: Id, variable: Variable) {
+  claim @rebinds(old self, variable, :step(id))
+
   @steps[id].name = variable.name.text
   if variable.size is some(size) { @steps[id].size = size }
   @here.bindings[variable.name.text] = Binding { variable, value: :step(id) }
@@ -92,7 +122,12 @@ fn unknown(what: Str, name: Name) -> Mistake {
 }
 
 fn Lowering.add_block(edit self, statements: [Statement]) {
-  for statement in statements {
+  proved require not @here.has_responded
+  claim if succeeds { @follows_block(old self, statements) }
+
+  for at, statement in statements {
+    invariant @follows_block(old self, statements[..at])
+
     if @here.has_responded {
       fail Mistake { at: statement.at, message: "this can't run, since the handler has responded" }
     }
@@ -102,6 +137,9 @@ fn Lowering.add_block(edit self, statements: [Statement]) {
 }
 
 fn Lowering.add_statement(edit self, statement: Statement) {
+  proved require not @here.has_responded
+  claim if succeeds { @follows_statement(old self, statement) }
+
   match statement.command {
     :declare(variable, expression) => {
       name = variable.name
@@ -144,6 +182,11 @@ fn Lowering.find_store(self, name: Name) -> (Field, Mark) {
 }
 
 fn Lowering.assign(edit self, variable: Variable, expression: Expression, holds: Type) {
+  proved require not @here.has_responded
+  claim if succeeds {
+    @follows_assignment(old self, variable.name.text, expression)
+  }
+
   first_new = @steps.size
   value = if variable.mark is some(mark) {
     @marked_operand(expression, holds, mark)
@@ -166,6 +209,9 @@ fn Lowering.add_branch(
   if_true: [Statement],
   if_false: [Statement],
 ) {
+  proved require not @here.has_responded
+  claim if succeeds { @follows_branch(old self, condition, if_true, if_false) }
+
   id = @as_step(@operand(condition, :bool), condition.at)
   first_exit = @exits.size
   true_end = @add_side(Test { id, expected: true }, if_true)
@@ -184,6 +230,9 @@ fn Lowering.add_branch(
 
 // Adds one side of an `if`, and returns the point at its end.
 fn Lowering.add_side(edit self, test: Test, statements: [Statement]) -> Point {
+  proved require not @here.has_responded
+  claim if succeeds { @follows_side(old self, test, statements, result) }
+
   start = copy @here
   first_exit = @exits.size
   @here.guard.push(test)
@@ -199,7 +248,12 @@ fn Lowering.add_side(edit self, test: Test, statements: [Statement]) -> Point {
 
 // Keeps the rest of the handler from running if it responded inside the `if` that just ended.
 fn Lowering.avoid_exits(edit self, first_exit: Size, at: Size) {
+  proved require first_exit <= @exits.size
+  claim if succeeds { @avoids(old self, first_exit, @exits.size) }
+
   for index in first_exit..@exits.size {
+    invariant @avoids(old self, first_exit, index)
+
     taken = Arm { guard: @exits[index], value: :constant(:bool(true)) }
     id = @add_step(:merge(taken, Arm { guard: [], value: :constant(:bool(false)) }), :bool, at)
     @steps[id].name = "responded"
@@ -208,8 +262,19 @@ fn Lowering.avoid_exits(edit self, first_exit: Size, at: Size) {
 }
 
 fn Lowering.join(edit self, true_end: Point, false_end: Point, at: Size) {
+  proved require true_end.has_names_of(@here) and @here.has_names_of(true_end)
+  claim if succeeds {
+    @only_rebinds(old self)
+      and every name, _ in @here.bindings { @has_joined(name, true_end, false_end) }
+  }
+
   @here.last_effects = Set.of(true_end.last_effects + false_end.last_effects).keys()
   for name, binding in true_end.bindings {
+    invariant @only_rebinds(old self)
+    invariant every done, _ in @here.bindings {
+      _rest.has(done) or @has_joined(done, true_end, false_end)
+    }
+
     first = binding.value
     second = false_end.bindings[name].value
     if first == second {

@@ -42,14 +42,23 @@ pub spec fn after_statement(statement: Statement, state: State, stores: Stores) 
     :write(store, key, value) => after_performing(:write(store.text), [key, value], state, stores)
     :call(action, arguments) => after_performing(:call(action.text), arguments, state, stores)
     :respond(status, body) => after_performing(:respond, [status, body], state, stores)
-    :branch(condition, if_true, if_false) => {
-      (value, tested) = evaluated(condition, state, stores)
-      if value.is_true() {
-        after_block(if_true, tested, stores)
-      } else {
-        after_block(if_false, tested, stores)
-      }
-    }
+    :branch(condition, if_true, if_false) =>
+      after_branch(condition, if_true, if_false, state, stores)
+  }
+}
+
+pub spec fn after_branch(
+  condition: Expression,
+  if_true: [Statement],
+  if_false: [Statement],
+  state: State,
+  stores: Stores,
+) -> State {
+  (value, tested) = evaluated(condition, state, stores)
+  if value.is_true() {
+    after_block(if_true, tested, stores)
+  } else {
+    after_block(if_false, tested, stores)
   }
 }
 

@@ -186,3 +186,193 @@ spec fn Lowering.computes_all(
     }
   }
 }
+
+// ## Statements
+
+spec fn Point.is_reached(self, run: History) -> Bool {
+  not @has_responded and holds(@guard, run.values)
+}
+
+spec fn Point.has_names_of(self, other: Point) -> Bool {
+  every name, _ in other.bindings { @bindings.has(name) }
+}
+
+// The run gets here just if the handler hasn't responded, and then it has the handler's variables.
+spec fn Point.matches(self, run: History, state: State) -> Bool {
+  if state.has_responded() {
+    not @is_reached(run)
+  } else {
+    @is_reached(run) and @binds(run, state.variables)
+  }
+}
+
+spec fn Lowering.has_exited(self, run: History, first_exit: Int) -> Bool {
+  any at, exit in @exits { at >= first_exit and holds(exit, run.values) }
+}
+
+// What holds of any statements, whatever they compute. A run that doesn't get to their start
+// doesn't get to their end, and the new exits are the ways in which one that does may leave them
+// early.
+spec fn Lowering.moves_on_from(self, before: Lowering) -> Bool {
+  @adds_to(before)
+    and @here.has_names_of(before.here)
+    and before.exits.is_prefix_of(@exits)
+    and every run: History {
+      if run.fits(@steps) {
+        (before.here.is_reached(run) or not @here.is_reached(run))
+          and (@here.has_responded
+            or @has_exited(run, before.exits.size)
+              == (before.here.is_reached(run) and not @here.is_reached(run)))
+      }
+    }
+}
+
+spec fn Lowering.starts_in(self, run: History, state: State) -> Bool {
+  @is_in(run, state) and not state.has_responded()
+}
+
+spec fn Lowering.ends_in(self, run: History, state: State) -> Bool {
+  @here.matches(run, state) and @effects_in(run) == state.effects
+}
+
+spec fn Lowering.follows_block(self, before: Lowering, statements: [Statement]) -> Bool {
+  @moves_on_from(before) and every run: History, state: State {
+    if run.fits(@steps) and before.starts_in(run, state) {
+      @ends_in(run, after_block(statements, state, run.stores))
+    }
+  }
+}
+
+spec fn Lowering.follows_statement(self, before: Lowering, statement: Statement) -> Bool {
+  @moves_on_from(before) and every run: History, state: State {
+    if run.fits(@steps) and before.starts_in(run, state) {
+      @ends_in(run, after_statement(statement, state, run.stores))
+    }
+  }
+}
+
+spec fn Lowering.follows_assignment(
+  self,
+  before: Lowering,
+  name: Text,
+  expression: Expression,
+) -> Bool {
+  @moves_on_from(before) and every run: History, state: State {
+    if run.fits(@steps) and before.starts_in(run, state) {
+      @ends_in(run, after_assigning(name, expression, state, run.stores))
+    }
+  }
+}
+
+spec fn Lowering.follows_branch(
+  self,
+  before: Lowering,
+  condition: Expression,
+  if_true: [Statement],
+  if_false: [Statement],
+) -> Bool {
+  @moves_on_from(before) and every run: History, state: State {
+    if run.fits(@steps) and before.starts_in(run, state) {
+      @ends_in(run, after_branch(condition, if_true, if_false, state, run.stores))
+    }
+  }
+}
+
+spec fn Lowering.has_inputs(self, fields: [Field]) -> Bool {
+  @here.guard == [] and not @here.has_responded and every run: History {
+    if run.fits(@steps) {
+      @effects_in(run) == run.effects_at(0)
+        and @here.binds(run, meaning.variables_for(fields, run.inputs))
+    }
+  }
+}
+
+// ## Variables
+
+// Nothing has changed but what the variables stand for.
+spec fn Lowering.keeps_its_place(self, before: Lowering) -> Bool {
+  @here.guard == before.here.guard
+    and @here.has_responded == before.here.has_responded
+    and @exits == before.exits
+    and @adds_no_effect_to(before)
+}
+
+spec fn Lowering.rebinds(self, before: Lowering, variable: Variable, value: Operand) -> Bool {
+  @keeps_its_place(before)
+    and @here.bindings.get(variable.name.text) == Binding { variable, value }
+    and every other: Text {
+      other == variable.name.text or @here.bindings.get(other) == before.here.bindings.get(other)
+    }
+}
+
+spec fn Lowering.only_rebinds(self, before: Lowering) -> Bool {
+  @keeps_its_place(before) and @here.has_names_of(before.here) and before.here.has_names_of(@here)
+}
+
+// ## The sides of an `if`
+
+spec fn Lowering.enters(self, run: History, test: Test) -> Bool {
+  holds(@here.guard, run.values) and run.passes(test)
+}
+
+spec fn Lowering.follows_side(
+  self,
+  before: Lowering,
+  test: Test,
+  statements: [Statement],
+  end: Point,
+) -> Bool {
+  identical(@here, before.here)
+    and end.has_names_of(@here)
+    and @here.has_names_of(end)
+    and before.exits.is_prefix_of(@exits)
+    and every run: History {
+      if run.fits(@steps) {
+        run.fits(before.steps)
+          and (before.enters(run, test)
+            or (not end.is_reached(run) and @effects_in(run) == before.effects_in(run)))
+          and @has_exited(run, before.exits.size)
+            == (before.enters(run, test) and not end.is_reached(run))
+      }
+    }
+    and every run: History, state: State {
+      if run.fits(@steps) and before.starts_in(run, state) and run.passes(test) {
+        end.matches(run, after_block(statements, state, run.stores))
+          and @effects_in(run) == after_block(statements, state, run.stores).effects
+      }
+    }
+}
+
+// The guard now also says that none of these exits was taken.
+spec fn Lowering.avoids(self, before: Lowering, first_exit: Size, end: Int) -> Bool {
+  identical(@here.bindings, before.here.bindings)
+    and @here.has_responded == before.here.has_responded
+    and @exits == before.exits
+    and @adds_no_effect_to(before)
+    and every run: History {
+      if run.fits(@steps) {
+        holds(@here.guard, run.values)
+          == (holds(before.here.guard, run.values)
+            and not any at, exit in @exits { first_exit <= at < end and holds(exit, run.values) })
+      }
+    }
+}
+
+// The variable has the value that it had at the end of the side that ran.
+spec fn Lowering.has_joined(self, name: Text, true_end: Point, false_end: Point) -> Bool {
+  every run: History {
+    if run.fits(@steps) and holds(@here.guard, run.values) {
+      if holds(true_end.guard, run.values) {
+        @here.carries_over(true_end, name, run)
+      } else {
+        not holds(false_end.guard, run.values) or @here.carries_over(false_end, name, run)
+      }
+    }
+  }
+}
+
+spec fn Point.carries_over(self, from: Point, name: Text, run: History) -> Bool {
+  @bindings.get(name) is some(now)
+    and from.bindings.get(name) is some(was)
+    and if is_made(was.value, run.values) { run.gives(now.value, value_in(was.value, run.values)) }
+}
