@@ -104,3 +104,9 @@ pub spec fn History.gives(self, operand: Operand, value: Value) -> Bool {
 pub spec fn History.passes(self, test: Test) -> Bool {
   test.id < @values.size and @values[test.id].is_true() == test.expected
 }
+
+pub spec fn History.starts_like(self, other: History) -> Bool {
+  @inputs == other.inputs
+    and identical(@stores, other.stores)
+    and @effects_at(0) == other.effects_at(0)
+}

@@ -1,8 +1,23 @@
 // Moves each calculation into the innermost branch that holds all its uses, and drops the ones that
 // have none. A request then never visits the origin for a value that only another branch needs.
+import ./history { History }
+import ./rearrangement { Rearrangement }
+import ./scoping { is_in_order, is_well_scoped }
 import ./steps { Arm, Guard, Id, Operand, Step, Test, public_part, shared_size }
 
-pub fn narrow(take steps: List<Step>) -> List<Step> {
+pub fn narrow(steps: [Step]) -> List<Step> {
+  claim is_in_order(steps) and is_in_order(result)
+  claim if is_well_scoped(result) { rearrangement.has_same_effects(steps, result) }
+
+  (narrowed, old_ids) = in_order_of_need(with_narrow_guards(steps))
+  if not (Rearrangement { before: steps, after: narrowed, old_ids }).is_faithful() {
+    panic("narrowing changed what the steps do")
+  }
+
+  narrowed
+}
+
+fn with_narrow_guards(take steps: List<Step>) -> List<Step> {
   var needed_under = List<Guard?>.filled(steps.size, none)
   for id in reverse 0..steps.size {
     if not is_kept_in_place(steps[id]) {
@@ -21,14 +36,16 @@ pub fn narrow(take steps: List<Step>) -> List<Step> {
     })
   }
 
-  in_order_of_need(steps)
+  steps
 }
 
 fn is_kept_in_place(step: Step) -> Bool { step.operation is :input(_) | :effect(_, _) }
 
 // Puts each calculation just before its first use, and so after the conditions of its new guard.
-fn in_order_of_need(steps: [Step]) -> List<Step> {
-  var ordered = List<Step>(), new_ids = List<Id?>.filled(steps.size, none)
+// Also returns where each step was.
+fn in_order_of_need(steps: [Step]) -> (List<Step>, List<Id>) {
+  var ordered = List<Step>(), old_ids = List<Id>()
+  var new_ids = List<Id?>.filled(steps.size, none)
   for root, step in steps {
     if not is_kept_in_place(step) { continue }
 
@@ -44,12 +61,13 @@ fn in_order_of_need(steps: [Step]) -> List<Step> {
       } else {
         new_ids[id] = ordered.size
         ordered.push(renumbered(steps[id], new_ids))
+        old_ids.push(id)
         _ = waiting.pop()
       }
     }
   }
 
-  ordered
+  (ordered, old_ids)
 }
 
 fn renumbered(take step: Step, new_ids: [Id?]) -> Step {

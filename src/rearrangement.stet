@@ -1,0 +1,112 @@
+// Checks that narrowing only dropped, moved and guarded calculations, and that it kept every mark.
+import ./history { History, history_of }
+import ./steps { Arm, Id, Operand, Step, Test }
+import ./scoping { is_in_order, is_scoped_guard, is_well_scoped, tests_only_before }
+import ./unsplit { holds, value_in, values_in }
+
+part proofs/rearrangement
+
+// `old_ids` has the position in `before` of each step in `after`.
+pub data Rearrangement { before: [Step], after: [Step], old_ids: [Id] }
+
+pub fn Rearrangement.is_faithful(self) -> Bool {
+  claim if result {
+    @keeps_marks() and is_in_order(@before) and is_in_order(@after)
+  }
+
+  claim if result and is_well_scoped(@after) { has_same_effects(@before, @after) }
+
+  if not (is_in_order(@before) and is_in_order(@after) and @old_ids.size == @after.size) {
+    return false
+  }
+
+  var next: Id = 0  // The effects before this step of `before` have all been found.
+  for id, step in @after {
+    invariant next <= @before.size and every done in 0..id { @is_same_step(done) }
+    invariant every was: History, now: History {
+      if is_well_scoped(@after) and @are_runs(was, now) { @agree_up_to(was, now, id, next) }
+    }
+
+    if not @is_same_step(id) { return false }
+    spec was_next = next
+    if step.is_effect() {
+      if @old_ids[id] < next or not @has_no_effects(next, @old_ids[id]) { return false }
+      next = @old_ids[id] + 1
+    }
+
+    prove every was: History, now: History {
+      if is_well_scoped(@after) and @are_runs(was, now) { @agree_up_to(was, now, id + 1, next) }
+    } by {
+      step_agrees(self, was, now, id, was_next)
+    }
+  }
+
+  if not @has_no_effects(next, @before.size) { return false }
+  prove every was: History {
+    if was.fits(@before) { was.effects_at(@before.size) == was.effects_at(next) }
+  } by {
+    effects_stay(self, was, next, @before.size)
+  }
+
+  true
+}
+
+pub spec fn has_same_effects(before: [Step], after: [Step]) -> Bool {
+  every was: History, now: History {
+    if was.fits(before) and now.fits(after) and now.starts_like(was) {
+      now.effects_at(after.size) == was.effects_at(before.size)
+    }
+  }
+}
+
+pub spec fn Rearrangement.keeps_marks(self) -> Bool {
+  @old_ids.size == @after.size and every id, old_id in @old_ids {
+    old_id < @before.size and @after[id].mark == @before[old_id].mark
+  }
+}
+
+fn Rearrangement.has_no_effects(self, from: Id, to: Id) -> Bool {
+  to <= @before.size and every id in from..to { not @before[id].is_effect() }
+}
+
+fn Rearrangement.is_same_step(self, id: Id) -> Bool {
+  now = @after.get(id) else return false
+  was = @before.get(@old_ids.get(id) else return false) else return false
+  now.mark == was.mark
+    and now.is_released == was.is_released
+    and @begins_with(now.guard, was.guard)
+    and match (now.operation, was.operation) {
+      (:input(field), :input(old_field)) => field == old_field
+      (:calculate(function, operands), :calculate(old_function, old_operands)) =>
+        function == old_function and @are_same_operands(operands, old_operands)
+      (:merge(first, second), :merge(old_first, old_second)) =>
+        @is_same_arm(first, old_first) and @is_same_arm(second, old_second)
+      (:effect(target, operands), :effect(old_target, old_operands)) => target == old_target
+        and now.guard.size == was.guard.size
+        and @are_same_operands(operands, old_operands)
+      else => false
+    }
+}
+
+fn Rearrangement.begins_with(self, now: [Test], was: [Test]) -> Bool {
+  was.size <= now.size and every at in 0..was.size {
+    @old_ids.get(now[at].id) == was[at].id and now[at].expected == was[at].expected
+  }
+}
+
+fn Rearrangement.is_same_arm(self, now: Arm, was: Arm) -> Bool {
+  now.guard.size == was.guard.size
+    and @begins_with(now.guard, was.guard)
+    and @is_same_operand(now.value, was.value)
+}
+
+fn Rearrangement.are_same_operands(self, now: [Operand], was: [Operand]) -> Bool {
+  now.size == was.size and every at in 0..now.size { @is_same_operand(now[at], was[at]) }
+}
+
+fn Rearrangement.is_same_operand(self, now: Operand, was: Operand) -> Bool {
+  match now {
+    :constant(_) => now == was
+    :step(id) => was is :step(old_id) and @old_ids.get(id) == old_id
+  }
+}

@@ -1,0 +1,59 @@
+import ./syntax { Mark }
+
+fn if_set(id: Id) -> List<Test> { [Test { id, expected: true }] }
+
+// The steps of `let unused = -x`, `central let key = "hush"`, `log()` and `if x { audit(key) }`.
+fn lowered() -> List<Step> {
+  [
+    Step { operation: :input(0) },
+    Step { operation: :calculate(:negate, [:step(0)]) },
+    Step { operation: :calculate(:same, [:constant(:text("hush"))]), mark: :central },
+    Step { operation: :effect(:call("log"), []) },
+    Step { guard: if_set(0), operation: :effect(:call("audit"), [:step(2)]) },
+  ]
+}
+
+// Whether the check passes those steps once they're narrowed, and then damaged.
+fn passes(damage: fn(edit List<Step>, edit List<Id>)) -> Bool {
+  before = lowered()
+  var old_ids: List<Id> = [0, 3, 2, 4]
+  var after = old_ids.map(id => copy before[id])
+  after[2].guard = if_set(0)
+  damage(edit after, edit old_ids)
+  Rearrangement { before, after, old_ids }.is_faithful()
+}
+
+test "a calculation may be dropped, moved or guarded" {
+  expect passes((_, _) => {})
+}
+
+test "no mark may be lost, even one that follows from no other" {
+  expect not passes((after, _) => after[2].mark = each<Mark?>(none, :origin))
+  expect not passes((after, _) => after[2].is_released = true)
+}
+
+test "no step may change what it does" {
+  expect not passes((after, _) => after[0].operation = :input(1))
+  expect not passes((after, _) => after[2].operation = :calculate(:same, [:constant(:nil)]))
+  expect not passes((after, _) => after[3].operation = :effect(:call("audit"), [:step(0)]))
+}
+
+test "no effect may be lost, repeated, moved or guarded differently" {
+  expect not passes((after, _) => after[1].guard = if_set(0))
+  expect not passes((after, _) => after[3].guard = each<List<Test>>([], if_set(2)))
+  expect not passes((after, old_ids) => {
+    after.truncate(3)
+    old_ids.truncate(3)
+  })
+
+  expect not passes((after, old_ids) => {
+    after.push(copy after[3])
+    old_ids.push(4)
+  })
+
+  expect not passes((after, old_ids) => {
+    after.push(after.remove(1))
+    old_ids.push(old_ids.remove(1))
+    after[2].operation = :effect(:call("audit"), [:step(1)])
+  })
+}
