@@ -1,6 +1,7 @@
 // What a list of steps means, as a value that proofs can compare. `unsplit.run` is proved to agree.
 import ./effects { Effect, Stores, answer_from }
-import ./steps { Guard, Operand, Operation, Step, Test }
+import ./scoping { is_in_order, uses_only_before }
+import ./steps { Guard, Id, Operand, Operation, Step, Test }
 import ./unsplit { holds, is_made, value_in, values_in }
 import ./values { Value, calculate }
 
@@ -109,4 +110,32 @@ pub spec fn History.starts_like(self, other: History) -> Bool {
   @inputs == other.inputs
     and identical(@stores, other.stores)
     and @effects_at(0) == other.effects_at(0)
+}
+
+pub proof fn fits_its_steps(steps: [Step], inputs: [Value], stores: Stores) {
+  spec whole = history_of(steps, inputs, stores)
+
+  require is_in_order(steps)
+
+  claim whole.fits(steps)
+
+  prove every id, step in steps { whole.explains(id, step.guard, step.operation) } by {
+    grows_by_a_step(steps, id, inputs, stores)
+    stays_as_it_was(steps, id, inputs, stores)
+    stays_as_it_was(steps, id + 1, inputs, stores)
+    later_values_are_ignored(history_of(steps[..id], inputs, stores), whole, step, id)
+  }
+}
+
+proof fn later_values_are_ignored(early: History, whole: History, step: Step, id: Id) {
+  require early.values.size == id,
+    early.values.is_prefix_of(whole.values),
+    uses_only_before(step, id)
+  require early.starts_like(whole)
+  claim whole.value_of(step, early.effects()) == early.value_of(step, early.effects())
+  claim whole.effects_of(step) == early.effects_of(step)
+
+  if step.operation is :calculate(_, operands) | :effect(_, operands) {
+    prove values_in(operands, whole.values) == values_in(operands, early.values)
+  }
 }

@@ -24,6 +24,14 @@ Options is cli.Cli { file as "FILE", only as "--only" }
 type Section = edge | origin | requests
 
 fn output_for(text: Str, options: Options) -> Text {
+  // Whichever part is asked for, the halves that are printed are those of this text's handler.
+  claim before listing.half(split, _) {
+    last parser.parse(parsed) returned source
+      and parsed == text
+      and compiler.do_what_it_says(split.plan.steps, source.handler)
+      and identical(split.source, source)
+  }
+
   source = parser.parse(text)
   split = compiler.compile(source)
   sections = Section.all.filter(section => (options.only else section) == section)
@@ -37,6 +45,8 @@ fn output_for(text: Str, options: Options) -> Text {
 }
 
 fn requests_section(source: Source, split: Split, has_trace: Bool) -> Text {
+  proved require compiler.do_what_it_says(split.plan.steps, source.handler)
+
   if source.requests.is_empty() { return "There are no sample requests to run.\n" }
   runs = report.run_samples(source, split)
   timelines = if has_trace { report.timelines(source, split, runs) } else { "" }

@@ -6,6 +6,8 @@ import ./steps { Guard, Id, Step, Test, each_test, public_part, shared_size, sim
 data Need { stage: Stage, guard: Guard }
 
 pub fn plan_messages(take steps: List<Step>, stages: [Stage]) -> Plan {
+  claim result.steps == old steps
+
   hand_overs = hand_overs_for(steps, stages)
   var plan = Plan { steps, places: stages.map(stage => Place { stage }), hand_overs }
 

@@ -1,8 +1,10 @@
 // Runs the sample requests, and describes what passed between the halves.
 import unicode
+import ./compiler { do_what_it_says }
 import ./effects { Effect, Stores }
 import ./interpreter
 import ./machine { Delivery, Run }
+import ./meaning
 import ./naming
 import ./plan { Split, site_of }
 import ./syntax { Handler, Request, Source }
@@ -11,6 +13,8 @@ import ./values { Value }
 
 // Each request sees the writes of those before it.
 pub fn run_samples(source: Source, split: Split) -> List<Run> {
+  proved require do_what_it_says(split.plan.steps, source.handler)
+
   var stores = Stores.of(source), runs = List<Run>()
   for request in source.requests {
     run = run_request(source.handler, split, request, stores)
@@ -22,10 +26,16 @@ pub fn run_samples(source: Source, split: Split) -> List<Run> {
 }
 
 fn run_request(handler: Handler, split: Split, request: Request, stores: Stores) -> Run {
-  // From the handler to its steps, this is checked on every call. From there on, it's proved.
+  proved require do_what_it_says(split.plan.steps, handler)
+
+  // The halves have the effects that the handler's text gives this request, in the same order.
+  claim result.effects == meaning.effects_of(handler, request.values, stores)
   claim result.effects == interpreter.run(handler, request, stores)
 
   whole = unsplit.run(split.plan.steps, request.values, stores)
+  prove whole.effects == meaning.effects_of(handler, request.values, stores)
+
+  // This can't happen, but the report says that each request was compared.
   if whole.effects != interpreter.run(handler, request, stores) {
     panic("the handler's steps don't do what the handler does")
   }

@@ -1,4 +1,5 @@
 // Which values a step may use: earlier ones, which are sure to have been computed if it runs.
+import ./plan { Plan }
 import ./steps { Arm, Id, Operand, Step, Test }
 
 pub fn is_in_order(steps: [Step]) -> Bool {
@@ -49,4 +50,9 @@ spec fn is_scoped_arm(steps: [Step], arm: Arm) -> Bool {
 
 spec fn is_in_scope(steps: [Step], guard: [Test], operand: Operand) -> Bool {
   if operand is :step(id) { id < steps.size and steps[id].guard.is_prefix_of(guard) } else { true }
+}
+
+pub proof fn sound_plan_is_well_scoped(plan: Plan) {
+  require plan.is_sound()
+  claim is_well_scoped(plan.steps)
 }
