@@ -78,6 +78,10 @@ fn Lowering.add_step(
     @has_added(old self, old operation, result) and identical(@here, old @here)
   }
 
+  claim if succeeds {
+    @has_added_mark(old self, old operation, mark else @variable_mark)
+  }
+
   size = Size.of(sizes.estimate(@steps, operation, holds))
     else fail Mistake { at, message: "this value's size would be over 70 petabytes" }
 
@@ -99,6 +103,10 @@ fn Lowering.add_effect(
     @has_added(old self, :effect(old target, old operands), result)
   }
 
+  claim if succeeds {
+    @has_added_mark(old self, :effect(old target, old operands), mark)
+  }
+
   id = @add_step(:effect(target, operands), holds, at, mark)
   @steps[id].follows = replace(edit @here.last_effects, [id])
   id
@@ -111,6 +119,9 @@ fn Lowering.add_input(edit self, index: Size, field: Field) {
 
 fn Lowering.name_step(edit self, id: Id, variable: Variable) {
   claim @rebinds(old self, variable, :step(id))
+
+  claim @steps.size == old @steps.size
+    and every at, step in @steps { step.operation == (old @steps)[at].operation }
 
   @steps[id].name = variable.name.text
   if variable.size is some(size) { @steps[id].size = size }
@@ -185,6 +196,12 @@ fn Lowering.assign(edit self, variable: Variable, expression: Expression, holds:
   proved require not @here.has_responded
   claim if succeeds {
     @follows_assignment(old self, variable.name.text, expression)
+  }
+
+  // A variable's mark is on all that's calculated for it. The other claims say that it stays there.
+  claim if succeeds and variable.mark is some(mark) {
+    @here.bindings.get(variable.name.text) is some(binding)
+      and @has_marked(old self, binding.value, mark)
   }
 
   first_new = @steps.size

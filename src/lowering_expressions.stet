@@ -3,6 +3,7 @@ part of lowering
 // Adds the steps of an expression that has to be of this type.
 fn Lowering.operand(edit self, expression: Expression, wanted: Type) -> Operand {
   claim if succeeds { @computes(old self, expression, result) }
+  claim if succeeds { @marks_new_steps(old self) }
 
   value: Operand = match expression.form {
     :literal(literal) => :constant(literal)
@@ -22,6 +23,7 @@ fn Lowering.operand(edit self, expression: Expression, wanted: Type) -> Operand 
 
 fn Lowering.operands(edit self, arguments: [Expression], types: [Type], at: Size) -> List<Operand> {
   claim if succeeds { @computes_all(old self, arguments, result) }
+  claim if succeeds { @marks_new_steps(old self) }
 
   if arguments.size != types.size {
     wanted = types.size.with_noun("argument", "arguments")
@@ -30,7 +32,7 @@ fn Lowering.operands(edit self, arguments: [Expression], types: [Type], at: Size
 
   var operands = List<Operand>()
   for index, argument in arguments {
-    invariant @computes_all(old self, arguments[..index], operands)
+    invariant @computes_all(old self, arguments[..index], operands) and @marks_new_steps(old self)
 
     operands.push(@operand(argument, types[index]))
   }
@@ -40,18 +42,21 @@ fn Lowering.operands(edit self, arguments: [Expression], types: [Type], at: Size
 
 fn Lowering.add_copy(edit self, value: Operand, at: Size) -> Id {
   claim if succeeds { @copies(old self, value, result) }
+  claim if succeeds { @marks_new_steps(old self) }
 
   @add_step(:calculate(:same, [value]), value.holds(@steps), at)
 }
 
 fn Lowering.as_step(edit self, value: Operand, at: Size) -> Id {
   claim if succeeds { @copies(old self, value, result) }
+  claim if succeeds { @marks_new_steps(old self) }
 
   if value is :step(id) { id } else { @add_copy(value, at) }
 }
 
 fn Lowering.add_read(edit self, name: Name, key: Expression) -> Id {
   claim if succeeds { @computes_read(old self, name, key, :step(result)) }
+  claim if succeeds { @marks_new_steps(old self) }
 
   (field, store_mark) = @find_store(name)
   mark = @mark_of_read(store_mark, name)
@@ -67,6 +72,9 @@ fn Lowering.add_calculation(
   at: Size,
 ) -> Id {
   claim if succeeds { @computes_call(old self, function, arguments, :step(result)) }
+  claim if succeeds {
+    @marks_new_steps(old self) and @has_new_calculation(old self, result)
+  }
 
   if function is not (:equal | :unequal | :either | :both | :or_else) {
     operands = @operands(arguments, function.parameters, at)
@@ -115,6 +123,10 @@ fn Lowering.add_short_circuit(
   proved require function is :either | :both | :or_else
   claim if succeeds {
     @computes_rest(old self, function, left, right, :step(result))
+  }
+
+  claim if succeeds {
+    @marks_new_steps(old self) and @has_new_calculation(old self, result)
   }
 
   id = if function == :or_else {

@@ -9,6 +9,9 @@ fn mark_for(step: Step, wanted: Mark?, uses_central: Bool, at: Size) -> Mark? {
   // Nothing is moved from where its author put it.
   claim if succeeds and wanted is some(mark) { result?.site == mark.site }
 
+  // What its author made central-only stays so.
+  claim if succeeds and wanted == :central { result == :central }
+
   if not uses_central { return wanted }
   if wanted == :edge {
     fail Mistake {
@@ -37,6 +40,7 @@ fn Lowering.uses_central(self, step: Step) -> Bool {
 // Adds the value of a marked variable. The mark covers every calculation in the expression.
 fn Lowering.marked_operand(edit self, expression: Expression, holds: Type, mark: Mark) -> Operand {
   claim if succeeds { @computes(old self, expression, result) }
+  claim if succeeds { @has_marked(old self, result, mark) }
 
   first_new = @steps.size
   @variable_mark = mark
@@ -71,6 +75,7 @@ fn Lowering.mark_of_read(self, store_mark: Mark, name: Name) -> Mark {
 // Lets the edge have the result of a comparison or a digest, though it's made at the origin.
 fn Lowering.add_release(edit self, inner: Expression, at: Size) -> Id {
   claim if succeeds { @computes(old self, inner, :step(result)) }
+  claim if succeeds { @marks_new_steps(old self) }
 
   refusal = Mistake { at, message: "only a comparison, a `hash` or a `sign` can be released" }
   :apply(function, arguments) = inner.form else fail refusal
@@ -85,4 +90,18 @@ fn Lowering.add_release(edit self, inner: Expression, at: Size) -> Id {
   }
 
   id
+}
+
+// The new steps have this variable's mark, and the last value is one of them, at the mark's site.
+spec fn Lowering.has_marked(self, before: Lowering, value: Operand, mark: Mark) -> Bool {
+  every id in before.steps.size..@steps.size { has_mark(@steps[id], mark) }
+    and value is :step(id)
+    and before.steps.size <= id < @steps.size
+    and @steps[id].mark?.site == mark.site
+}
+
+// A read stays with its store, but a `central` variable still keeps its result at the origin.
+spec fn has_mark(step: Step, mark: Mark) -> Bool {
+  step.mark is some(own)
+    and if mark == :central { own == :central } else { step.is_effect() or own.site == mark.site }
 }

@@ -63,3 +63,10 @@ test "in a random handler, no one step can lose its central-only mark unnoticed"
     steps[id].mark = :central
   }
 }
+
+test "only what the handler releases is released" {
+  set_time_limit(120s)
+  program = random_program(each(0..200), Shape { has_releases: each(true, false) })
+  steps = lowering.lower(parser.parse(program))
+  expect steps.count(step => step.is_released) <= program.count("release(")
+}

@@ -20,6 +20,42 @@ spec fn Lowering.is_in(self, run: History, state: State) -> Bool {
     and @effects_in(run) == state.effects
 }
 
+// ## Marks
+
+spec fn Lowering.keeps_marks_of(self, before: Lowering) -> Bool {
+  before.steps.size <= @steps.size
+    and every id, step in before.steps { @steps[id].mark == step.mark }
+}
+
+spec fn Lowering.marks_new_steps(self, before: Lowering) -> Bool {
+  @variable_mark == before.variable_mark
+    and @keeps_marks_of(before)
+    and every id, step in before.steps { @steps[id].is_effect() == step.is_effect() }
+    and if @variable_mark is some(mark) {
+      every id in before.steps.size..@steps.size { has_mark(@steps[id], mark) }
+    }
+}
+
+spec fn Lowering.has_new_calculation(self, before: Lowering, id: Id) -> Bool {
+  before.steps.size <= id < @steps.size and not @steps[id].is_effect()
+}
+
+spec fn Lowering.has_added_mark(
+  self,
+  before: Lowering,
+  operation: Operation,
+  wanted: Mark?,
+) -> Bool {
+  id = before.steps.size
+  @variable_mark == before.variable_mark
+    and @steps.size == id + 1
+    and @steps[..id] == before.steps
+    and @steps[id].operation == operation
+    and if wanted is some(mark) {
+      @steps[id].mark?.site == mark.site and has_mark(@steps[id], mark)
+    }
+}
+
 // ## Expressions
 
 spec fn Lowering.stays_at(self, before: Lowering) -> Bool {
@@ -31,7 +67,7 @@ spec fn Lowering.stays_at(self, before: Lowering) -> Bool {
 
 // Steps have been added, which have no effect in a run that doesn't get here.
 spec fn Lowering.adds_to(self, before: Lowering) -> Bool {
-  every run: History {
+  @keeps_marks_of(before) and every run: History {
     if run.fits(@steps) {
       run.fits(before.steps)
         and (holds(before.here.guard, run.values) or @effects_in(run) == before.effects_in(run))
@@ -41,7 +77,7 @@ spec fn Lowering.adds_to(self, before: Lowering) -> Bool {
 
 // Steps have been added, which have no effect in any run.
 spec fn Lowering.adds_no_effect_to(self, before: Lowering) -> Bool {
-  every run: History {
+  @keeps_marks_of(before) and every run: History {
     if run.fits(@steps) {
       run.fits(before.steps) and @effects_in(run) == before.effects_in(run)
     }
@@ -323,6 +359,7 @@ spec fn Lowering.follows_side(
   end: Point,
 ) -> Bool {
   identical(@here, before.here)
+    and @keeps_marks_of(before)
     and end.has_names_of(@here)
     and @here.has_names_of(end)
     and before.exits.is_prefix_of(@exits)
