@@ -112,6 +112,14 @@ test "with no branches or marked calculations, each run of effects at the origin
   }
 }
 
+test "sizes never change a request's round trips" {
+  set_time_limit(120s)
+  seed = each(0..1000)
+  changed = random_program(seed, Shape { has_other_sizes: true })
+  expect runs_of(random_program(seed)).map(run => run.round_trips())
+    == runs_of(changed).map(run => run.round_trips())
+}
+
 fn times_body_is_sent(body: Str) -> List<Int> {
   runs_of(program_with(body)).map(run => {
     run.deliveries.sum(

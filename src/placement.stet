@@ -17,10 +17,15 @@ type Search { groups: List<Group>, best: List<Stage> = [], best_cost: i128? = no
 
 pub fn place(steps: [Step], cut_limit: Int = max_cuts) -> List<Stage> {
   timetable = Timetable.new(steps)
-  var search = Search { groups: groups_of(steps, timetable.used) }
+  search = Search.run(timetable, cut_limit)
+  timing.adjust(timetable, search.groups, search.best)
+}
+
+fn Search.run(timetable: Timetable, cut_limit: Int) -> Search {
+  var search = Search { groups: groups_of(timetable.steps, timetable.used) }
   search.repair(timetable)
   search.explore(timetable, cut_limit)
-  timing.adjust(timetable, search.groups, search.best)
+  search
 }
 
 // A cut knows nothing of time, so it may want a step at a site that it's too late to go back to.

@@ -1,6 +1,8 @@
 import random
+import ./parser
 import ./random_programs { Shape, random_program }
 import ./samples { program_with, steps_of }
+import ./stage_model { earliest_stages, is_on_the_way, stages_of_effects }
 
 fn stage_of_x(body: Str) -> Stage {
   steps = steps_of(program_with(body))
@@ -46,13 +48,17 @@ fn fewest_bytes(steps: [Step], stage_count: Int, edit stages: List<Stage>) -> In
   costs.min()
 }
 
-fn bytes_sent(steps: [Step], stages: [Stage]) -> Int {
+fn sent_values(steps: [Step], stages: [Stage]) -> Set<Id> {
   var sent = Set<Id>()
   for user, step in steps {
     step.each_use((id, _) => if stages[id] % 2 != stages[user] % 2 { sent.add(id) })
   }
 
-  sent.keys().sum(id => steps[id].size + 6)
+  sent
+}
+
+fn bytes_sent(steps: [Step], stages: [Stage]) -> Int {
+  sent_values(steps, stages).keys().sum(id => steps[id].size + 6)
 }
 
 // A handler with no branches, whose ten calculations are tangled up with its effects.
@@ -97,4 +103,86 @@ test "a search that's cut short has the same stages, and may send more" {
   hurried = place(steps, cut_limit: 0)
   expect hurried.max() == place(steps).max()
   expect bytes_sent(steps, hurried) == 1052 and bytes_sent(steps, place(steps)) == 54
+}
+
+// ## Handlers with branches
+
+test "with branches, each effect has its earliest stage, and nothing comes after the last" {
+  set_time_limit(120s)
+  program = random_program(each(0..500), Shape { statements: each(7, 30) })
+  steps = steps_of(program)
+  stages = place(steps, cut_limit: each(0, max_cuts))
+  earliest = earliest_stages(parser.parse(program).handler, steps)
+  expect stages_of_effects(steps, stages) == earliest
+  expect stages.max() == earliest.max()
+}
+
+// The stages that the slow model may give each step. It takes no request out of its way.
+fn open_stages(program: Str, steps: [Step]) -> List<List<Stage>> {
+  effect_stages = earliest_stages(parser.parse(program).handler, steps)
+  var open = List<List<Stage>>(), effects = 0
+  for step in steps {
+    var stages = List<Stage>()
+    for stage in 0..=(effect_stages.max() else 0) {
+      is_open = match step.operation {
+        :input(_) => stage == 0
+        :effect(_, _) => stage == effect_stages[effects]
+        else => step.may_run_at(site_of(stage)) and is_on_the_way(steps, effect_stages, step, stage)
+      }
+
+      if is_open { stages.push(stage) }
+    }
+
+    if step.is_effect() { effects += 1 }
+    open.push(stages)
+  }
+
+  open
+}
+
+// Tries each step at each site, in the first open stage there, and returns the fewest bytes.
+fn fewest_bytes_in(steps: [Step], open: [List<Stage>], edit stages: List<Stage>) -> Int? {
+  step = steps.get(stages.size) else return bytes_sent(steps, stages)
+  var ready = 0, costs = List<Int>()
+  step.each_use((id, _) => ready = max(ready, stages[id]))
+  for site in Site.all {
+    stage = open[stages.size].first_where(at => at >= ready and site_of(at) == site) else continue
+    stages.push(stage)
+    if fewest_bytes_in(steps, open, edit stages) is some(cost) { costs.push(cost) }
+    _ = stages.pop()
+  }
+
+  costs.min()
+}
+
+test "with branches, no placement that's on each request's way sends fewer bytes than the search's" {
+  set_time_limit(120s)
+  var compared = 0, ties = 0
+  for seed in 0..2000 {
+    program = random_program(seed, Shape { statements: 6 })
+    steps = steps_of(program)
+    open = open_stages(program, steps)
+    if steps.all(step => step.guard.is_empty()) or open.count(stages => stages.size > 1) > 14 {
+      continue
+    }
+
+    var tried = List<Stage>()
+    fewest = fewest_bytes_in(steps, open, edit tried) else continue
+    found = bytes_sent(steps, Search.run(Timetable.new(steps), max_cuts).best)
+    expect found <= fewest
+    compared += 1
+    if found == fewest { ties += 1 }
+  }
+
+  // The compiler knows of a few more stages that are on the way, so it's sometimes cheaper.
+  expect compared > 400 and ties > compared * 9 / 10
+}
+
+test "moving conditions sooner adds only bools and ints to what's sent" {
+  set_time_limit(120s)
+  steps = steps_of(random_program(each(0..1000)))
+  searched = Search.run(Timetable.new(steps), max_cuts).best
+  for id in sent_values(steps, place(steps)).difference(sent_values(steps, searched)) {
+    expect steps[id].holds != :text
+  }
 }

@@ -9,6 +9,7 @@ pub data Shape {
   has_marks: Bool = true,
   has_releases: Bool = true,
   has_leaks: Bool = false,  // Now and then uses a central-only value where that's a mistake.
+  has_other_sizes: Bool = false,  // Changes the rough sizes, and nothing else.
   has_other_secrets: Bool = false,  // Changes what the central stores hold, and nothing else.
 }
 
@@ -111,7 +112,11 @@ type Writer {
   is_at_edge: Bool = false,  // An `edge` mark would cover what's inside a `release` too.
 }
 
-fn Writer.size(edit self) -> Int { 1 << @rng.below(13) }
+fn Writer.size(edit self) -> Int {
+  power = @rng.below(13)
+  1 << if @shape.has_other_sizes { 24 - 2 * power } else { power }
+}
+
 fn Writer.pick(edit self, choices: [Str]) -> Text { choices[@rng.below(choices.size)] }
 fn Writer.any_type(edit self) -> Type { [Type.text, Type.text, Type.int, Type.bool][@rng.below(4)] }
 
