@@ -96,6 +96,37 @@ test "the origin's work is grouped, unless an effect at the edge comes between" 
     == [1, 1, 1]
 }
 
+test "a marked calculation doesn't wait for a condition, if that would take another trip" {
+  expect trips(`
+    let token = release(sign(keys[path], path))
+    if cache[path] != nil { respond 200, token }
+    respond 404, ""
+    `)
+    == [1, 1, 1]
+  expect trips(`edge let x = hash(body) if pages[path] != nil { audit(x) } respond 200, ""`)
+    == [1, 1, 1]
+}
+
+test "but it does wait if that keeps a request from the origin, or costs no trip" {
+  value = each("origin let x = hash(path)", "origin let y = hash(path) edge let x = upper(y)")
+  rest = ` if cache[cache[path] ?? pages[path]] == nil { log(x) } respond 200, ""`
+  expect trips(value + rest) == [1, 2, 2]
+  expect trips(value + rest.replace("==", "!=")) == [0, 1, 1]
+  expect times_body_is_sent(`
+    audit("")
+    origin let x = upper(body)
+    if cache[path] != nil { audit(x) }
+    respond 200, ""
+    `)
+    == [1, 0, 0]
+}
+
+test "where branches meet, the origin may be asked for a condition just so that it can act on it" {
+  mark = each("", "edge ")
+  rest = `let x = hash(body) if (cache[path] ?? pages[path]) == nil { audit(x) } respond 200, ""`
+  expect trips(mark + rest) == [1, 1, 1]
+}
+
 fn is_at_origin(effect: Effect) -> Bool {
   match effect.target {
     :read(store) | :write(store) => not store.starts_with("near")

@@ -4,12 +4,14 @@ import ./history { History }
 import ./rearrangement { Rearrangement }
 import ./scoping { is_in_order, is_well_scoped }
 import ./steps { Arm, Guard, Id, Operand, Step, Test, public_part, shared_size }
+import ./widening
 
 pub fn narrow(steps: [Step]) -> List<Step> {
   claim is_in_order(steps) and is_in_order(result)
   claim if is_well_scoped(result) { rearrangement.has_same_effects(steps, result) }
 
-  (narrowed, old_ids) = in_order_of_need(with_narrow_guards(steps))
+  var (narrowed, old_ids) = in_order_of_need(with_narrow_guards(steps))
+  widening.widen(edit narrowed, steps, old_ids)
   if not (Rearrangement { before: steps, after: narrowed, old_ids }).is_faithful() {
     panic("narrowing changed what the steps do")
   }

@@ -112,14 +112,14 @@ test "with branches, each effect has its earliest stage, and nothing comes after
   program = random_program(each(0..500), Shape { statements: each(7, 30) })
   steps = steps_of(program)
   stages = place(steps, cut_limit: each(0, max_cuts))
-  earliest = earliest_stages(parser.parse(program).handler, steps)
+  earliest = stages_of_effects(steps, earliest_stages(parser.parse(program).handler, steps))
   expect stages_of_effects(steps, stages) == earliest
   expect stages.max() == earliest.max()
 }
 
 // The stages that the slow model may give each step. It takes no request out of its way.
 fn open_stages(program: Str, steps: [Step]) -> List<List<Stage>> {
-  effect_stages = earliest_stages(parser.parse(program).handler, steps)
+  effect_stages = stages_of_effects(steps, earliest_stages(parser.parse(program).handler, steps))
   var open = List<List<Stage>>(), effects = 0
   for step in steps {
     var stages = List<Stage>()

@@ -4,7 +4,7 @@ import ./plan { Stage, site_of }
 import ./steps { Step }
 import ./syntax { Expression, Handler, Statement }
 
-// The earliest stage of each effect, in the order in which they're written.
+// The earliest stage that each step could have.
 pub fn earliest_stages(handler: Handler, steps: [Step]) -> List<Stage> {
   var before = List<List<Int>>(), stages = List<Stage>(), effect_stages = List<Stage>()
   _ = walk(handler.body, [], edit before)
@@ -20,7 +20,7 @@ pub fn earliest_stages(handler: Handler, steps: [Step]) -> List<Stage> {
     if step.is_effect() { effect_stages.push(stage) }
   }
 
-  effect_stages
+  stages
 }
 
 // Adds to `before`, for each effect, those that come before it on some path. Returns the effects on
