@@ -6,7 +6,7 @@ import ./machine
 import ./parser
 import ./random_programs { Shape, random_program }
 import ./samples { program_with }
-import ./syntax { Expression, Statement }
+import ./syntax { Expression, Source, Statement }
 import ./unsplit
 import ./values { Value, apply }
 
@@ -52,8 +52,11 @@ test "a central-only constant is only in the origin's half" {
 }
 
 // Runs the printed text of the halves, knowing nothing of the plan. Using a variable that a half
-// hasn't computed or received is a panic.
+// hasn't computed or received is a panic, and each effect has to be in the half that it was
+// declared for.
 type Reader {
+  source: read Source,
+  site: Site = :edge,
   here: Map<Text, Value>,
   there: Map<Text, Value> = Map(),
   queue: Map<Text, Value> = Map(),
@@ -62,8 +65,9 @@ type Reader {
   messages: List<Map<Text, Value>> = [],
 }
 
-fn Reader.run(edit self, text: Str, stores: Stores) {
-  while text.cut_text("\n  stage {@next_stage} ").1 is some(rest) {
+fn Reader.run(edit self, edge: Str, origin: Str, stores: Stores) {
+  while (if @site == :edge { edge } else { origin }).cut_text("\n  stage {@next_stage} ").1
+      is some(rest) {
     var input = scan.new(rest, scan.Comments { line: "#" })
     @next_stage += 2
     @run_block(parser.parse_block(edit input), stores)
@@ -86,6 +90,7 @@ fn Reader.run_block(edit self, statements: [Statement], stores: Stores) {
         @messages.push(replace(edit @queue, Map()))
         swap(edit @here, edit @there)
         @next_stage = stage
+        @site = @site.other()
       }
       :call(action, arguments) => _ = @perform(:call(action.text), arguments, stores)
       :write(store, key, value) => _ = @perform(:write(store.text), [key, value], stores)
@@ -99,6 +104,12 @@ fn Reader.run_block(edit self, statements: [Statement], stores: Stores) {
 }
 
 fn Reader.perform(edit self, target: Target, arguments: [Expression], stores: Stores) -> Value {
+  expect @site == match target {
+    :read(store) | :write(store) => @source.stores[store].mark.site
+    :call(action) => @source.actions[action].mark.site
+    :respond => :edge
+  }
+
   effect = Effect { target, values: arguments.map(argument => @evaluate(argument, stores)) }
   @effects.push(effect)
   stores.answer(@effects, effect)
@@ -122,13 +133,14 @@ test "the printed halves have the handler's effects, and send the messages that 
   set_time_limit(120s)
   source = parser.parse(random_program(each(0..400), Shape { statements: each(14, 40) }))
   split = compiler.compile(source)
-  text = half(split, :edge) + half(split, :origin)
+  (edge, origin) = (half(split, :edge), half(split, :origin))
   names = naming.names_for(split.plan.steps)
   stores = Stores.of(source)
   for request in source.requests {
-    var reader = Reader { here: Map() }
+    var reader = Reader { source, here: Map() }
     for at, field in source.handler.fields { reader.here[field.name.text] = request.values[at] }
-    reader.run(text, stores)
+    reader.run(edge, origin, stores)
+    expect reader.site == :edge
     expect reader.effects == interpreter.run(source.handler, request, stores)
 
     whole = unsplit.run(split.plan.steps, request.values, stores)

@@ -197,8 +197,20 @@ fn Writer.write(edit self, store: Str, may_be_central: Bool) -> Text {
   "{store}{store_suffix(holds)}[{key}] = {@expression(holds, 1, may_be_central)}"
 }
 
+// Every other name is one that the printed halves have their own use for.
+fn name_at(position: Int) -> Text {
+  awkward: [Str] = [
+    "test_1", "value_1", "far_1", "responded", "send", "far", "stage", "key_1", "hash",
+  ]
+  if position % 2 == 0 and awkward.get(position / 2 - 2) is some(name) {
+    name
+  } else {
+    "v{position}"
+  }
+}
+
 fn Writer.declaration(edit self, is_central: Bool) -> Text {
-  var known = Known { name: "v{@scope.size}", holds: @any_type(), is_central }
+  var known = Known { name: name_at(@scope.size), holds: @any_type(), is_central }
   known.can_change = @rng.chance(0.8)
   if @shape.has_marks and @rng.chance(0.3) {
     known.mark = @pick(["origin ", if is_central { "central " } else { "edge " }])

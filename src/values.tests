@@ -70,3 +70,12 @@ test "no calculation panics, and each keeps to its signature" (
 
   expect type_of(value).unify(function.gives) is not none
 }
+
+// Lowering and the check of the marks both go by this column, so neither would notice a slip in it.
+test "only comparisons and digests can be released" {
+  expect Function.all
+      .filter(function => function.can_release)
+      .map(function => function.spelling)
+      .join(" ")
+    == "== != <= >= < > contains starts_with hash sign"
+}
