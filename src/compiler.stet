@@ -31,6 +31,8 @@ fn steps_for(source: Source) -> List<Step> {
 
   lowered = lowering.lower(source)
   steps = narrowing.narrow(lowered)
+
+  // The claims of those two are about any history that fits their steps, and here is one for each.
   prove every inputs: List<Value>, stores: Stores {
     history_of(lowered, inputs, stores).fits(lowered)
       and history_of(steps, inputs, stores).fits(steps)

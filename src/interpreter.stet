@@ -39,7 +39,6 @@ fn Interpreter.run_block(edit self, statements: [Statement]) {
   claim identical(@state(), after_block(statements, (old self).state(), @stores))
 
   for at, statement in statements {
-    invariant identical(@stores, old @stores)
     invariant identical(@state(), after_block(statements[..at], (old self).state(), @stores))
 
     if @effects.last() is not some(Effect { target: :respond, .. }) { @run_statement(statement) }
@@ -80,7 +79,6 @@ fn Interpreter.evaluate_all(edit self, arguments: [Expression]) -> List<Value> {
 
   var values = List<Value>()
   for at, argument in arguments {
-    invariant identical(@stores, old @stores)
     invariant identical(
       (values, @state()),
       all_evaluated(arguments[..at], (old self).state(), @stores),
@@ -105,7 +103,6 @@ fn Interpreter.evaluate(edit self, expression: Expression) -> Value {
       var values: List<Value> = [@evaluate(arguments[0])]
       if function.is_settled_by(values[0]) { return values[0] }
       for at in 1..arguments.size {
-        invariant identical(@stores, old @stores)
         invariant identical(
           (values, @state()),
           all_evaluated(arguments[..at], (old self).state(), @stores),

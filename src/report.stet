@@ -33,9 +33,9 @@ fn run_request(handler: Handler, split: Split, request: Request, stores: Stores)
   claim result.effects == interpreter.run(handler, request, stores)
 
   whole = unsplit.run(split.plan.steps, request.values, stores)
-  prove whole.effects == meaning.effects_of(handler, request.values, stores)
 
-  // This can't happen, but the report says that each request was compared.
+  // So the comparison below can't fail. It's kept because the report says that it was made.
+  prove whole.effects == meaning.effects_of(handler, request.values, stores)
   if whole.effects != interpreter.run(handler, request, stores) {
     panic("the handler's steps don't do what the handler does")
   }

@@ -163,7 +163,6 @@ proof fn public_step_is_alike(
     or one.value_of(step, one.effects()) == other.value_of(step, other.effects())
 
   if step.is_released { return }
-  prove holds(step.guard, one.values) == holds(step.guard, other.values)
   if step.operation is :calculate(_, operands) | :effect(_, operands) {
     prove values_in(operands, one.values) == values_in(operands, other.values)
   }

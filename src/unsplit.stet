@@ -18,6 +18,7 @@ pub fn run(steps: [Step], inputs: [Value], stores: Stores) -> Trace {
 
   var trace = Trace {}
   for id, step in steps {
+    // The trace is that of the steps so far.
     invariant trace.values.size == id and trace.lists_effects_of(steps)
     invariant trace.ends_like(history_of(steps[..id], inputs, stores))
 
