@@ -9,6 +9,10 @@
   two would save a round trip.
 - **Which matters more, a round trip or bytes?** A round trip. The cut saves bytes only among the
   placements that need no further stage.
+- **Whose round trip matters more, where branches want different stages?** Each effect takes its
+  earliest stage, even if another branch's requests then visit the origin for its condition. But a
+  marked calculation waits for its branch's condition, and may delay an effect, if running it sooner
+  would take other requests out of their way.
 - **Does a handler need loops or functions of its own?** It has neither, only branches and early
   responses. Each value is then made at most once, so its size is what it costs to send.
 
@@ -30,6 +34,9 @@
 - Each sample request sees the writes of the ones before it.
 - `length` and `first` count characters. `lower` and `upper` change only ASCII letters.
 - A variable can't hide another. A calculation that nothing uses is dropped, even if it's marked.
+- A marked calculation that only one branch uses may run, and be sent, before that branch is chosen, if
+  that saves a stage. It never leaves an `if` that it's written in, so put a `release` inside the branch
+  if the edge should only get it there.
 - Whatever is made under a central-only condition is central-only, even if it's released, and the edge
   can have no effect there.
 - A write that depends on a central-only value has to be to a `central` store.

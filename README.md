@@ -65,35 +65,56 @@ hand over is followed by its own half's next one. Each half keeps its variables 
 
 ## What's proved
 
-The compiler turns the handler into a list of steps, and proposes a plan for them. Every plan is
-**checked on every run** before anything is printed. For any plan that passes that check, any request
-and any contents of the stores, it's **proved** that when the halves are run:
+The compiler turns the handler into a list of steps, moves calculations into the branches that need
+them, and proposes a plan. The moves, the steps' marks and the plan are **checked on every run** before
+anything is printed, whatever the options. A failed check is a bug in edgesplit, which then panics.
 
-- They have the same effects as those steps have on one machine, with the same values and in the same
-  order. That includes the response.
+For any handler that's parsed and passes those checks, any request and any contents of the stores, it's
+**proved** that when the halves are run:
+
+- They have the effects that the handler's text gives, with the same values and in the same order.
+  That includes the response, and doesn't rest on the sample requests. src/meaning.stet says what the
+  text means.
 - Neither reads a value that it hasn't computed or received.
-- No message carries the value of a step that's marked central-only.
-- A step that's marked for the edge or the origin only runs in one of that half's stages.
+- No message carries the value of a central-only step. Every read of a `central` store is such a step,
+  and so is every step that uses one, or runs under such a condition. The one exception is a released
+  comparison or digest, under no such condition.
+- If only the `central` stores hold something else, and the released values come out the same, then so
+  do all the messages and all the effects at the edge. So does what the other stores then hold for the
+  next request.
+- A marked step only runs in one of its half's stages, and each effect is marked for the half where
+  its store or action was declared.
 
-That the steps do what the handler's text says is **checked on each sample request**, against a plain
-interpreter. A failure of either check is a bug in edgesplit, which then panics.
+It's also **proved** that the mark of a variable is put on every calculation in each value that it's
+given, and `central` on its reads too. That the marks survive the moves is checked on every run. The
+proof about what the stores hold doesn't speak of a secret that starts in a `central` variable, which
+has the third rule above.
 
-These are **only tested**, mostly on random handlers:
+The proofs are about runs that finish, and say nothing of how long the origin takes to reply. These
+are **only tested**, mostly on random handlers that use every part of the language:
 
-- Parsing, what each calculation gives, and the stores.
-- Finding which steps depend on central-only values, and so get that mark.
-- That every handler without a mistake gets a plan that passes the check.
+- Parsing, loading the stores' sample contents, and what each calculation gives. The proofs use the
+  same calculations on both sides.
+- That only what's inside a `release(…)` is released, and which functions can be.
+- That every handler without a mistake is accepted, and passes the checks.
 - That the printed halves are the ones that are run. A test runs their text.
-- That a handler with no branches gets the fewest stages, and then the fewest estimated bytes.
+- That each effect gets its earliest stage, with or without branches, and that sizes never change a
+  request's round trips.
+- That a handler with no branches gets the fewest estimated bytes for those stages. With branches, the
+  search is compared with every placement that takes no request out of its way. A condition may be
+  moved after that, which adds only bools and ints to what's sent.
+- The counts of round trips and bytes in the report.
 
 ## Limits
 
 - The cut counts every branch as if it ran. Each effect has one stage for all requests, so where
-  branches meet, a request occasionally makes a round trip that its own effects didn't need.
+  branches meet, a request occasionally makes a round trip that its own effects didn't need. In
+  `if (cache[k] ?? pages[k]) == nil { audit(k) }`, a hit goes to the origin, so that a miss goes once.
 - If the cheapest cut would need another stage, the compiler searches for the cheapest that doesn't,
   and settles for the best that it has after 200 cuts.
 - 500,000 calculations compile in about 3 seconds. Time grows with the cube of the number of early
   responses or nested `if`s: 500 take under a second, and 2,000 about 45 seconds.
 
-To read the code, start at src/compiler.stet, which lists the passes. The check is in src/plan.stet, and
-the main claims are in src/machine.stet.
+To read the code, start at src/compiler.stet, which lists the passes. The checks are in
+src/rearrangement.stet, src/marks.stet and src/plan.stet. The main claims are in src/compiler.stet,
+src/machine.stet and src/secrecy.stet, and `run_request` in src/report.stet joins the first two.
