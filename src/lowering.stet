@@ -1,5 +1,5 @@
 // Turns a handler into steps, and finds its mistakes on the way.
-import ./effects { Effect, Stores, Target, answer_from }
+import ./effects { Effect, Stores, Target }
 import ./history { History }
 import ./meaning {
   State, after_assigning, after_block, after_branch, after_statement, all_evaluated, applied,

@@ -1,6 +1,5 @@
 // Moves each calculation into the innermost branch that holds all its uses, and drops the ones that
 // have none. A request then never visits the origin for a value that only another branch needs.
-import ./history { History }
 import ./rearrangement { Rearrangement }
 import ./scoping { is_in_order, is_well_scoped }
 import ./steps { Arm, Guard, Id, Operand, Step, Test, public_part, shared_size }

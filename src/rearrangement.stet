@@ -1,8 +1,8 @@
 // Checks that narrowing only dropped, moved and guarded calculations, and that it kept every mark.
-import ./history { History, history_of }
+import ./history { History }
 import ./steps { Arm, Id, Operand, Step, Test }
 import ./scoping { is_in_order, is_scoped_guard, is_well_scoped, tests_only_before }
-import ./unsplit { holds, value_in, values_in }
+import ./unsplit { holds, values_in }
 
 part proofs/rearrangement
 
@@ -42,6 +42,8 @@ pub fn Rearrangement.is_faithful(self) -> Bool {
   }
 
   if not @has_no_effects(next, @before.size) { return false }
+
+  // What comes after the last effect adds no other.
   prove every was: History {
     if was.fits(@before) { was.effects_at(@before.size) == was.effects_at(next) }
   } by {

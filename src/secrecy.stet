@@ -1,13 +1,13 @@
 // Why the check of the marks is enough: with it, nothing that the edge sees depends on what the
 // central stores hold, except through the values that are released.
-import ./effects { Effect, Stores, answer_from, held_after }
+import ./effects { Effect, Stores, held_after }
 import ./history { History, history_of }
 import ./machine
 import ./marks { declared_mark }
 import ./plan { Split }
-import ./steps { Operand, Step, Test }
+import ./steps { Step }
 import ./syntax { Source }
-import ./unsplit { holds, value_in, values_in }
+import ./unsplit { values_in }
 import ./values { Value }
 
 // The halves run one request twice, on stores that differ only in the central ones. If the same
