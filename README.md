@@ -85,21 +85,22 @@ For any handler that's parsed and passes those checks, any request and any conte
 - A marked step only runs in one of its half's stages, and each effect is marked for the half where
   its store or action was declared.
 
-It's also **proved** that the mark of a variable is put on every calculation in each value that it's
-given, and `central` on its reads too. That the marks survive the moves is checked on every run. The
-proof about what the stores hold doesn't speak of a secret that starts in a `central` variable, which
-has the third rule above.
+It's also **proved** that the mark of a variable is put on every calculation in the value that it's
+declared with, and `central` on its reads too. That the marks survive the moves is checked on every
+run. The proof about what the stores hold doesn't speak of a secret that starts in a `central`
+variable, which has the third rule above.
 
 The proofs are about runs that finish, and say nothing of how long the origin takes to reply. These
 are **only tested**, mostly on random handlers that use every part of the language:
 
 - Parsing, loading the stores' sample contents, and what each calculation gives. The proofs use the
   same calculations on both sides.
+- That a `var` keeps its mark for later assignments.
 - That only what's inside a `release(…)` is released, and which functions can be.
 - That every handler without a mistake is accepted, and passes the checks.
 - That the printed halves are the ones that are run. A test runs their text.
 - That each effect gets its earliest stage, with or without branches, and that sizes never change a
-  request's round trips.
+  request's round trips. NOTES.md says when a marked calculation may delay an effect.
 - That a handler with no branches gets the fewest estimated bytes for those stages. With branches, the
   search is compared with every placement that takes no request out of its way. A condition may be
   moved after that, which adds only bools and ints to what's sent.

@@ -150,6 +150,9 @@ fn Lowering.add_block(edit self, statements: [Statement]) {
 fn Lowering.add_statement(edit self, statement: Statement) {
   proved require not @here.has_responded
   claim if succeeds { @follows_statement(old self, statement) }
+  claim if succeeds and statement.command is :declare(variable, _) {
+    @has_applied_mark(old self, variable)
+  }
 
   match statement.command {
     :declare(variable, expression) => {
@@ -199,10 +202,7 @@ fn Lowering.assign(edit self, variable: Variable, expression: Expression, holds:
   }
 
   // A variable's mark is on all that's calculated for it. The other claims say that it stays there.
-  claim if succeeds and variable.mark is some(mark) {
-    @here.bindings.get(variable.name.text) is some(binding)
-      and @has_marked(old self, binding.value, mark)
-  }
+  claim if succeeds { @has_applied_mark(old self, variable) }
 
   first_new = @steps.size
   value = if variable.mark is some(mark) {

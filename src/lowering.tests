@@ -81,6 +81,13 @@ test "a mark covers every calculation in its expression, but no read" {
   ).mark == :origin
 }
 
+test "a var keeps its mark for later assignments" {
+  mark = each(Mark.all)
+  between =
+    each("", `a = "x"`, `if n > 0 { a = "x" }`, `if n > 0 { respond 400, "" } else { a = "x" }`)
+  expect named("{mark.name} var a = nil {between} a = upper(path)", "a").mark == mark
+}
+
 test "nothing that depends on a central-only value reaches the edge or a public store" {
   secret = each(
     "let s = keys[path]",

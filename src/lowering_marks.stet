@@ -92,6 +92,12 @@ fn Lowering.add_release(edit self, inner: Expression, at: Size) -> Id {
   id
 }
 
+spec fn Lowering.has_applied_mark(self, before: Lowering, variable: Variable) -> Bool {
+  mark = variable.mark else return true
+  @here.bindings.get(variable.name.text) is some(binding)
+    and @has_marked(before, binding.value, mark)
+}
+
 // The new steps have this variable's mark, and the last value is one of them, at the mark's site.
 spec fn Lowering.has_marked(self, before: Lowering, value: Operand, mark: Mark) -> Bool {
   every id in before.steps.size..@steps.size { has_mark(@steps[id], mark) }
