@@ -66,6 +66,20 @@ test "a handler that may leak is refused, or else tells the edge nothing" {
   expect 100 < refusals < 900
 }
 
+test "a release on a side that's skipped tells the edge nothing, and takes no trip" {
+  condition = each(`path == "" and`, `path != "" or`, `(path == "") ??`)
+  program = program_with(
+    `
+      let key = keys["/hot"]
+      let is_right = CONDITION release(starts_with(key, "sec"))
+      respond 200, is_right ++ ""
+      `.replace("CONDITION", condition)
+  )
+  expect messages_to_edge(program) == messages_to_edge(program.replace("secret", "other"))
+  expect trips(`central let key = "hush" respond 200, cache[path] ?? release(sign(key, path))`)
+    == [0, 1, 1]
+}
+
 test "a calculation at the edge can be used under a central-only condition" {
   expect trips(`edge let x = hash(body) if keys[path] != nil { audit(x) } respond 200, ""`)
     == [1, 1, 1]
