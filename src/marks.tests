@@ -1,7 +1,10 @@
+import ./effects { Effect, Stores }
+import ./interpreter
 import ./lowering
 import ./parser
 import ./random_programs { Shape, random_program }
 import ./samples { program_with, steps_of }
+import ./unsplit
 
 // Whether the check passes the handler's steps, and refuses them once the last x is damaged.
 fn notices(body: Str, damage: fn(edit Step)) -> Bool {
@@ -69,4 +72,26 @@ test "only what the handler releases is released" {
   program = random_program(each(0..200), Shape { has_releases: each(true, false) })
   steps = lowering.lower(parser.parse(program))
   expect steps.count(step => step.is_released) <= program.count("release(")
+}
+
+// The proof about secrets lets off whatever the steps release, so that has to be no more than the
+// text does. The interpreter runs a copy of the handler in which each release shows up as a read.
+test "a request only releases values whose `release` the handler's text gets to" {
+  set_time_limit(120s)
+  seed = each(0..1500)
+  source = parser.parse(random_program(seed))
+  noting = parser.parse(random_program(seed, Shape { notes_releases: true })).handler
+  steps = steps_of(random_program(seed))
+  stores = Stores.of(source)
+  for request in source.requests {
+    var allowed = interpreter.run(noting, request, stores)
+    values = unsplit.run(steps, request.values, stores).values
+    for id, step in steps {
+      has_run = step.guard.all(test => values[test.id].is_true() == test.expected)
+      if not (step.is_released and has_run) { continue }
+
+      note = Effect { target: :read("released"), values: [values[id]] }
+      _ = allowed.swap_remove(allowed.find(note) else panic("the text doesn't release this"))
+    }
+  }
 }

@@ -11,6 +11,7 @@ pub data Shape {
   has_leaks: Bool = false,  // Now and then uses a central-only value where that's a mistake.
   has_other_sizes: Bool = false,  // Changes the rough sizes, and nothing else.
   has_other_secrets: Bool = false,  // Changes what the central stores hold, and nothing else.
+  notes_releases: Bool = false,  // Each release first uses its value as a key of the store `released`.
 }
 
 // Every central-only text in the stores starts with this. Changing its case doesn't hide it.
@@ -161,7 +162,8 @@ fn Writer.expression(edit self, holds: Type, depth: Int, may_be_central: Bool) -
     or (can_skip_a_read and not @shape.has_branches)
   if is_refused { return @expression(holds, depth, may_be_central) }
 
-  @filled(template, depth - 1, may_be_central or is_release)
+  text = @filled(template, depth - 1, may_be_central or is_release)
+  if is_release and @shape.notes_releases { "(released[{text}] ?? {text})" } else { text }
 }
 
 fn Writer.filled(edit self, template: Str, depth: Int, may_be_central: Bool) -> Text {
