@@ -29,7 +29,8 @@
 - No calculation fails. Division by zero, overflow, a search for an empty part (other than by
   `contains` or `starts_with`) and a nil argument give nil. `==`, `!=` and `??` accept nil, and `if`,
   `not`, `and` and `or` count it as false.
-- `and`, `or` and `??` skip their right side, and its reads, if the left one settles the answer.
+- `and`, `or` and `??` skip their right side, with its reads and releases, if the left one settles the
+  answer.
 - A missing key, or a field that a request leaves out, is nil. Nothing is kept under a nil key.
 - Each sample request sees the writes of the ones before it.
 - `length` and `first` count characters. `lower` and `upper` change only ASCII letters.

@@ -86,7 +86,7 @@ fn Lowering.add_calculation(
   proof pair_is_evaluated(arguments)
   left = @operand(first, function.parameters[0])
   wanted = if function.parameters[1] == :any { left.holds(@steps) } else { function.parameters[1] }
-  if function is :either | :both | :or_else and reads_a_store(second) {
+  if function is :either | :both | :or_else and reads_or_releases(second) {
     return @add_short_circuit(function, left, second, wanted, at)
   }
 
@@ -99,15 +99,15 @@ fn Lowering.known_type(self, wanted: Type, value: Operand) -> Type {
   if wanted == :any { value.holds(@steps) } else { wanted }
 }
 
-fn reads_a_store(expression: Expression) -> Bool {
+// Any other expression can be calculated even where it's skipped, since nobody could tell.
+fn reads_or_releases(expression: Expression) -> Bool {
   claim result or has_no_effect(expression)
 
   proof call_has_no_effect(expression)
   match expression.form {
     :literal(_) | :variable(_) => false
-    :read(_, _) => true
-    :release(inner) => reads_a_store(inner)
-    :apply(_, arguments) => arguments.any(reads_a_store)
+    :read(_, _) | :release(_) => true
+    :apply(_, arguments) => arguments.any(reads_or_releases)
   }
 }
 

@@ -91,7 +91,8 @@ test "a request only releases values whose `release` the handler's text gets to"
       if not (step.is_released and has_run) { continue }
 
       note = Effect { target: :read("released"), values: [values[id]] }
-      _ = allowed.swap_remove(allowed.find(note) else panic("the text doesn't release this"))
+      expect allowed.has(note)
+      if allowed.find(note) is some(at) { _ = allowed.swap_remove(at) }
     }
   }
 }

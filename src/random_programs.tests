@@ -11,7 +11,8 @@ pub data Shape {
   has_leaks: Bool = false,  // Now and then uses a central-only value where that's a mistake.
   has_other_sizes: Bool = false,  // Changes the rough sizes, and nothing else.
   has_other_secrets: Bool = false,  // Changes what the central stores hold, and nothing else.
-  notes_releases: Bool = false,  // Each release first uses its value as a key of the store `released`.
+  // Each release first uses its value as a key of the store `released`.
+  notes_releases: Bool = false,
 }
 
 // Every central-only text in the stores starts with this. Changing its case doesn't hide it.
