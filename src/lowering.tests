@@ -35,6 +35,12 @@ test "what follows an early response is guarded" {
   expect named(`if n > 0 { log("") } let a = -n`, "a").guard.is_empty()
 }
 
+test "effects that may be skipped don't pile up in what later ones follow" {
+  line = each(" a = a ?? (path ?? pages[path])", ` if n > 0 { log("") }`)
+  steps = lowered("var a = path{line.repeat(16)} respond 200, a")
+  expect steps.sum(step => step.follows.size) == 16
+}
+
 test "mistakes in names" {
   expect refusal("log(x)") == "there's no variable called `x`"
   expect refusal(`if n > 0 { let x = "" } else { respond 400, "" } log(x)`)
