@@ -1,4 +1,5 @@
 import ./parser
+import ./random_programs { Shape, random_program }
 
 const declarations = """
   edge store cache: text
@@ -39,6 +40,23 @@ test "effects that may be skipped don't pile up in what later ones follow" {
   line = each(" a = a ?? (path ?? pages[path])", ` if n > 0 { log("") }`)
   steps = lowered("var a = path{line.repeat(16)} respond 200, a")
   expect steps.sum(step => step.follows.size) == 16
+}
+
+// That it lists enough of them is tested by comparing the stages with a model.
+test "an effect lists no other twice, nor one that it follows by way of another" {
+  set_time_limit(120s)
+  steps = lower(parser.parse(random_program(each(0..300), Shape { statements: 30 })))
+  var all_before = List<Set<Id>>()
+  for step in steps {
+    var before = Set<Id>()
+    for id in step.follows { before.add_all(all_before[id]) }
+    for id in step.follows {
+      expect not before.has(id)
+      before.add(id)
+    }
+
+    all_before.push(before)
+  }
 }
 
 test "mistakes in names" {
