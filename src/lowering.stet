@@ -285,7 +285,8 @@ fn Lowering.join(edit self, true_end: Point, false_end: Point, at: Size) {
       and every name, _ in @here.bindings { @has_joined(name, true_end, false_end) }
   }
 
-  @here.last_effects = Set.of(true_end.last_effects + false_end.last_effects).keys()
+  @here.last_effects =
+    last_of_both(@here.last_effects, true_end.last_effects, false_end.last_effects)
   for name, binding in true_end.bindings {
     invariant @only_rebinds(old self)
     invariant every done, _ in @here.bindings {
@@ -308,4 +309,9 @@ fn Lowering.join(edit self, true_end: Point, false_end: Point, at: Size) {
     )
     @name_step(@add_step(merge, holds, at), binding.variable)
   }
+}
+
+// The last effects after an `if`. Those of a side already follow the ones from before it.
+fn last_of_both(before: [Id], one: [Id], other: [Id]) -> List<Id> {
+  if one == before { other } else if other == before { one } else { one + other }
 }

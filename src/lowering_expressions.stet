@@ -136,11 +136,9 @@ fn Lowering.add_short_circuit(
   }
 
   settled = Arm { guard: @here.guard + [Test { id, expected: function == :either }], value: left }
-  effects_before = copy @here.last_effects
   @here.guard.push(Test { id, expected: function != :either })
   value = @operand(right, wanted)
   unsettled = Arm { guard: @here.guard, value }
   _ = @here.guard.pop()
-  @here.last_effects.append(effects_before)
   @add_step(:merge(unsettled, settled), @known_type(wanted, value), at)
 }

@@ -35,7 +35,7 @@ pub data Step {
   mark: Mark? = none,         // The compiler chooses where a step with no mark runs.
   is_released: Bool = false,  // The edge may have its value, though not that of an argument.
   name: Text? = none,
-  follows: List<Id> = [],  // For an effect, those that can come just before it.
+  follows: List<Id> = [],  // For an effect, the latest that can come before it.
 }
 
 pub fn Step.is_effect(self) -> Bool { @operation is :effect(_, _) }
