@@ -88,6 +88,11 @@ test "mistakes in types" {
     == "this value's size would be over 70 petabytes"
 }
 
+test "a copy has the type and the size of its argument" {
+  expect named("let a = copy(pages[path])", "a").size == 5000
+  expect refusal("cache[path] = copy(n)") == "expected text, but this is int"
+}
+
 test "a handler responds exactly once" {
   expect refusal(`if n > 0 { respond 200, "" }`, ending: "")
     == "the handler can get here without responding"
