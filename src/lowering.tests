@@ -93,6 +93,18 @@ test "a copy has the type and the size of its argument" {
   expect refusal("cache[path] = copy(n)") == "expected text, but this is int"
 }
 
+// Both the check of the types and the sizes for the cut rest on this.
+test "each value that isn't nil has exactly the type of its step" {
+  set_time_limit(120s)
+  source = parser.parse(random_program(each(0..500)))
+  steps = lower(source)
+  for request in source.requests {
+    for id, value in unsplit.run(steps, request.values, Stores.of(source)).values {
+      expect value == :nil or values.type_of(value) == steps[id].holds
+    }
+  }
+}
+
 test "a handler responds exactly once" {
   expect refusal(`if n > 0 { respond 200, "" }`, ending: "")
     == "the handler can get here without responding"
