@@ -78,7 +78,8 @@ fn Lowering.add_calculation(
 
   if function is not (:equal | :unequal | :either | :both | :or_else) {
     operands = @operands(arguments, function.parameters, at)
-    return @add_step(:calculate(function, operands), function.gives, at)
+    holds = @known_type(function.gives, operands[0])
+    return @add_step(:calculate(function, operands), holds, at)
   }
 
   // These take two values of one type.

@@ -56,7 +56,8 @@ pub fn Value.literal(self) -> Text {
 // An infix operator has a precedence, and a higher one binds tighter.
 pub type Notation = infix(Int) | prefix(Int) | call
 
-// A function `can_release` if its result doesn't contain its arguments: a comparison or a digest.
+// A function that `gives` any type returns one of its arguments, and so has their type.
+// One `can_release` if its result doesn't contain its arguments: a comparison or a digest.
 pub table Function | spelling: Str | notation: Notation | parameters: [Type] | gives: Type
     | can_release: Bool {
   either      | "or"          | :infix(1)  | [:bool, :bool]        | :bool | false
