@@ -185,6 +185,12 @@ test "only a comparison or a digest is released, and it's made at the origin" {
   }
 }
 
+test "a constant that has a public name can't be given a central one too" {
+  alias = each("central let s = key", "central var s = nil s = key")
+  expect refusal(`let key = "hush" origin let sent = key log(sent) ` + alias)
+    .starts_with("the edge may already have this value")
+}
+
 test "what the edge has can't be called central" {
   expect refusal("let a = pages[path] central let s = a")
     .starts_with("the edge may already have this value")
