@@ -42,6 +42,12 @@ fn Lowering.marked_operand(edit self, expression: Expression, holds: Type, mark:
   claim if succeeds { @computes(old self, expression, result) }
   claim if succeeds { @has_marked(old self, result, mark) }
 
+  // A central variable is never a second name for a value that has a public one.
+  claim if succeeds and mark == :central and expression.form is :variable(name) {
+    (old @here).bindings.get(name.text)?.value is some(:step(id))
+      and (old @steps).get(id)?.mark == :central
+  }
+
   first_new = @steps.size
   @variable_mark = mark
   var value = @operand(expression, holds)
