@@ -164,7 +164,7 @@ fn Lowering.add_statement(edit self, statement: Statement) {
       @assign(variable, expression, :any)
     }
     :assign(name, expression) => {
-      binding = @here.bindings.get(name.text) else fail unknown("variable", name)
+      binding = @find_variable(name)
       if not binding.variable.can_change {
         fail Mistake { at: name.at, message: "`{name.text}` can't change, since it isn't a `var`" }
       }
@@ -188,6 +188,10 @@ fn Lowering.add_statement(edit self, statement: Statement) {
       @here.has_responded = true
     }
   }
+}
+
+fn Lowering.find_variable(self, name: Name) -> read Binding {
+  @here.bindings.get(name.text) else fail unknown("variable", name)
 }
 
 fn Lowering.find_store(self, name: Name) -> (Field, Mark) {

@@ -7,7 +7,7 @@ fn Lowering.operand(edit self, expression: Expression, wanted: Type) -> Operand 
 
   value: Operand = match expression.form {
     :literal(literal) => :constant(literal)
-    :variable(name) => (@here.bindings.get(name.text) else fail unknown("variable", name)).value
+    :variable(name) => @find_variable(name).value
     :read(name, key) => :step(@add_read(name, key))
     :release(inner) => :step(@add_release(inner, expression.at))
     :apply(function, arguments) => :step(@add_calculation(function, arguments, expression.at))

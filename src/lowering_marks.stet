@@ -48,22 +48,26 @@ fn Lowering.marked_operand(edit self, expression: Expression, holds: Type, mark:
       and (old @steps).get(id)?.mark == :central
   }
 
-  first_new = @steps.size
-  @variable_mark = mark
-  var value = @operand(expression, holds)
-  if value is :step(id) and mark == :central and not @steps[id].is_central() {
+  if mark == :central and expression.form is :variable(name) and not @holds_central(name) {
     fail Mistake {
       at: expression.at,
       message: "the edge may already have this value, so mark it `central` where it's made",
     }
   }
 
+  first_new = @steps.size
+  @variable_mark = mark
+  var value = @operand(expression, holds)
   if not (value is :step(id) and id >= first_new and @steps[id].may_run_at(mark.site)) {
     value = :step(@add_copy(value, expression.at))
   }
 
   @variable_mark = none
   value
+}
+
+fn Lowering.holds_central(self, name: Name) -> Bool {
+  @find_variable(name).value is :step(id) and @steps[id].is_central()
 }
 
 fn Lowering.mark_of_read(self, store_mark: Mark, name: Name) -> Mark {
