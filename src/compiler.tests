@@ -98,6 +98,10 @@ test "a request only goes to the origin if it has something to do there" {
   ) == [1, 1, 0]
 }
 
+test "a hit stays at the edge, though there's a second fallback" {
+  expect trips(`respond 200, cache[path] ?? pages[path] ?? pages["/cold"]`) == [0, 1, 1]
+}
+
 test "the origin's work is grouped, unless an effect at the edge comes between" {
   expect trips(`audit(pages[upper(pages[path])]) respond 200, ""`) == [1, 1, 1]
   expect trips(`audit("") log("") audit("") respond 200, ""`) == [2, 2, 2]
