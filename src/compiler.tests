@@ -102,6 +102,22 @@ test "a hit stays at the edge, though there's a second fallback" {
   expect trips(`respond 200, cache[path] ?? pages[path] ?? pages["/cold"]`) == [0, 1, 1]
 }
 
+test "a chain of `and`, `or` or `??` goes to the origin just for the reads that it gets to" {
+  set_time_limit(120s)
+  operator = each("and", "or", "??")
+  chain = List<Text>.filled_by(each(2..=4), _ => {
+    link = each("cache[path]", "pages[path]", "cache[body]", "pages[body]", "after(path, \"c\")")
+    if operator == "??" { link } else { "{link} != nil" }
+  })
+
+  for run in runs_of(program_with("respond 200, \"\" ++ ({chain.join(" {operator} ")})")) {
+    expect run.round_trips()
+      == run.effects
+        .chunks_by(effect => effect.target == :read("pages"))
+        .count(chunk => chunk[0].target == :read("pages"))
+  }
+}
+
 test "the origin's work is grouped, unless an effect at the edge comes between" {
   expect trips(`audit(pages[upper(pages[path])]) respond 200, ""`) == [1, 1, 1]
   expect trips(`audit("") log("") audit("") respond 200, ""`) == [2, 2, 2]
