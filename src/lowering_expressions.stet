@@ -85,9 +85,27 @@ fn Lowering.add_calculation(
   // These take two values of one type.
   [first, second] = arguments else panic("an infix operator has two sides")
   proof pair_is_evaluated(arguments)
+  is_branch = function is :either | :both | :or_else and reads_or_releases(second)
+
+  // `a ?? b ?? c` is added as `a ?? (b ?? c)`. Otherwise c's condition would need b's site even in
+  // a request that a settles.
+  if is_branch
+      and first.form is :apply(inner, [head, middle])
+      and inner == function
+      and reads_or_releases(first) {
+    rest = Expression {
+      form: :apply(function, [middle, second]),
+      at,
+      depth: 1 + max(middle.depth, second.depth),
+    }
+
+    proof chain_can_be_regrouped(function, first, second, head, middle, rest)
+    return @add_calculation(function, [head, rest], first.at)
+  }
+
   left = @operand(first, function.parameters[0])
   wanted = if function.parameters[1] == :any { left.holds(@steps) } else { function.parameters[1] }
-  if function is :either | :both | :or_else and reads_or_releases(second) {
+  if is_branch {
     return @add_short_circuit(function, left, second, wanted, at)
   }
 

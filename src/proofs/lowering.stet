@@ -194,6 +194,30 @@ proof fn pair_is_evaluated(arguments: [Expression]) {
   }
 }
 
+proof fn chain_can_be_regrouped(
+  function: Function,
+  first: Expression,
+  second: Expression,
+  head: Expression,
+  middle: Expression,
+  rest: Expression,
+) {
+  require function is :either | :both | :or_else
+  require first.form == :apply(function, [head, middle])
+  require rest.form == :apply(function, [middle, second])
+  claim every state: State, stores: Stores {
+    identical(
+      applied(function, [first, second], state, stores),
+      applied(function, [head, rest], state, stores),
+    )
+  }
+
+  pair_is_evaluated([first, second])
+  pair_is_evaluated([head, middle])
+  pair_is_evaluated([middle, second])
+  pair_is_evaluated([head, rest])
+}
+
 spec fn pair_evaluated(
   first: Expression,
   second: Expression,
