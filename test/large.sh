@@ -10,7 +10,8 @@ expect_trips() {
     cat
     echo 'respond 200, x } request(key: "a")'
   } > "$1"
-  "$PROGRAM" "$1" > out
+  # Each takes a few seconds at most, so only a worse rate of growth gets near this limit.
+  timeout 30 "$PROGRAM" "$1" > out || { echo "$1: exit code $?"; exit 1; }
   grep -qE "^total +$2 " out || { echo "$1: expected $2 round trips: $(tail -n 4 out)"; exit 1; }
 }
 
@@ -23,6 +24,7 @@ repeat() {
 repeat 2000 'x = lower(far[x]) log(x)' | expect_trips stages 2,000
 repeat 500 'if key == "@" { respond 200, hash(far[key]) }' | expect_trips routes 0
 repeat 500 'if far[key] == "@" { log(key) respond 400, key }' | expect_trips checks 1
+repeat 1200 'if key != "@" { if far[key] == "@" { respond 400, key } }' | expect_trips inner_checks 1
 repeat 500 'if key == "@" { x = far[x] log(x) }' | expect_trips branches 0
 { echo 'x = nil'; repeat 500 'x = x ?? (x ?? far[key])'; } | expect_trips fallbacks 1
 { repeat 500 'if far[x] != "@" { x = lower(x)'; repeat 500 '}'; } | expect_trips nesting 1
