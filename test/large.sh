@@ -25,6 +25,14 @@ repeat 2000 'x = lower(far[x]) log(x)' | expect_trips stages 2,000
 repeat 500 'if key == "@" { respond 200, hash(far[key]) }' | expect_trips routes 0
 repeat 500 'if far[key] == "@" { log(key) respond 400, key }' | expect_trips checks 1
 repeat 1200 'if key != "@" { if far[key] == "@" { respond 400, key } }' | expect_trips inner_checks 1
+repeat 1200 'if key == "@" { x = key } else { if far[key] == "@" { respond 400, key } }' |
+  expect_trips else_checks 1
+{
+  echo 'if key != "" {'
+  repeat 1200 'if far[key] == "@" { respond 400, key }'
+  echo '}'
+  repeat 300 'far[key] = x'
+} | expect_trips grouped_checks 1
 repeat 500 'if key == "@" { x = far[x] log(x) }' | expect_trips branches 0
 { echo 'x = nil'; repeat 500 'x = x ?? (x ?? far[key])'; } | expect_trips fallbacks 1
 { repeat 500 'if far[x] != "@" { x = lower(x)'; repeat 500 '}'; } | expect_trips nesting 1
