@@ -143,6 +143,13 @@ fn excludes(steps: [Step], earlier: [Test], later: [Test]) -> Bool {
 fn is_made_true(steps: [Step], id: Id, earlier: [Test], later: [Test]) -> Bool {
   flag = steps.get(id) else return false
   flag.operation is :merge(Arm { guard, value: :constant(:bool(true)) }, _)
-    and earlier.starts_with(guard)
+    and is_inside(earlier, guard)
     and later.starts_with(flag.guard)
+}
+
+// The guards of many early responses differ only in their last tests, so those are compared first.
+fn is_inside(guard: [Test], block: [Test]) -> Bool {
+  claim result == guard.starts_with(block)
+
+  (block.is_empty() or guard.get(block.size - 1) == block.last()) and guard.starts_with(block)
 }
