@@ -81,6 +81,13 @@ test "a mistake exits with 1, and input that can't be read with 2" with scenario
   })
 }
 
+test "a byte-order mark isn't counted as a column" with scenarios {
+  with_tool(() => {
+    expect run_command("-", input: each("", "\u{feff}") + `handler() { x }`)
+      == CommandResult { exit_code: 1, stderr: "-:1:15: expected `=`, `(` or `[`\n" }
+  })
+}
+
 test "a program that has lost any one word is split or refused, with no panic" {
   words = each(article, login, upload).split_text(" ")
   for lost in 0..words.size {
