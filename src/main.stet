@@ -60,7 +60,8 @@ fn main() -> u8 {
     return io.report(2, "edgesplit: {e}")
   }
 
-  text = contents.utf8() else return io.report(2, "edgesplit: {name} isn't UTF-8")
+  decoded = contents.utf8() else return io.report(2, "edgesplit: {name} isn't UTF-8")
+  text = decoded.trim_prefix("\u{feff}")
   output = output_for(text, options) catch mistake {
     position = scan.position(text, mistake.at)
     io.print_error("{name}:{position.line}:{position.column}: {mistake.message}")

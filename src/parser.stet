@@ -12,7 +12,6 @@ import ./values { Type, Value, type_of }
 
 pub fn parse(text: Str) -> Source {
   var input = scan.new(text, scan.Comments { line: "#" })
-  _ = input.eat("\u{feff}")
   parse_source(edit input) catch TooDeep(_) {
     fail Mistake {
       at: input.offset(),
