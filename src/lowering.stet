@@ -152,6 +152,12 @@ fn Lowering.add_statement(edit self, statement: Statement) {
   claim if succeeds { @follows_statement(old self, statement) }
   claim if succeeds and statement.command is :declare(variable, _) {
     @has_applied_mark(old self, variable)
+      and @here.bindings.get(variable.name.text)?.variable == variable
+  }
+
+  claim if succeeds and statement.command is :assign(name, _) {
+    (old @here).bindings.get(name.text) is some(binding)
+      and @has_applied_mark(old self, binding.variable)
   }
 
   match statement.command {
@@ -201,8 +207,10 @@ fn Lowering.find_store(self, name: Name) -> (Field, Mark) {
 
 fn Lowering.assign(edit self, variable: Variable, expression: Expression, holds: Type) {
   proved require not @here.has_responded
+  proved require (@here.bindings.get(variable.name.text)?.variable else variable) == variable
   claim if succeeds {
     @follows_assignment(old self, variable.name.text, expression)
+      and @here.bindings.get(variable.name.text)?.variable == variable
   }
 
   // A variable's mark is on all that's calculated for it. The other claims say that it stays there.
@@ -283,7 +291,7 @@ fn Lowering.avoid_exits(edit self, first_exit: Size, at: Size) {
 }
 
 fn Lowering.join(edit self, true_end: Point, false_end: Point, at: Size) {
-  proved require true_end.has_names_of(@here) and @here.has_names_of(true_end)
+  proved require true_end.has_variables_of(@here) and @here.has_variables_of(true_end)
   claim if succeeds {
     @only_rebinds(old self)
       and every name, _ in @here.bindings { @has_joined(name, true_end, false_end) }

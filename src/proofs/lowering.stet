@@ -253,8 +253,9 @@ spec fn Point.is_reached(self, run: History) -> Bool {
   not @has_responded and holds(@guard, run.values)
 }
 
-spec fn Point.has_names_of(self, other: Point) -> Bool {
-  every name, _ in other.bindings { @bindings.has(name) }
+// The other point's variables are in scope here too, as they were declared.
+spec fn Point.has_variables_of(self, other: Point) -> Bool {
+  every name, binding in other.bindings { @bindings.get(name)?.variable == binding.variable }
 }
 
 // The run gets here just if the handler hasn't responded, and then it has the handler's variables.
@@ -275,7 +276,7 @@ spec fn Lowering.has_exited(self, run: History, first_exit: Int) -> Bool {
 // early.
 spec fn Lowering.moves_on_from(self, before: Lowering) -> Bool {
   @adds_to(before)
-    and @here.has_names_of(before.here)
+    and @here.has_variables_of(before.here)
     and before.exits.is_prefix_of(@exits)
     and every run: History {
       if run.fits(@steps) {
@@ -366,7 +367,9 @@ spec fn Lowering.rebinds(self, before: Lowering, variable: Variable, value: Oper
 }
 
 spec fn Lowering.only_rebinds(self, before: Lowering) -> Bool {
-  @keeps_its_place(before) and @here.has_names_of(before.here) and before.here.has_names_of(@here)
+  @keeps_its_place(before)
+    and @here.has_variables_of(before.here)
+    and before.here.has_variables_of(@here)
 }
 
 // ## The sides of an `if`
@@ -384,8 +387,8 @@ spec fn Lowering.follows_side(
 ) -> Bool {
   identical(@here, before.here)
     and @keeps_marks_of(before)
-    and end.has_names_of(@here)
-    and @here.has_names_of(end)
+    and end.has_variables_of(@here)
+    and @here.has_variables_of(end)
     and before.exits.is_prefix_of(@exits)
     and every run: History {
       if run.fits(@steps) {
