@@ -185,6 +185,25 @@ test "sizes never change a request's round trips" {
     == runs_of(changed).map(run => run.round_trips())
 }
 
+test "nor do they when a calculation fits no stage that all its requests go through" {
+  handler = `
+    let is_hot = path == "/hot"
+    let page = pages[path] ?? (body ?? cache[body])
+    if is_hot { respond 200, "" }
+    audit(body)
+    log("")
+    if page != path { audit("") }
+    respond 200, ""
+    `
+  program = program_with(handler)
+  changed = program
+    .replace("~100kb", "~1")
+    .replace("~40", "~64kb")
+    .replace("cache: text ~5kb", "cache: text ~2kb")
+  expect runs_of(program).map(run => run.round_trips())
+    == runs_of(changed).map(run => run.round_trips())
+}
+
 fn times_body_is_sent(body: Str) -> List<Int> {
   runs_of(program_with(body)).map(run => {
     run.deliveries.sum(
