@@ -1,13 +1,17 @@
+import ./random_programs { Shape, random_program }
 import ./samples { program_with, steps_of }
 
 // The stages in which the variable x may be calculated.
 fn choices(body: Str) -> List<Int> {
   steps = steps_of(program_with(body))
-  timetable = Timetable.new(steps)
   id = steps.find_last_where(step => step.name == "x") else panic("there's no x")
+  Timetable.new(steps).open_stages(id)
+}
+
+fn Timetable.open_stages(self, id: Id) -> List<Int> {
   var stages = List<Int>()
-  for stage in timetable.windows[id].first..=timetable.windows[id].last {
-    if timetable.fits(id, stage) { stages.push(stage) }
+  for stage in @windows[id].first..=@windows[id].last {
+    if @fits(id, stage) { stages.push(stage) }
   }
 
   stages
@@ -32,4 +36,15 @@ test "effects on different paths share a stage" {
 
 test "a calculation stays out of a stage that its requests might skip" {
   expect choices(`let x = hash(cache[path] ?? pages[path]) respond 200, x`) == [2]
+}
+
+// Then no cut can change which stages a request goes through, whatever the sizes.
+test "a step only has a choice among stages that its requests reach anyway" {
+  set_time_limit(120s)
+  steps = steps_of(random_program(each(0..600), Shape { statements: 30 }))
+  timetable = Timetable.new(steps)
+  for id in 0..steps.size {
+    stages = timetable.open_stages(id)
+    expect stages.size == 1 or stages.all(stage => timetable.can_ride(id, stage))
+  }
 }
