@@ -69,9 +69,13 @@ fn Timetable.avoid_detours(edit self, id: Id) {
   window = @windows[id]
   if any stage in window.first..=window.last { @fits(id, stage) and @can_ride(id, stage) } {
     @windows[id].must_ride = true
-  } else if @can_be_at(id, :edge) {
-    @windows[id].site = :edge
+    return
   }
+
+  // A detour can't be helped. The step gets just its last stage, so that sizes can't choose which.
+  if @can_be_at(id, :edge) { @windows[id].site = :edge }
+  @pull_back(id)
+  @windows[id].first = @windows[id].last
 }
 
 fn Timetable.can_ride(self, id: Id, stage: Stage) -> Bool {
