@@ -5,6 +5,10 @@
   marked value, but sending `key ++ ""` is as bad as sending `key`. So it is. The only way out is
   `release(…)` around a comparison, a `hash` or a `sign`. The author answers for what those give
   away: the hash of a four-digit PIN tells the PIN.
+- **Does marking a value `central` protect what it's made from?** No. After `central let s = copy(a)`
+  or `central let s = pages[k]`, the edge can still be sent `a`, or another read of `pages[k]`, and so
+  the same bytes. Only plain `central let s = a` is refused. Refusing more would rule out
+  `central let s = sign(key, path)` unless some functions were let off. To protect a store, mark it.
 - **Is reading a store an effect?** Here it is, so reads keep their order too, even where swapping
   two would save a round trip.
 - **Which matters more, a round trip or bytes?** A round trip. The cut saves bytes only among the
@@ -13,6 +17,8 @@
   earliest stage, even if another branch's requests then visit the origin for its condition. But a
   marked calculation waits for its branch's condition, and may delay an effect, if running it sooner
   would take other requests out of their way.
+- **Should a request end at its response?** It doesn't, so it can make a round trip afterward, for a
+  value that only other branches use, and the report counts that. Ending it there would save the trip.
 - **Does a handler need loops or functions of its own?** It has neither, only branches and early
   responses. Each value is then made at most once, so its size is what it costs to send.
 
@@ -22,7 +28,7 @@
 3. Neither half uses a value before it has computed or received it.
 4. A central-only value is never in a message to the edge.
 5. What I marked for the edge or the origin runs there.
-6. Any handler without a mistake can be split, and saving bytes never adds a stage.
+6. Any handler without a mistake can be split, and saving bytes never adds a round trip.
 7. The halves that are printed are the ones that are run and measured.
 
 ## Other rules
@@ -41,7 +47,7 @@
 - Whatever is made under a central-only condition is central-only, even if it's released, and the edge
   can have no effect there.
 - A write that depends on a central-only value has to be to a `central` store.
-- `central let x = pages[k]` protects that one read. To protect all of them, mark the store.
+- A `var` can't be given a value of another type, unless it holds a plain `nil` at that point.
 - An `edge` variable's value can't release a central-only value, since the mark covers all of it.
 - With no size given, a text counts as 100 bytes, an int as 4 and a bool as 1. A kb is 1,000 bytes.
   Sizes that add up to over 2 GB are rounded for the cut.

@@ -9,8 +9,8 @@ It then runs your sample requests on them, and reports the round trips and the b
     tmp/edgesplit examples/upload.handler --only origin            # or edge, or requests
     tmp/edgesplit examples/login.handler --only requests --trace   # every effect and message
 
-It exits with 1 for a mistake in the handler, 2 for a wrong option or a file that it can't read, and
-3 if output was lost. The file `-` is standard input.
+It exits with 1 for a mistake in the handler, 2 for a wrong option or a file that it can't read, 3 if
+output was lost, and 141 if its pipe was closed. The file `-` is standard input.
 
 ## A handler
 
@@ -61,7 +61,8 @@ The types are `text`, `int` and `bool`, and any value may be `nil`. Texts have t
 
 The edge has the even stages, and the origin the odd ones. `send(x)` queues a value. `hand_over(n)`
 sends all that's queued as one message, and the other half carries on at stage n. A stage that doesn't
-hand over is followed by its own half's next one. Each half keeps its variables for the whole request.
+hand over is followed by its own half's next one. Each half keeps its variables for the whole request,
+and the edge goes through its remaining stages even after `respond`.
 
 ## What's proved
 
@@ -85,18 +86,20 @@ For any handler that's parsed and passes those checks, any request and any conte
 - A marked step only runs in one of its half's stages, and each effect is marked for the half where
   its store or action was declared.
 
-It's also **proved** that the mark of a variable is put on every calculation in the value that it's
-declared with, and `central` on its reads too. That the marks survive the moves is checked on every
-run. The proof about what the stores hold doesn't speak of a secret that starts in a `central`
-variable, which has the third rule above.
+It's also **proved** that the mark of a variable is put on every calculation in each value that it's
+given, and `central` on its reads too, and that a `central` variable is never just another name for
+one that isn't central-only. That the marks survive the moves is checked on every run. The proof
+about what the stores hold doesn't speak of a secret that starts in a `central` variable, which has
+the third rule above.
 
 The proofs are about runs that finish, and say nothing of how long the origin takes to reply. These
 are **only tested**, mostly on random handlers that use every part of the language:
 
 - Parsing, loading the stores' sample contents, and what each calculation gives. The proofs use the
   same calculations on both sides.
-- That a `var` keeps its mark for later assignments.
-- That only what's inside a `release(…)` is released, and which functions can be.
+- That a request only releases the values of the `release(…)`s that its text gets to, and which
+  functions can be released. The proofs let off whatever the steps release.
+- That each value has the type that the compiler gives it, and the estimates of sizes.
 - That every handler without a mistake is accepted, and passes the checks.
 - That the printed halves are the ones that are run. A test runs their text.
 - That each effect gets its earliest stage, with or without branches, and that sizes never change a
@@ -111,10 +114,17 @@ are **only tested**, mostly on random handlers that use every part of the langua
 - The cut counts every branch as if it ran. Each effect has one stage for all requests, so where
   branches meet, a request occasionally makes a round trip that its own effects didn't need. In
   `if (cache[k] ?? pages[k]) == nil { audit(k) }`, a hit goes to the origin, so that a miss goes once.
+  So does a hit that's followed by two separate `if page == nil` fallbacks. Nest them, or write
+  `cache[k] ?? pages[k] ?? archive[k]`, and it stays at the edge.
+- A calculation runs in the innermost branch that holds all its uses. If it has to run at the origin,
+  as even `central let key = "…"` does, every request in that branch goes there, sometimes after it has
+  responded. To avoid that, write it again in each branch that needs it.
 - If the cheapest cut would need another stage, the compiler searches for the cheapest that doesn't,
   and settles for the best that it has after 200 cuts.
-- 500,000 calculations compile in about 3 seconds. Time grows with the cube of the number of early
-  responses or nested `if`s: 500 take under a second, and 2,000 about 45 seconds.
+- 500,000 calculations compile in 1 to 3 seconds. Time grows with the cube of the number of early
+  responses, nested `if`s or reads in one chain of `and`, `or` or `??`: 500 take under a second, and
+  2,000 from 10 to 45 seconds. If each nested `if` holds an early response, so does memory: 200 levels
+  take up to 500 MB.
 
 To read the code, start at src/compiler.stet, which lists the passes. The checks are in
 src/rearrangement.stet, src/marks.stet and src/plan.stet. The main claims are in src/compiler.stet,
