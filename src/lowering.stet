@@ -216,6 +216,9 @@ fn Lowering.assign(edit self, variable: Variable, expression: Expression, holds:
   // A variable's mark is on all that's calculated for it. The other claims say that it stays there.
   claim if succeeds { @has_applied_mark(old self, variable) }
 
+  // A central variable is never a second name for a value that has a public one.
+  claim if succeeds and variable.mark == :central { (old self).is_no_public_name(expression) }
+
   first_new = @steps.size
   value = if variable.mark is some(mark) {
     @marked_operand(expression, holds, mark)

@@ -41,12 +41,7 @@ fn Lowering.uses_central(self, step: Step) -> Bool {
 fn Lowering.marked_operand(edit self, expression: Expression, holds: Type, mark: Mark) -> Operand {
   claim if succeeds { @computes(old self, expression, result) }
   claim if succeeds { @has_marked(old self, result, mark) }
-
-  // A central variable is never a second name for a value that has a public one.
-  claim if succeeds and mark == :central and expression.form is :variable(name) {
-    (old @here).bindings.get(name.text)?.value is some(:step(id))
-      and (old @steps).get(id)?.mark == :central
-  }
+  claim if succeeds and mark == :central { (old self).is_no_public_name(expression) }
 
   if mark == :central and expression.form is :variable(name) and not @holds_central(name) {
     fail Mistake {
@@ -100,6 +95,11 @@ fn Lowering.add_release(edit self, inner: Expression, at: Size) -> Id {
   }
 
   id
+}
+
+spec fn Lowering.is_no_public_name(self, expression: Expression) -> Bool {
+  :variable(name) = expression.form else return true
+  @here.bindings.get(name.text)?.value is some(:step(id)) and @steps.get(id)?.mark == :central
 }
 
 spec fn Lowering.has_applied_mark(self, before: Lowering, variable: Variable) -> Bool {
