@@ -104,3 +104,32 @@ test "a reader that goes away ends the tool with 141" with scenarios {
     expect process.wait_for_exit(1m) == 141
   })
 }
+
+// ## Requests that need nothing from the origin
+
+fn expect_report(handler: Str, report: Str, options: Str = "") {
+  expect run_command("- --only requests {options}".trim(), input: handler) == CommandResult {
+    stdout: "{report}\n\nEach had the same response and effects as the unsplit handler.\n",
+  }
+}
+
+test "a request that has been answered doesn't fetch a key for the other routes" with scenarios {
+  handler = `
+    handler(path: text ~20) {
+      central let key = "hush"
+      if path == "/token" { respond 200, release(sign(key, "token")) }
+      if path == "/health" { respond 200, "ok" }
+      respond 200, release(sign(key, path))
+    }
+    request(path: "/health")
+    `
+  report = `
+    request 1 (path: "/health")
+      respond 200, "ok"
+
+    request  round trips  bytes to origin  bytes to edge  response
+    1                  0                0              0  200 "ok"
+    total              0                0              0
+    `
+  with_tool(() => expect_report(handler, report, options: "--trace"))
+}
