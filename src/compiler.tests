@@ -39,6 +39,13 @@ test "a random handler is split, does the same, and sends the edge no central-on
   }
 }
 
+test "no message is sent after the response" {
+  set_time_limit(120s)
+  for run in runs_of(random_program(each(0..1000))) {
+    expect run.deliveries.all(delivery => delivery.effects_before < run.effects.size)
+  }
+}
+
 test "with nothing released, the edge gets the same messages whatever the central stores hold" {
   set_time_limit(120s)
   seed = each(0..600)

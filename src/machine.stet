@@ -40,6 +40,9 @@ pub fn run(split: Split, inputs: [Value], stores: Stores, whole: ProofOnly<Trace
   // The halves have the same effects as the unsplit steps, in the same order. The response is one.
   claim result.effects == whole.effects
 
+  // No message is sent after the response.
+  claim every delivery in result.deliveries { comes_before_response(delivery, whole.effects) }
+
   // Each value in a message is that of the step that it names, which isn't central-only.
   claim every delivery in result.deliveries {
     are_right(delivery.message.values, whole)
@@ -92,6 +95,12 @@ pub fn run(split: Split, inputs: [Value], stores: Stores, whole: ProofOnly<Trace
 pub spec fn Run.carries(self, messages: [Sent]) -> Bool {
   @deliveries.size == messages.size and every at, delivery in @deliveries {
     delivery.message.stage == messages[at].stage and delivery.message.values == messages[at].values
+  }
+}
+
+pub spec fn comes_before_response(delivery: Delivery, effects: [Effect]) -> Bool {
+  every at, effect in effects {
+    if effect.target == :respond { delivery.effects_before <= at }
   }
 }
 
