@@ -17,8 +17,6 @@
   earliest stage, even if another branch's requests then visit the origin for its condition. But a
   marked calculation waits for its branch's condition, and may delay an effect, if running it sooner
   would take other requests out of their way.
-- **Should a request end at its response?** It doesn't, so it can make a round trip afterward, for a
-  value that only other branches use, and the report counts that. Ending it there would save the trip.
 - **Does a handler need loops or functions of its own?** It has neither, only branches and early
   responses. Each value is then made at most once, so its size is what it costs to send.
 
@@ -30,6 +28,7 @@
 5. What I marked for the edge or the origin runs there.
 6. Any handler without a mistake can be split, and saving bytes never adds a round trip.
 7. The halves that are printed are the ones that are run and measured.
+8. `respond` ends the request. No message is sent after it.
 
 ## Other rules
 - No calculation fails. Division by zero, overflow, a search for an empty part (other than by

@@ -61,8 +61,8 @@ The types are `text`, `int` and `bool`, and any value may be `nil`. Texts have t
 
 The edge has the even stages, and the origin the odd ones. `send(x)` queues a value. `hand_over(n)`
 sends all that's queued as one message, and the other half carries on at stage n. A stage that doesn't
-hand over is followed by its own half's next one. Each half keeps its variables for the whole request,
-and the edge goes through its remaining stages even after `respond`.
+hand over is followed by its own half's next one. Each half keeps its variables for the whole request.
+`respond` ends the request, so no line after it runs.
 
 ## What's proved
 
@@ -77,6 +77,7 @@ For any handler that's parsed and passes those checks, any request and any conte
   That includes the response, and doesn't rest on the sample requests. src/meaning.stet says what the
   text means.
 - Neither reads a value that it hasn't computed or received.
+- No message is sent after the response.
 - No message carries the value of a central-only step. Every read of a `central` store is such a step,
   and so is every step that uses one, or runs under such a condition. The one exception is a released
   comparison or digest, under no such condition.
@@ -117,8 +118,8 @@ are **only tested**, mostly on random handlers that use every part of the langua
   So does a hit that's followed by two separate `if page == nil` fallbacks. Nest them, or write
   `cache[k] ?? pages[k] ?? archive[k]`, and it stays at the edge.
 - A calculation runs in the innermost branch that holds all its uses. If it has to run at the origin,
-  as even `central let key = "…"` does, every request in that branch goes there, sometimes after it has
-  responded. To avoid that, write it again in each branch that needs it.
+  as even `central let key = "…"` does, every request in that branch goes there. To
+  avoid that, write it again in each branch that needs it.
 - If the cheapest cut would need another stage, the compiler searches for the cheapest that doesn't,
   and settles for the best that it has after 200 cuts.
 - 500,000 calculations compile in 1 to 3 seconds. Time grows with the cube of the number of early

@@ -7,6 +7,10 @@ pub type Target = read(store: Text) | write(store: Text) | call(action: Text) | 
 
 pub data Effect { target: Target, values: List<Value> }
 
+pub fn ends_with_response(effects: [Effect]) -> Bool {
+  effects.last() is some(effect) and effect.target == :respond
+}
+
 // An effect as it's written in a program, given how its arguments are written.
 pub fn Target.spell(self, arguments: [Text]) -> Text {
   match self {

@@ -1,6 +1,6 @@
 import scan
 import ./compiler
-import ./effects { Effect, Stores, Target }
+import ./effects { Effect, Stores, Target, ends_with_response }
 import ./interpreter
 import ./machine
 import ./parser
@@ -76,6 +76,7 @@ fn Reader.run(edit self, edge: Str, origin: Str, stores: Stores) {
 
 fn Reader.run_block(edit self, statements: [Statement], stores: Stores) {
   for statement in statements {
+    if ends_with_response(@effects) { return }
     match statement.command {
       :declare(_, _) => panic("a half declares nothing")
       :assign(name, expression) => {

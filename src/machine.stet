@@ -4,7 +4,7 @@
 // The proof follows the run against `whole`, the trace of the same steps on one machine. The code
 // can't read it.
 import bytes
-import ./effects { Effect, Stores }
+import ./effects { Effect, Stores, ends_with_response }
 import ./plan { Plan, Point, Split, Stage, site_of }
 import ./secrecy { public_values }
 import ./steps { Arm, Id, Operand, Step, Test }
@@ -79,6 +79,8 @@ pub fn run(split: Split, inputs: [Value], stores: Stores, whole: ProofOnly<Trace
     }
 
     run_steps(plan, stage, inputs, stores, edit running, edit so_far.effects)
+    if ends_with_response(so_far.effects) { break }
+
     queue_sends(plan, stage, running, edit queue)
     if should_hand_over(plan, stage, running) {
       message = Message { stage: stage + 1, values: replace(edit queue, []) }

@@ -2,7 +2,8 @@
 //
 // The work is done in stages. The edge has the even ones, and the origin the odd ones. A stage runs
 // its steps, and queues what it has to send. Then it either hands over to the next stage, with all
-// that's queued in one message, or skips that stage and carries on with the one after.
+// that's queued in one message, or skips that stage and carries on with the one after. The response
+// ends the request, whichever stage it's in.
 import ./marks
 import ./steps { Arm, Guard, Id, Operand, Step, Test }
 import ./syntax { Site, Source }
@@ -118,12 +119,12 @@ fn Plan.can_try(self, point: Point, arm: Arm) -> Bool {
   @can_test(point, arm.guard) and @can_use(point, arm.guard, arm.value)
 }
 
-// An effect may be in an earlier stage than one that's written above it only if no request has
-// both.
+// An effect may be in an earlier stage than one that's written above it, or be written below a
+// response, only if no request has both.
 pub fn Plan.keeps_its_turn(self, id: Id) -> Bool {
   if id >= @steps.size or id >= @places.size { return false }
   not @steps[id].is_effect() or every earlier in 0..id {
-    @places[earlier].stage <= @places[id].stage
+    (@places[earlier].stage <= @places[id].stage and not @steps[earlier].is_response())
       or not @steps[earlier].is_effect()
       or excludes(@steps, @steps[earlier].guard, @steps[id].guard)
   }
@@ -132,12 +133,16 @@ pub fn Plan.keeps_its_turn(self, id: Id) -> Bool {
 // Whether the two guards can't both hold: they take different sides of an `if`, or the later one
 // tests that the handler didn't respond in a block that the earlier one is in.
 fn excludes(steps: [Step], earlier: [Test], later: [Test]) -> Bool {
-  any at in 0..later.size {
-    (at < earlier.size
-        and earlier[at].id == later[at].id
-        and earlier[at].expected != later[at].expected)
-      or (not later[at].expected and is_made_true(steps, later[at].id, earlier, later))
-  }
+  // Guards nearly always part ways near the end of the earlier one, so the search starts there.
+  end = min(earlier.size, later.size)
+  (any back in 0..end { part_ways_at(steps, earlier, later, end - 1 - back) })
+    or any at in end..later.size { part_ways_at(steps, earlier, later, at) }
+}
+
+fn part_ways_at(steps: [Step], earlier: [Test], later: [Test], at: Size) -> Bool {
+  test = later.get(at) else return false
+  earlier.get(at) == Test { id: test.id, expected: not test.expected }
+    or (not test.expected and is_made_true(steps, test.id, earlier, later))
 }
 
 fn is_made_true(steps: [Step], id: Id, earlier: [Test], later: [Test]) -> Bool {

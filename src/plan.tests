@@ -93,3 +93,12 @@ test "an effect may overtake another only if no request has both" {
   plan.places.push(Place { stage: 0 })
   expect plan.is_sound() == (guard == if_clear)
 }
+
+test "an effect may be written below a response only if no request has both" {
+  guard = each<Guard>([], if_set, if_clear)
+  var plan = sound_plan()
+  plan.steps[3].operation = :effect(:respond, [:step(2)])
+  plan.steps.push(Step { guard, operation: :effect(:call("log"), []), mark: :edge })
+  plan.places.push(Place { stage: 2 })
+  expect plan.is_sound() == (guard == if_clear)
+}

@@ -39,6 +39,7 @@ pub data Step {
 }
 
 pub fn Step.is_effect(self) -> Bool { @operation is :effect(_, _) }
+pub fn Step.is_response(self) -> Bool { @operation is :effect(:respond, _) }
 pub fn Step.is_central(self) -> Bool { @mark is some(:central) }
 pub fn Step.may_run_at(self, site: Site) -> Bool { (@mark?.site else site) == site }
 

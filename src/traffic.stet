@@ -19,7 +19,7 @@ pub spec fn traffic_before(plan: Plan, values: [Value], next: Size) -> Traffic {
   if next == 0 { return Traffic { site: :edge, queue: [], messages: [] } }
   stage = next - 1
   before = traffic_before(plan, values, stage)
-  if site_of(stage) != before.site { return before }
+  if site_of(stage) != before.site or has_responded_by(plan, values, stage) { return before }
 
   queue = before.queue + queued_in(plan, values, stage, plan.places.size)
   if not hands_over(plan, values, stage) { return Traffic { ..before, queue } }
@@ -27,6 +27,15 @@ pub spec fn traffic_before(plan: Plan, values: [Value], next: Size) -> Traffic {
     site: before.site.other(),
     queue: [],
     messages: before.messages + [Sent { stage: next, values: queue }],
+  }
+}
+
+pub spec fn has_responded_by(plan: Plan, values: [Value], stage: Int) -> Bool {
+  any id, step in plan.steps {
+    step.is_response()
+      and plan.places.get(id) is some(place)
+      and place.stage <= stage
+      and holds(step.guard, values)
   }
 }
 
