@@ -107,23 +107,23 @@ test "a reader that goes away ends the tool with 141" with scenarios {
 
 // ## Requests that need nothing from the origin
 
-fn expect_report(handler: Str, report: Str, options: Str = "") {
+fn expect_report(handler: Str, printed: Str, options: Str = "") {
   expect run_command("- --only requests {options}".trim(), input: handler) == CommandResult {
-    stdout: "{report}\n\nEach had the same response and effects as the unsplit handler.\n",
+    stdout: "{printed}\n\nEach had the same response and effects as the unsplit handler.\n",
   }
 }
 
+const health = `
+  handler(path: text ~20) {
+    central let key = "hush"
+    if path == "/token" { respond 200, release(sign(key, "token")) }
+    if path == "/health" { respond 200, "ok" }
+    respond 200, release(sign(key, path))
+  }
+  `
+
 test "a request that has been answered doesn't fetch a key for the other routes" with scenarios {
-  handler = `
-    handler(path: text ~20) {
-      central let key = "hush"
-      if path == "/token" { respond 200, release(sign(key, "token")) }
-      if path == "/health" { respond 200, "ok" }
-      respond 200, release(sign(key, path))
-    }
-    request(path: "/health")
-    `
-  report = `
+  printed = `
     request 1 (path: "/health")
       respond 200, "ok"
 
@@ -131,5 +131,174 @@ test "a request that has been answered doesn't fetch a key for the other routes"
     1                  0                0              0  200 "ok"
     total              0                0              0
     `
-  with_tool(() => expect_report(handler, report, options: "--trace"))
+  with_tool(() => expect_report(health + `request(path: "/health")`, printed, options: "--trace"))
+}
+
+const missing = `
+  edge store cache: text ~2kb { "/a": "hit" }
+  origin store pages: text ~2kb { "/b": "page" }
+  origin action audit(text)
+  edge action log(text)
+  handler(path: text ~20) {
+    let page = cache[path] ?? pages[path]
+    if page == nil {
+      audit(path)
+      respond 404, "no such page"
+    }
+    log(path)
+    cache[path] = page
+    respond 200, page
+  }
+  `
+
+test "a hit stays at the edge, though a missing page is audited" with scenarios {
+  printed = `
+    request 1 (path: "/a")
+      cache["/a"]
+      log("/a")
+      cache["/a"] = "hit"
+      respond 200, "hit"
+
+    request  round trips  bytes to origin  bytes to edge  response
+    1                  0                0              0  200 "hit"
+    total              0                0              0
+    `
+  with_tool(() => expect_report(missing + `request(path: "/a")`, printed, options: "--trace"))
+}
+
+// A page of 30 parts. The cache holds a letter for each, apart from those that are `missed`.
+fn fragments(missed: [Int]) -> Text {
+  var cached = "", body = ""
+  for number, letter in "abcdefghijklmnopqrstuvwxyzabcd".char_list() {
+    if not missed.has(number) { cached.add("\"{number}\": \"{letter}\", ") }
+    body.add(
+      `
+        let part_N = cache["N"] ?? pages["N"]
+        if part_N == nil { audit("N") }
+        page = page ++ (part_N ?? "")
+        `.replace("N", "{number}")
+        + "\n"
+    )
+  }
+
+  """
+    edge store cache: text ~2kb \{ {cached} }
+    origin store pages: text ~2kb
+    origin action audit(text)
+    handler() \{ var page = "" {body} respond 200, page }
+    request()
+    """
+}
+
+test "so does a page of 30 such parts that are all cached" with scenarios {
+  printed = `
+    request  round trips  bytes to origin  bytes to edge  response
+    1                  0                0              0  200 "abcdefghijklmnopqrstuvwxyzabcd"
+    total              0                0              0
+    `
+  with_tool(() => expect_report(fragments([]), printed))
+}
+
+const fallbacks = `
+  edge store cache: text ~2kb { "/a": "hit" }
+  origin store pages: text ~2kb { "/b": "page" }
+  origin store archive: text ~2kb { "/c": "old" }
+  handler(path: text ~20) {
+    var page = cache[path]
+    if page == nil { page = pages[path] }
+    if page == nil { page = archive[path] }
+    respond 200, page
+  }
+  `
+
+test "a hit stays at the edge, though two fallbacks follow it" with scenarios {
+  printed = `
+    request  round trips  bytes to origin  bytes to edge  response
+    1                  0                0              0  200 "hit"
+    total              0                0              0
+    `
+  with_tool(() => expect_report(fallbacks + `request(path: "/a")`, printed))
+}
+
+const admin = `
+  edge store assets: text ~5kb { "/logo": "a logo" }
+  origin store sessions: text ~20 { "s1": "ann" }
+  origin action audit(text)
+  handler(path: text ~20, token: text ~40) {
+    if starts_with(path, "/admin") and sessions[token] == nil {
+      audit("refused: " ++ path)
+      respond 403, "sign in"
+    }
+    respond 200, assets[path]
+  }
+  `
+
+test "a public path stays at the edge, though a refusal is audited" with scenarios {
+  requests = `request(path: "/logo") request(path: "/other", token: "s1")`
+  printed = `
+    request  round trips  bytes to origin  bytes to edge  response
+    1                  0                0              0  200 "a logo"
+    2                  0                0              0  200 nil
+    total              0                0              0
+    `
+  with_tool(() => expect_report(admin + requests, printed))
+}
+
+const marked = `
+  origin action audit(text)
+  handler(path: text ~20, token: text ~40) {
+    origin let id = hash(token)
+    if path == "/buy" { audit("buy " ++ id) }
+    if path == "/sell" { audit("sell " ++ id) }
+    respond 200, "done"
+  }
+  `
+
+test "passing the line that declares an origin's value isn't needing it" with scenarios {
+  printed = `
+    request  round trips  bytes to origin  bytes to edge  response
+    1                  0                0              0  200 "done"
+    total              0                0              0
+    `
+  with_tool(() => expect_report(marked + `request(path: "/look", token: "t")`, printed))
+}
+
+fn trips(program: Str) -> List<Int> {
+  source = parser.parse(program)
+  report.run_samples(source, compiler.compile(source)).map(run => run.round_trips())
+}
+
+test "the requests of those handlers that do need the origin go there once" {
+  expect trips(missing + `request(path: "/b") request(path: "/c")`) == [1, 1]
+  expect trips(fallbacks + `request(path: "/b") request(path: "/c") request(path: "/d")`)
+    == [1, 1, 1]
+  expect trips(admin + `request(path: "/admin") request(path: "/admin", token: "s1")`) == [1, 1]
+  expect trips(marked + `request(path: "/buy") request(path: "/sell")`) == [1, 1]
+  expect trips(health + `request(path: "/token") request(path: "/other")`) == [1, 1]
+}
+
+test "the handler in README.md has the round trips and the bytes that it gives" with scenarios {
+  handler = `
+    edge store cache: text ~100
+    origin store articles: text ~50kb { "/tides": "The moon pulls the sea toward it." }
+    edge action log(text)
+    handler(path: text ~40) {
+      let preview = cache[path] ?? first(articles[path], 14)
+      if preview == nil {
+        log("missing: " ++ path)
+        respond 404, "no such article"
+      }
+      cache[path] = preview
+      respond 200, "<p>" ++ preview ++ "</p>"
+    }
+    request(path: "/tides")
+    request(path: "/tides")
+    `
+  printed = `
+    request  round trips  bytes to origin  bytes to edge  response
+    1                  1               21             23  200 "<p>The moon pulls</p>"
+    2                  0                0              0  200 "<p>The moon pulls</p>"
+    total              1               21             23
+    `
+  with_tool(() => expect_report(handler, printed))
 }
