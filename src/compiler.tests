@@ -1,6 +1,7 @@
 import ./effects { Effect, Stores }
 import ./interpreter
 import ./machine { Message, Run }
+import ./need_model { needs_origin }
 import ./parser
 import ./plan { site_of }
 import ./random_programs { Shape, random_program, secret_prefix }
@@ -44,6 +45,26 @@ test "no message is sent after the response" {
   for run in runs_of(random_program(each(0..1000))) {
     expect run.deliveries.all(delivery => delivery.effects_before < run.effects.size)
   }
+}
+
+test "a request makes no round trip unless the handler's text says that it needs the origin" {
+  set_time_limit(120s)
+  var unneeded = 0
+  for seed in 0..3000 {
+    program = random_program(seed, Shape { statements: [5, 9, 14][seed % 3], is_mostly_near: true })
+    source = parser.parse(program)
+    var stores = Stores.of(source)
+    for at, run in runs_of(program) {
+      if not needs_origin(source, source.requests[at], stores) {
+        expect (seed, run.deliveries) == (seed, [])
+        unneeded += 1
+      }
+
+      stores.commit(run.effects)
+    }
+  }
+
+  expect unneeded > 5000
 }
 
 test "with nothing released, the edge gets the same messages whatever the central stores hold" {

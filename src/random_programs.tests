@@ -11,6 +11,8 @@ pub data Shape {
   has_leaks: Bool = false,  // Now and then uses a central-only value where that's a mistake.
   has_other_sizes: Bool = false,  // Changes the rough sizes, and nothing else.
   has_other_secrets: Bool = false,  // Changes what the central stores hold, and nothing else.
+  // Leaves out most of the origin's effects, so that many requests have none.
+  is_mostly_near: Bool = false,
   // Each release first uses its value as a key of the store `released`.
   notes_releases: Bool = false,
 }
@@ -122,6 +124,8 @@ fn Writer.size(edit self) -> Int {
 fn Writer.pick(edit self, choices: [Str]) -> Text { choices[@rng.below(choices.size)] }
 fn Writer.any_type(edit self) -> Type { [Type.text, Type.text, Type.int, Type.bool][@rng.below(4)] }
 
+fn Writer.avoids_origin(edit self) -> Bool { @shape.is_mostly_near and @rng.chance(0.7) }
+
 fn Writer.leaf(edit self, holds: Type, may_be_central: Bool) -> Text {
   fitting =
     @scope.filter(known => known.holds == holds and (may_be_central or not known.is_central))
@@ -136,7 +140,8 @@ fn Writer.leaf(edit self, holds: Type, may_be_central: Bool) -> Text {
 fn Writer.template(edit self, holds: Type, may_be_central: Bool) -> Text {
   // Where a central value is allowed, a read at the edge could come to depend on one.
   if @rng.chance(if holds == :text { 0.33 } else { 0.15 }) {
-    return "{@pick(["far", if may_be_central { "vault" } else { "near" }])}{store_suffix(holds)}[T]"
+    store = @pick(["far", if may_be_central { "vault" } else { "near" }])
+    if store == "near" or not @avoids_origin() { return "{store}{store_suffix(holds)}[T]" }
   }
 
   match holds {
@@ -183,6 +188,7 @@ fn Writer.statement(edit self, is_central: Bool) -> Text {
   @budget -= 1
   line = match @rng.below(14) {
     0 | 1 if not is_central => @filled(@pick(["log(T)", "tally(I, B)"]), 1, false)
+    2..=4 if @avoids_origin() => @assignment(is_central)
     2 if not is_central => @write(@pick(["near", "far"]), false)
     3 => @filled(@pick(["audit(T)", "audit(T)", "ping()", "seal(T, I, B)"]), 1, true)
     4 => @write("vault", true)
@@ -274,7 +280,10 @@ fn Writer.last_uses(edit self, first: Size, is_central: Bool) -> Text {
   for known in copy @scope[first..] {
     if not @rng.chance(if known.mark == "" { 0.2 } else { 0.7 }) { continue }
     action = if is_central or known.is_central { "audit" } else { @pick(["audit", "log"]) }
-    lines.add("{action}({known.name} ++ \"\")\n")
+    line = "{action}({known.name} ++ \"\")\n"
+    lines.add(
+      if @avoids_origin() { "if {@expression(:bool, 1, false)} \{ {line}}\n" } else { line }
+    )
   }
 
   lines

@@ -1,0 +1,182 @@
+// A plain model of whether a request needs the origin: it has an effect there, or one of its own
+// effects or conditions is calculated from a value that's marked `origin` or is central-only. This
+// reads the handler's text, and knows nothing of steps or stages.
+import ./effects { Effect, Stores, Target, ends_with_response }
+import ./syntax { Expression, Mark, Request, Source, Statement }
+import ./values { Value, apply }
+
+data Tracked {
+  value: Value = :nil,
+  is_central: Bool = false,  // This is the same for all requests.
+  is_from_origin: Bool = false,
+}
+
+// Whether a value is central-only depends on the branches that the request skips, so the model goes
+// through those too.
+data Context {
+  is_skipped: Bool = false,
+  is_central: Bool = false,  // Under a central-only condition.
+  mark: Mark? = none,        // That of the variable which is being given a value.
+}
+
+type Model {
+  source: read Source,
+  stores: read Stores,
+  variables: Map<Text, Tracked> = Map(),
+  marks: Map<Text, Mark?> = Map(),
+  effects: List<Effect> = [],
+  needs_origin: Bool = false,
+}
+
+pub fn needs_origin(source: Source, request: Request, stores: Stores) -> Bool {
+  var model = Model { source, stores }
+  for at, field in source.handler.fields {
+    model.variables[field.name.text] = Tracked { value: request.values[at] }
+  }
+
+  _ = model.walk(source.handler.body, Context {})
+  model.needs_origin
+}
+
+fn Model.is_running(self, context: Context) -> Bool {
+  not context.is_skipped and not ends_with_response(@effects)
+}
+
+fn Model.rely_on(edit self, tracked: Tracked, context: Context) {
+  if @is_running(context) and (tracked.is_from_origin or tracked.is_central) {
+    @needs_origin = true
+  }
+}
+
+// Returns whether every path through the statements responds.
+fn Model.walk(edit self, statements: [Statement], context: Context) -> Bool {
+  for statement in statements {
+    match statement.command {
+      :declare(variable, expression) => {
+        @marks[variable.name.text] = variable.mark
+        @assign(variable.name.text, expression, context)
+      }
+      :assign(name, expression) => @assign(name.text, expression, context)
+      :write(store, key, value) => _ = @perform(:write(store.text), [key, value], context)
+      :call(action, arguments) => _ = @perform(:call(action.text), arguments, context)
+      :branch(condition, if_true, if_false) => if @branch(condition, if_true, if_false, context) {
+        return true
+      }
+      :respond(status, body) => {
+        _ = @perform(:respond, [status, body], context)
+        return true
+      }
+    }
+  }
+
+  false
+}
+
+fn Model.assign(edit self, name: Str, expression: Expression, context: Context) {
+  marked = Context { ..context, mark: @marks[name] }
+  @variables[name] = made_in(marked, @evaluate(expression, marked))
+}
+
+fn made_in(context: Context, tracked: Tracked) -> Tracked {
+  Tracked {
+    value: tracked.value,
+    is_central: tracked.is_central or context.is_central or context.mark == :central,
+    is_from_origin: tracked.is_from_origin or context.is_central or context.mark?.site == :origin,
+  }
+}
+
+fn Model.branch(
+  edit self,
+  condition: Expression,
+  if_true: [Statement],
+  if_false: [Statement],
+  context: Context,
+) -> Bool {
+  tested = @evaluate(condition, context)
+  @rely_on(tested, context)
+  (taken, skipped) = if tested.value.is_true() { (if_true, if_false) } else { (if_false, if_true) }
+  inside = Context { ..context, is_central: context.is_central or tested.is_central }
+
+  start = copy @variables
+  skipped_responds = @walk(skipped, Context { ..inside, is_skipped: true })
+  other = replace(edit @variables, start)
+  if @walk(taken, inside) {
+    @variables = other
+    return skipped_responds
+  }
+
+  for name, edit tracked in @variables {
+    if not skipped_responds and other.get(name) is some(unmade) and unmade.is_central {
+      tracked.is_central = true
+      if inside.is_central { tracked.is_from_origin = true }
+    }
+  }
+
+  false
+}
+
+fn Model.perform(edit self, target: Target, arguments: [Expression], context: Context) -> Tracked {
+  given = arguments.map(argument => @evaluate(argument, context))
+  mark: Mark = match target {
+    :read(store) | :write(store) => @source.stores[store].mark
+    :call(action) => @source.actions[action].mark
+    :respond => :edge
+  }
+
+  effect = Effect { target, values: given.map(tracked => tracked.value) }
+  answer = Tracked {
+    value: @stores.answer(@effects, effect),
+    is_central: mark == :central or given.any(tracked => tracked.is_central),
+    is_from_origin: mark != :edge,
+  }
+
+  for tracked in given + [answer] { @rely_on(tracked, context) }
+  if @is_running(context) { @effects.push(effect) }
+  answer
+}
+
+fn Model.evaluate(edit self, expression: Expression, context: Context) -> Tracked {
+  match expression.form {
+    :literal(value) => Tracked { value }
+    :variable(name) => @variables[name.text]
+    :read(store, key) => @perform(:read(store.text), [key], context)
+    :release(inner) => {
+      tracked = @evaluate(inner, context)
+      made_in(context, Tracked {
+        value: tracked.value,
+        is_from_origin: tracked.is_from_origin or tracked.is_central,
+      })
+    }
+    :apply(function, arguments) => {
+      left = @evaluate(arguments[0], context)
+      is_settled = function.is_settled_by(left.value)
+      var rest = Context { ..context, is_skipped: context.is_skipped or is_settled }
+
+      // The left side is then a condition of the request's, which decides whether it has the read.
+      if function is :either | :both | :or_else and has_read(arguments[1]) {
+        @rely_on(made_in(context, left), context)
+        rest.is_central = rest.is_central or left.is_central
+      }
+
+      given = [left] + arguments[1..].map(argument => @evaluate(argument, rest))
+      made_in(context, Tracked {
+        value: apply(function, given.map(tracked => tracked.value)),
+        is_central: given.any(tracked => tracked.is_central),
+        is_from_origin: if is_settled {
+          left.is_from_origin
+        } else {
+          given.any(tracked => tracked.is_from_origin)
+        },
+      })
+    }
+  }
+}
+
+fn has_read(expression: Expression) -> Bool {
+  match expression.form {
+    :literal(_) | :variable(_) => false
+    :read(_, _) => true
+    :release(inner) => has_read(inner)
+    :apply(_, arguments) => arguments.any(has_read)
+  }
+}
