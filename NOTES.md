@@ -29,6 +29,9 @@
 6. Any handler without a mistake can be split, and saving bytes never adds a round trip.
 7. The halves that are printed are the ones that are run and measured.
 8. `respond` ends the request. No message is sent after it.
+9. A request that doesn't need the origin makes no round trip and sends no bytes. It needs the origin
+   only if it has an effect there, or if one of its own effects or conditions is calculated from a
+   value that's marked `origin` or is central-only.
 
 ## Other rules
 - No calculation fails. Division by zero, overflow, a search for an empty part (other than by

@@ -183,10 +183,10 @@ test "but it does wait if that keeps a request from the origin, or costs no trip
     == [1, 0, 0]
 }
 
-test "where branches meet, the origin may be asked for a condition just so that it can act on it" {
+test "where branches meet, only a miss goes to the origin, and it goes once" {
   mark = each("", "edge ")
   rest = `let x = hash(body) if (cache[path] ?? pages[path]) == nil { audit(x) } respond 200, ""`
-  expect trips(mark + rest) == [1, 1, 1]
+  expect trips(mark + rest) == [0, 1, 1]
 }
 
 fn is_at_origin(effect: Effect) -> Bool {

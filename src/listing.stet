@@ -1,22 +1,28 @@
 // Prints one half of a split program.
 import ./naming
 import ./plan { Plan, Split, Stage, site_of }
-import ./steps { Guard, Id, Operand, Test, shared_size }
+import ./steps { Guard, Id, Operand, Step, Test, is_inside, shared_size }
 import ./syntax { Site }
 import ./values { Function }
 
-type Printer { plan: read Plan, names: List<Text>, is_inlined: List<Bool>, text: Text = "" }
+part listing_alone
+
+type Printer {
+  plan: read Plan,
+  names: List<Text>,  // Those of the steps, and then the printer's own conditions.
+  taken_names: Set<Text>,
+  is_inlined: List<Bool>,
+  unless_done: Map<Id, Guard> = Map(),  // For an effect that the edge may have had when alone.
+  text: Text = "",
+}
 
 // A statement, which runs if its guard holds.
 data Line { guard: Guard, text: Text }
 
 pub fn half(split: Split, site: Site) -> Text {
   plan = split.plan
-  var printer = Printer {
-    plan,
-    names: naming.names_for(plan.steps),
-    is_inlined: inlined_steps(plan),
-  }
+  names = naming.names_for(plan.steps)
+  var printer = Printer { plan, taken_names: Set.of(names), names, is_inlined: inlined_steps(plan) }
 
   inputs = plan.steps.filter_map(step => if site == :edge and step.operation is :input(_) {
     step.name
@@ -25,9 +31,11 @@ pub fn half(split: Split, site: Site) -> Text {
   })
 
   printer.add(0, "{site.name}({inputs.join(", ")}) \{")
+  attempt = if site == :edge and split.starts_alone { printer.whole_attempt() } else { [] }
   for stage, lines in printer.lines_by_stage() {
     if site_of(stage) != site { continue }
     printer.add(1, "stage {stage} \{")
+    if stage == 0 { printer.add_block(attempt, 0, 2) }
     printer.add_block(lines, 0, 2)
     printer.add(1, "}")
   }
@@ -56,7 +64,10 @@ fn Printer.lines_by_stage(self) -> List<List<Line>> {
   var lines = List.filled(@plan.hand_overs.size, List<Line>())
   for id, step in @plan.steps {
     if not @is_inlined[id] and @statement(id) is some(text) {
-      lines[@plan.places[id].stage].push(Line { guard: step.guard, text })
+      lines[@plan.places[id].stage].push(Line {
+        guard: step.guard + (@unless_done.get(id) else []),
+        text,
+      })
     }
   }
 
@@ -144,6 +155,17 @@ fn Printer.condition(self, tests: [Test]) -> Text {
     .join(" and ")
 }
 
+// A test of a condition that isn't a step.
+fn Printer.new_test(edit self, take condition: Text) -> Test {
+  @names.push(condition)
+  Test { id: @names.size - 1, expected: true }
+}
+
+fn Printer.new_name(edit self, take name: Text) -> Text {
+  while not @taken_names.add(name) { name.add("_") }
+  name
+}
+
 fn Printer.add(edit self, indent: Int, line: Str) { @text.add("{"  ".repeat(indent)}{line}\n") }
 
 // Turns guards back into `if`s. The first `known` tests of each are those of the enclosing blocks.
@@ -167,7 +189,7 @@ fn Printer.add_block(edit self, lines: [Line], known: Size, indent: Int) {
     @add(indent, "if {@condition(line.guard[known..tested])} \{")
     @add_block(inside, tested, indent + 1)
 
-    other_side = leading_lines(rest, known, Test { id: test.id, expected: not test.expected })
+    other_side = leading_lines(rest, known, test.opposite())
     if tested == known + 1 and not other_side.is_empty() {
       rest = rest[other_side.size..]
       @add(indent, "} else \{")

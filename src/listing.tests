@@ -132,7 +132,8 @@ fn Reader.evaluate(edit self, expression: Expression, stores: Stores) -> Value {
 
 test "the printed halves have the handler's effects, and send the messages that are measured" {
   set_time_limit(120s)
-  source = parser.parse(random_program(each(0..400), Shape { statements: each(14, 40) }))
+  shape = Shape { statements: each(14, 40), is_mostly_near: each(false, true) }
+  source = parser.parse(random_program(each(0..400), shape))
   split = compiler.compile(source)
   (edge, origin) = (half(split, :edge), half(split, :origin))
   names = naming.names_for(split.plan.steps)
@@ -150,4 +151,45 @@ test "the printed halves have the handler's effects, and send the messages that 
       Map.of(delivery.message.values, ((id, value)) => (copy names[id], copy value))
     })
   }
+}
+
+test "the edge tries a request alone if the stages might take it to the origin for nothing" {
+  handler = `
+    origin let id = hash(body)
+    var page = cache[path]
+    if page == nil { page = id }
+    if path == "/buy" { audit(id) }
+    respond 200, page
+    `
+  expect half(compiler.compile(parser.parse(program_with(handler))), :edge).starts_with(`
+    edge(path, body) {
+      stage 0 {
+        # First the edge tries the whole request by itself.
+        is_alone = true
+        last_done = 0
+        has_page_1 = false
+        page = cache[path]
+        last_done = 1
+        test_1 = path == "/buy"
+        if test_1 {
+          is_alone = false
+        }
+        if is_alone {
+          test_2 = page == nil
+          if not test_2 {
+            page_1 = page
+            has_page_1 = true
+          }
+          if not has_page_1 {
+            is_alone = false
+          }
+        }
+        if is_alone {
+          respond 200, page_1
+        }
+        # The request needs the origin, and so goes through the stages.
+        if last_done < 1 {
+          page = cache[path]
+        }
+    `)
 }

@@ -4,6 +4,7 @@
 // The proof follows the run against `whole`, the trace of the same steps on one machine. The code
 // can't read it.
 import bytes
+import ./alone { Attempt }
 import ./effects { Effect, Stores, ends_with_response }
 import ./plan { Plan, Point, Split, Stage, site_of }
 import ./secrecy { public_values }
@@ -54,9 +55,12 @@ pub fn run(split: Split, inputs: [Value], stores: Stores, whole: ProofOnly<Trace
   claim result.carries(messages_for(split.plan, public))
 
   plan = split.plan
-  var running = Memory.new(plan.steps.size, proof_only(whole))
-  var waiting = Memory.new(plan.steps.size, proof_only(whole))
-  var site = Site.edge, queue = List<(Id, Value)>(), so_far = Run {}
+  attempt = if split.starts_alone { alone.attempt(plan.steps, inputs, stores) } else { Attempt {} }
+  if split.starts_alone and not attempt.is_stuck { return Run { effects: attempt.effects } }
+
+  var running = Memory.new(plan.steps.size, attempt.values, proof_only(whole))
+  var waiting = Memory.new(plan.steps.size, [], proof_only(whole))
+  var site = Site.edge, queue = List<(Id, Value)>(), so_far = Run { effects: attempt.effects }
   for stage in 0..plan.hand_overs.size {
     invariant running.follows(whole) and waiting.follows(whole)
     invariant running.is_up_to_date(plan, site, stage, [])
@@ -78,7 +82,7 @@ pub fn run(split: Split, inputs: [Value], stores: Stores, whole: ProofOnly<Trace
       continue
     }
 
-    run_steps(plan, stage, inputs, stores, edit running, edit so_far.effects)
+    run_steps(plan, stage, attempt.values.size, inputs, stores, edit running, edit so_far.effects)
     if ends_with_response(so_far.effects) { break }
 
     queue_sends(plan, stage, running, edit queue)
@@ -118,9 +122,11 @@ pub spec fn has_nothing_central(plan: Plan, values: [(Id, Value)]) -> Bool {
   }
 }
 
+// The edge has already had the effects of the steps before `done`.
 fn run_steps(
   plan: Plan,
   stage: Stage,
+  done: Id,
   inputs: [Value],
   stores: Stores,
   edit memory: Memory,
@@ -142,6 +148,7 @@ fn run_steps(
     invariant are_effects_before(plan, memory.whole, Point { stage, next: id }, effects)
 
     if plan.places[id].stage != stage { continue }
+    if site_of(stage) == :edge and step.is_effect() and id < done { continue }
 
     proof step_can_run(plan, memory, id)
     if memory.passes(step.guard) {
@@ -239,8 +246,9 @@ fn deliver(message: Message, edit receiver: Memory) -> Size {
 // The values that one half has computed or received.
 type Memory { values: List<Value?>, whole: ProofOnly<Trace> }
 
-fn Memory.new(size: Size, whole: ProofOnly<Trace>) -> Memory {
-  Memory { values: List<Value?>.filled(size, none), whole }
+fn Memory.new(size: Size, take values: List<Value?>, whole: ProofOnly<Trace>) -> Memory {
+  values.grow_to(size, none)
+  Memory { values, whole }
 }
 
 fn Memory.get(self, id: Id) -> Value {

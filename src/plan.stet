@@ -5,7 +5,8 @@
 // that's queued in one message, or skips that stage and carries on with the one after. The response
 // ends the request, whichever stage it's in.
 import ./marks
-import ./steps { Arm, Guard, Id, Operand, Step, Test }
+import ./need
+import ./steps { Arm, Guard, Id, Operand, Step, Test, is_inside }
 import ./syntax { Site, Source }
 
 pub type Stage = Size
@@ -26,13 +27,18 @@ pub data Plan {
 }
 
 // A plan that has passed the check. Only these can be printed or run.
-pub type Split { pub readonly plan: Plan, pub readonly source: ProofOnly<Source> }
+pub type Split {
+  pub readonly plan: Plan,
+  // Before the stages, the edge tries the whole request by itself. They skip the effects it had.
+  pub readonly starts_alone: Bool,
+  pub readonly source: ProofOnly<Source>,
+}
   claim @plan.is_sound()
   claim marks.are_sound(@plan.steps, @source)
 
 pub fn Split.of(take plan: Plan, source: Source) -> Split? {
   if not (plan.is_sound() and marks.are_sound(plan.steps, source)) { return none }
-  Split { plan, source: proof_only(source) }
+  Split { starts_alone: not need.wastes_no_trip(plan), plan, source: proof_only(source) }
 }
 
 // The moment in a stage when it has run its steps that come before `next`.
@@ -141,7 +147,7 @@ fn excludes(steps: [Step], earlier: [Test], later: [Test]) -> Bool {
 
 fn part_ways_at(steps: [Step], earlier: [Test], later: [Test], at: Size) -> Bool {
   test = later.get(at) else return false
-  earlier.get(at) == Test { id: test.id, expected: not test.expected }
+  earlier.get(at) == test.opposite()
     or (not test.expected and is_made_true(steps, test.id, earlier, later))
 }
 
@@ -150,11 +156,4 @@ fn is_made_true(steps: [Step], id: Id, earlier: [Test], later: [Test]) -> Bool {
   flag.operation is :merge(Arm { guard, value: :constant(:bool(true)) }, _)
     and is_inside(earlier, guard)
     and later.starts_with(flag.guard)
-}
-
-// The guards of many early responses differ only in their last tests, so those are compared first.
-fn is_inside(guard: [Test], block: [Test]) -> Bool {
-  claim result == guard.starts_with(block)
-
-  (block.is_empty() or guard.get(block.size - 1) == block.last()) and guard.starts_with(block)
 }

@@ -282,7 +282,7 @@ fn Writer.last_uses(edit self, first: Size, is_central: Bool) -> Text {
     action = if is_central or known.is_central { "audit" } else { @pick(["audit", "log"]) }
     line = "{action}({known.name} ++ \"\")\n"
     lines.add(
-      if @avoids_origin() { "if {@expression(:bool, 1, false)} \{ {line}}\n" } else { line }
+      if @avoids_origin() { "if {@expression(:bool, 1, is_central)} \{ {line}}\n" } else { line }
     )
   }
 

@@ -13,6 +13,8 @@ pub data Test { id: Id, expected: Bool }
 
 Test is Ordered
 
+pub fn Test.opposite(self) -> Test { Test { id: @id, expected: not @expected } }
+
 // A guard holds if all its tests pass. They're tried in order, outermost first, since an inner
 // condition is only computed if the outer ones pass.
 pub type Guard = List<Test>
@@ -79,6 +81,13 @@ pub fn shared_size(one: [Test], other: [Test]) -> Size {
   var size: Size = 0
   while size < one.size and size < other.size and one[size] == other[size] { size += 1 }
   size
+}
+
+// The guards of many early responses differ only in their last tests, so those are compared first.
+pub fn is_inside(guard: [Test], block: [Test]) -> Bool {
+  claim result == guard.starts_with(block)
+
+  (block.is_empty() or guard.get(block.size - 1) == block.last()) and guard.starts_with(block)
 }
 
 // The part of a guard that the edge may know about.

@@ -1,0 +1,218 @@
+// Prints what the edge does while it tries to do without the origin. It keeps track with ordinary
+// variables: one that says that it's still alone, and one for each value that it may lack.
+part of listing
+
+// Whether the edge has a value, in a request that gets to a line which uses it.
+type Presence = present | flagged(Test) | absent
+
+type Attempt {
+  alone_name: Text,
+  // A new test after each exit, so that it isn't shared with an open `if`.
+  still_alone: Guard = [],
+  exits: List<Guard> = [],                // The edge has given up if one of these holds.
+  presence: Map<Id, Presence> = Map(),    // A value that isn't listed is present.
+  checked_under: Map<Id, Guard> = Map(),  // It has given up unless it has the flagged value here.
+  setup: List<Text> = [],
+  lines: List<Line> = [],
+}
+
+// A value that a step gets if the guard holds.
+data Way { guard: Guard, value: Text }
+
+// The start of stage 0, in which the edge tries the whole request.
+fn Printer.whole_attempt(edit self) -> List<Line> {
+  var attempt = Attempt { alone_name: @new_name("is_alone") }
+  attempt.setup.push("{attempt.alone_name} = true")
+  last_done = @new_name("last_done")
+  for id, is_wanted in wanted_at_edge(@plan.steps) {
+    step = @plan.steps[id]
+    if step.is_effect() and not attempt.has_left(step.guard) { @add_exits(edit attempt, step) }
+
+    if attempt.has_left(step.guard) {
+      attempt.presence[id] = :absent
+    } else if step.is_effect() {
+      attempt.add(step.guard, @statement(id) else panic("an effect is a statement"))
+      if step.is_response() { continue }
+
+      // The stages then skip this effect, and those before it.
+      number = @unless_done.size + 1
+      if number == 1 { attempt.setup.push("{last_done} = 0") }
+      attempt.add(step.guard, "{last_done} = {number}")
+      @unless_done[id] = [@new_test("{last_done} < {number}")]
+    } else if is_wanted {
+      @add_calculation(edit attempt, id)
+    }
+  }
+
+  attempt.all_lines("First the edge tries the whole request by itself.")
+    + [Line { guard: [], text: "# The request needs the origin, and so goes through the stages." }]
+}
+
+// Flags the steps that an effect at the edge, or any effect's condition, may be calculated from.
+fn wanted_at_edge(steps: [Step]) -> List<Bool> {
+  var is_wanted = List.filled(steps.size, false)
+  for id, step in reverse steps {
+    if step.may_run_at(:edge) and (step.is_effect() or is_wanted[id]) {
+      step.each_use((used, _) => is_wanted[used] = true)
+    } else if step.is_effect() {
+      for test in step.guard { is_wanted[test.id] = true }
+    }
+  }
+
+  is_wanted
+}
+
+// Gives up where the edge can't have this effect, or can't tell whether the request has it.
+fn Printer.add_exits(edit self, edit attempt: Attempt, effect: Step) {
+  var is_blocked = false
+  effect.each_use((id, guard) => if not is_blocked {
+    match attempt.presence_of(id, guard) {
+      :present => {}
+      :absent => {
+        @add_exit(edit attempt, guard)
+        is_blocked = true
+      }
+      :flagged(flag) => if effect.may_run_at(:edge) or guard.size < effect.guard.size {
+        @add_exit(edit attempt, guard + [flag.opposite()])
+        attempt.checked_under[id] = guard
+      }
+    }
+  })
+
+  if not is_blocked and not effect.may_run_at(:edge) { @add_exit(edit attempt, effect.guard) }
+}
+
+fn Printer.add_exit(edit self, edit attempt: Attempt, guard: [Test]) {
+  attempt.add(guard, "{attempt.alone_name} = false")
+  attempt.exits.push(guard)
+  attempt.still_alone = [@new_test(attempt.alone_name)]
+}
+
+fn Printer.add_calculation(edit self, edit attempt: Attempt, id: Id) {
+  step = @plan.steps[id]
+  var has_all = true, is_certain = true
+  step.each_use((used, guard) => if attempt.presence_of(used, guard) is not :present {
+    has_all = false
+    is_certain = is_certain and attempt.has_left(guard)
+  })
+
+  if has_all and step.may_run_at(:edge) {
+    if not @is_inlined[id] and @statement(id) is some(text) { attempt.add(step.guard, text) }
+    return
+  }
+
+  ways = if step.may_run_at(:edge) { @ways_to(attempt, step) } else { [] }
+  if ways.is_empty() {
+    attempt.presence[id] = :absent
+    return
+  }
+
+  @is_inlined[id] = false
+  flag = if is_certain { none } else { some(@new_name("has_{@names[id]}")) }
+  for way in ways {
+    attempt.add(way.guard, "{@names[id]} = {way.value}")
+    if flag is some(name) { attempt.add(way.guard, "{name} = true") }
+  }
+
+  if flag is some(name) {
+    attempt.setup.push("{name} = false")
+    attempt.presence[id] = :flagged(@new_test(name))
+  }
+}
+
+// The ways in which the edge can work out a step, though it may lack some of what the step uses.
+fn Printer.ways_to(edit self, attempt: Attempt, step: Step) -> List<Way> {
+  guard = attempt.tested(step.guard, 0) else return []
+  var ways = List<Way>()
+  match step.operation {
+    :calculate(function, [left, right]) if function is :either | :both | :or_else => {
+      has_left = attempt.flags_of([left], step.guard) else return []
+      tested = @operand(left, weakest: Int.max_value())
+      is_set = @new_test(if function == :or_else { "{tested} != nil" } else { tested })
+      settles = if function == :both { is_set.opposite() } else { is_set }
+      ways.push(Way { guard: guard + has_left + [settles], value: @operand(left) })
+      if attempt.flags_of([right], step.guard) is some(has_right) {
+        tests = has_left + [settles.opposite()] + has_right
+        ways.push(Way { guard: guard + tests, value: @operand(right) })
+      }
+    }
+    :calculate(function, operands) => if attempt.flags_of(operands, step.guard) is some(flags) {
+      ways.push(Way { guard: guard + flags, value: @calculation(function, operands, 0) })
+    }
+    :merge(first, second) => for arm in [first, second] {
+      if attempt.has_left(arm.guard) { continue }
+      flags = attempt.flags_of([arm.value], arm.guard) else continue
+      tests = if arm.guard.is_empty() {
+        @failing(attempt, first.guard, shared_size(first.guard, step.guard))
+      } else {
+        attempt.tested(arm.guard, shared_size(arm.guard, step.guard))
+      }
+
+      if tests is some(own) {
+        ways.push(Way { guard: guard + own + flags, value: @operand(arm.value) })
+      }
+    }
+    :input(_) | :effect(_, _) => panic("only a calculation can be partly known")
+  }
+
+  ways
+}
+
+// Tests that the edge can tell that a guard fails, given that its tests before `start` pass.
+fn Printer.failing(edit self, attempt: Attempt, guard: [Test], start: Size) -> Guard? {
+  var cases = List<Text>(), depth = 1
+  for at in start..guard.size {
+    fails_here = @condition([guard[at].opposite()])
+    match attempt.presence_of(guard[at].id, guard[..at]) {
+      :present => cases.push(fails_here)
+      :absent => break
+      :flagged(flag) => {
+        cases.push("{@condition([flag])} and ({fails_here}")
+        depth += 1
+      }
+    }
+  }
+
+  if cases.is_empty() { none } else { [@new_test("({cases.join(" or ")}{")".repeat(depth)}")] }
+}
+
+fn Attempt.has_left(self, guard: [Test]) -> Bool { @exits.any(exit => is_inside(guard, exit)) }
+
+fn Attempt.presence_of(self, id: Id, guard: [Test]) -> Presence {
+  if @checked_under.get(id) is some(block) and is_inside(guard, block) { return :present }
+  @presence.get(id) else :present
+}
+
+// The tests that the edge has these values, or none if it never has.
+fn Attempt.flags_of(self, operands: [Operand], guard: [Test]) -> Guard? {
+  var flags = List<Test>()
+  for operand in operands {
+    :step(id) = operand else continue
+    match @presence_of(id, guard) {
+      :present => {}
+      :flagged(flag) => flags.push_unique(flag)
+      :absent => return none
+    }
+  }
+
+  flags
+}
+
+// A guard's tests from `start` on, each after any test that the edge has its condition.
+fn Attempt.tested(self, guard: [Test], start: Size) -> Guard? {
+  var tests = List<Test>()
+  for at in start..guard.size {
+    tests.append(try @flags_of([:step(guard[at].id)], guard[..at]))
+    tests.push(guard[at])
+  }
+
+  tests
+}
+
+fn Attempt.add(edit self, guard: [Test], take text: Text) {
+  @lines.push(Line { guard: @still_alone + guard, text })
+}
+
+fn Attempt.all_lines(self, comment: Str) -> List<Line> {
+  (["# {comment}"] + @setup).map(text => Line { guard: [], text }) + @lines
+}
