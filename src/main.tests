@@ -302,3 +302,8 @@ test "the handler in README.md has the round trips and the bytes that it gives" 
     `
   with_tool(() => expect_report(handler, printed))
 }
+
+test "a page of 30 parts takes one trip for each part that isn't cached" {
+  missed = each<List<Int>>([0], [13], [29], [3, 4, 20])
+  expect trips(fragments(missed)) == [missed.size]
+}
