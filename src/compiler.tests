@@ -1,3 +1,4 @@
+import random
 import ./effects { Effect, Stores }
 import ./interpreter
 import ./machine { Message, Run }
@@ -258,4 +259,30 @@ test "the origin holds back a page that the edge won't use" {
 test "a calculation waits for the stage that needs it, so its arguments can too" {
   expect times_body_is_sent(`if pages[path] == nil { log("") audit(body ++ body) } respond 200, ""`)
     == [0, 0, 1]
+}
+
+// The ways to fill in one part of a page, with what the origin does only if the cache lacks it.
+const page_parts: [Str] = [
+  `let V = cache[K] ?? pages[K] if V == nil { audit(K) }`,
+  `let V = cache[K] ?? pages[K] if V == nil { audit(K) respond 404, K }`,
+  `let V = cache[K] ?? pages[K] if length(V) < 3 { pages[K] = path }`,
+  `var V = cache[K] if V == nil { V = pages[K] } if V == nil { V = pages["/cold"] }`,
+  `let V = cache[K] if V == nil and pages[K] == nil { audit(K) }`,
+]
+
+test "however a page is made of parts, the cached ones cost no trip" {
+  set_time_limit(120s)
+  var rng = random.new(each(0..500)), body = `var page ~10kb = ""`
+  if rng.chance(0.5) { body = `var page = ""` }
+  for number in 0..2 + rng.below(6) {
+    key = [`"/hot"`, `"/hot"`, `"/cold"`, "path"][rng.below(4)]
+    part = page_parts[rng.below(page_parts.size)].replace("K", key)
+    body.add("\n{part} page = page ++ (V ?? \"\")".replace("V", "part_{number}"))
+  }
+
+  for run in runs_of(program_with("{body}\nrespond 200, page")) {
+    expect run.round_trips() == run.effects.count(effect => {
+      effect.target == :read("cache") and effect.values != [:text("/hot")]
+    })
+  }
 }
