@@ -64,7 +64,11 @@ sends all that's queued as one message, and the other half carries on at stage n
 hand over is followed by its own half's next one. Each half keeps its variables for the whole request.
 `respond` ends the request, so no line after it runs.
 
-If the stages might take a request to the origin for nothing, stage 0 starts with a copy of the handler,
+Where branches meet, one of the origin's stages may have calculations that every request needs, such as
+the condition of an effect there. The edge then has a copy of those, and only hands over if it comes to
+something that it can't do. It clears `is_alone` when it does.
+
+If the stages might still take a request to the origin for nothing, stage 0 starts with a copy of the handler,
 in which the edge tries the request by itself. It clears `is_alone` at the first effect that needs the
 origin, and the stages then skip the effects up to `last_done`. `has_x` says whether it could work out x.
 

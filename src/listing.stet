@@ -11,6 +11,7 @@ type Printer {
   plan: read Plan,
   names: List<Text>,  // Those of the steps, and then the printer's own conditions.
   taken_names: Set<Text>,
+  alone_name: Text = "",  // The variable that's true until the edge finds that it needs the origin.
   is_inlined: List<Bool>,
   unless_done: Map<Id, Guard> = Map(),  // For an effect that the edge may have had when alone.
   text: Text = "",
@@ -24,6 +25,7 @@ pub fn half(split: Split, site: Site) -> Text {
   names = naming.names_for(plan.steps)
   var printer = Printer { plan, taken_names: Set.of(names), names, is_inlined: inlined_steps(plan) }
 
+  printer.alone_name = printer.new_name("is_alone")
   inputs = plan.steps.filter_map(step => if site == :edge and step.operation is :input(_) {
     step.name
   } else {
@@ -32,7 +34,7 @@ pub fn half(split: Split, site: Site) -> Text {
 
   printer.add(0, "{site.name}({inputs.join(", ")}) \{")
   attempt = if site == :edge and split.starts_alone { printer.whole_attempt() } else { [] }
-  for stage, lines in printer.lines_by_stage() {
+  for stage, lines in printer.lines_by_stage(site) {
     if site_of(stage) != site { continue }
     printer.add(1, "stage {stage} \{")
     if stage == 0 { printer.add_block(attempt, 0, 2) }
@@ -60,10 +62,11 @@ fn inlined_steps(plan: Plan) -> List<Bool> {
   is_inlined
 }
 
-fn Printer.lines_by_stage(self) -> List<List<Line>> {
+fn Printer.lines_by_stage(edit self, site: Site) -> List<List<Line>> {
   var lines = List.filled(@plan.hand_overs.size, List<Line>())
   for id, step in @plan.steps {
-    if not @is_inlined[id] and @statement(id) is some(text) {
+    if site_of(@plan.places[id].stage) != site or @is_inlined[id] { continue }
+    if @statement(id) is some(text) {
       lines[@plan.places[id].stage].push(Line {
         guard: step.guard + (@unless_done.get(id) else []),
         text,
@@ -71,29 +74,42 @@ fn Printer.lines_by_stage(self) -> List<List<Line>> {
     }
   }
 
-  var sends = List.filled(lines.size, List<Line>()), sent = List.filled(lines.size, List<Text>())
+  var sent = List.filled(lines.size, List<Id>()), copied = List.filled(lines.size + 1, List<Id>())
   for id, place in @plan.places {
-    send = place.send else continue
-    size = @plan.steps[id].size.with_noun("byte", "bytes")
-    sends[send.stage].push(Line { guard: send.guard, text: "send({@names[id]})  # ~{size}" })
-    sent[send.stage].push(@names[id])
+    if place.send is some(send) { sent[send.stage].push(id) }
+    if place.copy_at_edge is not none { copied[place.stage].push(id) }
   }
 
   for stage, guards in @plan.hand_overs {
-    lines[stage].append(sends[stage].sorted_by(line => line.guard))
-    if not guards.is_empty() {
-      lines[stage].push(Line { guard: [], text: @hand_over(guards, stage + 1) })
+    if site_of(stage) != site { continue }
+    if stage > 0 and not sent[stage - 1].is_empty() {
+      received = sent[stage - 1].map(id => copy @names[id]).join(", ")
+      lines[stage].insert(0, Line { guard: [], text: "# From stage {stage - 1}: {received}" })
     }
 
-    if not sent[stage].is_empty() {
-      lines[stage + 1].insert(0, Line {
-        guard: [],
-        text: "# From stage {stage}: {sent[stage].join(", ")}",
-      })
+    if not copied[stage + 1].is_empty() {
+      lines[stage].append(@stand_in(stage + 1, copied[stage + 1], sent[stage]))
+      continue
+    }
+
+    lines[stage].append(@sends(sent[stage], stage, hands_over: true))
+    if not guards.is_empty() {
+      lines[stage].push(Line { guard: [], text: @hand_over(guards, stage + 1) })
     }
   }
 
   lines
+}
+
+// Queues those of the values that the stage sends, given whether it hands over.
+fn Printer.sends(self, ids: [Id], stage: Stage, hands_over: Bool) -> List<Line> {
+  ids
+    .filter_map(id => {
+      step = @plan.steps[id]
+      guard = try @plan.places[id].queued_under(step, stage, hands_over)
+      Line { guard, text: "send({@names[id]})  # ~{step.size.with_noun("byte", "bytes")}" }
+    })
+    .sorted_by(line => line.guard)
 }
 
 fn Printer.hand_over(self, guards: [Guard], next: Stage) -> Text {

@@ -193,3 +193,46 @@ test "the edge tries a request alone if the stages might take it to the origin f
         }
     `)
 }
+
+test "the edge stands in for a stage that a hit would only visit for a condition" {
+  handler = `
+    let page = cache[path] ?? pages[path]
+    if page == nil { audit(path) }
+    respond 200, page
+    `
+  expect half(compiler.compile(parser.parse(program_with(handler))), :edge) == `
+    edge(path, body) {
+      stage 0 {
+        cache_1 = cache[path]
+        test_1 = cache_1 == nil
+        # The edge does stage 1 itself, unless the request needs the origin there.
+        is_alone = true
+        if test_1 {
+          is_alone = false
+        }
+        if is_alone {
+          if not test_1 {
+            page = cache_1
+          }
+          test_2 = page == nil
+          if test_2 {
+            is_alone = false
+          }
+        }
+        if not is_alone {
+          send(path)  # ~40 bytes
+          send(test_1)  # ~1 byte
+          if not test_1 {
+            send(cache_1)  # ~5,000 bytes
+          }
+          hand_over(1)
+        }
+      }
+      stage 2 {
+        # From stage 1: page
+        respond 200, page
+      }
+    }
+
+    `
+}

@@ -6,7 +6,6 @@ part of listing
 type Presence = present | flagged(Test) | absent
 
 type Attempt {
-  alone_name: Text,
   // A new test after each exit, so that it isn't shared with an open `if`.
   still_alone: Guard = [],
   exits: List<Guard> = [],                // The edge has given up if one of these holds.
@@ -21,8 +20,7 @@ data Way { guard: Guard, value: Text }
 
 // The start of stage 0, in which the edge tries the whole request.
 fn Printer.whole_attempt(edit self) -> List<Line> {
-  var attempt = Attempt { alone_name: @new_name("is_alone") }
-  attempt.setup.push("{attempt.alone_name} = true")
+  var attempt = Attempt { setup: ["{@alone_name} = true"] }
   last_done = @new_name("last_done")
   for id, is_wanted in wanted_at_edge(@plan.steps) {
     step = @plan.steps[id]
@@ -46,6 +44,39 @@ fn Printer.whole_attempt(edit self) -> List<Line> {
 
   attempt.all_lines("First the edge tries the whole request by itself.")
     + [Line { guard: [], text: "# The request needs the origin, and so goes through the stages." }]
+}
+
+// The end of the edge's stage before this one of the origin's, for which it may stand in.
+fn Printer.stand_in(edit self, stage: Stage, copied: [Id], sent: [Id]) -> List<Line> {
+  var attempt = Attempt { setup: ["{@alone_name} = true"] }
+
+  // Each hand-over's guard is tested as soon as it can be, before any copy that depends on it.
+  exits = @plan.hand_overs[stage - 1].map(guard => {
+    (guard.map(test => test.id).max() else 0, copy guard)
+  })
+
+  var waiting = exits.sorted().reversed()
+  for id in copied + [@plan.steps.size] {
+    while waiting.last() is some((last_test, guard)) and last_test < id {
+      @add_exit(edit attempt, guard)
+      _ = waiting.pop()
+    }
+
+    if id < @plan.steps.size { @add_calculation(edit attempt, id) }
+  }
+
+  is_alone = @new_test(@alone_name)
+  handing_over =
+    @sends(sent, stage - 1, hands_over: true) + [Line { guard: [], text: "hand_over({stage})" }]
+  attempt.all_lines(
+    "The edge does stage {stage} itself, unless the request needs the origin there."
+  )
+    + inside(is_alone.opposite(), handing_over)
+    + inside(is_alone, @sends(sent + copied, stage - 1, hands_over: false))
+}
+
+fn inside(test: Test, lines: [Line]) -> List<Line> {
+  lines.map(line => Line { guard: [test] + line.guard, text: line.text })
 }
 
 // Flags the steps that an effect at the edge, or any effect's condition, may be calculated from.
@@ -83,9 +114,9 @@ fn Printer.add_exits(edit self, edit attempt: Attempt, effect: Step) {
 }
 
 fn Printer.add_exit(edit self, edit attempt: Attempt, guard: [Test]) {
-  attempt.add(guard, "{attempt.alone_name} = false")
+  attempt.add(guard, "{@alone_name} = false")
   attempt.exits.push(guard)
-  attempt.still_alone = [@new_test(attempt.alone_name)]
+  attempt.still_alone = [@new_test(@alone_name)]
 }
 
 fn Printer.add_calculation(edit self, edit attempt: Attempt, id: Id) {
@@ -95,6 +126,11 @@ fn Printer.add_calculation(edit self, edit attempt: Attempt, id: Id) {
     has_all = false
     is_certain = is_certain and attempt.has_left(guard)
   })
+
+  if step.operation is :merge(first, second)
+      and (attempt.has_left(first.guard) or attempt.has_left(second.guard)) {
+    has_all = false
+  }
 
   if has_all and step.may_run_at(:edge) {
     if not @is_inlined[id] and @statement(id) is some(text) { attempt.add(step.guard, text) }
@@ -162,6 +198,7 @@ fn Printer.ways_to(edit self, attempt: Attempt, step: Step) -> List<Way> {
 fn Printer.failing(edit self, attempt: Attempt, guard: [Test], start: Size) -> Guard? {
   var cases = List<Text>(), depth = 1
   for at in start..guard.size {
+    if attempt.has_left(guard[..at]) { break }
     fails_here = @condition([guard[at].opposite()])
     match attempt.presence_of(guard[at].id, guard[..at]) {
       :present => cases.push(fails_here)

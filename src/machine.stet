@@ -85,8 +85,10 @@ pub fn run(split: Split, inputs: [Value], stores: Stores, whole: ProofOnly<Trace
     run_steps(plan, stage, attempt.values.size, inputs, stores, edit running, edit so_far.effects)
     if ends_with_response(so_far.effects) { break }
 
-    queue_sends(plan, stage, running, edit queue)
-    if should_hand_over(plan, stage, running) {
+    run_copies(plan, stage + 1, inputs, edit running)
+    is_handing_over = should_hand_over(plan, stage, running)
+    queue_sends(plan, stage, is_handing_over, running, edit queue)
+    if is_handing_over {
       message = Message { stage: stage + 1, values: replace(edit queue, []) }
       size = deliver(message, edit waiting)
       so_far.deliveries.push(Delivery { message, size, effects_before: so_far.effects.size })
@@ -190,7 +192,23 @@ fn evaluate(
   }
 }
 
-fn queue_sends(plan: Plan, stage: Stage, memory: Memory, edit queue: List<(Id, Value)>) {
+// The edge works out what it can of the origin's next stage, in case that spares it a hand-over.
+fn run_copies(plan: Plan, stage: Stage, inputs: [Value], edit memory: Memory) {
+  for id, place in plan.places {
+    if place.stage != stage or place.copy_at_edge is none { continue }
+    if alone.work_out(plan.steps[id], inputs, memory.values) is some(value) {
+      memory.values[id] = value
+    }
+  }
+}
+
+fn queue_sends(
+  plan: Plan,
+  stage: Stage,
+  is_handing_over: Bool,
+  memory: Memory,
+  edit queue: List<(Id, Value)>,
+) {
   proved require plan.is_sound() and memory.is_ready(plan, plan.end_of(stage))
   proved require are_right(queue, memory.whole) and has_nothing_central(plan, queue)
   claim are_right(queue, memory.whole) and has_nothing_central(plan, queue)
@@ -206,10 +224,8 @@ fn queue_sends(plan: Plan, stage: Stage, memory: Memory, edit queue: List<(Id, V
   for id, place in plan.places {
     invariant queue == old queue + queued_in(plan, public, stage, id)
 
-    send = place.send else continue
-    if send.stage != stage { continue }
-
-    if memory.passes(send.guard) { queue.push((id, memory.get(id))) }
+    guard = place.queued_under(plan.steps[id], stage, is_handing_over) else continue
+    if memory.passes(guard) { queue.push((id, memory.get(id))) }
   }
 }
 
@@ -221,7 +237,8 @@ fn should_hand_over(plan: Plan, stage: Stage, memory: Memory) -> Bool {
   claim result == hands_over(plan, public_values(plan.steps, memory.whole.values), stage)
 
   for guard in plan.hand_overs[stage] {
-    if memory.passes(guard) { return true }
+    // The edge only lacks one of these conditions if another of the guards holds.
+    if alone.decide(guard, memory.values) != false { return true }
   }
 
   false

@@ -1,5 +1,6 @@
 // Works out what each stage sends, and when it hands over, once every step has its stage.
 import ./plan { Place, Plan, Send, Stage, site_of }
+import ./standing_in
 import ./steps { Guard, Id, Step, Test, each_test, public_part, shared_size, simplified }
 
 // The other half first needs a value in this stage, and only ever needs it under this guard.
@@ -11,13 +12,9 @@ pub fn plan_messages(take steps: List<Step>, stages: [Stage]) -> Plan {
   hand_overs = hand_overs_for(steps, stages)
   var plan = Plan { steps, places: stages.map(stage => Place { stage }), hand_overs }
 
-  // What may be a condition is sent as soon as it's made, so that other sends can depend on it.
-  needs = needs_of(plan)
-  for id, need in needs {
-    if need is not none {
-      plan.places[id].send = Send { stage: stages[id], guard: plan.steps[id].guard }
-    }
-  }
+  var needs = add_sends(edit plan)
+  has_copies = standing_in.add_copies(edit plan)
+  if has_copies { needs = add_sends(edit plan) }
 
   for id, need in needs {
     if need is some(known) and plan.steps[id].holds is :text | :int {
@@ -25,7 +22,20 @@ pub fn plan_messages(take steps: List<Step>, stages: [Stage]) -> Plan {
     }
   }
 
+  if has_copies { standing_in.hold_back_unneeded(edit plan) }
   plan
+}
+
+// What may be a condition is sent as soon as it's made, so that other sends can depend on it.
+fn add_sends(edit plan: Plan) -> List<Need?> {
+  claim plan.steps == old plan.steps
+
+  needs = needs_of(plan)
+  for id, edit place in plan.places {
+    place.send = needs[id].map(_ => Send { stage: place.stage, guard: plan.steps[id].guard })
+  }
+
+  needs
 }
 
 // A stage hands over if the next has work to do. The origin's last always replies.
@@ -43,9 +53,19 @@ fn hand_overs_for(steps: [Step], stages: [Stage]) -> List<List<Guard>> {
 fn needs_of(plan: Plan) -> List<Need?> {
   var needs = List<Need?>.filled(plan.steps.size, none)
   for user, step in plan.steps {
-    step.each_use(
-      (id, guard) => note_use(edit needs[id], plan.places[id], plan.places[user].stage, guard)
-    )
+    place = plan.places[user]
+    step.each_use((id, guard) => {
+      note_use(edit needs[id], plan.places[id], place.stage, guard)
+
+      // The edge's copy only uses what the edge is sent anyway, but may use it sooner or more
+      // often.
+      if place.copy_at_edge is not none
+          and plan.places[id].send is not none
+          and site_of(plan.places[id].stage) == :origin
+          and not plan.is_reached(place.stage, guard) {
+        note_use(edit needs[id], plan.places[id], place.stage - 1, guard)
+      }
+    })
   }
 
   for stage, guards in plan.hand_overs {
@@ -62,7 +82,8 @@ fn needs_of(plan: Plan) -> List<Need?> {
 }
 
 fn note_use(edit need: Need?, made: Place, stage: Stage, guard: [Test]) {
-  if site_of(stage) == site_of(made.stage) { return }
+  // The edge makes its own copy of a value from the stage that it stands in for.
+  if site_of(stage) == site_of(made.stage) or stage < made.stage { return }
   if edit need is some(known) {
     known.stage = min(known.stage, stage)
     known.guard.truncate(shared_size(known.guard, guard))
@@ -77,7 +98,8 @@ fn sparing_send(plan: Plan, id: Id, need: Need) -> Send {
   var best = Send { stage: plan.places[id].stage, guard: plan.steps[id].guard }
   for stage in best.stage..need.stage by 2 {
     guard = known_part(plan, stage, public_part(plan.steps, need.guard), best.guard.size)
-    if guard.size > best.guard.size and plan.is_reached(stage, guard) {
+    if guard.size > best.guard.size
+        and (stage == plan.places[id].stage or plan.is_reached(stage, guard)) {
       best = Send { stage, guard }
     }
   }

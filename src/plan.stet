@@ -16,9 +16,17 @@ pub fn site_of(stage: Stage) -> Site {
 }
 
 // A value is queued at the end of this stage, if the guard holds.
-pub data Send { stage: Stage, guard: Guard }
+pub data Send {
+  stage: Stage,
+  guard: Guard,
+  is_brief: Bool = false,  // It's only for the next stage, so it's only sent with a hand-over.
+}
 
-pub data Place { stage: Stage, send: Send? = none }
+// The edge also has a copy of this calculation of the origin's, for the requests that skip its
+// stage. The result is then passed on to the origin if a later stage there may use it.
+pub type EdgeCopy = kept | passed_on
+
+pub data Place { stage: Stage, send: Send? = none, copy_at_edge: EdgeCopy? = none }
 
 pub data Plan {
   steps: List<Step>,
@@ -58,7 +66,11 @@ pub fn Plan.can_run(self, id: Id) -> Bool {
   place = @places.get(id) else return false
   point = Point { stage: place.stage, next: id }
   step.may_run_at(site_of(place.stage))
-    and @is_reached(place.stage, step.guard)
+    and (if place.copy_at_edge is none {
+      @is_reached(place.stage, step.guard)
+    } else {
+      @can_copy(point, step)
+    })
     and @can_test(point, step.guard)
     and match step.operation {
       :input(_) => site_of(place.stage) == :edge
@@ -73,7 +85,8 @@ fn Plan.can_send(self, id: Id) -> Bool {
   place = @places.get(id) else return false
   send = place.send else return true
   not step.is_central()
-    and @is_reached(send.stage, send.guard)
+    and (@is_reached(send.stage, send.guard)
+      or (place.copy_at_edge is not none and send.stage == place.stage))
     and @is_public(send.guard)
     and @can_test(@end_of(send.stage), send.guard)
     and @has_value(@end_of(send.stage), send.guard, id)
@@ -81,7 +94,52 @@ fn Plan.can_send(self, id: Id) -> Bool {
 
 fn Plan.can_hand_over(self, stage: Stage) -> Bool {
   guards = @hand_overs.get(stage) else return false
-  guards.all(guard => @is_public(guard) and @can_test(@end_of(stage), guard))
+  guards.all(
+    guard => @is_public(guard)
+      and if site_of(stage) == :edge {
+        @edge_can_test(@end_of(stage + 1), guard)
+      } else {
+        @can_test(@end_of(stage), guard)
+      }
+  )
+}
+
+// Whether the edge can work out one of the origin's steps, in each request that skips its stage.
+fn Plan.can_copy(self, point: Point, step: Step) -> Bool {
+  site_of(point.stage) == :origin
+    and point.stage < @hand_overs.size
+    and step.mark is none
+    and @is_public(step.guard)
+    and @edge_can_test(point, step.guard)
+    and match step.operation {
+      :input(_) | :effect(_, _) => false
+      :calculate(_, operands) => operands.all(operand => @edge_can_use(point, step.guard, operand))
+      :merge(first, second) => @edge_can_try(point, first) and @edge_can_try(point, second)
+    }
+}
+
+// Whether the edge has the value at this point of the origin's stage, while it stands in for that.
+pub fn Plan.edge_has_value(self, point: Point, guard: [Test], id: Id) -> Bool {
+  if point.stage == 0 or id >= @steps.size or id >= @places.size { return false }
+  @has_value(@end_of(point.stage - 1), guard, id)
+    or (@places[id].copy_at_edge is not none
+      and @places[id].stage == point.stage
+      and id < point.next
+      and guard.starts_with(@steps[id].guard))
+}
+
+// It needn't have a value that's only used in requests which it hands over.
+fn Plan.edge_can_use(self, point: Point, guard: [Test], operand: Operand) -> Bool {
+  :step(id) = operand else return true
+  @edge_has_value(point, guard, id) or @is_reached(point.stage, guard)
+}
+
+fn Plan.edge_can_test(self, point: Point, guard: [Test]) -> Bool {
+  every at in 0..guard.size { @edge_can_use(point, guard[..at], :step(guard[at].id)) }
+}
+
+fn Plan.edge_can_try(self, point: Point, arm: Arm) -> Bool {
+  @edge_can_test(point, arm.guard) and @edge_can_use(point, arm.guard, arm.value)
 }
 
 // Whether a message is sent, or what it holds, would give away the conditions that decide that.
@@ -92,25 +150,40 @@ fn Plan.is_public(self, guard: [Test]) -> Bool {
 // Whether every request for which the guard holds goes through this stage.
 pub fn Plan.is_reached(self, stage: Stage, guard: [Test]) -> Bool {
   stage < @hand_overs.size
-    and (stage == 0 or @hand_overs[stage - 1].any(entry => guard.starts_with(entry)))
+    and (stage == 0 or @hand_overs[stage - 1].any(entry => is_inside(guard, entry)))
 }
 
 // Whether the half that's running has computed or received the value, given that the guard holds.
 pub fn Plan.has_value(self, point: Point, guard: [Test], id: Id) -> Bool {
   if id >= @steps.size or id >= @places.size { return false }
   place = @places[id]
-  (point.follows_step(place.stage, id) and guard.starts_with(@steps[id].guard))
-    or (place.send is some(send)
-      and point.follows_send(send.stage)
-      and guard.starts_with(send.guard))
+  (point.follows_step(place, id) and guard.starts_with(@steps[id].guard))
+    or (place.send is some(send) and point.follows_send(send) and guard.starts_with(send.guard))
 }
 
-pub fn Point.follows_step(self, stage: Stage, id: Id) -> Bool {
-  site_of(stage) == site_of(@stage) and (stage < @stage or (stage == @stage and id < @next))
+pub fn Point.follows_step(self, place: Place, id: Id) -> Bool {
+  site_of(place.stage) == site_of(@stage)
+    and if place.stage == @stage {
+      id < @next
+    } else {
+      place.stage < @stage and place.copy_at_edge != :kept
+    }
 }
 
-pub fn Point.follows_send(self, stage: Stage) -> Bool {
-  site_of(stage) != site_of(@stage) and stage < @stage
+pub fn Point.follows_send(self, send: Send) -> Bool {
+  site_of(send.stage) != site_of(@stage)
+    and if send.is_brief { send.stage + 1 == @stage } else { send.stage < @stage }
+}
+
+// The guard under which a stage queues a step's value, given whether it then hands over.
+pub fn Place.queued_under(self, step: Step, stage: Stage, hands_over: Bool) -> [Test]? {
+  if @send is some(send) and send.stage == stage and (hands_over or not send.is_brief) {
+    send.guard
+  } else if @copy_at_edge == :passed_on and @stage == stage + 1 and not hands_over {
+    step.guard
+  } else {
+    none
+  }
 }
 
 fn Plan.can_test(self, point: Point, guard: [Test]) -> Bool {

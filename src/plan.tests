@@ -102,3 +102,43 @@ test "an effect may be written below a response only if no request has both" {
   plan.places.push(Place { stage: 2 })
   expect plan.is_sound() == (guard == if_clear)
 }
+
+// The plan for `var page = key`, `if flag { page = far[key] }` and `log(page)`. The origin merges
+// the two pages, and the edge does if the flag is clear.
+fn plan_with_copy() -> Plan {
+  var plan = sound_plan()
+  arms = (Arm { guard: if_set, value: :step(2) }, Arm { guard: if_clear, value: :step(1) })
+  plan.steps.insert(3, Step { operation: :merge(arms.0, arms.1) })
+  plan.steps[4] = Step { operation: :effect(:call("log"), [:step(3)]), mark: :edge }
+  plan.places[1].send = Send { stage: 0, guard: [], is_brief: true }
+  plan.places[2].send = none
+  plan.places.insert(3, Place { stage: 1, send: Send { stage: 1, guard: [] }, copy_at_edge: :kept })
+  plan
+}
+
+test "the edge may only stand in for a calculation that it can do" {
+  var plan = plan_with_copy()
+  expect plan.is_sound()
+
+  match each(0..4) {
+    0 => plan.places[3].copy_at_edge = none
+    1 => plan.places[2].copy_at_edge = :kept
+    2 => plan.steps[3].mark = :origin
+    else => plan.hand_overs[0] = []
+  }
+
+  expect not plan.is_sound()
+}
+
+test "a later stage at the origin can't use what the edge may have kept or held back" {
+  var plan = plan_with_copy()
+  used = each<Id>(1, 3)
+  plan.steps.push(Step { operation: :effect(:read("far"), [:step(used)]), mark: :origin })
+  plan.places.push(Place { stage: 3 })
+  plan.hand_overs = [[if_set], [[]], [[]], [[]], []]
+  expect not plan.is_sound()
+
+  plan.places[1].send = Send { stage: 0, guard: [] }
+  plan.places[3].copy_at_edge = :passed_on
+  expect plan.is_sound()
+}

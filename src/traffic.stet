@@ -1,6 +1,6 @@
 // The messages of a request, worked out from the plan and the steps' values alone. Only proofs use
 // this.
-import ./plan { Plan, site_of }
+import ./plan { Plan, Stage, site_of }
 import ./steps { Id }
 import ./syntax { Site }
 import ./unsplit { holds }
@@ -40,13 +40,19 @@ pub spec fn has_responded_by(plan: Plan, values: [Value], stage: Int) -> Bool {
 }
 
 // What a stage queues of the steps before `next`.
-pub spec fn queued_in(plan: Plan, values: [Value], stage: Int, next: Id) -> [(Id, Value)] {
+pub spec fn queued_in(plan: Plan, values: [Value], stage: Stage, next: Id) -> [(Id, Value)] {
   if next == 0 { return [] }
   id: Id = next - 1
   before = queued_in(plan, values, stage, id)
-  send = plan.places.get(id)?.send else return before
-  if send.stage != stage or not holds(send.guard, values) { return before }
+  if not is_queued_in(plan, values, stage, id) { return before }
   before + [(id, values.get(id) else :nil)]
+}
+
+pub spec fn is_queued_in(plan: Plan, values: [Value], stage: Stage, id: Id) -> Bool {
+  plan.places.get(id) is some(place)
+    and plan.steps.get(id) is some(step)
+    and place.queued_under(step, stage, hands_over(plan, values, stage)) is some(guard)
+    and holds(guard, values)
 }
 
 pub spec fn hands_over(plan: Plan, values: [Value], stage: Int) -> Bool {

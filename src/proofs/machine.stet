@@ -20,11 +20,9 @@ spec fn Memory.is_ready(self, plan: Plan, point: Point) -> Bool {
     and @values.size == plan.steps.size
     and plan.places.size == plan.steps.size
     and every id, place in plan.places {
-      (if point.follows_step(place.stage, id) and holds(plan.steps[id].guard, @whole.values) {
-        @has(id)
-      })
+      (if point.follows_step(place, id) and holds(plan.steps[id].guard, @whole.values) { @has(id) })
         and (if place.send is some(send)
-            and point.follows_send(send.stage)
+            and point.follows_send(send)
             and holds(send.guard, @whole.values) {
               @has(id)
             })
