@@ -4,17 +4,24 @@
 // allow. That leaves each calculation a window, between the values that it uses and the steps that
 // use it.
 import ./plan { Stage, site_of }
-import ./steps { Guard, Id, Step, public_part, simplified }
+import ./steps { Guard, Id, Step, is_inside, public_part, simplified }
 import ./syntax { Site }
 
-// A step that `must_ride` only goes in a stage that its requests would reach without it.
-data Window { first: Stage = 0, last: Stage = 0, site: Site?, must_ride: Bool = false }
+data Window {
+  first: Stage = 0,
+  last: Stage = 0,
+  site: Site?,
+  must_ride: Bool = false,  // It only goes in a stage that its requests would reach without it.
+  // After this stage an argument may be at the origin alone, so the edge couldn't stand in for it.
+  stranded_after: Stage? = none,
+}
 
 pub type Timetable {
   pub readonly steps: [Step],
   pub readonly used: List<List<Id>>,  // The values that each step uses.
   windows: List<Window>,
   reached_under: List<List<Guard>> = [],  // For each stage, when it's reached however we choose.
+  visited_under: List<List<Guard>> = [],  // The same, leaving out what the edge can stand in for.
 }
 
 pub fn Timetable.new(steps: [Step]) -> Timetable {
@@ -35,10 +42,12 @@ pub fn Timetable.new(steps: [Step]) -> Timetable {
   }
 
   for id in reverse 0..steps.size { timetable.pull_back(id) }
-  timetable.find_reached_stages(last_stage)
+  timetable.reached_under = timetable.fixed_guards(last_stage, _ => true)
+  timetable.visited_under = timetable.fixed_guards(last_stage, step => not step.may_run_at(:edge))
   for id in reverse 0..steps.size {
     timetable.avoid_detours(id)
     timetable.pull_back(id)
+    timetable.avoid_stranding(id)
   }
 
   timetable.push_forward()
@@ -51,17 +60,18 @@ fn used_by(step: Step) -> List<Id> {
   ids
 }
 
-fn Timetable.find_reached_stages(edit self, last_stage: Stage) {
+// For each stage, the guards of those steps that have no other.
+fn Timetable.fixed_guards(self, last_stage: Stage, counts: fn(Step) -> Bool) -> List<List<Guard>> {
   var guards = List.filled(last_stage + 1, List<Guard>())
   guards[0].push([])
   guards[last_stage].push([])
   for id, window in @windows {
-    if window.first == window.last {
+    if window.first == window.last and counts(@steps[id]) {
       guards[window.first].push(public_part(@steps, @steps[id].guard))
     }
   }
 
-  @reached_under = guards.map(stage_guards => simplified(stage_guards))
+  guards.map(stage_guards => simplified(stage_guards))
 }
 
 // Without this, the cut could send a cache hit to the origin just to save some bytes on a miss.
@@ -78,13 +88,33 @@ fn Timetable.avoid_detours(edit self, id: Id) {
   @windows[id].first = @windows[id].last
 }
 
+// Without this, the cut could leave a page's parts at the origin, and join them in a later stage
+// that the edge would otherwise stand in for. The step keeps its last stage, so no other is
+// affected.
+fn Timetable.avoid_stranding(edit self, id: Id) {
+  @windows[id].stranded_after = @steps[id].arguments()
+    .filter(argument => @windows[argument].site != :edge)
+    .map(argument => @windows[argument].first + 1)
+    .min()
+  if not @fits(id, @windows[id].last) { @windows[id].stranded_after = none }
+}
+
+fn Timetable.would_strand(self, id: Id, stage: Stage) -> Bool {
+  site_of(stage) == :origin
+    and @windows[id].stranded_after is some(limit)
+    and stage > limit
+    and not @visited_under[stage].any(guard => is_inside(@steps[id].guard, guard))
+}
+
 fn Timetable.can_ride(self, id: Id, stage: Stage) -> Bool {
-  @reached_under[stage].any(guard => @steps[id].guard.starts_with(guard))
+  @reached_under[stage].any(guard => is_inside(@steps[id].guard, guard))
 }
 
 fn Timetable.fits(self, id: Id, stage: Stage) -> Bool {
   window = @windows[id]
-  window.site != site_of(stage).other() and (not window.must_ride or @can_ride(id, stage))
+  window.site != site_of(stage).other()
+    and (not window.must_ride or @can_ride(id, stage))
+    and not @would_strand(id, stage)
 }
 
 fn Timetable.first_stage_at(self, id: Id, site: Site, ready: Stage) -> Stage? {

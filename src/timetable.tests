@@ -38,6 +38,18 @@ test "a calculation stays out of a stage that its requests might skip" {
   expect choices(`let x = hash(cache[path] ?? pages[path]) respond 200, x`) == [2]
 }
 
+test "nor does it take an earlier stage's value into one that the edge could stand in for" {
+  parts = `
+    let a = cache[path] ?? pages[path]
+    if a == nil { audit("") }
+    let b = cache[body] ?? pages[body]
+    if b == nil { audit("") }
+    `
+  expect choices(parts + ` let x = a ++ b respond 200, x`) == [4]
+  expect choices(parts + ` let x = hash(b) respond 200, x`) == [3, 4]
+  expect choices(parts + ` audit("") let x = a ++ b respond 200, x`) == [3, 4]
+}
+
 // Then no cut can change which stages a request goes through, whatever the sizes.
 test "a step only has a choice among stages that its requests reach anyway" {
   set_time_limit(120s)
