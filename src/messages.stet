@@ -1,7 +1,7 @@
 // Works out what each stage sends, and when it hands over, once every step has its stage.
 import ./plan { Place, Plan, Send, Stage, site_of }
 import ./standing_in
-import ./steps { Guard, Id, Step, Test, each_test, public_part, shared_size, simplified }
+import ./steps { Guard, Id, Step, Test, cut_to_shared, each_test, public_part, simplified }
 
 // The other half first needs a value in this stage, and only ever needs it under this guard.
 data Need { stage: Stage, guard: Guard }
@@ -55,38 +55,37 @@ fn needs_of(plan: Plan) -> List<Need?> {
   for user, step in plan.steps {
     place = plan.places[user]
     step.each_use((id, guard) => {
-      note_use(edit needs[id], plan.places[id], place.stage, guard)
+      note_use(edit needs[id], plan, id, place.stage, guard)
 
       // The edge's copy only uses what the edge is sent anyway, but may use it sooner or more
       // often.
       if place.copy_at_edge is not none
+          and plan.places[id].stage < place.stage
           and plan.places[id].send is not none
           and site_of(plan.places[id].stage) == :origin
           and not plan.is_reached(place.stage, guard) {
-        note_use(edit needs[id], plan.places[id], place.stage - 1, guard)
+        note_use(edit needs[id], plan, id, place.stage - 1, guard)
       }
     })
   }
 
   for stage, guards in plan.hand_overs {
     for hand_over in guards {
-      each_test(
-        hand_over,
-        0,
-        (id, guard) => note_use(edit needs[id], plan.places[id], stage, guard),
-      )
+      each_test(hand_over, 0, (id, guard) => note_use(edit needs[id], plan, id, stage, guard))
     }
   }
 
   needs
 }
 
-fn note_use(edit need: Need?, made: Place, stage: Stage, guard: [Test]) {
+fn note_use(edit need: Need?, plan: Plan, id: Id, stage: Stage, guard: [Test]) {
+  made = plan.places[id]
+
   // The edge makes its own copy of a value from the stage that it stands in for.
   if site_of(stage) == site_of(made.stage) or stage < made.stage { return }
   if edit need is some(known) {
     known.stage = min(known.stage, stage)
-    known.guard.truncate(shared_size(known.guard, guard))
+    cut_to_shared(edit known.guard, guard, plan.steps[id].guard.size)
   } else {
     need = Need { stage, guard }
   }

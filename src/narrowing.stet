@@ -2,7 +2,7 @@
 // have none. A request then never visits the origin for a value that only another branch needs.
 import ./rearrangement { Rearrangement }
 import ./scoping { is_in_order, is_well_scoped }
-import ./steps { Arm, Guard, Id, Operand, Step, Test, public_part, shared_size }
+import ./steps { Arm, Guard, Id, Operand, Step, Test, cut_to_shared, public_part }
 import ./widening
 
 pub fn narrow(steps: [Step]) -> List<Step> {
@@ -30,7 +30,7 @@ fn with_narrow_guards(take steps: List<Step>) -> List<Step> {
 
     steps[id].each_use((used, guard) => {
       if edit needed_under[used] is some(shared) {
-        shared.truncate(shared_size(shared, guard))
+        cut_to_shared(edit shared, guard, steps[used].guard.size)
       } else {
         needed_under[used] = guard
       }

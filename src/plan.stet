@@ -119,7 +119,7 @@ fn Plan.can_copy(self, point: Point, step: Step) -> Bool {
 }
 
 // Whether the edge has the value at this point of the origin's stage, while it stands in for that.
-pub fn Plan.edge_has_value(self, point: Point, guard: [Test], id: Id) -> Bool {
+fn Plan.edge_has_value(self, point: Point, guard: [Test], id: Id) -> Bool {
   if point.stage == 0 or id >= @steps.size or id >= @places.size { return false }
   @has_value(@end_of(point.stage - 1), guard, id)
     or (@places[id].copy_at_edge is not none

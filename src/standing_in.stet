@@ -1,7 +1,7 @@
 // Lets the edge stand in for one of the origin's stages, in a request that has nothing there but
 // calculations. Where branches meet, a stage often has those just so that it can act on them.
-import ./plan { Plan, Point, Stage, site_of }
-import ./steps { Guard, Id, Operand, Test, each_test, is_inside, simplified }
+import ./plan { Plan, Stage, site_of }
+import ./steps { Guard, Id, Operand, Test, is_inside, simplified }
 
 // Copies such calculations to the edge, and narrows the hand-overs to the requests that need more.
 // Returns whether there were any.
@@ -25,9 +25,8 @@ fn copy_stage(edit plan: Plan, stage: Stage, ids: [Id]) -> Bool {
     step = plan.steps[id]
     if exits.any(exit => is_inside(step.guard, exit)) { continue }
 
-    point = Point { stage, next: id }
     arguments: List<Operand> = if step.operation is :calculate(_, operands) { operands } else { [] }
-    if first_lack(plan, point, step.guard, arguments) is some(exit) {
+    if first_lack(plan, stage, step.guard, arguments) is some(exit) {
       exits.push(exit)
     } else if step.mark is not none {
       exits.push(step.guard)
@@ -35,7 +34,7 @@ fn copy_stage(edit plan: Plan, stage: Stage, ids: [Id]) -> Bool {
       plan.places[id].copy_at_edge = :passed_on
       :merge(first, second) = step.operation else continue
       for arm in [first, second] {
-        if first_lack(plan, point, arm.guard, [arm.value]) is some(exit) { exits.push(exit) }
+        if first_lack(plan, stage, arm.guard, [arm.value]) is some(exit) { exits.push(exit) }
       }
     }
   }
@@ -53,16 +52,22 @@ fn copy_stage(edit plan: Plan, stage: Stage, ids: [Id]) -> Bool {
 }
 
 // The guard under which the edge would first lack one of these conditions or values.
-fn first_lack(plan: Plan, point: Point, guard: [Test], operands: [Operand]) -> Guard? {
+fn first_lack(plan: Plan, stage: Stage, guard: [Test], operands: [Operand]) -> Guard? {
   for at, test in guard {
-    if not plan.edge_has_value(point, guard[..at], test.id) { return guard[..at] }
+    if not edge_has(plan, stage, guard[..at], test.id) { return guard[..at] }
   }
 
   for operand in operands {
-    if operand is :step(id) and not plan.edge_has_value(point, guard, id) { return guard }
+    if operand is :step(id) and not edge_has(plan, stage, guard, id) { return guard }
   }
 
   none
+}
+
+fn edge_has(plan: Plan, stage: Stage, guard: [Test], id: Id) -> Bool {
+  place = plan.places[id]
+  if place.stage == stage { return place.copy_at_edge is not none }
+  plan.has_value(plan.end_of(stage - 1), guard, id)
 }
 
 // When the edge stands in for a stage, the origin isn't sent what only that stage would have used.

@@ -83,6 +83,11 @@ pub fn shared_size(one: [Test], other: [Test]) -> Size {
   size
 }
 
+// Keeps the tests that both guards begin with. They're known to share the first `known`.
+pub fn cut_to_shared(edit guard: Guard, other: [Test], known: Size) {
+  guard.truncate(known + shared_size(guard[known..], other[known..]))
+}
+
 // The guards of many early responses differ only in their last tests, so those are compared first.
 pub fn is_inside(guard: [Test], block: [Test]) -> Bool {
   claim result == guard.starts_with(block)
