@@ -286,3 +286,20 @@ test "however a page is made of parts, the cached ones cost no trip" {
     })
   }
 }
+
+test "a request that skips a central-only value doesn't go to the origin for it" {
+  expect trips(`if path == "/cold" and keys[path] == nil { audit(path) } respond 200, ""`)
+    == [0, 1, 0]
+  expect trips(`
+    central let key = "hush"
+    if path != "/cold" or key == body {} else { audit(path) }
+    respond 200, ""
+    `)
+    == [0, 1, 0]
+  expect trips(`
+    var key = body
+    if path == "/hot" { key = keys[path] }
+    respond 200, release(sign(key, path))
+    `)
+    == [1, 0, 0]
+}
