@@ -6,7 +6,7 @@ import ./need_model { needs_origin }
 import ./parser
 import ./plan { site_of }
 import ./random_programs { Shape, random_program, secret_prefix }
-import ./samples { program_with }
+import ./samples { meeting_branches, program_with }
 import ./unsplit
 
 // Runs a program's requests on its two halves, which must do just what the handler does.
@@ -48,24 +48,38 @@ test "no message is sent after the response" {
   }
 }
 
+// Returns the number of requests that don't need the origin, by the handler's text.
+fn expect_no_needless_trip(program: Str) -> Int {
+  source = parser.parse(program)
+  var stores = Stores.of(source), unneeded = 0
+  for at, run in runs_of(program) {
+    if not needs_origin(source, source.requests[at], stores) {
+      expect (program, run.deliveries) == (program, [])
+      unneeded += 1
+    }
+
+    stores.commit(run.effects)
+  }
+
+  unneeded
+}
+
 test "a request makes no round trip unless the handler's text says that it needs the origin" {
   set_time_limit(120s)
   var unneeded = 0
   for seed in 0..3000 {
-    program = random_program(seed, Shape { statements: [5, 9, 14][seed % 3], is_mostly_near: true })
-    source = parser.parse(program)
-    var stores = Stores.of(source)
-    for at, run in runs_of(program) {
-      if not needs_origin(source, source.requests[at], stores) {
-        expect (seed, run.deliveries) == (seed, [])
-        unneeded += 1
-      }
-
-      stores.commit(run.effects)
-    }
+    shape = Shape { statements: [5, 9, 14][seed % 3], is_mostly_near: true }
+    unneeded += expect_no_needless_trip(random_program(seed, shape))
   }
 
   expect unneeded > 5000
+}
+
+test "nor does it where branches keep meeting" {
+  set_time_limit(120s)
+  var unneeded = 0
+  for seed in 0..3000 { unneeded += expect_no_needless_trip(meeting_branches(seed)) }
+  expect unneeded > 2000
 }
 
 test "with nothing released, the edge gets the same messages whatever the central stores hold" {

@@ -5,7 +5,7 @@ import ./interpreter
 import ./machine
 import ./parser
 import ./random_programs { Shape, random_program }
-import ./samples { program_with }
+import ./samples { meeting_branches, program_with }
 import ./syntax { Expression, Source, Statement }
 import ./unsplit
 import ./values { Value, apply }
@@ -133,7 +133,16 @@ fn Reader.evaluate(edit self, expression: Expression, stores: Stores) -> Value {
 test "the printed halves have the handler's effects, and send the messages that are measured" {
   set_time_limit(120s)
   shape = Shape { statements: each(14, 40), is_mostly_near: each(false, true) }
-  source = parser.parse(random_program(each(0..400), shape))
+  expect_halves_are_run(random_program(each(0..400), shape))
+}
+
+test "so do they where the edge tries to do without the origin" {
+  set_time_limit(120s)
+  for seed in 0..2000 { expect_halves_are_run(meeting_branches(seed)) }
+}
+
+fn expect_halves_are_run(program: Str) {
+  source = parser.parse(program)
   split = compiler.compile(source)
   (edge, origin) = (half(split, :edge), half(split, :origin))
   names = naming.names_for(split.plan.steps)

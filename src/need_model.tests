@@ -2,13 +2,13 @@
 // effects or conditions is calculated from a value that's marked `origin` or is central-only. This
 // reads the handler's text, and knows nothing of steps or stages.
 import ./effects { Effect, Stores, Target, ends_with_response }
-import ./syntax { Expression, Mark, Request, Source, Statement }
+import ./syntax { Expression, Form, Mark, Request, Source, Statement }
 import ./values { Value, apply }
 
 data Tracked {
   value: Value = :nil,
   is_central: Bool = false,  // This is the same for all requests.
-  is_from_origin: Bool = false,
+  is_from_origin: Bool = false,  // This isn't.
 }
 
 // Whether a value is central-only depends on the branches that the request skips, so the model goes
@@ -43,9 +43,7 @@ fn Model.is_running(self, context: Context) -> Bool {
 }
 
 fn Model.rely_on(edit self, tracked: Tracked, context: Context) {
-  if @is_running(context) and (tracked.is_from_origin or tracked.is_central) {
-    @needs_origin = true
-  }
+  if @is_running(context) and tracked.is_from_origin { @needs_origin = true }
 }
 
 // Returns whether every path through the statements responds.
@@ -142,24 +140,25 @@ fn Model.evaluate(edit self, expression: Expression, context: Context) -> Tracke
     :read(store, key) => @perform(:read(store.text), [key], context)
     :release(inner) => {
       tracked = @evaluate(inner, context)
-      made_in(context, Tracked {
-        value: tracked.value,
-        is_from_origin: tracked.is_from_origin or tracked.is_central,
-      })
+      made_in(context, Tracked { ..tracked, is_central: false })
     }
     :apply(function, arguments) => {
       left = @evaluate(arguments[0], context)
       is_settled = function.is_settled_by(left.value)
       var rest = Context { ..context, is_skipped: context.is_skipped or is_settled }
 
-      // The left side is then a condition of the request's, which decides whether it has the read.
-      if function is :either | :both | :or_else and has_read(arguments[1]) {
+      // The left side is a condition, if it decides whether there's a read or a release.
+      is_branch = function is :either | :both | :or_else
+      if is_branch and holds(arguments[1], form => form is :read(_, _)) {
         @rely_on(made_in(context, left), context)
-        rest.is_central = rest.is_central or left.is_central
+      }
+
+      if is_branch and left.is_central {
+        rest.is_central = rest.is_central or holds(arguments[1], form => form is :read(_, _) | :release(_))
       }
 
       given = [left] + arguments[1..].map(argument => @evaluate(argument, rest))
-      made_in(context, Tracked {
+      made_in(rest, Tracked {
         value: apply(function, given.map(tracked => tracked.value)),
         is_central: given.any(tracked => tracked.is_central),
         is_from_origin: if is_settled {
@@ -172,11 +171,10 @@ fn Model.evaluate(edit self, expression: Expression, context: Context) -> Tracke
   }
 }
 
-fn has_read(expression: Expression) -> Bool {
-  match expression.form {
+fn holds(expression: Expression, is_wanted: fn(Form) -> Bool) -> Bool {
+  is_wanted(expression.form) or match expression.form {
     :literal(_) | :variable(_) => false
-    :read(_, _) => true
-    :release(inner) => has_read(inner)
-    :apply(_, arguments) => arguments.any(has_read)
+    :read(_, inner) | :release(inner) => holds(inner, is_wanted)
+    :apply(_, arguments) => arguments.any(argument => holds(argument, is_wanted))
   }
 }

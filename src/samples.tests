@@ -1,4 +1,5 @@
 // Short handlers for the tests of the compiler's later passes.
+import random
 import ./lowering
 import ./narrowing
 import ./parser
@@ -22,4 +23,62 @@ pub fn program_with(body: Str) -> Text {
 
 pub fn steps_of(program: Str) -> List<Step> {
   narrowing.narrow(lowering.lower(parser.parse(program)))
+}
+
+// In these, T is a text that the edge may have, S any text, and C a condition.
+const meeting_statements: [Str] = [
+  `a = T`,
+  `b = T`,
+  `s = S`,
+  `if C { a = T }`,
+  `if C { b = T } else { a = T }`,
+  `if C { s = S }`,
+  `if C { audit(S) }`,
+  `if C { log(T) }`,
+  `if C { if C { respond 400, T } }`,
+  `cache[T] = T`,
+  `if C { audit(S) respond 404, T }`,
+  `if C and S == S { audit(a) }`,
+  `if C or S == S {} else { s = a }`,
+  `if C { if C { a = T } else { log(T) } }`,
+  `if C { pages[T] = T log(T) }`,
+]
+
+const meeting_texts: [Str] = [
+  "a", "b", "path", "path", `"/hot"`, "cache[T]", "cache[T]", "(cache[T] ?? pages[T])", "(T ?? T)",
+  "(T ?? id)", "lower(T)", "(T ?? release(hash(S)))", "release(hash(s))",
+]
+
+const meeting_conditions: [Str] = [
+  "T == nil", "T == nil", `T == "/cold"`, `path == "/none"`, `path != "/hot"`, "(C and C)", "(C or C)",
+]
+
+// A program whose branches often meet, and whose requests often skip all that's at the origin.
+pub fn meeting_branches(seed: Int) -> Text {
+  var rng = random.new(seed), body = ""
+  for _ in 0..1 + rng.below(6) {
+    body.add(filled(meeting_statements[rng.below(meeting_statements.size)], edit rng) + "\n")
+  }
+
+  start = `origin let id = upper(path) central let key = "hush" var a = path var b = nil var s = body`
+  program_with("{start}\n{body}respond 200, {filled("T", edit rng)}")
+}
+
+fn filled(template: Str, edit rng: random.Rng, depth: Int = 0) -> Text {
+  var text = ""
+  for letter in template.chars {
+    choices: [Str] = match letter {
+      'T' => if depth < 3 { meeting_texts } else { meeting_texts[..5] }
+      'S' => ["T", "s", "key", "(T ?? keys[path])", "(T ?? key)"]
+      'C' => if depth < 3 { meeting_conditions } else { meeting_conditions[..5] }
+      else => {
+        text.push_char(letter)
+        continue
+      }
+    }
+
+    text.add(filled(choices[rng.below(choices.size)], edit rng, depth + 1))
+  }
+
+  text
 }
