@@ -31,7 +31,7 @@ fn Attempt.add(edit self, step: Step, inputs: [Value], stores: Stores) -> Bool {
     return true
   }
 
-  if not step.may_run_at(:edge) { return false }
+  if step.is_tied_to_origin() { return false }
   effect = Effect { target, values: values_of(operands, @values) else return false }
   @values.push(stores.answer(@effects, effect))
   @effects.push(effect)
@@ -40,7 +40,7 @@ fn Attempt.add(edit self, step: Step, inputs: [Value], stores: Stores) -> Bool {
 
 // The value of a step that has no effect, if it runs and the edge can get it from what's known.
 pub fn work_out(step: Step, inputs: [Value], known: [Value?]) -> Value? {
-  if not (step.may_run_at(:edge) and try decide(step.guard, known)) { return none }
+  if step.is_tied_to_origin() or not try decide(step.guard, known) { return none }
   match step.operation {
     :input(field) => inputs[field]
     :calculate(function, operands) => {

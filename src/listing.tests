@@ -51,6 +51,28 @@ test "a central-only constant is only in the origin's half" {
   expect half(split, :origin).contains("hush") and not half(split, :edge).contains("hush")
 }
 
+test "so is one that's marked or is under a central-only condition, though the edge starts alone" {
+  secret = each(
+    `central let key = "" central let s = body ?? key ?? "hush"`,
+    `central let s = path ++ "hush"`,
+    `var s = "" if path == "" or keys[path] == "" { s = "hush" }`,
+  )
+  split = compiler.compile(
+    parser.parse(
+      program_with(
+        `
+          SECRET
+          if path == "/hot" { log(release(hash(s))) }
+          if path == "/cold" { log(release(hash(s))) }
+          respond 200, ""
+          `.replace("SECRET", secret)
+      )
+    )
+  )
+  expect split.starts_alone
+  expect half(split, :origin).contains("hush") and not half(split, :edge).contains("hush")
+}
+
 // Runs the printed text of the halves, knowing nothing of the plan. Using a variable that a half
 // hasn't computed or received is a panic, and each effect has to be in the half that it was
 // declared for.

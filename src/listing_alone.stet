@@ -83,7 +83,7 @@ fn inside(test: Test, lines: [Line]) -> List<Line> {
 fn wanted_at_edge(steps: [Step]) -> List<Bool> {
   var is_wanted = List.filled(steps.size, false)
   for id, step in reverse steps {
-    if step.may_run_at(:edge) and (step.is_effect() or is_wanted[id]) {
+    if not step.is_tied_to_origin() and (step.is_effect() or is_wanted[id]) {
       step.each_use((used, _) => is_wanted[used] = true)
     } else if step.is_effect() {
       for test in step.guard { is_wanted[test.id] = true }
@@ -103,14 +103,14 @@ fn Printer.add_exits(edit self, edit attempt: Attempt, effect: Step) {
         @add_exit(edit attempt, guard)
         is_blocked = true
       }
-      :flagged(flag) => if effect.may_run_at(:edge) or guard.size < effect.guard.size {
+      :flagged(flag) => if not effect.is_tied_to_origin() or guard.size < effect.guard.size {
         @add_exit(edit attempt, guard + [flag.opposite()])
         attempt.checked_under[id] = guard
       }
     }
   })
 
-  if not is_blocked and not effect.may_run_at(:edge) { @add_exit(edit attempt, effect.guard) }
+  if not is_blocked and effect.is_tied_to_origin() { @add_exit(edit attempt, effect.guard) }
 }
 
 fn Printer.add_exit(edit self, edit attempt: Attempt, guard: [Test]) {
@@ -132,12 +132,12 @@ fn Printer.add_calculation(edit self, edit attempt: Attempt, id: Id) {
     has_all = false
   }
 
-  if has_all and step.may_run_at(:edge) {
+  if has_all and not step.is_tied_to_origin() {
     if not @is_inlined[id] and @statement(id) is some(text) { attempt.add(step.guard, text) }
     return
   }
 
-  ways = if step.may_run_at(:edge) { @ways_to(attempt, step) } else { [] }
+  ways = if step.is_tied_to_origin() { [] } else { @ways_to(attempt, step) }
   if ways.is_empty() {
     attempt.presence[id] = :absent
     return

@@ -86,7 +86,9 @@ fn Lowering.add_step(
     else fail Mistake { at, message: "this value's size would be over 70 petabytes" }
 
   var step = Step { guard: @here.guard, operation, holds, size }
-  step.mark = mark_for(step, mark else @variable_mark, @uses_central(step), at)
+  wanted = mark else @variable_mark
+  step.mark = mark_for(step, wanted, @uses_central(step), at)
+  step.inherits_mark = wanted is none and step.is_central() and not @tests_central(step)
   @steps.push(step)
   @steps.size - 1
 }

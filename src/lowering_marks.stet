@@ -37,6 +37,11 @@ fn Lowering.uses_central(self, step: Step) -> Bool {
   found
 }
 
+fn Lowering.tests_central(self, step: Step) -> Bool {
+  tests = if step.operation is :merge(first, second) { first.guard + second.guard } else { [] }
+  (step.guard + tests).any(test => @steps[test.id].is_central())
+}
+
 // Adds the value of a marked variable. The mark covers every calculation in the expression.
 fn Lowering.marked_operand(edit self, expression: Expression, holds: Type, mark: Mark) -> Operand {
   claim if succeeds { @computes(old self, expression, result) }
@@ -119,5 +124,6 @@ spec fn Lowering.has_marked(self, before: Lowering, value: Operand, mark: Mark) 
 // A read stays with its store, but a `central` variable still keeps its result at the origin.
 spec fn has_mark(step: Step, mark: Mark) -> Bool {
   step.mark is some(own)
+    and not step.inherits_mark
     and if mark == :central { own == :central } else { step.is_effect() or own.site == mark.site }
 }

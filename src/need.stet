@@ -27,12 +27,13 @@ pub fn wastes_no_trip(plan: Plan) -> Bool {
 
 // Whether no request can have this step without the origin, given the same of the earlier steps.
 fn is_always_far(step: Step, is_far: [Bool]) -> Bool {
-  not step.may_run_at(:edge) or match step.operation {
+  step.is_tied_to_origin() or match step.operation {
     :input(_) => false
     :calculate(:either | :both | :or_else, [left, _]) => is_far_operand(left, is_far)
     :calculate(_, operands) | :effect(_, operands) =>
       operands.any(operand => is_far_operand(operand, is_far))
-    :merge(_, _) => false
+    :merge(first, second) =>
+      is_far_operand(first.value, is_far) and is_far_operand(second.value, is_far)
   }
 }
 

@@ -7,7 +7,7 @@ import ./values { Value, apply }
 
 data Tracked {
   value: Value = :nil,
-  is_central: Bool = false,  // This is the same for all requests.
+  is_central: Bool = false,      // This is the same for all requests.
   is_from_origin: Bool = false,  // This isn't.
 }
 
@@ -154,7 +154,8 @@ fn Model.evaluate(edit self, expression: Expression, context: Context) -> Tracke
       }
 
       if is_branch and left.is_central {
-        rest.is_central = rest.is_central or holds(arguments[1], form => form is :read(_, _) | :release(_))
+        rest.is_central =
+          rest.is_central or holds(arguments[1], form => form is :read(_, _) | :release(_))
       }
 
       given = [left] + arguments[1..].map(argument => @evaluate(argument, rest))

@@ -63,7 +63,9 @@ pub spec fn has_same_effects(before: [Step], after: [Step]) -> Bool {
 
 pub spec fn Rearrangement.keeps_marks(self) -> Bool {
   @old_ids.size == @after.size and every id, old_id in @old_ids {
-    old_id < @before.size and @after[id].mark == @before[old_id].mark
+    old_id < @before.size
+      and @after[id].mark == @before[old_id].mark
+      and @after[id].inherits_mark == @before[old_id].inherits_mark
   }
 }
 
@@ -76,6 +78,7 @@ fn Rearrangement.is_same_step(self, id: Id) -> Bool {
   was = @before.get(@old_ids.get(id) else return false) else return false
   now.mark == was.mark
     and now.is_released == was.is_released
+    and now.inherits_mark == was.inherits_mark
     and @begins_with(now.guard, was.guard)
     and match (now.operation, was.operation) {
       (:input(field), :input(old_field)) => field == old_field

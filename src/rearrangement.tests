@@ -30,6 +30,7 @@ test "a calculation may be dropped, moved or guarded" {
 test "no mark may be lost, even one that follows from no other" {
   expect not passes((after, _) => after[2].mark = each<Mark?>(none, :origin))
   expect not passes((after, _) => after[2].is_released = true)
+  expect not passes((after, _) => after[2].inherits_mark = true)
 }
 
 test "no step may change what it does" {

@@ -45,12 +45,29 @@ const meeting_statements: [Str] = [
 ]
 
 const meeting_texts: [Str] = [
-  "a", "b", "path", "path", `"/hot"`, "cache[T]", "cache[T]", "(cache[T] ?? pages[T])", "(T ?? T)",
-  "(T ?? id)", "lower(T)", "(T ?? release(hash(S)))", "release(hash(s))",
+  "a",
+  "b",
+  "path",
+  "path",
+  `"/hot"`,
+  "cache[T]",
+  "cache[T]",
+  "(cache[T] ?? pages[T])",
+  "(T ?? T)",
+  "(T ?? id)",
+  "lower(T)",
+  "(T ?? release(hash(S)))",
+  "release(hash(s))",
 ]
 
 const meeting_conditions: [Str] = [
-  "T == nil", "T == nil", `T == "/cold"`, `path == "/none"`, `path != "/hot"`, "(C and C)", "(C or C)",
+  "T == nil",
+  "T == nil",
+  `T == "/cold"`,
+  `path == "/none"`,
+  `path != "/hot"`,
+  "(C and C)",
+  "(C or C)",
 ]
 
 // A program whose branches often meet, and whose requests often skip all that's at the origin.
@@ -60,7 +77,8 @@ pub fn meeting_branches(seed: Int) -> Text {
     body.add(filled(meeting_statements[rng.below(meeting_statements.size)], edit rng) + "\n")
   }
 
-  start = `origin let id = upper(path) central let key = "hush" var a = path var b = nil var s = body`
+  start =
+    `origin let id = upper(path) central let key = "hush" var a = path var b = nil var s = body`
   program_with("{start}\n{body}respond 200, {filled("T", edit rng)}")
 }
 

@@ -36,6 +36,9 @@ pub data Step {
   size: Size = 0,
   mark: Mark? = none,         // The compiler chooses where a step with no mark runs.
   is_released: Bool = false,  // The edge may have its value, though not that of an argument.
+  // The author didn't mark this calculation, and it's under no central-only condition. It only has
+  // a mark since it may be made from a central-only value, which some requests may skip.
+  inherits_mark: Bool = false,
   name: Text? = none,
   follows: List<Id> = [],  // For an effect, the latest that can come before it.
 }
@@ -44,6 +47,11 @@ pub fn Step.is_effect(self) -> Bool { @operation is :effect(_, _) }
 pub fn Step.is_response(self) -> Bool { @operation is :effect(:respond, _) }
 pub fn Step.is_central(self) -> Bool { @mark is some(:central) }
 pub fn Step.may_run_at(self, site: Site) -> Bool { (@mark?.site else site) == site }
+
+// Whether the step needs the origin, whatever values a request gives it.
+pub fn Step.is_tied_to_origin(self) -> Bool {
+  not @may_run_at(:edge) and (@is_effect() or not @inherits_mark)
+}
 
 // The values that the step is made from, which leaves out its conditions.
 pub fn Step.arguments(self) -> List<Id> {
