@@ -6,11 +6,15 @@
 import bytes
 import ./alone { Attempt }
 import ./effects { Effect, Stores, ends_with_response }
+import ./need
 import ./plan { Plan, Point, Split, Stage, site_of }
 import ./secrecy { public_values }
-import ./steps { Arm, Id, Operand, Step, Test }
+import ./steps { Arm, Guard, Id, Operand, Step, Test }
 import ./syntax { Site }
-import ./traffic { Sent, hands_over, messages_for, queued_in, traffic_before }
+import ./traffic {
+  Sent, ends_at_response, hands_over, has_responded_by, is_queued_in, messages_for, queued_in,
+  traffic_before,
+}
 import ./unsplit { Trace, holds, is_blocked, value_in, values_in }
 import ./values { Value, apply }
 
@@ -44,20 +48,34 @@ pub fn run(split: Split, inputs: [Value], stores: Stores, whole: ProofOnly<Trace
   // No message is sent after the response.
   claim every delivery in result.deliveries { comes_before_response(delivery, whole.effects) }
 
+  // A request that doesn't need the origin has no messages at all.
+  claim if not need.needs_origin(split.plan.steps, whole.values) { result.deliveries.is_empty() }
+
   // Each value in a message is that of the step that it names, which isn't central-only.
   claim every delivery in result.deliveries {
     are_right(delivery.message.values, whole)
       and has_nothing_central(split.plan, delivery.message.values)
   }
 
-  // Which messages there are, and all that's in them, follows from the values that aren't.
+  // Which messages there are, and all that's in them, follows from the values that aren't, and
+  // from whether the edge gets stuck when it's alone. secrecy.stet shows that those settle that
+  // too.
   spec public = public_values(split.plan.steps, whole.values)
-  claim result.carries(messages_for(split.plan, public))
+  spec stays_alone = split.starts_alone and not alone.gets_stuck(split.plan.steps, whole.values)
+  claim result.carries(if stays_alone { [] } else { messages_for(split.plan, public) })
 
   plan = split.plan
-  attempt = if split.starts_alone { alone.attempt(plan.steps, inputs, stores) } else { Attempt {} }
+  proof response_is_last(plan, whole, inputs, stores)
+  attempt = if split.starts_alone {
+    alone.attempt(plan.steps, inputs, stores, whole)
+  } else {
+    Attempt {}
+  }
+
   if split.starts_alone and not attempt.is_stuck { return Run { effects: attempt.effects } }
 
+  done = attempt.values.size
+  prove is_head_start(plan, whole, done)
   var running = Memory.new(plan.steps.size, attempt.values, proof_only(whole))
   var waiting = Memory.new(plan.steps.size, [], proof_only(whole))
   var site = Site.edge, queue = List<(Id, Value)>(), so_far = Run { effects: attempt.effects }
@@ -65,9 +83,25 @@ pub fn run(split: Split, inputs: [Value], stores: Stores, whole: ProofOnly<Trace
     invariant running.follows(whole) and waiting.follows(whole)
     invariant running.is_up_to_date(plan, site, stage, [])
       and waiting.is_up_to_date(plan, site.other(), stage, queue)
+    invariant if site == :edge {
+      running.has_done(plan, done)
+    } else {
+      waiting.has_done(plan, done)
+    }
+
     invariant are_right(queue, whole) and has_nothing_central(plan, queue)
-    invariant site_of(stage) == site or is_skipped(plan, whole, stage)
-    invariant are_effects_before(plan, whole, Point { stage, next: 0 }, so_far.effects)
+    invariant if site_of(stage) == site {
+      running.has_brief_values(plan, stage)
+    } else {
+      is_skipped(plan, whole, stage)
+        and running.has_copies(plan, stage, plan.steps.size)
+        and passes_copies_on(plan, whole, stage, queue)
+    }
+
+    invariant are_effects_before(plan, whole, Point { stage, next: 0 }, done, so_far.effects)
+    invariant need.needs_origin(plan.steps, whole.values)
+      or (site == :edge and so_far.deliveries.is_empty())
+    invariant every delivery in so_far.deliveries { comes_before_response(delivery, whole.effects) }
     invariant every delivery in so_far.deliveries {
       are_right(delivery.message.values, whole)
         and has_nothing_central(plan, delivery.message.values)
@@ -82,10 +116,15 @@ pub fn run(split: Split, inputs: [Value], stores: Stores, whole: ProofOnly<Trace
       continue
     }
 
-    run_steps(plan, stage, attempt.values.size, inputs, stores, edit running, edit so_far.effects)
-    if ends_with_response(so_far.effects) { break }
+    run_steps(plan, stage, done, inputs, stores, edit running, edit so_far.effects)
+    proof response_is_seen(plan, whole, inputs, stores, stage, done, so_far.effects)
+    prove has_responded_by(plan, public, stage) == has_responded_by(plan, whole.values, stage)
+    if ends_with_response(so_far.effects) {
+      proof ends_at_response(plan, public, stage, plan.hand_overs.size)
+      return so_far
+    }
 
-    run_copies(plan, stage + 1, inputs, edit running)
+    run_copies(plan, stage, inputs, proof_only(stores), edit running)
     is_handing_over = should_hand_over(plan, stage, running)
     queue_sends(plan, stage, is_handing_over, running, edit queue)
     if is_handing_over {
@@ -136,9 +175,12 @@ fn run_steps(
 ) {
   proved require plan.is_sound() and memory.whole.is_run_of(plan.steps, inputs, stores)
   proved require memory.is_ready(plan, Point { stage, next: 0 })
-  proved require are_effects_before(plan, memory.whole, Point { stage, next: 0 }, effects)
+  proved require are_effects_before(plan, memory.whole, Point { stage, next: 0 }, done, effects)
+  proved require is_head_start(plan, memory.whole, done)
+  proved require site_of(stage) == :origin or memory.has_done(plan, done)
+  claim memory.has_all_of(old memory)
   claim memory.whole == old memory.whole and memory.is_ready(plan, plan.end_of(stage))
-  claim are_effects_before(plan, memory.whole, plan.end_of(stage), effects)
+  claim are_effects_before(plan, memory.whole, plan.end_of(stage), done, effects)
 
   // A step only runs at the site that it's marked for.
   claim before evaluate(step, _, _, _, _, _) {
@@ -147,14 +189,15 @@ fn run_steps(
 
   for id, step in plan.steps {
     invariant memory.whole == old memory.whole and memory.is_ready(plan, Point { stage, next: id })
-    invariant are_effects_before(plan, memory.whole, Point { stage, next: id }, effects)
+    invariant are_effects_before(plan, memory.whole, Point { stage, next: id }, done, effects)
+    invariant memory.has_all_of(old memory)
 
     if plan.places[id].stage != stage { continue }
     if site_of(stage) == :edge and step.is_effect() and id < done { continue }
 
     proof step_can_run(plan, memory, id)
     if memory.passes(step.guard) {
-      proof effect_is_next(plan, memory.whole, inputs, stores, id, effects)
+      proof effect_is_next(plan, memory.whole, inputs, stores, id, done, effects)
       memory.values[id] = evaluate(step, proof_only(id), inputs, stores, memory, edit effects)
     }
   }
@@ -193,10 +236,30 @@ fn evaluate(
 }
 
 // The edge works out what it can of the origin's next stage, in case that spares it a hand-over.
-fn run_copies(plan: Plan, stage: Stage, inputs: [Value], edit memory: Memory) {
+fn run_copies(
+  plan: Plan,
+  stage: Stage,
+  inputs: [Value],
+  stores: ProofOnly<Stores>,
+  edit memory: Memory,
+) {
+  proved require plan.is_sound() and memory.whole.is_run_of(plan.steps, inputs, stores)
+  proved require stage < plan.hand_overs.size and memory.is_ready(plan, plan.end_of(stage))
+  claim memory.whole == old memory.whole and memory.has_all_of(old memory)
+  claim memory.can_end(plan, stage)
+
   for id, place in plan.places {
-    if place.stage != stage or place.copy_at_edge is none { continue }
-    if alone.work_out(plan.steps[id], inputs, memory.values) is some(value) {
+    invariant memory.whole == old memory.whole and memory.has_all_of(old memory)
+    invariant memory.is_ready(plan, plan.end_of(stage))
+    invariant if is_skipped(plan, memory.whole, stage + 1) {
+      memory.has_copies(plan, stage + 1, id)
+    }
+
+    if place.stage != stage + 1 or place.copy_at_edge is none { continue }
+
+    proof copy_can_run(plan, memory, stage, id)
+    if alone.work_out(plan.steps[id], inputs, memory.values, memory.whole) is some(value) {
+      prove memory.whole.explains(id, plan.steps[id], inputs, stores)
       memory.values[id] = value
     }
   }
@@ -209,36 +272,38 @@ fn queue_sends(
   memory: Memory,
   edit queue: List<(Id, Value)>,
 ) {
-  proved require plan.is_sound() and memory.is_ready(plan, plan.end_of(stage))
+  spec public = public_values(plan.steps, memory.whole.values)
+  proved require plan.is_sound() and memory.can_end(plan, stage)
+  proved require is_handing_over == hands_over(plan, public, stage)
+  proved require is_handing_over or is_skipped(plan, memory.whole, stage + 1)
   proved require are_right(queue, memory.whole) and has_nothing_central(plan, queue)
   claim are_right(queue, memory.whole) and has_nothing_central(plan, queue)
   claim every id in 0..plan.steps.size {
-    if is_queued(old queue, id) or is_sent_in(plan, memory.whole, id, stage) {
+    if is_queued(old queue, id) or is_sent_in(plan, memory.whole, id, stage, is_handing_over) {
       is_queued(queue, id)
     }
   }
 
-  spec public = public_values(plan.steps, memory.whole.values)
   claim queue == old queue + queued_in(plan, public, stage, plan.places.size)
 
   for id, place in plan.places {
     invariant queue == old queue + queued_in(plan, public, stage, id)
 
     guard = place.queued_under(plan.steps[id], stage, is_handing_over) else continue
+    proof value_can_be_queued(plan, memory, stage, id, is_handing_over, guard)
     if memory.passes(guard) { queue.push((id, memory.get(id))) }
   }
 }
 
 fn should_hand_over(plan: Plan, stage: Stage, memory: Memory) -> Bool {
-  proved require stage < plan.hand_overs.size
-    and plan.is_sound()
-    and memory.is_ready(plan, plan.end_of(stage))
-  claim result or is_skipped(plan, memory.whole, stage + 1)
+  proved require stage < plan.hand_overs.size and plan.is_sound() and memory.can_end(plan, stage)
+  claim result == not is_skipped(plan, memory.whole, stage + 1)
   claim result == hands_over(plan, public_values(plan.steps, memory.whole.values), stage)
 
   for guard in plan.hand_overs[stage] {
     // The edge only lacks one of these conditions if another of the guards holds.
-    if alone.decide(guard, memory.values) != false { return true }
+    proof hand_over_can_be_tested(plan, memory, stage, guard)
+    if alone.decide(guard, memory.values, memory.whole) != false { return true }
   }
 
   false

@@ -43,6 +43,7 @@ pub type Split {
 }
   claim @plan.is_sound()
   claim marks.are_sound(@plan.steps, @source)
+  claim @starts_alone or need.only_hands_over_for_need(@plan)
 
 pub fn Split.of(take plan: Plan, source: Source) -> Split? {
   if not (plan.is_sound() and marks.are_sound(plan.steps, source)) { return none }
@@ -129,12 +130,12 @@ fn Plan.edge_has_value(self, point: Point, guard: [Test], id: Id) -> Bool {
 }
 
 // It needn't have a value that's only used in requests which it hands over.
-fn Plan.edge_can_use(self, point: Point, guard: [Test], operand: Operand) -> Bool {
+pub fn Plan.edge_can_use(self, point: Point, guard: [Test], operand: Operand) -> Bool {
   :step(id) = operand else return true
   @edge_has_value(point, guard, id) or @is_reached(point.stage, guard)
 }
 
-fn Plan.edge_can_test(self, point: Point, guard: [Test]) -> Bool {
+pub fn Plan.edge_can_test(self, point: Point, guard: [Test]) -> Bool {
   every at in 0..guard.size { @edge_can_use(point, guard[..at], :step(guard[at].id)) }
 }
 
@@ -143,7 +144,7 @@ fn Plan.edge_can_try(self, point: Point, arm: Arm) -> Bool {
 }
 
 // Whether a message is sent, or what it holds, would give away the conditions that decide that.
-fn Plan.is_public(self, guard: [Test]) -> Bool {
+pub fn Plan.is_public(self, guard: [Test]) -> Bool {
   guard.all(test => @steps.get(test.id) is some(condition) and not condition.is_central())
 }
 

@@ -1,13 +1,15 @@
 // Why the check of the marks is enough: with it, nothing that the edge sees depends on what the
 // central stores hold, except through the values that are released.
+import ./alone
 import ./effects { Effect, Stores, held_after }
 import ./history { History, history_of }
 import ./machine
 import ./marks { declared_mark }
+import ./need { agree, has_conditions, is_far_effect, is_near, near_values }
 import ./plan { Split }
-import ./steps { Step }
+import ./steps { Id, Step, Test }
 import ./syntax { Source }
-import ./unsplit { values_in }
+import ./unsplit { Trace, holds, values_in }
 import ./values { Value }
 
 // The halves run one request twice, on stores that differ only in the central ones. If the same
@@ -28,6 +30,7 @@ pub fn keeps_secrets(split: Split, inputs: [Value], a: Stores, b: Stores) -> Pro
   one = machine.run(split, inputs, a, proof_only(whole_a))
   other = machine.run(split, inputs, b, proof_only(whole_b))
   proof runs_end_alike(source, split.plan.steps, inputs, a, b)
+  proof edge_gets_as_far(source, split.plan.steps, inputs, a, b, whole_a, whole_b)
   proof_only(
     one.deliveries.map(delivery => delivery.message)
         == other.deliveries.map(delivery => delivery.message)
@@ -178,4 +181,106 @@ proof fn same_effects_keep_alike(source: Source, one: History, other: History, m
     other.stores,
     other.effects() + more,
   )
+}
+
+// ## When it's alone, the edge works out the same values in both runs
+
+proof fn edge_gets_as_far(
+  source: Source,
+  steps: [Step],
+  inputs: [Value],
+  a: Stores,
+  b: Stores,
+  one: Trace,
+  other: Trace,
+) {
+  require marks.are_sound(steps, source)
+  require one.is_run_of(steps, inputs, a), other.is_run_of(steps, inputs, b)
+  require public_values(steps, one.values) == public_values(steps, other.values)
+  claim alone.gets_stuck(steps, one.values) == alone.gets_stuck(steps, other.values)
+
+  prove have_same_public_values(steps, one.values, other.values)
+  prove every id, step in steps {
+    is_far_effect(step, one.values, near_values(steps, one.values, id))
+      == is_far_effect(step, other.values, near_values(steps, other.values, id))
+  } by {
+    near_values_are_alike(steps, id, inputs, a, b, one, other)
+    step_is_as_near(step, one.values, other.values, near_values(steps, one.values, id))
+  }
+
+  prove every step in steps {
+    if step.is_response() {
+      holds(step.guard, one.values) == holds(step.guard, other.values)
+    }
+  }
+}
+
+proof fn near_values_are_alike(
+  steps: [Step],
+  next: Id,
+  inputs: [Value],
+  a: Stores,
+  b: Stores,
+  one: Trace,
+  other: Trace,
+) {
+  require next <= steps.size, have_same_public_values(steps, one.values, other.values)
+  require one.is_run_of(steps, inputs, a), other.is_run_of(steps, inputs, b)
+  decreases next
+  claim near_values(steps, one.values, next) == near_values(steps, other.values, next)
+
+  if next == 0 { return }
+  id: Id = next - 1
+  near_values_are_alike(steps, id, inputs, a, b, one, other)
+  near = near_values(steps, one.values, id)
+  step_is_as_near(steps[id], one.values, other.values, near)
+  if steps[id].is_central() and is_near(steps[id], one.values, near) {
+    near_step_is_alike(steps[id], id, inputs, a, b, one, other, near)
+  }
+}
+
+proof fn near_step_is_alike(
+  step: Step,
+  id: Id,
+  inputs: [Value],
+  a: Stores,
+  b: Stores,
+  one: Trace,
+  other: Trace,
+  near: [Value?],
+) {
+  require one.explains(id, step, inputs, a), other.explains(id, step, inputs, b)
+  require agree(near, one.values), agree(near, other.values), not step.is_effect()
+  require is_near(step, one.values, near), is_near(step, other.values, near)
+  claim one.values.get(id) == other.values.get(id)
+
+  if step.operation is :calculate(_, operands) and need.has_operands(operands, near) {
+    prove values_in(operands, one.values) == values_in(operands, other.values)
+  }
+
+  if step.operation is :merge(first, second) {
+    guard_is_alike(first.guard, one.values, other.values, near)
+    guard_is_alike(second.guard, one.values, other.values, near)
+  }
+}
+
+proof fn step_is_as_near(step: Step, one: [Value], other: [Value], near: [Value?]) {
+  require agree(near, one), agree(near, other)
+  claim is_near(step, one, near) == is_near(step, other, near)
+  claim is_far_effect(step, one, near) == is_far_effect(step, other, near)
+
+  guard_is_alike(step.guard, one, other, near)
+  if step.operation is :merge(first, second) {
+    guard_is_alike(first.guard, one, other, near)
+    guard_is_alike(second.guard, one, other, near)
+  }
+}
+
+proof fn guard_is_alike(guard: [Test], one: [Value], other: [Value], near: [Value?]) {
+  require agree(near, one), agree(near, other)
+  decreases guard.size
+  claim has_conditions(guard, one, near) == has_conditions(guard, other, near)
+  claim if has_conditions(guard, one, near) { holds(guard, one) == holds(guard, other) }
+
+  if guard.size > 0 { guard_is_alike(guard[..guard.size - 1], one, other, near) }
 }

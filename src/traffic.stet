@@ -11,6 +11,7 @@ pub spec data Sent { stage: Int, values: List<(Id, Value)> }
 
 pub spec data Traffic { site: Site, queue: List<(Id, Value)>, messages: List<Sent> }
 
+// The messages of a request that goes through the stages.
 pub spec fn messages_for(plan: Plan, values: [Value]) -> [Sent] {
   traffic_before(plan, values, plan.hand_overs.size).messages
 }
@@ -37,6 +38,14 @@ pub spec fn has_responded_by(plan: Plan, values: [Value], stage: Int) -> Bool {
       and place.stage <= stage
       and holds(step.guard, values)
   }
+}
+
+pub proof fn ends_at_response(plan: Plan, values: [Value], stage: Size, next: Size) {
+  require has_responded_by(plan, values, stage), stage <= next
+  decreases next
+  claim traffic_before(plan, values, next).messages == traffic_before(plan, values, stage).messages
+
+  if stage < next { ends_at_response(plan, values, stage, next - 1) }
 }
 
 // What a stage queues of the steps before `next`.
