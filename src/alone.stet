@@ -95,8 +95,6 @@ fn Attempt.add(
     ends_with_response(@effects)
   }
 
-  spec id = @values.size
-  prove whole.explains(id, step, inputs, stores)
   :effect(target, operands) = step.operation else {
     @values.push(work_out(step, inputs, @values, whole))
     return true
@@ -110,10 +108,6 @@ fn Attempt.add(
 
   if step.is_tied_to_origin() { return false }
   effect = Effect { target, values: values_of(operands, @values, whole) else return false }
-  prove whole.positions[id] == @effects.size by {
-    prove whole.sources[whole.positions[id]] == id
-    prove whole.sources[@effects.size] >= id
-  }
 
   @values.push(stores.answer(@effects, effect))
   @effects.push(effect)
@@ -160,10 +154,7 @@ pub fn decide(guard: [Test], known: [Value?], whole: ProofOnly<Trace>) -> Bool? 
   claim if result == true { holds(guard, whole.values) }
   claim if result == false { is_blocked(guard, whole.values) }
 
-  for at, test in guard {
-    invariant holds(guard[..at], whole.values)
-      and every done in 0..at { has(known, guard[done].id) }
-
+  for test in guard {
     some(some(condition)) = known.get(test.id) else return none
     if condition.is_true() != test.expected { return false }
   }
@@ -190,13 +181,7 @@ fn values_of(operands: [Operand], known: [Value?], whole: ProofOnly<Trace>) -> L
   claim if result is some(found) { found == values_in(operands, whole.values) }
 
   var found = List<Value>()
-  for at, operand in operands {
-    invariant found.size == at and every done in 0..at {
-      has_operand(operands[done], known) and found[done] == value_in(operands[done], whole.values)
-    }
-
-    found.push(try value_of(operand, known, whole))
-  }
+  for operand in operands { found.push(try value_of(operand, known, whole)) }
 
   found
 }

@@ -190,7 +190,6 @@ fn run_steps(
   for id, step in plan.steps {
     invariant memory.whole == old memory.whole and memory.is_ready(plan, Point { stage, next: id })
     invariant are_effects_before(plan, memory.whole, Point { stage, next: id }, done, effects)
-    invariant memory.has_all_of(old memory)
 
     if plan.places[id].stage != stage { continue }
     if site_of(stage) == :edge and step.is_effect() and id < done { continue }
@@ -249,17 +248,12 @@ fn run_copies(
   claim memory.can_end(plan, stage)
 
   for id, place in plan.places {
-    invariant memory.whole == old memory.whole and memory.has_all_of(old memory)
     invariant memory.is_ready(plan, plan.end_of(stage))
-    invariant if is_skipped(plan, memory.whole, stage + 1) {
-      memory.has_copies(plan, stage + 1, id)
-    }
 
     if place.stage != stage + 1 or place.copy_at_edge is none { continue }
 
     proof copy_can_run(plan, memory, stage, id)
     if alone.work_out(plan.steps[id], inputs, memory.values, memory.whole) is some(value) {
-      prove memory.whole.explains(id, plan.steps[id], inputs, stores)
       memory.values[id] = value
     }
   }

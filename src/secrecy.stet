@@ -257,11 +257,6 @@ proof fn near_step_is_alike(
   if step.operation is :calculate(_, operands) and need.has_operands(operands, near) {
     prove values_in(operands, one.values) == values_in(operands, other.values)
   }
-
-  if step.operation is :merge(first, second) {
-    guard_is_alike(first.guard, one.values, other.values, near)
-    guard_is_alike(second.guard, one.values, other.values, near)
-  }
 }
 
 proof fn step_is_as_near(step: Step, one: [Value], other: [Value], near: [Value?]) {

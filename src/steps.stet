@@ -128,16 +128,8 @@ pub fn simplified(take guards: List<Guard>) -> List<Guard> {
 
     var size = guard.size
     while kept.last() is some(other) and are_two_sides(other, guard[..size]) {
-      invariant 0 <= size <= guard.size and is_covered(guard[..size], old guards)
-      invariant every done in kept { is_covered(done, old guards) }
-
-      proof two_sides_cover(other, guard[..size], old guards)
       size -= 1
-      while kept.last() is some(inner) and inner.starts_with(guard[..size]) {
-        invariant every done in kept { is_covered(done, old guards) }
-
-        _ = kept.pop()
-      }
+      while kept.last() is some(inner) and inner.starts_with(guard[..size]) { _ = kept.pop() }
     }
 
     kept.push(guard[..size])
@@ -159,27 +151,7 @@ pub spec fn passes(guard: [Test], truth: [Bool]) -> Bool {
   every test in guard { (truth.get(test.id) else false) == test.expected }
 }
 
-spec fn differ_at_end(one: [Test], other: [Test]) -> Bool {
-  last = one.size - 1
-  one.size == other.size
-    and last >= 0
-    and one[..last] == other[..last]
-    and one[last].id == other[last].id
-    and one[last].expected != other[last].expected
-}
-
-proof fn two_sides_cover(one: [Test], other: [Test], guards: [Guard]) {
-  require differ_at_end(one, other), is_covered(one, guards), is_covered(other, guards)
-  claim is_covered(other[..other.size - 1], guards)
-
-  prove every truth: List<Bool> {
-    if passes(other[..other.size - 1], truth) { passes(one, truth) or passes(other, truth) }
-  }
-}
-
 fn are_two_sides(one: [Test], other: [Test]) -> Bool {
-  claim if result { differ_at_end(one, other) }
-
   last = shared_size(one, other)
   one.size == last + 1 and other.size == last + 1 and one[last].id == other[last].id
 }

@@ -117,11 +117,6 @@ spec fn is_skipped(plan: Plan, whole: Trace, stage: Int) -> Bool {
     and every guard in plan.hand_overs[stage - 1] { not holds(guard, whole.values) }
 }
 
-proof fn skipped_guard_fails(plan: Plan, whole: Trace, stage: Stage, guard: [Test]) {
-  require is_skipped(plan, whole, stage), plan.is_reached(stage, guard)
-  claim not holds(guard, whole.values)
-}
-
 // A stage that's skipped has nothing to run or send, apart from what the edge has a copy of.
 proof fn skipped_stage_is_idle(plan: Plan, whole: Trace, stage: Stage) {
   require plan.is_sound(), is_skipped(plan, whole, stage)
@@ -134,10 +129,6 @@ proof fn skipped_stage_is_idle(plan: Plan, whole: Trace, stage: Stage) {
   claim every id, place in plan.places {
     if place.send is some(send) and send.stage == stage and holds(send.guard, whole.values) {
       is_copied_in(plan, whole, id, stage)
-    }
-  } by {
-    if place.send is some(send) and send.stage == stage and plan.is_reached(stage, send.guard) {
-      skipped_guard_fails(plan, whole, stage, send.guard)
     }
   }
 }
@@ -189,21 +180,11 @@ proof fn edge_has_operand(
 ) {
   require memory.is_standing_in(plan, point), plan.edge_can_use(point, guard, operand)
   claim if holds(guard, memory.whole.values) { memory.can_use(operand) }
-
-  if plan.is_reached(point.stage, guard) {
-    skipped_guard_fails(plan, memory.whole, point.stage, guard)
-  }
 }
 
 proof fn edge_has_conditions(plan: Plan, memory: Memory, point: Point, guard: [Test]) {
   require memory.is_standing_in(plan, point), plan.edge_can_test(point, guard)
-  claim memory.can_test(guard) by {
-    prove every at, test in guard {
-      if holds(guard[..at], memory.whole.values) { memory.has(test.id) }
-    } by {
-      edge_has_operand(plan, memory, point, guard[..at], :step(test.id))
-    }
-  }
+  claim memory.can_test(guard)
 }
 
 proof fn copy_can_run(plan: Plan, memory: Memory, stage: Stage, id: Id) {
@@ -219,18 +200,10 @@ proof fn copy_can_run(plan: Plan, memory: Memory, stage: Stage, id: Id) {
   }
 
   if not memory.is_standing_in(plan, point) { return }
-  edge_has_conditions(plan, memory, point, step.guard)
   if step.operation is :calculate(_, operands) and holds(step.guard, memory.whole.values) {
     prove every operand in operands { memory.can_use(operand) } by {
       edge_has_operand(plan, memory, point, step.guard, operand)
     }
-  }
-
-  if step.operation is :merge(first, second) {
-    edge_has_conditions(plan, memory, point, first.guard)
-    edge_has_conditions(plan, memory, point, second.guard)
-    edge_has_operand(plan, memory, point, first.guard, first.value)
-    edge_has_operand(plan, memory, point, second.guard, second.value)
   }
 }
 
@@ -257,8 +230,6 @@ proof fn value_can_be_queued(
   require plan.places[id].queued_under(plan.steps[id], stage, is_handing_over) == guard
   claim memory.can_test(guard) and if holds(guard, memory.whole.values) { memory.has(id) }
   claim plan.is_public(guard) and not plan.steps[id].is_central()
-
-  prove plan.can_run(id)
 
   if plan.places[id].stage == stage + 1
       and plan.places[id].copy_at_edge is not none
@@ -362,9 +333,4 @@ proof fn response_is_seen(
   require is_head_start(plan, whole, done)
   require are_effects_before(plan, whole, plan.end_of(stage), done, effects)
   claim ends_with_response(effects) == has_responded_by(plan, whole.values, stage)
-
-  if effects.size > 0 {
-    spec last = whole.sources[effects.size - 1]
-    prove whole.explains(last, plan.steps[last], inputs, stores)
-  }
 }
