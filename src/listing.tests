@@ -267,3 +267,19 @@ test "the edge stands in for a stage that a hit would only visit for a condition
 
     `
 }
+
+test "the halves don't double with each further if" {
+  part = each(
+    `if a == nil { a = pages[path] }`,
+    `if cache[a] == nil { a = id } log(a ?? "")`,
+    `if (cache[a] ?? pages[a]) == nil { audit(id) }`,
+    `if a != path { if (cache[a] ?? id) == "" { respond 404, a } }`,
+  )
+  [few, many] = [20, 40].map(count => {
+    body = `origin let id = hash(body) var a = cache[path] ` + "{part} ".repeat(count)
+    split = compiler.compile(parser.parse(program_with(body + `respond 200, a`)))
+    (half(split, :edge) + half(split, :origin)).lines().size
+  }) else panic("there are two")
+
+  expect many < few * 3
+}

@@ -6,6 +6,7 @@ set -eu
 expect_trips() {
   {
     echo 'origin store far: text ~2kb { "a": "a" } edge action log(text)'
+    echo 'edge store near: text ~2kb { "a": "a" } origin action audit(text)'
     echo 'handler(key: text) { var x = key'
     cat
     echo 'respond 200, x } request(key: "a")'
@@ -37,3 +38,16 @@ repeat 500 'if key == "@" { x = far[x] log(x) }' | expect_trips branches 0
 { echo 'x = nil'; repeat 500 'x = x ?? (x ?? far[key])'; } | expect_trips fallbacks 1
 { repeat 500 'if far[x] != "@" { x = lower(x)'; repeat 500 '}'; } | expect_trips nesting 1
 { echo 'x = far[x]'; repeat 1990 '++ ""'; } | expect_trips expression 1
+{
+  repeat 1000 'let p@ = near[key] ?? far[key] if p@ == nil { audit(key) } x = x ++ p@'
+  echo 'if (near["b"] ?? far[key]) == nil { audit(key) }'
+} | expect_trips parts 1
+repeat 1000 'if x == nil { x = far[key] }' | expect_trips separate_fallbacks 0
+{
+  echo 'origin let id = hash(key)'
+  repeat 1000 'if near[x] == "@" { x = id } if x == "@" { log(id) }'
+} | expect_trips marked 0
+{
+  echo 'central let secret = "hush" if near[key] == nil { log(release(hash(secret))) x = far[x] }'
+  repeat 500 'if x == "@" { respond 200, release(sign(secret, x)) }'
+} | expect_trips signed_routes 0

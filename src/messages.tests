@@ -1,0 +1,42 @@
+import ./effects { Stores }
+import ./machine
+import ./parser
+import ./placement
+import ./plan { Split }
+import ./random_programs { random_program }
+import ./samples { meeting_branches, steps_of }
+import ./syntax { Request, Source }
+import ./unsplit
+
+// A plan in which a request goes to every stage that has a step for it.
+fn plain_plan(steps: [Step], stages: [Stage]) -> Plan {
+  hand_overs = hand_overs_for(steps, stages)
+  var plan = Plan { steps, places: stages.map(stage => Place { stage }), hand_overs }
+  _ = add_sends(edit plan)
+  plan
+}
+
+fn round_trips(plan: Plan, source: Source, request: Request) -> Int {
+  split = Split.of(plan, source) else panic("the plan is sound")
+  stores = Stores.of(source)
+  whole = unsplit.run(plan.steps, request.values, stores)
+  machine.run(split, request.values, stores, proof_only(whole)).round_trips()
+}
+
+test "no request pays a round trip for the edge's standing in" {
+  set_time_limit(120s)
+  var saved = 0
+  for seed in 0..2000 {
+    program = if seed % 2 == 0 { meeting_branches(seed) } else { random_program(seed) }
+    (source, steps) = (parser.parse(program), steps_of(program))
+    stages = placement.place(steps)
+    (plain, plan) = (plain_plan(steps, stages), plan_messages(steps, stages))
+    for request in source.requests {
+      fewer = round_trips(plain, source, request) - round_trips(plan, source, request)
+      expect fewer >= 0
+      saved += fewer
+    }
+  }
+
+  expect saved > 0
+}
