@@ -95,10 +95,14 @@ fn note_use(edit need: Need?, plan: Plan, id: Id, stage: Stage, guard: [Test]) {
 // needed.
 fn sparing_send(plan: Plan, id: Id, need: Need) -> Send {
   var best = Send { stage: plan.places[id].stage, guard: plan.steps[id].guard }
+  needed_under = public_part(plan.steps, need.guard)
   for stage in best.stage..need.stage by 2 {
-    guard = known_part(plan, stage, public_part(plan.steps, need.guard), best.guard.size)
-    if guard.size > best.guard.size
-        and (stage == plan.places[id].stage or plan.is_reached(stage, guard)) {
+    // Its own stage may be one that the edge stands in for, and then nothing has to be sent.
+    is_own = stage == plan.places[id].stage
+    if not (is_own or plan.is_reached(stage, needed_under)) { continue }
+
+    guard = known_part(plan, stage, needed_under, best.guard.size)
+    if guard.size > best.guard.size and (is_own or plan.is_reached(stage, guard)) {
       best = Send { stage, guard }
     }
   }

@@ -42,6 +42,8 @@ repeat 500 'if key == "@" { x = far[x] log(x) }' | expect_trips branches 0
   repeat 1000 'let p@ = near[key] ?? far[key] if p@ == nil { audit(key) } x = x ++ p@'
   echo 'if (near["b"] ?? far[key]) == nil { audit(key) }'
 } | expect_trips parts 1
+repeat 700 'let p@ = near[key] ?? far[key] if p@ == nil { audit(key) respond 404, "" } x = x ++ p@' |
+  expect_trips required_parts 0
 repeat 1000 'if x == nil { x = far[key] }' | expect_trips separate_fallbacks 0
 {
   echo 'origin let id = hash(key)'
