@@ -4,7 +4,7 @@ import ./parser
 import ./placement
 import ./plan { Split }
 import ./random_programs { random_program }
-import ./samples { meeting_branches, steps_of }
+import ./samples { meeting_branches, program_with, steps_of }
 import ./syntax { Request, Source }
 import ./unsplit
 
@@ -39,4 +39,27 @@ test "no request pays a round trip for the edge's standing in" {
   }
 
   expect saved > 0
+}
+
+fn expect_no_new_hand_over(program: Str) {
+  steps = steps_of(program)
+  stages = placement.place(steps)
+  plain = hand_overs_for(steps, stages)
+  for stage, guards in plan_messages(steps, stages).hand_overs {
+    expect guards.all(guard => plain[stage].any(entry => guard.starts_with(entry)))
+  }
+}
+
+test "a merge that only one branch uses doesn't make the others hand over" {
+  expect_no_new_hand_over(program_with(`
+    var key = path
+    if path == "/none" { key = pages[path] }
+    if cache[path] != nil { if (cache[body] ?? pages[key]) == nil { audit("") } }
+    respond 200, ""
+    `))
+}
+
+test "nor does standing in ever hand over a request that had no step in the stage" {
+  set_time_limit(120s)
+  for seed in 0..5000 { expect_no_new_hand_over(meeting_branches(seed)) }
 }
