@@ -34,7 +34,11 @@ fn copy_stage(edit plan: Plan, stage: Stage, ids: [Id]) -> Bool {
       plan.places[id].copy_at_edge = :passed_on
       :merge(first, second) = step.operation else continue
       for arm in [first, second] {
-        if first_lack(plan, stage, arm.guard, [arm.value]) is some(exit) { exits.push(exit) }
+        lack = first_lack(plan, stage, arm.guard, [arm.value]) else continue
+        if exits.any(exit => is_inside(lack, exit)) { continue }
+
+        // An arm of a merge that was moved into a branch may hold for requests outside that branch.
+        exits.push(if is_inside(lack, step.guard) { lack } else { step.guard })
       }
     }
   }
