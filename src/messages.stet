@@ -11,10 +11,15 @@ pub fn plan_messages(take steps: List<Step>, stages: [Stage]) -> Plan {
 
   hand_overs = hand_overs_for(steps, stages)
   var plan = Plan { steps, places: stages.map(stage => Place { stage }), hand_overs }
+  standing_in.add_copies(edit plan)
 
-  var needs = add_sends(edit plan)
-  has_copies = standing_in.add_copies(edit plan)
-  if has_copies { needs = add_sends(edit plan) }
+  // What may be a condition is sent as soon as it's made, so that other sends can depend on it.
+  needs = needs_of(plan)
+  for id, need in needs {
+    if need is not none {
+      plan.places[id].send = Send { stage: stages[id], guard: plan.steps[id].guard }
+    }
+  }
 
   for id, need in needs {
     if need is some(known) and plan.steps[id].holds is :text | :int {
@@ -22,29 +27,20 @@ pub fn plan_messages(take steps: List<Step>, stages: [Stage]) -> Plan {
     }
   }
 
-  if has_copies { standing_in.hold_back_unneeded(edit plan) }
+  standing_in.hold_back_unneeded(edit plan)
   plan
 }
 
-// What may be a condition is sent as soon as it's made, so that other sends can depend on it.
-fn add_sends(edit plan: Plan) -> List<Need?> {
-  claim plan.steps == old plan.steps
-
-  needs = needs_of(plan)
-  for id, edit place in plan.places {
-    place.send = needs[id].map(_ => Send { stage: place.stage, guard: plan.steps[id].guard })
-  }
-
-  needs
-}
-
-// A stage hands over if the next has work to do. The origin's last always replies.
+// A stage hands over if the next has work that only its half can do. The origin's last always
+// replies.
 fn hand_overs_for(steps: [Step], stages: [Stage]) -> List<List<Guard>> {
   last_stage = stages.max() else panic("a handler responds")
   var guards = List.filled(last_stage + 1, List<Guard>())
   if last_stage > 0 { guards[last_stage - 1].push([]) }
   for id, stage in stages {
-    if stage > 0 { guards[stage - 1].push(public_part(steps, steps[id].guard)) }
+    if stage > 0 and not standing_in.can_stand_in(steps[id], stage) {
+      guards[stage - 1].push(public_part(steps, steps[id].guard))
+    }
   }
 
   guards.map(stage_guards => simplified(stage_guards))
@@ -57,12 +53,9 @@ fn needs_of(plan: Plan) -> List<Need?> {
     step.each_use((id, guard) => {
       note_use(edit needs[id], plan, id, place.stage, guard)
 
-      // The edge's copy only uses what the edge is sent anyway, but may use it sooner or more
-      // often.
+      // A round trip matters more than bytes, so the edge is sent all that its copies may use.
       if place.copy_at_edge is not none
           and plan.places[id].stage < place.stage
-          and plan.places[id].send is not none
-          and site_of(plan.places[id].stage) == :origin
           and not plan.is_reached(place.stage, guard) {
         note_use(edit needs[id], plan, id, place.stage - 1, guard)
       }

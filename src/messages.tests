@@ -8,11 +8,23 @@ import ./samples { meeting_branches, program_with, steps_of }
 import ./syntax { Request, Source }
 import ./unsplit
 
-// A plan in which a request goes to every stage that has a step for it.
+// The hand-overs that take a request to every stage that has a step for it.
+fn plain_hand_overs(steps: [Step], stages: [Stage]) -> List<List<Guard>> {
+  var guards = hand_overs_for(steps, stages)
+  for id, stage in stages {
+    if stage > 0 { guards[stage - 1].push(public_part(steps, steps[id].guard)) }
+  }
+
+  guards.map(stage_guards => simplified(stage_guards))
+}
+
 fn plain_plan(steps: [Step], stages: [Stage]) -> Plan {
-  hand_overs = hand_overs_for(steps, stages)
+  hand_overs = plain_hand_overs(steps, stages)
   var plan = Plan { steps, places: stages.map(stage => Place { stage }), hand_overs }
-  _ = add_sends(edit plan)
+  for id, need in needs_of(plan) {
+    plan.places[id].send = need.map(_ => Send { stage: stages[id], guard: steps[id].guard })
+  }
+
   plan
 }
 
@@ -44,7 +56,7 @@ test "no request pays a round trip for the edge's standing in" {
 fn expect_no_new_hand_over(program: Str) {
   steps = steps_of(program)
   stages = placement.place(steps)
-  plain = hand_overs_for(steps, stages)
+  plain = plain_hand_overs(steps, stages)
   for stage, guards in plan_messages(steps, stages).hand_overs {
     expect guards.all(guard => plain[stage].any(entry => guard.starts_with(entry)))
   }

@@ -12,8 +12,8 @@ data Window {
   last: Stage = 0,
   site: Site?,
   must_ride: Bool = false,  // It only goes in a stage that its requests would reach without it.
-  // After this stage an argument may be at the origin alone, so the edge couldn't stand in for it.
-  stranded_after: Stage? = none,
+  // Of the origin's stages after this one, it only goes in those that its requests really visit.
+  must_visit_after: Stage? = none,
 }
 
 pub type Timetable {
@@ -47,7 +47,7 @@ pub fn Timetable.new(steps: [Step]) -> Timetable {
   for id in reverse 0..steps.size {
     timetable.avoid_detours(id)
     timetable.pull_back(id)
-    timetable.avoid_stranding(id)
+    timetable.allow_standing_in(id)
   }
 
   timetable.push_forward()
@@ -88,20 +88,31 @@ fn Timetable.avoid_detours(edit self, id: Id) {
   @windows[id].first = @windows[id].last
 }
 
-// Without this, the cut could leave a page's parts at the origin, and join them in a later stage
-// that the edge would otherwise stand in for. The step keeps its last stage, so no other is
-// affected.
-fn Timetable.avoid_stranding(edit self, id: Id) {
-  @windows[id].stranded_after = @steps[id].arguments()
-    .filter(argument => @windows[argument].site != :edge)
-    .map(argument => @windows[argument].first + 1)
-    .min()
-  if not @fits(id, @windows[id].last) { @windows[id].stranded_after = none }
+// Keeps a step out of the origin's stages that the edge could stand in for, where it would get in
+// the way. The step keeps its last stage, so no other has fewer to choose from.
+fn Timetable.allow_standing_in(edit self, id: Id) {
+  is_marked = not @steps[id].may_run_at(:edge)
+
+  // The cut doesn't know that the edge's copy has to be sent what stayed at the origin before.
+  @windows[id].must_visit_after = if is_marked {
+    0
+  } else {
+    @steps[id].arguments()
+      .filter(argument => @windows[argument].site != :edge)
+      .map(argument => @windows[argument].first + 1)
+      .min()
+  }
+
+  if @fits(id, @windows[id].last) { return }
+  @windows[id].must_visit_after = none
+
+  // Its requests will have to visit that stage, and sizes mustn't choose whether it's another.
+  if is_marked { @windows[id].first = @windows[id].last }
 }
 
-fn Timetable.would_strand(self, id: Id, stage: Stage) -> Bool {
+fn Timetable.is_in_the_way(self, id: Id, stage: Stage) -> Bool {
   site_of(stage) == :origin
-    and @windows[id].stranded_after is some(limit)
+    and @windows[id].must_visit_after is some(limit)
     and stage > limit
     and not @visited_under[stage].any(guard => is_inside(@steps[id].guard, guard))
 }
@@ -114,7 +125,7 @@ fn Timetable.fits(self, id: Id, stage: Stage) -> Bool {
   window = @windows[id]
   window.site != site_of(stage).other()
     and (not window.must_ride or @can_ride(id, stage))
-    and not @would_strand(id, stage)
+    and not @is_in_the_way(id, stage)
 }
 
 fn Timetable.first_stage_at(self, id: Id, site: Site, ready: Stage) -> Stage? {
