@@ -1,22 +1,18 @@
 # Notes
 
 ## Open questions about the spec
-- **Is what's calculated from a central-only value central-only too?** The spec speaks only of the
-  marked value, but sending `key ++ ""` is as bad as sending `key`. So it is. The only way out is
-  `release(…)` around a comparison, a `hash` or a `sign`. The author answers for what those give
-  away: the hash of a four-digit PIN tells the PIN.
-- **Does marking a value `central` protect what it's made from?** No. After `central let s = copy(a)`
-  or `central let s = pages[k]`, the edge can still be sent `a`, or another read of `pages[k]`, and so
-  the same bytes. Only plain `central let s = a` is refused. Refusing more would rule out
-  `central let s = sign(key, path)` unless some functions were let off. To protect a store, mark it.
-- **Is reading a store an effect?** Here it is, so reads keep their order too, even where swapping
-  two would save a round trip.
-- **Which matters more, a round trip or bytes?** A round trip. The cut saves bytes only among the
-  placements that need no further stage.
+- **Does a request need the origin for a value that's only central-only in other requests?** Here it
+  doesn't. For `if is_admin and keys[k] == nil { audit(k) }`, the edge finds by itself that the condition
+  is false for a visitor. So the edge's half may show such a calculation, with any constant in it that
+  isn't marked `central`. But a variable that may be assigned under a central-only condition is
+  central-only in every request, since the edge mustn't see what it would be given. Using it takes a trip.
+- **Is a read inside an `origin let` or a `central let` part of passing that line?** No, it's an effect of
+  the request's. The mark covers the calculation of its key and of its condition, so
+  `origin let x = cache[lower(path)]` needs the origin even if x isn't used.
 - **Whose round trip matters more, where branches want different stages?** Each effect takes its
-  earliest stage, even if another branch's requests then visit the origin for its condition. But a
-  marked calculation waits for its branch's condition, and may delay an effect, if running it sooner
-  would take other requests out of their way.
+  earliest stage, even if another branch's requests, which need the origin anyway, then make a further
+  trip. But a marked calculation waits for its branch's condition, and may delay an effect, if running it
+  sooner would take other requests out of their way.
 - **Does a handler need loops or functions of its own?** It has neither, only branches and early
   responses. Each value is then made at most once, so its size is what it costs to send.
 
@@ -34,11 +30,25 @@
    value that's marked `origin` or is central-only.
 
 ## Other rules
+The owner has settled these:
+- What's calculated from a central-only value is central-only, unless it's released. The author answers
+  for what a release gives away: the hash of a four-digit PIN tells the PIN.
+- Marking a variable `central` doesn't protect what it's made from, or another read of the same key. The
+  author marks the store for that. Only plain `central let s = a` is refused.
+- A `release` that's written above an `if` may be sent to a request that takes either branch.
+- Reading a store is an effect, and keeps its place in the order.
+- A round trip matters more than bytes.
+- The growth in compile time and memory that README.md gives for thousands of routes is acceptable.
+- A line of the handler may appear more than once in the halves, so long as no request has an effect
+  twice. The halves and the compile time don't double with each further `if`.
+- A request that needs the origin never makes more round trips so that another can stay at the edge.
+
+And these were left to us:
 - No calculation fails. Division by zero, overflow, a search for an empty part (other than by
   `contains` or `starts_with`) and a nil argument give nil. `==`, `!=` and `??` accept nil, and `if`,
   `not`, `and` and `or` count it as false.
 - `and`, `or` and `??` skip their right side, with its reads and releases, if the left one settles the
-  answer.
+  answer. The result then isn't calculated from that side, so it doesn't need the origin for it.
 - A missing key, or a field that a request leaves out, is nil. Nothing is kept under a nil key.
 - Each sample request sees the writes of the ones before it.
 - `length` and `first` count characters. `lower` and `upper` change only ASCII letters.

@@ -38,6 +38,10 @@ The article is shortened at the origin and wrapped at the edge, and the second r
     2                  0                0              0  200 "<p>The moon pulls</p>"
     total              1               21             23
 
+A request only goes to the origin if it needs to: it has an effect there, or one of its own effects or
+conditions is calculated from a value that's marked `origin` or is central-only. Passing the line that
+declares such a value isn't needing it.
+
 A file has its stores and actions, then the handler, then the sample requests. `#` starts a comment.
 
 | Write | For |
@@ -64,13 +68,15 @@ sends all that's queued as one message, and the other half carries on at stage n
 hand over is followed by its own half's next one. Each half keeps its variables for the whole request.
 `respond` ends the request, so no line after it runs.
 
-Where branches meet, one of the origin's stages may have calculations that every request needs, such as
-the condition of an effect there. The edge then has a copy of those, and only hands over if it comes to
-something that it can't do. It clears `is_alone` when it does.
+A line of the handler can appear in more than one place, for two reasons. In both, the edge sets
+`is_alone` to false when it comes to something that needs the origin.
 
-If the stages might still take a request to the origin for nothing, stage 0 starts with a copy of the handler,
-in which the edge tries the request by itself. It clears `is_alone` at the first effect that needs the
-origin, and the stages then skip the effects up to `last_done`. `has_x` says whether it could work out x.
+- Where branches meet, one of the origin's stages may have calculations for requests that have nothing
+  else there, such as the condition of an effect. The edge has a copy of those, and does the stage itself
+  for such a request. It queues any result that a later stage at the origin may use.
+- If the stages might still take a request to the origin for nothing, stage 0 starts with a copy of the
+  handler, in which the edge tries the whole request by itself. `has_x` says whether it could work out x.
+  If it has to give up, the stages skip the effects that it has had, which `last_done` keeps track of.
 
 ## What's proved
 
@@ -86,20 +92,24 @@ For any handler that's parsed and passes those checks, any request and any conte
   text means.
 - Neither reads a value that it hasn't computed or received.
 - No message is sent after the response.
+- A request has no messages at all, unless one of its effects is at the origin, or it has an effect or
+  an effect's condition that's calculated from a step that only the origin may run. src/need.stet says
+  that exactly.
 - No message carries the value of a central-only step. Every read of a `central` store is such a step,
   and so is every step that uses one, or runs under such a condition. The one exception is a released
   comparison or digest, under no such condition.
 - If only the `central` stores hold something else, and the released values come out the same, then so
   do all the messages and all the effects at the edge. So does what the other stores then hold for the
   next request.
-- A marked step only runs in one of its half's stages, and each effect is marked for the half where
-  its store or action was declared.
+- A marked step only runs in its half, and each effect is marked for the half where its store or action
+  was declared. The exception is a calculation that the author didn't mark, and that only has a mark
+  since it may use a central-only value. The edge may work that out in a request where it uses none.
 
 It's also **proved** that the mark of a variable is put on every calculation in each value that it's
 given, and `central` on its reads too, and that a `central` variable is never just another name for
 one that isn't central-only. That the marks survive the moves is checked on every run. The proof
 about what the stores hold doesn't speak of a secret that starts in a `central` variable, which has
-the third rule above.
+the rule that no message carries it.
 
 The proofs are about runs that finish, and say nothing of how long the origin takes to reply. These
 are **only tested**, mostly on random handlers that use every part of the language:
@@ -108,6 +118,10 @@ are **only tested**, mostly on random handlers that use every part of the langua
   same calculations on both sides.
 - That a request only releases the values of the `release(…)`s that its text gets to, and which
   functions can be released. The proofs let off whatever the steps release.
+- That a request's steps only need the origin if the handler's text does, which a model works out from
+  the text. Also that the exception for marks takes in nothing that's under a central-only condition.
+- That a request which needs the origin makes no more trips for the edge's copies, and that a page of
+  cached parts takes one for each miss.
 - That each value has the type that the compiler gives it, and the estimates of sizes.
 - That every handler without a mistake is accepted, and passes the checks.
 - That the printed halves are the ones that are run. A test runs their text.
@@ -120,21 +134,24 @@ are **only tested**, mostly on random handlers that use every part of the langua
 
 ## Limits
 
-- The cut counts every branch as if it ran. Each effect has one stage for all requests, so where
-  branches meet, a request occasionally makes a round trip that its own effects didn't need. In
-  `if (cache[k] ?? pages[k]) == nil { audit(k) }`, a hit goes to the origin, so that a miss goes once.
-  So does a hit that's followed by two separate `if page == nil` fallbacks. Nest them, or write
-  `cache[k] ?? pages[k] ?? archive[k]`, and it stays at the edge.
-- A calculation runs in the innermost branch that holds all its uses. If it has to run at the origin,
-  as even `central let key = "…"` does, every request in that branch goes there. To
-  avoid that, write it again in each branch that needs it.
+- A request that needs the origin may make a trip that another placement would avoid, since each effect
+  has one stage for all requests. These are the cases that we know of:
+  - It goes to the origin for a marked or central-only calculation that it doesn't use. One of those runs
+    in the innermost branch that holds all its uses, for every request there that has needed the origin
+    for anything. To avoid that, write it again in each branch that needs it, and write
+    `if a { if keys[k] == nil { … } }` in place of `a and keys[k] == nil`.
+  - It comes back to the edge, between two effects at the origin, for a calculation or a condition that
+    waits on another branch's effect at the edge. The origin never stands in for the edge.
+  - A marked calculation waits for its branch's condition, as NOTES.md says.
+- The cut counts every branch as if it ran, and doesn't count what the edge is sent for its copies.
 - If the cheapest cut would need another stage, the compiler searches for the cheapest that doesn't,
   and settles for the best that it has after 200 cuts.
-- 500,000 calculations compile in 1 to 3 seconds. Time grows with the cube of the number of early
+- 500,000 calculations compile in 1 to 4 seconds. Time grows with the cube of the number of early
   responses, nested `if`s or reads in one chain of `and`, `or` or `??`: 500 take under a second, and
   2,000 from 10 to 45 seconds. If each nested `if` holds an early response, so does memory: 200 levels
   take up to 500 MB.
 
 To read the code, start at src/compiler.stet, which lists the passes. The checks are in
-src/rearrangement.stet, src/marks.stet and src/plan.stet. The main claims are in src/compiler.stet,
-src/machine.stet and src/secrecy.stet, and `run_request` in src/report.stet joins the first two.
+src/rearrangement.stet, src/marks.stet, src/plan.stet and src/need.stet. The main claims are in
+src/compiler.stet, src/machine.stet and src/secrecy.stet, and `run_request` in src/report.stet joins the
+first two.

@@ -3,7 +3,8 @@
 // The work is done in stages. The edge has the even ones, and the origin the odd ones. A stage runs
 // its steps, and queues what it has to send. Then it either hands over to the next stage, with all
 // that's queued in one message, or skips that stage and carries on with the one after. The response
-// ends the request, whichever stage it's in.
+// ends the request, whichever stage it's in. If the edge skips one of the origin's stages, it does
+// the calculations that the request has there itself.
 import ./marks
 import ./need
 import ./steps { Arm, Guard, Id, Operand, Step, Test, is_inside }
