@@ -6,7 +6,7 @@ import ./need_model { needs_origin }
 import ./parser
 import ./plan { site_of }
 import ./random_programs { Shape, random_program, secret_prefix }
-import ./samples { meeting_branches, program_with }
+import ./samples { meeting_branches, program_with, sized_handler }
 import ./unsplit
 
 // Runs a program's requests on its two halves, which must do just what the handler does.
@@ -327,38 +327,6 @@ test "sizes don't decide whether the edge can stand in for a stage" {
     `)
   expect runs_of(program.replace("~100kb", each("~100kb", "~1"))).map(run => run.round_trips())
     == [1, 2, 2]
-}
-
-// Calculations of any size, between stages that the edge may stand in for. Each N is a new name,
-// and each V a recent one.
-fn sized_handler(seed: Int, size_seed: Int) -> Text {
-  lines: [Str] = [
-    `let N ~SIZE = upper(V)`,
-    `let N ~SIZE = V ++ V`,
-    `origin let N ~SIZE = lower(V)`,
-    `let N ~SIZE = pages[V]`,
-    `let N ~SIZE = V audit(V)`,
-    `let N ~SIZE = V log(V)`,
-    `let N ~SIZE = cache[path] ?? pages[path] if N == V { audit("") }`,
-    `let N ~SIZE = cache[path] ?? pages[V] if N == nil { audit(V) }`,
-  ]
-
-  var rng = random.new(seed), sizes = random.new(size_seed), names: List<Text> = ["body"], body = ""
-  for number in 0..8 {
-    line = lines[rng.below(lines.size)].replace("SIZE", "{1 << sizes.below(16)}")
-    for letter in line.chars {
-      body.add(match letter {
-        'N' => "v{number}"
-        'V' => rng.choice(names.last_items(3)) else panic("there's a name")
-        else => "{letter}"
-      })
-    }
-
-    body.add("\n")
-    names.push("v{number}")
-  }
-
-  program_with("{body}respond 200, {names.last_items(3).join(" ++ ")}")
 }
 
 test "nor do they change the round trips in any handler with such stages" {

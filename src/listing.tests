@@ -5,7 +5,7 @@ import ./interpreter
 import ./machine
 import ./parser
 import ./random_programs { Shape, random_program }
-import ./samples { meeting_branches, program_with }
+import ./samples { meeting_branches, program_with, sized_handler }
 import ./syntax { Expression, Source, Statement }
 import ./unsplit
 import ./values { Value, apply }
@@ -161,6 +161,11 @@ test "the printed halves have the handler's effects, and send the messages that 
 test "so do they where the edge tries to do without the origin" {
   set_time_limit(120s)
   for seed in 0..2000 { expect_halves_are_run(meeting_branches(seed)) }
+}
+
+test "and where it passes a result on to a later stage at the origin" {
+  set_time_limit(120s)
+  for seed in 0..500 { expect_halves_are_run(sized_handler(seed, seed)) }
 }
 
 fn expect_halves_are_run(program: Str) {
