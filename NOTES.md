@@ -1,20 +1,10 @@
 # Notes
 
 ## Open questions about the spec
-- **Does a request need the origin for a value that's only central-only in other requests?** Here it
-  doesn't. For `if is_admin and keys[k] == nil { audit(k) }`, the edge finds by itself that the condition
-  is false for a visitor. So the edge's half may show such a calculation, with any constant in it that
-  isn't marked `central`. But a variable that may be assigned under a central-only condition is
-  central-only in every request, since the edge mustn't see what it would be given. Using it takes a trip.
-- **Is a read inside an `origin let` or a `central let` part of passing that line?** No, it's an effect of
-  the request's. The mark covers the calculation of its key and of its condition, so
-  `origin let x = cache[lower(path)]` needs the origin even if x isn't used.
-- **Whose round trip matters more, where branches want different stages?** Each effect takes its
-  earliest stage, even if another branch's requests, which need the origin anyway, then make a further
-  trip. But a marked calculation waits for its branch's condition, and may delay an effect, if running it
-  sooner would take other requests out of their way.
-- **Does a handler need loops or functions of its own?** It has neither, only branches and early
-  responses. Each value is then made at most once, so its size is what it costs to send.
+- **Is a loop in another loop's `else` nested in it?** Not here. An `else` runs at most once and isn't part
+  of the body, so the two limits aren't multiplied, and a `break` there leaves the loop around them both.
+- **May a loop over a public list leave out its `else` under a central-only condition?** No. The edge would
+  have to respond there, so it's the same mistake as for a central-only list.
 
 ## Rules that must always hold
 1. The split program gives the same response as the handler that I wrote.
@@ -28,6 +18,9 @@
 9. A request that doesn't need the origin makes no round trip and sends no bytes. It needs the origin
    only if it has an effect there, or if one of its own effects or conditions is calculated from a
    value that's marked `origin` or is central-only.
+10. A loop never quietly drops items: each gets its pass, until a `break` or a response, or else none
+    does. Rules 1 and 2 hold with loops too.
+11. The edge learns nothing of a central-only list, not even its length, except what's released.
 
 ## Other rules
 The owner has settled these:
@@ -42,6 +35,24 @@ The owner has settled these:
 - A line of the handler may appear more than once in the halves, so long as no request has an effect
   twice. The halves and the compile time don't double with each further `if`.
 - A request that needs the origin never makes more round trips so that another can stay at the edge.
+- A request doesn't need the origin for a value that's only central-only in other requests. For
+  `if is_admin and keys[k] == nil { audit(k) }`, the edge finds by itself that the condition is false for
+  a visitor. So the edge's half may show such a calculation, with any constant in it that isn't marked
+  `central`. But a variable that may be assigned under a central-only condition is central-only in every
+  request, since the edge mustn't see what it would be given. Using it takes a trip.
+- A read inside an `origin let` or a `central let` is an effect of the request's. The mark covers the
+  calculation of its key and of its condition, so `origin let x = cache[lower(path)]` needs the origin
+  even if x isn't used.
+- Each effect takes its earliest stage, even if another branch's requests, which need the origin anyway,
+  then make a further trip. But a marked calculation waits for its branch's condition, and may delay an
+  effect, if running it sooner would take other requests out of their way.
+- A handler has lists, and loops with a stated limit, but no functions of its own.
+- A loop over a central-only list runs under a central-only condition, as does its `else`, which has to be
+  written. A `break` under such a condition puts the rest of the loop under it, later passes included.
+- A loop's passes share one round trip if it uses no `edge` variable and has no edge effect but
+  `respond`. A pass that a request doesn't make causes no round trip. A loop of
+  `cache[id] ?? products[id]` takes at most one for each miss, and none if all hit.
+- The halves may spell out each pass of a loop.
 
 And these were left to us:
 - No calculation fails. Division by zero, overflow, a search for an empty part (other than by
@@ -61,8 +72,9 @@ And these were left to us:
 - A write that depends on a central-only value has to be to a `central` store.
 - A `var` can't be given a value of another type, unless it holds a plain `nil` at that point.
 - An `edge` variable's value can't release a central-only value, since the mark covers all of it.
-- With no size given, a text counts as 100 bytes, an int as 4 and a bool as 1. A kb is 1,000 bytes.
-  Sizes that add up to over 2 GB are rounded for the cut.
+- With no size given, a list counts as 1,000 bytes, a text as 100, an int as 4 and a bool as 1. An item
+  counts as a text, or as its whole list if that's less. A kb is 1,000 bytes. Sizes that add up to over
+  2 GB are rounded for the cut.
 - If the cut finds both sites as cheap, a calculation stays at the edge. A condition may then move to
   the other site, at the cost of a few bytes, if it's known sooner there.
 - The bytes that are reported are those of the encoded messages, with no network headers.
