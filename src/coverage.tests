@@ -13,7 +13,9 @@ const marks: [Str] = ["free", "edge", "origin", "central"]
 
 // The programs of the test that runs the printed halves, which tries the fewest.
 fn programs() -> List<Text> {
-  List<Text>.filled_by(800, at => random_program(at / 2, Shape { statements: [14, 40][at % 2] }))
+  List<Text>.filled_by(1600, at => {
+    random_program(at / 4, Shape { statements: [14, 40][at % 2], has_lists: at % 4 >= 2 })
+  })
 }
 
 // What each step is, and whether it gave a value. A nil would hide most mistakes in its arguments.
@@ -56,7 +58,7 @@ test "the random programs keep every calculation under every mark, and every kin
     for mark in marks { wanted.push("{mark} {function.name}") }
   }
 
-  for holds in [Type.text, Type.int, Type.bool] {
+  for holds in [Type.text, Type.int, Type.bool, Type.list] {
     wanted.push("merge {holds.name}")
     for mark in Mark.all {
       wanted.push("call {mark.name}")

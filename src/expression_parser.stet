@@ -62,6 +62,7 @@ pub fn parse_literal(edit input: Scanner) -> Value? {
   if eat(edit input, "true") { return :bool(true) }
   if eat(edit input, "false") { return :bool(false) }
   if input.skip_to_token() == '"' { return :text(parse_text(edit input)) }
+  if eat(edit input, "[") { return :list(parse_items(edit input)) }
 
   if not (try input.rest.trim_prefix("-").get(0)).is_digit() { return none }
   at = input.offset()
@@ -71,6 +72,24 @@ pub fn parse_literal(edit input: Scanner) -> Value? {
     else fail Mistake { at, message: "expected a whole number that fits in 64 bits" }
 
   :int(number)
+}
+
+// Reads what follows the opening bracket of a list.
+fn parse_items(edit input: Scanner) -> List<Text?> {
+  var items = List<Text?>()
+  while not eat(edit input, "]") {
+    if eat(edit input, "nil") {
+      items.push(none)
+    } else if input.skip_to_token() == '"' {
+      items.push(parse_text(edit input))
+    } else {
+      fail expected(edit input, "a text in quotes, `nil` or `]`")
+    }
+
+    end_item(edit input, ']')
+  }
+
+  items
 }
 
 // Texts that stand side by side are one text, so a long one can take several lines.

@@ -30,6 +30,16 @@ test "a printed literal reads back" (value: Value) {
 
 test "texts side by side are joined" { expect parsed(`"a" "b\u{41}"`) == `"abA"` }
 
+test "a list holds only literal texts and nil" {
+  expect parsed(`[] == ["a" "b", nil,]`) == `(== [] ["ab", nil])`
+  expect parsed(each("[1]", "[x]", "[[]]", "[")) fails Mistake {
+    at: 1,
+    message: "expected a text in quotes, `nil` or `]`",
+  }
+
+  expect parsed(`["a" ++ "b"]`) fails Mistake { at: 5, message: "expected `,` or `]`" }
+}
+
 test "a mistake says where it is" {
   expect parsed("1 + ") fails Mistake { at: 4, message: "expected a value" }
   expect parsed(`1 + "a`) fails Mistake { at: 4, message: "this text has no closing quote" }

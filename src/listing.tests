@@ -158,6 +158,12 @@ test "the printed halves have the handler's effects, and send the messages that 
   expect_halves_are_run(random_program(each(0..400), shape))
 }
 
+test "so do they with lists" {
+  set_time_limit(120s)
+  shape = Shape { statements: each(14, 40), is_mostly_near: each(false, true), has_lists: true }
+  expect_halves_are_run(random_program(each(0..400), shape))
+}
+
 test "so do they where the edge tries to do without the origin" {
   set_time_limit(120s)
   for seed in 0..2000 { expect_halves_are_run(meeting_branches(seed)) }

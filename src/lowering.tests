@@ -88,6 +88,16 @@ test "mistakes in types" {
     == "this value's size would be over 70 petabytes"
 }
 
+test "a list isn't a text, and none of its functions can be released" {
+  expect refusal(each(`log([] ++ "")`, `let a = nil ?? split(path, ",") log(n ++ copy(a))`))
+    == "`++` can't take a list, so use `join` or `append`"
+  expect refusal(each("log([])", "let a = path == []")) == "expected text, but this is list"
+  expect refusal("let a = size(path)") == "expected list, but this is text"
+  inner = each(`split(path, "")`, `join([], "")`, "size([])", "item([], 0)", `append([], "")`)
+  expect refusal("let a = release({inner})")
+    == "only a comparison, a `hash` or a `sign` can be released"
+}
+
 test "a copy has the type and the size of its argument" {
   expect named("let a = copy(pages[path])", "a").size == 5000
   expect refusal("cache[path] = copy(n)") == "expected text, but this is int"
@@ -96,7 +106,7 @@ test "a copy has the type and the size of its argument" {
 // Both the check of the types and the sizes for the cut rest on this.
 test "each value that isn't nil has exactly the type of its step" {
   set_time_limit(120s)
-  source = parser.parse(random_program(each(0..500)))
+  source = parser.parse(random_program(each(0..500), Shape { has_lists: each(false, true) }))
   steps = lower(source)
   for request in source.requests {
     for id, value in unsplit.run(steps, request.values, Stores.of(source)).values {

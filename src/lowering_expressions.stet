@@ -40,11 +40,12 @@ fn Lowering.operands(edit self, arguments: [Expression], types: [Type], at: Size
   operands
 }
 
-fn Lowering.add_copy(edit self, value: Operand, at: Size) -> Id {
-  claim if succeeds { @copies(old self, value, result) }
+fn Lowering.add_copy(edit self, take value: Operand, at: Size) -> Id {
+  claim if succeeds { @copies(old self, old value, result) }
   claim if succeeds { @marks_new_steps(old self) }
 
-  @add_step(:calculate(:same, [value]), value.holds(@steps), at)
+  holds = value.holds(@steps)
+  @add_step(:calculate(:same, [value]), holds, at)
 }
 
 fn Lowering.as_step(edit self, value: Operand, at: Size) -> Id {
@@ -78,6 +79,14 @@ fn Lowering.add_calculation(
 
   if function is not (:equal | :unequal | :either | :both | :or_else) {
     operands = @operands(arguments, function.parameters, at)
+    if function == :join
+        and operands.find_where(operand => operand.holds(@steps) == :list) is some(index) {
+      fail Mistake {
+        at: arguments[index].at,
+        message: "`++` can't take a list, so use `join` or `append`",
+      }
+    }
+
     holds = @known_type(function.gives, operands[0])
     return @add_step(:calculate(function, operands), holds, at)
   }

@@ -307,3 +307,83 @@ test "a page of 30 parts takes one trip for each part that isn't cached" {
   missed = each<List<Int>>([0], [13], [29], [3, 4, 20])
   expect trips(fragments(missed)) == [missed.size]
 }
+
+// ## Lists and loops
+
+test "lists are stored, calculated and printed" with scenarios {
+  handler = `
+    edge store seen: list ~200 { "ann": ["x"] }
+    edge action show(list)
+    edge action log(text)
+
+    handler(tags: list ~50) {
+      show(split("a,,b,", ","))
+      show(split("aaa", "aa"))
+      show(split("", ","))
+      show(split("ab", ""))
+      let list = append(tags, nil)
+      show(list)
+      log(join(list, "-"))
+      log(join(tags, ""))
+      log(item(tags, 1))
+      log(item(tags, -1))
+      seen["ann"] = append(seen["ann"], item(tags, 0))
+      let size = size(tags) ?? -1
+      respond 200, size ++ " " ++ (tags == ["p", "q"])
+    }
+
+    request(tags: ["p", "q"])
+    request(tags: [])
+    request()
+    `
+  printed = `
+    request 1 (tags: ["p", "q"])
+      show(["a", "", "b", ""])
+      show(["", "a"])
+      show([])
+      show(nil)
+      show(["p", "q", nil])
+      log(nil)
+      log("pq")
+      log("q")
+      log(nil)
+      seen["ann"]
+      seen["ann"] = ["x", "p"]
+      respond 200, "2 true"
+
+    request 2 (tags: [])
+      show(["a", "", "b", ""])
+      show(["", "a"])
+      show([])
+      show(nil)
+      show([nil])
+      log(nil)
+      log("")
+      log(nil)
+      log(nil)
+      seen["ann"]
+      seen["ann"] = ["x", "p", nil]
+      respond 200, "0 false"
+
+    request 3 (tags: nil)
+      show(["a", "", "b", ""])
+      show(["", "a"])
+      show([])
+      show(nil)
+      show(nil)
+      log(nil)
+      log(nil)
+      log(nil)
+      log(nil)
+      seen["ann"]
+      seen["ann"] = ["x", "p", nil, nil]
+      respond 200, "-1 false"
+
+    request  round trips  bytes to origin  bytes to edge  response
+    1                  0                0              0  200 "2 true"
+    2                  0                0              0  200 "0 false"
+    3                  0                0              0  200 "-1 false"
+    total              0                0              0
+    `
+  with_tool(() => expect_report(handler, printed, options: "--trace"))
+}

@@ -22,7 +22,7 @@ pub fn plan_messages(take steps: List<Step>, stages: [Stage]) -> Plan {
   }
 
   for id, need in needs {
-    if need is some(known) and plan.steps[id].holds is :text | :int {
+    if need is some(known) and plan.steps[id].holds is :text | :int | :list {
       plan.places[id].send = sparing_send(plan, id, known)
     }
   }

@@ -61,11 +61,11 @@ fn eat_mark(edit input: Scanner) -> Mark? {
 }
 
 fn parse_type(edit input: Scanner) -> Type {
-  for known in [Type.text, Type.int, Type.bool] {
+  for known in [Type.text, Type.int, Type.bool, Type.list] {
     if eat(edit input, known.name) { return known }
   }
 
-  fail expected(edit input, "`text`, `int` or `bool`")
+  fail expected(edit input, "`text`, `int`, `bool` or `list`")
 }
 
 table unit_bytes(unit: Str) -> Int? {

@@ -180,9 +180,9 @@ test "with branches, no placement that's on each request's way sends fewer bytes
 
 test "moving conditions sooner adds only bools and ints to what's sent" {
   set_time_limit(120s)
-  steps = steps_of(random_program(each(0..1000)))
+  steps = steps_of(random_program(each(0..1000), Shape { has_lists: each(false, true) }))
   searched = Search.run(Timetable.new(steps), max_cuts).best
   for id in sent_values(steps, place(steps)).difference(sent_values(steps, searched)) {
-    expect steps[id].holds != :text
+    expect steps[id].holds is not (:text | :list)
   }
 }

@@ -6,6 +6,7 @@ import ./values { Type }
 pub data Shape {
   statements: Int = 14,
   has_branches: Bool = true,
+  has_lists: Bool = false,
   has_marks: Bool = true,
   has_releases: Bool = true,
   has_leaks: Bool = false,  // Now and then uses a central-only value where that's a mistake.
@@ -30,14 +31,27 @@ pub fn random_program(seed: Int, shape: Shape = Shape {}) -> Text {
     Known { name: "flag", holds: :bool },
   ]
 
+  if shape.has_lists { writer.scope.push(Known { name: "ids", holds: :list }) }
+
   var body = ""
   while writer.budget > 0 { body.add(writer.statement(is_central: false)) }
   body.add(writer.last_uses(3, is_central: false))
   secrets: List<Text> = if shape.has_other_secrets {
-    [`"a": "a", "c": "2"`, `"a": 0, "c": 1`, `"a": false, "c": true`]
+    [`"a": "a", "c": "2"`, `"a": 0, "c": 1`, `"a": false, "c": true`, `"a": ["b"], "c": [nil, "a"]`]
   } else {
-    ["\"a\": \"{secret_prefix}1\", \"b\": \"{secret_prefix}22\"", `"a": 71, "b": -72`, `"a": true`]
+    [
+      `"a": "S1", "b": "S22"`.replace("S", secret_prefix),
+      `"a": 71, "b": -72`,
+      `"a": true`,
+      `"a": ["S1", "S2"], "b": ["S3", nil, "S4", "S5"]`.replace("S", secret_prefix),
+    ]
   }
+
+  lists = if shape.has_lists { writer.list_stores(secrets[3]) } else { "" }
+  field = if shape.has_lists { ", ids: list ~{writer.size()}" } else { "" }
+  ids = [`["a", "b"]`, `["c"]`, `["b", nil, "a"]`, "[]", `["a", "c", "a", "b"]`].map(
+    items => if shape.has_lists { ", ids: {items}" } else { "" }
+  )
 
   """
     edge store near: text ~{writer.size()} \{ "a": "b" }
@@ -49,21 +63,30 @@ pub fn random_program(seed: Int, shape: Shape = Shape {}) -> Text {
     central store vault: text ~{writer.size()} \{ {secrets[0]} }
     central store vault_int: int \{ {secrets[1]} }
     central store vault_bool: bool \{ {secrets[2]} }
+    {lists}
     edge action log(text)
     edge action tally(int, bool)
     origin action audit(text)
     origin action ping()
     central action seal(text, int, bool)
-    handler(key: text ~{writer.size()}, n: int, flag: bool) \{
+    handler(key: text ~{writer.size()}, n: int, flag: bool{field}) \{
     {body}respond 200, {writer.expression(:text, 2, false)}
     }
-    request(key: "a", n: 0, flag: true) request(key: "b", n: 1, flag: false)
-    request(key: "c", n: 2, flag: true) request()
-    request(key: "a", n: 3, flag: false) request(key: "b", n: 0, flag: true)
+    request(key: "a", n: 0, flag: true{ids[0]}) request(key: "b", n: 1, flag: false{ids[1]})
+    request(key: "c", n: 2, flag: true{ids[2]}) request()
+    request(key: "a", n: 3, flag: false{ids[3]}) request(key: "b", n: 0, flag: true{ids[4]})
     """
 }
 
-// In a template, T, I and B are a text, an int and a bool.
+fn Writer.list_stores(edit self, secrets: Str) -> Text {
+  """
+    edge store near_list: list ~{@size()} \{ "a": ["b", "a"], "b": [] }
+    origin store far_list: list ~{@size()} \{ "a": ["c"], "b": ["a", nil, "b"], "c": ["b", "c"] }
+    central store vault_list: list \{ {secrets} }
+    """
+}
+
+// In a template, T, I, B and L are a text, an int, a bool and a list.
 const text_templates: [Str] = [
   "(T ++ T)",
   "(T ++ I)",
@@ -94,10 +117,20 @@ const comparisons: [Str] = [
   "(I >= I)", "contains(T, T)", "starts_with(T, T)",
 ]
 
+const list_templates: [Str] = ["split(T, T)", "append(L, T)", "(L ?? L)", "copy(L)"]
+
+table use_of_lists(holds: Type) -> [Str] {
+  :text         => ["join(L, T)", "item(L, I)"]
+  :int          => ["size(L)"]
+  :bool or :any => ["(L == L)", "release(L != L)"]
+  :list         => list_templates
+}
+
 table store_suffix(holds: Type) -> Str {
   :text or :any => ""
   :int          => "_int"
   :bool         => "_bool"
+  :list         => "_list"
 }
 
 data Known {
@@ -122,7 +155,11 @@ fn Writer.size(edit self) -> Int {
 }
 
 fn Writer.pick(edit self, choices: [Str]) -> Text { choices[@rng.below(choices.size)] }
-fn Writer.any_type(edit self) -> Type { [Type.text, Type.text, Type.int, Type.bool][@rng.below(4)] }
+
+fn Writer.any_type(edit self) -> Type {
+  if @shape.has_lists and @rng.chance(0.2) { return :list }
+  [Type.text, Type.text, Type.int, Type.bool][@rng.below(4)]
+}
 
 fn Writer.avoids_origin(edit self) -> Bool { @shape.is_mostly_near and @rng.chance(0.7) }
 
@@ -134,6 +171,7 @@ fn Writer.leaf(edit self, holds: Type, may_be_central: Bool) -> Text {
     :text => @pick([`"a"`, `"b"`, `"c"`, "nil", `""`, `"7"`, `"-2"`, `"a" "Bc"`, `"\u{e9}\n\"\\#"`])
     :int => @pick(["0", "1", "2", "-1", "nil", "9223372036854775807", "-9223372036854775808"])
     :bool | :any => @pick(["true", "false", "nil", "(n > 0)", `(key == "a")`])
+    :list => @pick(["[]", "nil", `["a"]`, `["b", nil, "c"]`, `split("a c", " ")`])
   }
 }
 
@@ -144,7 +182,9 @@ fn Writer.template(edit self, holds: Type, may_be_central: Bool) -> Text {
     if store == "near" or not @avoids_origin() { return "{store}{store_suffix(holds)}[T]" }
   }
 
+  if @shape.has_lists and @rng.chance(0.2) { return @pick(use_of_lists(holds)) }
   match holds {
+    :list => @pick(list_templates)
     :text => @pick(text_templates)
     :int => @pick(int_templates)
     :bool | :any => match @rng.below(5) {
@@ -178,6 +218,7 @@ fn Writer.filled(edit self, template: Str, depth: Int, may_be_central: Bool) -> 
       'T' => @expression(:text, depth, may_be_central)
       'I' => @expression(:int, depth, may_be_central)
       'B' => @expression(:bool, depth, may_be_central)
+      'L' => @expression(:list, depth, may_be_central)
       else => "{letter}"
     })
     .join("")
@@ -280,7 +321,12 @@ fn Writer.last_uses(edit self, first: Size, is_central: Bool) -> Text {
   for known in copy @scope[first..] {
     if not @rng.chance(if known.mark == "" { 0.2 } else { 0.7 }) { continue }
     action = if is_central or known.is_central { "audit" } else { @pick(["audit", "log"]) }
-    line = "{action}({known.name} ++ \"\")\n"
+    line = if known.holds == :list {
+      "{action}(join({known.name}, \"\"))\n"
+    } else {
+      "{action}({known.name} ++ \"\")\n"
+    }
+
     lines.add(
       if @avoids_origin() { "if {@expression(:bool, 1, is_central)} \{ {line}}\n" } else { line }
     )

@@ -6,6 +6,7 @@ pub table usual_size(holds: Type) -> Size {
   :any or :bool => 1
   :int          => 4
   :text         => 100
+  :list         => 1000
 }
 
 const digest_size = 64
@@ -13,6 +14,7 @@ const digest_size = 64
 fn operand_size(steps: [Step], operand: Operand) -> Size {
   match operand {
     :constant(:text(text)) => text.size
+    :constant(:list(items)) => items.sum(item => item?.size else 0)
     :constant(_) => usual_size(operand.holds(steps))
     :step(id) => steps[id].size
   }
@@ -20,21 +22,22 @@ fn operand_size(steps: [Step], operand: Operand) -> Size {
 
 // The result may be too large for a Size.
 pub fn estimate(steps: [Step], operation: Operation, holds: Type) -> Int {
-  if holds != :text { return usual_size(holds) }
+  if not holds.can_be_long() { return usual_size(holds) }
   match operation {
     :calculate(function, operands) =>
-      text_size(function, operands, operands.map(operand => operand_size(steps, operand)))
+      result_size(function, operands, operands.map(operand => operand_size(steps, operand)))
     :merge(first, second) =>
       max(operand_size(steps, first.value), operand_size(steps, second.value))
     :input(_) | :effect(_, _) => usual_size(holds)
   }
 }
 
-fn text_size(function: Function, operands: [Operand], sizes: [Size]) -> Int {
+fn result_size(function: Function, operands: [Operand], sizes: [Size]) -> Int {
   match function {
-    :join => sizes[0] + sizes[1]
+    :join | :join_items | :append => sizes[0] + sizes[1]
     :replace => sizes[0] + sizes[2]
     :or_else => max(sizes[0], sizes[1])
+    :item => min(sizes[0], usual_size(:text))
     :hash | :sign => digest_size
     :first if operands[1] is :constant(:int(count)) and count >= 0 => min(sizes[0], count)
     else => sizes[0]
@@ -48,4 +51,13 @@ test "a text's size follows from its parts" {
   expect estimate(page, :calculate(:upper, [:step(0)]), :text) == 5000
   expect estimate(page, :calculate(:hash, [:step(0)]), :text) == 64
   expect estimate(page, :calculate(:length, [:step(0)]), :int) == 4
+}
+
+test "a list's size is that of all its items" {
+  ids = [Step { operation: :input(0), size: 5000 }]
+  pair: Operand = :constant(:list(["ab", none, "c"]))
+  expect estimate(ids, :input(0), :list) == 1000
+  expect estimate(ids, :calculate(:append, [pair, :step(0)]), :list) == 5003
+  expect estimate(ids, :calculate(:item, [:step(0), :constant(:int(0))]), :text) == 100
+  expect estimate(ids, :calculate(:item, [pair, :constant(:int(0))]), :text) == 3
 }

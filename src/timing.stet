@@ -42,7 +42,7 @@ fn deciding_steps(steps: [Step]) -> List<Bool> {
     for test in step.guard { is_deciding[test.id] = true }
     if not is_deciding[id] { continue }
     for argument in step.arguments() {
-      if steps[argument].holds != :text { is_deciding[argument] = true }
+      if not steps[argument].holds.can_be_long() { is_deciding[argument] = true }
     }
   }
 

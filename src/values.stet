@@ -6,39 +6,51 @@ import bytes { Bytes }
 import codec
 import sha256
 
-pub type Value = nil | bool(Bool) | int(Int) | text(Text)
+pub type Value = nil | bool(Bool) | int(Int) | text(Text) | list(List<Text?>)
 
 pub Value is Bytes
 
 // A value of any type may be nil. The type `any` is that of the literal `nil`, and of a parameter
 // that takes everything.
-pub type Type = any | bool | int | text
+pub type Type = any | bool | int | text | list
 
 // The type that fits both, if there is one.
 pub fn Type.unify(self, other: Type) -> Type? {
   if self == :any { other } else if other == :any or other == self { self } else { none }
 }
 
+pub fn Type.can_be_long(self) -> Bool { self is :text | :list }
+
 pub table type_of(value: Value) -> Type {
   :nil     => :any
   :bool(_) => :bool
   :int(_)  => :int
   :text(_) => :text
+  :list(_) => :list
 }
 
 pub fn Value.is_true(self) -> Bool { self is :bool(true) }
 
 fn Value.as_text(self) -> Text? {
   match self {
-    :nil => none
+    :nil | :list(_) => none
     :bool(flag) => "{flag}"
     :int(number) => "{number}"
     :text(text) => text
   }
 }
 
+// An item of a list, as a value.
+pub fn value_of_item(item: Text?) -> Value {
+  if item is some(text) { :text(text) } else { :nil }
+}
+
 // The value as it's written in a program, which is also safe to show in a terminal.
 pub fn Value.literal(self) -> Text {
+  if self is :list(items) {
+    return "[{items.map(item => value_of_item(item).literal()).join(", ")}]"
+  }
+
   :text(text) = self else return @as_text() else "nil"
   var quoted = "\""
   for character in text.chars {
@@ -91,6 +103,11 @@ pub table Function | spelling: Str | notation: Notation | parameters: [Type] | g
   replace     | "replace"     | :call      | [:text, :text, :text] | :text | false
   hash        | "hash"        | :call      | [:text]               | :text | true
   sign        | "sign"        | :call      | [:text, :text]        | :text | true
+  split       | "split"       | :call      | [:text, :text]        | :list | false
+  join_items  | "join"        | :call      | [:list, :text]        | :text | false
+  size        | "size"        | :call      | [:list]               | :int  | false
+  item        | "item"        | :call      | [:list, :int]         | :text | false
+  append      | "append"      | :call      | [:list, :text]        | :list | false
 }
 
 // Whether the left side alone is the answer, so that the right side isn't evaluated.
@@ -144,6 +161,22 @@ pub fn calculate(function: Function, arguments: [Value]) -> Value? {
       :text(text.replace(part, new))
     (:hash, [:text(text)]) => :text(codec.hex(sha256.sha256(text)))
     (:sign, [:text(key), :text(text)]) => :text(codec.hex(sha256.hmac_bytes(key, text)))
+    (:split, [:text(text), :text(part)]) if part != "" => :list(pieces_of(text, part))
+    (:join_items, [:list(items), :text(part)]) => :text(try joined(items, part))
+    (:size, [:list(items)]) => :int(items.size)
+    (:item, [:list(items), :int(at)]) => value_of_item(try items.get(at))
+    (:append, [:list(items), :text(text)]) => :list(items + [some(copy text)])
+    (:append, [:list(items), :nil]) => :list(items + [none])
     else => none
   }
+}
+
+fn pieces_of(text: Str, part: Str) -> List<Text?> {
+  if text.is_empty() { [] } else { text.split_text(part).map(piece => some(Text(piece))) }
+}
+
+fn joined(items: [Text?], part: Str) -> Text? {
+  var texts = List<Str>()
+  for item in items { texts.push(try item) }
+  texts.join(part)
 }

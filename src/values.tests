@@ -79,3 +79,36 @@ test "only comparisons and digests can be released" {
       .join(" ")
     == "== != <= >= < > contains starts_with hash sign"
 }
+
+fn list_of(items: [Text?]) -> Value { :list(items) }
+
+test "split keeps empty pieces, but an empty text has none" {
+  expect on_texts(:split, ["a,,b,", ","]) == list_of(["a", "", "b", ""])
+  expect on_texts(:split, ["aaa", "aa"]) == list_of(["", "a"])
+  expect on_texts(:split, ["", ","]) == list_of([])
+  expect on_texts(:split, [each("", "ab"), ""]) == :nil
+}
+
+test "join undoes split" (text: Text, part: Text) {
+  expect apply(:join_items, [on_texts(:split, [text, part]), :text(part)])
+    == if part == "" { Value.nil } else { :text(text) }
+}
+
+test "lists" {
+  pair = list_of(["a", none])
+  expect apply(:size, [pair]) == :int(2) and apply(:item, [pair, :int(0)]) == :text("a")
+  expect apply(:item, [pair, :int(each(-1, 1, 2, Int.min_value()))]) == :nil
+  expect apply(:append, [list_of(["a"]), :nil]) == pair
+  expect apply(:append, [pair, :text("b")]).literal() == `["a", nil, "b"]`
+  expect apply(:join_items, [pair, :text("")]) == :nil
+  expect apply(:equal, [pair, list_of(["a", none])]).is_true()
+  expect apply(:unequal, [list_of([]), each(Value.nil, list_of([none]))]).is_true()
+}
+
+test "any other nil argument of a list's function gives nil" {
+  expect apply(:size, [:nil]) == :nil and apply(:item, [:nil, :int(0)]) == :nil
+  expect apply(each(Function.split, Function.join_items, Function.append), [:nil, :text("a")])
+    == :nil
+  expect apply(each(Function.join_items, Function.item), [list_of(["a"]), :nil]) == :nil
+  expect apply(:split, [:text("a"), :nil]) == :nil
+}
