@@ -83,6 +83,10 @@ fn note_statements(statements: [Statement], edit scope: Map<Text, Variable>, edi
         note_statements(if_true, edit scope, edit seen)
         note_statements(if_false, edit scope, edit seen)
       }
+      :repeat(repeat) => {
+        note_statements(repeat.body, edit scope, edit seen)
+        note_statements(repeat.otherwise, edit scope, edit seen)
+      }
       :write(_, _, _) | :call(_, _) | :respond(_, _) => {}
     }
   }

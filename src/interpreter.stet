@@ -1,9 +1,11 @@
 // Runs the handler as it was written, on one machine. The split program is compared with this, so
 // it shares nothing with the compiler but the syntax tree.
 import ./effects { Effect, Stores, Target }
-import ./meaning { State, after_block, after_statement, all_evaluated, evaluated }
-import ./syntax { Expression, Handler, Request, Statement }
-import ./values { Value, apply }
+import ./meaning {
+  State, after_block, after_loop, after_passes, after_statement, all_evaluated, evaluated,
+}
+import ./syntax { Expression, Handler, Loop, Request, Statement }
+import ./values { Value, apply, value_of_item }
 
 // No variable can hide another, so one map serves for all scopes.
 type Interpreter {
@@ -41,8 +43,12 @@ fn Interpreter.run_block(edit self, statements: [Statement]) {
   for at, statement in statements {
     invariant identical(@state(), after_block(statements[..at], (old self).state(), @stores))
 
-    if @effects.last() is not some(Effect { target: :respond, .. }) { @run_statement(statement) }
+    if @is_running() { @run_statement(statement) }
   }
+}
+
+fn Interpreter.is_running(self) -> Bool {
+  @effects.last() is not some(Effect { target: :respond, .. })
 }
 
 fn Interpreter.run_statement(edit self, statement: Statement) {
@@ -57,7 +63,30 @@ fn Interpreter.run_statement(edit self, statement: Statement) {
     :branch(condition, if_true, if_false) => {
       if @evaluate(condition).is_true() { @run_block(if_true) } else { @run_block(if_false) }
     }
+    :repeat(repeat) => @run_loop(repeat)
     :respond(status, body) => _ = @perform(:respond, @evaluate_all([status, body]))
+  }
+}
+
+fn Interpreter.run_loop(edit self, repeat: Loop) {
+  claim identical(@stores, old @stores)
+  claim identical(@state(), after_loop(repeat, (old self).state(), @stores))
+
+  list = @evaluate(repeat.list)
+  items = list.items()
+  if items.size > repeat.limit {
+    @run_block(repeat.otherwise)
+    return
+  }
+
+  spec start = @state()
+  for at, item in items {
+    invariant identical(@state(), after_passes(repeat, items[..at], start, @stores))
+
+    if not @is_running() { continue }
+    if repeat.index is some(name) { @variables[name.text] = :int(at) }
+    @variables[repeat.item.text] = value_of_item(item)
+    @run_block(repeat.body)
   }
 }
 

@@ -36,3 +36,17 @@ test "the right side of and, or and ?? is only read if it's needed" {
   expect effects_of(`let b = n == 1 and s["a"] > 0 or s["b"] > 0 respond 200, ""`)
     == [`s["a"]; respond 200, ""`, `s["b"]; respond 200, ""`]
 }
+
+test "each item gets one pass, in order, though the list's variable changes" {
+  body =
+    `var xs = ["5", nil, "7"] for at, x in xs max 3 { xs = [] log(at) log(int(x)) } respond 200, ""`
+  expect effects_of(body)[0] == `log(0); log(5); log(1); log(nil); log(2); log(7); respond 200, ""`
+  expect effects_of(`for x in nil max 1 { log(1) } else { log(2) } respond 200, ""`)[0]
+    == `respond 200, ""`
+}
+
+test "a list that's over the limit gets no pass" {
+  start = `for x in ["a", "b"] max 1 { log(1) }`
+  expect effects_of(start + ` respond 200, ""`)[0] == `respond 500, "too many items"`
+  expect effects_of(start + ` else { log(2) } respond 200, ""`)[0] == `log(2); respond 200, ""`
+}

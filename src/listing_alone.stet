@@ -175,10 +175,10 @@ fn Printer.ways_to(edit self, attempt: Attempt, step: Step) -> List<Way> {
     :calculate(function, operands) => if attempt.flags_of(operands, step.guard) is some(flags) {
       ways.push(Way { guard: guard + flags, value: @calculation(function, operands, 0) })
     }
-    :merge(first, second) => for arm in [first, second] {
+    :merge(first, second) => for index, arm in [first, second] {
       if attempt.has_left(arm.guard) { continue }
       flags = attempt.flags_of([arm.value], arm.guard) else continue
-      tests = if arm.guard.is_empty() {
+      tests = if index == 1 and not are_opposed(first.guard, second.guard) {
         @failing(attempt, first.guard, shared_size(first.guard, step.guard))
       } else {
         attempt.tested(arm.guard, shared_size(arm.guard, step.guard))
@@ -192,6 +192,13 @@ fn Printer.ways_to(edit self, attempt: Attempt, step: Step) -> List<Way> {
   }
 
   ways
+}
+
+// Whether a merge's arms are for the two sides of an `if`. Otherwise the second is for all the
+// rest.
+fn are_opposed(first: [Test], second: [Test]) -> Bool {
+  at = shared_size(first, second)
+  first.get(at) is some(test) and second.get(at) == test.opposite()
 }
 
 // Tests that the edge can tell that a guard fails, given that its tests before `start` pass.

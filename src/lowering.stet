@@ -6,12 +6,15 @@ import ./meaning {
   evaluated, read_from,
 }
 import ./sizes
-import ./steps { Arm, Guard, Id, Operand, Operation, Step, Test }
-import ./syntax { Expression, Field, Mark, Mistake, Name, Source, Statement, Store, Variable }
+import ./steps { Arm, Guard, Id, Operand, Operation, Step, Test, is_inside }
+import ./syntax {
+  Expression, Field, Limit, Loop, Mark, Mistake, Name, Source, Statement, Store, Variable,
+  max_passes,
+}
 import ./unsplit { holds, is_made, value_in, values_in }
 import ./values { Function, Type, Value, calculate }
 
-part lowering_expressions, lowering_marks, proofs/lowering
+part lowering_expressions, lowering_loops, lowering_marks, proofs/lowering
 
 data Binding { variable: Variable, value: Operand }
 
@@ -28,7 +31,9 @@ type Lowering {
   source: read Source,
   steps: List<Step> = [],
   here: Point = Point {},
-  exits: List<Guard> = [],      // The guards under which the handler has responded so far.
+  exits: List<Guard> = [],  // The guards under which the handler has responded so far.
+  responses: List<Guard> = [],  // The guard of each `respond` so far.
+  passes: Limit? = none,  // Inside a loop's body, the product of the limits of the loops around it.
   variable_mark: Mark? = none,  // The mark of the variable whose value is being added.
 }
 
@@ -164,11 +169,7 @@ fn Lowering.add_statement(edit self, statement: Statement) {
 
   match statement.command {
     :declare(variable, expression) => {
-      name = variable.name
-      if @here.bindings.has(name.text) {
-        fail Mistake { at: name.at, message: "`{name.text}` is already defined" }
-      }
-
+      @require_new(variable.name)
       @assign(variable, expression, :any)
     }
     :assign(name, expression) => {
@@ -190,11 +191,19 @@ fn Lowering.add_statement(edit self, statement: Statement) {
       _ = @add_effect(:call(name.text), operands, :any, name.at, action.mark)
     }
     :branch(condition, if_true, if_false) => @add_branch(condition, if_true, if_false)
+    :repeat(repeat) => @add_loop(repeat, statement.at)
     :respond(status, body) => {
       operands = @operands([status, body], [:int, :text], statement.at)
       _ = @add_effect(:respond, operands, :any, statement.at, :edge)
+      @responses.push(@here.guard)
       @here.has_responded = true
     }
+  }
+}
+
+fn Lowering.require_new(self, name: Name) {
+  if @here.bindings.has(name.text) {
+    fail Mistake { at: name.at, message: "`{name.text}` is already defined" }
   }
 }
 
@@ -250,15 +259,28 @@ fn Lowering.add_branch(
   first_exit = @exits.size
   true_end = @add_side(Test { id, expected: true }, if_true)
   false_end = @add_side(Test { id, expected: false }, if_false)
+  @meet(true_end, false_end, first_exit, "on each side of this `if`", condition.at)
+}
 
+// Carries on after two sides. `place` is for the message about a variable whose types differ.
+fn Lowering.meet(
+  edit self,
+  take true_end: Point,
+  take false_end: Point,
+  first_exit: Size,
+  place: Str,
+  at: Size,
+) {
   // If one side always responds, what follows the `if` just continues the other side.
   if true_end.has_responded {
     @here = false_end
   } else if false_end.has_responded {
     @here = true_end
   } else {
-    @avoid_exits(first_exit, condition.at)
-    @join(true_end, false_end, condition.at)
+    @avoid_exits(first_exit, at)
+    @here.last_effects =
+      last_of_both(@here.last_effects, true_end.last_effects, false_end.last_effects)
+    @join(true_end, false_end, place, at)
   }
 }
 
@@ -295,15 +317,13 @@ fn Lowering.avoid_exits(edit self, first_exit: Size, at: Size) {
   }
 }
 
-fn Lowering.join(edit self, true_end: Point, false_end: Point, at: Size) {
+fn Lowering.join(edit self, true_end: Point, false_end: Point, place: Str, at: Size) {
   proved require true_end.has_variables_of(@here) and @here.has_variables_of(true_end)
   claim if succeeds {
     @only_rebinds(old self)
       and every name, _ in @here.bindings { @has_joined(name, true_end, false_end) }
   }
 
-  @here.last_effects =
-    last_of_both(@here.last_effects, true_end.last_effects, false_end.last_effects)
   for name, binding in true_end.bindings {
     invariant @only_rebinds(old self)
     invariant every done, _ in @here.bindings {
@@ -318,7 +338,7 @@ fn Lowering.join(edit self, true_end: Point, false_end: Point, at: Size) {
     }
 
     holds = first.holds(@steps).unify(second.holds(@steps))
-      else fail Mistake { at, message: "`{name}` has a different type on each side of this `if`" }
+      else fail Mistake { at, message: "`{name}` has a different type {place}" }
 
     merge: Operation = :merge(
       Arm { guard: true_end.guard, value: first },

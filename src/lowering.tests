@@ -207,3 +207,48 @@ test "what the edge has can't be called central" {
   expect refusal("central let s = cache[path]")
     == "`cache` is at the edge, so what it holds can't be central-only"
 }
+
+test "a loop's names can't be assigned, hide others or be used outside its body" {
+  name = each("at", "x")
+  expect refusal("for at, x in [] max 2 \{ {name} = nil }")
+    == "`{name}` can't change, since it isn't a `var`"
+  expect refusal("for at, x in [] max 2 \{} " + each("let a = {name}", "else \{ let a = {name} }"))
+    == "there's no variable called `{name}`"
+  expect refusal("for {each("n", "n, x", "x, n")} in [] max 2 \{}") == "`n` is already defined"
+  expect refusal("for x, x in [] max 2 \{}") == "`x` is already defined"
+  expect refusal("for x in path max 2 \{}") == "expected list, but this is text"
+}
+
+test "a handler can get past a loop whose passes all respond" {
+  start = `for x in [] max 2 { respond 200, x }`
+  expect refusal(start) == "accepted"
+  expect refusal(start, ending: "") == "the handler can get here without responding"
+}
+
+test "only the limits of loops whose bodies hold each other are multiplied" {
+  expect refusal(`for x in [] max 10 { for y in [] max 4 { for z in [] max 5 {} } }`) == "accepted"
+  expect refusal(`for x in [] max 10 { for y in [] max 3 { for z in [] max 7 {} } }`)
+    .ends_with("200")
+  expect refusal(`for x in [] max 200 {} else { for y in [] max 200 {} } for z in [] max 200 {}`)
+    == "accepted"
+  expect refusal(`for x in [] max 2 { for y in [] max 1 {} else { for z in [] max 101 {} } }`)
+    .ends_with("200")
+}
+
+test "a loop over a central-only list is under a central-only condition, and so is its else" {
+  start = `var count = 0 for x in split(keys[path], ",") max 2 `
+  expect refusal(start + "\{}").ends_with("write an `else` for it")
+  expect refusal(`if keys[path] == "" { for x in [] max 2 {} }`).ends_with("write an `else` for it")
+  expect refusal(start + `{ audit(x) count = 1 } else { audit("") } log(release(count > 0) ++ "")`)
+    == "accepted"
+  for leak in [
+    `{ log("") } else {}`,
+    `{} else { log("") }`,
+    `{ respond 200, "" } else {}`,
+    `{ count = 1 } else {} log(count ++ "")`,
+    `{} else { count = 1 } log(count ++ "")`,
+    `{ pages[path] = "" } else {}`,
+  ] {
+    expect refusal(start + leak).ends_with("can't depend on a central-only value")
+  }
+}

@@ -387,3 +387,145 @@ test "lists are stored, calculated and printed" with scenarios {
     `
   with_tool(() => expect_report(handler, printed, options: "--trace"))
 }
+
+const cart = `
+  edge store cache: text ~2kb { "a": "Kettle", "b": "Mug" }
+  origin store products: text ~2kb { "a": "Kettle", "b": "Mug", "c": "Pot", "d": "Tray" }
+
+  handler(query: text ~60) {
+    let ids = split(query, ",")
+    var cached = []
+    for id in ids max 20 { cached = append(cached, cache[id]) }
+
+    var names = []
+    for at, id in ids max 20 { names = append(names, item(cached, at) ?? products[id]) }
+
+    for at, id in ids max 20 {
+      if item(cached, at) == nil { cache[id] = item(names, at) }
+    }
+    respond 200, join(names, ", ")
+  }
+
+  request(query: "b,a,b")
+  request(query: "")
+  request()
+  request(query: "c,c,c,c,c,c,c,c,c,c,c,c,c,c,c,c,c,c,c,c,c")
+  `
+
+test "a cart that's cached, empty or too long stays at the edge" with scenarios {
+  printed = `
+    request 1 (query: "b,a,b")
+      cache["b"]
+      cache["a"]
+      cache["b"]
+      respond 200, "Mug, Kettle, Mug"
+
+    request 2 (query: "")
+      respond 200, ""
+
+    request 3 (query: nil)
+      respond 200, ""
+
+    request 4 (query: "c,c,c,c,c,c,c,c,c,c,c,c,c,c,c,c,c,c,c,c,c")
+      respond 500, "too many items"
+
+    request  round trips  bytes to origin  bytes to edge  response
+    1                  0                0              0  200 "Mug, Kettle, Mug"
+    2                  0                0              0  200 ""
+    3                  0                0              0  200 ""
+    4                  0                0              0  500 "too many items"
+    total              0                0              0
+    `
+  with_tool(() => expect_report(cart, printed, options: "--trace"))
+}
+
+const total = `
+  origin store carts: list ~200 { "ann": ["a", "b", "a"], "bob": ["a", "gone", "b"] }
+  origin store prices: int { "a": 49, "b": 7 }
+
+  handler(user: text ~20) {
+    if user == nil { respond 401, "sign in" }
+    var total = 0
+    for id in carts[user] max 20 {
+      let price = prices[id]
+      if price == nil { respond 409, "sold out: " ++ id }
+      total = total + price
+    }
+    respond 200, "total: " ++ total
+  }
+
+  request()
+  `
+
+test "so does a request that's answered before a loop" with scenarios {
+  printed = `
+    request  round trips  bytes to origin  bytes to edge  response
+    1                  0                0              0  401 "sign in"
+    total              0                0              0
+    `
+  with_tool(() => expect_report(total, printed))
+}
+
+// Each request's response and round trips, with this limit in place of the handler's own. None may
+// send as much as 150 bytes either way.
+fn outcomes(handler: Str, limit: Int, requests: Str) -> List<(Text, Int)> {
+  declared = handler.cut_text("request(").0
+  source = parser.parse(declared.replace("max 20", "max {limit}") + requests)
+  report.run_samples(source, compiler.compile(source)).map(run => {
+    expect run.bytes_to(:origin) < 150 and run.bytes_to(:edge) < 150
+    response = run.effects.last() else panic("a handler responds")
+    (response.values.map(value => value.literal()).join(" "), run.round_trips())
+  })
+}
+
+test "a loop's reads share a round trip, and its limit costs no bytes" {
+  set_time_limit(120s)
+  limit = each(20, 200)
+  expect outcomes(cart, limit, `request(query: "c,a,d") request(query: "c,a,d")`)
+    == [(`200 "Pot, Kettle, Tray"`, 1), (`200 "Pot, Kettle, Tray"`, 0)]
+  expect outcomes(total, limit, `request(user: "ann") request(user: "bob")`)
+    == [(`200 "total: 105"`, 1), (`409 "sold out: gone"`, 1)]
+
+  // Both halves then have to know whether any pass responded.
+  saving = total.replace("respond 200", `if total > 0 { prices["last"] = total } respond 200`)
+  expect outcomes(saving, limit, `request(user: "ann")`) == [(`200 "total: 105"`, 1)]
+}
+
+fn expect_mistake(handler: Str, message: Str) {
+  expect run_command("-", input: handler) == CommandResult { exit_code: 1, stderr: "-:{message}\n" }
+}
+
+test "nested loops whose limits multiply to over 200 are refused" with scenarios {
+  handler = `
+    edge action log(text)
+
+    handler(rows: list) {
+      for row in rows max 67 {
+        for word in split(row, " ") max 3 { log(word) }
+      }
+      respond 204, ""
+    }
+    `
+  with_tool(() => {
+    expect_mistake(handler, "5:5: the limits of nested loops can multiply to at most 200")
+  })
+}
+
+test "the edge can't count a central-only list's items" with scenarios {
+  handler = `
+    central store keys: list { "api": ["new key", "old key"] }
+    origin action alert(text)
+    edge action log(text)
+
+    handler() {
+      for known in keys["api"] max 4 { log("one more") } else { alert("too many keys") }
+      respond 200, "ok"
+    }
+    `
+  with_tool(() => {
+    expect_mistake(
+      handler,
+      "6:36: this runs at the edge, so it can't depend on a central-only value",
+    )
+  })
+}

@@ -1,8 +1,8 @@
 // What a handler's text means. The proofs compare the split program with this, and the interpreter
 // is proved to follow it.
 import ./effects { Effect, Stores, Target, answer_from }
-import ./syntax { Expression, Field, Handler, Statement }
-import ./values { Function, Value, calculate }
+import ./syntax { Expression, Field, Handler, Loop, Statement }
+import ./values { Function, Value, calculate, value_of_item }
 
 // No variable can hide another, so one map serves for all scopes.
 pub spec data State { variables: SpecMap<Text, Value>, effects: List<Effect> }
@@ -44,7 +44,36 @@ pub spec fn after_statement(statement: Statement, state: State, stores: Stores) 
     :respond(status, body) => after_performing(:respond, [status, body], state, stores)
     :branch(condition, if_true, if_false) =>
       after_branch(condition, if_true, if_false, state, stores)
+    :repeat(repeat) => after_loop(repeat, state, stores)
   }
+}
+
+// The list is worked out once. Either all its items get a pass, or none does.
+pub spec fn after_loop(repeat: Loop, state: State, stores: Stores) -> State {
+  (list, start) = evaluated(repeat.list, state, stores)
+  if list.items().size > repeat.limit {
+    after_block(repeat.otherwise, start, stores)
+  } else {
+    after_passes(repeat, list.items(), start, stores)
+  }
+}
+
+pub spec fn after_passes(repeat: Loop, items: [Text?], start: State, stores: Stores) -> State {
+  if items.is_empty() { return start }
+  last = items.size - 1
+  state = after_passes(repeat, items[..last], start, stores)
+  if state.has_responded() { return state }
+  after_block(repeat.body, state.with_item(repeat, last, value_of_item(items[last])), stores)
+}
+
+pub spec fn State.with_item(self, repeat: Loop, at: Size, item: Value) -> State {
+  counted = if repeat.index is some(name) {
+    @variables.with_entry(name.text, :int(at))
+  } else {
+    @variables
+  }
+
+  State { ..self, variables: counted.with_entry(repeat.item.text, item) }
 }
 
 pub spec fn after_branch(

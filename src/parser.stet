@@ -5,8 +5,8 @@ import ./expression_parser {
   parse_expression, parse_literal, parse_name, require_token, word_letters,
 }
 import ./syntax {
-  Action, Command, Field, Handler, Mark, Mistake, Name, Request, Site, Source, Statement, Store,
-  Variable,
+  Action, Command, Field, Expression, Handler, Limit, Loop, Mark, Mistake, Name, Request, Site,
+  Source, Statement, Store, Variable, max_passes,
 }
 import ./values { Type, Value, type_of }
 
@@ -184,6 +184,7 @@ fn parse_statement(edit input: Scanner) -> Statement {
 
 fn parse_command(edit input: Scanner) -> Command {
   if eat(edit input, "if") { return parse_branch(edit input) }
+  if eat(edit input, "for") { return :repeat(parse_loop(edit input)) }
   if eat(edit input, "respond") {
     status = parse_enclosed(edit input, ",")
     return :respond(status, parse_expression(edit input))
@@ -219,4 +220,33 @@ fn parse_branch(edit input: Scanner) -> Command {
   }
 
   :branch(condition, if_true, parse_block(edit input))
+}
+
+fn parse_loop(edit input: Scanner) -> Loop {
+  var index: Name? = none, item = parse_name(edit input)
+  if eat(edit input, ",") { index = replace(edit item, parse_name(edit input)) }
+  if not eat(edit input, "in") { fail expected(edit input, "`in`") }
+  list = parse_expression(edit input)
+  limit = parse_limit(edit input)
+  body = parse_block(edit input)
+  has_else = eat(edit input, "else")
+  otherwise = if has_else { parse_block(edit input) } else { [too_many_items(list.at)] }
+  Loop { index, item, list, limit, body, otherwise, has_else }
+}
+
+fn parse_limit(edit input: Scanner) -> Limit {
+  if not eat(edit input, "max") {
+    fail expected(edit input, "`max` and a number from 1 to {max_passes}")
+  }
+
+  mistake = expected(edit input, "a number from 1 to {max_passes}")
+  literal = parse_literal(edit input) catch _ { fail mistake }
+  some(:int(number)) = literal else fail mistake
+  Limit.of(number) else fail mistake
+}
+
+fn too_many_items(at: Size) -> Statement {
+  status = Expression { form: :literal(:int(500)), at, depth: 1 }
+  body = Expression { form: :literal(:text("too many items")), at, depth: 1 }
+  Statement { command: :respond(status, body), at }
 }

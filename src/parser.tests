@@ -50,3 +50,19 @@ test "mistakes in the handler and its requests" {
   expect refusal(`handler(a: int) {} request(a: 1, a: 2)`) == "33: `a` appears twice"
   expect refusal(`handler() {` + `if a {`.repeat(3000)).ends_with("more than 2000 levels deep")
 }
+
+test "a loop's limit is a literal from 1 to 200" {
+  expect refusal("handler() \{ for x in xs max {each(1, 200)} \{} }") == "accepted"
+  limit = each("0", "201", "-1", "n", "nil", `"3"`, "(3)", "99999999999999999999", "")
+  expect refusal("handler() \{ for x in xs max {limit}\{} }")
+    == "28: expected a number from 1 to 200"
+  expect refusal(`handler() { for x in xs {} }`) == "24: expected `max` and a number from 1 to 200"
+  expect refusal(`handler() { for x xs max 3 {} }`) == "18: expected `in`"
+}
+
+test "a loop's other words are still names" {
+  expect refusal(`handler(in: list, list: list) { for max, item in in max 3 { size = max } }`)
+    == "accepted"
+  expect refusal(`handler() { for in in max max 3 { format = 1 } }`) == "accepted"
+  expect refusal(`handler(for: int) {}`) == "8: expected a name, but `for` is a reserved word"
+}

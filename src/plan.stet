@@ -226,9 +226,20 @@ fn part_ways_at(steps: [Step], earlier: [Test], later: [Test], at: Size) -> Bool
     or (not test.expected and is_made_true(steps, test.id, earlier, later))
 }
 
+// Whether a flag is true if both guards hold. A loop's flag takes in the one for the response
+// before, and the flag of an `if` around the loop tests the last of those.
 fn is_made_true(steps: [Step], id: Id, earlier: [Test], later: [Test]) -> Bool {
   flag = steps.get(id) else return false
-  flag.operation is :merge(Arm { guard, value: :constant(:bool(true)) }, _)
-    and is_inside(earlier, guard)
-    and later.starts_with(flag.guard)
+  :merge(Arm { guard, value: :constant(:bool(true)) }, otherwise) = flag.operation else return false
+  is_set = is_inside(earlier, guard)
+    or (otherwise.value is :step(before)
+      and before < id
+      and is_inside(earlier, otherwise.guard)
+      and is_made_true(steps, before, earlier, later))
+    or (guard.last() is some(Test { id: inner, expected: true })
+      and inner < id
+      and is_inside(earlier, guard[..guard.size - 1])
+      and is_made_true(steps, inner, earlier, later))
+
+  is_set and (later.starts_with(flag.guard) or is_inside(earlier, flag.guard))
 }

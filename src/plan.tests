@@ -142,3 +142,25 @@ test "a later stage at the origin can't use what the edge may have kept or held 
   plan.places[3].copy_at_edge = :passed_on
   expect plan.is_sound()
 }
+
+// A loop's flag for two responses, and that of an `if` around it. The effect is below them all.
+test "an effect may follow a loop's responses only if its flag takes in each of them" {
+  (yes, no) = (Operand.constant(:bool(true)), Operand.constant(:bool(false)))
+  flag_test = Test { id: 3, expected: true }
+  var steps = sound_plan().steps[..2] + [
+    Step { operation: :merge(Arm { guard: if_set, value: yes }, Arm { guard: [], value: no }) },
+    Step {
+      operation: :merge(Arm { guard: if_clear, value: yes }, Arm { guard: [], value: :step(2) }),
+    },
+    Step {
+      operation: :merge(Arm { guard: [flag_test], value: yes }, Arm { guard: [], value: no }),
+    },
+  ]
+
+  later = [Test { id: each<Id>(3, 4), expected: false }]
+  expect excludes(steps, if_set, later) and excludes(steps, if_clear, later)
+  expect not excludes(steps, [], later) and not excludes(steps, if_set, [flag_test])
+
+  steps[3].operation = :merge(Arm { guard: if_clear, value: yes }, Arm { guard: [], value: no })
+  expect not excludes(steps, if_set, later)
+}

@@ -39,7 +39,23 @@ pub type Command =
   | write(store: Name, key: Expression, value: Expression)
   | call(action: Name, arguments: List<Expression>)
   | branch(condition: Expression, if_true: List<Statement>, if_false: List<Statement>)
+  | repeat(Loop)
   | respond(status: Expression, body: Expression)
+
+// The most passes that a loop may have, counting those of the loops around it.
+pub const max_passes = 200
+
+pub type Limit = Int where 1 <= it <= max_passes
+
+pub data Loop {
+  index: Name?,
+  item: Name,
+  list: Expression,
+  limit: Limit,
+  body: List<Statement>,
+  otherwise: List<Statement>,  // This runs in place of the passes, if the list is over the limit.
+  has_else: Bool,              // If not, `otherwise` is the usual response.
+}
 
 // A field of the request, or what a store holds.
 pub data Field { name: Name, holds: Type, size: Size? }

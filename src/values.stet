@@ -45,6 +45,11 @@ pub fn value_of_item(item: Text?) -> Value {
   if item is some(text) { :text(text) } else { :nil }
 }
 
+// What a loop goes through. A nil list counts as empty.
+pub fn Value.items(self) -> [Text?] {
+  if self is :list(items) { items } else { [] }
+}
+
 // The value as it's written in a program, which is also safe to show in a terminal.
 pub fn Value.literal(self) -> Text {
   if self is :list(items) {
