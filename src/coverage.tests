@@ -87,7 +87,7 @@ fn note_statements(statements: [Statement], edit scope: Map<Text, Variable>, edi
         note_statements(repeat.body, edit scope, edit seen)
         note_statements(repeat.otherwise, edit scope, edit seen)
       }
-      :write(_, _, _) | :call(_, _) | :respond(_, _) => {}
+      :write(_, _, _) | :call(_, _) | :respond(_, _) | :leave_loop => {}
     }
   }
 }

@@ -12,8 +12,8 @@ const hex_digits = ascii_set("0123456789abcdefABCDEF")
 const text_stops = ascii_set("\"\\\n")
 
 const reserved_words: List<Text> = [
-  "and", "central", "edge", "else", "false", "for", "if", "let", "nil", "not", "or", "origin",
-  "release", "respond", "true", "var",
+  "and", "break", "central", "edge", "else", "false", "for", "if", "let", "nil", "not", "or",
+  "origin", "release", "respond", "true", "var",
 ]
 
 pub fn next_offset(edit input: Scanner) -> Size {

@@ -12,10 +12,11 @@ type Interpreter {
   stores: read Stores,
   variables: Map<Text, Value> = Map(),
   effects: List<Effect> = [],
+  is_breaking: Bool = false,
 }
 
 spec fn Interpreter.state(self) -> State {
-  State { variables: SpecMap.of(@variables), effects: @effects }
+  State { variables: SpecMap.of(@variables), effects: @effects, is_breaking: @is_breaking }
 }
 
 // The request's effects, of which the last is its response. The handler must have no mistakes.
@@ -48,7 +49,7 @@ fn Interpreter.run_block(edit self, statements: [Statement]) {
 }
 
 fn Interpreter.is_running(self) -> Bool {
-  @effects.last() is not some(Effect { target: :respond, .. })
+  not @is_breaking and @effects.last() is not some(Effect { target: :respond, .. })
 }
 
 fn Interpreter.run_statement(edit self, statement: Statement) {
@@ -64,6 +65,7 @@ fn Interpreter.run_statement(edit self, statement: Statement) {
       if @evaluate(condition).is_true() { @run_block(if_true) } else { @run_block(if_false) }
     }
     :repeat(repeat) => @run_loop(repeat)
+    :leave_loop => @is_breaking = true
     :respond(status, body) => _ = @perform(:respond, @evaluate_all([status, body]))
   }
 }
@@ -88,6 +90,8 @@ fn Interpreter.run_loop(edit self, repeat: Loop) {
     @variables[repeat.item.text] = value_of_item(item)
     @run_block(repeat.body)
   }
+
+  @is_breaking = false
 }
 
 fn Interpreter.assign(edit self, name: Str, expression: Expression) {

@@ -50,3 +50,10 @@ test "a list that's over the limit gets no pass" {
   expect effects_of(start + ` respond 200, ""`)[0] == `respond 500, "too many items"`
   expect effects_of(start + ` else { log(2) } respond 200, ""`)[0] == `log(2); respond 200, ""`
 }
+
+test "a break in a loop's else leaves the loop around it" {
+  inner = `for y in ["a", "b"] max 1 {} else { break }`
+  expect effects_of(
+    `for at, x in ["a", "b"] max 2 { log(at) ` + inner + ` log(9) } respond 200, ""`
+  )[0] == `log(0); respond 200, ""`
+}

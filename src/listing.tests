@@ -100,7 +100,8 @@ fn Reader.run_block(edit self, statements: [Statement], stores: Stores) {
   for statement in statements {
     if ends_with_response(@effects) { return }
     match statement.command {
-      :declare(_, _) | :repeat(_) => panic("a half declares nothing, and has no loops")
+      :declare(_, _) | :repeat(_) | :leave_loop =>
+        panic("a half declares nothing, and has no loops")
       :assign(name, expression) => {
         value = @evaluate(expression, stores)
         @here[name.text] = value

@@ -23,7 +23,7 @@ type Point {
   guard: Guard = [],
   bindings: Map<Text, Binding> = Map(),
   last_effects: List<Id> = [],
-  has_responded: Bool = false,
+  has_left: Bool = false,  // Every request that got here has responded, or come to a `break`.
 }
   claim every name, binding in @bindings { binding.variable.name.text == name }
 
@@ -31,8 +31,10 @@ type Lowering {
   source: read Source,
   steps: List<Step> = [],
   here: Point = Point {},
-  exits: List<Guard> = [],  // The guards under which the handler has responded so far.
+  // The guards under which it has responded so far, or left the loop that it's in.
+  exits: List<Guard> = [],
   responses: List<Guard> = [],  // The guard of each `respond` so far.
+  loop_ends: List<Point> = [],  // Where the loops that it's in may end, other than by a response.
   passes: Limit? = none,  // Inside a loop's body, the product of the limits of the loops around it.
   variable_mark: Mark? = none,  // The mark of the variable whose value is being added.
 }
@@ -56,7 +58,7 @@ pub fn lower(source: Source) -> List<Step> {
 
   spec start = lowering
   lowering.add_block(source.handler.body)
-  if not lowering.here.has_responded {
+  if not lowering.here.has_left {
     fail Mistake { at: source.handler.end, message: "the handler can get here without responding" }
   }
 
@@ -140,14 +142,15 @@ fn unknown(what: Str, name: Name) -> Mistake {
 }
 
 fn Lowering.add_block(edit self, statements: [Statement]) {
-  proved require not @here.has_responded
+  proved require not @here.has_left
   claim if succeeds { @follows_block(old self, statements) }
 
   for at, statement in statements {
     invariant @follows_block(old self, statements[..at])
 
-    if @here.has_responded {
-      fail Mistake { at: statement.at, message: "this can't run, since the handler has responded" }
+    if @here.has_left {
+      reason = if @passes is none { "the handler has responded" } else { "the loop has ended" }
+      fail Mistake { at: statement.at, message: "this can't run, since {reason}" }
     }
 
     @add_statement(statement)
@@ -155,7 +158,7 @@ fn Lowering.add_block(edit self, statements: [Statement]) {
 }
 
 fn Lowering.add_statement(edit self, statement: Statement) {
-  proved require not @here.has_responded
+  proved require not @here.has_left
   claim if succeeds { @follows_statement(old self, statement) }
   claim if succeeds and statement.command is :declare(variable, _) {
     @has_applied_mark(old self, variable)
@@ -192,11 +195,18 @@ fn Lowering.add_statement(edit self, statement: Statement) {
     }
     :branch(condition, if_true, if_false) => @add_branch(condition, if_true, if_false)
     :repeat(repeat) => @add_loop(repeat, statement.at)
+    :leave_loop => {
+      if @passes is none {
+        fail Mistake { at: statement.at, message: "`break` has to be in a loop's body" }
+      }
+
+      @end_loop()
+    }
     :respond(status, body) => {
       operands = @operands([status, body], [:int, :text], statement.at)
       _ = @add_effect(:respond, operands, :any, statement.at, :edge)
       @responses.push(@here.guard)
-      @here.has_responded = true
+      @here.has_left = true
     }
   }
 }
@@ -217,7 +227,7 @@ fn Lowering.find_store(self, name: Name) -> (Field, Mark) {
 }
 
 fn Lowering.assign(edit self, variable: Variable, expression: Expression, holds: Type) {
-  proved require not @here.has_responded
+  proved require not @here.has_left
   proved require (@here.bindings.get(variable.name.text)?.variable else variable) == variable
   claim if succeeds {
     @follows_assignment(old self, variable.name.text, expression)
@@ -252,7 +262,7 @@ fn Lowering.add_branch(
   if_true: [Statement],
   if_false: [Statement],
 ) {
-  proved require not @here.has_responded
+  proved require not @here.has_left
   claim if succeeds { @follows_branch(old self, condition, if_true, if_false) }
 
   id = @as_step(@operand(condition, :bool), condition.at)
@@ -271,10 +281,10 @@ fn Lowering.meet(
   place: Str,
   at: Size,
 ) {
-  // If one side always responds, what follows the `if` just continues the other side.
-  if true_end.has_responded {
+  // If one side always responds or breaks, what follows the `if` just continues the other side.
+  if true_end.has_left {
     @here = false_end
-  } else if false_end.has_responded {
+  } else if false_end.has_left {
     @here = true_end
   } else {
     @avoid_exits(first_exit, at)
@@ -286,7 +296,7 @@ fn Lowering.meet(
 
 // Adds one side of an `if`, and returns the point at its end.
 fn Lowering.add_side(edit self, test: Test, statements: [Statement]) -> Point {
-  proved require not @here.has_responded
+  proved require not @here.has_left
   claim if succeeds { @follows_side(old self, test, statements, result) }
 
   start = copy @here
@@ -294,7 +304,7 @@ fn Lowering.add_side(edit self, test: Test, statements: [Statement]) -> Point {
   @here.guard.push(test)
   @add_block(statements)
   @here.bindings.retain((name, _) => start.bindings.has(name))
-  if @here.has_responded {
+  if @here.has_left {
     @exits.truncate(first_exit)
     @exits.push(start.guard + [test])
   }
@@ -302,7 +312,8 @@ fn Lowering.add_side(edit self, test: Test, statements: [Statement]) -> Point {
   replace(edit @here, start)
 }
 
-// Keeps the rest of the handler from running if it responded inside the `if` that just ended.
+// Keeps what follows from running if there was a response or a `break` inside the `if` that just
+// ended.
 fn Lowering.avoid_exits(edit self, first_exit: Size, at: Size) {
   proved require first_exit <= @exits.size
   claim if succeeds { @avoids(old self, first_exit, @exits.size) }
@@ -312,7 +323,7 @@ fn Lowering.avoid_exits(edit self, first_exit: Size, at: Size) {
 
     taken = Arm { guard: @exits[index], value: :constant(:bool(true)) }
     id = @add_step(:merge(taken, Arm { guard: [], value: :constant(:bool(false)) }), :bool, at)
-    @steps[id].name = "responded"
+    @steps[id].name = if @passes is none { "responded" } else { "left" }
     @here.guard.push(Test { id, expected: false })
   }
 }

@@ -252,3 +252,34 @@ test "a loop over a central-only list is under a central-only condition, and so 
     expect refusal(start + leak).ends_with("can't depend on a central-only value")
   }
 }
+
+test "a break has to be in a loop's body, and ends its block" {
+  expect refusal(each("break", "if n > 0 \{ break }", "for x in [] max 2 \{} else \{ break }"))
+    == "`break` has to be in a loop's body"
+  expect refusal(`for x in [] max 2 { break log(x) }`) == "this can't run, since the loop has ended"
+  expect refusal(`for x in [] max 2 { log(x) break }`) == "accepted"
+  expect refusal(`var a = nil for x in [] max 2 { if n > 0 { a = x break } a = n break }`)
+    == "`a` has a different type on some ways out of this loop"
+}
+
+test "a central-only break puts the rest of its loop under that condition, and no more" {
+  stop = each(
+    `if keys[x] == path { break }`,
+    `if n > 0 { if keys[x] == path { break } }`,
+    `for y in split(keys[x], ",") max 2 {} else { break }`,
+  )
+  loop_with = `var count = 0 for x in split(path, ",") max 2 { BODY } `
+  for leak in ["{stop} log(x)", "log(x) {stop}", "if n < 0 \{ respond 400, x } {stop}"] {
+    expect refusal(loop_with.replace("BODY", leak)).ends_with("depend on a central-only value")
+  }
+
+  counting = loop_with.replace("BODY", "count = count + 1 {stop}")
+  expect refusal(counting + `log(count ++ "")`).ends_with("depend on a central-only value")
+  expect refusal(counting + `log(release(count > 1) ++ "")`) == "accepted"
+  expect refusal("for z in [] max 2 \{ {counting} log(z) }") == "accepted"
+}
+
+test "what's assigned just before a break doesn't reach the rest of the loop" {
+  expect refusal(`var a = "" for x in [] max 2 { if n > 0 { a = keys[x] break } log(a) }`)
+    == "accepted"
+}

@@ -37,28 +37,38 @@ fn Lowering.add_body(edit self, repeat: Loop, list: Operand, count: Id, at: Size
 
   start = copy @here
   (first_step, first_exit, first_response) = (@steps.size, @exits.size, @responses.size)
-  ends = @add_passes(repeat, list, count, at)
+  first_end = @loop_ends.size
+  @add_passes(repeat, list, count, at)
   @passes = around
   @exits.truncate(first_exit)
   @here = start
   @here.last_effects = @last_effects_since(first_step, @responses[first_response..])
   @avoid_responses(first_response, at)
-  for end in ends { @join(end, copy @here, ways_out, at) }
+  for end in @loop_ends.split_off(first_end) { @join_end(end, at) }
 }
 
-// Returns the points at which a request may run out of items.
-fn Lowering.add_passes(edit self, repeat: Loop, list: Operand, count: Id, at: Size) -> List<Point> {
-  var ends = List<Point>()
+// In a request whose loop ended at this point, each variable has the value that it had there.
+fn Lowering.join_end(edit self, take end: Point, at: Size) {
+  end.bindings.retain((name, _) => @here.bindings.has(name))
+  @join(end, copy @here, ways_out, at)
+}
+
+fn Lowering.add_passes(edit self, repeat: Loop, list: Operand, count: Id, at: Size) {
   for index in 0..repeat.limit {
     id = @add_step(:calculate(:less, [:constant(:int(index)), :step(count)]), :bool, at)
     @steps[id].name = "more"
-    ends.push(Point { ..@here, guard: @here.guard + [Test { id, expected: false }] })
+    @loop_ends.push(Point { ..@here, guard: @here.guard + [Test { id, expected: false }] })
     @here.guard.push(Test { id, expected: true })
     @add_pass(repeat, list, index)
-    if @here.has_responded { return ends }
+    if @here.has_left { return }
   }
 
-  ends + [@here]
+  @end_loop()
+}
+
+fn Lowering.end_loop(edit self) {
+  @loop_ends.push(@here)
+  @here.has_left = true
 }
 
 fn Lowering.add_pass(edit self, repeat: Loop, list: Operand, index: Size) {

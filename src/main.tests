@@ -470,7 +470,9 @@ test "so does a request that's answered before a loop" with scenarios {
 // send as much as 150 bytes either way.
 fn outcomes(handler: Str, limit: Int, requests: Str) -> List<(Text, Int)> {
   declared = handler.cut_text("request(").0
-  source = parser.parse(declared.replace("max 20", "max {limit}") + requests)
+  source = parser.parse(
+    declared.replace("max 20", "max {limit}").replace("max 4", "max {limit}") + requests
+  )
   report.run_samples(source, compiler.compile(source)).map(run => {
     expect run.bytes_to(:origin) < 150 and run.bytes_to(:edge) < 150
     response = run.effects.last() else panic("a handler responds")
@@ -526,6 +528,118 @@ test "the edge can't count a central-only list's items" with scenarios {
     expect_mistake(
       handler,
       "6:36: this runs at the edge, so it can't depend on a central-only value",
+    )
+  })
+}
+
+test "a break leaves the innermost loop, and a response ends them all" with scenarios {
+  handler = `
+    edge store rows: list { "1": ["a b", "c stop d", nil, "e"], "2": ["a end b", "c"], "3": ["a b c d", "e"] }
+    edge action log(text)
+
+    handler(key: text) {
+      var lines = rows[key]
+      for at, line in lines max 4 {
+        lines = append(lines, "more")
+        for word in split(line, " ") max 3 {
+          if word == "stop" { break }
+          if word == "end" { respond 410, "ended in row " ++ at }
+          log(at ++ ":" ++ word)
+        } else {
+          log("row " ++ at ++ " is too long")
+        }
+      }
+      respond 200, size(lines) ++ " rows"
+    }
+
+    request(key: "1")
+    request(key: "2")
+    request(key: "3")
+    `
+  printed = `
+    request 1 (key: "1")
+      rows["1"]
+      log("0:a")
+      log("0:b")
+      log("1:c")
+      log("3:e")
+      respond 200, "8 rows"
+
+    request 2 (key: "2")
+      rows["2"]
+      log("0:a")
+      respond 410, "ended in row 0"
+
+    request 3 (key: "3")
+      rows["3"]
+      log("row 0 is too long")
+      log("1:e")
+      respond 200, "4 rows"
+
+    request  round trips  bytes to origin  bytes to edge  response
+    1                  0                0              0  200 "8 rows"
+    2                  0                0              0  410 "ended in row 0"
+    3                  0                0              0  200 "4 rows"
+    total              0                0              0
+    `
+  with_tool(() => expect_report(handler, printed, options: "--trace"))
+}
+
+const keys = `
+  central store keys: list ~200 { "api": ["new key", "old key"] }
+  origin action alert(text)
+
+  handler(path: text ~40, key: text ~40) {
+    if path == "/" { respond 200, "home" }
+    var is_known = false
+    for known in keys["api"] max 4 {
+      if known == key {
+        is_known = true
+        break
+      }
+    } else {
+      alert("too many keys")
+    }
+    if release(is_known == true) { respond 200, "private" }
+    respond 403, "no"
+  }
+
+  request(path: "/")
+  `
+
+test "a request that's answered before a loop over central-only keys stays at the edge"
+    with scenarios {
+  printed = `
+    request  round trips  bytes to origin  bytes to edge  response
+    1                  0                0              0  200 "home"
+    total              0                0              0
+    `
+  with_tool(() => expect_report(keys, printed))
+}
+
+test "any other is checked against those keys in one round trip" {
+  set_time_limit(120s)
+  requests = `request(path: "/x", key: "old key") request(path: "/x", key: "guess")`
+  expect outcomes(keys, each(4, 200), requests) == [(`200 "private"`, 1), (`403 "no"`, 1)]
+}
+
+test "the edge can't see which pass had a central-only break" with scenarios {
+  handler = `
+    central store pins: text { "ann": "1234" }
+    edge action log(text)
+
+    handler(guesses: list) {
+      for guess in guesses max 3 {
+        log(guess)
+        if pins["ann"] == guess { break }
+      }
+      respond 200, "ok"
+    }
+    `
+  with_tool(() => {
+    expect_mistake(
+      handler,
+      "6:5: this runs at the edge, so it can't depend on a central-only value",
     )
   })
 }

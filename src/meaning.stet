@@ -5,14 +5,22 @@ import ./syntax { Expression, Field, Handler, Loop, Statement }
 import ./values { Function, Value, calculate, value_of_item }
 
 // No variable can hide another, so one map serves for all scopes.
-pub spec data State { variables: SpecMap<Text, Value>, effects: List<Effect> }
+pub spec data State {
+  variables: SpecMap<Text, Value>,
+  effects: List<Effect>,
+  is_breaking: Bool = false,  // It's between a `break` and the end of that loop.
+}
 
 pub spec fn State.has_responded(self) -> Bool {
   @effects.last() is some(effect) and effect.target == :respond
 }
 
+pub spec fn State.has_left(self) -> Bool { @has_responded() or @is_breaking }
+
 pub spec fn State.has_only_read_since(self, before: State) -> Bool {
-  identical(@variables, before.variables) and if @has_responded() { before.has_responded() }
+  identical(@variables, before.variables)
+    and @is_breaking == before.is_breaking
+    and if @has_responded() { before.has_responded() }
 }
 
 // The effects of a request, of which the last is its response.
@@ -27,12 +35,12 @@ pub spec fn variables_for(fields: [Field], inputs: [Value]) -> SpecMap<Text, Val
   variables_for(fields[..at], inputs).with_entry(field.name.text, inputs.get(at) else :nil)
 }
 
-// Nothing runs after a response.
+// Nothing in a block runs after a response or a `break`.
 pub spec fn after_block(statements: [Statement], start: State, stores: Stores) -> State {
   if statements.is_empty() { return start }
   last = statements.size - 1
   state = after_block(statements[..last], start, stores)
-  if state.has_responded() { state } else { after_statement(statements[last], state, stores) }
+  if state.has_left() { state } else { after_statement(statements[last], state, stores) }
 }
 
 pub spec fn after_statement(statement: Statement, state: State, stores: Stores) -> State {
@@ -45,6 +53,7 @@ pub spec fn after_statement(statement: Statement, state: State, stores: Stores) 
     :branch(condition, if_true, if_false) =>
       after_branch(condition, if_true, if_false, state, stores)
     :repeat(repeat) => after_loop(repeat, state, stores)
+    :leave_loop => State { ..state, is_breaking: true }
   }
 }
 
@@ -54,7 +63,7 @@ pub spec fn after_loop(repeat: Loop, state: State, stores: Stores) -> State {
   if list.items().size > repeat.limit {
     after_block(repeat.otherwise, start, stores)
   } else {
-    after_passes(repeat, list.items(), start, stores)
+    State { ..after_passes(repeat, list.items(), start, stores), is_breaking: false }
   }
 }
 
@@ -62,7 +71,7 @@ pub spec fn after_passes(repeat: Loop, items: [Text?], start: State, stores: Sto
   if items.is_empty() { return start }
   last = items.size - 1
   state = after_passes(repeat, items[..last], start, stores)
-  if state.has_responded() { return state }
+  if state.has_left() { return state }
   after_block(repeat.body, state.with_item(repeat, last, value_of_item(items[last])), stores)
 }
 

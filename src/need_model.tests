@@ -60,7 +60,7 @@ fn Model.walk(edit self, statements: [Statement], context: Context) -> Bool {
       :branch(condition, if_true, if_false) => if @branch(condition, if_true, if_false, context) {
         return true
       }
-      :repeat(_) => panic("this model has no loops")
+      :repeat(_) | :leave_loop => panic("this model has no loops")
       :respond(status, body) => {
         _ = @perform(:respond, [status, body], context)
         return true

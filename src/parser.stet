@@ -185,6 +185,7 @@ fn parse_statement(edit input: Scanner) -> Statement {
 fn parse_command(edit input: Scanner) -> Command {
   if eat(edit input, "if") { return parse_branch(edit input) }
   if eat(edit input, "for") { return :repeat(parse_loop(edit input)) }
+  if eat(edit input, "break") { return :leave_loop }
   if eat(edit input, "respond") {
     status = parse_enclosed(edit input, ",")
     return :respond(status, parse_expression(edit input))

@@ -65,4 +65,5 @@ test "a loop's other words are still names" {
     == "accepted"
   expect refusal(`handler() { for in in max max 3 { format = 1 } }`) == "accepted"
   expect refusal(`handler(for: int) {}`) == "8: expected a name, but `for` is a reserved word"
+  expect refusal(`handler(break: int) {}`) == "8: expected a name, but `break` is a reserved word"
 }

@@ -35,7 +35,7 @@ fn walk(
       :declare(_, value) | :assign(_, value) | :branch(value, _, _) => reads_in(value)
       :write(_, one, other) | :respond(one, other) => reads_in(one) + reads_in(other) + 1
       :call(_, arguments) => arguments.sum(reads_in) + 1
-      :repeat(_) => panic("this model has no loops")
+      :repeat(_) | :leave_loop => panic("this model has no loops")
     }
 
     for _ in 0..count {

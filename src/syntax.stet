@@ -40,6 +40,7 @@ pub type Command =
   | call(action: Name, arguments: List<Expression>)
   | branch(condition: Expression, if_true: List<Statement>, if_false: List<Statement>)
   | repeat(Loop)
+  | leave_loop
   | respond(status: Expression, body: Expression)
 
 // The most passes that a loop may have, counting those of the loops around it.

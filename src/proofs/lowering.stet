@@ -61,7 +61,7 @@ spec fn Lowering.has_added_mark(
 spec fn Lowering.stays_at(self, before: Lowering) -> Bool {
   @here.guard == before.here.guard
     and identical(@here.bindings, before.here.bindings)
-    and @here.has_responded == before.here.has_responded
+    and @here.has_left == before.here.has_left
     and @exits == before.exits
 }
 
@@ -249,9 +249,7 @@ spec fn Lowering.computes_all(
 
 // ## Statements
 
-spec fn Point.is_reached(self, run: History) -> Bool {
-  not @has_responded and holds(@guard, run.values)
-}
+spec fn Point.is_reached(self, run: History) -> Bool { not @has_left and holds(@guard, run.values) }
 
 // The other point's variables are in scope here too, as they were declared.
 spec fn Point.has_variables_of(self, other: Point) -> Bool {
@@ -281,7 +279,7 @@ spec fn Lowering.moves_on_from(self, before: Lowering) -> Bool {
     and every run: History {
       if run.fits(@steps) {
         (before.here.is_reached(run) or not @here.is_reached(run))
-          and (@here.has_responded
+          and (@here.has_left
             or @has_exited(run, before.exits.size)
               == (before.here.is_reached(run) and not @here.is_reached(run)))
       }
@@ -340,7 +338,7 @@ spec fn Lowering.follows_branch(
 }
 
 spec fn Lowering.has_inputs(self, fields: [Field]) -> Bool {
-  @here.guard == [] and not @here.has_responded and every run: History {
+  @here.guard == [] and not @here.has_left and every run: History {
     if run.fits(@steps) {
       @effects_in(run) == run.effects_at(0)
         and @here.binds(run, meaning.variables_for(fields, run.inputs))
@@ -353,7 +351,7 @@ spec fn Lowering.has_inputs(self, fields: [Field]) -> Bool {
 // Nothing has changed but what the variables stand for.
 spec fn Lowering.keeps_its_place(self, before: Lowering) -> Bool {
   @here.guard == before.here.guard
-    and @here.has_responded == before.here.has_responded
+    and @here.has_left == before.here.has_left
     and @exits == before.exits
     and @adds_no_effect_to(before)
 }
@@ -410,7 +408,7 @@ spec fn Lowering.follows_side(
 // The guard now also says that none of these exits was taken.
 spec fn Lowering.avoids(self, before: Lowering, first_exit: Size, end: Int) -> Bool {
   identical(@here.bindings, before.here.bindings)
-    and @here.has_responded == before.here.has_responded
+    and @here.has_left == before.here.has_left
     and @exits == before.exits
     and @adds_no_effect_to(before)
     and every run: History {
