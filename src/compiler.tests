@@ -36,6 +36,7 @@ test "a random handler is split, does the same, and sends the edge no central-on
   set_time_limit(120s)
   for message in messages_to_edge(random_program(each(0..600), Shape {
     statements: each(5, 14, 60),
+    has_lists: each(false, true),
   })) {
     for (_, value) in message.values { expect not value.literal().contains(secret_prefix[..1]) }
   }
@@ -43,7 +44,7 @@ test "a random handler is split, does the same, and sends the edge no central-on
 
 test "no message is sent after the response" {
   set_time_limit(120s)
-  for run in runs_of(random_program(each(0..1000))) {
+  for run in runs_of(random_program(each(0..1000), Shape { has_lists: each(false, true) })) {
     expect run.deliveries.all(delivery => delivery.effects_before < run.effects.size)
   }
 }
@@ -66,9 +67,10 @@ fn expect_no_needless_trip(program: Str) -> Int {
 
 test "a request makes no round trip unless the handler's text says that it needs the origin" {
   set_time_limit(120s)
+  has_lists = each(false, true)
   var unneeded = 0
   for seed in 0..3000 {
-    shape = Shape { statements: [5, 9, 14][seed % 3], is_mostly_near: true }
+    shape = Shape { statements: [5, 9, 14][seed % 3], is_mostly_near: true, has_lists }
     unneeded += expect_no_needless_trip(random_program(seed, shape))
   }
 
@@ -85,17 +87,18 @@ test "nor does it where branches keep meeting" {
 test "with nothing released, the edge gets the same messages whatever the central stores hold" {
   set_time_limit(120s)
   seed = each(0..600)
-  program = random_program(seed, Shape { has_releases: false })
-  changed = random_program(seed, Shape { has_releases: false, has_other_secrets: true })
+  shape = Shape { has_releases: false, has_lists: each(false, true) }
+  program = random_program(seed, shape)
+  changed = random_program(seed, Shape { ..shape, has_other_secrets: true })
   expect changed != program
   expect messages_to_edge(program) == messages_to_edge(changed)
 }
 
 test "a handler that may leak is refused, or else tells the edge nothing" {
   set_time_limit(120s)
+  shape = Shape { has_releases: false, has_leaks: true, has_lists: each(false, true) }
   var refusals = 0
   for seed in 0..1000 {
-    shape = Shape { has_releases: false, has_leaks: true }
     messages = messages_to_edge(random_program(seed, shape)) catch mistake {
       expect mistake.message.contains("central-only")
       refusals += 1
@@ -223,8 +226,9 @@ test "with no branches or marked calculations, each run of effects at the origin
 test "sizes never change a request's round trips" {
   set_time_limit(120s)
   seed = each(0..1000)
-  changed = random_program(seed, Shape { has_other_sizes: true })
-  expect runs_of(random_program(seed)).map(run => run.round_trips())
+  shape = Shape { has_lists: each(false, true) }
+  changed = random_program(seed, Shape { ..shape, has_other_sizes: true })
+  expect runs_of(random_program(seed, shape)).map(run => run.round_trips())
     == runs_of(changed).map(run => run.round_trips())
 }
 

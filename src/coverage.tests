@@ -84,6 +84,7 @@ fn note_statements(statements: [Statement], edit scope: Map<Text, Variable>, edi
         note_statements(if_false, edit scope, edit seen)
       }
       :repeat(repeat) => {
+        seen.add("loop {repeat.index is not none} {repeat.has_else}")
         note_statements(repeat.body, edit scope, edit seen)
         note_statements(repeat.otherwise, edit scope, edit seen)
       }
@@ -92,7 +93,7 @@ fn note_statements(statements: [Statement], edit scope: Map<Text, Variable>, edi
   }
 }
 
-test "they declare and assign variables with every mark, and have every form of if" {
+test "they declare and assign variables with every mark, and have every form of if and loop" {
   set_time_limit(120s)
   var seen = Set<Text>(), scope = Map<Text, Variable>()
   texts = programs()
@@ -104,7 +105,17 @@ test "they declare and assign variables with every mark, and have every form of 
     for kind in ["let", "var", "assignment"] { expect seen.has("{mark} {kind}") }
   }
 
-  for form in ["} else if ", "} else \{\nrespond", "\{\nrespond", "\{\n}\n"] {
+  expect seen.has_all(Set.of([
+    "loop false false", "loop false true", "loop true false", "loop true true",
+  ]))
+  for form in [
+    "break\n",
+    "\{\nfor ",
+    "} else if ",
+    "} else \{\nrespond",
+    "\{\nrespond",
+    "\{\n}\n",
+  ] {
     expect texts.any(text => text.contains(form))
   }
 }

@@ -159,7 +159,7 @@ test "the printed halves have the handler's effects, and send the messages that 
   expect_halves_are_run(random_program(each(0..400), shape))
 }
 
-test "so do they with lists" {
+test "so do they with lists and loops" {
   set_time_limit(120s)
   shape = Shape { statements: each(14, 40), is_mostly_near: each(false, true), has_lists: true }
   expect_halves_are_run(random_program(each(0..400), shape))

@@ -45,7 +45,11 @@ test "effects that may be skipped don't pile up in what later ones follow" {
 // That it lists enough of them is tested by comparing the stages with a model.
 test "an effect lists no other twice, nor one that it follows by way of another" {
   set_time_limit(120s)
-  steps = lower(parser.parse(random_program(each(0..300), Shape { statements: 30 })))
+  steps = lower(parser.parse(random_program(each(0..300), Shape {
+    statements: 30,
+    has_lists: each(false, true),
+  })))
+
   var all_before = List<Set<Id>>()
   for step in steps {
     var before = Set<Id>()

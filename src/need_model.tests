@@ -2,8 +2,8 @@
 // effects or conditions is calculated from a value that's marked `origin` or is central-only. This
 // reads the handler's text, and knows nothing of steps or stages.
 import ./effects { Effect, Stores, Target, ends_with_response }
-import ./syntax { Expression, Form, Mark, Request, Source, Statement }
-import ./values { Value, apply }
+import ./syntax { Expression, Form, Loop, Mark, Request, Source, Statement }
+import ./values { Value, apply, value_of_item }
 
 data Tracked {
   value: Value = :nil,
@@ -48,7 +48,7 @@ fn Model.rely_on(edit self, tracked: Tracked, context: Context) {
 
 // Returns whether every path through the statements responds.
 fn Model.walk(edit self, statements: [Statement], context: Context) -> Bool {
-  for statement in statements {
+  for at, statement in statements {
     match statement.command {
       :declare(variable, expression) => {
         @marks[variable.name.text] = variable.mark
@@ -57,18 +57,55 @@ fn Model.walk(edit self, statements: [Statement], context: Context) -> Bool {
       :assign(name, expression) => @assign(name.text, expression, context)
       :write(store, key, value) => _ = @perform(:write(store.text), [key, value], context)
       :call(action, arguments) => _ = @perform(:call(action.text), arguments, context)
-      :branch(condition, if_true, if_false) => if @branch(condition, if_true, if_false, context) {
-        return true
+      :branch(condition, if_true, if_false) => {
+        if @branch(@evaluate(condition, context), if_true, if_false, context) { return true }
       }
-      :repeat(_) | :leave_loop => panic("this model has no loops")
+      :repeat(repeat) => @repeat(repeat, context)
+      :leave_loop => @variables[broke] = made_in(context, Tracked { value: :bool(true) })
       :respond(status, body) => {
         _ = @perform(:respond, [status, body], context)
         return true
       }
     }
+
+    rest = statements[at + 1..]
+    if not rest.is_empty()
+        and @variables.get(broke) is some(flag)
+        and (flag.is_central or flag.value.is_true()) {
+      return @branch(flag, [], rest, context)
+    }
   }
 
   false
+}
+
+// The model keeps whether the innermost loop has been left as a variable, whose name is reserved.
+const broke = "break"
+
+// The last of these passes is always skipped. It puts all of the body under any break's condition.
+fn Model.repeat(edit self, repeat: Loop, context: Context) {
+  list = made_in(context, @evaluate(repeat.list, context))
+  items = list.value.items()
+  is_too_long = items.size > repeat.limit
+  _ = @branch(Tracked { ..list, value: :bool(is_too_long) }, repeat.otherwise, [], context)
+
+  around = @variables.swap_remove(broke)
+  @variables[broke] = Tracked {}
+  for at in 0..=repeat.limit {
+    if repeat.index is some(name) { @variables[name.text] = Tracked { value: :int(at) } }
+    @variables[repeat.item.text] = Tracked { ..list, value: value_of_item(items.get(at) else none) }
+    flag = @variables[broke]
+    has_pass = Tracked {
+      value: :bool(not is_too_long and at < items.size and not flag.value.is_true()),
+      is_central: list.is_central or flag.is_central,
+      is_from_origin: flag.is_from_origin,
+    }
+
+    _ = @branch(has_pass, repeat.body, [], context)
+  }
+
+  _ = @variables.swap_remove(broke)
+  if around is some(flag) { @variables[broke] = flag }
 }
 
 fn Model.assign(edit self, name: Str, expression: Expression, context: Context) {
@@ -86,12 +123,11 @@ fn made_in(context: Context, tracked: Tracked) -> Tracked {
 
 fn Model.branch(
   edit self,
-  condition: Expression,
+  tested: Tracked,
   if_true: [Statement],
   if_false: [Statement],
   context: Context,
 ) -> Bool {
-  tested = @evaluate(condition, context)
   @rely_on(tested, context)
   (taken, skipped) = if tested.value.is_true() { (if_true, if_false) } else { (if_false, if_true) }
   inside = Context { ..context, is_central: context.is_central or tested.is_central }

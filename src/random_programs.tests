@@ -6,7 +6,7 @@ import ./values { Type }
 pub data Shape {
   statements: Int = 14,
   has_branches: Bool = true,
-  has_lists: Bool = false,
+  has_lists: Bool = false,  // And loops over them, if it has branches.
   has_marks: Bool = true,
   has_releases: Bool = true,
   has_leaks: Bool = false,  // Now and then uses a central-only value where that's a mistake.
@@ -146,6 +146,7 @@ type Writer {
   shape: Shape,
   budget: Int,
   scope: List<Known> = [],
+  loops: List<Bool> = [],  // For each loop around this point, whether its body may be central-only.
   is_at_edge: Bool = false,  // An `edge` mark would cover what's inside a `release` too.
 }
 
@@ -227,6 +228,11 @@ fn Writer.filled(edit self, template: Str, depth: Int, may_be_central: Bool) -> 
 // A statement `is_central` if it's inside an `if` whose condition may be.
 fn Writer.statement(edit self, is_central: Bool) -> Text {
   @budget -= 1
+  if @shape.has_lists and @shape.has_branches {
+    if @loops.size < 2 and @rng.chance(0.2) { return @repeat(is_central) }
+    if @can_break(is_central) and @rng.chance(0.2) { return @breaking(is_central) }
+  }
+
   line = match @rng.below(14) {
     0 | 1 if not is_central => @filled(@pick(["log(T)", "tally(I, B)"]), 1, false)
     2..=4 if @avoids_origin() => @assignment(is_central)
@@ -302,7 +308,36 @@ fn Writer.branch(edit self, is_in_central: Bool, may_respond: Bool) -> Text {
   }
 }
 
-fn Writer.block(edit self, is_central: Bool, responds: Bool) -> Text {
+fn Writer.repeat(edit self, is_in_central: Bool) -> Text {
+  is_central = is_in_central or @rng.chance(0.15)
+  list = if @rng.chance(0.4) { "ids" } else { @expression(:list, 2, is_central) }
+  outer_size = @scope.size
+  for holds in [Type.int, Type.text][@rng.below(2)..] {
+    @scope.push(Known { name: name_at(@scope.size), holds, is_central })
+  }
+
+  names = @scope[outer_size..].map(known => copy known.name).join(", ")
+  @loops.push(is_central)
+  body = @block(is_central, not is_central and @rng.chance(0.05))
+  _ = @loops.pop()
+  @scope.truncate(outer_size)
+
+  otherwise = if is_central or @rng.chance(0.5) { " else {@block(is_central, false)}" } else { "" }
+  "for {names} in {list} max {[1, 2, 3, 3, 4][@rng.below(5)]} {body}{otherwise}\n"
+}
+
+// A `break` under a central-only condition would make all of its loop's body central-only.
+fn Writer.can_break(self, is_central: Bool) -> Bool {
+  @loops.last() is some(is_central_loop) and (is_central_loop or not is_central)
+}
+
+fn Writer.breaking(edit self, is_central: Bool) -> Text {
+  condition = @expression(:bool, 1, is_central)
+  "if {condition} {@block(is_central, not is_central and @rng.chance(0.3), breaks: true)}\n"
+}
+
+// A block that both breaks and responds does one or the other, by a condition.
+fn Writer.block(edit self, is_central: Bool, responds: Bool, breaks: Bool = false) -> Text {
   outer_size = @scope.size
   var body = ""
   for _ in 0..@rng.below(5) {
@@ -310,6 +345,10 @@ fn Writer.block(edit self, is_central: Bool, responds: Bool) -> Text {
   }
 
   body.add(@last_uses(outer_size, is_central))
+  if breaks {
+    body.add(if responds { "if {@expression(:bool, 1, false)} \{ break }\n" } else { "break\n" })
+  }
+
   if responds { body.add(@ending()) }
   @scope.truncate(outer_size)
   "\{\n{body}}"
