@@ -6,8 +6,9 @@ import ./need_model { needs_origin }
 import ./parser
 import ./plan { site_of }
 import ./random_programs { Shape, random_program, secret_prefix }
-import ./samples { meeting_branches, program_with, sized_handler }
+import ./samples { looping_handler, meeting_branches, program_with, sized_handler }
 import ./unsplit
+import ./values { Value }
 
 // Runs a program's requests on its two halves, which must do just what the handler does.
 fn runs_of(program: Str) -> List<Run> {
@@ -339,4 +340,110 @@ test "nor do they change the round trips in any handler with such stages" {
     expect runs_of(sized_handler(seed, 2 * seed)).map(run => run.round_trips())
       == runs_of(sized_handler(seed, 2 * seed + 1)).map(run => run.round_trips())
   }
+}
+
+// ## Loops
+
+// No placement could take fewer. So passes that only use the origin share a trip, a pass that isn't
+// made costs none, and a loop through a cache takes at most one for each miss.
+test "with a loop and no marks, each run of effects at the origin is one trip" {
+  set_time_limit(120s)
+  for seed in 0..2000 {
+    program = looping_handler(seed)
+    for run in runs_of(program) {
+      is_far = run.effects.map(
+        effect => effect.target == :read("pages") or effect.target == :call("audit")
+      )
+      expect (program, run.round_trips())
+        == (program, is_far.chunks_by(flag => flag).count(chunk => chunk[0]))
+    }
+  }
+}
+
+test "a loop through a cache takes a trip for each miss, whatever its limit" {
+  set_time_limit(120s)
+  handler = `
+    var page = ""
+    let ids = split("/hot," ++ path ++ ",/hot," ++ path, ",")
+    for id in ids max LIMIT { page = page ++ (cache[id] ?? pages[id]) }
+    respond 200, page
+    `
+  expect trips(handler.replace("LIMIT", each("4", "5", "200"))) == [0, 2, 2]
+}
+
+test "a request whose loop ends at the origin doesn't go back to the edge for the other passes" {
+  handler = `
+    var hits = 0
+    for id in ITEMS max 20 { if cache[id] != nil { hits = hits + 1 } audit(id) }
+    if hits > 5 { respond 400, "" }
+    audit("done")
+    respond 200, ""
+    `
+  expect trips(handler.replace("ITEMS", `["a", "b"]`)) == [2, 2, 2]
+  expect trips(handler.replace("ITEMS", `split(first(pages[path], 0), ",")`)) == [1, 1, 1]
+}
+
+test "a loop's marked calculations share the round trip of its effects" {
+  expect trips(`
+    var all = ""
+    for id in ["a", "b"] max 5 {
+      origin let digest = hash(id)
+      all = all ++ digest
+      if path != "/hot" { audit(id) }
+    }
+    log("")
+    if path == "/none" { audit("") }
+    respond 200, all
+    `)
+    == [1, 1, 2]
+  expect trips(`
+    if path == "/none" { audit("") }
+    log("")
+    for id in ["a", "b"] max 5 {
+      if path != "/hot" { audit(id) }
+      origin let digest = hash(id)
+      if digest == body { break }
+    }
+    respond 200, ""
+    `)
+    == [1, 1, 2]
+}
+
+// This knows nothing of how a loop is run. It only looks at what the halves logged.
+test "a loop logs each of its items in order, up to a break, or else none of them" {
+  (limit, count, stop) = (each(1, 2, 7), each(0..10), each(0, 1, 6, 99))
+  items = List<Text>.filled_by(count, at => "{at}")
+  program = program_with("""
+    for at, id in split(first(pages["/hot"], 0) ++ "{items.join(",")}", ",") max {limit} \{
+      log(id)
+      if at == {stop} \{ break }
+    }
+    respond 200, ""
+    """)
+  effects = runs_of(program)[0].effects
+  logged = effects.filter(effect => effect.target == :call("log")).map(effect => effect.values[0])
+  expect logged
+    == items.first_items(if count > limit { 0 } else { stop + 1 }).map(id => Value.text(id))
+  expect effects.last()?.values[0] == :int(if count > limit { 500 } else { 200 })
+}
+
+test "the edge gets the same messages however long a central-only list is" {
+  program = `
+    central store keys: list { "k": ITEMS }
+    origin store pages: text origin action audit(text) edge action log(text)
+    handler(key: text) {
+      log("before")
+      for known in keys["k"] max 3 { audit(pages[known]) if known == key { break } } else { audit(key) }
+      log("after")
+      respond 200, pages[key]
+    }
+    request(key: "b")
+    `
+  items = each("nil", `["a"]`, `["b", "c"]`, `["a", nil, "c"]`, `["a", "b", "c", "d"]`)
+  [one, other] = [items, "[]"].map(list => {
+    runs_of(program.replace("ITEMS", list))[0].deliveries
+      .map(delivery => (delivery.message, delivery.size))
+  }) else panic("there are two")
+
+  expect one == other
 }

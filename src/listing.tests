@@ -5,7 +5,7 @@ import ./interpreter
 import ./machine
 import ./parser
 import ./random_programs { Shape, random_program }
-import ./samples { meeting_branches, program_with, sized_handler }
+import ./samples { looping_handler, meeting_branches, program_with, sized_handler }
 import ./syntax { Expression, Source, Statement }
 import ./unsplit
 import ./values { Value, apply }
@@ -173,6 +173,11 @@ test "so do they where the edge tries to do without the origin" {
 test "and where it passes a result on to a later stage at the origin" {
   set_time_limit(120s)
   for seed in 0..500 { expect_halves_are_run(sized_handler(seed, seed)) }
+}
+
+test "and where it stands in for the stages of a loop's passes" {
+  set_time_limit(120s)
+  for seed in 0..1000 { expect_halves_are_run(looping_handler(seed)) }
 }
 
 fn expect_halves_are_run(program: Str) {

@@ -57,6 +57,7 @@ fn Lowering.add_passes(edit self, repeat: Loop, list: Operand, count: Id, at: Si
   for index in 0..repeat.limit {
     id = @add_step(:calculate(:less, [:constant(:int(index)), :step(count)]), :bool, at)
     @steps[id].name = "more"
+    @steps[id].starts_pass = true
     @loop_ends.push(Point { ..@here, guard: @here.guard + [Test { id, expected: false }] })
     @here.guard.push(Test { id, expected: true })
     @add_pass(repeat, list, index)

@@ -132,3 +132,67 @@ pub fn sized_handler(seed: Int, size_seed: Int) -> Text {
 
   program_with("{body}respond 200, {names.last_items(3).join(" ++ ")}")
 }
+
+// In these, T is a text and C a condition. The first few always have an effect.
+const loop_statements: [Str] = [
+  `log(T)`,
+  `audit(T)`,
+  `if C { respond 400, a }`,
+  `a = cache[T] ?? pages[T]`,
+  `a = T`,
+  `b = T`,
+  `if C { S }`,
+  `if C { S } else { S }`,
+]
+
+const loop_texts: [Str] = [
+  "a",
+  "b",
+  "id",
+  `"/hot"`,
+  "cache[T]",
+  "pages[T]",
+  "(T ?? T)",
+  "(cache[T] ?? pages[T])",
+  "lower(T)",
+]
+
+// A program with no marks, and a loop that has room for more items than any request has.
+pub fn looping_handler(seed: Int) -> Text {
+  var rng = random.new(seed)
+  before = looping_text("S ".repeat(rng.below(3)), edit rng).replace("id", "path")
+  after = looping_text("S ".repeat(rng.below(3)), edit rng).replace("id", "path")
+  rest = ["", "S", "S S", "if C \{ S break } S", "for more in ids max 3 \{ S }"][rng.below(5)]
+  body = looping_text("{loop_statements[rng.below(4)]} {rest}", edit rng)
+  items = ["body", `body ++ first(pages["/hot"], 0)`][rng.below(2)]
+  requests = ["", "/hot", "/cold", "/hot,/none", "/cold,/hot"].map(
+    ids => "request(path: \"/cold\", body: \"{ids}\")"
+  )
+  program_with("""
+    var a = path var b = nil let ids = split({items}, ",")
+    {before}
+    for id in ids max 4 \{ {body} }
+    {after}
+    respond 200, {looping_text("T", edit rng).replace("id", "path")}
+    """)
+    + requests.join("\n")
+}
+
+fn looping_text(template: Str, edit rng: random.Rng, depth: Int = 0) -> Text {
+  var text = ""
+  for letter in template.chars {
+    choices: [Str] = match letter {
+      'S' => if depth < 2 { loop_statements } else { loop_statements[..6] }
+      'T' => if depth < 3 { loop_texts } else { loop_texts[..4] }
+      'C' => meeting_conditions[..3]
+      else => {
+        text.push_char(letter)
+        continue
+      }
+    }
+
+    text.add(looping_text(choices[rng.below(choices.size)], edit rng, depth + 1))
+  }
+
+  text
+}

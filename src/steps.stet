@@ -39,6 +39,7 @@ pub data Step {
   // The author didn't mark this calculation, and it's under no central-only condition. It only has
   // a mark since it may be made from a central-only value, which some requests may skip.
   inherits_mark: Bool = false,
+  starts_pass: Bool = false,  // It's the condition of one of a loop's passes.
   name: Text? = none,
   follows: List<Id> = [],  // For an effect, the latest that can come before it.
 }

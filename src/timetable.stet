@@ -4,7 +4,7 @@
 // allow. That leaves each calculation a window, between the values that it uses and the steps that
 // use it.
 import ./plan { Stage, site_of }
-import ./steps { Guard, Id, Step, is_inside, public_part, simplified }
+import ./steps { Guard, Id, Step, is_inside, public_part, shared_size, simplified }
 import ./syntax { Site }
 
 data Window {
@@ -25,13 +25,16 @@ pub type Timetable {
 }
 
 pub fn Timetable.new(steps: [Step]) -> Timetable {
+  firsts = first_stages(steps)
   var timetable = Timetable {
     steps,
     used: steps.map(used_by),
-    windows: steps.map(step => Window { site: step.mark?.site }),
+    windows: List<Window>.filled_by(steps.size, id => Window {
+      first: firsts[id],
+      site: steps[id].mark?.site,
+    }),
   }
 
-  timetable.push_forward()
   last_stage = timetable.windows.map(window => window.first).max() else panic("a handler responds")
   for id, edit window in timetable.windows {
     window.last = if steps[id].operation is :input(_) | :effect(_, _) {
@@ -44,8 +47,15 @@ pub fn Timetable.new(steps: [Step]) -> Timetable {
   for id in reverse 0..steps.size { timetable.pull_back(id) }
   timetable.reached_under = timetable.fixed_guards(last_stage, _ => true)
   timetable.visited_under = timetable.fixed_guards(last_stage, step => not step.may_run_at(:edge))
+  is_looping = has_loop(steps)
+  is_from_mark = from_marked_calculations(steps, timetable.used)
   for id in reverse 0..steps.size {
-    timetable.avoid_detours(id)
+    if is_looping {
+      timetable.avoid_detours_in_loops(id, is_from_mark[id])
+    } else {
+      timetable.avoid_detours(id)
+    }
+
     timetable.pull_back(id)
     timetable.allow_standing_in(id)
   }
@@ -54,10 +64,55 @@ pub fn Timetable.new(steps: [Step]) -> Timetable {
   timetable
 }
 
+// The earliest stage that each step can have.
+//
+// A request that skips passes may be at the origin, and have more to do there. It mustn't come back
+// to the edge just for a merge, so with loops that waits for the origin's next stage.
+pub fn first_stages(steps: [Step]) -> List<Stage> {
+  waits_until = if has_loop(steps) {
+    steps.find_last_where(step => not step.may_run_at(:edge)) else 0
+  } else {
+    0
+  }
+
+  var stages = List<Stage>(), effects = List<List<Id>>()
+  for id, step in steps {
+    var stage: Stage = step.follows.map(earlier => stages[earlier]).max() else 0
+    step.each_use((used, _) => stage = max(stage, stages[used]))
+    effects.grow_to(stage + 2, [])
+
+    waits = id < waits_until
+      and step.operation is :merge(_, _)
+      and step.mark is none
+      and stage > 0
+      and site_of(stage) == :edge
+      and not effects[stage].any(effect => is_inside(step.guard, steps[effect].guard))
+    if waits or not step.may_run_at(site_of(stage)) { stage += 1 }
+    if step.is_effect() { effects[stage].push(id) }
+    stages.push(stage)
+  }
+
+  stages
+}
+
+fn has_loop(steps: [Step]) -> Bool { steps.any(step => step.starts_pass) }
+
 fn used_by(step: Step) -> List<Id> {
   var ids = List<Id>()
   step.each_use((id, _) => ids.push(id))
   ids
+}
+
+// Flags the origin's marked calculations, and the calculations that use them.
+fn from_marked_calculations(steps: [Step], used: [List<Id>]) -> List<Bool> {
+  var flags = List<Bool>()
+  for id, step in steps {
+    flags.push(
+      not step.is_effect() and (not step.may_run_at(:edge) or used[id].any(other => flags[other]))
+    )
+  }
+
+  flags
 }
 
 // For each stage, the guards of those steps that have no other.
@@ -76,16 +131,54 @@ fn Timetable.fixed_guards(self, last_stage: Stage, counts: fn(Step) -> Bool) -> 
 
 // Without this, the cut could send a cache hit to the origin just to save some bytes on a miss.
 fn Timetable.avoid_detours(edit self, id: Id) {
+  if @rides_from(id, @windows[id].first) {
+    @windows[id].must_ride = true
+  } else {
+    @take_last_stage(id, :edge)
+  }
+}
+
+// The same where there are loops. A request that skips passes may be at either site, and only the
+// origin's stages can be done by either. Many of those just have merges, so a marked step can't
+// count on a visit to them.
+fn Timetable.avoid_detours_in_loops(edit self, id: Id, is_from_mark: Bool) {
+  is_marked = not @steps[id].may_run_at(:edge)
+  if is_marked { @windows[id].must_visit_after = 0 }
+
+  // Riding in an earlier stage could take a marked argument out of its loop's round trip.
   window = @windows[id]
-  if any stage in window.first..=window.last { @fits(id, stage) and @can_ride(id, stage) } {
+  if @rides_from(id, if is_from_mark and not is_marked { window.last } else { window.first }) {
     @windows[id].must_ride = true
     return
   }
 
-  // A detour can't be helped. The step gets just its last stage, so that sizes can't choose which.
-  if @can_be_at(id, :edge) { @windows[id].site = :edge }
+  @windows[id].must_visit_after = none
+  if is_marked { @windows[id].last = @nearest_stage(id) }
+  @take_last_stage(id, :origin)
+}
+
+fn Timetable.rides_from(self, id: Id, first: Stage) -> Bool {
+  any stage in first..=@windows[id].last { @fits(id, stage) and @can_ride(id, stage) }
+}
+
+// A detour can't be helped. The step gets just its last stage, so that sizes can't choose which.
+fn Timetable.take_last_stage(edit self, id: Id, preferred: Site) {
+  if @can_be_at(id, preferred) { @windows[id].site = preferred }
   @pull_back(id)
   @windows[id].first = @windows[id].last
+}
+
+// The last stage whose marked steps are in the most of this step's branches. That keeps it in the
+// round trip that its loop's passes share.
+fn Timetable.nearest_stage(self, id: Id) -> Stage {
+  var nearest = (0, @windows[id].first)
+  for stage in @windows[id].first..=@windows[id].last {
+    if not @fits(id, stage) { continue }
+    shared = @visited_under[stage].map(guard => shared_size(guard, @steps[id].guard)).max() else 0
+    nearest = max(nearest, (shared, stage))
+  }
+
+  nearest.1
 }
 
 // Keeps a step out of the origin's stages that the edge could stand in for, where it would get in

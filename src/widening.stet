@@ -2,6 +2,7 @@
 // trip. Narrowing can't harm a calculation with no mark, which can always run beside its user.
 import ./plan { Stage, site_of }
 import ./steps { Guard, Id, Step, public_part, simplified }
+import ./timetable { first_stages }
 
 // What's known of a step from before it was narrowed.
 data Start {
@@ -42,13 +43,7 @@ pub fn widen(edit steps: [Step], lowered: [Step], old_ids: [Id]) {
 }
 
 fn starts_of(steps: [Step]) -> List<Start> {
-  var starts = List<Start>()
-  for step in steps {
-    var stage: Stage = step.follows.map(id => starts[id].stage).max() else 0
-    step.each_use((id, _) => stage = max(stage, starts[id].stage))
-    starts.push(Start { stage: if step.may_run_at(site_of(stage)) { stage } else { stage + 1 } })
-  }
-
+  var starts = first_stages(steps).map(stage => Start { stage })
   visits = visits_of(steps, starts)
   for id, step in steps {
     if step.is_effect() { continue }
