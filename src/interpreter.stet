@@ -85,13 +85,33 @@ fn Interpreter.run_loop(edit self, repeat: Loop) {
   for at, item in items {
     invariant identical(@state(), after_passes(repeat, items[..at], start, @stores))
 
-    if not @is_running() { continue }
-    if repeat.index is some(name) { @variables[name.text] = :int(at) }
-    @variables[repeat.item.text] = value_of_item(item)
-    @run_block(repeat.body)
+    if @is_running() { @run_pass(repeat, at, value_of_item(item)) }
   }
 
   @is_breaking = false
+}
+
+fn Interpreter.run_pass(edit self, repeat: Loop, at: Size, item: Value) {
+  claim identical(@stores, old @stores)
+  claim identical(
+    @state(),
+    after_block(repeat.body, (old self).state().with_item(repeat, at, item), @stores),
+  )
+
+  if repeat.index is some(name) { @variables[name.text] = :int(at) }
+  prove identical(
+    SpecMap.of(@variables),
+    if repeat.index is some(name) {
+      (old self).state().variables.with_entry(name.text, :int(at))
+    } else {
+      (old self).state().variables
+    },
+  )
+  spec counted = SpecMap.of(@variables)
+  @variables[repeat.item.text] = item
+  prove identical(SpecMap.of(@variables), counted.with_entry(repeat.item.text, item))
+  prove identical(@state(), (old self).state().with_item(repeat, at, item))
+  @run_block(repeat.body)
 }
 
 fn Interpreter.assign(edit self, name: Str, expression: Expression) {

@@ -2,8 +2,8 @@
 import ./effects { Effect, Stores, Target }
 import ./history { History }
 import ./meaning {
-  State, after_assigning, after_block, after_branch, after_statement, all_evaluated, applied,
-  evaluated, read_from,
+  State, after_assigning, after_block, after_branch, after_items, after_loop, after_passes,
+  after_statement, all_evaluated, applied, evaluated, read_from,
 }
 import ./sizes
 import ./steps { Arm, Guard, Id, Operand, Operation, Step, Test, is_inside }
@@ -12,9 +12,9 @@ import ./syntax {
   max_passes,
 }
 import ./unsplit { holds, is_made, value_in, values_in }
-import ./values { Function, Type, Value, calculate }
+import ./values { Function, Type, Value, calculate, value_of_item }
 
-part lowering_expressions, lowering_loops, lowering_marks, proofs/lowering
+part lowering_expressions, lowering_loops, lowering_marks, proofs/lowering, proofs/lowering_loops
 
 data Binding { variable: Variable, value: Operand }
 
@@ -281,6 +281,11 @@ fn Lowering.meet(
   place: Str,
   at: Size,
 ) {
+  proved require not @here.has_left and first_exit <= @exits.size
+  proved require true_end.has_variables_of(@here) and @here.has_variables_of(true_end)
+  proved require false_end.has_variables_of(@here)
+  claim if succeeds { @has_met(old self, old true_end, old false_end, first_exit) }
+
   // If one side always responds or breaks, what follows the `if` just continues the other side.
   if true_end.has_left {
     @here = false_end

@@ -57,13 +57,18 @@ pub spec fn after_statement(statement: Statement, state: State, stores: Stores) 
   }
 }
 
-// The list is worked out once. Either all its items get a pass, or none does.
+// The list is worked out once.
 pub spec fn after_loop(repeat: Loop, state: State, stores: Stores) -> State {
   (list, start) = evaluated(repeat.list, state, stores)
-  if list.items().size > repeat.limit {
+  after_items(repeat, list.items(), start, stores)
+}
+
+// Either all the items get a pass, up to a `break` or a response, or none does.
+pub spec fn after_items(repeat: Loop, items: [Text?], start: State, stores: Stores) -> State {
+  if items.size > repeat.limit {
     after_block(repeat.otherwise, start, stores)
   } else {
-    State { ..after_passes(repeat, list.items(), start, stores), is_breaking: false }
+    State { ..after_passes(repeat, items, start, stores), is_breaking: false }
   }
 }
 
@@ -183,4 +188,35 @@ pub spec fn all_evaluated(
   (values, before) = all_evaluated(arguments[..last], state, stores)
   (value, after) = evaluated(arguments[last], before, stores)
   (values + [value], after)
+}
+
+// A loop never quietly drops items. One that passes each to an action does so for all, in order.
+pub proof fn no_item_is_dropped(
+  repeat: Loop,
+  action: Text,
+  items: [Text?],
+  start: State,
+  stores: Stores,
+) {
+  spec end = after_passes(repeat, items, start, stores)
+
+  require only_passes_item_to(repeat, action), not start.has_left()
+  decreases items.size
+
+  claim not end.has_left() and end.effects.size == start.effects.size + items.size
+  claim every at, item in items {
+    end.effects[start.effects.size + at]
+      == Effect { target: :call(action), values: [value_of_item(item)] }
+  }
+
+  if not items.is_empty() {
+    no_item_is_dropped(repeat, action, items[..items.size - 1], start, stores)
+  }
+}
+
+pub spec fn only_passes_item_to(repeat: Loop, action: Text) -> Bool {
+  repeat.body
+      is [Statement { command: :call(called, [Expression { form: :variable(name), .. }]), .. }]
+    and called.text == action
+    and name.text == repeat.item.text
 }

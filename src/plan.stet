@@ -5,10 +5,13 @@
 // that's queued in one message, or skips that stage and carries on with the one after. The response
 // ends the request, whichever stage it's in. If the edge skips one of the origin's stages, it does
 // the calculations that the request has there itself.
+import ./effects { Stores }
 import ./marks
 import ./need
 import ./steps { Arm, Guard, Id, Operand, Step, Test, is_inside }
 import ./syntax { Site, Source }
+import ./unsplit { Trace, holds }
+import ./values { Value }
 
 pub type Stage = Size
 
@@ -229,6 +232,15 @@ fn part_ways_at(steps: [Step], earlier: [Test], later: [Test], at: Size) -> Bool
 // Whether a flag is true if both guards hold. A loop's flag takes in the one for the response
 // before, and the flag of an `if` around the loop tests the last of those.
 fn is_made_true(steps: [Step], id: Id, earlier: [Test], later: [Test]) -> Bool {
+  claim every whole: Trace, inputs: List<Value>, stores: Stores {
+    if result
+        and whole.is_run_of(steps, inputs, stores)
+        and holds(earlier, whole.values)
+        and holds(later, whole.values) {
+      whole.values.get(id) == :bool(true)
+    }
+  }
+
   flag = steps.get(id) else return false
   :merge(Arm { guard, value: :constant(:bool(true)) }, otherwise) = flag.operation else return false
   is_set = is_inside(earlier, guard)

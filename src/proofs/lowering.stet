@@ -62,7 +62,11 @@ spec fn Lowering.stays_at(self, before: Lowering) -> Bool {
   @here.guard == before.here.guard
     and identical(@here.bindings, before.here.bindings)
     and @here.has_left == before.here.has_left
-    and @exits == before.exits
+    and @has_exits_of(before)
+}
+
+spec fn Lowering.has_exits_of(self, before: Lowering) -> Bool {
+  @exits == before.exits and @has_jumps_of(before)
 }
 
 // Steps have been added, which have no effect in a run that doesn't get here.
@@ -256,9 +260,10 @@ spec fn Point.has_variables_of(self, other: Point) -> Bool {
   every name, binding in other.bindings { @bindings.get(name)?.variable == binding.variable }
 }
 
-// The run gets here just if the handler hasn't responded, and then it has the handler's variables.
+// The run gets here just if it's had no response or `break`, and then it has the handler's
+// variables.
 spec fn Point.matches(self, run: History, state: State) -> Bool {
-  if state.has_responded() {
+  if state.has_left() {
     not @is_reached(run)
   } else {
     @is_reached(run) and @binds(run, state.variables)
@@ -270,34 +275,43 @@ spec fn Lowering.has_exited(self, run: History, first_exit: Int) -> Bool {
 }
 
 // What holds of any statements, whatever they compute. A run that doesn't get to their start
-// doesn't get to their end, and the new exits are the ways in which one that does may leave them
-// early.
-spec fn Lowering.moves_on_from(self, before: Lowering) -> Bool {
+// doesn't get to their end.
+spec fn Lowering.comes_after(self, before: Lowering) -> Bool {
   @adds_to(before)
     and @here.has_variables_of(before.here)
     and before.exits.is_prefix_of(@exits)
+    and @keeps_jumps_of(before)
     and every run: History {
-      if run.fits(@steps) {
-        (before.here.is_reached(run) or not @here.is_reached(run))
-          and (@here.has_left
-            or @has_exited(run, before.exits.size)
-              == (before.here.is_reached(run) and not @here.is_reached(run)))
+      if run.fits(@steps) and not before.here.is_reached(run) {
+        not @here.is_reached(run) and @takes_no_jump(before, run)
       }
     }
 }
 
-spec fn Lowering.starts_in(self, run: History, state: State) -> Bool {
-  @is_in(run, state) and not state.has_responded()
+// And the new exits are the ways in which a run that does get to their start may leave them early.
+spec fn Lowering.moves_on_from(self, before: Lowering) -> Bool {
+  @comes_after(before) and every run: History {
+    if run.fits(@steps) and not @here.has_left {
+      @has_exited(run, before.exits.size)
+        == (before.here.is_reached(run) and not @here.is_reached(run))
+    }
+  }
 }
 
-spec fn Lowering.ends_in(self, run: History, state: State) -> Bool {
-  @here.matches(run, state) and @effects_in(run) == state.effects
+spec fn Lowering.starts_in(self, run: History, state: State) -> Bool {
+  @is_in(run, state) and not state.has_left()
+}
+
+spec fn Lowering.ends_in(self, before: Lowering, run: History, state: State) -> Bool {
+  @here.matches(run, state)
+    and @effects_in(run) == state.effects
+    and @jumps_like(before, run, state)
 }
 
 spec fn Lowering.follows_block(self, before: Lowering, statements: [Statement]) -> Bool {
   @moves_on_from(before) and every run: History, state: State {
     if run.fits(@steps) and before.starts_in(run, state) {
-      @ends_in(run, after_block(statements, state, run.stores))
+      @ends_in(before, run, after_block(statements, state, run.stores))
     }
   }
 }
@@ -305,7 +319,7 @@ spec fn Lowering.follows_block(self, before: Lowering, statements: [Statement]) 
 spec fn Lowering.follows_statement(self, before: Lowering, statement: Statement) -> Bool {
   @moves_on_from(before) and every run: History, state: State {
     if run.fits(@steps) and before.starts_in(run, state) {
-      @ends_in(run, after_statement(statement, state, run.stores))
+      @ends_in(before, run, after_statement(statement, state, run.stores))
     }
   }
 }
@@ -318,7 +332,7 @@ spec fn Lowering.follows_assignment(
 ) -> Bool {
   @moves_on_from(before) and every run: History, state: State {
     if run.fits(@steps) and before.starts_in(run, state) {
-      @ends_in(run, after_assigning(name, expression, state, run.stores))
+      @ends_in(before, run, after_assigning(name, expression, state, run.stores))
     }
   }
 }
@@ -332,7 +346,7 @@ spec fn Lowering.follows_branch(
 ) -> Bool {
   @moves_on_from(before) and every run: History, state: State {
     if run.fits(@steps) and before.starts_in(run, state) {
-      @ends_in(run, after_branch(condition, if_true, if_false, state, run.stores))
+      @ends_in(before, run, after_branch(condition, if_true, if_false, state, run.stores))
     }
   }
 }
@@ -352,7 +366,7 @@ spec fn Lowering.has_inputs(self, fields: [Field]) -> Bool {
 spec fn Lowering.keeps_its_place(self, before: Lowering) -> Bool {
   @here.guard == before.here.guard
     and @here.has_left == before.here.has_left
-    and @exits == before.exits
+    and @has_exits_of(before)
     and @adds_no_effect_to(before)
 }
 
@@ -376,6 +390,36 @@ spec fn Lowering.enters(self, run: History, test: Test) -> Bool {
   holds(@here.guard, run.values) and run.passes(test)
 }
 
+spec fn Lowering.has_added_side(self, before: Lowering, test: Test, end: Point) -> Bool {
+  identical(@here, before.here)
+    and @keeps_marks_of(before)
+    and end.has_variables_of(@here)
+    and @here.has_variables_of(end)
+    and before.exits.is_prefix_of(@exits)
+    and @keeps_jumps_of(before)
+    and every run: History {
+      if run.fits(@steps) {
+        run.fits(before.steps)
+          and (before.enters(run, test)
+            or (not end.is_reached(run)
+              and @effects_in(run) == before.effects_in(run)
+              and @takes_no_jump(before, run)))
+          and @has_exited(run, before.exits.size)
+            == (before.enters(run, test) and not end.is_reached(run))
+      }
+    }
+}
+
+spec fn Lowering.side_ends_in(
+  self,
+  before: Lowering,
+  end: Point,
+  run: History,
+  state: State,
+) -> Bool {
+  end.matches(run, state) and @effects_in(run) == state.effects and @jumps_like(before, run, state)
+}
+
 spec fn Lowering.follows_side(
   self,
   before: Lowering,
@@ -383,33 +427,59 @@ spec fn Lowering.follows_side(
   statements: [Statement],
   end: Point,
 ) -> Bool {
-  identical(@here, before.here)
-    and @keeps_marks_of(before)
-    and end.has_variables_of(@here)
-    and @here.has_variables_of(end)
-    and before.exits.is_prefix_of(@exits)
+  @has_added_side(before, test, end) and every run: History, state: State {
+    if run.fits(@steps) and before.starts_in(run, state) and run.passes(test) {
+      @side_ends_in(before, end, run, after_block(statements, state, run.stores))
+    }
+  }
+}
+
+// A run gets here if it got to the end of either side, and then it has that side's variables.
+spec fn Lowering.has_met(
+  self,
+  before: Lowering,
+  one: Point,
+  other: Point,
+  first_exit: Size,
+) -> Bool {
+  @adds_no_effect_to(before)
+    and @has_exits_of(before)
+    and @here.has_variables_of(before.here)
     and every run: History {
-      if run.fits(@steps) {
-        run.fits(before.steps)
-          and (before.enters(run, test)
-            or (not end.is_reached(run) and @effects_in(run) == before.effects_in(run)))
-          and @has_exited(run, before.exits.size)
-            == (before.enters(run, test) and not end.is_reached(run))
+      if run.fits(@steps) and before.parts_ways(run, one, other, first_exit) {
+        @here.is_reached(run) == (one.is_reached(run) or other.is_reached(run))
       }
     }
-    and every run: History, state: State {
-      if run.fits(@steps) and before.starts_in(run, state) and run.passes(test) {
-        end.matches(run, after_block(statements, state, run.stores))
-          and @effects_in(run) == after_block(statements, state, run.stores).effects
+    and every run: History, variables: SpecMap<Text, Value> {
+      if run.fits(@steps)
+          and before.parts_ways(run, one, other, first_exit)
+          and ((one.is_reached(run) and one.binds(run, variables))
+            or (other.is_reached(run) and other.binds(run, variables))) {
+        @here.binds(run, variables)
       }
     }
+}
+
+// A run that gets here goes on to the end of one side or to one of these exits, and no other run
+// does.
+spec fn Lowering.parts_ways(
+  self,
+  run: History,
+  one: Point,
+  other: Point,
+  first_exit: Size,
+) -> Bool {
+  has_ended = one.is_reached(run) or other.is_reached(run)
+  not (one.is_reached(run) and other.is_reached(run))
+    and (holds(@here.guard, run.values) or not has_ended)
+    and @has_exited(run, first_exit) == (holds(@here.guard, run.values) and not has_ended)
 }
 
 // The guard now also says that none of these exits was taken.
 spec fn Lowering.avoids(self, before: Lowering, first_exit: Size, end: Int) -> Bool {
   identical(@here.bindings, before.here.bindings)
     and @here.has_left == before.here.has_left
-    and @exits == before.exits
+    and @has_exits_of(before)
     and @adds_no_effect_to(before)
     and every run: History {
       if run.fits(@steps) {
