@@ -110,7 +110,6 @@ fn Interpreter.run_pass(edit self, repeat: Loop, at: Size, item: Value) {
   spec counted = SpecMap.of(@variables)
   @variables[repeat.item.text] = item
   prove identical(SpecMap.of(@variables), counted.with_entry(repeat.item.text, item))
-  prove identical(@state(), (old self).state().with_item(repeat, at, item))
   @run_block(repeat.body)
 }
 

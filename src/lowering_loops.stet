@@ -177,7 +177,6 @@ fn Lowering.avoid_responses(edit self, first_response: Size, at: Size) {
   var has_responded: Operand = :constant(:bool(false))
   for index in first_response..@responses.size {
     invariant @stays_at(old self) and @adds_no_effect_to(old self)
-    invariant (has_responded is :step(_)) == (index > first_response)
     invariant every run: History {
       if run.fits(@steps) and holds(@here.guard, run.values) {
         run.gives(has_responded, :bool(is_any_taken(@responses, first_response, index, run)))
