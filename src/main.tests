@@ -2,6 +2,7 @@
 import server/scenarios { CommandResult, run_command, start_command, write_file }
 
 const article: Str = embed "../examples/article.handler"
+const cart_example: Str = embed "../examples/cart.handler"
 const login: Str = embed "../examples/login.handler"
 const upload: Str = embed "../examples/upload.handler"
 
@@ -89,7 +90,7 @@ test "a byte-order mark isn't counted as a column" with scenarios {
 }
 
 test "a program that has lost any one word is split or refused, with no panic" {
-  words = each(article, login, upload).split_text(" ")
+  words = each(article, cart_example, login, upload).split_text(" ")
   for lost in 0..words.size {
     source = parser.parse((words[..lost] + words[lost + 1..]).join(" ")) catch _ { continue }
     split = compiler.compile(source) catch _ { continue }
@@ -642,4 +643,20 @@ test "the edge can't see which pass had a central-only break" with scenarios {
       "6:5: this runs at the edge, so it can't depend on a central-only value",
     )
   })
+}
+
+test "the example's three loops take one trip, where a single loop takes one for each miss" {
+  expect trips(cart_example) == [0, 1, 0]
+
+  (start, some(rest)) = cart_example.cut_text("var cached") else panic("it has that variable")
+  single = `
+    var names = []
+    for id in ids max 20 {
+      let name = cache[id] ?? products[id]
+      cache[id] = name
+      names = append(names, name)
+    }
+    respond
+    `
+  expect trips(start + single + (rest.cut_text("respond").1 else "")) == [0, 2, 0]
 }

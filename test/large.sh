@@ -53,3 +53,23 @@ repeat 1000 'if x == nil { x = far[key] }' | expect_trips separate_fallbacks 0
   echo 'central let secret = "hush" if near[key] == nil { log(release(hash(secret))) x = far[x] }'
   repeat 500 'if x == "@" { respond 200, release(sign(secret, x)) }'
 } | expect_trips signed_routes 0
+
+# Loops at the highest limit, over a list that has that many items.
+items="let ids = split(\"$(repeat 199 'a,' | tr -d '\n')b\", \",\")"
+each='for at, id in ids max 200'
+echo "$items $each { x = x ++ (near[id] ?? far[id]) }" | expect_trips cached_items 1
+echo "$items $each { log(id) x = far[id] } audit(x)" | expect_trips alternating_items 200
+{
+  echo "$items $each {"
+  repeat 3 'if far[id] == "@" { respond 400, id } if at == 90@ { x = id break }'
+  echo '} audit(x)'
+} | expect_trips checked_items 1
+{
+  echo "$items"
+  repeat 5 "$each { if far[id] == key ++ at { respond 400, id } x = x ++ id } log(x)"
+} | expect_trips several_loops 5
+echo "$items central let hidden = copy(ids) var is_found = false
+  for id in hidden max 200 { if id == \"b\" { is_found = true break } } else {}
+  if release(is_found == true) { log(key) }" | expect_trips central_items 1
+echo 'for a in split(far[key], ",") max 10 { for b in split(a, ",") max 20 { x = x ++ far[b] } }' |
+  expect_trips nested_items 1
