@@ -383,6 +383,16 @@ test "a request whose loop ends at the origin doesn't go back to the edge for th
   expect trips(handler.replace("ITEMS", `split(first(pages[path], 0), ",")`)) == [1, 1, 1]
 }
 
+test "a list that's only central-only in other requests costs no trip for passes that aren't made" {
+  expect trips(`
+    var ids = []
+    if path == "/hot" { ids = split(keys[path], ",") }
+    for id in ids max 4 { audit(id) } else {}
+    respond 200, ""
+    `)
+    == [1, 0, 0]
+}
+
 test "a loop's marked calculations share the round trip of its effects" {
   expect trips(`
     var all = ""

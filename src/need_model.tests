@@ -197,7 +197,12 @@ fn Model.evaluate(edit self, expression: Expression, context: Context) -> Tracke
 
       given = [left] + arguments[1..].map(argument => @evaluate(argument, rest))
       made_in(rest, Tracked {
-        value: apply(function, given.map(tracked => tracked.value)),
+        // Values could grow without limit in the passes that are skipped.
+        value: if context.is_skipped {
+          :nil
+        } else {
+          apply(function, given.map(tracked => tracked.value))
+        },
         is_central: given.any(tracked => tracked.is_central),
         is_from_origin: if is_settled {
           left.is_from_origin
