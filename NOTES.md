@@ -5,6 +5,9 @@
   of the body, so the two limits aren't multiplied, and a `break` there leaves the loop around them both.
 - **May a loop over a public list leave out its `else` under a central-only condition?** No. The edge would
   have to respond there, so it's the same mistake as for a central-only list.
+- **Does a marked calculation's trip count as caused by a pass that isn't made?** Here it's the
+  calculation's own. It has one stage for all requests, so with a lower `max` it might have shared a
+  pass's trip. README.md's Limits has the cases.
 
 ## Rules that must always hold
 1. The split program gives the same response as the handler that I wrote.
@@ -69,6 +72,12 @@ And these were left to us:
   if the edge should only get it there.
 - Whatever is made under a central-only condition is central-only, even if it's released, and the edge
   can have no effect there.
+- A variable that's assigned in a loop which has a central-only `break` is central-only after the loop,
+  even with `max 1`.
+- In a handler with loops, an effect may wait past its earliest stage, so that a request which skips passes
+  needn't come back to the edge just to find the effect's condition or arguments.
+- Nothing can follow a `break` in its block. A handler still has to respond after a loop whose passes all
+  do, since the list may be empty.
 - A write that depends on a central-only value has to be to a `central` store.
 - A `var` can't be given a value of another type, unless it holds a plain `nil` at that point.
 - An `edge` variable's value can't release a central-only value, since the mark covers all of it.

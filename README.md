@@ -51,15 +51,64 @@ A file has its stores and actions, then the handler, then the sample requests. `
 | The same marks before `let` or `var` | Fixing where every calculation in the value runs, or making it central-only |
 | `~40`, `~2kb`, `~5mb`, `~1gb` | A rough size, after a type or as in `let x ~2kb = …`. The rest are estimated |
 | `store[key]`, `store[key] = …`, `action(…)`, `respond status, body` | Effects. Every path ends with a response |
-| `if … { } else if … { } else { }` | Branches. There are no loops |
+| `if … { } else if … { } else { }` | Branches |
+| `for at, id in ids max 20 { … } else { … }`, `break` | Loops. `at,` and the `else` may be left out |
 | `release(…)` | Letting the edge have a comparison, `contains`, `starts_with`, `hash` or `sign` of central-only values |
 
-The types are `text`, `int` and `bool`, and any value may be `nil`. Texts have the escapes `\n`, `\"`,
-`\\` and `\u{e9}`, and texts side by side are joined. From weakest to tightest, the operators are
+The types are `text`, `int`, `bool` and `list`, and any value may be `nil`. Texts have the escapes `\n`,
+`\"`, `\\` and `\u{e9}`, and texts side by side are joined. From weakest to tightest, the operators are
 `or`, `and`, `not`, `== != < <= > >=`, `??` (if nil), `++` (join), `+ -` and `* / %`. The functions are
 `length(t)`, `lower(t)`, `upper(t)`, `int(t)`, `first(t, n)`, `count(t, part)`, `contains(t, part)`,
 `starts_with(t, part)`, `before(t, part)`, `after(t, part)`, `replace(t, part, new)`, `copy(x)`,
 `hash(t)` (SHA-256) and `sign(key, t)` (HMAC).
+
+## Lists and loops
+
+A list's items are texts or nil, and its rough size is the whole list's. A literal holds only literals,
+as in `[]` or `["a", nil]`. `==` and `!=` compare the items, and `++` of a list is a mistake.
+
+| Function | Gives |
+|-|-|
+| `split(t, part)` | The pieces, with any empty ones. An empty part gives nil, and otherwise an empty text gives `[]` |
+| `join(list, part)` | One text, or nil if any item is nil |
+| `size(list)` | The number of items |
+| `item(list, n)` | An item, counting from 0, or nil outside the list |
+| `append(list, t)` | A longer list, even if t is nil |
+
+Any other nil argument gives nil, and none of these can be released.
+
+- A loop works out its list once, and gives each item a pass, in order. `at` counts from 0. Neither name
+  can be assigned, or used outside the body. A nil list counts as empty.
+- A list that's longer than `max` gets no pass, and the `else` runs. Leaving that out means
+  `else { respond 500, "too many items" }`.
+- `break` leaves the innermost loop whose body holds it.
+- `max` is a literal from 1 to 200, and the limits of nested loops may multiply to at most 200.
+- The length of a central-only list is central-only too. So its loop and the `else`, which you have to
+  write, are under a central-only condition. A `break` under such a condition puts the rest of the loop
+  under it, later passes included.
+
+A loop's passes share one round trip if it uses no `edge` variable and has no edge effect but `respond`.
+A pass that a request doesn't make causes no round trip, and nothing is sent for it, so `max` can be
+generous. Limits has the exceptions for marked calculations.
+
+This is the handler of examples/cart.handler:
+
+    let ids = split(query, ",")
+    var cached = []
+    for id in ids max 20 { cached = append(cached, cache[id]) }
+
+    var names = []
+    for at, id in ids max 20 { names = append(names, item(cached, at) ?? products[id]) }
+
+    for at, id in ids max 20 {
+      if item(cached, at) == nil { cache[id] = item(names, at) }
+    }
+    respond 200, join(names, ", ")
+
+It has three loops because reads and writes are effects, which edgesplit never reorders. One loop of
+`cache[id] ?? products[id]` would have to come back to the edge after each miss, to read the cache for the
+next item, and so takes a trip for each miss. Here the first loop reads the cache, the second has no
+effect at the edge and so fetches all the misses in one trip, and the third fills the cache afterward.
 
 ## Reading the halves
 
@@ -68,7 +117,10 @@ sends all that's queued as one message, and the other half carries on at stage n
 hand over is followed by its own half's next one. Each half keeps its variables for the whole request.
 `respond` ends the request, so no line after it runs.
 
-A line of the handler can appear in more than one place, for two reasons. In both, the edge sets
+A loop is spelled out, with each pass inside the condition `more` of the one before. After the passes, a
+run of `if`s gives each variable the value that it had where the loop ended.
+
+A line of the handler can appear in more than one place for two other reasons. In both, the edge sets
 `is_alone` to false when it comes to something that needs the origin.
 
 - Where branches meet, one of the origin's stages may have calculations for requests that have nothing
@@ -89,7 +141,7 @@ For any handler that's parsed and passes those checks, any request and any conte
 
 - They have the effects that the handler's text gives, with the same values and in the same order.
   That includes the response, and doesn't rest on the sample requests. src/meaning.stet says what the
-  text means.
+  text means, loops included: either each item gets its pass, until a `break` or a response, or none does.
 - Neither reads a value that it hasn't computed or received.
 - No message is sent after the response.
 - A request has no messages at all, unless one of its effects is at the origin, or it has an effect or
@@ -100,7 +152,7 @@ For any handler that's parsed and passes those checks, any request and any conte
   comparison or digest, under no such condition.
 - If only the `central` stores hold something else, and the released values come out the same, then so
   do all the messages and all the effects at the edge. So does what the other stores then hold for the
-  next request.
+  next request. That covers how many items a central store's list has.
 - A marked step only runs in its half, and each effect is marked for the half where its store or action
   was declared. The exception is a calculation that the author didn't mark, and that only has a mark
   since it may use a central-only value. The edge may work that out in a request where it uses none.
@@ -114,18 +166,21 @@ the rule that no message carries it.
 The proofs are about runs that finish, and say nothing of how long the origin takes to reply. These
 are **only tested**, mostly on random handlers that use every part of the language:
 
-- Parsing, loading the stores' sample contents, and what each calculation gives. The proofs use the
-  same calculations on both sides.
+- Parsing, which includes filling in a loop's usual `else`, loading the stores' sample contents, and
+  what each calculation gives. The proofs use the same calculations on both sides.
 - That a request only releases the values of the `release(…)`s that its text gets to, and which
   functions can be released. The proofs let off whatever the steps release.
 - That a request's steps only need the origin if the handler's text does, which a model works out from
-  the text. Also that the exception for marks takes in nothing that's under a central-only condition.
+  the text. Also that the exception for marks takes in nothing that's under a central-only condition,
+  apart from whether a loop has another item.
 - That a request which needs the origin makes no more trips for the edge's copies, and that a page of
   cached parts takes one for each miss.
+- The round trips of loops. With no marked or central-only calculation, each run of effects at the origin
+  is one trip. A few examples cover marked ones, and the bytes.
 - That each value has the type that the compiler gives it, and the estimates of sizes.
 - That every handler without a mistake is accepted, and passes the checks.
 - That the printed halves are the ones that are run. A test runs their text.
-- That each effect gets its earliest stage, with or without branches, and that sizes never change a
+- That each effect gets its earliest stage in a handler with no loops, and that sizes never change a
   request's round trips. NOTES.md says when a marked calculation may delay an effect.
 - That a handler with no branches gets the fewest estimated bytes for those stages. With branches, the
   search is compared with every placement that takes no request out of its way. A condition may be
@@ -141,8 +196,12 @@ are **only tested**, mostly on random handlers that use every part of the langua
     for anything. To avoid that, write it again in each branch that needs it, and write
     `if a { if keys[k] == nil { … } }` in place of `a and keys[k] == nil`.
   - It comes back to the edge, between two effects at the origin, for a calculation or a condition that
-    waits on another branch's effect at the edge. The origin never stands in for the edge.
+    waits on another branch's effect at the edge. The origin never stands in for the edge. A handler with
+    loops avoids this, by putting such calculations in a stage of the origin's, which may send more bytes.
   - A marked calculation waits for its branch's condition, as NOTES.md says.
+  - A marked or central-only calculation has one stage too, which has to suit all of a loop's passes. If
+    the loop has effects at the edge, or the calculation is written outside it, a request that makes fewer
+    passes may take a trip for it that it would otherwise have shared.
 - The cut counts every branch as if it ran, and doesn't count what the edge is sent for its copies.
 - If the cheapest cut would need another stage, the compiler searches for the cheapest that doesn't,
   and settles for the best that it has after 200 cuts.
@@ -150,6 +209,10 @@ are **only tested**, mostly on random handlers that use every part of the langua
   responses, nested `if`s or reads in one chain of `and`, `or` or `??`: 500 take under a second, and
   2,000 from 10 to 45 seconds. If each nested `if` holds an early response, so does memory: 200 levels
   take up to 500 MB.
+- Each pass of a loop counts as a nested `if`, and so does each `break` or `respond` in it. The halves grow
+  with the square of `max`: the cart's are 50 kB, and 3 MB with `max 200`, which takes under a second.
+- A size is estimated for each pass, so one that doubles, as in `s = before(s, id) ++ after(s, id)`, can
+  pass the limit of 2^56 bytes. Give such a variable a size.
 
 To read the code, start at src/compiler.stet, which lists the passes. The checks are in
 src/rearrangement.stet, src/marks.stet, src/plan.stet and src/need.stet. The main claims are in

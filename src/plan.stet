@@ -215,7 +215,7 @@ pub fn Plan.keeps_its_turn(self, id: Id) -> Bool {
 }
 
 // Whether the two guards can't both hold: they take different sides of an `if`, or the later one
-// tests that the handler didn't respond in a block that the earlier one is in.
+// tests that the handler didn't respond or break in a block that the earlier one is in.
 fn excludes(steps: [Step], earlier: [Test], later: [Test]) -> Bool {
   // Guards nearly always part ways near the end of the earlier one, so the search starts there.
   end = min(earlier.size, later.size)
