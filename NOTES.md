@@ -1,13 +1,14 @@
 # Notes
 
 ## Open questions about the spec
-- **Is a loop in another loop's `else` nested in it?** Not here. An `else` runs at most once and isn't part
-  of the body, so the two limits aren't multiplied, and a `break` there leaves the loop around them both.
-- **May a loop over a public list leave out its `else` under a central-only condition?** No. The edge would
-  have to respond there, so it's the same mistake as for a central-only list.
-- **Does a marked calculation's trip count as caused by a pass that isn't made?** Here it's the
-  calculation's own. It has one stage for all requests, so with a lower `max` it might have shared a
-  pass's trip. README.md's Limits has the cases.
+- **What does `release(mask(t))` give if the mask would hide nothing?** By the ticket's words, the mask of
+  the PIN "1234" is "1234", and releasing that would break rule 4. So there it gives all stars, "****".
+  That's for a t of up to four characters, or with only stars before its last four. It goes by the
+  `release`, even if t is public, so that no mark changes what a handler gives. Any other `mask` is as the
+  ticket says.
+- **Should a released mask be limited to a value as it's stored?** It isn't here. So
+  `release(mask("PIN " ++ pins[user]))` shows a whole PIN, and `release(mask(first(card, 8)))` shows four
+  more digits of a card. We count that as what a release gives away, which the author answers for.
 
 ## Rules that must always hold
 1. The split program gives the same response as the handler that I wrote.
@@ -56,6 +57,13 @@ The owner has settled these:
   `respond`. A pass that a request doesn't make causes no round trip. A loop of
   `cache[id] ?? products[id]` takes at most one for each miss, and none if all hit.
 - The halves may spell out each pass of a loop.
+- A loop in another loop's `else` isn't nested in it. The two limits aren't multiplied, and a `break` there
+  leaves the loop around them both.
+- A loop over a public list can't leave out its `else` under a central-only condition.
+- A marked calculation's trip is its own, and isn't caused by a pass that isn't made, though with a lower
+  `max` it might have shared a pass's trip.
+- `mask(t)` has a `*` for each character of t but the last four, and t's rough size. It can be released,
+  in no more round trips than a `hash`. Its name isn't reserved.
 
 And these were left to us:
 - No calculation fails. Division by zero, overflow, a search for an empty part (other than by
@@ -65,7 +73,7 @@ And these were left to us:
   answer. The result then isn't calculated from that side, so it doesn't need the origin for it.
 - A missing key, or a field that a request leaves out, is nil. Nothing is kept under a nil key.
 - Each sample request sees the writes of the ones before it.
-- `length` and `first` count characters. `lower` and `upper` change only ASCII letters.
+- `length`, `first` and `mask` count characters. `lower` and `upper` change only ASCII letters.
 - A variable can't hide another. A calculation that nothing uses is dropped, even if it's marked.
 - A marked calculation that only one branch uses may run, and be sent, before that branch is chosen, if
   that saves a stage. It never leaves an `if` that it's written in, so put a `release` inside the branch
