@@ -4,9 +4,10 @@ import ./machine
 import ./messages
 import ./parser
 import ./placement
-import ./plan { Split }
+import ./plan { Split, Stage }
 import ./random_programs { random_program }
-import ./stage_model { earliest_stages, stages_of_effects }
+import ./samples { program_with }
+import ./stage_model { earliest_stages, is_on_the_way, stages_of_effects }
 import ./syntax { Source }
 import ./unsplit
 
@@ -37,15 +38,35 @@ test "narrowing changes no effect" {
   }
 }
 
-// It may do so to keep other requests from the origin, but none of these handlers calls for that.
-test "narrowing delays no effect" {
+// For each effect, whether it waits for a marked calculation whose earliest stage is out of its
+// way.
+fn waits_for_detour(steps: [Step], stages: [Stage]) -> List<Bool> {
+  effect_stages = stages_of_effects(steps, stages)
+  var waits = List<Bool>(), of_effects = List<Bool>()
+  for id, step in steps {
+    var does_wait = step.follows.any(earlier => waits[earlier])
+      or (step.mark is not none and not is_on_the_way(steps, effect_stages, step, stages[id]))
+    step.each_use((used, _) => if waits[used] { does_wait = true })
+    waits.push(does_wait)
+    if step.is_effect() { of_effects.push(does_wait) }
+  }
+
+  of_effects
+}
+
+test "narrowing delays no effect, except to keep requests from going out of their way" {
   set_time_limit(120s)
   for seed in 0..2000 {
     source = parser.parse(random_program(seed))
     lowered = lowering.lower(source)
     narrowed = narrow(lowered)
-    expect stages_of_effects(narrowed, earliest_stages(source.handler, narrowed))
-      == stages_of_effects(lowered, earliest_stages(source.handler, lowered))
+    earliest = earliest_stages(source.handler, lowered)
+    before = stages_of_effects(lowered, earliest)
+    after = stages_of_effects(narrowed, earliest_stages(source.handler, narrowed))
+    expect after.size == before.size
+    for at, may_be_later in waits_for_detour(lowered, earliest) {
+      expect after[at] == before[at] or (may_be_later and after[at] > before[at])
+    }
   }
 }
 
@@ -60,6 +81,18 @@ fn round_trips(source: Source, steps: [Step]) -> List<Int> {
   }
 
   trips
+}
+
+// Had x run in the audit's stage, a hit would have made a second trip for it.
+test "a marked calculation waits for its condition, if only some requests visit a sooner stage" {
+  source = parser.parse(program_with(`
+    edge let page = upper(pages[path])
+    origin let x = lower(page)
+    if path == "/none" { log(page) audit(path) }
+    if cache[path] != nil { respond 200, "hit" }
+    respond 200, x
+    `))
+  expect round_trips(source, narrow(lowering.lower(source))) == [1, 2, 3]
 }
 
 // An effect that comes sooner needs its condition sooner. Where branches meet, that can cost
