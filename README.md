@@ -60,7 +60,9 @@ The types are `text`, `int`, `bool` and `list`, and any value may be `nil`. Text
 `or`, `and`, `not`, `== != < <= > >=`, `??` (if nil), `++` (join), `+ -` and `* / %`. The functions are
 `length(t)`, `lower(t)`, `upper(t)`, `int(t)`, `first(t, n)`, `count(t, part)`, `contains(t, part)`,
 `starts_with(t, part)`, `before(t, part)`, `after(t, part)`, `replace(t, part, new)`, `copy(x)`,
-`hash(t)` (SHA-256) and `sign(key, t)` (HMAC).
+`mask(t)`, `hash(t)` (SHA-256) and `sign(key, t)` (HMAC).
+
+`mask(t)` puts a `*` in place of each character but the last four, so `mask("555-0142")` is "****0142".
 
 ## Lists and loops
 

@@ -660,3 +660,114 @@ test "the example's three loops take one trip, where a single loop takes one for
     `
   expect trips(start + single + (rest.cut_text("respond").1 else "")) == [0, 2, 0]
 }
+
+// ## Masks
+
+test "a mask counts characters as length does, and takes no round trip" with scenarios {
+  handler = `
+    edge action log(text)
+
+    handler(number: text ~20) {
+      log(mask(number))
+      respond 200, "length " ++ (length(mask(number)) ?? 0)
+    }
+
+    request(number: "4242424242424242")
+    request(number: "12345")
+    request(number: "555-0142")
+    request(number: "4000 0566 55 56")
+    request(number: "Zoë Müller-Süß")
+    request()
+    `
+  printed = `
+    request 1 (number: "4242424242424242")
+      log("************4242")
+      respond 200, "length 16"
+
+    request 2 (number: "12345")
+      log("*2345")
+      respond 200, "length 5"
+
+    request 3 (number: "555-0142")
+      log("****0142")
+      respond 200, "length 8"
+
+    request 4 (number: "4000 0566 55 56")
+      log("***********5 56")
+      respond 200, "length 15"
+
+    request 5 (number: "Zoë Müller-Süß")
+      log("**********-Süß")
+      respond 200, "length 14"
+
+    request 6 (number: nil)
+      log(nil)
+      respond 200, "length 0"
+
+    request  round trips  bytes to origin  bytes to edge  response
+    1                  0                0              0  200 "length 16"
+    2                  0                0              0  200 "length 5"
+    3                  0                0              0  200 "length 8"
+    4                  0                0              0  200 "length 15"
+    5                  0                0              0  200 "length 14"
+    6                  0                0              0  200 "length 0"
+    total              0                0              0
+    `
+  with_tool(() => expect_report(handler, printed, options: "--trace"))
+}
+
+test "a variable or an action can be called mask too" with scenarios {
+  handler = `
+    edge store phones: text ~12 { "ann": "555-0142", "bob": "020 7946 0958" }
+    edge action mask(text)
+
+    handler(users: text ~40) {
+      var shown = []
+      for user in split(users, ",") max 5 {
+        let mask = mask(phones[user]) ?? "none"
+        mask(mask)
+        shown = append(shown, mask)
+      }
+      respond 200, join(shown, ", ")
+    }
+
+    request(users: "bob,cy,ann")
+    `
+  printed = `
+    request 1 (users: "bob,cy,ann")
+      phones["bob"]
+      mask("*********0958")
+      phones["cy"]
+      mask("none")
+      phones["ann"]
+      mask("****0142")
+      respond 200, "*********0958, none, ****0142"
+
+    request  round trips  bytes to origin  bytes to edge  response
+    1                  0                0              0  200 "*********0958, none, ****0142"
+    total              0                0              0
+    `
+  with_tool(() => expect_report(handler, printed, options: "--trace"))
+}
+
+// A handler that responds with this expression, which starts at 4:16.
+fn card_page(body: Str) -> Text {
+  `
+    central store cards: text ~16 { "ann": "4242424242424242" }
+
+    handler(user: text ~20) {
+      respond 200, BODY
+    }
+    `.replace("BODY", body)
+}
+
+test "a mask takes one text, and is central-only if that is" with scenarios {
+  with_tool(() => {
+    expect_mistake(card_page("mask(4242424242)"), "4:21: expected text, but this is int")
+    expect_mistake(card_page("mask(user, 4)"), "4:16: expected 1 argument, but this has 2")
+    expect_mistake(
+      card_page("mask(cards[user])"),
+      "4:3: this runs at the edge, so it can't depend on a central-only value",
+    )
+  })
+}

@@ -99,6 +99,7 @@ const text_templates: [Str] = [
   "before(T, T)",
   "after(T, T)",
   "replace(T, T, T)",
+  "mask(T)",
   "hash(T)",
   "sign(T, T)",
   "release(hash(T))",

@@ -49,6 +49,7 @@ test "a text's size follows from its parts" {
   expect estimate(page, :calculate(:join, [:step(0), :constant(:text("abc"))]), :text) == 5003
   expect estimate(page, :calculate(:first, [:step(0), :constant(:int(80))]), :text) == 80
   expect estimate(page, :calculate(:upper, [:step(0)]), :text) == 5000
+  expect estimate(page, :calculate(:mask, [:step(0)]), :text) == 5000
   expect estimate(page, :calculate(:hash, [:step(0)]), :text) == 64
   expect estimate(page, :calculate(:length, [:step(0)]), :int) == 4
 }

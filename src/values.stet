@@ -106,6 +106,7 @@ pub table Function | spelling: Str | notation: Notation | parameters: [Type] | g
   before      | "before"      | :call      | [:text, :text]        | :text | false
   after       | "after"       | :call      | [:text, :text]        | :text | false
   replace     | "replace"     | :call      | [:text, :text, :text] | :text | false
+  mask        | "mask"        | :call      | [:text]               | :text | false
   hash        | "hash"        | :call      | [:text]               | :text | true
   sign        | "sign"        | :call      | [:text, :text]        | :text | true
   split       | "split"       | :call      | [:text, :text]        | :list | false
@@ -164,6 +165,7 @@ pub fn calculate(function: Function, arguments: [Value]) -> Value? {
     (:after, [:text(text), :text(part)]) if part != "" => :text(try text.cut_text(part).1)
     (:replace, [:text(text), :text(part), :text(new)]) if part != "" =>
       :text(text.replace(part, new))
+    (:mask, [:text(text)]) => :text(masked(text))
     (:hash, [:text(text)]) => :text(codec.hex(sha256.sha256(text)))
     (:sign, [:text(key), :text(text)]) => :text(codec.hex(sha256.hmac_bytes(key, text)))
     (:split, [:text(text), :text(part)]) if part != "" => :list(pieces_of(text, part))
@@ -174,6 +176,13 @@ pub fn calculate(function: Function, arguments: [Value]) -> Value? {
     (:append, [:list(items), :nil]) => :list(items + [none])
     else => none
   }
+}
+
+const unmasked_characters = 4
+
+fn masked(text: Str) -> Text {
+  hidden = text.first_chars(text.char_count() - unmasked_characters)
+  "*".repeat(hidden.char_count()) + text[hidden.size..]
 }
 
 fn pieces_of(text: Str, part: Str) -> List<Text?> {

@@ -51,6 +51,22 @@ test "texts" {
   expect not on_texts(:starts_with, ["abc", "b"]).is_true()
 }
 
+test "a mask has a star for each character but the last four" (text: Text) {
+  characters = text.char_list()
+  var expected = ""
+  for at, character in characters {
+    expected.push_char(if characters.size - at > 4 { '*' } else { character })
+  }
+
+  expect on_texts(:mask, [text]) == :text(expected)
+}
+
+test "so it leaves a short text as it is, and nil gives nil" {
+  short = each("", "7", "1234", "Süßé")
+  expect on_texts(:mask, [short]) == :text(short)
+  expect apply(:mask, [:nil]) == :nil
+}
+
 test "digests match FIPS 180 and RFC 4231" {
   expect on_texts(:hash, ["abc"])
     == :text("ba7816bf8f01cfea414140de5dae2223b00361a396177a9cb410ff61f20015ad")
