@@ -53,7 +53,7 @@ A file has its stores and actions, then the handler, then the sample requests. `
 | `store[key]`, `store[key] = …`, `action(…)`, `respond status, body` | Effects. Every path ends with a response |
 | `if … { } else if … { } else { }` | Branches |
 | `for at, id in ids max 20 { … } else { … }`, `break` | Loops. `at,` and the `else` may be left out |
-| `release(…)` | Letting the edge have a comparison, `contains`, `starts_with`, `hash` or `sign` of central-only values |
+| `release(…)` | Letting the edge have a comparison, `contains`, `starts_with`, `hash`, `sign` or `mask` of central-only values |
 
 The types are `text`, `int`, `bool` and `list`, and any value may be `nil`. Texts have the escapes `\n`,
 `\"`, `\\` and `\u{e9}`, and texts side by side are joined. From weakest to tightest, the operators are
@@ -63,6 +63,10 @@ The types are `text`, `int`, `bool` and `list`, and any value may be `nil`. Text
 `mask(t)`, `hash(t)` (SHA-256) and `sign(key, t)` (HMAC).
 
 `mask(t)` puts a `*` in place of each character but the last four, so `mask("555-0142")` is "****0142".
+It counts characters as `length` does, and leaves a text of four or fewer as it is. But a central-only value
+never goes to the edge, so **`release(mask(t))` is all stars if the mask would hide nothing**: the PIN "1234"
+gives "****". The halves keep that `release`, to show which is meant. Otherwise the edge learns t's length
+and its last four characters, whatever you made t from, so `release(mask("PIN " ++ pin))` does show the PIN.
 
 ## Lists and loops
 
@@ -151,7 +155,7 @@ For any handler that's parsed and passes those checks, any request and any conte
   that exactly.
 - No message carries the value of a central-only step. Every read of a `central` store is such a step,
   and so is every step that uses one, or runs under such a condition. The one exception is a released
-  comparison or digest, under no such condition.
+  comparison, digest or mask, under no such condition.
 - If only the `central` stores hold something else, and the released values come out the same, then so
   do all the messages and all the effects at the edge. So does what the other stores then hold for the
   next request. That covers how many items a central store's list has.
@@ -164,6 +168,10 @@ given, and `central` on its reads too, and that a `central` variable is never ju
 one that isn't central-only. That the marks survive the moves is checked on every run. The proof
 about what the stores hold doesn't speak of a secret that starts in a `central` variable, which has
 the rule that no message carries it.
+
+A released mask is **proved** never to be the text that it masks, unless that's empty or only stars, and to be
+the same as a plain `mask` wherever that hides something. Which characters it hides, and that the parser
+reads `release(mask(t))` as such a mask, are only tested.
 
 The proofs are about runs that finish, and say nothing of how long the origin takes to reply. These
 are **only tested**, mostly on random handlers that use every part of the language:

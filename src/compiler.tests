@@ -33,6 +33,7 @@ fn messages_to_edge(program: Str) -> List<Message> {
     .filter(message => site_of(message.stage) == :edge)
 }
 
+// A released mask could show one at the end of a longer text, as NOTES.md says, but none here does.
 test "a random handler is split, does the same, and sends the edge no central-only text" {
   set_time_limit(120s)
   for message in messages_to_edge(random_program(each(0..600), Shape {
@@ -134,6 +135,33 @@ test "a calculation at the edge can be used under a central-only condition" {
 
 // The round trips for a page that's cached, one that's at the origin, and one that's nowhere.
 fn trips(body: Str) -> List<Int> { runs_of(program_with(body)).map(run => run.round_trips()) }
+
+test "releasing a mask takes the round trips that releasing a hash does" {
+  set_time_limit(120s)
+  var compared = 0
+  for seed in 0..1500 {
+    // With no writes and no two secrets compared, a mask and a hash lead to the same branches.
+    hashing = meeting_branches(seed)
+    if ["] = ", " and ", " or "].any(part => hashing.contains(part)) { continue }
+    if not hashing.contains("release(hash(") { continue }
+
+    masking = hashing.replace("release(hash(", "release(mask(")
+    expect runs_of(masking).map(run => run.round_trips())
+      == runs_of(hashing).map(run => run.round_trips())
+    _ = expect_no_needless_trip(masking)
+    compared += 1
+  }
+
+  expect compared > 200
+}
+
+test "a released mask is the same whichever half works it out" {
+  runs = runs_of(
+    program_with(`respond 200, release(mask(first(cache[path], 4) ?? first(keys["/hot"], 3)))`)
+  )
+  expect runs.map(run => (run.round_trips(), run.effects.last()?.values[1].literal()))
+    == [(0, `"****"`), (1, `"***"`), (1, `"***"`)]
+}
 
 test "a request only goes to the origin if it has something to do there" {
   expect trips(`respond 200, path`) == [0, 0, 0]

@@ -172,7 +172,9 @@ fn parse_operand(edit input: Scanner) -> Expression {
 
   if eat(edit input, "release") {
     require_token(edit input, "(")
-    return expression_of(:release(parse_enclosed(edit input, ")")), at)
+    var inner = parse_enclosed(edit input, ")")
+    if edit inner.form is :apply(function, _) and function == :mask { function = :safe_mask }
+    return expression_of(:release(inner), at)
   }
 
   name = parse_name(edit input, "a value")
@@ -182,6 +184,7 @@ fn parse_operand(edit input: Scanner) -> Expression {
 
   if not eat(edit input, "(") { return expression_of(:variable(name), at) }
 
+  // The table lists `mask` before `safe_mask`, which has the same spelling.
   function = Function.all.first_where(known => known.spelling == name.text)
     else fail Mistake { at, message: "there's no function called `{name.text}`" }
 

@@ -156,7 +156,10 @@ fn Printer.operand(self, operand: Operand, weakest: Int = 0) -> Text {
 fn Printer.calculation(self, function: Function, operands: [Operand], weakest: Int) -> Text {
   spelling = function.spelling
   (precedence, text) = match function.notation {
-    :call => return "{spelling}({operands.map(operand => @operand(operand)).join(", ")})"
+    :call => {
+      call = "{spelling}({operands.map(operand => @operand(operand)).join(", ")})"
+      return if function == :safe_mask { "release({call})" } else { call }
+    }
     :prefix(own) => (own, "{spelling} {@operand(operands[0], own)}")
     :infix(own) => (own, "{@operand(operands[0], own)} {spelling} {@operand(operands[1], own + 1)}")
   }

@@ -144,7 +144,10 @@ fn Reader.evaluate(edit self, expression: Expression, stores: Stores) -> Value {
     :literal(value) => value
     :variable(name) => @here[name.text]
     :read(store, key) => @perform(:read(store.text), [key], stores)
-    :release(_) => panic("a half releases nothing")
+    :release(inner) => {
+      expect inner.form is :apply(:safe_mask, _)
+      @evaluate(inner, stores)
+    }
     :apply(function, arguments) => {
       first = @evaluate(arguments[0], stores)
       if function.is_settled_by(first) { return first }

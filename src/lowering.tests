@@ -99,7 +99,7 @@ test "a list isn't a text, and none of its functions can be released" {
   expect refusal("let a = size(path)") == "expected list, but this is text"
   inner = each(`split(path, "")`, `join([], "")`, "size([])", "item([], 0)", `append([], "")`)
   expect refusal("let a = release({inner})")
-    == "only a comparison, a `hash` or a `sign` can be released"
+    == "only a comparison, a `hash`, a `sign` or a `mask` can be released"
 }
 
 test "a copy has the type and the size of its argument" {
@@ -151,6 +151,7 @@ test "nothing that depends on a central-only value reaches the edge or a public 
     `central var s = nil s = pages[path]`,
     `let s = upper(keys[path]) ++ ""`,
     "let s = hash(keys[path])",
+    "let s = mask(keys[path])",
     "let s = pages[keys[path]]",
     "let s = cache[path] ?? keys[path]",
     `var s = "" if n > 0 { s = keys[path] }`,
@@ -166,6 +167,7 @@ test "nothing that depends on a central-only value reaches the edge or a public 
     `if s == "" { log("") }`,
     `if n > 0 { respond 200, s }`,
     "edge let a = release(hash(s))",
+    "edge let a = release(mask(s))",
   ] {
     expect refusal("{secret} {leak}")
       == "this runs at the edge, so it can't depend on a central-only value"
@@ -185,17 +187,20 @@ test "nothing that depends on a central-only value reaches the edge or a public 
   }
 }
 
-test "only a comparison or a digest is released, and it's made at the origin" {
+test "only a comparison, a digest or a mask is released, and it's made at the origin" {
   expect named("let a = release(keys[path] == path)", "a").mark == :origin
+  expect named("let a = release(mask(keys[path]))", "a").mark == :origin
+  expect named("let a = release(mask(pages[path]))", "a").size == 5000
   for inner in [
     "keys[path]",
     `keys[path] ++ ""`,
     "copy(keys[path])",
     "first(keys[path], 9)",
+    "lower(mask(keys[path]))",
     `keys[path] ?? ""`,
   ] {
     expect refusal("log(release({inner}))")
-      == "only a comparison, a `hash` or a `sign` can be released"
+      == "only a comparison, a `hash`, a `sign` or a `mask` can be released"
   }
 }
 

@@ -82,12 +82,17 @@ fn Lowering.mark_of_read(self, store_mark: Mark, name: Name) -> Mark {
   :central
 }
 
-// Lets the edge have the result of a comparison or a digest, though it's made at the origin.
+// Lets the edge have the result of a comparison, a digest or a mask, though it's made at the
+// origin.
 fn Lowering.add_release(edit self, inner: Expression, at: Size) -> Id {
   claim if succeeds { @computes(old self, inner, :step(result)) }
   claim if succeeds { @marks_new_steps(old self) }
 
-  refusal = Mistake { at, message: "only a comparison, a `hash` or a `sign` can be released" }
+  refusal = Mistake {
+    at,
+    message: "only a comparison, a `hash`, a `sign` or a `mask` can be released",
+  }
+
   :apply(function, arguments) = inner.form else fail refusal
   if not function.can_release { fail refusal }
 

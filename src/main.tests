@@ -771,3 +771,72 @@ test "a mask takes one text, and is central-only if that is" with scenarios {
     )
   })
 }
+
+test "the edge gets the released mask of a card's number in one round trip" with scenarios {
+  handler = `
+    central store cards: text ~16 { "ann": "4242424242424242", "bob": "378282246310005" }
+
+    handler(user: text ~20) {
+      if user == nil { respond 401, "sign in" }
+      let shown = release(mask(cards[user]))
+      respond 200, "we'll charge " ++ (shown ?? "no card")
+    }
+
+    request(user: "ann")
+    request(user: "bob")
+    request(user: "cy")
+    request()
+    `
+  printed = `
+    request  round trips  bytes to origin  bytes to edge  response
+    1                  1               18             25  200 "we'll charge ************4242"
+    2                  1               18             24  200 "we'll charge ***********0005"
+    3                  1               17              8  200 "we'll charge no card"
+    4                  0                0              0  401 "sign in"
+    total              3               53             57
+    `
+  with_tool(() => expect_report(handler, printed))
+}
+
+test "the mistake that lists what can be released names mask" with scenarios {
+  with_tool(() => {
+    expect_mistake(
+      card_page("release(first(cards[user], 6))"),
+      "4:16: only a comparison, a `hash`, a `sign` or a `mask` can be released",
+    )
+  })
+}
+
+const pins = `
+  central store mask: text ~4 { "ann": "7391" }
+  central action check(text)
+
+  handler(user: text ~20) {
+    let pin = mask[user]
+    check(mask(pin))
+    let shown = release(mask(pin))
+    respond 200, shown
+  }
+
+  request(user: "ann")
+  `
+
+test "a PIN's released mask is all stars, though the origin's own is the PIN" with scenarios {
+  printed = `
+    request 1 (user: "ann")
+      == edge to origin, 12 bytes: user = "ann"
+      mask["ann"]
+      check("7391")
+      == origin to edge, 13 bytes: shown = "****"
+      respond 200, "****"
+
+    request  round trips  bytes to origin  bytes to edge  response
+    1                  1               12             13  200 "****"
+    total              1               12             13
+    `
+  with_tool(() => {
+    expect_report(pins, printed, options: "--trace")
+    origin = run_command("- --only origin", input: pins).stdout
+    expect origin.contains("check(mask(pin))") and origin.contains("shown = release(mask(pin))")
+  })
+}

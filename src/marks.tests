@@ -31,13 +31,14 @@ test "a lost mark is noticed, however the value depends on a central-only one" {
   expect notices(body, step => step.mark = each<Mark?>(none, :origin, :edge))
 }
 
-test "only a comparison or a digest passes as released, at the origin and under public conditions" {
+test "only what can be released passes as that, at the origin and under public conditions" {
   release = "let x = release(hash(keys[path])) log(x)"
   expect notices(release, step => step.is_released = false)
   expect notices(release, step => step.mark = each<Mark?>(none, :edge))
 
   body = each(
     "let x = upper(keys[path]) audit(x)",
+    "let x = mask(keys[path]) audit(x)",
     "let x = pages[keys[path]] audit(x)",
     `if keys[path] == "" { let x = hash(path) audit(x) }`,
   )

@@ -102,6 +102,7 @@ const text_templates: [Str] = [
   "mask(T)",
   "hash(T)",
   "sign(T, T)",
+  "release(mask(T))",
   "release(hash(T))",
   "release(sign(T, T))",
 ]
@@ -206,11 +207,11 @@ fn Writer.expression(edit self, holds: Type, depth: Int, may_be_central: Bool) -
   template = @template(holds, may_be_central)
   is_release = template.starts_with("release")
   can_skip_a_read = depth > 1 and [" ?? ", " and ", " or "].any(word => template.contains(word))
-  is_refused = (is_release and (@is_at_edge or not @shape.has_releases))
-    or (can_skip_a_read and not @shape.has_branches)
+  is_refused =
+    (is_release and not @shape.has_releases) or (can_skip_a_read and not @shape.has_branches)
   if is_refused { return @expression(holds, depth, may_be_central) }
 
-  text = @filled(template, depth - 1, may_be_central or is_release)
+  text = @filled(template, depth - 1, may_be_central or (is_release and not @is_at_edge))
   if is_release and @shape.notes_releases { "(released[{text}] ?? {text})" } else { text }
 }
 

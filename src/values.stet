@@ -75,6 +75,7 @@ pub type Notation = infix(Int) | prefix(Int) | call
 
 // A function that `gives` any type returns one of its arguments, and so has their type.
 // One `can_release` if its result doesn't contain its arguments: a comparison or a digest.
+// A `mask` may be all of its argument, so `release(mask(t))` is read as a `safe_mask`, which isn't.
 pub table Function | spelling: Str | notation: Notation | parameters: [Type] | gives: Type
     | can_release: Bool {
   either      | "or"          | :infix(1)  | [:bool, :bool]        | :bool | false
@@ -107,6 +108,7 @@ pub table Function | spelling: Str | notation: Notation | parameters: [Type] | g
   after       | "after"       | :call      | [:text, :text]        | :text | false
   replace     | "replace"     | :call      | [:text, :text, :text] | :text | false
   mask        | "mask"        | :call      | [:text]               | :text | false
+  safe_mask   | "mask"        | :call      | [:text]               | :text | true
   hash        | "hash"        | :call      | [:text]               | :text | true
   sign        | "sign"        | :call      | [:text, :text]        | :text | true
   split       | "split"       | :call      | [:text, :text]        | :list | false
@@ -166,6 +168,7 @@ pub fn calculate(function: Function, arguments: [Value]) -> Value? {
     (:replace, [:text(text), :text(part), :text(new)]) if part != "" =>
       :text(text.replace(part, new))
     (:mask, [:text(text)]) => :text(masked(text))
+    (:safe_mask, [:text(text)]) => :text(safely_masked(text))
     (:hash, [:text(text)]) => :text(codec.hex(sha256.sha256(text)))
     (:sign, [:text(key), :text(text)]) => :text(codec.hex(sha256.hmac_bytes(key, text)))
     (:split, [:text(text), :text(part)]) if part != "" => :list(pieces_of(text, part))
@@ -183,6 +186,23 @@ const unmasked_characters = 4
 fn masked(text: Str) -> Text {
   hidden = text.first_chars(text.char_count() - unmasked_characters)
   "*".repeat(hidden.char_count()) + text[hidden.size..]
+}
+
+// Hides everything where a mask would hide nothing, as with a PIN.
+fn safely_masked(text: Str) -> Text {
+  shown = masked(text)
+  if shown == text { "*".repeat(text.char_count()) } else { shown }
+}
+
+// The edge is never given a text by releasing its mask, unless that text is only stars anyway.
+claim every text: Text {
+  apply(:safe_mask, [:text(text)]) != :text(text) or text == "*".repeat(text.char_count())
+}
+
+// That's the only way in which releasing a mask changes it.
+claim every value: Value {
+  apply(:safe_mask, [value]) == apply(:mask, [value])
+    or (value is :text(_) and apply(:mask, [value]) == value)
 }
 
 fn pieces_of(text: Str, part: Str) -> List<Text?> {

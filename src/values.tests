@@ -67,6 +67,13 @@ test "so it leaves a short text as it is, and nil gives nil" {
   expect apply(:mask, [:nil]) == :nil
 }
 
+test "a mask that's released hides everything where it would have hidden nothing" {
+  texts: [Str] = ["", "7", "123", "1234", "Süßé", "**1234", "12345", "*91234"]
+  expect texts.map(text => on_texts(:safe_mask, [text]).literal()).join(" ")
+    == `"" "*" "***" "****" "****" "******" "*2345" "**1234"`
+  expect apply(:safe_mask, [:nil]) == :nil
+}
+
 test "digests match FIPS 180 and RFC 4231" {
   expect on_texts(:hash, ["abc"])
     == :text("ba7816bf8f01cfea414140de5dae2223b00361a396177a9cb410ff61f20015ad")
@@ -88,12 +95,13 @@ test "no calculation panics, and each keeps to its signature" (
 }
 
 // Lowering and the check of the marks both go by this column, so neither would notice a slip in it.
-test "only comparisons and digests can be released" {
+test "only comparisons, digests and the safe mask can be released" {
+  expect not Function.mask.can_release
   expect Function.all
       .filter(function => function.can_release)
       .map(function => function.spelling)
       .join(" ")
-    == "== != <= >= < > contains starts_with hash sign"
+    == "== != <= >= < > contains starts_with mask hash sign"
 }
 
 fn list_of(items: [Text?]) -> Value { :list(items) }

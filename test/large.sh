@@ -53,6 +53,11 @@ repeat 1000 'if x == nil { x = far[key] }' | expect_trips separate_fallbacks 0
   echo 'central let secret = "hush" if near[key] == nil { log(release(hash(secret))) x = far[x] }'
   repeat 500 'if x == "@" { respond 200, release(sign(secret, x)) }'
 } | expect_trips signed_routes 0
+{
+  echo 'central var long = "é1"'
+  repeat 22 'long = long ++ long'
+  echo 'x = release(mask(long))'
+} | expect_trips long_mask 1
 
 # Loops at the highest limit, over a list that has that many items.
 items="let ids = split(\"$(repeat 199 'a,' | tr -d '\n')b\", \",\")"
