@@ -150,39 +150,43 @@ For any handler that's parsed and passes those checks, any request and any conte
   text means, loops included: either each item gets its pass, until a `break` or a response, or none does.
 - Neither reads a value that it hasn't computed or received.
 - No message is sent after the response.
-- A request has no messages at all, unless one of its effects is at the origin, or it has an effect or
-  an effect's condition that's calculated from a step that only the origin may run. src/need.stet says
-  that exactly.
-- No message carries the value of a central-only step. Every read of a `central` store is such a step,
-  and so is every step that uses one, or runs under such a condition. The one exception is a released
-  comparison, digest or mask, under no such condition.
-- If only the `central` stores hold something else, and the released values come out the same, then so
-  do all the messages and all the effects at the edge. So does what the other stores then hold for the
-  next request. That covers how many items a central store's list has.
-- A marked step only runs in its half, and each effect is marked for the half where its store or action
-  was declared. The exception is a calculation that the author didn't mark, and that only has a mark
-  since it may use a central-only value. The edge may work that out in a request where it uses none.
+- A request has no messages at all, unless it has an effect at the origin, or one of its effects or their
+  conditions is calculated from a step that only the origin may run. That includes a calculation under a
+  condition that may be central-only, even if this request settles the condition at the edge.
+  src/need.stet says that exactly.
+- No message carries a central-only value. That's the value of a `central` variable, whatever is read from
+  a `central` store, and whatever is made from one of those or under a central-only condition. The one
+  exception is a released comparison, digest or mask, under no such condition.
+- The edge learns nothing of what the `central` stores hold, not even a list's length, except through
+  what's released. Change those stores in any way that leaves the released values the same, and the
+  messages, the edge's effects and what the other stores hold afterward all stay the same. For a secret
+  that starts in a `central` variable, only the rule before this one is proved.
+- Each effect runs in the half where its store or action was declared.
+- A released mask is never the text that it masks, unless that's empty or only stars. It's the same as a
+  plain `mask` wherever that hides something. It can still show a whole secret that's only part of the
+  text.
 
-It's also **proved** that the mark of a variable is put on every calculation in each value that it's
-given, and `central` on its reads too, and that a `central` variable is never just another name for
-one that isn't central-only. That the marks survive the moves is checked on every run. The proof
-about what the stores hold doesn't speak of a secret that starts in a `central` variable, which has
-the rule that no message carries it.
+Those rules on secrets are about the messages, and not the printed code. A literal may be printed in the
+edge's half even if it's only compared with a secret, so put a secret literal in a `central let`.
 
-A released mask is **proved** never to be the text that it masks, unless that's empty or only stars, and to be
-the same as a plain `mask` wherever that hides something. Which characters it hides, and that the parser
-reads `release(mask(t))` as such a mask, are only tested.
+That a variable's calculations run where you marked it is **partly proved**. Each of them gets the mark, as
+do a `central` variable's reads, and a `central` variable is never just another name for a public one. A
+marked step then only runs in its half, with one exception. If you didn't mark a calculation, and it's only
+at the origin because it may use a central-only value, the edge may work it out in a request where it uses
+none. That the compiler never mistakes one that you did mark for one of those isn't proved, or checked.
 
 The proofs are about runs that finish, and say nothing of how long the origin takes to reply. These
 are **only tested**, mostly on random handlers that use every part of the language:
 
-- Parsing, which includes filling in a loop's usual `else`, loading the stores' sample contents, and
-  what each calculation gives. The proofs use the same calculations on both sides.
+- Parsing, which includes reading the marks, filling in a loop's usual `else`, telling `release(mask(t))`
+  from a plain `mask`, and loading the stores' sample contents.
+- What each calculation gives, such as which characters a mask hides. The proofs use the same calculations
+  on both sides.
 - That a request only releases the values of the `release(…)`s that its text gets to, and which
-  functions can be released. The proofs let off whatever the steps release.
+  functions can be released. The proofs about secrets trust the compiler on both.
 - That a request's steps only need the origin if the handler's text does, which a model works out from
-  the text. Also that the exception for marks takes in nothing that's under a central-only condition,
-  apart from whether a loop has another item.
+  the text. Also that the edge works out nothing that's under a central-only condition, apart from
+  whether a loop has another item.
 - That a request which needs the origin makes no more trips for the edge's copies, and that a page of
   cached parts takes one for each miss.
 - The round trips of loops. With no marked or central-only calculation, each run of effects at the origin
