@@ -90,3 +90,76 @@ That a marked calculation stays in its half is proved only in part. In a scratch
 was made to set `inherits_mark` on the step before its own. The edge then worked out `y = hash(id)` in a
 loop, for an `origin var y`, with no trip. `stet prove` and `stet test` both still passed (neither was run
 with `--thorough`). The committed program runs that line at the origin. README.md now names the gap.
+
+## 2027-01-09, at 78a1d44
+
+Two bugs, of which the first matters. The review above checked effects and round trips, so this one looked
+at bytes, sizes and which handlers are refused. No secret was sent without a `release`, and nothing panicked.
+
+### What was tried
+- About 45 handlers with a real 2 MB body or 50 kB article, comparing the bytes with a placement by hand.
+- 110,000 random handlers with 10 requests each, with no sizes and with three random sets of them,
+  comparing the round trips. All were accepted, and three differed (bug 2).
+- Those of 400 random handlers that had loops, with `max 200` and random sizes. None took over 5 seconds.
+- About 50 handlers at the edges of what's refused: marks, releases, a central-only `break`, types and
+  names. Also wrong options, and terminal escapes in a text.
+
+### Bugs
+
+**1. An `if` between a calculation and its use makes the large value travel, and not the small result.**
+
+    origin store articles: text ~50kb { "/a": "…" }    # 50,000 characters
+    edge store banned: bool
+    handler(path: text, user: text) {
+      let preview = first(articles[path], 14)
+      if banned[user] { respond 403, "no" }
+      respond 200, preview
+    }
+    request(path: "/a", user: "ann")
+
+This should send 23 bytes to the edge, in one trip. SPEC.md has unmarked calculations placed by a minimum
+cut, and shortening the article at the origin, where it's written, costs no request a trip or a byte. The
+program sends the whole article, 50,011 bytes, and shortens it at the edge. It sends 23, still in one trip,
+with `origin let preview`, or if the 403 uses `preview` too. None of README.md's Limits covers this, and it
+says that the search is compared with "every placement that takes no request out of its way".
+
+It happens in the other direction too. In examples/upload.handler, give the requests 2 MB bodies, declare
+`origin store closed: bool`, and put `if closed["uploads"] { respond 503, "try later" }` after
+`let id = hash(body)`. The repeated upload should still send 80 bytes to the origin, as it does with
+`edge let id`. It sends 2,000,018, which undoes the point of that example. Likewise
+`if members[user] { if length(body) > 100 { record(user) } }`, with both at the origin, sends the 2 MB body
+even for someone who isn't a member, where the same test with `and` sends 18 bytes.
+
+**2. Giving a variable a size can add a round trip.**
+
+    origin store visits: int
+    edge store guests: bool
+    origin action audit(text)
+    handler(user: text, is_staff: bool) {
+      var role ~10 = "reader"
+      visits[user] = 1
+      if not is_staff {
+        if guests[user] { role = "reader" }
+      }
+      if role == "reader" { audit(user) }
+      respond 200, role
+    }
+    request(user: "ann", is_staff: true)
+
+This takes two trips, and one without the `~10`. It should take one either way, since README.md says that
+"sizes never change a request's round trips". Each case that was found gave a `var` the value that it
+already had, so few will meet this.
+
+### Known gaps that could hurt a user, for the owner to decide
+- **A generous `max` can multiply the bytes.** With a `body ~10kb` and `record` at the origin,
+  `for id in ids max 20 { record(sign(id, body)) }` sends 92 bytes for one item, and 10,037 with `max 200`.
+  Limits says that the cut counts every branch, but README.md also says that nothing is sent for a pass
+  that isn't made, "so `max` can be generous".
+- **A loop can send a large value to the origin for an unmarked test.** With `words` at the origin,
+  `for id in ids max 20 { if contains(body, cache[id] ?? words[id]) { log(id) } }` sends a 2 MB body for
+  one miss, and 28 bytes with `max 1`. Limits only says that loops "may send more bytes".
+- **One branch that needs a large value makes the other pay for it.**
+  `if flag { record(body) } else { record(hash(body)) }` sends the 2 MB body either way, and
+  `let a = articles[path] if flag { respond 200, a } respond 200, first(a, 14)` sends the whole article.
+- **Shortening after a `??` sends the whole value.** With `let r = cache[path] ?? articles[path]`,
+  `first(r, 14)` sends 50,011 bytes to the edge on a miss. The author has to move `first` inside the `??`.
