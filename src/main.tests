@@ -840,3 +840,25 @@ test "a PIN's released mask is all stars, though the origin's own is the PIN" wi
     expect origin.contains("check(mask(pin))") and origin.contains("shown = release(mask(pin))")
   })
 }
+
+// ## Sizes
+
+test "a loop isn't refused because its estimate doubles with each pass" with scenarios {
+  handler = `
+    handler(ids: list) {
+      var page = "<ul></ul>"
+      for id in ids max 50 { page = before(page, "</ul>") ++ id ++ "</ul>" ++ after(page, "</ul>") }
+      respond 200, page
+    }
+
+    request(ids: ["a", "b", "c"])
+    request(ids: [])
+    `
+  printed = `
+    request  round trips  bytes to origin  bytes to edge  response
+    1                  0                0              0  200 "<ul>abc</ul>"
+    2                  0                0              0  200 "<ul></ul>"
+    total              0                0              0
+    `
+  with_tool(() => expect_report(handler, printed))
+}
