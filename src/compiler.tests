@@ -6,7 +6,7 @@ import ./need_model { needs_origin }
 import ./parser
 import ./plan { site_of }
 import ./random_programs { Shape, random_program, secret_prefix }
-import ./samples { looping_handler, meeting_branches, program_with, sized_handler }
+import ./samples { looping_handler, meeting_branches, program_with, resized, sized_handler }
 import ./unsplit
 import ./values { Value }
 
@@ -259,6 +259,13 @@ test "sizes never change a request's round trips" {
   changed = random_program(seed, Shape { ..shape, has_other_sizes: true })
   expect runs_of(random_program(seed, shape)).map(run => run.round_trips())
     == runs_of(changed).map(run => run.round_trips())
+}
+
+test "nor do the largest sizes, and no estimate that's made from them is a mistake" {
+  set_time_limit(120s)
+  program = random_program(each(0..300), Shape { has_lists: each(false, true) })
+  expect runs_of(resized(program, () => " ~{Size.largest()}")).map(run => run.round_trips())
+    == runs_of(program).map(run => run.round_trips())
 }
 
 test "nor do they when a calculation fits no stage that all its requests go through" {
