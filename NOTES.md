@@ -64,6 +64,7 @@ The owner has settled these:
   `max` it might have shared a pass's trip.
 - `mask(t)` has a `*` for each character of t but the last four, and t's rough size. It can be released,
   in no more round trips than a `hash`. Its name isn't reserved.
+- An estimate is never the author's mistake. One that would pass 2^56 bytes counts as 2^56.
 
 And these were left to us:
 - No calculation fails. Division by zero, overflow, a search for an empty part (other than by
@@ -95,4 +96,4 @@ And these were left to us:
 - If the cut finds both sites as cheap, a calculation stays at the edge. A condition may then move to
   the other site, at the cost of a few bytes, if it's known sooner there.
 - The bytes that are reported are those of the encoded messages, with no network headers.
-- A file is refused if it nests over 2,000 levels deep, or if a size is over 2^56 bytes.
+- A file is refused if it nests over 2,000 levels deep, or if a written size is over 2^56 bytes.

@@ -225,8 +225,8 @@ are **only tested**, mostly on random handlers that use every part of the langua
   take up to 500 MB.
 - Each pass of a loop counts as a nested `if`, and so does each `break` or `respond` in it. The halves grow
   with the square of `max`: the cart's are 50 kB, and 3 MB with `max 200`, which takes under a second.
-- A size is estimated for each pass, so one that doubles, as in `s = before(s, id) ++ after(s, id)`, can
-  pass the limit of 2^56 bytes. Give such a variable a size.
+- A size is estimated for each pass, so that of `s = before(s, id) ++ after(s, id)` doubles each time, up
+  to 2^56 bytes. The cut then takes it for huge, unless you give the variable a size.
 
 To read the code, start at src/compiler.stet, which lists the passes. The checks are in
 src/rearrangement.stet, src/marks.stet, src/plan.stet and src/need.stet. The main claims are in

@@ -89,9 +89,7 @@ fn Lowering.add_step(
     @has_added_mark(old self, old operation, mark else @variable_mark)
   }
 
-  size = Size.of(sizes.estimate(@steps, operation, holds))
-    else fail Mistake { at, message: "this value's size would be over 70 petabytes" }
-
+  size = sizes.estimate(@steps, operation, holds)
   var step = Step { guard: @here.guard, operation, holds, size }
   wanted = mark else @variable_mark
   step.mark = mark_for(step, wanted, @uses_central(step), at)

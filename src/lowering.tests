@@ -30,6 +30,11 @@ test "a size comes from the variable, or else the store, or else an estimate" {
   expect named("let a ~7 = path", "path").size == 40
 }
 
+test "an estimate stops at 2^56 bytes" {
+  growth = each(" a = a ++ a", ` a = replace(a, "x", a)`, ` a = join(append(split(a, ","), a), a)`)
+  expect named("var a = path" + growth.repeat(60), "a").size == 1 << 56
+}
+
 test "what follows an early response is guarded" {
   expect named(`if n > 0 { respond 400, "" } let a = -n`, "a").guard
     == [Test { id: 2, expected: false }]
@@ -88,8 +93,6 @@ test "mistakes in types" {
   expect refusal("log(hash())") == "expected 1 argument, but this has 0"
   expect refusal(`var a = nil if n > 0 { a = n } else { a = path }`)
     == "`a` has a different type on each side of this `if`"
-  expect refusal("var a = path" + " a = a ++ a".repeat(60))
-    == "this value's size would be over 70 petabytes"
 }
 
 test "a list isn't a text, and none of its functions can be released" {

@@ -37,7 +37,7 @@ test "mistakes in declarations" {
   expect refusal("edge action a() edge action a()") == "28: `a` appears twice"
   expect refusal(`edge store a: int { "k": 1, "k": 2 }`) == "28: this key appears twice"
   expect refusal(`edge store a: int { "k": "1" }`) == "25: expected a literal of type int"
-  expect refusal("edge store a: int ~" + each("", "2tb", "999999999999gb"))
+  expect refusal("edge store a: int ~" + each("", "2tb", "999999999999gb", "72057594037927937"))
     == "18: expected a size such as ~40, ~2kb, ~5mb or ~1gb"
 }
 

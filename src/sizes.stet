@@ -20,8 +20,8 @@ fn operand_size(steps: [Step], operand: Operand) -> Size {
   }
 }
 
-// The result may be too large for a Size.
-pub fn estimate(steps: [Step], operation: Operation, holds: Type) -> Int {
+// An estimate is never the author's mistake, so one that would pass 2^56 bytes counts as that.
+pub fn estimate(steps: [Step], operation: Operation, holds: Type) -> Size {
   if not holds.can_be_long() { return usual_size(holds) }
   match operation {
     :calculate(function, operands) =>
@@ -32,10 +32,10 @@ pub fn estimate(steps: [Step], operation: Operation, holds: Type) -> Int {
   }
 }
 
-fn result_size(function: Function, operands: [Operand], sizes: [Size]) -> Int {
+fn result_size(function: Function, operands: [Operand], sizes: [Size]) -> Size {
   match function {
-    :join | :join_items | :append => sizes[0] + sizes[1]
-    :replace => sizes[0] + sizes[2]
+    :join | :join_items | :append => sizes[0].plus_capped(sizes[1])
+    :replace => sizes[0].plus_capped(sizes[2])
     :or_else => max(sizes[0], sizes[1])
     :item => min(sizes[0], usual_size(:text))
     :hash | :sign => digest_size
