@@ -8,9 +8,10 @@ fn cost_of(groups: [Group], sites: [Site]) -> Int {
 
 test "no other choice is cheaper, or as cheap with another step at the edge" {
   var rng = random.new(each(0..300))
+  highest_power = each(0, 52)
   groups = List<Group>.filled_by(rng.below(12), _ => Group {
     members: List<Id>.filled_by(2 + rng.below(2), _ => rng.below(8)),
-    cost: 1 + rng.below(9),
+    cost: (1 + rng.below(9)) << rng.below(highest_power + 1),
   })
 
   fixed: List<Site?> = [none, none, none, none, none, none, :edge, :origin]

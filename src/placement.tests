@@ -17,6 +17,17 @@ test "a calculation goes to its large values" {
   expect stage_of_x(`let x ~1kb = upper(pages[path]) respond 200, x`) == 1
 }
 
+test "it does so even if another value's estimate is far larger" {
+  expect stage_of_x(`
+    var all = path
+    for id in split(path, ",") max 60 { all = before(all, id) ++ after(all, id) }
+    audit(all)
+    let x = first(pages[path], 14)
+    respond 200, x ++ all
+    `)
+    == 1
+}
+
 test "a value that two steps use is paid for once" {
   expect stage_of_x(
     `let page = pages[path] let x ~3kb = upper(page) let y ~3kb = lower(page) log(x) respond 200, y`
