@@ -91,8 +91,7 @@ And these were left to us:
 - A `var` can't be given a value of another type, unless it holds a plain `nil` at that point.
 - An `edge` variable's value can't release a central-only value, since the mark covers all of it.
 - With no size given, a list counts as 1,000 bytes, a text as 100, an int as 4 and a bool as 1. An item
-  counts as a text, or as its whole list if that's less. A kb is 1,000 bytes. Sizes that add up to over
-  2 GB are rounded for the cut.
+  counts as a text, or as its whole list if that's less. A kb is 1,000 bytes.
 - If the cut finds both sites as cheap, a calculation stays at the edge. A condition may then move to
   the other site, at the cost of a few bytes, if it's known sooner there.
 - The bytes that are reported are those of the encoded messages, with no network headers.

@@ -19,7 +19,7 @@ const source = 0
 const sink = 1
 const first_step = 2
 
-const uncuttable = u32.max_value()
+const uncuttable: i128 = 1 << 120
 
 // Returns sites that agree with `fixed` and cost the least. In a tie, a step stays at the edge.
 pub fn cheapest_sites(groups: [Group], fixed: [Site?]) -> List<Site> {
@@ -40,24 +40,49 @@ fn is_undecided(group: Group, fixed: [Site?]) -> Bool {
 // The source stands for all that's fixed at the origin, and the sink for the edge. Each group is
 // one edge of the network, which all its members lead into and out of, so parting any two cuts it.
 fn source_side(groups: [Group], fixed: [Site?]) -> List<Bool> {
-  // Capacities have 32 bits, so costs that add up to over 2 GB are counted in larger units.
-  unit = Int(groups.sum(group => i128(group.cost)) / (1 << 31)) + 1
-
-  var edges = List<(Int, Int)>(), capacities = List<u32>(), node_count = first_step + fixed.size
+  total = groups.sum(group => i128(group.cost))
+  var edges = List<(Int, Int)>(), capacities = List<i128>(), node_count = first_step + fixed.size
   for group in groups {
     (entrance, exit) = (node_count, node_count + 1)
     node_count += 2
     edges.push((entrance, exit))
-    capacities.push(u32(group.cost.ceil_div(unit)))
+    capacities.push(group.cost)
     for node in Set.of(group.members.map(id => node_of(id, fixed[id]))) {
       edges.extend([(node, entrance), (exit, node)])
       capacities.extend([uncuttable, uncuttable])
     }
   }
 
+  after_max_flow(node_count, edges, capacities, total)
+}
+
+// Flags the nodes that the source could still send more to. The flow is at most `limit`.
+//
+// The library's capacities have 32 bits. So a larger flow is first sent in larger units, and then
+// what's left is, which is less than a unit for each edge.
+fn after_max_flow(
+  node_count: Int,
+  take edges: List<(Int, Int)>,
+  take capacities: List<i128>,
+  limit: i128,
+) -> List<Bool> {
+  unit = limit / (1 << 31) + 1
   network =
     graph.Network.from_edges(node_count, edges) else panic("the network has over 2^30 edges")
-  network.max_flow(source, sink, capacities).is_source_side
+  flow = network.max_flow(source, sink, capacities.map(room => {
+    u32.of(room / unit) else u32.max_value()
+  }))
+
+  if unit == 1 { return flow.is_source_side }
+  left_over = unit * edges.size
+  for at, units in flow.edge_flows {
+    if units == 0 { continue }
+    capacities[at] -= unit * units
+    edges.push((edges[at].1, edges[at].0))
+    capacities.push(unit * units)
+  }
+
+  after_max_flow(node_count, edges, capacities, left_over)
 }
 
 fn node_of(id: Id, fixed: Site?) -> Int {
