@@ -862,3 +862,22 @@ test "a loop isn't refused because its estimate doubles with each pass" with sce
     `
   with_tool(() => expect_report(handler, printed))
 }
+
+test "giving a variable a size adds no round trip" {
+  handler = `
+    origin store visits: int
+    edge store guests: bool
+    origin action audit(text)
+    handler(user: text, is_staff: bool) {
+      var role ~10 = "reader"
+      visits[user] = 1
+      if not is_staff {
+        if guests[user] { role = "reader" }
+      }
+      if role == "reader" { audit(user) }
+      respond 200, role
+    }
+    request(user: "ann", is_staff: true)
+    `
+  expect trips(handler.replace("~10", each("", "~10"))) == [1]
+}
