@@ -261,10 +261,10 @@ test "sizes never change a request's round trips" {
     == runs_of(changed).map(run => run.round_trips())
 }
 
-test "nor do the largest sizes, and no estimate that's made from them is a mistake" {
+test "nor does leaving them out or making them the largest, and no estimate is a mistake" {
   set_time_limit(120s)
   program = random_program(each(0..300), Shape { has_lists: each(false, true) })
-  expect runs_of(resized(program, () => " ~{Size.largest()}")).map(run => run.round_trips())
+  expect runs_of(resized(program, each("", " ~{Size.largest()}"))).map(run => run.round_trips())
     == runs_of(program).map(run => run.round_trips())
 }
 

@@ -1,5 +1,6 @@
 import ./parser
 import ./random_programs { Shape, random_program }
+import ./samples { resized }
 
 const declarations = """
   edge store cache: text
@@ -33,6 +34,17 @@ test "a size comes from the variable, or else the store, or else an estimate" {
 test "an estimate stops at 2^56 bytes" {
   growth = each(" a = a ++ a", ` a = replace(a, "x", a)`, ` a = join(append(split(a, ","), a), a)`)
   expect named("var a = path" + growth.repeat(60), "a").size == 1 << 56
+}
+
+fn without_sizes(program: Str) -> List<Step> {
+  lower(parser.parse(program)).map(step => Step { ..step, size: 0 })
+}
+
+// The round trips are settled by passes that don't look at sizes, so nothing else may carry one.
+test "whether a size is written changes nothing in the steps but their sizes" {
+  set_time_limit(120s)
+  program = random_program(each(0..500), Shape { has_lists: each(false, true) })
+  expect without_sizes(resized(program, "")) == without_sizes(program)
 }
 
 test "what follows an early response is guarded" {

@@ -198,13 +198,11 @@ fn looping_text(template: Str, edit rng: random.Rng, depth: Int = 0) -> Text {
 }
 
 // The program with another text in place of each rough size that's written in it, such as " ~40".
-pub fn resized(program: Str, size: fn() -> Text) -> Text {
+pub fn resized(program: Str, size: Str) -> Text {
   pieces = program.split_text(" ~").list()
   var text = Text(pieces[0])
   for piece in pieces[1..] {
-    text.add(
-      size() + piece[piece.bytes.find_where(byte => byte is ' ' | ',' | ')' | '\n') else 0..]
-    )
+    text.add(size + piece[piece.bytes.find_where(byte => byte is ' ' | ',' | ')' | '\n') else 0..])
   }
 
   text
