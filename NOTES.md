@@ -92,6 +92,8 @@ And these were left to us:
 - An `edge` variable's value can't release a central-only value, since the mark covers all of it.
 - With no size given, a list counts as 1,000 bytes, a text as 100, an int as 4 and a bool as 1. An item
   counts as a text, or as its whole list if that's less. A kb is 1,000 bytes.
+- A variable that's only another name for a value or a literal adds no calculation, even if it has a size.
+  That size counts where the name is used, and a literal keeps its own.
 - If the cut finds both sites as cheap, a calculation stays at the edge. A condition may then move to
   the other site, at the cost of a few bytes, if it's known sooner there.
 - The bytes that are reported are those of the encoded messages, with no network headers.

@@ -37,6 +37,8 @@ type Lowering {
   loop_ends: List<Point> = [],  // Where the loops that it's in may end, other than by a response.
   passes: Limit? = none,  // Inside a loop's body, the product of the limits of the loops around it.
   variable_mark: Mark? = none,  // The mark of the variable whose value is being added.
+  // The size of the variable that a value was last read from, if that isn't the value's own.
+  other_sizes: Map<Id, Size> = Map(),
 }
 
 pub fn lower(source: Source) -> List<Step> {
@@ -89,8 +91,9 @@ fn Lowering.add_step(
     @has_added_mark(old self, old operation, mark else @variable_mark)
   }
 
-  size = sizes.estimate(@steps, operation, holds)
-  var step = Step { guard: @here.guard, operation, holds, size }
+  var step = Step { guard: @here.guard, operation, holds }
+  step.other_sizes = step.arguments().filter_map(id => (id, try @other_sizes.get(id)))
+  step.size = sizes.estimate(@steps, step)
   wanted = mark else @variable_mark
   step.mark = mark_for(step, wanted, @uses_central(step), at)
   step.inherits_mark = wanted is none and step.is_central() and not @tests_central(step)
@@ -247,8 +250,6 @@ fn Lowering.assign(edit self, variable: Variable, expression: Expression, holds:
 
   if value is :step(id) and id >= first_new {
     @name_step(id, variable)
-  } else if variable.size is not none {
-    @name_step(@add_copy(value, expression.at), variable)
   } else {
     @here.bindings[variable.name.text] = Binding { variable, value }
   }
@@ -354,6 +355,8 @@ fn Lowering.join(edit self, true_end: Point, false_end: Point, place: Str, at: S
     holds = first.holds(@steps).unify(second.holds(@steps))
       else fail Mistake { at, message: "`{name}` has a different type {place}" }
 
+    @note_size(binding)
+    @note_size(false_end.bindings[name])
     merge: Operation = :merge(
       Arm { guard: true_end.guard, value: first },
       Arm { guard: false_end.guard, value: second },

@@ -29,6 +29,8 @@ test "a size comes from the variable, or else the store, or else an estimate" {
   expect named("let a = pages[path] ++ path", "a").size == 5040
   expect named(`var a = "" if n > 0 { a = path }`, "a").size == 40
   expect named("let a ~7 = path", "path").size == 40
+  expect named("let a ~7 = path let b = upper(a)", "b").size == 7
+  expect named("let a ~7 = path log(a) let b = upper(path)", "b").size == 40
 }
 
 test "an estimate stops at 2^56 bytes" {
@@ -37,7 +39,7 @@ test "an estimate stops at 2^56 bytes" {
 }
 
 fn without_sizes(program: Str) -> List<Step> {
-  lower(parser.parse(program)).map(step => Step { ..step, size: 0 })
+  lower(parser.parse(program)).map(step => Step { ..step, size: 0, other_sizes: [] })
 }
 
 // The round trips are settled by passes that don't look at sizes, so nothing else may carry one.

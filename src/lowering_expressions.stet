@@ -7,7 +7,7 @@ fn Lowering.operand(edit self, expression: Expression, wanted: Type) -> Operand 
 
   value: Operand = match expression.form {
     :literal(literal) => :constant(literal)
-    :variable(name) => @find_variable(name).value
+    :variable(name) => @read_variable(name)
     :read(name, key) => :step(@add_read(name, key))
     :release(inner) => :step(@add_release(inner, expression.at))
     :apply(function, arguments) => :step(@add_calculation(function, arguments, expression.at))
@@ -19,6 +19,23 @@ fn Lowering.operand(edit self, expression: Expression, wanted: Type) -> Operand 
   }
 
   value
+}
+
+fn Lowering.read_variable(edit self, name: Name) -> Operand {
+  binding = copy @find_variable(name)
+  @note_size(binding)
+  binding.value
+}
+
+// A variable that's another name for a value may have its own size. That goes on the steps that use
+// the name, since a step to carry it could change the round trips.
+fn Lowering.note_size(edit self, binding: Binding) {
+  :step(id) = binding.value else return
+  if binding.variable.size is some(size) and size != @steps[id].size {
+    @other_sizes[id] = size
+  } else {
+    _ = @other_sizes.swap_remove(id)
+  }
 }
 
 fn Lowering.operands(edit self, arguments: [Expression], types: [Type], at: Size) -> List<Operand> {

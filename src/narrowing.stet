@@ -74,6 +74,7 @@ fn in_order_of_need(steps: [Step]) -> (List<Step>, List<Id>) {
 fn renumbered(take step: Step, new_ids: [Id?]) -> Step {
   renumber_guard(edit step.guard, new_ids)
   for edit id in step.follows { renumber(edit id, new_ids) }
+  for edit entry in step.other_sizes { renumber(edit entry.0, new_ids) }
   match edit step.operation {
     :input(_) => {}
     :calculate(_, operands) | :effect(_, operands) => for edit operand in operands {

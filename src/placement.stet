@@ -17,8 +17,7 @@ type Search { groups: List<Group>, best: List<Stage> = [], best_cost: i128? = no
 
 pub fn place(steps: [Step], cut_limit: Int = max_cuts) -> List<Stage> {
   timetable = Timetable.new(steps)
-  search = Search.run(timetable, cut_limit)
-  timing.adjust(timetable, search.groups, search.best)
+  timing.adjust(timetable, Search.run(timetable, cut_limit).best)
 }
 
 fn Search.run(timetable: Timetable, cut_limit: Int) -> Search {
@@ -72,12 +71,22 @@ fn Search.is_beaten_by(self, sites: [Site]) -> Bool {
   cut.cost(@groups, sites) < (@best_cost else return true)
 }
 
+// A value has a further group for each smaller size that the author gave it under another name.
 fn groups_of(steps: [Step], used: [List<Id>]) -> List<Group> {
-  var groups = List<Group>()
+  var groups = List<Group>(), smaller = Map<(Id, Size), Group>()
   for id, step in steps {
-    groups.push(Group { members: [id], cost: step.size + bytes_per_value })
-    for value in used[id] { groups[value].members.push(id) }
+    groups.push(group_for(id, step.size))
+    for value in used[id] {
+      size = step.size_of(value, steps)
+      if size < steps[value].size {
+        smaller.get_or_insert((value, size), group_for(value, size)).members.push(id)
+      } else {
+        groups[value].members.push(id)
+      }
+    }
   }
 
-  groups
+  groups + smaller.values()
 }
+
+fn group_for(id: Id, size: Size) -> Group { Group { members: [id], cost: size + bytes_per_value } }

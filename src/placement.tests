@@ -17,7 +17,13 @@ test "a calculation goes to its large values" {
   expect stage_of_x(`let x ~1kb = upper(pages[path]) respond 200, x`) == 1
 }
 
-test "it does so even if another value's estimate is far larger" {
+test "a second name for a value counts by its own size" {
+  start = `let tag ~10 = body let x = hash(`
+  expect stage_of_x(start + `tag) audit(x) respond 200, ""`) == 1
+  expect stage_of_x(start + `body) audit(x ++ tag) respond 200, ""`) == 0
+}
+
+test "a calculation goes to them even if another value's estimate is far larger" {
   expect stage_of_x(`
     var all = path
     for id in split(path, ",") max 60 { all = before(all, id) ++ after(all, id) }
@@ -68,8 +74,16 @@ fn sent_values(steps: [Step], stages: [Stage]) -> Set<Id> {
   sent
 }
 
+// A value that has a smaller size under another name counts once for each.
 fn bytes_sent(steps: [Step], stages: [Stage]) -> Int {
-  sent_values(steps, stages).keys().sum(id => steps[id].size + 6)
+  var sent = Set<(Id, Size)>()
+  for user, step in steps {
+    step.each_use((id, _) => if stages[id] % 2 != stages[user] % 2 {
+      sent.add((id, min(steps[id].size, step.size_of(id, steps))))
+    })
+  }
+
+  sent.keys().sum(((_, size)) => size + 6)
 }
 
 // A handler with no branches, whose ten calculations are tangled up with its effects.

@@ -34,7 +34,8 @@ pub data Step {
   operation: Operation,
   holds: Type = :any,
   size: Size = 0,
-  mark: Mark? = none,         // The compiler chooses where a step with no mark runs.
+  other_sizes: List<(Id, Size)> = [],  // For each argument that it names by a size of its own.
+  mark: Mark? = none,  // The compiler chooses where a step with no mark runs.
   is_released: Bool = false,  // The edge may have its value, though not that of an argument.
   // The author didn't mark this calculation, and it's under no central-only condition. It only has
   // a mark since it may be made from a central-only value, which some requests may skip. The
@@ -64,6 +65,11 @@ pub fn Step.arguments(self) -> List<Id> {
   }
 
   operands.filter_map(operand => if operand is :step(id) { some(id) } else { none })
+}
+
+// The size of a value that the step uses.
+pub fn Step.size_of(self, id: Id, steps: [Step]) -> Size {
+  @other_sizes.first_where(entry => entry.0 == id)?.1 else steps[id].size
 }
 
 // Calls `visit` with each value that the step may read, and the guard under which it does.

@@ -1,21 +1,24 @@
 // The cut charges for a value even if only one branch needs it. This adjusts its schedule so that
 // conditions are known before values have to go, and the sender can hold back what isn't needed.
-import ./cut { Group }
 import ./plan { Stage, site_of }
 import ./steps { Id, Step }
 import ./timetable { Timetable }
 
-pub fn adjust(timetable: Timetable, groups: [Group], take stages: List<Stage>) -> List<Stage> {
+pub fn adjust(timetable: Timetable, take stages: List<Stage>) -> List<Stage> {
+  var users = List.filled(stages.size, List<Id>())
+  for id, used in timetable.used {
+    for value in used { users[value].push(id) }
+  }
+
   deciding = deciding_steps(timetable.steps)
   for id, is_deciding in deciding {
-    if is_deciding and sooner_stage(timetable, groups, stages, id) is some(stage) {
+    if is_deciding and sooner_stage(timetable, users, stages, id) is some(stage) {
       stages[id] = stage
     }
   }
 
   for id, is_deciding in reverse deciding {
-    if not is_deciding
-        and groups[id].members[1..].map(user => stages[user]).min() is some(first_use) {
+    if not is_deciding and users[id].map(user => stages[user]).min() is some(first_use) {
       stages[id] = timetable.latest_beside(id, stages[id], first_use)
     }
   }
@@ -25,11 +28,12 @@ pub fn adjust(timetable: Timetable, groups: [Group], take stages: List<Stage>) -
 
 // An earlier stage at the other site, if the step's arguments are there anyway. Moving it there
 // costs only the few bytes of its result.
-fn sooner_stage(timetable: Timetable, groups: [Group], stages: [Stage], id: Id) -> Stage? {
+fn sooner_stage(timetable: Timetable, users: [List<Id>], stages: [Stage], id: Id) -> Stage? {
   site = site_of(stages[id]).other()
   stage = try timetable.earliest_at(id, site, stages)
   has_arguments = timetable.steps[id].arguments().all(argument => {
-    groups[argument].members.any(user => site_of(stages[user]) == site and stages[user] <= stage)
+    site_of(stages[argument]) == site
+      or users[argument].any(user => site_of(stages[user]) == site and stages[user] <= stage)
   })
 
   if stage < stages[id] and has_arguments { stage } else { none }
