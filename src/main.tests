@@ -881,3 +881,32 @@ test "giving a variable a size adds no round trip" {
     `
   expect trips(handler.replace("~10", each("", "~10"))) == [1]
 }
+
+// ## Conditions that are only central-only in other requests
+
+const staff = `
+  central store risks: int { "ann": 10 }
+  origin action audit(text)
+
+  handler(user: text ~20, is_staff: bool, method: text ~4) {
+    if is_staff or risks[user] < 50 {
+      if method == "POST" { audit(user) }
+    }
+    respond 200, "ok"
+  }
+
+  request(user: "ann", is_staff: true, method: "GET")
+  request(user: "bob", is_staff: true)
+  `
+
+test "the edge works out the conditions inside one that it has settled" with scenarios {
+  printed = `
+    request  round trips  bytes to origin  bytes to edge  response
+    1                  0                0              0  200 "ok"
+    2                  0                0              0  200 "ok"
+    total              0                0              0
+    `
+  with_tool(() => expect_report(staff, printed))
+  expect trips(staff + `request(is_staff: true, method: "POST") request(method: "GET")`)
+    == [0, 0, 1, 1]
+}
