@@ -6,7 +6,9 @@ import ./need_model { needs_origin }
 import ./parser
 import ./plan { site_of }
 import ./random_programs { Shape, random_program, secret_prefix }
-import ./samples { looping_handler, meeting_branches, program_with, resized, sized_handler }
+import ./samples {
+  looping_handler, meeting_branches, program_with, resized, settled_handler, sized_handler,
+}
 import ./unsplit
 import ./values { Value }
 
@@ -84,6 +86,13 @@ test "nor does it where branches keep meeting" {
   var unneeded = 0
   for seed in 0..3000 { unneeded += expect_no_needless_trip(meeting_branches(seed)) }
   expect unneeded > 2000
+}
+
+test "nor does it under a condition that's only central-only in other requests" {
+  set_time_limit(120s)
+  var unneeded = 0
+  for seed in 0..3000 { unneeded += expect_no_needless_trip(settled_handler(seed)) }
+  expect unneeded > 800
 }
 
 test "with nothing released, the edge gets the same messages whatever the central stores hold" {

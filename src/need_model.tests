@@ -1,6 +1,9 @@
 // A plain model of whether a request needs the origin: it has an effect there, or one of its own
 // effects or conditions is calculated from a value that's marked `origin` or is central-only. This
 // reads the handler's text, and knows nothing of steps or stages.
+//
+// Being under a condition that may be central-only isn't such a need, since the edge may settle the
+// condition. But a variable that may be assigned there is central-only in every request.
 import ./effects { Effect, Stores, Target, ends_with_response }
 import ./syntax { Expression, Form, Loop, Mark, Request, Source, Statement }
 import ./values { Value, apply, value_of_item }
@@ -9,6 +12,7 @@ data Tracked {
   value: Value = :nil,
   is_central: Bool = false,      // This is the same for all requests.
   is_from_origin: Bool = false,  // This isn't.
+  assignments: Int = 0,          // For a variable, how many it has had.
 }
 
 // Whether a value is central-only depends on the branches that the request skips, so the model goes
@@ -54,7 +58,12 @@ fn Model.walk(edit self, statements: [Statement], context: Context) -> Bool {
         @marks[variable.name.text] = variable.mark
         @assign(variable.name.text, expression, context)
       }
-      :assign(name, expression) => @assign(name.text, expression, context)
+      :assign(name, expression) => {
+        count = @variables[name.text].assignments
+        @assign(name.text, expression, context)
+        @variables[name.text].assignments = count + 1
+        if context.is_central { @variables[name.text].is_from_origin = true }
+      }
       :write(store, key, value) => _ = @perform(:write(store.text), [key, value], context)
       :call(action, arguments) => _ = @perform(:call(action.text), arguments, context)
       :branch(condition, if_true, if_false) => {
@@ -117,7 +126,7 @@ fn made_in(context: Context, tracked: Tracked) -> Tracked {
   Tracked {
     value: tracked.value,
     is_central: tracked.is_central or context.is_central or context.mark == :central,
-    is_from_origin: tracked.is_from_origin or context.is_central or context.mark?.site == :origin,
+    is_from_origin: tracked.is_from_origin or context.mark?.site == :origin,
   }
 }
 
@@ -133,6 +142,7 @@ fn Model.branch(
   inside = Context { ..context, is_central: context.is_central or tested.is_central }
 
   start = copy @variables
+  before = Map.of(start.entry_list(), entry => (copy entry.key, entry.value.assignments))
   skipped_responds = @walk(skipped, Context { ..inside, is_skipped: true })
   other = replace(edit @variables, start)
   if @walk(taken, inside) {
@@ -141,10 +151,14 @@ fn Model.branch(
   }
 
   for name, edit tracked in @variables {
-    if not skipped_responds and other.get(name) is some(unmade) and unmade.is_central {
-      tracked.is_central = true
-      if inside.is_central { tracked.is_from_origin = true }
+    unmade = other.get(name) else continue
+    if skipped_responds { continue }
+    if unmade.is_central { tracked.is_central = true }
+    if unmade.assignments > (before.get(name) else 0) and inside.is_central {
+      tracked.is_from_origin = true
     }
+
+    tracked.assignments = max(tracked.assignments, unmade.assignments)
   }
 
   false

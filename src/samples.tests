@@ -101,6 +101,45 @@ fn filled(template: Str, edit rng: random.Rng, depth: Int = 0) -> Text {
   text
 }
 
+// What may be inside a condition that a request for "/hot" settles at the edge.
+const settled_statements: [Str] = [
+  `if C { audit(T) }`,
+  `if C { audit(T) }`,
+  `if C { S }`,
+  `if C { S } else { S }`,
+  `if is_free { S }`,
+  `if C or pages[T] == nil { S }`,
+  `if is_free or keys[T] == nil { S }`,
+  `if C { let N = lower(T) if N == "" { audit(N) } }`,
+  `for N in split(T, "o") max 2 { if N == "" { audit(N) } S } else { S }`,
+  `for N in split(T, "o") max 2 { if C { if C { break } } S } else {}`,
+  `s = T`,
+]
+
+// A program whose requests often get under a condition that's only central-only for others.
+pub fn settled_handler(seed: Int) -> Text {
+  var rng = random.new(seed), body = `if is_free { S S } else { S } if is_free { S }`, count = 0
+  while body.contains("S") {
+    count += 1
+    choices = if count < 8 { settled_statements } else { settled_statements[..1] }
+    (start, some(rest)) = body.cut_text("S") else panic("it has an S")
+    body = start + choices[rng.below(choices.size)].replace("N", "n{count}") + rest
+  }
+
+  for (letter, choices) in [
+    ("C", [`T == ""`, `T != ""`, `T == ""`]),
+    ("T", ["path", "body", "path", "body", `"a"`, "s"]),
+  ] {
+    while body.cut_text(letter) is (start, some(rest)) {
+      body = start + choices[rng.below(choices.size)] + rest
+    }
+  }
+
+  program_with(
+    "let is_free = path == \"/hot\" or keys[path] == nil var s = body\n{body}\nrespond 200, path"
+  )
+}
+
 // Calculations of any size, between stages that the edge may stand in for. Each N is a new name,
 // and each V a recent one.
 pub fn sized_handler(seed: Int, size_seed: Int) -> Text {
