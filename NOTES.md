@@ -1,14 +1,9 @@
 # Notes
 
 ## Open questions about the spec
-- **What does `release(mask(t))` give if the mask would hide nothing?** By the ticket's words, the mask of
-  the PIN "1234" is "1234", and releasing that would break rule 4. So there it gives all stars, "****".
-  That's for a t of up to four characters, or with only stars before its last four. It goes by the
-  `release`, even if t is public, so that no mark changes what a handler gives. Any other `mask` is as the
-  ticket says.
-- **Should a released mask be limited to a value as it's stored?** It isn't here. So
-  `release(mask("PIN " ++ pins[user]))` shows a whole PIN, and `release(mask(first(card, 8)))` shows four
-  more digits of a card. We count that as what a release gives away, which the author answers for.
+- **Is a variable that's declared under a central-only condition "assigned there"?** It isn't here. In
+  `if is_staff or risks[user] < 50 { let m = lower(method) if m == "post" { … } }`, the edge works out `m`
+  for a staff request, and its half shows that line. Only `x = …` hides a value from the edge.
 
 ## Rules that must always hold
 1. The split program gives the same response as the handler that I wrote.
@@ -41,7 +36,8 @@ The owner has settled these:
 - A request that needs the origin never makes more round trips so that another can stay at the edge.
 - A request doesn't need the origin for a value that's only central-only in other requests. For
   `if is_admin and keys[k] == nil { audit(k) }`, the edge finds by itself that the condition is false for
-  a visitor. So the edge's half may show such a calculation, with any constant in it that isn't marked
+  a visitor. Once it has settled such a condition, it works out the conditions inside that use only public
+  values. So the edge's half may show such a calculation, with any constant in it that isn't marked
   `central`. But a variable that may be assigned under a central-only condition is central-only in every
   request, since the edge mustn't see what it would be given. Using it takes a trip.
 - A read inside an `origin let` or a `central let` is an effect of the request's. The mark covers the
@@ -64,6 +60,10 @@ The owner has settled these:
   `max` it might have shared a pass's trip.
 - `mask(t)` has a `*` for each character of t but the last four, and t's rough size. It can be released,
   in no more round trips than a `hash`. Its name isn't reserved.
+- `release(mask(t))` is all stars if the mask would hide nothing. It goes by the `release`, even if t is
+  public, so that no mark changes what a handler gives.
+- A released mask may be of any text, even one that the request chooses, as in
+  `release(mask(first(card, n)))`. The author answers for what that gives away.
 - An estimate is never the author's mistake. One that would pass 2^56 bytes counts as 2^56.
 
 And these were left to us:

@@ -151,8 +151,8 @@ For any handler that's parsed and passes those checks, any request and any conte
 - Neither reads a value that it hasn't computed or received.
 - No message is sent after the response.
 - A request has no messages at all, unless it has an effect at the origin, or one of its effects or their
-  conditions is calculated from a step that only the origin may run. That includes a calculation under a
-  condition that may be central-only, even if this request settles the condition at the edge.
+  conditions is calculated from a step that only the origin may run. That includes a variable that may be
+  assigned under a central-only condition, even if this request settles the condition at the edge.
   src/need.stet says that exactly.
 - No message carries a central-only value. That's the value of a `central` variable, whatever is read from
   a `central` store, and whatever is made from one of those or under a central-only condition. The one
@@ -172,8 +172,8 @@ edge's half even if it's only compared with a secret, so put a secret literal in
 That a variable's calculations run where you marked it is **partly proved**. Each of them gets the mark, as
 do a `central` variable's reads, and a `central` variable is never just another name for a public one. A
 marked step then only runs in its half, with one exception. If you didn't mark a calculation, and it's only
-at the origin because it may use a central-only value, the edge may work it out in a request where it uses
-none. That the compiler never mistakes one that you did mark for one of those isn't proved, or checked.
+at the origin because it may use a central-only value or condition, the edge may work it out in a request
+where it uses none. That the compiler never mistakes one that you did mark for one of those isn't proved, or checked.
 
 The proofs are about runs that finish, and say nothing of how long the origin takes to reply. These
 are **only tested**, mostly on random handlers that use every part of the language:
@@ -185,8 +185,8 @@ are **only tested**, mostly on random handlers that use every part of the langua
 - That a request only releases the values of the `release(…)`s that its text gets to, and which
   functions can be released. The proofs about secrets trust the compiler on both.
 - That a request's steps only need the origin if the handler's text does, which a model works out from
-  the text. Also that the edge works out nothing that's under a central-only condition, apart from
-  whether a loop has another item.
+  the text. A few examples check that the edge's half doesn't show what a variable is assigned under a
+  central-only condition.
 - That a request which needs the origin makes no more trips for the edge's copies, and that a page of
   cached parts takes one for each miss.
 - The round trips of loops. With no marked or central-only calculation, each run of effects at the origin

@@ -367,6 +367,19 @@ test "a request that skips a central-only value doesn't go to the origin for it"
     == [1, 0, 0]
 }
 
+test "but it does for a variable that may be assigned under a condition that it settles" {
+  start = `var s = "" if path == "/hot" or keys[path] == "" { `
+  rest = each(
+    `s = "a" } if s == body { audit("") }`,
+    `s = "a" if s == body { audit("") } }`,
+    `s = lower(path) if s == body { audit("") } }`,
+    `if body == "" { s = "a" } } if s == body { audit("") }`,
+  )
+  expect trips(start + rest + ` respond 200, ""`) == [1, 1, 1]
+  expect trips(start + `s = "a" let t = lower(path) if t == body { audit(s) } } respond 200, ""`)
+    == [0, 1, 1]
+}
+
 test "sizes don't decide whether the edge can stand in for a stage" {
   program = program_with(`
     let wanted ~500 = upper(body)

@@ -5,7 +5,7 @@ import ./interpreter
 import ./machine
 import ./parser
 import ./random_programs { Shape, random_program }
-import ./samples { looping_handler, meeting_branches, program_with, sized_handler }
+import ./samples { looping_handler, meeting_branches, program_with, settled_handler, sized_handler }
 import ./syntax { Expression, Source, Statement }
 import ./unsplit
 import ./values { Value, apply }
@@ -71,6 +71,28 @@ test "so is one that's marked or is under a central-only condition, though the e
   )
   expect split.starts_alone
   expect half(split, :origin).contains("hush") and not half(split, :edge).contains("hush")
+}
+
+test "the edge's half may show a condition inside one that it settles, but no assigned value" {
+  inside = each(
+    `s = "hush" if s == body { audit("") }`,
+    `s = body ++ "hush" if s == body { audit("") }`,
+    `s = "hush" let other = s if other == body { audit("") }`,
+    `if body == "" { s = "hush" } if s == body { audit("") }`,
+    `if body == "" { s = "hush" } else { s = "hush" } if s == body { audit("") }`,
+    `for id in ["a"] max 2 { if s == body { audit("") } s = "hush" } else {}`,
+    `central let key = "hush" if key == body { audit("") }`,
+    `origin let key = body ++ "hush" if key == body { audit("") }`,
+  )
+  split = compiler.compile(parser.parse(program_with("""
+    var s = ""
+    if path == "/hot" or keys[path] == "" \{
+      if body == "shown" \{ audit("") }
+      {inside}
+    }
+    respond 200, ""
+    """)))
+  expect half(split, :edge).contains("shown") and not half(split, :edge).contains("hush")
 }
 
 // Runs the printed text of the halves, knowing nothing of the plan. Using a variable that a half
@@ -171,6 +193,11 @@ test "so do they with lists and loops" {
 test "so do they where the edge tries to do without the origin" {
   set_time_limit(120s)
   for seed in 0..2000 { expect_halves_are_run(meeting_branches(seed)) }
+}
+
+test "and where it settles a condition that's central-only in other requests" {
+  set_time_limit(120s)
+  for seed in 0..1000 { expect_halves_are_run(settled_handler(seed)) }
 }
 
 test "and where it passes a result on to a later stage at the origin" {

@@ -16,7 +16,12 @@ import ./values { Function, Type, Value, calculate, value_of_item }
 
 part lowering_expressions, lowering_loops, lowering_marks, proofs/lowering, proofs/lowering_loops
 
-data Binding { variable: Variable, value: Operand }
+data Binding {
+  variable: Variable,
+  value: Operand,
+  // It was assigned a literal or an older value under a central-only condition.
+  is_hidden: Bool = false,
+}
 
 // What's known at one point of the handler.
 type Point {
@@ -96,7 +101,7 @@ fn Lowering.add_step(
   step.size = sizes.estimate(@steps, step)
   wanted = mark else @variable_mark
   step.mark = mark_for(step, wanted, @uses_central(step), at)
-  step.inherits_mark = wanted is none and step.is_central() and not @tests_central(step)
+  step.inherits_mark = wanted is none and step.is_central()
   @steps.push(step)
   @steps.size - 1
 }
@@ -242,6 +247,7 @@ fn Lowering.assign(edit self, variable: Variable, expression: Expression, holds:
   claim if succeeds and variable.mark == :central { (old self).is_no_public_name(expression) }
 
   first_new = @steps.size
+  is_hidden = @here.bindings.has(variable.name.text) and @is_central(@here.guard)
   value = if variable.mark is some(mark) {
     @marked_operand(expression, holds, mark)
   } else {
@@ -249,9 +255,10 @@ fn Lowering.assign(edit self, variable: Variable, expression: Expression, holds:
   }
 
   if value is :step(id) and id >= first_new {
+    if is_hidden { @hide(id) }
     @name_step(id, variable)
   } else {
-    @here.bindings[variable.name.text] = Binding { variable, value }
+    @here.bindings[variable.name.text] = Binding { variable, value, is_hidden }
   }
 }
 
@@ -345,10 +352,11 @@ fn Lowering.join(edit self, true_end: Point, false_end: Point, place: Str, at: S
       _rest.has(done) or @has_joined(done, true_end, false_end)
     }
 
-    first = binding.value
-    second = false_end.bindings[name].value
+    other = false_end.bindings[name]
+    (first, second) = (binding.value, other.value)
     if first == second {
       @here.bindings[name].value = first
+      @here.bindings[name].is_hidden = binding.is_hidden or other.is_hidden
       continue
     }
 
@@ -356,12 +364,14 @@ fn Lowering.join(edit self, true_end: Point, false_end: Point, place: Str, at: S
       else fail Mistake { at, message: "`{name}` has a different type {place}" }
 
     @note_size(binding)
-    @note_size(false_end.bindings[name])
+    @note_size(other)
     merge: Operation = :merge(
       Arm { guard: true_end.guard, value: first },
       Arm { guard: false_end.guard, value: second },
     )
-    @name_step(@add_step(merge, holds, at), binding.variable)
+    id = @add_step(merge, holds, at)
+    if @is_central(true_end.guard) or @is_central(false_end.guard) { @hide(id) }
+    @name_step(id, binding.variable)
   }
 }
 

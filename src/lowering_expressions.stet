@@ -24,7 +24,11 @@ fn Lowering.operand(edit self, expression: Expression, wanted: Type) -> Operand 
 fn Lowering.read_variable(edit self, name: Name) -> Operand {
   binding = copy @find_variable(name)
   @note_size(binding)
-  binding.value
+  if not (binding.is_hidden and @is_central(@here.guard)) { return binding.value }
+
+  id = @add_copy(binding.value, name.at)
+  @hide(id)
+  :step(id)
 }
 
 // A variable that's another name for a value may have its own size. That goes on the steps that use

@@ -136,9 +136,6 @@ fn Lowering.add_turn(edit self, repeat: Loop, list: Operand, count: Id, index: S
   id = @add_step(:calculate(:less, [:constant(:int(index)), :step(count)]), :bool, at)
   @steps[id].name = "more"
   @steps[id].starts_pass = true
-
-  // Only the size goes into this, so the edge may work it out in a request whose list is public.
-  @steps[id].inherits_mark = @steps[id].is_central()
   @loop_ends.push(Point { ..@here, guard: @here.guard + [Test { id, expected: false }] })
   @here.guard.push(Test { id, expected: true })
   @add_pass(repeat, list, index)

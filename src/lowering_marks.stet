@@ -37,10 +37,13 @@ fn Lowering.uses_central(self, step: Step) -> Bool {
   found
 }
 
-fn Lowering.tests_central(self, step: Step) -> Bool {
-  tests = if step.operation is :merge(first, second) { first.guard + second.guard } else { [] }
-  (step.guard + tests).any(test => @steps[test.id].is_central())
+fn Lowering.is_central(self, guard: [Test]) -> Bool {
+  guard.any(test => @steps[test.id].is_central())
 }
+
+// What a variable may be assigned under a central-only condition is central-only in every request,
+// even one that settles the condition at the edge.
+fn Lowering.hide(edit self, id: Id) { @steps[id].inherits_mark = false }
 
 // Adds the value of a marked variable. The mark covers every calculation in the expression.
 fn Lowering.marked_operand(edit self, expression: Expression, holds: Type, mark: Mark) -> Operand {
@@ -97,8 +100,7 @@ fn Lowering.add_release(edit self, inner: Expression, at: Size) -> Id {
   if not function.can_release { fail refusal }
 
   id = @add_calculation(function, arguments, inner.at)
-  stays_central =
-    @variable_mark == :central or @here.guard.any(test => @steps[test.id].is_central())
+  stays_central = @variable_mark == :central or @is_central(@here.guard)
   if @steps[id].is_central() and not stays_central {
     @steps[id].mark = :origin
     @steps[id].is_released = true

@@ -182,8 +182,11 @@ fn is_always_far(step: Step, is_far: [Bool]) -> Bool {
     if result and are_far(is_far, near) { not is_near(step, values, near) }
   }
 
-  step.is_tied_to_origin() or match step.operation {
-    :input(_) | :merge(_, _) => false
+  step.is_tied_to_origin() or step.guard.any(test => is_far[test.id]) or match step.operation {
+    :input(_) => false
+    :merge(first, _) => first.guard.get(step.guard.size) is some(test)
+      and is_far[test.id]
+      and is_inside(first.guard, step.guard)
     :calculate(:either | :both | :or_else, [left, _]) => is_far_operand(left, is_far)
     :calculate(_, operands) | :effect(_, operands) =>
       operands.any(operand => is_far_operand(operand, is_far))

@@ -37,9 +37,9 @@ pub data Step {
   other_sizes: List<(Id, Size)> = [],  // For each argument that it names by a size of its own.
   mark: Mark? = none,  // The compiler chooses where a step with no mark runs.
   is_released: Bool = false,  // The edge may have its value, though not that of an argument.
-  // The author didn't mark this calculation, and it's under no central-only condition. It only has
-  // a mark since it may be made from a central-only value, which some requests may skip. The
-  // condition of a pass counts too, whatever it's under, since it holds nothing of the author's.
+  // The author didn't mark this calculation. It only has a mark since it may be made from a
+  // central-only value, or under a central-only condition, which some requests may do without. It
+  // isn't the value of a variable that may be assigned under such a condition.
   inherits_mark: Bool = false,
   starts_pass: Bool = false,  // It's the condition of one of a loop's passes.
   name: Text? = none,
