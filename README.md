@@ -173,7 +173,8 @@ That a variable's calculations run where you marked it is **partly proved**. Eac
 do a `central` variable's reads, and a `central` variable is never just another name for a public one. A
 marked step then only runs in its half, with one exception. If you didn't mark a calculation, and it's only
 at the origin because it may use a central-only value or condition, the edge may work it out in a request
-where it uses none. That the compiler never mistakes one that you did mark for one of those isn't proved, or checked.
+where it uses none. One that you did mark never starts out as one of those, and no later statement or pass
+of a loop makes it one.
 
 The proofs are about runs that finish, and say nothing of how long the origin takes to reply. These
 are **only tested**, mostly on random handlers that use every part of the language:

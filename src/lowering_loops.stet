@@ -136,6 +136,12 @@ fn Lowering.add_turn(edit self, repeat: Loop, list: Operand, count: Id, index: S
   id = @add_step(:calculate(:less, [:constant(:int(index)), :step(count)]), :bool, at)
   @steps[id].name = "more"
   @steps[id].starts_pass = true
+  prove every run: History, state: State, value: Value {
+    if run.fits(@steps) and (old self).starts_in(run, state) and has_list(run, list, count, value) {
+      @starts_in(run, state) and run.passes(Test { id, expected: index < value.items().size })
+    }
+  }
+
   @loop_ends.push(Point { ..@here, guard: @here.guard + [Test { id, expected: false }] })
   @here.guard.push(Test { id, expected: true })
   @add_pass(repeat, list, index)
@@ -162,6 +168,15 @@ fn Lowering.add_pass(edit self, repeat: Loop, list: Operand, index: Size) {
     @add_step(:calculate(:item, [list, position]), :text, repeat.item.at),
     fixed(repeat.item),
   )
+  prove every run: History, state: State, value: Value {
+    if run.fits(@steps)
+        and (old self).starts_in(run, state)
+        and run.gives(list, value)
+        and value.items().get(index) is some(item) {
+      @starts_in(run, state.with_item(repeat, index, value_of_item(item)))
+    }
+  }
+
   @add_block(repeat.body)
   @here.bindings.retain((name, _) => outside.has(name))
 }

@@ -910,3 +910,23 @@ test "the edge works out the conditions inside one that it has settled" with sce
   expect trips(staff + `request(is_staff: true, method: "POST") request(method: "GET")`)
     == [0, 0, 1, 1]
 }
+
+test "a variable that's marked for the origin is calculated there, in a loop too" with scenarios {
+  handler = `
+    handler(ids: list ~2kb) {
+      origin var last = ""
+      for id in ids max 3 { last = hash(id) }
+      respond 200, last
+    }
+
+    request(ids: ["a"])
+    request(ids: ["a", "b", "c", "d"])
+    `
+  printed = `
+    request  round trips  bytes to origin  bytes to edge  response
+    1                  1               28             74  200 "ca978112ca1bbdcafac231b39a23dc4da786eff8"...
+    2                  0                0              0  500 "too many items"
+    total              1               28             74
+    `
+  with_tool(() => expect_report(handler, printed))
+}

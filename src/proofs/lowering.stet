@@ -22,9 +22,11 @@ spec fn Lowering.is_in(self, run: History, state: State) -> Bool {
 
 // ## Marks
 
+// No step has lost its mark, or come to have one that the edge may set aside.
 spec fn Lowering.keeps_marks_of(self, before: Lowering) -> Bool {
-  before.steps.size <= @steps.size
-    and every id, step in before.steps { @steps[id].mark == step.mark }
+  before.steps.size <= @steps.size and every id, step in before.steps {
+    @steps[id].mark == step.mark and (step.inherits_mark or not @steps[id].inherits_mark)
+  }
 }
 
 spec fn Lowering.marks_new_steps(self, before: Lowering) -> Bool {
