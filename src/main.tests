@@ -930,3 +930,60 @@ test "a variable that's marked for the origin is calculated there, in a loop too
     `
   with_tool(() => expect_report(handler, printed))
 }
+
+// ## `and` and `or`
+
+test "`and` and `or` count nil as false" with scenarios {
+  handler = `
+    edge store banned: bool { "bob": true, "cy": false }
+
+    handler(is_member: bool, user: text ~20) {
+      let is_banned = is_member and banned[user]
+      let is_known = is_member or banned[user]
+      if is_banned == false { respond 200, "welcome, known: " ++ is_known }
+      respond 403, "banned"
+    }
+
+    request(is_member: true, user: "ann")
+    request(is_member: true, user: "bob")
+    request(is_member: false, user: "ann")
+    request(user: "ann")
+    request(user: "bob")
+    request(user: "cy")
+    `
+  printed = `
+    request 1 (is_member: true, user: "ann")
+      banned["ann"]
+      respond 200, "welcome, known: true"
+
+    request 2 (is_member: true, user: "bob")
+      banned["bob"]
+      respond 403, "banned"
+
+    request 3 (is_member: false, user: "ann")
+      banned["ann"]
+      respond 200, "welcome, known: false"
+
+    request 4 (is_member: nil, user: "ann")
+      banned["ann"]
+      respond 200, "welcome, known: false"
+
+    request 5 (is_member: nil, user: "bob")
+      banned["bob"]
+      respond 200, "welcome, known: true"
+
+    request 6 (is_member: nil, user: "cy")
+      banned["cy"]
+      respond 200, "welcome, known: false"
+
+    request  round trips  bytes to origin  bytes to edge  response
+    1                  0                0              0  200 "welcome, known: true"
+    2                  0                0              0  403 "banned"
+    3                  0                0              0  200 "welcome, known: false"
+    4                  0                0              0  200 "welcome, known: false"
+    5                  0                0              0  200 "welcome, known: true"
+    6                  0                0              0  200 "welcome, known: false"
+    total              0                0              0
+    `
+  with_tool(() => expect_report(handler, printed, options: "--trace"))
+}
