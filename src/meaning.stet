@@ -165,6 +165,9 @@ pub spec fn applied(
   require arguments.size <= Size.max_items()
   claim result.1.has_only_read_since(state)
 
+  // `and` and `or` give true or false, whichever side settles them.
+  claim if function is :either | :both and arguments.size == 2 { result.0 is :bool(_) }
+
   if not arguments.is_empty() {
     (first, after) = evaluated(arguments[0], state, stores)
     if function.is_settled_by(first) { return (first, after) }

@@ -181,6 +181,13 @@ pub fn calculate(function: Function, arguments: [Value]) -> Value? {
   }
 }
 
+// `and`, `or` and `not` count nil as false, and never give it.
+claim every left: Value, right: Value {
+  apply(:both, [left, right]) == :bool(left.is_true() and right.is_true())
+    and apply(:either, [left, right]) == :bool(left.is_true() or right.is_true())
+    and apply(:opposite, [left]) == :bool(not left.is_true())
+}
+
 const unmasked_characters = 4
 
 fn masked(text: Str) -> Text {
