@@ -69,7 +69,7 @@ The owner has settled these:
 And these were left to us:
 - No calculation fails. Division by zero, overflow, a search for an empty part (other than by
   `contains` or `starts_with`) and a nil argument give nil. `==`, `!=` and `??` accept nil, and `if`,
-  `not`, `and` and `or` count it as false.
+  `not`, `and` and `or` count it as false. Those three always give true or false.
 - `and`, `or` and `??` skip their right side, with its reads and releases, if the left one settles the
   answer. The result then isn't calculated from that side, so it doesn't need the origin for it.
 - A missing key, or a field that a request leaves out, is nil. Nothing is kept under a nil key.

@@ -133,7 +133,7 @@ pub fn work_out(step: Step, inputs: [Value], known: [Value?], whole: ProofOnly<T
       if operands is [left, _]
           and value_of(left, known, whole) is some(value)
           and function.is_settled_by(value) {
-        return value
+        return function.answer_from(value)
       }
 
       apply(function, try values_of(operands, known, whole))

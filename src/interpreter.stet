@@ -153,7 +153,7 @@ fn Interpreter.evaluate(edit self, expression: Expression) -> Value {
     :release(inner) => @evaluate(inner)
     :apply(function, arguments) => {
       var values: List<Value> = [@evaluate(arguments[0])]
-      if function.is_settled_by(values[0]) { return values[0] }
+      if function.is_settled_by(values[0]) { return function.answer_from(values[0]) }
       for at in 1..arguments.size {
         invariant identical(
           (values, @state()),

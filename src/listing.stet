@@ -51,6 +51,7 @@ fn inlined_steps(plan: Plan) -> List<Bool> {
   var uses = List.filled(plan.steps.size, 0), is_inlined = List.filled(plan.steps.size, false)
   for step in plan.steps { step.each_use((id, _) => uses[id] += 1) }
   for user, step in plan.steps {
+    if step.is_and_or { continue }
     for id in step.arguments() {
       is_inlined[id] = uses[id] == 1
         and plan.steps[id].name is none

@@ -172,7 +172,7 @@ fn Reader.evaluate(edit self, expression: Expression, stores: Stores) -> Value {
     }
     :apply(function, arguments) => {
       first = @evaluate(arguments[0], stores)
-      if function.is_settled_by(first) { return first }
+      if function.is_settled_by(first) { return function.answer_from(first) }
       apply(function, [first] + arguments[1..].map(argument => @evaluate(argument, stores)))
     }
   }

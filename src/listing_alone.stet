@@ -166,10 +166,16 @@ fn Printer.ways_to(edit self, attempt: Attempt, step: Step) -> List<Way> {
       tested = @operand(left, weakest: Int.max_value())
       is_set = @new_test(if function == :or_else { "{tested} != nil" } else { tested })
       settles = if function == :both { is_set.opposite() } else { is_set }
-      ways.push(Way { guard: guard + has_left + [settles], value: @operand(left) })
+      (settled, unsettled) = if function == :or_else {
+        (@operand(left), @operand(right))
+      } else {
+        ("{function == :either}", @calculation(function, [left, right], 0))
+      }
+
+      ways.push(Way { guard: guard + has_left + [settles], value: settled })
       if attempt.flags_of([right], step.guard) is some(has_right) {
         tests = has_left + [settles.opposite()] + has_right
-        ways.push(Way { guard: guard + tests, value: @operand(right) })
+        ways.push(Way { guard: guard + tests, value: unsettled })
       }
     }
     :calculate(function, operands) => if attempt.flags_of(operands, step.guard) is some(flags) {

@@ -135,9 +135,8 @@ fn Lowering.add_calculation(
 
   left = @operand(first, function.parameters[0])
   wanted = if function.parameters[1] == :any { left.holds(@steps) } else { function.parameters[1] }
-  if is_branch {
-    return @add_short_circuit(function, left, second, wanted, at)
-  }
+  if is_branch and function == :or_else { return @add_fallback(left, second, wanted, at) }
+  if is_branch { return @add_short_circuit(function, left, second, at) }
 
   right = @operand(second, wanted)
   holds = if function == :or_else { @known_type(wanted, right) } else { function.gives }
@@ -160,16 +159,40 @@ fn reads_or_releases(expression: Expression) -> Bool {
   }
 }
 
-// Adds an `and`, an `or` or a `??` as a branch, so that its right side may be skipped.
-fn Lowering.add_short_circuit(
+// Adds a `??` as a branch, so that its right side may be skipped.
+fn Lowering.add_fallback(
   edit self,
-  function: Function,
   left: Operand,
   right: Expression,
   wanted: Type,
   at: Size,
 ) -> Id {
-  proved require function is :either | :both | :or_else
+  claim if succeeds {
+    @computes_rest(old self, :or_else, left, right, :step(result))
+  }
+
+  claim if succeeds {
+    @marks_new_steps(old self) and @has_new_calculation(old self, result)
+  }
+
+  id = @add_step(:calculate(:equal, [left, :constant(:nil)]), :bool, at)
+  settled = Arm { guard: @here.guard + [Test { id, expected: false }], value: left }
+  @here.guard.push(Test { id, expected: true })
+  value = @operand(right, wanted)
+  unsettled = Arm { guard: @here.guard, value }
+  _ = @here.guard.pop()
+  @add_step(:merge(unsettled, settled), @known_type(wanted, value), at)
+}
+
+// The same for an `and` or an `or`. Both sides are tested, since either could be nil.
+fn Lowering.add_short_circuit(
+  edit self,
+  function: Function,
+  left: Operand,
+  right: Expression,
+  at: Size,
+) -> Id {
+  proved require function is :either | :both
   claim if succeeds {
     @computes_rest(old self, function, left, right, :step(result))
   }
@@ -178,16 +201,18 @@ fn Lowering.add_short_circuit(
     @marks_new_steps(old self) and @has_new_calculation(old self, result)
   }
 
-  id = if function == :or_else {
-    @add_step(:calculate(:equal, [left, :constant(:nil)]), :bool, at)
-  } else {
-    @as_step(left, at)
+  expected = function == :both
+  first = @as_step(left, at)
+  @here.guard.push(Test { id: first, expected })
+  second = @as_step(@operand(right, :bool), at)
+  agreeing = Arm {
+    guard: @here.guard + [Test { id: second, expected }],
+    value: :constant(:bool(expected)),
   }
 
-  settled = Arm { guard: @here.guard + [Test { id, expected: function == :either }], value: left }
-  @here.guard.push(Test { id, expected: function != :either })
-  value = @operand(right, wanted)
-  unsettled = Arm { guard: @here.guard, value }
   _ = @here.guard.pop()
-  @add_step(:merge(unsettled, settled), @known_type(wanted, value), at)
+  otherwise = Arm { guard: @here.guard, value: :constant(:bool(not expected)) }
+  id = @add_step(:merge(agreeing, otherwise), :bool, at)
+  @steps[id].is_and_or = true
+  id
 }

@@ -170,7 +170,7 @@ pub spec fn applied(
 
   if not arguments.is_empty() {
     (first, after) = evaluated(arguments[0], state, stores)
-    if function.is_settled_by(first) { return (first, after) }
+    if function.is_settled_by(first) { return (function.answer_from(first), after) }
   }
 
   (values, after) = all_evaluated(arguments, state, stores)

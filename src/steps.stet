@@ -42,6 +42,7 @@ pub data Step {
   // isn't the value of a variable that may be assigned under such a condition.
   inherits_mark: Bool = false,
   starts_pass: Bool = false,  // It's the condition of one of a loop's passes.
+  is_and_or: Bool = false,    // It's a merge whose first arm ends with a test of each side.
   name: Text? = none,
   follows: List<Id> = [],  // For an effect, the latest that can come before it.
 }
@@ -61,6 +62,7 @@ pub fn Step.arguments(self) -> List<Id> {
   operands: List<Operand> = match @operation {
     :input(_) => []
     :calculate(_, listed) | :effect(_, listed) => listed
+    :merge(first, _) if @is_and_or => return first.guard.last_items(2).map(test => test.id)
     :merge(first, second) => [first.value, second.value]
   }
 

@@ -118,7 +118,7 @@ pub table Function | spelling: Str | notation: Notation | parameters: [Type] | g
   append      | "append"      | :call      | [:list, :text]        | :list | false
 }
 
-// Whether the left side alone is the answer, so that the right side isn't evaluated.
+// Whether the left side alone gives the answer, so that the right side isn't evaluated.
 pub fn Function.is_settled_by(self, left: Value) -> Bool {
   match self {
     :either => left.is_true()
@@ -128,6 +128,11 @@ pub fn Function.is_settled_by(self, left: Value) -> Bool {
   }
 }
 
+// The answer of an `and`, an `or` or a `??`, given the last side that it evaluates.
+pub fn Function.answer_from(self, side: Value) -> Value {
+  if self == :or_else { side } else { :bool(side.is_true()) }
+}
+
 pub fn apply(function: Function, arguments: [Value]) -> Value {
   calculate(function, arguments) else :nil
 }
@@ -135,11 +140,8 @@ pub fn apply(function: Function, arguments: [Value]) -> Value {
 // Returns none if there's no answer.
 pub fn calculate(function: Function, arguments: [Value]) -> Value? {
   match (function, arguments) {
-    (:either | :both | :or_else, [left, right]) => if function.is_settled_by(left) {
-      left
-    } else {
-      right
-    }
+    (:either | :both | :or_else, [left, right]) =>
+      function.answer_from(if function.is_settled_by(left) { left } else { right })
     (:opposite, [value]) => :bool(not value.is_true())
     (:equal, [left, right]) => :bool(left == right)
     (:unequal, [left, right]) => :bool(left != right)

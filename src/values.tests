@@ -31,7 +31,7 @@ test "comparisons" (left: Int, right: Int) {
 
 test "nil counts as false, and ?? replaces it" {
   expect apply(:opposite, [:nil]) == :bool(true)
-  expect apply(:both, [:nil, :bool(true)]) == :nil
+  expect apply(:both, [:nil, :bool(true)]) == :bool(false)
   expect apply(:either, [:nil, :bool(true)]) == :bool(true)
   expect apply(:or_else, [:nil, :int(1)]) == :int(1)
   expect apply(:or_else, [:bool(false), :bool(true)]) == :bool(false)

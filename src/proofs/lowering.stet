@@ -138,11 +138,13 @@ spec fn Lowering.computes_rest(
 ) -> Bool {
   @stays_at(before) and @adds_to(before) and every run: History, state: State {
     if run.fits(@steps) and before.is_in(run, state) and is_made(left, run.values) {
-      if function.is_settled_by(value_in(left, run.values)) {
-        @ends_with(run, value, (value_in(left, run.values), state))
+      spec (side, after) = if function.is_settled_by(value_in(left, run.values)) {
+        (value_in(left, run.values), state)
       } else {
-        @ends_with(run, value, evaluated(right, state, run.stores))
+        evaluated(right, state, run.stores)
       }
+
+      @ends_with(run, value, (function.answer_from(side), after))
     }
   }
 }
