@@ -987,3 +987,96 @@ test "`and` and `or` count nil as false" with scenarios {
     `
   with_tool(() => expect_report(handler, printed, options: "--trace"))
 }
+
+// ## Calculations beside their large inputs
+
+test "an article is shortened at the origin, though a check at the edge comes before its use"
+    with scenarios {
+  handler = `
+    origin store articles: text ~50kb {
+      "/tides": "The moon pulls the sea toward it, twice in each day, and the sun helps a little."
+    }
+    edge store banned: bool { "bob": true }
+
+    handler(path: text ~40, user: text ~20) {
+      let preview = first(articles[path], 14)
+      if banned[user] { respond 403, "no" }
+      respond 200, preview
+    }
+
+    request(path: "/tides", user: "ann")
+    request(path: "/tides", user: "bob")
+    `
+  printed = `
+    request  round trips  bytes to origin  bytes to edge  response
+    1                  1               15             23  200 "The moon pulls"
+    2                  1               15             23  403 "no"
+    total              2               30             46
+    `
+  with_tool(() => expect_report(handler, printed))
+}
+
+test "a body is hashed at the edge, whether that's written before a check at the origin or after"
+    with scenarios {
+  handler = `
+    origin store closed: bool { "photos": false, "films": true }
+    origin action record(text)
+
+    handler(kind: text ~10, body: text ~2mb) {
+      LINES
+      respond 200, "ok"
+    }
+
+    request(kind: "photos", body: PHOTO)
+    request(kind: "films", body: PHOTO)
+    `
+  lines = each(
+    `let id = hash(body) if closed[kind] { respond 503, "try later" } record(id)`,
+    `if closed[kind] { respond 503, "try later" } record(hash(body))`,
+  )
+  photo = `
+    "Imagine that this is a photograph of a few megabytes, "
+    "which is far longer than its hash would be."
+    `
+  printed = `
+    request  round trips  bytes to origin  bytes to edge  response
+    1                  1               86              9  200 "ok"
+    2                  1               85              9  503 "try later"
+    total              2              171             18
+    `
+  with_tool(() => expect_report(handler.replace("LINES", lines).replace("PHOTO", photo), printed))
+}
+
+test "a body is measured at the edge, inside a check at the origin" with scenarios {
+  handler = `
+    origin store members: bool { "ann": true, "bob": false }
+    origin action record(text)
+
+    handler(user: text ~20, body: text ~2mb) {
+      if members[user] {
+        if length(body) > 20 { record(user) }
+      }
+      respond 200, "ok"
+    }
+
+    request(user: "ann", body: "Imagine that this is a few megabytes.")
+    request(user: "ann", body: "Short.")
+    request(user: "bob", body: "Imagine that this is a few megabytes.")
+    `
+  printed = `
+    request  round trips  bytes to origin  bytes to edge  response
+    1                  1               18              3  200 "ok"
+    2                  1               18              3  200 "ok"
+    3                  1               18              3  200 "ok"
+    total              3               54              9
+    `
+  with_tool(() => expect_report(handler, printed))
+}
+
+test "an upload is only sent the first time, even after a check at the origin" with scenarios {
+  handler = "origin store closed: bool\n"
+    + upload.replace("let is_new", `if closed["uploads"] { respond 503, "try later" } let is_new`)
+  with_tool(() => {
+    expect run_command("- --trace", input: handler).stdout.count(`body = "Imagine`) == 1
+  })
+}
