@@ -7,7 +7,8 @@ import ./parser
 import ./plan { site_of }
 import ./random_programs { Shape, random_program, secret_prefix }
 import ./samples {
-  looping_handler, meeting_branches, program_with, resized, settled_handler, sized_handler,
+  looping_handler, meeting_branches, program_with, resized, settled_handler, shrinking_handler,
+  sized_handler,
 }
 import ./unsplit
 import ./values { Value }
@@ -322,6 +323,19 @@ test "the origin holds back a page that the edge won't use" {
 test "a calculation waits for the stage that needs it, so its arguments can too" {
   expect times_body_is_sent(`if pages[path] == nil { log("") audit(body ++ body) } respond 200, ""`)
     == [0, 0, 1]
+}
+
+// This knows nothing of how calculations are placed. It only weighs the messages.
+test "a large value stays where it is if a small result will do, whatever branches come between" {
+  set_time_limit(120s)
+  for seed in 0..2000 {
+    program = shrinking_handler(seed)
+    runs = runs_of(program)
+    expect (seed, runs.all(run => run.bytes_to(:origin) + run.bytes_to(:edge) < 1000))
+      == (seed, true)
+    expect runs_of(resized(program, " ~1")).map(run => run.round_trips())
+      == runs.map(run => run.round_trips())
+  }
 }
 
 // The ways to fill in one part of a page, with what the origin does only if the cache lacks it.

@@ -172,6 +172,64 @@ pub fn sized_handler(seed: Int, size_seed: Int) -> Text {
   program_with("{body}respond 200, {names.last_items(3).join(" ++ ")}")
 }
 
+// Each of these changes x, which is large, or has nothing to do with it. Then comes the REST.
+// NEAR is a condition that's known beside x, and FAR one that's only known at the other site.
+const lines_before_use: [Str] = [
+  `x = lower(x) REST`,
+  `x = (x ?? "") ++ path REST`,
+  `if NEAR { x = upper(x) } REST`,
+  `if NEAR { if NEAR { respond 400, "" } x = upper(x) } REST`,
+  `for ID in ["a", "b"] max 3 { x = x ++ ID } REST`,
+  `for ID in ["a", "b"] max 3 { if NEAR { break } x = lower(x) } REST`,
+  `if FAR { respond 400, "" } REST`,
+  `if NEAR and FAR { respond 400, "" } REST`,
+  `if FAR { if NEAR { respond 400, "" } } REST`,
+  `if FAR { USE("") } REST`,
+  `if FAR { REST }`,
+  `if FAR { USE("") } else { REST }`,
+  `if NEAR { REST }`,
+  `for ID in split(path, "o") max 2 { if FAR { respond 400, "" } } REST`,
+]
+
+const small_uses: [Str] = [
+  `USE(hash(x))`,
+  `if length(x) > 20 { USE("") }`,
+  `let part = first(x, 14) if FAR { USE(part) }`,
+  `let digest = hash(x) for ID in split(FAR ++ "", "e") max 3 { USE(digest) }`,
+  `for ID in split(path, "o") max 3 { if FAR { USE(sign(ID, x)) } }`,
+]
+
+// A program that has a text of 5,000 bytes at one site, and only needs a few of them at the other.
+pub fn shrinking_handler(seed: Int) -> Text {
+  var rng = random.new(seed), body = "REST"
+  for number in 0..rng.below(5) {
+    line = lines_before_use[rng.below(lines_before_use.size)]
+    body = body.replace("REST", line.replace("ID", "id_{number}"))
+  }
+
+  body = body.replace("REST", small_uses[rng.below(small_uses.size)].replace("ID", "id"))
+  while body.cut_text("NEAR") is (start, some(rest)) {
+    body = start + [`path == "/hot"`, `path != "/cold"`, `contains(x, path)`][rng.below(3)] + rest
+  }
+
+  (large, store, action) = if rng.chance(0.5) {
+    ("body", "far", "audit")
+  } else {
+    ("pages[path]", "near", "log")
+  }
+
+  body = body.replace("FAR", "{store}[path]").replace("USE", action)
+  text = "\"{"x".repeat(5000)}\""
+  """
+    edge store near: bool \{ "/hot": true, "/cold": false }
+    origin store far: bool \{ "/hot": true, "/cold": false }
+    origin store pages: text ~5kb \{ "/hot": {text}, "/cold": {text} }
+    edge action log(text) origin action audit(text)
+    handler(path: text ~5, body: text ~5kb) \{ var x = {large} {body} respond 200, path }
+    request(path: "/hot", body: {text}) request(path: "/cold", body: {text})
+    """
+}
+
 // In these, T is a text and C a condition. The first few always have an effect.
 const loop_statements: [Str] = [
   `log(T)`,
