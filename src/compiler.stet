@@ -7,7 +7,6 @@ import ./messages
 import ./narrowing
 import ./placement
 import ./plan { Split }
-import ./scoping
 import ./steps { Step }
 import ./syntax { Handler, Source }
 import ./values { Value }
@@ -19,15 +18,12 @@ pub fn compile(source: Source) -> Split {
 
   steps = steps_for(source)
   stages = placement.place(steps)
-  split = Split.of(messages.plan_messages(steps, stages), source)
+  Split.of(messages.plan_messages(steps, stages), source)
     else panic("the compiler made an unsound plan")
-
-  proof scoping.sound_plan_is_well_scoped(split.plan)
-  split
 }
 
 fn steps_for(source: Source) -> List<Step> {
-  claim if succeeds and scoping.is_well_scoped(result) { do_what_it_says(result, source.handler) }
+  claim if succeeds { do_what_it_says(result, source.handler) }
 
   lowered = lowering.lower(source)
   steps = narrowing.narrow(lowered)

@@ -1,13 +1,13 @@
 // Moves each calculation into the innermost branch that holds all its uses, and drops the ones that
 // have none. A request then never visits the origin for a value that only another branch needs.
 import ./rearrangement { Rearrangement }
-import ./scoping { is_in_order, is_well_scoped }
+import ./scoping { is_in_order }
 import ./steps { Arm, Guard, Id, Operand, Step, Test, cut_to_shared, public_part }
 import ./widening
 
 pub fn narrow(steps: [Step]) -> List<Step> {
   claim is_in_order(steps) and is_in_order(result)
-  claim if is_well_scoped(result) { rearrangement.has_same_effects(steps, result) }
+  claim rearrangement.has_same_effects(steps, result)
 
   var (narrowed, old_ids) = in_order_of_need(with_narrow_guards(steps))
   widening.widen(edit narrowed, steps, old_ids)

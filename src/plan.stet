@@ -8,7 +8,7 @@
 import ./effects { Stores }
 import ./marks
 import ./need
-import ./steps { Arm, Guard, Id, Operand, Step, Test, is_inside }
+import ./steps { Arm, Guard, Id, Operand, Step, Test, includes, is_inside }
 import ./syntax { Site, Source }
 import ./unsplit { Trace, holds }
 import ./values { Value }
@@ -130,7 +130,7 @@ fn Plan.edge_has_value(self, point: Point, guard: [Test], id: Id) -> Bool {
     or (@places[id].copy_at_edge is not none
       and @places[id].stage == point.stage
       and id < point.next
-      and guard.starts_with(@steps[id].guard))
+      and includes(guard, @steps[id].guard))
 }
 
 // It needn't have a value that's only used in requests which it hands over.
@@ -162,8 +162,8 @@ pub fn Plan.is_reached(self, stage: Stage, guard: [Test]) -> Bool {
 pub fn Plan.has_value(self, point: Point, guard: [Test], id: Id) -> Bool {
   if id >= @steps.size or id >= @places.size { return false }
   place = @places[id]
-  (point.follows_step(place, id) and guard.starts_with(@steps[id].guard))
-    or (place.send is some(send) and point.follows_send(send) and guard.starts_with(send.guard))
+  (point.follows_step(place, id) and includes(guard, @steps[id].guard))
+    or (place.send is some(send) and point.follows_send(send) and includes(guard, send.guard))
 }
 
 pub fn Point.follows_step(self, place: Place, id: Id) -> Bool {
@@ -243,15 +243,15 @@ fn is_made_true(steps: [Step], id: Id, earlier: [Test], later: [Test]) -> Bool {
 
   flag = steps.get(id) else return false
   :merge(Arm { guard, value: :constant(:bool(true)) }, otherwise) = flag.operation else return false
-  is_set = is_inside(earlier, guard)
+  is_set = includes(earlier, guard)
     or (otherwise.value is :step(before)
       and before < id
-      and is_inside(earlier, otherwise.guard)
+      and includes(earlier, otherwise.guard)
       and is_made_true(steps, before, earlier, later))
     or (guard.last() is some(Test { id: inner, expected: true })
       and inner < id
-      and is_inside(earlier, guard[..guard.size - 1])
+      and includes(earlier, guard[..guard.size - 1])
       and is_made_true(steps, inner, earlier, later))
 
-  is_set and (later.starts_with(flag.guard) or is_inside(earlier, flag.guard))
+  is_set and (includes(later, flag.guard) or includes(earlier, flag.guard))
 }

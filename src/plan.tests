@@ -42,6 +42,16 @@ test "a value has to arrive before it's used" {
   expect is_refused(plan => plan.hand_overs[0].push([Test { id: 2, expected: true }]))
 }
 
+test "it may be used under any guard that has the tests of its own" {
+  var plan = sound_plan()
+  other = Test { id: 1, expected: true }
+  plan.steps[3].guard = [other] + if_set
+  expect plan.is_sound()
+
+  plan.steps[3].guard = [other] + if_clear
+  expect not plan.is_sound()
+}
+
 test "a stage with work to do can't be skipped" {
   expect is_refused(plan => plan.hand_overs[each(0, 1)] = [if_clear])
   expect is_refused(plan => plan.places[3].stage = 4)

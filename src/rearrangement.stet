@@ -1,7 +1,7 @@
-// Checks that narrowing only dropped, moved and guarded calculations, and that it kept every mark.
+// Checks that a pass only dropped, moved and guarded calculations, and that it kept every mark.
 import ./history { History }
-import ./steps { Arm, Id, Operand, Step, Test }
-import ./scoping { is_in_order, is_scoped_guard, is_well_scoped, tests_only_before }
+import ./steps { Arm, Guard, Id, Operand, Step, Test, includes, shared_size }
+import ./scoping { check_scopes, is_in_order, is_scoped_guard, is_well_scoped, tests_only_before }
 import ./unsplit { holds, values_in }
 
 part proofs/rearrangement
@@ -14,17 +14,19 @@ pub fn Rearrangement.is_faithful(self) -> Bool {
     @keeps_marks() and is_in_order(@before) and is_in_order(@after)
   }
 
-  claim if result and is_well_scoped(@after) { has_same_effects(@before, @after) }
+  claim if result { has_same_effects(@before, @after) }
 
   if not (is_in_order(@before) and is_in_order(@after) and @old_ids.size == @after.size) {
     return false
   }
 
+  if not check_scopes(@after) { return false }
+
   var next: Id = 0  // The effects before this step of `before` have all been found.
   for id, step in @after {
     invariant next <= @before.size and every done in 0..id { @is_same_step(done) }
     invariant every was: History, now: History {
-      if is_well_scoped(@after) and @are_runs(was, now) { @agree_up_to(was, now, id, next) }
+      if @are_runs(was, now) { @agree_up_to(was, now, id, next) }
     }
 
     if not @is_same_step(id) { return false }
@@ -35,7 +37,7 @@ pub fn Rearrangement.is_faithful(self) -> Bool {
     }
 
     prove every was: History, now: History {
-      if is_well_scoped(@after) and @are_runs(was, now) { @agree_up_to(was, now, id + 1, next) }
+      if @are_runs(was, now) { @agree_up_to(was, now, id + 1, next) }
     } by {
       step_agrees(self, was, now, id, was_next)
     }
@@ -76,32 +78,36 @@ fn Rearrangement.has_no_effects(self, from: Id, to: Id) -> Bool {
 fn Rearrangement.is_same_step(self, id: Id) -> Bool {
   now = @after.get(id) else return false
   was = @before.get(@old_ids.get(id) else return false) else return false
+  guard = @as_before(now.guard) else return false
   now.mark == was.mark
     and now.is_released == was.is_released
     and now.inherits_mark == was.inherits_mark
-    and @begins_with(now.guard, was.guard)
+    and includes(guard, was.guard)
     and match (now.operation, was.operation) {
       (:input(field), :input(old_field)) => field == old_field
       (:calculate(function, operands), :calculate(old_function, old_operands)) =>
         function == old_function and @are_same_operands(operands, old_operands)
       (:merge(first, second), :merge(old_first, old_second)) =>
-        @is_same_arm(first, old_first) and @is_same_arm(second, old_second)
-      (:effect(target, operands), :effect(old_target, old_operands)) => target == old_target
-        and now.guard.size == was.guard.size
-        and @are_same_operands(operands, old_operands)
+        @is_same_arm(first, old_first, now.guard) and @is_same_arm(second, old_second, now.guard)
+      (:effect(target, operands), :effect(old_target, old_operands)) =>
+        target == old_target and guard == was.guard and @are_same_operands(operands, old_operands)
       else => false
     }
 }
 
-fn Rearrangement.begins_with(self, now: [Test], was: [Test]) -> Bool {
-  was.size <= now.size and every at in 0..was.size {
-    @old_ids.get(now[at].id) == was[at].id and now[at].expected == was[at].expected
-  }
+// A guard of `after`, with the ids that its conditions have in `before`.
+fn Rearrangement.as_before(self, guard: [Test]) -> Guard? {
+  claim if result is some(tests) { @stands_for(guard, tests) }
+
+  if not tests_only_before(guard, @old_ids.size) { return none }
+  guard.map(test => Test { id: @old_ids[test.id], expected: test.expected })
 }
 
-fn Rearrangement.is_same_arm(self, now: Arm, was: Arm) -> Bool {
-  now.guard.size == was.guard.size
-    and @begins_with(now.guard, was.guard)
+// An arm may have gained tests that it shares with its merge, since those are sure to pass.
+fn Rearrangement.is_same_arm(self, now: Arm, was: Arm, merge_guard: [Test]) -> Bool {
+  guard = @as_before(now.guard) else return false
+  includes(guard, was.guard)
+    and includes(was.guard, guard[shared_size(now.guard, merge_guard)..])
     and @is_same_operand(now.value, was.value)
 }
 

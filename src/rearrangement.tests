@@ -27,6 +27,25 @@ test "a calculation may be dropped, moved or guarded" {
   expect passes((_, _) => {})
 }
 
+test "but not so that it's missing where it's used" {
+  expect not passes((after, _) => after[2].guard = [Test { id: 0, expected: false }])
+}
+
+// Whether a merge that's moved inside the first of two conditions may have this arm.
+fn may_have_arm(guard: List<Test>) -> Bool {
+  inputs = List<Step>.filled_by(2, field => Step { operation: :input(field) })
+  (one, otherwise) = (Operand.constant(:int(1)), Arm { guard: [], value: :constant(:nil) })
+  was = Step { operation: :merge(Arm { guard: if_set(1), value: one }, otherwise) }
+  now = Step { guard: if_set(0), operation: :merge(Arm { guard, value: one }, otherwise) }
+  Rearrangement { before: inputs + [was], after: inputs + [now], old_ids: [0, 1, 2] }.is_faithful()
+}
+
+test "an arm may only gain the tests of its merge, and may lose none" {
+  expect may_have_arm(if_set(1)) and may_have_arm(if_set(0) + if_set(1))
+  expect not may_have_arm(if_set(0))
+  expect not may_have_arm([Test { id: 0, expected: false }] + if_set(1))
+}
+
 test "no mark may be lost, even one that follows from no other" {
   expect not passes((after, _) => after[2].mark = each<Mark?>(none, :origin))
   expect not passes((after, _) => after[2].is_released = true)

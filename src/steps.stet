@@ -96,6 +96,8 @@ pub fn each_test(guard: [Test], start: Size, visit: fn(Id, [Test])) {
 
 // The number of tests that two guards both begin with.
 pub fn shared_size(one: [Test], other: [Test]) -> Size {
+  claim result <= one.size and result <= other.size and one[..result] == other[..result]
+
   var size: Size = 0
   while size < one.size and size < other.size and one[size] == other[size] { size += 1 }
   size
@@ -111,6 +113,23 @@ pub fn is_inside(guard: [Test], block: [Test]) -> Bool {
   claim result == guard.starts_with(block)
 
   (block.is_empty() or guard.get(block.size - 1) == block.last()) and guard.starts_with(block)
+}
+
+// Whether the guard has all these tests, in this order, perhaps with others between them.
+pub fn includes(guard: [Test], tests: [Test]) -> Bool {
+  claim if result {
+    every test in tests { guard.has(test) }
+  }
+
+  if is_inside(guard, tests) { return true }
+  var found: Size = 0
+  for test in guard {
+    invariant found <= tests.size and every at in 0..found { guard.has(tests[at]) }
+
+    if tests.get(found) == test { found += 1 }
+  }
+
+  found == tests.size
 }
 
 // The part of a guard that the edge may know about.

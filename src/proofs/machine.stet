@@ -91,7 +91,7 @@ spec fn Memory.can_evaluate(self, step: Step) -> Bool {
   }
 }
 
-// A value is only used under a guard that begins with the one under which it was made or sent.
+// A value is only used under a guard that includes the one under which it was made or sent.
 proof fn step_can_run(plan: Plan, memory: Memory, id: Id) {
   require id < plan.steps.size, id < plan.places.size, plan.can_run(id)
   require memory.is_ready(plan, Point { stage: plan.places[id].stage, next: id })

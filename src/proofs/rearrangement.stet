@@ -6,6 +6,12 @@ spec fn Rearrangement.are_runs(self, was: History, now: History) -> Bool {
   was.fits(@before) and now.fits(@after) and now.starts_like(was)
 }
 
+spec fn Rearrangement.stands_for(self, now: [Test], was: [Test]) -> Bool {
+  was.size == now.size and every at in 0..was.size {
+    @old_ids.get(now[at].id) == was[at].id and now[at].expected == was[at].expected
+  }
+}
+
 // Each of the first steps that runs has the value that it had before.
 spec fn Rearrangement.values_agree(self, was: History, now: History, count: Int) -> Bool {
   count <= @after.size
@@ -44,7 +50,7 @@ proof fn guard_agrees(
   old_guard: [Test],
   size: Int,
 ) {
-  require change.values_agree(was, now, count), change.begins_with(guard, old_guard)
+  require change.values_agree(was, now, count), change.stands_for(guard, old_guard)
   require tests_only_before(guard, count), is_scoped_guard(change.after, guard)
   require 0 <= size <= old_guard.size
   decreases size
@@ -53,6 +59,28 @@ proof fn guard_agrees(
   if size > 0 {
     guard_agrees(change, was, now, count, guard, old_guard, size - 1)
   }
+}
+
+proof fn arm_agrees(
+  change: Rearrangement,
+  was: History,
+  now: History,
+  count: Id,
+  arm: Arm,
+  old_arm: Arm,
+  merge_guard: [Test],
+) {
+  require change.values_agree(was, now, count), change.is_same_arm(arm, old_arm, merge_guard)
+  require tests_only_before(arm.guard, count), is_scoped_guard(change.after, arm.guard)
+  require holds(merge_guard, now.values)
+  claim holds(arm.guard, now.values) == holds(old_arm.guard, was.values)
+
+  tests = change.as_before(arm.guard) else return
+  shared = shared_size(arm.guard, merge_guard)
+  guard_agrees(change, was, now, count, arm.guard, tests, tests.size)
+  guard_agrees(change, was, now, count, arm.guard, tests, shared)
+  prove holds(tests[..shared], was.values)
+  prove if holds(old_arm.guard, was.values) { holds(tests[shared..], was.values) }
 }
 
 proof fn step_agrees(change: Rearrangement, was: History, now: History, id: Id, next: Id) {
@@ -71,12 +99,15 @@ proof fn step_agrees(change: Rearrangement, was: History, now: History, id: Id, 
 
   step = change.after[id]
   old_step = change.before[change.old_ids[id]]
-  guard_agrees(change, was, now, id, step.guard, old_step.guard, old_step.guard.size)
+  tests = change.as_before(step.guard) else return
+  guard_agrees(change, was, now, id, step.guard, tests, tests.size)
+  prove if holds(step.guard, now.values) { holds(old_step.guard, was.values) }
   if step.is_effect() { effects_stay(change, was, next, change.old_ids[id]) }
-  if step.operation is :merge(first, second)
+  if holds(step.guard, now.values)
+      and step.operation is :merge(first, second)
       and old_step.operation is :merge(old_first, old_second) {
-    guard_agrees(change, was, now, id, first.guard, old_first.guard, first.guard.size)
-    guard_agrees(change, was, now, id, second.guard, old_second.guard, second.guard.size)
+    arm_agrees(change, was, now, id, first, old_first, step.guard)
+    arm_agrees(change, was, now, id, second, old_second, step.guard)
   }
 
   if holds(step.guard, now.values)
