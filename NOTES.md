@@ -64,6 +64,11 @@ The owner has settled these:
   public, so that no mark changes what a handler gives.
 - A released mask may be of any text, even one that the request chooses, as in
   `release(mask(first(card, n)))`. The author answers for what that gives away.
+- An unmarked calculation runs beside its large input whenever that means fewer estimated bytes and costs
+  no request a trip. That holds whether it's written before, inside or after an `if`, and even if a request
+  then doesn't use it. Marks, releases and central-only conditions keep their rules.
+- A value that one branch really needs may be sent for both, and the estimate may count every branch and
+  pass.
 - An estimate is never the author's mistake. One that would pass 2^56 bytes counts as 2^56.
 
 And these were left to us:
@@ -94,6 +99,11 @@ And these were left to us:
   counts as a text, or as its whole list if that's less. A kb is 1,000 bytes.
 - A variable that's only another name for a value or a literal adds no calculation, even if it has a size.
   That size counts where the name is used, and a literal keeps its own.
+- Calculations only run ahead of their conditions if that lowers the handler's estimate, in which a value
+  counts for less with each condition that can hold it back.
+- A calculation waits for its conditions if it seems to keep doubling, since it could run out of memory in
+  a request that skips it. That's if its estimate is over the largest size that's given (or 1 kb) times the
+  number of steps. One that adds to an earlier pass's value waits for its own pass's condition.
 - If the cut finds both sites as cheap, a calculation stays at the edge. A condition may then move to
   the other site, at the cost of a few bytes, if it's known sooner there.
 - The bytes that are reported are those of the encoded messages, with no network headers.

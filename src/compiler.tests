@@ -338,6 +338,48 @@ test "a large value stays where it is if a small result will do, whatever branch
   }
 }
 
+test "a calculation doesn't run ahead of a central-only condition, or if it's marked" {
+  start = `if pages[path] != nil { `
+  expect times_body_is_sent(start + `audit(hash(body)) } respond 200, ""`) == [0, 0, 0]
+  rest = each(
+    `if keys[path] == nil { audit(hash(body)) }`,
+    `origin let x = hash(body) audit(x)`,
+    `audit(release(sign(keys[path], body)))`,
+  )
+  expect times_body_is_sent(start + rest + ` } respond 200, ""`) == [1, 1, 1]
+}
+
+test "one that runs ahead of a check is still only done for the passes that are made" {
+  runs = runs_of(program_with(`
+    if pages[path] == nil { respond 404, "" }
+    for id in split(path, "o") max 200 { audit(sign(id, body)) }
+    respond 200, ""
+    `))
+  texts = runs[0].deliveries[0].message.values.filter(((_, value)) => value is :text(_))
+  expect texts.map(((_, value)) => value.literal().size - 2).sorted() == [4, 64, 64]
+}
+
+// Each of these would need terabytes.
+test "a value that keeps doubling is only worked out where the handler does that" {
+  set_time_limit(120s)
+  handler = each(
+    `var x = body if pages[path] == "" { DOUBLINGS audit(hash(x)) }`,
+    `var x = body if pages[path] == "" { DOUBLINGS if length(x) > 9 { audit("") } }`,
+    `var x ~100kb = body for id in split(pages[path], ",") max 45 { x = x ++ x audit(hash(x)) }`,
+  )
+  expect trips(handler.replace("DOUBLINGS", "x = x ++ x ".repeat(45)) + ` respond 200, ""`)
+    == [1, 1, 1]
+}
+
+test "a check's own condition stays where it was, if moving it would save nothing" {
+  runs = runs_of(program_with(`
+    if pages[path] == nil { respond 404, "" }
+    if path == "/hot" { respond 200, pages["/cold"] }
+    respond 200, ""
+    `))
+  expect runs[0].deliveries[0].message.values == [(0, :text("/hot"))]
+}
+
 // The ways to fill in one part of a page, with what the origin does only if the cache lacks it.
 const page_parts: [Str] = [
   `let V = cache[K] ?? pages[K] if V == nil { audit(K) }`,

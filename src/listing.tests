@@ -5,7 +5,10 @@ import ./interpreter
 import ./machine
 import ./parser
 import ./random_programs { Shape, random_program }
-import ./samples { looping_handler, meeting_branches, program_with, settled_handler, sized_handler }
+import ./samples {
+  looping_handler, meeting_branches, program_with, settled_handler, shrinking_handler,
+  sized_handler,
+}
 import ./syntax { Expression, Source, Statement }
 import ./unsplit
 import ./values { Value, apply }
@@ -198,6 +201,11 @@ test "so do they where the edge tries to do without the origin" {
 test "and where it settles a condition that's central-only in other requests" {
   set_time_limit(120s)
   for seed in 0..1000 { expect_halves_are_run(settled_handler(seed)) }
+}
+
+test "and where calculations run ahead of their conditions" {
+  set_time_limit(120s)
+  for seed in 0..1000 { expect_halves_are_run(shrinking_handler(seed)) }
 }
 
 test "and where it passes a result on to a later stage at the origin" {

@@ -1,15 +1,19 @@
 // Works out what each stage sends, and when it hands over, once every step has its stage.
+import ./placement { Schedule, bytes_per_value }
 import ./plan { Place, Plan, Send, Stage, site_of }
 import ./standing_in
-import ./steps { Guard, Id, Step, Test, cut_to_shared, each_test, public_part, simplified }
+import ./steps {
+  Guard, Id, Step, Test, cut_to_shared, each_test, is_inside, public_part, simplified,
+}
 
 // The other half first needs a value in this stage, and only ever needs it under this guard.
 data Need { stage: Stage, guard: Guard }
 
-pub fn plan_messages(take steps: List<Step>, stages: [Stage]) -> Plan {
+pub fn plan_messages(take steps: List<Step>, schedule: Schedule) -> Plan {
   claim result.steps == old steps
 
-  hand_overs = hand_overs_for(steps, stages)
+  stages = schedule.stages
+  hand_overs = hand_overs_for(steps, schedule)
   var plan = Plan { steps, places: stages.map(stage => Place { stage }), hand_overs }
   standing_in.add_copies(edit plan)
 
@@ -31,13 +35,12 @@ pub fn plan_messages(take steps: List<Step>, stages: [Stage]) -> Plan {
   plan
 }
 
-// A stage hands over if the next has work that only its half can do. The origin's last always
-// replies.
-fn hand_overs_for(steps: [Step], stages: [Stage]) -> List<List<Guard>> {
-  last_stage = stages.max() else panic("a handler responds")
-  var guards = List.filled(last_stage + 1, List<Guard>())
-  if last_stage > 0 { guards[last_stage - 1].push([]) }
-  for id, stage in stages {
+// A stage hands over if the request has to visit the next, or has work there that only its half can
+// do. The last stage has no next.
+fn hand_overs_for(steps: [Step], schedule: Schedule) -> List<List<Guard>> {
+  var guards = copy schedule.visits[1..]
+  guards.push([])
+  for id, stage in schedule.stages {
     if stage > 0 and not standing_in.can_stand_in(steps[id], stage) {
       guards[stage - 1].push(public_part(steps, steps[id].guard))
     }
@@ -71,14 +74,23 @@ fn needs_of(plan: Plan) -> List<Need?> {
   needs
 }
 
-fn note_use(edit need: Need?, plan: Plan, id: Id, stage: Stage, guard: [Test]) {
+fn note_use(edit need: Need?, plan: Plan, id: Id, stage: Stage, used_under: [Test]) {
   made = plan.places[id]
 
   // The edge makes its own copy of a value from the stage that it stands in for.
   if site_of(stage) == site_of(made.stage) or stage < made.stage { return }
+
+  // A hoisted value's own tests may be spread among those of its user.
+  own = plan.steps[id].guard[..]
+  guard = if plan.steps[id].is_hoisted and not is_inside(used_under, own) {
+    own
+  } else {
+    used_under
+  }
+
   if edit need is some(known) {
     known.stage = min(known.stage, stage)
-    cut_to_shared(edit known.guard, guard, plan.steps[id].guard.size)
+    cut_to_shared(edit known.guard, guard, own.size)
   } else {
     need = Need { stage, guard }
   }
@@ -110,4 +122,18 @@ fn known_part(plan: Plan, stage: Stage, guard: [Test], known: Size) -> Guard {
   }
 
   guard
+}
+
+// A measure for comparing plans. Unlike the cut, it knows what's sent for the edge's copies, and
+// counts a value for less with each condition that can hold it back.
+pub fn likely_bytes(plan: Plan) -> F64 {
+  var total = 0.0
+  for id, place in plan.places {
+    step = plan.steps[id]
+    bytes = F64(step.size + bytes_per_value)
+    if place.send is some(send) { total += bytes / F64(1 + send.guard.size) }
+    if place.copy_at_edge == :passed_on { total += bytes / F64(1 + step.guard.size) }
+  }
+
+  total
 }

@@ -1,4 +1,5 @@
 import ./effects { Stores }
+import ./hoisting
 import ./machine
 import ./parser
 import ./placement
@@ -6,20 +7,28 @@ import ./plan { Split }
 import ./random_programs { random_program }
 import ./samples { meeting_branches, program_with, steps_of }
 import ./syntax { Request, Source }
+import ./timetable { Timetable }
 import ./unsplit
 
+fn scheduled(program: Str, has_leeway: Bool) -> (List<Step>, Schedule) {
+  steps = steps_of(program)
+  timetable = Timetable.new(steps)
+  schedule = placement.place(if has_leeway { timetable.with_leeway() } else { timetable })
+  (hoisting.hoist(steps, schedule.stages), schedule)
+}
+
 // The hand-overs that take a request to every stage that has a step for it.
-fn plain_hand_overs(steps: [Step], stages: [Stage]) -> List<List<Guard>> {
-  var guards = hand_overs_for(steps, stages)
-  for id, stage in stages {
+fn plain_hand_overs(steps: [Step], schedule: Schedule) -> List<List<Guard>> {
+  var guards = hand_overs_for(steps, schedule)
+  for id, stage in schedule.stages {
     if stage > 0 { guards[stage - 1].push(public_part(steps, steps[id].guard)) }
   }
 
   guards.map(stage_guards => simplified(stage_guards))
 }
 
-fn plain_plan(steps: [Step], stages: [Stage]) -> Plan {
-  hand_overs = plain_hand_overs(steps, stages)
+fn plain_plan(steps: [Step], schedule: Schedule) -> Plan {
+  (stages, hand_overs) = (schedule.stages, plain_hand_overs(steps, schedule))
   var plan = Plan { steps, places: stages.map(stage => Place { stage }), hand_overs }
   for id, need in needs_of(plan) {
     plan.places[id].send = need.map(_ => Send { stage: stages[id], guard: steps[id].guard })
@@ -37,12 +46,12 @@ fn round_trips(plan: Plan, source: Source, request: Request) -> Int {
 
 test "no request pays a round trip for the edge's standing in" {
   set_time_limit(120s)
+  has_leeway = each(false, true)
   var saved = 0
   for seed in 0..2000 {
     program = if seed % 2 == 0 { meeting_branches(seed) } else { random_program(seed) }
-    (source, steps) = (parser.parse(program), steps_of(program))
-    stages = placement.place(steps)
-    (plain, plan) = (plain_plan(steps, stages), plan_messages(steps, stages))
+    (source, (steps, schedule)) = (parser.parse(program), scheduled(program, has_leeway))
+    (plain, plan) = (plain_plan(steps, schedule), plan_messages(steps, schedule))
     for request in source.requests {
       fewer = round_trips(plain, source, request) - round_trips(plan, source, request)
       expect fewer >= 0
@@ -54,11 +63,12 @@ test "no request pays a round trip for the edge's standing in" {
 }
 
 fn expect_no_new_hand_over(program: Str) {
-  steps = steps_of(program)
-  stages = placement.place(steps)
-  plain = plain_hand_overs(steps, stages)
-  for stage, guards in plan_messages(steps, stages).hand_overs {
-    expect guards.all(guard => plain[stage].any(entry => guard.starts_with(entry)))
+  for has_leeway in [false, true] {
+    (steps, schedule) = scheduled(program, has_leeway)
+    plain = plain_hand_overs(steps, schedule)
+    for stage, guards in plan_messages(steps, schedule).hand_overs {
+      expect guards.all(guard => plain[stage].any(entry => guard.starts_with(entry)))
+    }
   }
 }
 

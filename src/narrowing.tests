@@ -1,9 +1,8 @@
+import ./compiler
 import ./effects { Stores }
 import ./lowering
 import ./machine
-import ./messages
 import ./parser
-import ./placement
 import ./plan { Split, Stage }
 import ./random_programs { random_program }
 import ./samples { program_with }
@@ -71,8 +70,7 @@ test "narrowing delays no effect, except to keep requests from going out of thei
 }
 
 fn round_trips(source: Source, steps: [Step]) -> List<Int> {
-  split = Split.of(messages.plan_messages(steps, placement.place(steps)), source)
-    else panic("the plan is sound")
+  split = Split.of(compiler.plan_for(steps), source) else panic("the plan is sound")
   stores = Stores.of(source)
   var trips = List<Int>()
   for request in source.requests {

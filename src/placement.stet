@@ -2,26 +2,31 @@
 // down.
 import ./cut { Group }
 import ./plan { Stage, site_of }
-import ./steps { Id, Step }
+import ./steps { Guard, Id }
 import ./syntax { Site }
 import ./timetable { Timetable }
 import ./timing
 
 // About what a message spends on a value's number, type and length.
-const bytes_per_value = 6
+pub const bytes_per_value = 6
 
 // The search can take exponential time, so it settles for its best schedule after this many cuts.
 const max_cuts = 200
 
 type Search { groups: List<Group>, best: List<Stage> = [], best_cost: i128? = none, cuts: Int = 0 }
 
-pub fn place(steps: [Step], cut_limit: Int = max_cuts) -> List<Stage> {
-  timetable = Timetable.new(steps)
-  timing.adjust(timetable, Search.run(timetable, cut_limit).best)
+pub data Schedule {
+  stages: List<Stage>,        // A calculation's may be sooner than those of its conditions.
+  visits: List<List<Guard>>,  // For each stage, when its half runs it even if it has no step there.
+}
+
+pub fn place(timetable: Timetable, cut_limit: Int = max_cuts) -> Schedule {
+  stages = timing.adjust(timetable, Search.run(timetable, cut_limit).best)
+  Schedule { stages, visits: timetable.visits }
 }
 
 fn Search.run(timetable: Timetable, cut_limit: Int) -> Search {
-  var search = Search { groups: groups_of(timetable.steps, timetable.used) }
+  var search = Search { groups: groups_of(timetable) }
   search.repair(timetable)
   search.explore(timetable, cut_limit)
   search
@@ -72,11 +77,12 @@ fn Search.is_beaten_by(self, sites: [Site]) -> Bool {
 }
 
 // A value has a further group for each smaller size that the author gave it under another name.
-fn groups_of(steps: [Step], used: [List<Id>]) -> List<Group> {
+fn groups_of(timetable: Timetable) -> List<Group> {
+  steps = timetable.steps
   var groups = List<Group>(), smaller = Map<(Id, Size), Group>()
   for id, step in steps {
     groups.push(group_for(id, step.size))
-    for value in used[id] {
+    for value in timetable.may_use(id) {
       size = step.size_of(value, steps)
       if size < steps[value].size {
         smaller.get_or_insert((value, size), group_for(value, size)).members.push(id)

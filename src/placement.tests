@@ -1,12 +1,18 @@
 import random
+import ./hoisting
 import ./parser
 import ./random_programs { Shape, random_program }
 import ./samples { program_with, steps_of }
 import ./stage_model { earliest_stages, is_on_the_way, stages_of_effects }
+import ./steps { Step }
+
+fn stages_for(steps: [Step], cut_limit: Int = max_cuts) -> List<Stage> {
+  place(Timetable.new(steps), cut_limit).stages
+}
 
 fn stage_of_x(body: Str) -> Stage {
   steps = steps_of(program_with(body))
-  place(steps)[steps.find_where(step => step.name == "x") else panic("there's no x")]
+  stages_for(steps)[steps.find_where(step => step.name == "x") else panic("there's no x")]
 }
 
 test "a calculation goes to its large values" {
@@ -106,7 +112,7 @@ fn tangle(seed: Int) -> List<Step> {
 }
 
 fn expect_best(steps: [Step]) {
-  stages = place(steps)
+  stages = stages_for(steps)
   stage_count = stages[steps.size - 1] + 1
   var tried = List<Stage>()
   expect fewest_bytes(steps, stage_count - 1, edit tried) is none
@@ -125,9 +131,9 @@ test "nor when calculations are marked" {
 
 test "a search that's cut short has the same stages, and may send more" {
   steps = tangle(1457)
-  hurried = place(steps, cut_limit: 0)
-  expect hurried.max() == place(steps).max()
-  expect bytes_sent(steps, hurried) == 1052 and bytes_sent(steps, place(steps)) == 54
+  hurried = stages_for(steps, cut_limit: 0)
+  expect hurried.max() == stages_for(steps).max()
+  expect bytes_sent(steps, hurried) == 1052 and bytes_sent(steps, stages_for(steps)) == 54
 }
 
 // ## Handlers with branches
@@ -136,7 +142,7 @@ test "with branches, each effect has its earliest stage, and nothing comes after
   set_time_limit(120s)
   program = random_program(each(0..500), Shape { statements: each(7, 30) })
   steps = steps_of(program)
-  stages = place(steps, cut_limit: each(0, max_cuts))
+  stages = stages_for(steps, cut_limit: each(0, max_cuts))
   earliest = stages_of_effects(steps, earliest_stages(parser.parse(program).handler, steps))
   expect stages_of_effects(steps, stages) == earliest
   expect stages.max() == earliest.max()
@@ -165,15 +171,25 @@ fn open_stages(program: Str, steps: [Step]) -> List<List<Stage>> {
   open
 }
 
-// Tries each step at each site, in the first open stage there, and returns the fewest bytes.
-fn fewest_bytes_in(steps: [Step], open: [List<Stage>], edit stages: List<Stage>) -> Int? {
+// Tries each step at each site, in the first open stage there, and returns the fewest bytes. With
+// `is_eager`, an unmarked calculation only waits for its arguments.
+fn fewest_bytes_in(
+  steps: [Step],
+  open: [List<Stage>],
+  is_eager: Bool,
+  edit stages: List<Stage>,
+) -> Int? {
   step = steps.get(stages.size) else return bytes_sent(steps, stages)
   var ready = 0, costs = List<Int>()
   step.each_use((id, _) => ready = max(ready, stages[id]))
+  if is_eager and step.mark is none and step.operation is :calculate(_, _) {
+    ready = step.arguments().map(id => stages[id]).max() else 0
+  }
+
   for site in Site.all {
     stage = open[stages.size].first_where(at => at >= ready and site_of(at) == site) else continue
     stages.push(stage)
-    if fewest_bytes_in(steps, open, edit stages) is some(cost) { costs.push(cost) }
+    if fewest_bytes_in(steps, open, is_eager, edit stages) is some(cost) { costs.push(cost) }
     _ = stages.pop()
   }
 
@@ -182,6 +198,7 @@ fn fewest_bytes_in(steps: [Step], open: [List<Stage>], edit stages: List<Stage>)
 
 test "with branches, no placement that's on each request's way sends fewer bytes than the search's" {
   set_time_limit(120s)
+  is_eager = each(false, true)
   var compared = 0, ties = 0
   for seed in 0..2000 {
     program = random_program(seed, Shape { statements: 6 })
@@ -192,8 +209,10 @@ test "with branches, no placement that's on each request's way sends fewer bytes
     }
 
     var tried = List<Stage>()
-    fewest = fewest_bytes_in(steps, open, edit tried) else continue
-    found = bytes_sent(steps, Search.run(Timetable.new(steps), max_cuts).best)
+    fewest = fewest_bytes_in(steps, open, is_eager, edit tried) else continue
+    timetable = if is_eager { Timetable.new(steps).with_leeway() } else { Timetable.new(steps) }
+    best = Search.run(timetable, max_cuts).best
+    found = bytes_sent(hoisting.hoist(steps, best), best)
     expect found <= fewest
     compared += 1
     if found == fewest { ties += 1 }
@@ -206,8 +225,11 @@ test "with branches, no placement that's on each request's way sends fewer bytes
 test "moving conditions sooner adds only bools and ints to what's sent" {
   set_time_limit(120s)
   steps = steps_of(random_program(each(0..1000), Shape { has_lists: each(false, true) }))
-  searched = Search.run(Timetable.new(steps), max_cuts).best
-  for id in sent_values(steps, place(steps)).difference(sent_values(steps, searched)) {
-    expect steps[id].holds is not (:text | :list)
+  for timetable in [Timetable.new(steps), Timetable.new(steps).with_leeway()] {
+    searched = Search.run(timetable, max_cuts).best
+    adjusted = timing.adjust(timetable, searched)
+    for id in sent_values(steps, adjusted).difference(sent_values(steps, searched)) {
+      expect steps[id].holds is not (:text | :list)
+    }
   }
 }

@@ -243,15 +243,20 @@ fn is_made_true(steps: [Step], id: Id, earlier: [Test], later: [Test]) -> Bool {
 
   flag = steps.get(id) else return false
   :merge(Arm { guard, value: :constant(:bool(true)) }, otherwise) = flag.operation else return false
-  is_set = includes(earlier, guard)
+  is_set = is_under(flag, earlier, guard)
     or (otherwise.value is :step(before)
       and before < id
-      and includes(earlier, otherwise.guard)
+      and is_under(flag, earlier, otherwise.guard)
       and is_made_true(steps, before, earlier, later))
     or (guard.last() is some(Test { id: inner, expected: true })
       and inner < id
-      and includes(earlier, guard[..guard.size - 1])
+      and is_under(flag, earlier, guard[..guard.size - 1])
       and is_made_true(steps, inner, earlier, later))
 
-  is_set and (includes(later, flag.guard) or includes(earlier, flag.guard))
+  is_set and (is_under(flag, later, flag.guard) or is_under(flag, earlier, flag.guard))
+}
+
+// Only a hoisted flag's tests can be spread among others, and looking for those takes longer.
+fn is_under(flag: Step, guard: [Test], tests: [Test]) -> Bool {
+  if flag.is_hoisted { includes(guard, tests) } else { is_inside(guard, tests) }
 }

@@ -43,6 +43,7 @@ pub data Step {
   inherits_mark: Bool = false,
   starts_pass: Bool = false,  // It's the condition of one of a loop's passes.
   is_and_or: Bool = false,    // It's a merge whose first arm ends with a test of each side.
+  is_hoisted: Bool = false,   // It runs before some of the conditions that it was under are known.
   name: Text? = none,
   follows: List<Id> = [],  // For an effect, the latest that can come before it.
 }
@@ -122,6 +123,8 @@ pub fn includes(guard: [Test], tests: [Test]) -> Bool {
   }
 
   if is_inside(guard, tests) { return true }
+  if tests.size >= guard.size { return false }
+
   var found: Size = 0
   for test in guard {
     invariant found <= tests.size and every at in 0..found { guard.has(tests[at]) }

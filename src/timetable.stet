@@ -4,8 +4,12 @@
 // allow. That leaves each calculation a window, between the values that it uses and the steps that
 // use it.
 import ./plan { Stage, site_of }
+import ./sizes
+import ./standing_in { can_stand_in }
 import ./steps { Guard, Id, Step, is_inside, public_part, shared_size, simplified }
 import ./syntax { Site }
+
+part timetable_leeway
 
 data Window {
   first: Stage = 0,
@@ -18,10 +22,13 @@ data Window {
 
 pub type Timetable {
   pub readonly steps: [Step],
-  pub readonly used: List<List<Id>>,  // The values that each step uses.
+  pub readonly used: List<List<Id>>,  // The values that each step has to wait for.
   windows: List<Window>,
   reached_under: List<List<Guard>> = [],  // For each stage, when it's reached however we choose.
   visited_under: List<List<Guard>> = [],  // The same, leaving out what the edge can stand in for.
+  // For each stage, when its own half runs it, once every window is settled.
+  pub readonly visits: List<List<Guard>> = [],
+  leeway: Frozen<Leeway>? = none,
 }
 
 pub fn Timetable.new(steps: [Step]) -> Timetable {
@@ -45,8 +52,9 @@ pub fn Timetable.new(steps: [Step]) -> Timetable {
   }
 
   for id in reverse 0..steps.size { timetable.pull_back(id) }
-  timetable.reached_under = timetable.fixed_guards(last_stage, _ => true)
-  timetable.visited_under = timetable.fixed_guards(last_stage, step => not step.may_run_at(:edge))
+  timetable.reached_under = timetable.fixed_guards(last_stage, (_, _) => true)
+  timetable.visited_under =
+    timetable.fixed_guards(last_stage, (step, _) => not step.may_run_at(:edge))
   is_looping = has_loop(steps)
   is_from_mark = from_marked_calculations(steps, timetable.used)
   for id in reverse 0..steps.size {
@@ -61,6 +69,8 @@ pub fn Timetable.new(steps: [Step]) -> Timetable {
   }
 
   timetable.push_forward()
+  timetable.visits =
+    timetable.fixed_guards(last_stage, (step, stage) => not can_stand_in(step, stage))
   timetable
 }
 
@@ -116,12 +126,16 @@ fn from_marked_calculations(steps: [Step], used: [List<Id>]) -> List<Bool> {
 }
 
 // For each stage, the guards of those steps that have no other.
-fn Timetable.fixed_guards(self, last_stage: Stage, counts: fn(Step) -> Bool) -> List<List<Guard>> {
+fn Timetable.fixed_guards(
+  self,
+  last_stage: Stage,
+  counts: fn(Step, Stage) -> Bool,
+) -> List<List<Guard>> {
   var guards = List.filled(last_stage + 1, List<Guard>())
   guards[0].push([])
   guards[last_stage].push([])
   for id, window in @windows {
-    if window.first == window.last and counts(@steps[id]) {
+    if window.first == window.last and counts(@steps[id], window.first) {
       guards[window.first].push(public_part(@steps, @steps[id].guard))
     }
   }
@@ -203,9 +217,9 @@ fn Timetable.allow_standing_in(edit self, id: Id) {
   if is_marked { @windows[id].first = @windows[id].last }
 }
 
-fn Timetable.is_in_the_way(self, id: Id, stage: Stage) -> Bool {
+fn Timetable.is_in_the_way(self, id: Id, window: Window, stage: Stage) -> Bool {
   site_of(stage) == :origin
-    and @windows[id].must_visit_after is some(limit)
+    and window.must_visit_after is some(limit)
     and stage > limit
     and not @visited_under[stage].any(guard => is_inside(@steps[id].guard, guard))
 }
@@ -215,10 +229,18 @@ fn Timetable.can_ride(self, id: Id, stage: Stage) -> Bool {
 }
 
 fn Timetable.fits(self, id: Id, stage: Stage) -> Bool {
-  window = @windows[id]
+  if not @suits(id, @windows[id], stage) { return false }
+  leeway = @leeway else return true
+  usual = leeway.usual[id]
+  not leeway.is_loose[id]
+    or @has_room(id, stage)
+    or (usual.first <= stage <= usual.last and @suits(id, usual, stage))
+}
+
+fn Timetable.suits(self, id: Id, window: Window, stage: Stage) -> Bool {
   window.site != site_of(stage).other()
     and (not window.must_ride or @can_ride(id, stage))
-    and not @is_in_the_way(id, stage)
+    and not @is_in_the_way(id, window, stage)
 }
 
 fn Timetable.first_stage_at(self, id: Id, site: Site, ready: Stage) -> Stage? {

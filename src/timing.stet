@@ -6,9 +6,7 @@ import ./timetable { Timetable }
 
 pub fn adjust(timetable: Timetable, take stages: List<Stage>) -> List<Stage> {
   var users = List.filled(stages.size, List<Id>())
-  for id, used in timetable.used {
-    for value in used { users[value].push(id) }
-  }
+  for id, step in timetable.steps { step.each_use((value, _) => users[value].push(id)) }
 
   deciding = deciding_steps(timetable.steps)
   for id, is_deciding in deciding {
@@ -18,9 +16,16 @@ pub fn adjust(timetable: Timetable, take stages: List<Stage>) -> List<Stage> {
   }
 
   for id, is_deciding in reverse deciding {
-    if not is_deciding and users[id].map(user => stages[user]).min() is some(first_use) {
-      stages[id] = timetable.latest_beside(id, stages[id], first_use)
+    // A user that's in an earlier stage does without this condition.
+    var limit =
+      users[id].map(user => stages[user]).filter(stage => stage >= stages[id]).min() else continue
+
+    // A condition waits for nothing but its own conditions.
+    if is_deciding {
+      limit = min(limit, guard_stage(timetable.steps[id], stages) + 1)
     }
+
+    stages[id] = timetable.latest_beside(id, stages[id], limit)
   }
 
   stages
@@ -36,7 +41,16 @@ fn sooner_stage(timetable: Timetable, users: [List<Id>], stages: [Stage], id: Id
       or users[argument].any(user => site_of(stages[user]) == site and stages[user] <= stage)
   })
 
-  if stage < stages[id] and has_arguments { stage } else { none }
+  if guard_stage(timetable.steps[id], stages) <= stage < stages[id] and has_arguments {
+    stage
+  } else {
+    none
+  }
+}
+
+// The stage in which the last of a step's conditions is worked out.
+fn guard_stage(step: Step, stages: [Stage]) -> Stage {
+  step.guard.map(test => stages[test.id]).max() else 0
 }
 
 // Flags the conditions, and the numbers and bools that they're calculated from.

@@ -1,0 +1,115 @@
+// Gives the unmarked calculations more stages to choose from, so that each can run beside its large
+// input. One needn't wait for its conditions, and may go in any stage that costs no round trip.
+//
+// Requests still go through the stages that the usual timetable takes them to. That's why sizes
+// can't change their trips, whichever calculations they move.
+part of timetable
+
+type Leeway { usual: List<Window>, is_loose: List<Bool> }
+
+pub fn Timetable.with_leeway(take self) -> Timetable {
+  var timetable = self
+  steps = timetable.steps
+  is_loose = loose_steps(steps)
+  timetable.leeway = Frozen.of(Leeway { usual: timetable.windows, is_loose })
+  for id in 0..steps.size {
+    if is_loose[id] { timetable.loosen(id) }
+  }
+
+  // A visit's conditions are needed for it, even if the step that it was for has moved.
+  for stage, guards in timetable.visits {
+    for test in guards.flat_map(guard => guard) {
+      timetable.windows[test.id].last = min(timetable.windows[test.id].last, stage)
+    }
+  }
+
+  timetable.pin([])
+  timetable
+}
+
+// Flags the unmarked calculations, apart from any whose value seems to have doubled many times. A
+// condition may be all that keeps a request from running out of memory for that.
+fn loose_steps(steps: [Step]) -> List<Bool> {
+  largest = steps
+      .filter_map(step => if step.mark is none and step.size == sizes.estimate(steps, step) {
+        none
+      } else {
+        some(step.size)
+      })
+      .max()
+    else 0
+
+  limit = i128(max(largest, sizes.usual_size(:list))) * steps.size
+  steps.map(step => step.mark is none and step.size <= limit)
+}
+
+fn Timetable.loosen(edit self, id: Id) {
+  step = @steps[id]
+  var used = @used[id].split_off(step.guard.size) + exit_flags_of(step, @steps)
+  ready = used.map(earlier => @windows[earlier].first).max() else 0
+
+  // Nothing is done for a pass that isn't made, if that can be known by then.
+  is_growing = grows_in_loop(step, @steps)
+  for test in step.guard {
+    if @steps[test.id].starts_pass and (is_growing or @windows[test.id].first <= ready) {
+      used.push(test.id)
+    }
+  }
+
+  var first = used.map(earlier => @windows[earlier].first).max() else 0
+  @windows[id] = Window { first, last: @visits.size - 1, site: none }
+  while not @fits(id, first) { first += 1 }
+  @windows[id].first = first
+  @used[id] = used
+}
+
+// The tests that a merge's own `if` wasn't left early. Without them, neither arm might hold.
+fn exit_flags_of(step: Step, steps: [Step]) -> List<Id> {
+  :merge(first, second) = step.operation else return []
+  fork = shared_size(first.guard, second.guard)
+  condition = second.guard.get(fork) else return []
+  step.guard[fork..].map(test => test.id).filter(id => {
+    steps[id].operation is :merge(exit, _) and exit.guard.get(fork)?.id == condition.id
+  })
+}
+
+// Whether the step adds to a value from an earlier pass. That could double in each pass that the
+// limit allows, whatever size its variable was given.
+fn grows_in_loop(step: Step, steps: [Step]) -> Bool {
+  step.operation is :calculate(:join | :join_items | :append | :replace, _)
+    and step.arguments()
+      .any(argument => 0 < passes_around(steps[argument], steps) < passes_around(step, steps))
+}
+
+fn passes_around(step: Step, steps: [Step]) -> Int {
+  step.guard.count(test => steps[test.id].starts_pass)
+}
+
+// Whether a loose step could be added to this stage without costing any request a trip.
+fn Timetable.has_room(self, id: Id, stage: Stage) -> Bool {
+  @visits[stage].any(guard => is_inside(@steps[id].guard, guard))
+}
+
+// The values that a step may need to have sent, or to be sent for. A condition that it needn't wait
+// for is one if it could be known at the other site by then.
+pub fn Timetable.may_use(self, id: Id) -> List<Id> {
+  if not (@leeway is some(leeway) and leeway.is_loose[id]) { return @used[id] }
+
+  var used = copy @used[id]
+  for site in Site.all {
+    last = @last_stage_at(id, site) else continue
+    for test in @steps[id].guard {
+      if @first_stage_at(test.id, site.other(), @windows[test.id].first) is some(stage)
+          and stage < last {
+        used.push(test.id)
+      }
+    }
+  }
+
+  used
+}
+
+fn Timetable.last_stage_at(self, id: Id, site: Site) -> Stage? {
+  first = try @first_stage_at(id, site, @windows[id].first)
+  @latest_beside(id, first, @windows[id].last)
+}
