@@ -338,6 +338,17 @@ test "a large value stays where it is if a small result will do, whatever branch
   }
 }
 
+test "a loop doesn't send a large value to the origin to test it against a miss" {
+  handler = `
+    for id in split(path ++ ",/cold", ",") max 5 {
+      if contains(body, cache[id] ?? pages[id]) { log(id) }
+    }
+    respond 200, ""
+    `
+  expect times_body_is_sent(handler) == [0, 0, 0]
+  expect trips(handler) == [1, 2, 2]
+}
+
 test "a calculation doesn't run ahead of a central-only condition, or if it's marked" {
   start = `if pages[path] != nil { `
   expect times_body_is_sent(start + `audit(hash(body)) } respond 200, ""`) == [0, 0, 0]

@@ -212,16 +212,18 @@ pub fn shrinking_handler(seed: Int) -> Text {
     body = start + [`path == "/hot"`, `path != "/cold"`, `contains(x, path)`][rng.below(3)] + rest
   }
 
-  (large, store, action) = if rng.chance(0.5) {
-    ("body", "far", "audit")
-  } else {
-    ("pages[path]", "near", "log")
+  (large, store, action) = match rng.below(6) {
+    0..=2 => ("body", "far", "audit")
+    3 => ("pages[path]", "near", "log")
+    4 => ("titles[path] ?? pages[path]", "near", "log")
+    else => (`"none" if path != "/cold" { x = pages[path] }`, "near", "log")
   }
 
   body = body.replace("FAR", "{store}[path]").replace("USE", action)
   text = "\"{"x".repeat(5000)}\""
   """
     edge store near: bool \{ "/hot": true, "/cold": false }
+    edge store titles: text ~5 \{ "/hot": "title" }
     origin store far: bool \{ "/hot": true, "/cold": false }
     origin store pages: text ~5kb \{ "/hot": {text}, "/cold": {text} }
     edge action log(text) origin action audit(text)
