@@ -297,6 +297,35 @@ test "nor do they when a calculation fits no stage that all its requests go thro
     == runs_of(changed).map(run => run.round_trips())
 }
 
+fn trips_by(plan: Plan, source: Source) -> List<Int> {
+  split = Split.of(plan, source) else panic("the plan is sound")
+  stores = Stores.of(source)
+  var trips = List<Int>()
+  for request in source.requests {
+    whole = unsplit.run(plan.steps, request.values, stores)
+    trips.push(machine.run(split, request.values, stores, proof_only(whole)).round_trips())
+  }
+
+  trips
+}
+
+// Sizes choose between these two plans, so this tries the second even where it would lose.
+test "leeway for calculations changes no request's round trips" {
+  set_time_limit(120s)
+  seed = each(0..600)
+  source = parser.parse(match each(0..4) {
+    0 => random_program(seed, Shape { has_lists: seed % 2 == 0 })
+    1 => meeting_branches(seed)
+    2 => looping_handler(seed)
+    else => sized_handler(seed, seed)
+  })
+
+  steps = steps_for(source)
+  timetable = Timetable.new(steps)
+  expect trips_by(plan_with(steps, placement.place(timetable.with_leeway())), source)
+    == trips_by(plan_with(steps, placement.place(timetable)), source)
+}
+
 fn times_body_is_sent(body: Str) -> List<Int> {
   runs_of(program_with(body)).map(run => {
     run.deliveries.sum(

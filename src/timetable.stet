@@ -18,6 +18,9 @@ data Window {
   must_ride: Bool = false,  // It only goes in a stage that its requests would reach without it.
   // Of the origin's stages after this one, it only goes in those that its requests really visit.
   must_visit_after: Stage? = none,
+  // With leeway, it may follow an argument into this stage of the origin's, which some requests
+  // skip.
+  stand_in_stage: Stage? = none,
 }
 
 pub type Timetable {
@@ -233,7 +236,7 @@ fn Timetable.fits(self, id: Id, stage: Stage) -> Bool {
   leeway = @leeway else return true
   usual = leeway.usual[id]
   not leeway.is_loose[id]
-    or @has_room(id, stage)
+    or @has_room(leeway, id, stage)
     or (usual.first <= stage <= usual.last and @suits(id, usual, stage))
 }
 

@@ -1,17 +1,22 @@
 // Gives the unmarked calculations more stages to choose from, so that each can run beside its large
 // input. One needn't wait for its conditions, and may go in any stage that costs no round trip.
 //
-// Requests still go through the stages that the usual timetable takes them to. That's why sizes
+// Requests still make the visits that the usual timetable gives them. That's why sizes
 // can't change their trips, whichever calculations they move.
 part of timetable
 
-type Leeway { usual: List<Window>, is_loose: List<Bool> }
+type Leeway {
+  usual: List<Window>,
+  is_loose: List<Bool>,
+  is_open: List<Bool>,  // For each stage, whether it's the edge's and any request may go there.
+}
 
 pub fn Timetable.with_leeway(take self) -> Timetable {
   var timetable = self
   steps = timetable.steps
   is_loose = loose_steps(steps)
-  timetable.leeway = Frozen.of(Leeway { usual: timetable.windows, is_loose })
+  timetable.leeway =
+    Frozen.of(Leeway { usual: timetable.windows, is_loose, is_open: open_stages(timetable.visits) })
   for id in 0..steps.size {
     if is_loose[id] { timetable.loosen(id) }
   }
@@ -27,19 +32,33 @@ pub fn Timetable.with_leeway(take self) -> Timetable {
   timetable
 }
 
+// A stage of the edge's costs no trip if no request goes from one stage at the origin to a later
+// one across it. One that's at the origin then has to come back anyway, before it has more to do
+// there.
+fn open_stages(visits: [List<Guard>]) -> List<Bool> {
+  var is_open = List<Bool>.filled_by(visits.size, stage => site_of(stage) == :edge)
+  for stage in 1..visits.size by 2 {
+    for guard in visits[stage] {
+      var before = stage - 1
+      while not visits[before].any(entry => is_inside(guard, entry)) {
+        is_open[before] = false
+        before -= 2
+      }
+    }
+  }
+
+  is_open
+}
+
 // Flags the unmarked calculations, apart from any whose value seems to have doubled many times. A
 // condition may be all that keeps a request from running out of memory for that.
 fn loose_steps(steps: [Step]) -> List<Bool> {
-  largest = steps
-      .filter_map(step => if step.mark is none and step.size == sizes.estimate(steps, step) {
-        none
-      } else {
-        some(step.size)
-      })
-      .max()
-    else 0
+  var largest = sizes.usual_size(:list)
+  for step in steps {
+    if step.size != sizes.estimate(steps, step) { largest = max(largest, step.size) }
+  }
 
-  limit = i128(max(largest, sizes.usual_size(:list))) * steps.size
+  limit = i128(largest) * steps.size
   steps.map(step => step.mark is none and step.size <= limit)
 }
 
@@ -58,9 +77,22 @@ fn Timetable.loosen(edit self, id: Id) {
 
   var first = used.map(earlier => @windows[earlier].first).max() else 0
   @windows[id] = Window { first, last: @visits.size - 1, site: none }
+  if @can_stand_in_at(step, first) { @windows[id].stand_in_stage = first }
   while not @fits(id, first) { first += 1 }
   @windows[id].first = first
   @used[id] = used
+}
+
+// Whether the edge could do the step in a request that skips this stage of the origin's, without
+// being sent a text or a list from an earlier one. The cut wouldn't count that.
+fn Timetable.can_stand_in_at(self, step: Step, stage: Stage) -> Bool {
+  can_stand_in(step, stage) and step.arguments().all(argument => {
+    first = @windows[argument].first
+    first == 0
+      or first + 1 >= stage
+      or not @steps[argument].holds.can_be_long()
+      or @windows[argument].site == :edge
+  })
 }
 
 // The tests that a merge's own `if` wasn't left early. Without them, neither arm might hold.
@@ -86,8 +118,10 @@ fn passes_around(step: Step, steps: [Step]) -> Int {
 }
 
 // Whether a loose step could be added to this stage without costing any request a trip.
-fn Timetable.has_room(self, id: Id, stage: Stage) -> Bool {
-  @visits[stage].any(guard => is_inside(@steps[id].guard, guard))
+fn Timetable.has_room(self, leeway: Leeway, id: Id, stage: Stage) -> Bool {
+  leeway.is_open[stage]
+    or @windows[id].stand_in_stage == stage
+    or @visits[stage].any(guard => is_inside(@steps[id].guard, guard))
 }
 
 // The values that a step may need to have sent, or to be sent for. A condition that it needn't wait
