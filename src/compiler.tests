@@ -406,6 +406,14 @@ test "a value that keeps doubling is only worked out where the handler does that
     `var x = body if pages[path] == "" { DOUBLINGS audit(hash(x)) }`,
     `var x = body if pages[path] == "" { DOUBLINGS if length(x) > 9 { audit("") } }`,
     `var x ~100kb = body for id in split(pages[path], ",") max 45 { x = x ++ x audit(hash(x)) }`,
+    `
+      var x ~100kb = body
+      for id in split(pages[path], ",") max 45 {
+        let y ~100kb = lower(x)
+        x = y ++ y
+        audit(hash(x))
+      }
+      `,
   )
   expect trips(handler.replace("DOUBLINGS", "x = x ++ x ".repeat(45)) + ` respond 200, ""`)
     == [1, 1, 1]

@@ -17,8 +17,8 @@ pub fn Timetable.with_leeway(take self) -> Timetable {
   is_loose = loose_steps(steps)
   timetable.leeway =
     Frozen.of(Leeway { usual: timetable.windows, is_loose, is_open: open_stages(timetable.visits) })
-  for id in 0..steps.size {
-    if is_loose[id] { timetable.loosen(id) }
+  for id, is_growing in growing_steps(steps) {
+    if is_loose[id] { timetable.loosen(id, is_growing) }
   }
 
   // A visit's conditions are needed for it, even if the step that it was for has moved.
@@ -62,13 +62,12 @@ fn loose_steps(steps: [Step]) -> List<Bool> {
   steps.map(step => step.mark is none and step.size <= limit)
 }
 
-fn Timetable.loosen(edit self, id: Id) {
+fn Timetable.loosen(edit self, id: Id, is_growing: Bool) {
   step = @steps[id]
   var used = @used[id].split_off(step.guard.size) + exit_flags_of(step, @steps)
   ready = used.map(earlier => @windows[earlier].first).max() else 0
 
   // Nothing is done for a pass that isn't made, if that can be known by then.
-  is_growing = grows_in_loop(step, @steps)
   for test in step.guard {
     if @steps[test.id].starts_pass and (is_growing or @windows[test.id].first <= ready) {
       used.push(test.id)
@@ -105,17 +104,22 @@ fn exit_flags_of(step: Step, steps: [Step]) -> List<Id> {
   })
 }
 
-// Whether the step adds to a value from an earlier pass. That could double in each pass that the
-// limit allows, whatever size its variable was given.
-fn grows_in_loop(step: Step, steps: [Step]) -> Bool {
-  step.operation is :calculate(:join | :join_items | :append | :replace, _)
-    and step.arguments()
-      .any(argument => 0 < passes_around(steps[argument], steps) < passes_around(step, steps))
+// Flags the steps that add to what an earlier pass has added to. Such a value could double in each
+// pass that the limit allows, whatever size its variable was given.
+fn growing_steps(steps: [Step]) -> List<Bool> {
+  var is_growing = List<Bool>(), first_additions = List<Int>()
+  for step in steps {
+    pass = step.guard.count(test => steps[test.id].starts_pass)
+    adds = pass > 0 and step.operation is :calculate(:join | :join_items | :append | :replace, _)
+    first = step.arguments().map(id => first_additions[id]).min() else no_addition
+    is_growing.push(adds and first < pass)
+    first_additions.push(if adds { min(first, pass) } else { first })
+  }
+
+  is_growing
 }
 
-fn passes_around(step: Step, steps: [Step]) -> Int {
-  step.guard.count(test => steps[test.id].starts_pass)
-}
+const no_addition = Int.max_value()
 
 // Whether a loose step could be added to this stage without costing any request a trip.
 fn Timetable.has_room(self, leeway: Leeway, id: Id, stage: Stage) -> Bool {
