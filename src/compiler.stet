@@ -49,7 +49,7 @@ pub fn plan_for(steps: [Step]) -> Plan {
   if eager.stages.map(site_of) == usual.stages.map(site_of) { return plan }
 
   other = plan_with(steps, eager)
-  if messages.likely_bytes(other) < messages.likely_bytes(plan) { other } else { plan }
+  if messages.likely_traffic(other) < messages.likely_traffic(plan) { other } else { plan }
 }
 
 fn plan_with(steps: [Step], schedule: Schedule) -> Plan {

@@ -126,14 +126,18 @@ fn known_part(plan: Plan, stage: Stage, guard: [Test], known: Size) -> Guard {
 
 // A measure for comparing plans. Unlike the cut, it knows what's sent for the edge's copies, and
 // counts a value for less with each condition that can hold it back.
-pub fn likely_bytes(plan: Plan) -> F64 {
-  var total = 0.0
+pub fn likely_traffic(plan: Plan) -> i128 {
+  var total: i128 = 0
   for id, place in plan.places {
     step = plan.steps[id]
-    bytes = F64(step.size + bytes_per_value)
-    if place.send is some(send) { total += bytes / F64(1 + send.guard.size) }
-    if place.copy_at_edge == :passed_on { total += bytes / F64(1 + step.guard.size) }
+    if place.send is some(send) { total += weight_of(step, send.guard) }
+    if place.copy_at_edge == :passed_on { total += weight_of(step, step.guard) }
   }
 
   total
+}
+
+// In thousandths of a byte.
+fn weight_of(step: Step, guard: [Test]) -> i128 {
+  i128(step.size + bytes_per_value) * 1000 / (1 + guard.size)
 }
