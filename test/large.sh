@@ -78,3 +78,15 @@ echo "$items central let hidden = copy(ids) var is_found = false
   if release(is_found == true) { log(key) }" | expect_trips central_items 1
 echo 'for a in split(far[key], ",") max 10 { for b in split(a, ",") max 20 { x = x ++ far[b] } }' |
   expect_trips nested_items 1
+
+# Calculations that run ahead of their conditions, and an estimate that's as large as can be.
+large='let large ~2mb = near[key]'
+{ echo "$large"; repeat 500 'if far[key] == "@" { respond 400, key } audit(sign("@", large))'; } |
+  expect_trips hoisted_checks 1
+echo "$large $items $each { if far[id] == key ++ at { respond 400, id } audit(sign(id, large)) }" |
+  expect_trips hoisted_items 1
+echo "$large $items if far[key] == nil { respond 400, key } x = large
+  $each { if id == \"c\" { respond 400, id } x = replace(x, id, \"-\") } audit(hash(x))" |
+  expect_trips hoisted_loop 1
+echo "$items $each { x = before(x, \"a\") ++ \"a\" ++ after(x, \"a\") } audit(x)" |
+  expect_trips doubling_estimate 1
