@@ -99,6 +99,8 @@ And these were left to us:
   counts as a text, or as its whole list if that's less. A kb is 1,000 bytes.
 - A variable that's only another name for a value or a literal adds no calculation, even if it has a size.
   That size counts where the name is used, and a literal keeps its own.
+- A calculation that runs ahead is only done for the passes that are made, if that can be known as soon as
+  its arguments are. Otherwise its result may be sent for every pass that the limit allows.
 - Calculations only run ahead of their conditions if that lowers the handler's estimate, in which a value
   counts for less with each condition that can hold it back.
 - A calculation waits for its conditions if it seems to keep doubling, since it could run out of memory in

@@ -42,6 +42,11 @@ A request only goes to the origin if it needs to: it has an effect there, or one
 conditions is calculated from a value that's marked `origin` or is central-only. Passing the line that
 declares such a value isn't needing it.
 
+An unmarked calculation runs beside its large input if that saves bytes and costs no request a trip, whether
+it's written before, inside or after an `if`. So with `closed` at the origin,
+`if closed[kind] { respond 503, "later" } record(hash(body))` sends only the hash, which the edge works out
+before it knows that it's wanted.
+
 A file has its stores and actions, then the handler, then the sample requests. `#` starts a comment.
 
 | Write | For |
@@ -57,10 +62,11 @@ A file has its stores and actions, then the handler, then the sample requests. `
 
 The types are `text`, `int`, `bool` and `list`, and any value may be `nil`. Texts have the escapes `\n`,
 `\"`, `\\` and `\u{e9}`, and texts side by side are joined. From weakest to tightest, the operators are
-`or`, `and`, `not`, `== != < <= > >=`, `??` (if nil), `++` (join), `+ -` and `* / %`. The functions are
-`length(t)`, `lower(t)`, `upper(t)`, `int(t)`, `first(t, n)`, `count(t, part)`, `contains(t, part)`,
-`starts_with(t, part)`, `before(t, part)`, `after(t, part)`, `replace(t, part, new)`, `copy(x)`,
-`mask(t)`, `hash(t)` (SHA-256) and `sign(key, t)` (HMAC).
+`or`, `and`, `not`, `== != < <= > >=`, `??` (if nil), `++` (join), `+ -` and `* / %`. The first three
+count nil as false, and always give true or false. The functions are `length(t)`, `lower(t)`, `upper(t)`,
+`int(t)`, `first(t, n)`, `count(t, part)`, `contains(t, part)`, `starts_with(t, part)`, `before(t, part)`,
+`after(t, part)`, `replace(t, part, new)`, `copy(x)`, `mask(t)`, `hash(t)` (SHA-256) and `sign(key, t)`
+(HMAC).
 
 `mask(t)` puts a `*` in place of each character but the last four, so `mask("555-0142")` is "****0142".
 It counts characters as `length` does, and leaves a text of four or fewer as it is. But a central-only value
@@ -94,8 +100,10 @@ Any other nil argument gives nil, and none of these can be released.
   under it, later passes included.
 
 A loop's passes share one round trip if it uses no `edge` variable and has no edge effect but `respond`.
-A pass that a request doesn't make causes no round trip, and nothing is sent for it, so `max` can be
-generous. Limits has the exceptions for marked calculations.
+A pass that a request doesn't make causes no round trip. Nothing is sent for it either, unless a small
+result saves sending a large input, and has to go before it's known whether the pass is made. The estimate
+counts every pass, so a very generous `max` can make the large input look cheaper. Limits has the exceptions
+for marked calculations.
 
 This is the handler of examples/cart.handler:
 
@@ -121,7 +129,8 @@ effect at the edge and so fetches all the misses in one trip, and the third fill
 The edge has the even stages, and the origin the odd ones. `send(x)` queues a value. `hand_over(n)`
 sends all that's queued as one message, and the other half carries on at stage n. A stage that doesn't
 hand over is followed by its own half's next one. Each half keeps its variables for the whole request.
-`respond` ends the request, so no line after it runs.
+`respond` ends the request, so no line after it runs. A calculation may be outside an `if` that it was
+written in, if it runs before that condition is known.
 
 A loop is spelled out, with each pass inside the condition `more` of the one before. After the passes, a
 run of `if`s gives each variable the value that it had where the loop ended.
@@ -138,9 +147,10 @@ A line of the handler can appear in more than one place for two other reasons. I
 
 ## What's proved
 
-The compiler turns the handler into a list of steps, moves calculations into the branches that need
-them, and proposes a plan. The moves, the steps' marks and the plan are **checked on every run** before
-anything is printed, whatever the options. A failed check is a bug in edgesplit, which then panics.
+The compiler turns the handler into a list of steps, moves calculations into the branches that need them,
+and proposes a plan, in which an unmarked one may run ahead of its conditions. The moves, the steps' marks
+and the plan are **checked on every run** before anything is printed, whatever the options. A failed check
+is a bug in edgesplit, which then panics.
 
 For any handler that's parsed and passes those checks, any request and any contents of the stores, it's
 **proved** that when the halves are run:
@@ -161,6 +171,7 @@ For any handler that's parsed and passes those checks, any request and any conte
   what's released. Change those stores in any way that leaves the released values the same, and the
   messages, the edge's effects and what the other stores hold afterward all stay the same. For a secret
   that starts in a `central` variable, only the rule before this one is proved.
+- `and`, `or` and `not` give true or false, with nil counted as false.
 - Each effect runs in the half where its store or action was declared.
 - A released mask is never the text that it masks, unless that's empty or only stars. It's the same as a
   plain `mask` wherever that hides something. It can still show a whole secret that's only part of the
@@ -174,7 +185,7 @@ do a `central` variable's reads, and a `central` variable is never just another 
 marked step then only runs in its half, with one exception. If you didn't mark a calculation, and it's only
 at the origin because it may use a central-only value or condition, the edge may work it out in a request
 where it uses none. One that you did mark never starts out as one of those, and no later statement or pass
-of a loop makes it one.
+of a loop makes it one. Only a step with no mark is freed from a condition to save bytes.
 
 The proofs are about runs that finish, and say nothing of how long the origin takes to reply. These
 are **only tested**, mostly on random handlers that use every part of the language:
@@ -198,8 +209,9 @@ are **only tested**, mostly on random handlers that use every part of the langua
 - That each effect gets its earliest stage in a handler with no loops, and that sizes never change a
   request's round trips. NOTES.md says when a marked calculation may delay an effect.
 - That a handler with no branches gets the fewest estimated bytes for those stages. With branches, the
-  search is compared with every placement that takes no request out of its way. A condition may be
-  moved after that, which adds only bools and ints to what's sent.
+  search is compared with every placement that takes no request out of its way, with and without waiting
+  for conditions. A condition may be moved after that, which adds only bools and ints to what's sent.
+- That a large value stays where it is if a small result will do, across branches and loops.
 - The counts of round trips and bytes in the report.
 
 ## Limits
@@ -217,7 +229,12 @@ are **only tested**, mostly on random handlers that use every part of the langua
   - A marked or central-only calculation has one stage too, which has to suit all of a loop's passes. If
     the loop has effects at the edge, or the calculation is written outside it, a request that makes fewer
     passes may take a trip for it that it would otherwise have shared.
-- The cut counts every branch as if it ran, and doesn't count what the edge is sent for its copies.
+- The cut counts every branch as if it ran, and doesn't count what the edge is sent for its copies. So a
+  large value that one branch needs may be sent for both.
+- A calculation on a variable waits until it's known which value that has. With `banned` at the edge,
+  `let a = articles[path] var t = "no" if not banned[user] { t = a }` and then `first(t, 14)` sends the
+  article. So does shortening a value that may come from either of two trips. Shorten it in each branch.
+- One plan lets calculations run ahead and one doesn't, and the better is chosen for the whole handler.
 - If the cheapest cut would need another stage, the compiler searches for the cheapest that doesn't,
   and settles for the best that it has after 200 cuts.
 - 500,000 calculations compile in 1 to 4 seconds. Time grows with the cube of the number of early
@@ -227,9 +244,9 @@ are **only tested**, mostly on random handlers that use every part of the langua
 - Each pass of a loop counts as a nested `if`, and so does each `break` or `respond` in it. The halves grow
   with the square of `max`: the cart's are 50 kB, and 3 MB with `max 200`, which takes under a second.
 - A size is estimated for each pass, so that of `s = before(s, id) ++ after(s, id)` doubles each time, up
-  to 2^56 bytes. The cut then takes it for huge, unless you give the variable a size.
+  to 2^56 bytes. It then counts as huge, and never runs ahead of a condition, unless you give it a size.
 
 To read the code, start at src/compiler.stet, which lists the passes. The checks are in
-src/rearrangement.stet, src/marks.stet, src/plan.stet and src/need.stet. The main claims are in
-src/compiler.stet, src/machine.stet and src/secrecy.stet, and `run_request` in src/report.stet joins the
-first two.
+src/rearrangement.stet, src/scoping.stet, src/marks.stet, src/plan.stet and src/need.stet. The main claims
+are in src/compiler.stet, src/machine.stet and src/secrecy.stet, and `run_request` in src/report.stet
+joins the first two.

@@ -17,7 +17,7 @@ type Search { groups: List<Group>, best: List<Stage> = [], best_cost: i128? = no
 
 pub data Schedule {
   stages: List<Stage>,        // A calculation's may be sooner than those of its conditions.
-  visits: List<List<Guard>>,  // For each stage, when its half runs it even if it has no step there.
+  visits: List<List<Guard>>,  // For each stage, when its half runs it, even with no step there.
 }
 
 pub fn place(timetable: Timetable, cut_limit: Int = max_cuts) -> Schedule {
