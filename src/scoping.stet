@@ -55,8 +55,6 @@ pub fn check_scopes(steps: [Step]) -> Bool {
   claim if result { is_well_scoped(steps) }
 
   for id, step in steps {
-    invariant every done in 0..id { is_scoped_step(steps, steps[done]) }
-
     if not check_guard(steps, step.guard, if id == 0 { [] } else { steps[id - 1].guard }) {
       return false
     }

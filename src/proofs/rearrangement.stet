@@ -76,11 +76,7 @@ proof fn arm_agrees(
   claim holds(arm.guard, now.values) == holds(old_arm.guard, was.values)
 
   tests = change.as_before(arm.guard) else return
-  shared = shared_size(arm.guard, merge_guard)
   guard_agrees(change, was, now, count, arm.guard, tests, tests.size)
-  guard_agrees(change, was, now, count, arm.guard, tests, shared)
-  prove holds(tests[..shared], was.values)
-  prove if holds(old_arm.guard, was.values) { holds(tests[shared..], was.values) }
 }
 
 proof fn step_agrees(change: Rearrangement, was: History, now: History, id: Id, next: Id) {
