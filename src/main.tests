@@ -1080,3 +1080,113 @@ test "an upload is only sent the first time, even after a check at the origin" w
     expect run_command("- --trace", input: handler).stdout.count(`body = "Imagine`) == 1
   })
 }
+
+// ## A `replace` or a `join` that could give far more than it's given
+
+const shipping_letter =
+  `"Dear {name}, your order has shipped, and should be with you in two days. "`
+    + `"Thank you for shopping with us, {name}!"`
+
+test "a replace waits for a size check at the origin, so its template travels" with scenarios {
+  handler = `
+    origin store limits: int { "ann": 10 }
+    origin action record(text)
+
+    handler(user: text, template: text ~50kb, name: text) {
+      edge let letters = length(name)
+      if letters > limits[user] { respond 413, "name too long" }
+      record(hash(replace(template, "{name}", name)))
+      respond 200, "ok"
+    }
+
+    request(user: "ann", template: LETTER, name: "Ann")
+    request(user: "ann", template: LETTER, name: "Annnnnnnnnnnnnnnnnnn")
+    `
+  printed = `
+    request  round trips  bytes to origin  bytes to edge  response
+    1                  1              146              9  200 "ok"
+    2                  1              163              9  413 "name too long"
+    total              2              309             18
+    `
+  with_tool(() => expect_report(handler.replace("LETTER", shipping_letter), printed))
+}
+
+test "it waits for a size check at the edge too" with scenarios {
+  handler = `
+    origin store pages: text ~50kb { "/a": LETTER }
+    edge store limits: int { "ann": 10 }
+
+    handler(user: text, path: text, name: text) {
+      let page = pages[path]
+      if length(name) > limits[user] { respond 413, "name too long" }
+      respond 200, first(replace(page, "{name}", name), 8)
+    }
+
+    request(user: "ann", path: "/a", name: "Ann")
+    request(user: "ann", path: "/a", name: "Annnnnnnnnnnnnnnnnnn")
+    `
+  printed = `
+    request  round trips  bytes to origin  bytes to edge  response
+    1                  1               11            122  200 "Dear Ann"
+    2                  1               11            122  413 "name too long"
+    total              2               22            244
+    `
+  with_tool(() => expect_report(handler.replace("LETTER", shipping_letter), printed))
+}
+
+test "a join waits for its if, unless its separator is a literal" with scenarios {
+  handler = `
+    origin store members: bool { "ann": true }
+    origin action record(text)
+
+    handler(user: text, rows: list ~50kb, glue: text) {
+      if members[user] { record(hash(join(rows, glue))) }
+      respond 200, "ok"
+    }
+
+    request(user: "ann", rows: ["a", "b", "c"], glue: ", ")
+    request(user: "bob", rows: ["a", "b", "c"], glue: ", ")
+    `
+  printed = `
+    request  round trips  bytes to origin  bytes to edge  response
+    1                  1               32              3  200 "ok"
+    2                  1               32              3  200 "ok"
+    total              2               64              6
+    `
+  with_tool(() => expect_report(handler, printed))
+}
+
+test "one that has a literal there, or is written above the check, runs beside its large input"
+    with scenarios {
+  handler = `
+    origin store members: bool { "ann": true }
+    origin action record(text)
+
+    handler(user: text, template: text ~50kb, part: text, name: text) {
+      LINES
+      respond 200, "ok"
+    }
+
+    request(user: "ann", template: LETTER, part: "{name}", name: "Ann")
+    `.replace("LETTER", shipping_letter)
+  with_literals = `
+    if members[user] { record(hash(join(split(replace(template, part, "you"), " "), "+"))) }
+    `
+  above_check = `
+    let letter = replace(template, "{name}", name)
+    if not members[user] { respond 403, "no" }
+    record(hash(letter))
+    `
+  with_tool(() => {
+    expect_report(handler.replace("LINES", with_literals), `
+      request  round trips  bytes to origin  bytes to edge  response
+      1                  1               83              3  200 "ok"
+      total              1               83              3
+      `)
+    expect_report(handler.replace("LINES", above_check), `
+      request  round trips  bytes to origin  bytes to edge  response
+      1                  1               83              9  200 "ok"
+      total              1               83              9
+      `)
+  })
+}

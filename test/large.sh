@@ -90,3 +90,22 @@ echo "$large $items if far[key] == nil { respond 400, key } x = large
   expect_trips hoisted_loop 1
 echo "$items $each { x = before(x, \"a\") ++ \"a\" ++ after(x, \"a\") } audit(x)" |
   expect_trips doubling_estimate 1
+
+# Checks that a handler refuses a name of 1 MB for a template that has 8,000 places for it. Filling
+# that in would take 8 GB, and doing so for each of 30 requests would pass the time limit.
+expect_refusals() {
+  template=$(repeat 8000 '{name}' | tr -d '\n')
+  name=$(head -c 1000000 /dev/zero | tr '\0' n)
+  {
+    echo 'origin store limits: int { "ann": 100 } origin action record(text)'
+    echo "handler(user: text, template: text ~50kb, name: text) { $2 }"
+    for _ in $(seq 30); do echo "request(user: \"ann\", template: \"$template\", name: \"$name\")"; done
+  } > "$1"
+  timeout 30 "$PROGRAM" "$1" > out || { echo "$1: exit code $?"; exit 1; }
+  [ "$(grep -c ' 413 "name too long"$' out)" = 30 ] || { echo "$1: $(tail -n 4 out)"; exit 1; }
+}
+
+expect_refusals checked_name '
+  if length(name) > limits[user] { respond 413, "name too long" }
+  record(hash(replace(template, "{name}", name)))
+  respond 200, "ok"'
