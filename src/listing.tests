@@ -6,12 +6,13 @@ import ./machine
 import ./parser
 import ./random_programs { Shape, random_program }
 import ./samples {
-  looping_handler, meeting_branches, program_with, settled_handler, shrinking_handler,
-  sized_handler,
+  looping_handler, meeting_branches, program_with, replacing_handler, settled_handler,
+  shrinking_handler, sized_handler,
 }
-import ./syntax { Expression, Source, Statement }
+import ./syntax { Expression, Request, Source, Statement }
 import ./unsplit
 import ./values { Value, apply }
+import ./work_model { Work, work_of }
 
 test "both halves of a read through a cache" {
   split =
@@ -110,6 +111,7 @@ type Reader {
   next_stage: Int = 0,
   effects: List<Effect> = [],
   messages: List<Map<Text, Value>> = [],
+  work: List<Work> = [],
 }
 
 fn Reader.run(edit self, edge: Str, origin: Str, stores: Stores) {
@@ -176,7 +178,9 @@ fn Reader.evaluate(edit self, expression: Expression, stores: Stores) -> Value {
     :apply(function, arguments) => {
       first = @evaluate(arguments[0], stores)
       if function.is_settled_by(first) { return function.answer_from(first) }
-      apply(function, [first] + arguments[1..].map(argument => @evaluate(argument, stores)))
+      given = [first] + arguments[1..].map(argument => @evaluate(argument, stores))
+      if function is :replace | :join_items { @work.push(Work { function, arguments: given }) }
+      apply(function, given)
     }
   }
 }
@@ -237,6 +241,48 @@ fn expect_halves_are_run(program: Str) {
       Map.of(delivery.message.values, ((id, value)) => (copy names[id], copy value))
     })
   }
+}
+
+// This knows nothing of how calculations are placed. It only watches what's worked out.
+test "a request only works out a replace or a join that its handler gets to" {
+  set_time_limit(120s)
+  var done = 0
+  for seed in 0..2000 {
+    source = parser.parse(replacing_handler(seed))
+    split = compiler.compile(source)
+    (edge, origin) = (half(split, :edge), half(split, :origin))
+    stores = Stores.of(source)
+    for request in source.requests {
+      var reader = Reader { source, here: Map() }
+      for at, field in source.handler.fields { reader.here[field.name.text] = request.values[at] }
+      reader.run(edge, origin, stores)
+      expect reader.effects == interpreter.run(source.handler, request, stores)
+
+      written = work_of(source.handler, request, stores)
+      work = reader.work + work_in(split.plan.steps, request, stores)
+      expect (seed, work.filter(one => not written.has(one))) == (seed, [])
+      done += work.size
+    }
+  }
+
+  expect done > 10_000
+}
+
+// The `replace`s and `join`s among the steps that are run to measure a request.
+fn work_in(steps: [Step], request: Request, stores: Stores) -> List<Work> {
+  values = unsplit.run(steps, request.values, stores).values
+  steps.filter_map(step => {
+    :calculate(function, operands) = step.operation else return none
+    is_run = step.guard.all(test => values[test.id].is_true() == test.expected)
+    if not (is_run and function is :replace | :join_items) { return none }
+    Work {
+      function,
+      arguments: operands.map(operand => match operand {
+        :constant(value) => value
+        :step(id) => values[id]
+      }),
+    }
+  })
 }
 
 test "the edge tries a request alone if the stages might take it to the origin for nothing" {

@@ -306,3 +306,77 @@ pub fn resized(program: Str, size: Str) -> Text {
 
   text
 }
+
+// In these, S is a statement, C a condition, R a `replace` or a `join`, and B a large text. N is a
+// new name, and I the innermost loop's item. The first few of each kind end the recursion.
+table replacing_parts(letter: Char) -> [Str] {
+  'S'  => [
+    `audit(hash(R))`,
+    `log(hash(R))`,
+    `a = first(R, 9)`,
+    `if keys[path] == nil { audit(hash(replace(body, "N", I))) }`,
+    `S S`,
+    `let N = R if C { audit(hash(N)) log(first(N, 3)) }`,
+    `origin let N = hash(R) if C { log(N) }`,
+    `edge let N = hash(R) if C { audit(N) }`,
+    `if path == "/hot" or keys[path] == nil { if replace(body, "N", I) == a { audit("") } }`,
+    `if C { S }`,
+    `if C { S } else { S }`,
+    `if C { respond 400, a } S`,
+    `if C { if C { respond 400, a } S } else { S }`,
+    `for N in split(path, "o") max 3 { S }`,
+    `for N in split(page, "e") max 3 { if C { break } S }`,
+    `for N in split(path, "/") max 2 { S if C { respond 400, a } }`,
+    `for N in split(path, "n") max 2 { if C { if C { break } } S } else { a = replace(B, "N", a) }`,
+  ]
+  'C'  => [
+    `path == "/hot"`,
+    `page == nil`,
+    `pages[I] != nil`,
+    `cache[path] == nil`,
+    `a != path`,
+    `contains(R, "b")`,
+  ]
+  'R'  => [
+    `replace(B, "N", I)`,
+    `replace(body, "N", I)`,
+    `join(split(B, "e"), I ++ "N")`,
+    `replace(B, "N", dash)`,
+    `replace(B, "N", R)`,
+  ]
+  'B'  => ["body", "page", "a", "(cache[path] ?? pages[path])"]
+  else => []
+}
+
+// A program whose requests skip many `replace`s and `join`s. None has a literal as its last
+// argument, and no two have the same arguments.
+pub fn replacing_handler(seed: Int) -> Text {
+  var rng = random.new(seed), names = 0
+  body = replacing_text("S S", "path", 0, edit rng, edit names)
+  program_with(`let page = pages[path] let dash = "-" var a = path ` + body + ` respond 200, a`)
+}
+
+fn replacing_text(
+  template: Str,
+  outer_item: Str,
+  depth: Int,
+  edit rng: random.Rng,
+  edit names: Int,
+) -> Text {
+  names += 1
+  name = "n{names}"
+  item: Text = if template.starts_with("for") { name } else { outer_item }
+  var text = ""
+  for letter in template.chars {
+    parts = replacing_parts(letter)
+    if parts.is_empty() {
+      text.push_char(letter)
+      continue
+    }
+
+    part = parts[rng.below(if depth < 3 { parts.size } else { 4 })]
+    text.add(replacing_text(part, item, depth + 1, edit rng, edit names))
+  }
+
+  text.replace("N", name).replace("I", item)
+}
