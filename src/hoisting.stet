@@ -1,5 +1,6 @@
 // Frees each calculation from the conditions that are only known after its stage. No calculation
-// can fail or has an effect, so a request that turns out not to use one only wastes the work.
+// can fail or has an effect, so a request that turns out not to use one only wastes the work. Where
+// that could be far too much, the step's kept tests are known by its stage.
 import ./plan { Stage }
 import ./rearrangement { Rearrangement, has_same_effects }
 import ./scoping { is_in_order }
@@ -11,6 +12,9 @@ pub fn hoist(steps: [Step], stages: [Stage]) -> List<Step> {
   // What's marked, released or central-only stays under all its conditions.
   claim result.size == steps.size
     and every id, step in steps { step.mark is none or result[id] == step }
+
+  // No step leaves a condition that it has to keep.
+  claim every id, step in steps { result[id].kept_guard() == step.kept_guard() }
 
   hoisted = List<Step>.filled_by(steps.size, id => {
     if steps[id].mark is none {

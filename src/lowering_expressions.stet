@@ -109,7 +109,9 @@ fn Lowering.add_calculation(
     }
 
     holds = @known_type(function.gives, operands[0])
-    return @add_step(:calculate(function, operands), holds, at)
+    id = @add_step(:calculate(function, operands), holds, at)
+    if can_multiply_size(function, arguments) { @steps[id].kept_tests = @here.guard.size }
+    return id
   }
 
   // These take two values of one type.
@@ -145,6 +147,12 @@ fn Lowering.add_calculation(
 
 fn Lowering.known_type(self, wanted: Type, value: Operand) -> Type {
   if wanted == :any { value.holds(@steps) } else { wanted }
+}
+
+// A `replace` or a `join` repeats its last argument, so a request that chooses that can make the
+// result far larger than all that it sent. One of those is only worked out where it's written.
+fn can_multiply_size(function: Function, arguments: [Expression]) -> Bool {
+  function is :replace | :join_items and arguments.last()?.form is not some(:literal(_))
 }
 
 // Any other expression can be calculated even where it's skipped, since nobody could tell.

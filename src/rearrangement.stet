@@ -1,4 +1,5 @@
-// Checks that a pass only dropped, moved and guarded calculations, and that it kept every mark.
+// Checks that a pass only dropped, moved and guarded calculations, and that it kept every mark and
+// each test that has to be kept.
 import ./history { History }
 import ./steps { Arm, Guard, Id, Operand, Step, Test, includes, shared_size }
 import ./scoping { check_scopes, is_in_order, is_scoped_guard, is_well_scoped, tests_only_before }
@@ -83,6 +84,7 @@ fn Rearrangement.is_same_step(self, id: Id) -> Bool {
     and now.is_released == was.is_released
     and now.inherits_mark == was.inherits_mark
     and includes(guard, was.guard)
+    and guard.first_items(now.kept_tests) == was.kept_guard()
     and match (now.operation, was.operation) {
       (:input(field), :input(old_field)) => field == old_field
       (:calculate(function, operands), :calculate(old_function, old_operands)) =>

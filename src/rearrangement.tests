@@ -52,6 +52,20 @@ test "no mark may be lost, even one that follows from no other" {
   expect not passes((after, _) => after[2].inherits_mark = true)
 }
 
+test "a step's kept tests have to be the same ones" {
+  inputs = List<Step>.filled_by(2, field => Step { operation: :input(field) })
+  was = Step { guard: if_set(0), operation: :calculate(:same, [:step(0)]), kept_tests: 1 }
+  (guard, kept_tests, is_same) = each(
+    (if_set(0) + if_set(1), 1, true),
+    (if_set(1) + if_set(0), 1, false),
+    (if_set(0) + if_set(1), 2, false),
+    (if_set(0), 0, false),
+  )
+  after = inputs + [Step { ..was, guard, kept_tests }]
+  expect Rearrangement { before: inputs + [was], after, old_ids: [0, 1, 2] }.is_faithful()
+    == is_same
+}
+
 test "no step may change what it does" {
   expect not passes((after, _) => after[0].operation = :input(1))
   expect not passes((after, _) => after[2].operation = :calculate(:same, [:constant(:nil)]))

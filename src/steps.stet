@@ -44,6 +44,9 @@ pub data Step {
   starts_pass: Bool = false,  // It's the condition of one of a loop's passes.
   is_and_or: Bool = false,    // It's a merge whose first arm ends with a test of each side.
   is_hoisted: Bool = false,   // It runs before some of the conditions that it was under are known.
+  // It never runs ahead of this many of its first tests, since they may be all that keeps a request
+  // from running out of memory.
+  kept_tests: Size = 0,
   name: Text? = none,
   follows: List<Id> = [],  // For an effect, the latest that can come before it.
 }
@@ -52,6 +55,7 @@ pub fn Step.is_effect(self) -> Bool { @operation is :effect(_, _) }
 pub fn Step.is_response(self) -> Bool { @operation is :effect(:respond, _) }
 pub fn Step.is_central(self) -> Bool { @mark is some(:central) }
 pub fn Step.may_run_at(self, site: Site) -> Bool { (@mark?.site else site) == site }
+pub fn Step.kept_guard(self) -> [Test] { @guard.first_items(@kept_tests) }
 
 // Whether the step needs the origin, whatever values a request gives it.
 pub fn Step.is_tied_to_origin(self) -> Bool {

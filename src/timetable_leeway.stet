@@ -1,5 +1,6 @@
 // Gives the unmarked calculations more stages to choose from, so that each can run beside its large
-// input. One needn't wait for its conditions, and may go in any stage that costs no round trip.
+// input. One only waits for the conditions that it has to keep, and may go in any stage that costs
+// no round trip.
 //
 // Requests still make the visits that the usual timetable gives them. That's why sizes
 // can't change their trips, whichever calculations they move.
@@ -65,6 +66,7 @@ fn loose_steps(steps: [Step]) -> List<Bool> {
 fn Timetable.loosen(edit self, id: Id, is_growing: Bool) {
   step = @steps[id]
   var used = @used[id].split_off(step.guard.size) + exit_flags_of(step, @steps)
+  for test in step.kept_guard() { used.push(test.id) }
   ready = used.map(earlier => @windows[earlier].first).max() else 0
 
   // Nothing is done for a pass that isn't made, if that can be known by then.
