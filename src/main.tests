@@ -1156,6 +1156,28 @@ test "a join waits for its if, unless its separator is a literal" with scenarios
   with_tool(() => expect_report(handler, printed))
 }
 
+test "a replace waits for the left side of an `and`" with scenarios {
+  handler = `
+    origin store members: bool { "ann": true }
+    origin action record(text)
+
+    handler(user: text, template: text ~50kb, name: text) {
+      if members[user] and contains(replace(template, "{name}", name), "Dear Ann") { record(user) }
+      respond 200, "ok"
+    }
+
+    request(user: "ann", template: LETTER, name: "Ann")
+    request(user: "bob", template: LETTER, name: "Bob")
+    `
+  printed = `
+    request  round trips  bytes to origin  bytes to edge  response
+    1                  1              140              3  200 "ok"
+    2                  1              140              3  200 "ok"
+    total              2              280              6
+    `
+  with_tool(() => expect_report(handler.replace("LETTER", shipping_letter), printed))
+}
+
 test "one that has a literal there, or is written above the check, runs beside its large input"
     with scenarios {
   handler = `

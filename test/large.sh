@@ -109,3 +109,6 @@ expect_refusals checked_name '
   if length(name) > limits[user] { respond 413, "name too long" }
   record(hash(replace(template, "{name}", name)))
   respond 200, "ok"'
+expect_refusals skipped_side '
+  if length(name) <= 100 and contains(replace(template, "{name}", name), "Ann") { respond 200, "ok" }
+  respond 413, "name too long"'
