@@ -111,7 +111,7 @@ type Reader {
   next_stage: Int = 0,
   effects: List<Effect> = [],
   messages: List<Map<Text, Value>> = [],
-  work: List<Work> = [],
+  work: List<Work> = [],  // Each `replace` and `join` whose last argument isn't a literal.
 }
 
 fn Reader.run(edit self, edge: Str, origin: Str, stores: Stores) {
@@ -179,7 +179,10 @@ fn Reader.evaluate(edit self, expression: Expression, stores: Stores) -> Value {
       first = @evaluate(arguments[0], stores)
       if function.is_settled_by(first) { return function.answer_from(first) }
       given = [first] + arguments[1..].map(argument => @evaluate(argument, stores))
-      if function is :replace | :join_items { @work.push(Work { function, arguments: given }) }
+      if function is :replace | :join_items and arguments.last()?.form is not some(:literal(_)) {
+        @work.push(Work { function, arguments: given })
+      }
+
       apply(function, given)
     }
   }
@@ -234,6 +237,8 @@ fn expect_halves_are_run(program: Str) {
     reader.run(edge, origin, stores)
     expect reader.site == :edge
     expect reader.effects == interpreter.run(source.handler, request, stores)
+    written = work_of(source.handler, request, stores)
+    expect reader.work.filter(one => not written.has(one)) == []
 
     whole = unsplit.run(split.plan.steps, request.values, stores)
     measured = machine.run(split, request.values, stores, proof_only(whole))
@@ -248,24 +253,19 @@ test "a request only works out a replace or a join that its handler gets to" {
   set_time_limit(120s)
   var done = 0
   for seed in 0..2000 {
-    source = parser.parse(replacing_handler(seed))
-    split = compiler.compile(source)
-    (edge, origin) = (half(split, :edge), half(split, :origin))
-    stores = Stores.of(source)
-    for request in source.requests {
-      var reader = Reader { source, here: Map() }
-      for at, field in source.handler.fields { reader.here[field.name.text] = request.values[at] }
-      reader.run(edge, origin, stores)
-      expect reader.effects == interpreter.run(source.handler, request, stores)
+    program = replacing_handler(seed)
+    expect_halves_are_run(program)
 
-      written = work_of(source.handler, request, stores)
-      work = reader.work + work_in(split.plan.steps, request, stores)
+    source = parser.parse(program)
+    (steps, stores) = (compiler.compile(source).plan.steps, Stores.of(source))
+    for request in source.requests {
+      (work, written) = (work_in(steps, request, stores), work_of(source.handler, request, stores))
       expect (seed, work.filter(one => not written.has(one))) == (seed, [])
       done += work.size
     }
   }
 
-  expect done > 10_000
+  expect done > 5000
 }
 
 // The `replace`s and `join`s among the steps that are run to measure a request.

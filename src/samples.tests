@@ -336,6 +336,12 @@ table replacing_parts(letter: Char) -> [Str] {
     `cache[path] == nil`,
     `a != path`,
     `contains(R, "b")`,
+    `(C and C)`,
+    `(C or C or C)`,
+    `(a ?? R) == path`,
+    `(path != "/cold" and contains(R, "b"))`,
+    `(page == nil or contains(R, "b") or C)`,
+    `release(keys[path] ?? replace(body, "N", I) == a)`,
   ]
   'R'  => [
     `replace(B, "N", I)`,
@@ -343,6 +349,8 @@ table replacing_parts(letter: Char) -> [Str] {
     `join(split(B, "e"), I ++ "N")`,
     `replace(B, "N", dash)`,
     `replace(B, "N", R)`,
+    `(page ?? R)`,
+    `(cache[path] ?? R ?? R)`,
   ]
   'B'  => ["body", "page", "a", "(cache[path] ?? pages[path])"]
   else => []
