@@ -117,14 +117,16 @@ fn Lowering.add_calculation(
   // These take two values of one type.
   [first, second] = arguments else panic("an infix operator has two sides")
   proof pair_is_evaluated(arguments)
-  is_branch = function is :either | :both | :or_else and reads_or_releases(second)
+  can_skip = function is :either | :both | :or_else
+  is_branch = can_skip and (reads_or_releases(second) or has_multiplier(second))
 
   // `a ?? b ?? c` is added as `a ?? (b ?? c)`. Otherwise c's condition would need b's site even in
   // a request that a settles.
   if is_branch
       and first.form is :apply(inner, [head, middle])
       and inner == function
-      and reads_or_releases(first) {
+      and reads_or_releases(first)
+      and reads_or_releases(second) {
     rest = Expression {
       form: :apply(function, [middle, second]),
       at,
@@ -150,12 +152,22 @@ fn Lowering.known_type(self, wanted: Type, value: Operand) -> Type {
 }
 
 // A `replace` or a `join` repeats its last argument, so a request that chooses that can make the
-// result far larger than all that it sent. One of those is only worked out where it's written.
+// result far larger than all that it sent. Such a multiplier is only worked out where the handler's
+// text gets to it.
 fn can_multiply_size(function: Function, arguments: [Expression]) -> Bool {
   function is :replace | :join_items and arguments.last()?.form is not some(:literal(_))
 }
 
-// Any other expression can be calculated even where it's skipped, since nobody could tell.
+fn has_multiplier(expression: Expression) -> Bool {
+  match expression.form {
+    :literal(_) | :variable(_) => false
+    :read(_, inner) | :release(inner) => has_multiplier(inner)
+    :apply(function, arguments) =>
+      can_multiply_size(function, arguments) or arguments.any(has_multiplier)
+  }
+}
+
+// An expression with none of these, and no multiplier, can be calculated even where it's skipped.
 fn reads_or_releases(expression: Expression) -> Bool {
   claim result or has_no_effect(expression)
 
