@@ -389,6 +389,15 @@ test "a calculation doesn't run ahead of a central-only condition, or if it's ma
   expect times_body_is_sent(start + rest + ` } respond 200, ""`) == [1, 1, 1]
 }
 
+test "but it isn't put under a central-only left side for the sake of a replace beside it" {
+  condition = each(
+    `keys[path] != nil and length(replace(path, "o", path)) < length(body)`,
+    `keys[path] == nil or (contains(body, "x") and contains(replace(path, "o", path), "x"))`,
+    `(keys[path] ?? replace(path, "o", hash(body))) == ""`,
+  )
+  expect times_body_is_sent(`if ` + condition + ` { audit("") } respond 200, ""`) == [0, 0, 0]
+}
+
 test "one that runs ahead of a check is still only done for the passes that are made" {
   runs = runs_of(program_with(`
     if pages[path] == nil { respond 404, "" }

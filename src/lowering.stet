@@ -42,6 +42,8 @@ type Lowering {
   loop_ends: List<Point> = [],  // Where the loops that it's in may end, other than by a response.
   passes: Limit? = none,  // Inside a loop's body, the product of the limits of the loops around it.
   variable_mark: Mark? = none,  // The mark of the variable whose value is being added.
+  // In a side that's only a branch because of a multiplier, the size of the guard outside it.
+  outer_tests: Size? = none,
   // The size of the variable that a value was last read from, if that isn't the value's own.
   other_sizes: Map<Id, Size> = Map(),
 }

@@ -5,6 +5,11 @@ fn Lowering.operand(edit self, expression: Expression, wanted: Type) -> Operand 
   claim if succeeds { @computes(old self, expression, result) }
   claim if succeeds { @marks_new_steps(old self) }
 
+  if @outer_tests is some(size)
+      and not (has_multiplier(expression) or reads_or_releases(expression)) {
+    return @operand_outside(size, expression, wanted)
+  }
+
   value: Operand = match expression.form {
     :literal(literal) => :constant(literal)
     :variable(name) => @read_variable(name)
@@ -18,6 +23,26 @@ fn Lowering.operand(edit self, expression: Expression, wanted: Type) -> Operand 
     fail Mistake { at: expression.at, message: "expected {wanted.name}, but this is {found.name}" }
   }
 
+  value
+}
+
+// Adds an expression under just the first tests of the guard. A central-only left side would
+// otherwise make it central-only, and so keep it from its large input.
+fn Lowering.operand_outside(
+  edit self,
+  size: Size,
+  expression: Expression,
+  wanted: Type,
+) -> Operand {
+  proved require not reads_or_releases(expression)
+  claim if succeeds { @computes(old self, expression, result) }
+  claim if succeeds { @marks_new_steps(old self) }
+
+  guard = copy @here.guard
+  @here.guard.truncate(size)
+  @outer_tests = none
+  value = @operand(expression, wanted)
+  (@here.guard, @outer_tests) = (guard, size)
   value
 }
 
@@ -118,15 +143,14 @@ fn Lowering.add_calculation(
   [first, second] = arguments else panic("an infix operator has two sides")
   proof pair_is_evaluated(arguments)
   can_skip = function is :either | :both | :or_else
-  is_branch = can_skip and (reads_or_releases(second) or has_multiplier(second))
+  is_branch = can_skip and reads_or_releases(second)
 
   // `a ?? b ?? c` is added as `a ?? (b ?? c)`. Otherwise c's condition would need b's site even in
   // a request that a settles.
   if is_branch
       and first.form is :apply(inner, [head, middle])
       and inner == function
-      and reads_or_releases(first)
-      and reads_or_releases(second) {
+      and reads_or_releases(first) {
     rest = Expression {
       form: :apply(function, [middle, second]),
       at,
@@ -139,8 +163,18 @@ fn Lowering.add_calculation(
 
   left = @operand(first, function.parameters[0])
   wanted = if function.parameters[1] == :any { left.holds(@steps) } else { function.parameters[1] }
-  if is_branch and function == :or_else { return @add_fallback(left, second, wanted, at) }
-  if is_branch { return @add_short_circuit(function, left, second, at) }
+  if is_branch or (can_skip and has_multiplier(second)) {
+    around = @outer_tests
+    if not is_branch { @outer_tests = around else @here.guard.size }
+    id = if function == :or_else {
+      @add_fallback(left, second, wanted, at)
+    } else {
+      @add_short_circuit(function, left, second, at)
+    }
+
+    @outer_tests = around
+    return id
+  }
 
   right = @operand(second, wanted)
   holds = if function == :or_else { @known_type(wanted, right) } else { function.gives }
