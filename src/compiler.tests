@@ -7,8 +7,8 @@ import ./parser
 import ./plan { site_of }
 import ./random_programs { Shape, random_program, secret_prefix }
 import ./samples {
-  looping_handler, meeting_branches, program_with, resized, settled_handler, shrinking_handler,
-  sized_handler,
+  looping_handler, meeting_branches, program_with, replacing_handler, resized, settled_handler,
+  shrinking_handler, sized_handler,
 }
 import ./unsplit
 import ./values { Value }
@@ -313,10 +313,11 @@ fn trips_by(plan: Plan, source: Source) -> List<Int> {
 test "leeway for calculations changes no request's round trips" {
   set_time_limit(120s)
   seed = each(0..600)
-  source = parser.parse(match each(0..4) {
+  source = parser.parse(match each(0..5) {
     0 => random_program(seed, Shape { has_lists: seed % 2 == 0 })
     1 => meeting_branches(seed)
     2 => looping_handler(seed)
+    3 => replacing_handler(seed)
     else => sized_handler(seed, seed)
   })
 
@@ -426,6 +427,53 @@ test "a value that keeps doubling is only worked out where the handler does that
   )
   expect trips(handler.replace("DOUBLINGS", "x = x ++ x ".repeat(45)) + ` respond 200, ""`)
     == [1, 1, 1]
+}
+
+test "skipping a replace doesn't keep a marked calculation out of the branch that uses it" {
+  start = `let page = pages[path] edge let x = hash(page ?? replace(page, "o", path))`
+  expect trips(start + ` if body == "" { audit(x) } audit("") respond 200, ""`) == [1, 1, 1]
+  expect trips(`
+    audit("")
+    log("")
+    origin let x = hash(cache[path] ?? replace(body, "o", path))
+    if path == "/cold" { log(x) }
+    respond 200, ""
+    `)
+    == [1, 2, 1]
+}
+
+test "nor does it make one wait for a condition, if that would take another trip" {
+  expect trips(`
+    let token = release(sign(keys[path] ?? replace(body, "o", path), path))
+    if cache[path] != nil { respond 200, token }
+    respond 404, ""
+    `)
+    == [1, 1, 1]
+}
+
+test "nor does it make the replace's marked argument wait for the left side" {
+  expect trips(`
+    edge let name = upper(path)
+    origin let x = after(path, "?") ?? replace(path, "o", name)
+    if cache[path] == nil { respond 404, x }
+    respond 200, ""
+    `)
+    == [0, 1, 1]
+}
+
+test "where a replace or a join has to wait, no trip is needless and sizes change none" {
+  set_time_limit(120s)
+  var unneeded = 0
+  for seed in 0..1000 {
+    program = replacing_handler(seed).replace("page = pages[path]", "page = cache[path]")
+    unneeded += expect_no_needless_trip(program)
+    for handler in [program, replacing_handler(seed)] {
+      expect runs_of(resized(handler, " ~1")).map(run => run.round_trips())
+        == runs_of(handler).map(run => run.round_trips())
+    }
+  }
+
+  expect unneeded > 300
 }
 
 test "a check's own condition stays where it was, if moving it would save nothing" {

@@ -101,6 +101,7 @@ fn Lowering.add_step(
   var step = Step { guard: @here.guard, operation, holds }
   step.other_sizes = step.arguments().filter_map(id => (id, try @other_sizes.get(id)))
   step.size = sizes.estimate(@steps, step)
+  step.side_tests = @outer_tests.map(size => @here.guard.size - size)
   wanted = mark else @variable_mark
   step.mark = mark_for(step, wanted, @uses_central(step), at)
   step.inherits_mark = wanted is none and step.is_central()

@@ -135,7 +135,10 @@ fn Lowering.add_calculation(
 
     holds = @known_type(function.gives, operands[0])
     id = @add_step(:calculate(function, operands), holds, at)
-    if can_multiply_size(function, arguments) { @steps[id].kept_tests = @here.guard.size }
+    if can_multiply_size(function, arguments) {
+      @steps[id].kept_tests = @outer_tests else @here.guard.size
+    }
+
     return id
   }
 

@@ -25,12 +25,13 @@ fn with_narrow_guards(take steps: List<Step>) -> List<Step> {
       guard = needed_under[id].take() else continue
 
       // The edge may have to run a step that isn't central, and can't see a central condition.
-      steps[id].guard = if steps[id].is_central() { guard } else { public_part(steps, guard) }
+      outer: Guard = if is_all_central(steps, id) { guard } else { public_part(steps, guard) }
+      steps[id].move_under(outer)
     }
 
-    steps[id].each_use((used, guard) => {
+    steps[id].each_outer_use((used, guard) => {
       if edit needed_under[used] is some(shared) {
-        cut_to_shared(edit shared, guard, steps[used].guard.size)
+        cut_to_shared(edit shared, guard, steps[used].outer_guard().size)
       } else {
         needed_under[used] = guard
       }
@@ -38,6 +39,13 @@ fn with_narrow_guards(take steps: List<Step>) -> List<Step> {
   }
 
   steps
+}
+
+// Whether the step is central-only, and so is all of any side that moves with it.
+fn is_all_central(steps: [Step], id: Id) -> Bool {
+  step = steps[id]
+  step.is_central()
+    and (step.side_tests is none or step.outer_guard().any(test => steps[test.id].is_central()))
 }
 
 fn is_kept_in_place(step: Step) -> Bool { step.operation is :input(_) | :effect(_, _) }

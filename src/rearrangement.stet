@@ -84,7 +84,7 @@ fn Rearrangement.is_same_step(self, id: Id) -> Bool {
     and now.is_released == was.is_released
     and now.inherits_mark == was.inherits_mark
     and includes(guard, was.guard)
-    and guard.first_items(now.kept_tests) == was.kept_guard()
+    and @as_before(now.kept_guard()) == was.kept_guard()
     and match (now.operation, was.operation) {
       (:input(field), :input(old_field)) => field == old_field
       (:calculate(function, operands), :calculate(old_function, old_operands)) =>

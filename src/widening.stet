@@ -16,7 +16,7 @@ const no_deadline = Int.max_value()
 // `old_ids` has the position in `lowered` of each step, whose guard may have grown since.
 pub fn widen(edit steps: [Step], lowered: [Step], old_ids: [Id]) {
   starts = starts_of(lowered)
-  var guard_sizes = steps.map(step => step.guard.size)
+  var guard_sizes = steps.map(step => step.outer_guard().size)
 
   // The last stage in which each step can run without delaying an effect.
   var deadlines = List.filled(steps.size, no_deadline)
@@ -26,16 +26,16 @@ pub fn widen(edit steps: [Step], lowered: [Step], old_ids: [Id]) {
     if not start.is_on_the_way { deadlines[id] = no_deadline }
 
     // What a widened step is made from has to come out of the branch with it.
-    steps[id].guard.truncate(guard_sizes[id])
+    var outer = copy steps[id].guard[..guard_sizes[id]]
     if steps[id].mark is some(mark) and deadlines[id] != no_deadline {
       if site_of(deadlines[id]) != mark.site { deadlines[id] -= 1 }
-      if steps[id].guard.find_where(test => starts[old_ids[test.id]].stage > deadlines[id])
-          is some(late) {
-        steps[id].guard.truncate(late)
+      if outer.find_where(test => starts[old_ids[test.id]].stage > deadlines[id]) is some(late) {
+        outer.truncate(late)
       }
     }
 
-    steps[id].each_use((used, guard) => {
+    steps[id].move_under(outer)
+    steps[id].each_outer_use((used, guard) => {
       deadlines[used] = min(deadlines[used], deadlines[id])
       guard_sizes[used] = min(guard_sizes[used], guard.size)
     })
