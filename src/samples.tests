@@ -186,6 +186,8 @@ const lines_before_use: [Str] = [
   `if FAR { if NEAR { respond 400, "" } } REST`,
   `if FAR { USE("") } REST`,
   `if FAR { REST }`,
+  `if FAR { USE(replace(path, "o", path)) } REST`,
+  `if FAR or replace(path, "o", path) == "" { REST }`,
   `if FAR { USE("") } else { REST }`,
   `if NEAR { REST }`,
   `for ID in split(path, "o") max 2 { if FAR { respond 400, "" } } REST`,
@@ -193,6 +195,7 @@ const lines_before_use: [Str] = [
 
 const small_uses: [Str] = [
   `USE(hash(x))`,
+  `if FAR and length(replace(path, "o", path)) < length(x) { USE("") }`,
   `if length(x) > 20 { USE("") }`,
   `let part = first(x, 14) if FAR { USE(part) }`,
   `let digest = hash(x) for ID in split(FAR ++ "", "e") max 3 { USE(digest) }`,
