@@ -4,6 +4,7 @@ part of lowering
 fn Lowering.operand(edit self, expression: Expression, wanted: Type) -> Operand {
   claim if succeeds { @computes(old self, expression, result) }
   claim if succeeds { @marks_new_steps(old self) }
+  claim if succeeds and not reads_or_releases(expression) { @adds_no_effect_to(old self) }
 
   if @outer_tests is some(size)
       and not (has_multiplier(expression) or reads_or_releases(expression)) {
@@ -36,7 +37,7 @@ fn Lowering.operand_outside(
 ) -> Operand {
   proved require not reads_or_releases(expression)
   claim if succeeds { @computes(old self, expression, result) }
-  claim if succeeds { @marks_new_steps(old self) }
+  claim if succeeds { @marks_new_steps(old self) and @adds_no_effect_to(old self) }
 
   guard = copy @here.guard
   @here.guard.truncate(size)
@@ -69,6 +70,7 @@ fn Lowering.note_size(edit self, binding: Binding) {
 
 fn Lowering.operands(edit self, arguments: [Expression], types: [Type], at: Size) -> List<Operand> {
   claim if succeeds { @computes_all(old self, arguments, result) }
+  claim if succeeds and not arguments.any(reads_or_releases) { @adds_no_effect_to(old self) }
   claim if succeeds { @marks_new_steps(old self) }
 
   if arguments.size != types.size {
@@ -79,6 +81,7 @@ fn Lowering.operands(edit self, arguments: [Expression], types: [Type], at: Size
   var operands = List<Operand>()
   for index, argument in arguments {
     invariant @computes_all(old self, arguments[..index], operands) and @marks_new_steps(old self)
+    invariant arguments.any(reads_or_releases) or @adds_no_effect_to(old self)
 
     operands.push(@operand(argument, types[index]))
   }
@@ -119,6 +122,7 @@ fn Lowering.add_calculation(
   at: Size,
 ) -> Id {
   claim if succeeds { @computes_call(old self, function, arguments, :step(result)) }
+  claim if succeeds and not arguments.any(reads_or_releases) { @adds_no_effect_to(old self) }
   claim if succeeds {
     @marks_new_steps(old self) and @has_new_calculation(old self, result)
   }
@@ -228,6 +232,7 @@ fn Lowering.add_fallback(
     @computes_rest(old self, :or_else, left, right, :step(result))
   }
 
+  claim if succeeds and not reads_or_releases(right) { @adds_no_effect_to(old self) }
   claim if succeeds {
     @marks_new_steps(old self) and @has_new_calculation(old self, result)
   }
@@ -254,6 +259,7 @@ fn Lowering.add_short_circuit(
     @computes_rest(old self, function, left, right, :step(result))
   }
 
+  claim if succeeds and not reads_or_releases(right) { @adds_no_effect_to(old self) }
   claim if succeeds {
     @marks_new_steps(old self) and @has_new_calculation(old self, result)
   }
