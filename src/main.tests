@@ -911,6 +911,17 @@ test "the edge works out the conditions inside one that it has settled" with sce
     == [0, 0, 1, 1]
 }
 
+test "declaring a variable inside that condition isn't assigning it there" with scenarios {
+  handler = staff.replace(`if method == "POST"`, `let verb = lower(method) if verb == "post"`)
+  printed = `
+    request  round trips  bytes to origin  bytes to edge  response
+    1                  0                0              0  200 "ok"
+    2                  0                0              0  200 "ok"
+    total              0                0              0
+    `
+  with_tool(() => expect_report(handler, printed))
+}
+
 test "a variable that's marked for the origin is calculated there, in a loop too" with scenarios {
   handler = `
     handler(ids: list ~2kb) {
