@@ -91,6 +91,15 @@ echo "$large $items if far[key] == nil { respond 400, key } x = large
 echo "$items $each { x = before(x, \"a\") ++ \"a\" ++ after(x, \"a\") } audit(x)" |
   expect_trips doubling_estimate 1
 
+# Replaces that wait for many conditions, and that many left sides may skip.
+filled='replace(large, "b", key)'
+{ echo "$large"; repeat 500 "if far[key] == \"@\" { respond 400, key } audit(hash($filled))"; } |
+  expect_trips waiting_checks 1
+echo "$large $items $each { if far[id] == key or $filled == id { break } audit(hash($filled)) }" |
+  expect_trips waiting_items 1
+{ echo "$large x = far[key]"; repeat 1990 "?? $filled"; } | expect_trips skipped_sides 1
+{ echo "$large x = far[key]"; repeat 500 "?? ($filled"; repeat 500 ')'; } | expect_trips nested_sides 1
+
 # Checks that a handler refuses a name of 1 MB for a template that has 8,000 places for it. Filling
 # that in would take 8 GB, and doing so for each of 30 requests would pass the time limit.
 expect_refusals() {
