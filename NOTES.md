@@ -1,9 +1,8 @@
 # Notes
 
 ## Open questions about the spec
-- **Is a variable that's declared under a central-only condition "assigned there"?** It isn't here. In
-  `if is_staff or risks[user] < 50 { let m = lower(method) if m == "post" { … } }`, the edge works out `m`
-  for a staff request, and its half shows that line. Only `x = …` hides a value from the edge.
+- **Is a variable that only names a literal "a literal", for rule 12?** It isn't here. With `let glue = ", "`,
+  `join(rows, glue)` waits for its conditions, so `rows` may travel. `join(rows, ", ")` doesn't wait.
 
 ## Rules that must always hold
 1. The split program gives the same response as the handler that I wrote.
@@ -20,6 +19,9 @@
 10. A loop never quietly drops items: each gets its pass, until a `break` or a response, or else none
     does. Rules 1 and 2 hold with loops too.
 11. The edge learns nothing of a central-only list, not even its length, except what's released.
+12. A request never works out a `replace` whose new text isn't a literal, or a `join` whose separator isn't
+    one, unless it gets to it in the handler as I wrote it.
+13. Sizes never change a request's round trips.
 
 ## Other rules
 The owner has settled these:
@@ -39,7 +41,8 @@ The owner has settled these:
   a visitor. Once it has settled such a condition, it works out the conditions inside that use only public
   values. So the edge's half may show such a calculation, with any constant in it that isn't marked
   `central`. But a variable that may be assigned under a central-only condition is central-only in every
-  request, since the edge mustn't see what it would be given. Using it takes a trip.
+  request, since the edge mustn't see what it would be given. Using it takes a trip. Declaring a
+  variable there isn't assigning it there: only `x = …` is.
 - A read inside an `origin let` or a `central let` is an effect of the request's. The mark covers the
   calculation of its key and of its condition, so `origin let x = cache[lower(path)]` needs the origin
   even if x isn't used.
@@ -66,7 +69,8 @@ The owner has settled these:
   `release(mask(first(card, n)))`. The author answers for what that gives away.
 - An unmarked calculation runs beside its large input whenever that means fewer estimated bytes and costs
   no request a trip. That holds whether it's written before, inside or after an `if`, and even if a request
-  then doesn't use it. Marks, releases and central-only conditions keep their rules.
+  then doesn't use it. Marks, releases and central-only conditions keep their rules. Rule 12 comes first,
+  so the large input of such a `replace` or `join` may travel.
 - A value that one branch really needs may be sent for both, and the estimate may count every branch and
   pass.
 - An estimate is never the author's mistake. One that would pass 2^56 bytes counts as 2^56.
@@ -77,6 +81,8 @@ And these were left to us:
   `not`, `and` and `or` count it as false. Those three always give true or false.
 - `and`, `or` and `??` skip their right side, with its reads and releases, if the left one settles the
   answer. The result then isn't calculated from that side, so it doesn't need the origin for it.
+- A `replace` or `join` of rule 12 that a central-only left side may skip is central-only, as is what's made
+  from it. If that right side has no read or release, its other calculations are placed as they'd be anyway.
 - A missing key, or a field that a request leaves out, is nil. Nothing is kept under a nil key.
 - Each sample request sees the writes of the ones before it.
 - `length`, `first` and `mask` count characters. `lower` and `upper` change only ASCII letters.

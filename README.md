@@ -45,7 +45,14 @@ declares such a value isn't needing it.
 An unmarked calculation runs beside its large input if that saves bytes and costs no request a trip, whether
 it's written before, inside or after an `if`. So with `closed` at the origin,
 `if closed[kind] { respond 503, "later" } record(hash(body))` sends only the hash, which the edge works out
-before it knows that it's wanted.
+before it knows that it's wanted. So **a calculation may cost time and memory in a request that doesn't use it**.
+
+The exception is a `replace` whose new text isn't a literal, or a `join` whose separator isn't one, since its
+result can be far larger than its arguments. **One of those is only worked out in a request that gets to it in
+the handler as you wrote it.** That covers an `if`, an early response, a pass that isn't made, a `break`, and a
+right side that `and`, `or` or `??` skips. It has to wait for those, so a size check protects it, though its
+large input may then travel. If you write it above the check, every request gets to it, and it can run beside its
+input. A variable isn't a literal, even if it holds one.
 
 A file has its stores and actions, then the handler, then the sample requests. `#` starts a comment.
 
@@ -130,7 +137,7 @@ The edge has the even stages, and the origin the odd ones. `send(x)` queues a va
 sends all that's queued as one message, and the other half carries on at stage n. A stage that doesn't
 hand over is followed by its own half's next one. Each half keeps its variables for the whole request.
 `respond` ends the request, so no line after it runs. A calculation may be outside an `if` that it was
-written in, if it runs before that condition is known.
+written in, if it runs before that condition is known. A `replace` or a `join` that has to wait never is.
 
 A loop is spelled out, with each pass inside the condition `more` of the one before. After the passes, a
 run of `if`s gives each variable the value that it had where the loop ended.
@@ -187,6 +194,9 @@ at the origin because it may use a central-only value or condition, the edge may
 where it uses none. One that you did mark never starts out as one of those, and no later statement or pass
 of a loop makes it one. Only a step with no mark is freed from a condition to save bytes.
 
+For a `replace` or a `join` that has to wait, it's **checked on every run** that no move takes it out of the
+conditions that were found for it. Finding those in the handler's text is only tested.
+
 The proofs are about runs that finish, and say nothing of how long the origin takes to reply. These
 are **only tested**, mostly on random handlers that use every part of the language:
 
@@ -212,6 +222,8 @@ are **only tested**, mostly on random handlers that use every part of the langua
   search is compared with every placement that takes no request out of its way, with and without waiting
   for conditions. A condition may be moved after that, which adds only bools and ints to what's sent.
 - That a large value stays where it is if a small result will do, across branches and loops.
+- That a request never works out a `replace` or a `join` that has to wait, unless a model of the handler's text
+  gets to it. That's tried on the printed halves and on the steps that are measured.
 - The counts of round trips and bytes in the report.
 
 ## Limits
@@ -240,7 +252,7 @@ are **only tested**, mostly on random handlers that use every part of the langua
 - 500,000 calculations compile in 1 to 4 seconds. Time grows with the cube of the number of early
   responses, nested `if`s or reads in one chain of `and`, `or` or `??`: 500 take under a second, and
   2,000 from 10 to 45 seconds. If each nested `if` holds an early response, so does memory: 200 levels
-  take up to 500 MB.
+  take up to 500 MB. A right side that has a `replace` or a `join` that waits counts as an `if`.
 - Each pass of a loop counts as a nested `if`, and so does each `break` or `respond` in it. The halves grow
   with the square of `max`: the cart's are 50 kB, and 3 MB with `max 200`, which takes under a second.
 - A size is estimated for each pass, so that of `s = before(s, id) ++ after(s, id)` doubles each time, up
