@@ -208,7 +208,7 @@ fn has_multiplier(expression: Expression) -> Bool {
   }
 }
 
-// An expression with none of these, and no multiplier, can be calculated even where it's skipped.
+// An expression with no read, release or multiplier can be calculated even where it's skipped.
 fn reads_or_releases(expression: Expression) -> Bool {
   claim result or has_no_effect(expression)
 

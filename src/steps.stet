@@ -44,8 +44,9 @@ pub data Step {
   starts_pass: Bool = false,  // It's the condition of one of a loop's passes.
   is_and_or: Bool = false,    // It's a merge whose first arm ends with a test of each side.
   is_hoisted: Bool = false,   // It runs before some of the conditions that it was under are known.
-  // It never runs ahead of this many of its first tests, since they may be all that keeps a request
-  // from running out of memory.
+  // A multiplier is a `replace` or a `join` whose last argument isn't a literal. It never runs
+  // ahead of this many of its first tests, which may be all that keeps a request from running out
+  // of memory.
   kept_tests: Size = 0,
   // It's part of an `and`, an `or` or a `??` that's only a branch because of a multiplier, and this
   // many of its last tests are that expression's own. The expression is moved as a whole.
@@ -59,6 +60,7 @@ pub fn Step.is_response(self) -> Bool { @operation is :effect(:respond, _) }
 pub fn Step.is_central(self) -> Bool { @mark is some(:central) }
 pub fn Step.may_run_at(self, site: Site) -> Bool { (@mark?.site else site) == site }
 
+// The tests that no move may take from the step.
 pub fn Step.kept_guard(self) -> Guard {
   @guard.first_items(@kept_tests) + @guard.last_items(@side_tests else 0)
 }
