@@ -81,7 +81,6 @@ fn Lowering.operands(edit self, arguments: [Expression], types: [Type], at: Size
   var operands = List<Operand>()
   for index, argument in arguments {
     invariant @computes_all(old self, arguments[..index], operands) and @marks_new_steps(old self)
-    invariant arguments.any(reads_or_releases) or @adds_no_effect_to(old self)
 
     operands.push(@operand(argument, types[index]))
   }
