@@ -1,9 +1,5 @@
 # Notes
 
-## Open questions about the spec
-- **Is a variable that only names a literal "a literal", for rule 12?** It isn't here. With `let glue = ", "`,
-  `join(rows, glue)` waits for its conditions, so `rows` may travel. `join(rows, ", ")` doesn't wait.
-
 ## Rules that must always hold
 1. The split program gives the same response as the handler that I wrote.
 2. It has the same effects, with the same values, in the same order.
@@ -20,7 +16,7 @@
     does. Rules 1 and 2 hold with loops too.
 11. The edge learns nothing of a central-only list, not even its length, except what's released.
 12. A request never works out a `replace` whose new text isn't a literal, or a `join` whose separator isn't
-    one, unless it gets to it in the handler as I wrote it.
+    one, unless it gets to it in the handler as I wrote it. A variable isn't a literal, even if it holds one.
 13. Sizes never change a request's round trips.
 
 ## Other rules
