@@ -33,6 +33,16 @@ test "a size comes from the variable, or else the store, or else an estimate" {
   expect named("let a ~7 = path log(a) let b = upper(path)", "b").size == 40
 }
 
+test "a value with two names counts by the one that was read last" {
+  expect named("let a ~7 = path let b = path ++ a", "b").size == 7 + 7
+  expect named("let a ~7 = path let b = a ++ path", "b").size == 40 + 40
+  expect named("let a ~7 = path let b = path ++ hash(a)", "b").size == 7 + 64
+
+  lists = `let all ~90 = split(path, ",") let few ~7 = all `
+  expect named(lists + "for x in few max 2 \{}", "x").size == 7
+  expect named(lists + "for x in few max 2 \{ let other = all }", "x").size == 90
+}
+
 test "an estimate stops at 2^56 bytes" {
   growth = each(" a = a ++ a", ` a = replace(a, "x", a)`, ` a = join(append(split(a, ","), a), a)`)
   expect named("var a = path" + growth.repeat(60), "a").size == 1 << 56

@@ -72,8 +72,9 @@ test "a mistake exits with 1, and input that can't be read with 2" with scenario
       stderr: "leak:28:3: this runs at the edge, so it can't depend on a central-only value\n",
     }
 
-    expect run_command("x")
-      == CommandResult { exit_code: 2, stderr: "edgesplit: \"x\": no such file or folder\n" }
+    name = each("x", "absent.handler")
+    expect run_command(name)
+      == CommandResult { exit_code: 2, stderr: "edgesplit: \"{name}\": no such file or folder\n" }
 
     write_file("binary", [0xff])
     expect run_command("binary")
@@ -1221,5 +1222,234 @@ test "one that has a literal there, or is written above the check, runs beside i
       1                  1               83              9  200 "ok"
       total              1               83              9
       `)
+  })
+}
+
+// ## The halves, and where values go
+
+test "both halves of a handler with no requests are printed" with scenarios {
+  handler = `
+    origin store articles: text ~50kb
+
+    handler(path: text ~40) {
+      let preview = first(articles[path], 14)
+      respond 200, "<p>" ++ preview ++ "</p>"
+    }
+    `
+  printed = `
+    edge(path) {
+      stage 0 {
+        send(path)  # ~40 bytes
+        hand_over(1)
+      }
+      stage 2 {
+        # From stage 1: preview
+        respond 200, "<p>" ++ preview ++ "</p>"
+      }
+    }
+
+    origin() {
+      stage 1 {
+        # From stage 0: path
+        articles_1 = articles[path]
+        preview = first(articles_1, 14)
+        send(preview)  # ~14 bytes
+        hand_over(2)
+      }
+    }
+
+    There are no sample requests to run.
+
+    `
+  with_tool(() => {
+    expect run_command("-", input: handler) == CommandResult { stdout: printed }
+  })
+}
+
+test "an effect at the edge between two at the origin takes a second trip" with scenarios {
+  handler = `
+    origin store names: text ~20 { "ann": "Ann Lee" }
+    origin action audit(text)
+    edge action log(text)
+
+    handler(user: text ~20) {
+      let name = names[user]
+      log(name)
+      audit(user)
+      respond 200, name
+    }
+
+    request(user: "ann")
+    `
+  printed = `
+    request 1 (user: "ann")
+      == edge to origin, 12 bytes: user = "ann"
+      names["ann"]
+      == origin to edge, 16 bytes: name = "Ann Lee"
+      log("Ann Lee")
+      == edge to origin, 3 bytes: no values
+      audit("ann")
+      == origin to edge, 3 bytes: no values
+      respond 200, "Ann Lee"
+
+    request  round trips  bytes to origin  bytes to edge  response
+    1                  2               15             19  200 "Ann Lee"
+    total              2               15             19
+    `
+  with_tool(() => expect_report(handler, printed, options: "--trace"))
+}
+
+test "a join waits for its if, though its separator is a variable that holds a literal"
+    with scenarios {
+  handler = `
+    origin store members: bool { "ann": true }
+    origin action record(text)
+
+    handler(user: text, rows: list ~50kb) {
+      let glue = ", "
+      if members[user] { record(hash(join(rows, glue))) }
+      respond 200, "ok"
+    }
+
+    request(user: "ann", rows: ["a", "b", "c"])
+    `
+  printed = `
+    request 1 (user: "ann", rows: ["a", "b", "c"])
+      == edge to origin, 24 bytes: user = "ann", rows = ["a", "b", "c"]
+      members["ann"]
+      record("47a28732d68d18b819f3d2088e11a4b5f5b55d6bc3f0ee0cb6fcc651f1158753")
+      == origin to edge, 3 bytes: no values
+      respond 200, "ok"
+
+    request  round trips  bytes to origin  bytes to edge  response
+    1                  1               24              3  200 "ok"
+    total              1               24              3
+    `
+  with_tool(() => expect_report(handler, printed, options: "--trace"))
+}
+
+test "a body is measured at the edge, beside a replace that a central-only left side may skip"
+    with scenarios {
+  handler = `
+    central store keys: text { "ann": "k" }
+    origin action record(text)
+
+    handler(user: text ~20, greeting: text ~20, body: text ~2mb) {
+      if keys[user] != nil and length(replace(greeting, "{name}", user)) < length(body) { record(user) }
+      respond 200, "ok"
+    }
+
+    request(user: "ann", greeting: "Hi {name}", body: "Imagine that this is a few megabytes.")
+    request(user: "bob", greeting: "Hi {name}", body: "Imagine that this is a few megabytes.")
+    `
+  printed = `
+    request  round trips  bytes to origin  bytes to edge  response
+    1                  1               34              3  200 "ok"
+    2                  1               34              3  200 "ok"
+    total              2               68              6
+    `
+  with_tool(() => expect_report(handler, printed))
+}
+
+test "a value is sent if its second name says that it's small" with scenarios {
+  handler = `
+    origin action record(text)
+
+    handler(body: text ~2mb) {
+      let tag ~10 = body
+      record(hash(tag))
+      respond 200, "ok"
+    }
+
+    request(body: "v1")
+    `
+  printed = `
+    request  round trips  bytes to origin  bytes to edge  response
+    1                  1               11              3  200 "ok"
+    total              1               11              3
+    `
+  with_tool(() => expect_report(handler, printed))
+}
+
+test "each pass of a loop is printed inside the one before" with scenarios {
+  handler = `
+    origin action record(text)
+
+    handler(ids: list ~40) {
+      for id in ids max 2 { record(id) }
+      respond 200, "ok"
+    }
+    `
+  printed = `
+    origin() {
+      stage 1 {
+        # From stage 0: ids, too_many, more, more_1
+        if not too_many and more {
+          id = item(ids, 0)
+          record(id)
+          if more_1 {
+            id_1 = item(ids, 1)
+            record(id_1)
+          }
+        }
+        hand_over(2)
+      }
+    }
+
+    `
+  with_tool(() => {
+    expect run_command("- --only origin", input: handler) == CommandResult { stdout: printed }
+  })
+}
+
+test "the edge's half shows the stage that it does by itself for a hit" with scenarios {
+  handler = `
+    edge store cache: text ~2kb
+    origin store pages: text ~2kb
+    origin action audit(text)
+
+    handler(path: text ~20) {
+      let page = cache[path] ?? pages[path]
+      if page == nil { audit(path) }
+      respond 200, page
+    }
+    `
+  printed = `
+    edge(path) {
+      stage 0 {
+        cache_1 = cache[path]
+        test_1 = cache_1 == nil
+        # The edge does stage 1 itself, unless the request needs the origin there.
+        is_alone = true
+        if test_1 {
+          is_alone = false
+        }
+        if is_alone {
+          if not test_1 {
+            page = cache_1
+          }
+          test_2 = page == nil
+          if test_2 {
+            is_alone = false
+          }
+        }
+        if not is_alone {
+          send(path)  # ~20 bytes
+          send(test_1)  # ~1 byte
+          if not test_1 {
+            send(cache_1)  # ~2,000 bytes
+          }
+          hand_over(1)
+        }
+      }
+      stage 2 {
+        # From stage 1: page
+        respond 200, page
+      }
+    }
+
+    `
+  with_tool(() => {
+    expect run_command("- --only edge", input: handler) == CommandResult { stdout: printed }
   })
 }
