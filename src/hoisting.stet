@@ -1,6 +1,7 @@
 // Frees each calculation from the conditions that are only known after its stage. No calculation
 // can fail or has an effect, so a request that turns out not to use one only wastes the work. Where
 // that could be far too much, the step's kept tests are known by its stage.
+import ./multipliers { kept_tests, move_under, outer_guard }
 import ./plan { Stage }
 import ./rearrangement { Rearrangement, has_same_effects }
 import ./scoping { is_in_order }
@@ -14,7 +15,7 @@ pub fn hoist(steps: [Step], stages: [Stage]) -> List<Step> {
     and every id, step in steps { step.mark is none or result[id] == step }
 
   // No step leaves a condition that it has to keep.
-  claim every id, step in steps { result[id].kept_guard() == step.kept_guard() }
+  claim every id, step in steps { kept_tests(result[id]) == kept_tests(step) }
 
   hoisted = List<Step>.filled_by(steps.size, id => {
     if steps[id].mark is none {
@@ -37,7 +38,7 @@ fn without_later_tests(take step: Step, stage: Stage, stages: [Stage]) -> Step {
   if step.guard.all(test => stages[test.id] <= stage) { return step }
 
   step.is_hoisted = true
-  step.guard.retain(test => stages[test.id] <= stage)
+  move_under(edit step, outer_guard(step).filter(test => stages[test.id] <= stage))
   if edit step.operation is :merge(first, second) {
     first.guard.retain(test => stages[test.id] <= stage)
     second.guard.retain(test => stages[test.id] <= stage)

@@ -5,6 +5,7 @@ import ./meaning {
   State, after_assigning, after_block, after_branch, after_items, after_loop, after_passes,
   after_statement, all_evaluated, applied, evaluated, read_from,
 }
+import ./multipliers { GuardParts, has_multiplier, is_multiplier, outer_guard }
 import ./sizes
 import ./steps { Arm, Guard, Id, Operand, Operation, Step, Test, is_inside }
 import ./syntax {
@@ -42,8 +43,7 @@ type Lowering {
   loop_ends: List<Point> = [],  // Where the loops that it's in may end, other than by a response.
   passes: Limit? = none,  // Inside a loop's body, the product of the limits of the loops around it.
   variable_mark: Mark? = none,  // The mark of the variable whose value is being added.
-  // In a side that's only a branch because of a multiplier, the size of the guard outside it.
-  outer_tests: Size? = none,
+  side_start: Size? = none,  // Inside a multiplier's side, what goes in each step's `GuardParts`.
   // The size of the variable that a value was last read from, if that isn't the value's own.
   other_sizes: Map<Id, Size> = Map(),
 }
@@ -98,10 +98,10 @@ fn Lowering.add_step(
     @has_added_mark(old self, old operation, mark else @variable_mark)
   }
 
-  var step = Step { guard: @here.guard, operation, holds }
+  guard_parts = GuardParts { side_start: @side_start }
+  var step = Step { guard: @here.guard, operation, holds, guard_parts }
   step.other_sizes = step.arguments().filter_map(id => (id, try @other_sizes.get(id)))
   step.size = sizes.estimate(@steps, step)
-  step.side_tests = @outer_tests.map(size => @here.guard.size - size)
   wanted = mark else @variable_mark
   step.mark = mark_for(step, wanted, @uses_central(step), at)
   step.inherits_mark = wanted is none and step.is_central()

@@ -6,7 +6,7 @@ fn Lowering.operand(edit self, expression: Expression, wanted: Type) -> Operand 
   claim if succeeds { @marks_new_steps(old self) }
   claim if succeeds and not reads_or_releases(expression) { @adds_no_effect_to(old self) }
 
-  if @outer_tests is some(size)
+  if @side_start is some(size)
       and not (has_multiplier(expression) or reads_or_releases(expression)) {
     return @operand_outside(size, expression, wanted)
   }
@@ -41,9 +41,9 @@ fn Lowering.operand_outside(
 
   guard = copy @here.guard
   @here.guard.truncate(size)
-  @outer_tests = none
+  @side_start = none
   value = @operand(expression, wanted)
-  (@here.guard, @outer_tests) = (guard, size)
+  (@here.guard, @side_start) = (guard, size)
   value
 }
 
@@ -138,8 +138,8 @@ fn Lowering.add_calculation(
 
     holds = @known_type(function.gives, operands[0])
     id = @add_step(:calculate(function, operands), holds, at)
-    if can_multiply_size(function, arguments) {
-      @steps[id].kept_tests = @outer_tests else @here.guard.size
+    if is_multiplier(function, arguments) {
+      @steps[id].guard_parts.own_end = outer_guard(@steps[id]).size
     }
 
     return id
@@ -170,15 +170,15 @@ fn Lowering.add_calculation(
   left = @operand(first, function.parameters[0])
   wanted = if function.parameters[1] == :any { left.holds(@steps) } else { function.parameters[1] }
   if is_branch or (can_skip and has_multiplier(second)) {
-    around = @outer_tests
-    if not is_branch { @outer_tests = around else @here.guard.size }
+    around = @side_start
+    if not is_branch { @side_start = around else @here.guard.size }
     id = if function == :or_else {
       @add_fallback(left, second, wanted, at)
     } else {
       @add_short_circuit(function, left, second, at)
     }
 
-    @outer_tests = around
+    @side_start = around
     return id
   }
 
@@ -189,22 +189,6 @@ fn Lowering.add_calculation(
 
 fn Lowering.known_type(self, wanted: Type, value: Operand) -> Type {
   if wanted == :any { value.holds(@steps) } else { wanted }
-}
-
-// A `replace` or a `join` repeats its last argument, so a request that chooses that can make the
-// result far larger than all that it sent. Such a multiplier is only worked out where the handler's
-// text gets to it.
-fn can_multiply_size(function: Function, arguments: [Expression]) -> Bool {
-  function is :replace | :join_items and arguments.last()?.form is not some(:literal(_))
-}
-
-fn has_multiplier(expression: Expression) -> Bool {
-  match expression.form {
-    :literal(_) | :variable(_) => false
-    :read(_, inner) | :release(inner) => has_multiplier(inner)
-    :apply(function, arguments) =>
-      can_multiply_size(function, arguments) or arguments.any(has_multiplier)
-  }
 }
 
 // An expression with no read, release or multiplier can be calculated even where it's skipped.

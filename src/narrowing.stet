@@ -1,5 +1,6 @@
 // Moves each calculation into the innermost branch that holds all its uses, and drops the ones that
 // have none. A request then never visits the origin for a value that only another branch needs.
+import ./multipliers { each_outer_use, is_in_public_side, move_under, outer_guard }
 import ./rearrangement { Rearrangement }
 import ./scoping { is_in_order }
 import ./steps { Arm, Guard, Id, Operand, Step, Test, cut_to_shared, public_part }
@@ -25,13 +26,15 @@ fn with_narrow_guards(take steps: List<Step>) -> List<Step> {
       guard = needed_under[id].take() else continue
 
       // The edge may have to run a step that isn't central, and can't see a central condition.
-      outer: Guard = if is_all_central(steps, id) { guard } else { public_part(steps, guard) }
-      steps[id].move_under(outer)
+      // A side's steps all move together, so that goes for each of them.
+      is_hidden = steps[id].is_central() and not is_in_public_side(steps[id], steps)
+      outer: Guard = if is_hidden { guard } else { public_part(steps, guard) }
+      move_under(edit steps[id], outer)
     }
 
-    steps[id].each_outer_use((used, guard) => {
+    each_outer_use(steps[id], (used, guard) => {
       if edit needed_under[used] is some(shared) {
-        cut_to_shared(edit shared, guard, steps[used].outer_guard().size)
+        cut_to_shared(edit shared, guard, outer_guard(steps[used]).size)
       } else {
         needed_under[used] = guard
       }
@@ -39,13 +42,6 @@ fn with_narrow_guards(take steps: List<Step>) -> List<Step> {
   }
 
   steps
-}
-
-// Whether the step is central-only, and so is all of any side that moves with it.
-fn is_all_central(steps: [Step], id: Id) -> Bool {
-  step = steps[id]
-  step.is_central()
-    and (step.side_tests is none or step.outer_guard().any(test => steps[test.id].is_central()))
 }
 
 fn is_kept_in_place(step: Step) -> Bool { step.operation is :input(_) | :effect(_, _) }

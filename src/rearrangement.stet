@@ -1,6 +1,7 @@
 // Checks that a pass only dropped, moved and guarded calculations, and that it kept every mark and
 // each test that has to be kept.
 import ./history { History }
+import ./multipliers { kept_tests }
 import ./steps { Arm, Guard, Id, Operand, Step, Test, includes, shared_size }
 import ./scoping { check_scopes, is_in_order, is_scoped_guard, is_well_scoped, tests_only_before }
 import ./unsplit { holds, values_in }
@@ -84,7 +85,7 @@ fn Rearrangement.is_same_step(self, id: Id) -> Bool {
     and now.is_released == was.is_released
     and now.inherits_mark == was.inherits_mark
     and includes(guard, was.guard)
-    and @as_before(now.kept_guard()) == was.kept_guard()
+    and @as_before(kept_tests(now)) == kept_tests(was)
     and match (now.operation, was.operation) {
       (:input(field), :input(old_field)) => field == old_field
       (:calculate(function, operands), :calculate(old_function, old_operands)) =>

@@ -1,3 +1,4 @@
+import ./multipliers { GuardParts }
 import ./syntax { Mark }
 
 fn if_set(id: Id) -> List<Test> { [Test { id, expected: true }] }
@@ -52,18 +53,32 @@ test "no mark may be lost, even one that follows from no other" {
   expect not passes((after, _) => after[2].inherits_mark = true)
 }
 
-test "a step's kept tests have to be the same ones" {
+// Whether a step under the first of two conditions may be moved under this guard.
+fn may_move(before: GuardParts, guard: List<Test>, guard_parts: GuardParts) -> Bool {
   inputs = List<Step>.filled_by(2, field => Step { operation: :input(field) })
-  was = Step { guard: if_set(0), operation: :calculate(:same, [:step(0)]), kept_tests: 1 }
-  (guard, kept_tests, is_same) = each(
+  was = Step { guard: if_set(0), operation: :calculate(:same, [:step(0)]), guard_parts: before }
+  after = inputs + [Step { ..was, guard, guard_parts }]
+  Rearrangement { before: inputs + [was], after, old_ids: [0, 1, 2] }.is_faithful()
+}
+
+test "a multiplier's own tests have to be the same ones after a move" {
+  (guard, own_end, is_same) = each(
     (if_set(0) + if_set(1), 1, true),
     (if_set(1) + if_set(0), 1, false),
     (if_set(0) + if_set(1), 2, false),
     (if_set(0), 0, false),
   )
-  after = inputs + [Step { ..was, guard, kept_tests }]
-  expect Rearrangement { before: inputs + [was], after, old_ids: [0, 1, 2] }.is_faithful()
-    == is_same
+  expect may_move(GuardParts { own_end: 1 }, guard, GuardParts { own_end }) == is_same
+}
+
+test "a side's own tests have to be the same ones after a move" {
+  (guard, side_start, is_same) = each(
+    (if_set(1) + if_set(0), 1, true),
+    (if_set(1) + if_set(0), 0, false),
+    (if_set(0) + if_set(1), 1, false),
+    (if_set(0), 1, false),
+  )
+  expect may_move(GuardParts { side_start: 0 }, guard, GuardParts { side_start }) == is_same
 }
 
 test "no step may change what it does" {

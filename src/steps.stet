@@ -3,6 +3,7 @@
 // There are no branches. In their place each step has a guard, which lists the conditions of the
 // `if`s around it, so a step can be moved by itself.
 import ./effects { Target }
+import ./multipliers { GuardParts }
 import ./syntax { Mark, Site }
 import ./values { Function, Type, Value, type_of }
 
@@ -42,15 +43,9 @@ pub data Step {
   // isn't the value of a variable that may be assigned under such a condition.
   inherits_mark: Bool = false,
   starts_pass: Bool = false,  // It's the condition of one of a loop's passes.
-  is_and_or: Bool = false,    // It's a merge whose first arm ends with a test of each side.
-  is_hoisted: Bool = false,   // It runs before some of the conditions that it was under are known.
-  // A multiplier is a `replace` or a `join` whose last argument isn't a literal. It never runs
-  // ahead of this many of its first tests, which may be all that keeps a request from running out
-  // of memory.
-  kept_tests: Size = 0,
-  // It's part of an `and`, an `or` or a `??` that's only a branch because of a multiplier, and this
-  // many of its last tests are that expression's own. The expression is moved as a whole.
-  side_tests: Size? = none,
+  is_and_or: Bool = false,  // It's a merge whose first arm ends with a test of each side.
+  is_hoisted: Bool = false,  // It runs before some of the conditions that it was under are known.
+  guard_parts: GuardParts = GuardParts {},  // Which of its tests a move may change.
   name: Text? = none,
   follows: List<Id> = [],  // For an effect, the latest that can come before it.
 }
@@ -60,33 +55,9 @@ pub fn Step.is_response(self) -> Bool { @operation is :effect(:respond, _) }
 pub fn Step.is_central(self) -> Bool { @mark is some(:central) }
 pub fn Step.may_run_at(self, site: Site) -> Bool { (@mark?.site else site) == site }
 
-// The tests that no move may take from the step.
-pub fn Step.kept_guard(self) -> Guard {
-  @guard.first_items(@kept_tests) + @guard.last_items(@side_tests else 0)
-}
-
 // Whether the step needs the origin, whatever values a request gives it.
 pub fn Step.is_tied_to_origin(self) -> Bool {
   not @may_run_at(:edge) and (@is_effect() or not @inherits_mark)
-}
-
-// The guard without its side's tests. Narrowing only looks at these, so that skipping a multiplier
-// doesn't change which branch any other calculation is in.
-pub fn Step.outer_guard(self) -> [Test] { @guard[..@guard.size - (@side_tests else 0)] }
-
-// Gives the step another outer guard.
-pub fn Step.move_under(edit self, take outer: Guard) {
-  if @side_tests is none {
-    @guard = outer
-    return
-  }
-
-  size = @outer_guard().size
-  @guard = outer + @guard[size..]
-  if edit @operation is :merge(first, second) {
-    first.guard = outer + first.guard[size..]
-    second.guard = outer + second.guard[size..]
-  }
 }
 
 // The values that the step is made from, which leaves out its conditions.
@@ -119,12 +90,6 @@ pub fn Step.each_use(self, visit: fn(Id, [Test])) {
       if arm.value is :step(id) { visit(id, arm.guard) }
     }
   }
-}
-
-// The same, leaving out the tests of its side.
-pub fn Step.each_outer_use(self, visit: fn(Id, [Test])) {
-  limit = if @side_tests is none { Size.largest() } else { @outer_guard().size }
-  @each_use((id, guard) => visit(id, guard.first_items(limit)))
 }
 
 // Calls `visit` with each condition of the guard from `start` on, and the tests before it.

@@ -3,6 +3,7 @@
 // Each effect takes the earliest stage that its site, its arguments and the effects before it
 // allow. That leaves each calculation a window, between the values that it uses and the steps that
 // use it.
+import ./multipliers { kept_tests }
 import ./plan { Stage, site_of }
 import ./sizes
 import ./standing_in { can_stand_in }

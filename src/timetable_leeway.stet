@@ -66,7 +66,7 @@ fn loose_steps(steps: [Step]) -> List<Bool> {
 fn Timetable.loosen(edit self, id: Id, is_growing: Bool) {
   step = @steps[id]
   var used = @used[id].split_off(step.guard.size) + exit_flags_of(step, @steps)
-  for test in step.kept_guard() { used.push(test.id) }
+  for test in kept_tests(step) { used.push(test.id) }
   ready = used.map(earlier => @windows[earlier].first).max() else 0
 
   // Nothing is done for a pass that isn't made, if that can be known by then.

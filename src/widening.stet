@@ -1,5 +1,6 @@
 // Takes a marked calculation back out of a branch, if waiting for its condition would cost a round
 // trip. Narrowing can't harm a calculation with no mark, which can always run beside its user.
+import ./multipliers { each_outer_use, move_under, outer_guard }
 import ./plan { Stage, site_of }
 import ./steps { Guard, Id, Step, public_part, simplified }
 import ./timetable { first_stages }
@@ -16,7 +17,7 @@ const no_deadline = Int.max_value()
 // `old_ids` has the position in `lowered` of each step, whose guard may have grown since.
 pub fn widen(edit steps: [Step], lowered: [Step], old_ids: [Id]) {
   starts = starts_of(lowered)
-  var guard_sizes = steps.map(step => step.outer_guard().size)
+  var guard_sizes = steps.map(step => outer_guard(step).size)
 
   // The last stage in which each step can run without delaying an effect.
   var deadlines = List.filled(steps.size, no_deadline)
@@ -34,8 +35,8 @@ pub fn widen(edit steps: [Step], lowered: [Step], old_ids: [Id]) {
       }
     }
 
-    steps[id].move_under(outer)
-    steps[id].each_outer_use((used, guard) => {
+    move_under(edit steps[id], outer)
+    each_outer_use(steps[id], (used, guard) => {
       deadlines[used] = min(deadlines[used], deadlines[id])
       guard_sizes[used] = min(guard_sizes[used], guard.size)
     })
