@@ -15,7 +15,8 @@ import ./syntax {
 import ./unsplit { holds, is_made, value_in, values_in }
 import ./values { Function, Type, Value, calculate, value_of_item }
 
-part lowering_expressions, lowering_loops, lowering_marks, proofs/lowering, proofs/lowering_loops
+part lowering_choices, lowering_expressions, lowering_loops, lowering_marks
+part proofs/lowering, proofs/lowering_loops
 
 data Binding {
   variable: Variable,
