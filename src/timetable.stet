@@ -6,8 +6,9 @@
 import ./multipliers { kept_tests }
 import ./plan { Stage, site_of }
 import ./sizes
+import ./stage_guards { StageGuards }
 import ./standing_in { can_stand_in }
-import ./steps { Guard, Id, Step, is_inside, public_part, shared_size, simplified }
+import ./steps { Guard, Id, Step, is_inside, shared_size }
 import ./syntax { Site }
 
 part timetable_leeway
@@ -135,16 +136,14 @@ fn Timetable.fixed_guards(
   last_stage: Stage,
   counts: fn(Step, Stage) -> Bool,
 ) -> List<List<Guard>> {
-  var guards = List.filled(last_stage + 1, List<Guard>())
-  guards[0].push([])
-  guards[last_stage].push([])
-  for id, window in @windows {
+  StageGuards.new(@steps, last_stage, id => {
+    window = @windows[id]
     if window.first == window.last and counts(@steps[id], window.first) {
-      guards[window.first].push(public_part(@steps, @steps[id].guard))
+      window.first
+    } else {
+      none
     }
-  }
-
-  guards.map(stage_guards => simplified(stage_guards))
+  }).by_stage
 }
 
 // Without this, the cut could send a cache hit to the origin just to save some bytes on a miss.

@@ -2,7 +2,8 @@
 // trip. Narrowing can't harm a calculation with no mark, which can always run beside its user.
 import ./multipliers { each_outer_use, move_under, outer_guard }
 import ./plan { Stage, site_of }
-import ./steps { Guard, Id, Step, public_part, simplified }
+import ./stage_guards { StageGuards }
+import ./steps { Id, Step }
 import ./timetable { first_stages }
 
 // What's known of a step from before it was narrowed.
@@ -45,28 +46,20 @@ pub fn widen(edit steps: [Step], lowered: [Step], old_ids: [Id]) {
 
 fn starts_of(steps: [Step]) -> List<Start> {
   var starts = first_stages(steps).map(stage => Start { stage })
-  visits = visits_of(steps, starts)
+  effect_stages = List<Stage?>.filled_by(steps.size, id => {
+    if steps[id].is_effect() { starts[id].stage } else { none }
+  })
+
+  last_stage = effect_stages.filter_map(stage => stage).max() else panic("a handler responds")
+  effects = StageGuards.new(steps, last_stage, id => effect_stages[id])
   for id, step in steps {
     if step.is_effect() { continue }
-    var is_on_the_way = step.mark is none
-      or visits.get(starts[id].stage) is some(guards)
-        and guards.any(guard => step.guard.starts_with(guard))
+    stage = starts[id].stage
+    var is_on_the_way =
+      step.mark is none or (stage <= last_stage and effects.covers(stage, step.guard))
     step.each_use((used, _) => if not starts[used].is_on_the_way { is_on_the_way = false })
     starts[id].is_on_the_way = is_on_the_way
   }
 
   starts
-}
-
-// For each stage, the guards under which a request goes through it for the sake of its effects.
-fn visits_of(steps: [Step], starts: [Start]) -> List<List<Guard>> {
-  var guards: List<List<Guard>> = [[[]]]
-  for id, step in steps {
-    if not step.is_effect() { continue }
-    guards.grow_to(starts[id].stage + 1, [])
-    guards[starts[id].stage].push(public_part(steps, step.guard))
-  }
-
-  guards[guards.size - 1].push([])
-  guards.map(stage_guards => simplified(stage_guards))
 }
