@@ -211,7 +211,7 @@ test "with branches, no placement that's on each request's way sends fewer bytes
     var tried = List<Stage>()
     fewest = fewest_bytes_in(steps, open, is_eager, edit tried) else continue
     timetable = if is_eager { Timetable.new(steps).with_leeway() } else { Timetable.new(steps) }
-    best = Search.run(timetable, max_cuts).best
+    best = Search.run(timetable.windows, max_cuts).best
     found = bytes_sent(hoisting.hoist(steps, best), best)
     expect found <= fewest
     compared += 1
@@ -226,8 +226,8 @@ test "moving conditions sooner adds only bools and ints to what's sent" {
   set_time_limit(120s)
   steps = steps_of(random_program(each(0..1000), Shape { has_lists: each(false, true) }))
   for timetable in [Timetable.new(steps), Timetable.new(steps).with_leeway()] {
-    searched = Search.run(timetable, max_cuts).best
-    adjusted = timing.adjust(timetable, searched)
+    searched = Search.run(timetable.windows, max_cuts).best
+    adjusted = timing.adjust(timetable.windows, searched)
     for id in sent_values(steps, adjusted).difference(sent_values(steps, searched)) {
       expect steps[id].holds is not (:text | :list)
     }

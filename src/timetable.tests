@@ -5,13 +5,13 @@ import ./samples { program_with, steps_of }
 fn choices(body: Str) -> List<Int> {
   steps = steps_of(program_with(body))
   id = steps.find_last_where(step => step.name == "x") else panic("there's no x")
-  Timetable.new(steps).open_stages(id)
+  Timetable.new(steps).windows.allowed_stages(id)
 }
 
-fn Timetable.open_stages(self, id: Id) -> List<Int> {
+fn Windows.allowed_stages(self, id: Id) -> List<Int> {
   var stages = List<Int>()
-  for stage in @windows[id].first..=@windows[id].last {
-    if @fits(id, stage) { stages.push(stage) }
+  for stage in @by_step[id].first..=@by_step[id].last {
+    if @allows(id, stage) { stages.push(stage) }
   }
 
   stages
@@ -54,9 +54,10 @@ test "nor does it take an earlier stage's value into one that the edge could sta
 test "a step only has a choice among stages that its requests reach anyway" {
   set_time_limit(120s)
   steps = steps_of(random_program(each(0..600), Shape { statements: 30 }))
-  timetable = Timetable.new(steps)
+  windows = Timetable.new(steps).windows
   for id in 0..steps.size {
-    stages = timetable.open_stages(id)
-    expect stages.size == 1 or stages.all(stage => timetable.can_ride(id, stage))
+    stages = windows.allowed_stages(id)
+    expect stages.size == 1
+      or stages.all(stage => windows.fixed.of_any_kind.covers(stage, steps[id].guard))
   }
 }

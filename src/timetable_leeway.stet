@@ -7,48 +7,82 @@
 part of timetable
 
 type Leeway {
-  usual: List<Window>,
-  is_loose: List<Bool>,
-  is_open: List<Bool>,  // For each stage, whether it's the edge's and any request may go there.
+  loose: List<Loose?>,  // For each step, unless it keeps its usual window.
+  fixed: Frozen<FixedWork>,
+  visits: StageGuards,
+  is_free: List<Bool>,  // For each stage, whether it's the edge's and any request may go there.
+}
+
+data Loose {
+  usual: Window,
+  // It may follow an argument into this stage of the origin's, which some requests skip.
+  stand_in_stage: Stage?,
 }
 
 pub fn Timetable.with_leeway(take self) -> Timetable {
-  var timetable = self
-  steps = timetable.steps
-  is_loose = loose_steps(steps)
-  timetable.leeway =
-    Frozen.of(Leeway { usual: timetable.windows, is_loose, is_open: open_stages(timetable.visits) })
-  for id, is_growing in growing_steps(steps) {
-    if is_loose[id] { timetable.loosen(id, is_growing) }
+  Timetable { windows, visits } = take self
+  Timetable { windows: windows.loosened(visits), visits }
+}
+
+fn Windows.loosened(take self, visits: StageGuards) -> Windows {
+  from self
+
+  var windows = self
+  var leeway = Leeway {
+    loose: List<Loose?>.filled(windows.steps.size, none),
+    fixed: windows.fixed,
+    visits,
+    is_free: free_edge_stages(visits),
   }
 
+  is_growing = growing_steps(windows.steps)
+  for id, is_loose in loose_steps(windows.steps) {
+    if is_loose { windows.loosen(id, is_growing[id], edit leeway) }
+  }
+
+  windows.leeway = Frozen.of(leeway)
+
   // A visit's conditions are needed for it, even if the step that it was for has moved.
-  for stage, guards in timetable.visits {
+  for stage, guards in visits.by_stage {
     for test in guards.flat_map(guard => guard) {
-      timetable.windows[test.id].last = min(timetable.windows[test.id].last, stage)
+      windows.by_step[test.id].last = min(windows.by_step[test.id].last, stage)
     }
   }
 
-  timetable.pin([])
-  timetable
+  // A loose window still runs to the last stage, though the step's users may come sooner.
+  windows.tighten()
+  windows
+}
+
+fn Leeway.is_loose(self, id: Id) -> Bool { @loose[id] is not none }
+
+// Whether a loose step could be in this stage without costing any request a trip.
+fn Leeway.costs_no_trip(self, id: Id, guard: [Test], stage: Stage) -> Bool {
+  Loose { usual, stand_in_stage } = @loose[id] else panic("the step is loose")
+  @is_free[stage]
+    or stand_in_stage == stage
+    or @visits.covers(stage, guard)
+    or (usual.first <= stage <= usual.last
+      and usual.has_site_of(stage)
+      and usual.avoids_detours(@fixed, guard, stage))
 }
 
 // A stage of the edge's costs no trip if no request goes from one stage at the origin to a later
 // one across it. One that's at the origin then has to come back anyway, before it has more to do
 // there.
-fn open_stages(visits: [List<Guard>]) -> List<Bool> {
-  var is_open = List<Bool>.filled_by(visits.size, stage => site_of(stage) == :edge)
-  for stage in 1..visits.size by 2 {
-    for guard in visits[stage] {
+fn free_edge_stages(visits: StageGuards) -> List<Bool> {
+  var is_free = List<Bool>.filled_by(visits.by_stage.size, stage => site_of(stage) == :edge)
+  for stage in 1..visits.by_stage.size by 2 {
+    for guard in visits.by_stage[stage] {
       var before = stage - 1
-      while not visits[before].any(entry => is_inside(guard, entry)) {
-        is_open[before] = false
+      while not visits.covers(before, guard) {
+        is_free[before] = false
         before -= 2
       }
     }
   }
 
-  is_open
+  is_free
 }
 
 // Flags the unmarked calculations, apart from any whose value seems to have doubled many times. A
@@ -63,36 +97,48 @@ fn loose_steps(steps: [Step]) -> List<Bool> {
   steps.map(step => step.mark is none and step.size <= limit)
 }
 
-fn Timetable.loosen(edit self, id: Id, is_growing: Bool) {
+// Gives the step a window from its first stage that costs no trip, and adds it to the leeway.
+fn Windows.loosen(edit self, id: Id, is_growing: Bool, edit leeway: Leeway) {
   step = @steps[id]
-  var used = @used[id].split_off(step.guard.size) + exit_flags_of(step, @steps)
+  @used[id] = @awaited_when_loose(id, is_growing)
+  var first = @ready_stage(@used[id])
+  stand_in_stage = if @can_stand_in_at(step, first) { some(first) } else { none }
+  leeway.loose[id] = Loose { usual: @by_step[id], stand_in_stage }
+  while not leeway.costs_no_trip(id, step.guard, first) { first += 1 }
+  @by_step[id] = Window { first, last: leeway.is_free.size - 1, site: none }
+}
+
+// The values that a loose step still waits for, which leave out most of its conditions.
+fn Windows.awaited_when_loose(self, id: Id, is_growing: Bool) -> List<Id> {
+  step = @steps[id]
+  var used = @used[id][step.guard.size..] + exit_flags_of(step, @steps)
   for test in kept_tests(step) { used.push(test.id) }
-  ready = used.map(earlier => @windows[earlier].first).max() else 0
+  ready = @ready_stage(used)
 
   // Nothing is done for a pass that isn't made, if that can be known by then.
   for test in step.guard {
-    if @steps[test.id].starts_pass and (is_growing or @windows[test.id].first <= ready) {
+    if @steps[test.id].starts_pass and (is_growing or @by_step[test.id].first <= ready) {
       used.push(test.id)
     }
   }
 
-  var first = used.map(earlier => @windows[earlier].first).max() else 0
-  @windows[id] = Window { first, last: @visits.size - 1, site: none }
-  if @can_stand_in_at(step, first) { @windows[id].stand_in_stage = first }
-  while not @fits(id, first) { first += 1 }
-  @windows[id].first = first
-  @used[id] = used
+  used
+}
+
+// The first stage by which all these values could have been made.
+fn Windows.ready_stage(self, values: [Id]) -> Stage {
+  values.map(id => @by_step[id].first).max() else 0
 }
 
 // Whether the edge could do the step in a request that skips this stage of the origin's, without
 // being sent a text or a list from an earlier one. The cut wouldn't count that.
-fn Timetable.can_stand_in_at(self, step: Step, stage: Stage) -> Bool {
+fn Windows.can_stand_in_at(self, step: Step, stage: Stage) -> Bool {
   can_stand_in(step, stage) and step.arguments().all(argument => {
-    first = @windows[argument].first
+    first = @by_step[argument].first
     first == 0
       or first + 1 >= stage
       or not @steps[argument].holds.can_be_long()
-      or @windows[argument].site == :edge
+      or @by_step[argument].site == :edge
   })
 }
 
@@ -123,23 +169,16 @@ fn growing_steps(steps: [Step]) -> List<Bool> {
 
 const no_addition = Int.max_value()
 
-// Whether a loose step could be added to this stage without costing any request a trip.
-fn Timetable.has_room(self, leeway: Leeway, id: Id, stage: Stage) -> Bool {
-  leeway.is_open[stage]
-    or @windows[id].stand_in_stage == stage
-    or @visits[stage].any(guard => is_inside(@steps[id].guard, guard))
-}
-
 // The values that a step may need to have sent, or to be sent for. A condition that it needn't wait
 // for is one if it could be known at the other site by then.
-pub fn Timetable.may_use(self, id: Id) -> List<Id> {
-  if not (@leeway is some(leeway) and leeway.is_loose[id]) { return @used[id] }
+pub fn Windows.may_use(self, id: Id) -> List<Id> {
+  if not (@leeway is some(leeway) and leeway.is_loose(id)) { return @used[id] }
 
   var used = copy @used[id]
   for site in Site.all {
     last = @last_stage_at(id, site) else continue
     for test in @steps[id].guard {
-      if @first_stage_at(test.id, site.other(), @windows[test.id].first) is some(stage)
+      if @first_stage_at(test.id, site.other(), @by_step[test.id].first) is some(stage)
           and stage < last {
         used.push(test.id)
       }
@@ -149,7 +188,7 @@ pub fn Timetable.may_use(self, id: Id) -> List<Id> {
   used
 }
 
-fn Timetable.last_stage_at(self, id: Id, site: Site) -> Stage? {
-  first = try @first_stage_at(id, site, @windows[id].first)
-  @latest_beside(id, first, @windows[id].last)
+fn Windows.last_stage_at(self, id: Id, site: Site) -> Stage? {
+  first = try @first_stage_at(id, site, @by_step[id].first)
+  @latest_beside(id, first, @by_step[id].last)
 }

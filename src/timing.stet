@@ -2,15 +2,15 @@
 // conditions are known before values have to go, and the sender can hold back what isn't needed.
 import ./plan { Stage, site_of }
 import ./steps { Id, Step }
-import ./timetable { Timetable }
+import ./timetable { Windows }
 
-pub fn adjust(timetable: Timetable, take stages: List<Stage>) -> List<Stage> {
+pub fn adjust(windows: Windows, take stages: List<Stage>) -> List<Stage> {
   var users = List.filled(stages.size, List<Id>())
-  for id, step in timetable.steps { step.each_use((value, _) => users[value].push(id)) }
+  for id, step in windows.steps { step.each_use((value, _) => users[value].push(id)) }
 
-  deciding = deciding_steps(timetable.steps)
+  deciding = deciding_steps(windows.steps)
   for id, is_deciding in deciding {
-    if is_deciding and sooner_stage(timetable, users, stages, id) is some(stage) {
+    if is_deciding and sooner_stage(windows, users, stages, id) is some(stage) {
       stages[id] = stage
     }
   }
@@ -22,10 +22,10 @@ pub fn adjust(timetable: Timetable, take stages: List<Stage>) -> List<Stage> {
 
     // A condition waits for nothing but its own conditions.
     if is_deciding {
-      limit = min(limit, guard_stage(timetable.steps[id], stages) + 1)
+      limit = min(limit, guard_stage(windows.steps[id], stages) + 1)
     }
 
-    stages[id] = timetable.latest_beside(id, stages[id], limit)
+    stages[id] = windows.latest_beside(id, stages[id], limit)
   }
 
   stages
@@ -33,15 +33,15 @@ pub fn adjust(timetable: Timetable, take stages: List<Stage>) -> List<Stage> {
 
 // An earlier stage at the other site, if the step's arguments are there anyway. Moving it there
 // costs only the few bytes of its result.
-fn sooner_stage(timetable: Timetable, users: [List<Id>], stages: [Stage], id: Id) -> Stage? {
+fn sooner_stage(windows: Windows, users: [List<Id>], stages: [Stage], id: Id) -> Stage? {
   site = site_of(stages[id]).other()
-  stage = try timetable.earliest_at(id, site, stages)
-  has_arguments = timetable.steps[id].arguments().all(argument => {
+  stage = try windows.earliest_at(id, site, stages)
+  has_arguments = windows.steps[id].arguments().all(argument => {
     site_of(stages[argument]) == site
       or users[argument].any(user => site_of(stages[user]) == site and stages[user] <= stage)
   })
 
-  if guard_stage(timetable.steps[id], stages) <= stage < stages[id] and has_arguments {
+  if guard_stage(windows.steps[id], stages) <= stage < stages[id] and has_arguments {
     stage
   } else {
     none
