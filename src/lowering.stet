@@ -6,7 +6,7 @@ import ./meaning {
   after_statement, all_evaluated, applied, evaluated, read_from,
 }
 import ./multipliers { GuardParts, has_multiplier, is_multiplier, outer_guard }
-import ./sizes
+import ./sizes { NameUse, Written }
 import ./steps { Arm, Guard, Id, Operand, Operation, Step, Test, is_inside }
 import ./syntax {
   Expression, Field, Limit, Loop, Mark, Mistake, Name, Source, Statement, Store, Variable,
@@ -45,8 +45,7 @@ type Lowering {
   passes: Limit? = none,  // Inside a loop's body, the product of the limits of the loops around it.
   variable_mark: Mark? = none,  // The mark of the variable whose value is being added.
   side_start: Size? = none,  // Inside a multiplier's side, what goes in each step's `GuardParts`.
-  // The size of the variable that a value was last read from, if that isn't the value's own.
-  other_sizes: Map<Id, Size> = Map(),
+  written: Written = Written {},  // The steps only get their sizes from this at the end.
 }
 
 pub fn lower(source: Source) -> List<Step> {
@@ -81,7 +80,7 @@ pub fn lower(source: Source) -> List<Step> {
     }
   }
 
-  lowering.steps
+  sizes.with_sizes(lowering.steps, lowering.written)
 }
 
 fn Lowering.add_step(
@@ -101,8 +100,6 @@ fn Lowering.add_step(
 
   guard_parts = GuardParts { side_start: @side_start }
   var step = Step { guard: @here.guard, operation, holds, guard_parts }
-  step.other_sizes = step.arguments().filter_map(id => (id, try @other_sizes.get(id)))
-  step.size = sizes.estimate(@steps, step)
   wanted = mark else @variable_mark
   step.mark = mark_for(step, wanted, @uses_central(step), at)
   step.inherits_mark = wanted is none and step.is_central()
@@ -143,7 +140,7 @@ fn Lowering.name_step(edit self, id: Id, variable: Variable) {
     and every at, step in @steps { step.operation == (old @steps)[at].operation }
 
   @steps[id].name = variable.name.text
-  if variable.size is some(size) { @steps[id].size = size }
+  if variable.size is some(size) { @written.own_sizes[id] = size }
   @here.bindings[variable.name.text] = Binding { variable, value: :step(id) }
 }
 
@@ -367,8 +364,8 @@ fn Lowering.join(edit self, true_end: Point, false_end: Point, place: Str, at: S
     holds = first.holds(@steps).unify(second.holds(@steps))
       else fail Mistake { at, message: "`{name}` has a different type {place}" }
 
-    @note_size(binding)
-    @note_size(other)
+    @note_name_use(binding)
+    @note_name_use(other)
     merge: Operation = :merge(
       Arm { guard: true_end.guard, value: first },
       Arm { guard: false_end.guard, value: second },

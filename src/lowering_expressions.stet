@@ -28,7 +28,7 @@ fn Lowering.operand(edit self, expression: Expression, wanted: Type) -> Operand 
 
 fn Lowering.read_variable(edit self, name: Name) -> Operand {
   binding = copy @find_variable(name)
-  @note_size(binding)
+  @note_name_use(binding)
   if not (binding.is_hidden and @is_central(@here.guard)) { return binding.value }
 
   id = @add_copy(binding.value, name.at)
@@ -36,15 +36,10 @@ fn Lowering.read_variable(edit self, name: Name) -> Operand {
   :step(id)
 }
 
-// A variable that's another name for a value may have its own size. That goes on the steps that use
-// the name, since a step to carry it could change the round trips.
-fn Lowering.note_size(edit self, binding: Binding) {
-  :step(id) = binding.value else return
-  if binding.variable.size is some(size) and size != @steps[id].size {
-    @other_sizes[id] = size
-  } else {
-    _ = @other_sizes.swap_remove(id)
-  }
+// Records which of its names a value is used by, and where among the steps.
+fn Lowering.note_name_use(edit self, binding: Binding) {
+  :step(value) = binding.value else return
+  @written.name_uses.push(NameUse { value, size: binding.variable.size, next_step: @steps.size })
 }
 
 fn Lowering.operands(edit self, arguments: [Expression], types: [Type], at: Size) -> List<Operand> {
@@ -89,7 +84,7 @@ fn Lowering.add_read(edit self, name: Name, key: Expression) -> Id {
   (field, store_mark) = @find_store(name)
   mark = @mark_of_read(store_mark, name)
   id = @add_effect(:read(name.text), [@operand(key, :text)], field.holds, name.at, mark)
-  if field.size is some(size) { @steps[id].size = size }
+  if field.size is some(size) { @written.own_sizes[id] = size }
   id
 }
 

@@ -1,6 +1,48 @@
-// Estimates, in bytes, for the values that the author gave no size.
-import ./steps { Operand, Step }
+// Gives each step its size in bytes: the one that its author wrote, or else an estimate.
+import ./steps { Id, Operand, Step }
 import ./values { Function, Type }
+
+// What a handler's text says about sizes.
+pub data Written {
+  own_sizes: Map<Id, Size> = Map(),  // From the field, store or variable that first has the value.
+  name_uses: List<NameUse> = [],     // In the order that the steps were added.
+}
+
+// The handler gets a value from a variable that has this size, when it's about to add `next_step`.
+pub data NameUse { value: Id, size: Size?, next_step: Id }
+
+// A variable that's another name for a value may have a size of its own. That goes on the steps
+// that use the value, since a step to carry it could change the round trips. Each goes by the name
+// that was used last before it. So after `let tag ~10 = body`, `body ++ tag` counts as 20 bytes.
+pub fn with_sizes(take steps: List<Step>, written: Written) -> List<Step> {
+  claim result.size == old steps.size
+    and every id, step in result { differs_only_in_sizes(step, (old steps)[id]) }
+
+  var by_last_name = List<Size?>.filled(steps.size, none), next_use: Size = 0
+  for id in 0..steps.size {
+    invariant steps.size == old steps.size
+      and every at, step in steps { differs_only_in_sizes(step, (old steps)[at]) }
+
+    while written.name_uses.get(next_use) is some(name) and name.next_step == id {
+      by_last_name[name.value] = if name.size == steps[name.value].size { none } else { name.size }
+      next_use += 1
+    }
+
+    // The sides of an `and` or an `or` that branches are conditions, which keep their own sizes.
+    if not steps[id].is_and_or {
+      steps[id].other_sizes =
+        steps[id].arguments().filter_map(value => (value, try by_last_name[value]))
+    }
+
+    steps[id].size = written.own_sizes.get(id) else estimate(steps, steps[id])
+  }
+
+  steps
+}
+
+spec fn differs_only_in_sizes(now: Step, was: Step) -> Bool {
+  now == Step { ..was, size: now.size, other_sizes: now.other_sizes }
+}
 
 pub table usual_size(holds: Type) -> Size {
   :any or :bool => 1
@@ -42,6 +84,18 @@ fn result_size(function: Function, operands: [Operand], sizes: [Size]) -> Size {
     :first if operands[1] is :constant(:int(count)) and count >= 0 => min(sizes[0], count)
     else => sizes[0]
   }
+}
+
+test "a step counts a value by the name that was used last before it" {
+  upper = Step { operation: :calculate(:upper, [:step(0)]), holds: :text }
+  steps = [Step { operation: :input(0), holds: :text }, upper, upper, upper]
+  name_uses = [
+    NameUse { value: 0, size: 7, next_step: 1 },
+    NameUse { value: 0, size: 8, next_step: 1 },
+    NameUse { value: 0, size: none, next_step: 3 },
+  ]
+  sized = with_sizes(steps, Written { own_sizes: Map.of_pairs([(0, 5000)]), name_uses })
+  expect sized.map(step => step.size) == [5000, 8, 8, 5000]
 }
 
 test "a text's size follows from its parts" {
