@@ -179,7 +179,7 @@ fn Reader.evaluate(edit self, expression: Expression, stores: Stores) -> Value {
       first = @evaluate(arguments[0], stores)
       if function.is_settled_by(first) { return function.answer_from(first) }
       given = [first] + arguments[1..].map(argument => @evaluate(argument, stores))
-      if function is :replace | :join_items and arguments.last()?.form is not some(:literal(_)) {
+      if function is :replace | :join and arguments.last()?.form is not some(:literal(_)) {
         @work.push(Work { function, arguments: given })
       }
 
@@ -274,7 +274,7 @@ fn work_in(steps: [Step], request: Request, stores: Stores) -> List<Work> {
   steps.filter_map(step => {
     :calculate(function, operands) = step.operation else return none
     is_run = step.guard.all(test => values[test.id].is_true() == test.expected)
-    if not (is_run and function is :replace | :join_items) { return none }
+    if not (is_run and function is :replace | :join) { return none }
     Work {
       function,
       arguments: operands.map(operand => match operand {

@@ -302,7 +302,7 @@ fn Lowering.meet(
     @avoid_exits(first_exit, at)
     @here.last_effects =
       last_of_both(@here.last_effects, true_end.last_effects, false_end.last_effects)
-    @join(true_end, false_end, place, at)
+    @merge_variables(true_end, false_end, place, at)
   }
 }
 
@@ -340,17 +340,18 @@ fn Lowering.avoid_exits(edit self, first_exit: Size, at: Size) {
   }
 }
 
-fn Lowering.join(edit self, true_end: Point, false_end: Point, place: Str, at: Size) {
+// Gives each variable the value that it had at the end of whichever side ran.
+fn Lowering.merge_variables(edit self, true_end: Point, false_end: Point, place: Str, at: Size) {
   proved require true_end.has_variables_of(@here) and @here.has_variables_of(true_end)
   claim if succeeds {
     @only_rebinds(old self)
-      and every name, _ in @here.bindings { @has_joined(name, true_end, false_end) }
+      and every name, _ in @here.bindings { @has_merged(name, true_end, false_end) }
   }
 
   for name, binding in true_end.bindings {
     invariant @only_rebinds(old self)
     invariant every done, _ in @here.bindings {
-      _rest.has(done) or @has_joined(done, true_end, false_end)
+      _rest.has(done) or @has_merged(done, true_end, false_end)
     }
 
     other = false_end.bindings[name]

@@ -116,7 +116,7 @@ fn Lowering.add_call(edit self, function: Function, arguments: [Expression], at:
   }
 
   operands = @operands(arguments, function.parameters, at)
-  if function == :join
+  if function == :concatenate
       and operands.find_where(operand => operand.holds(@steps) == :list) is some(index) {
     fail Mistake {
       at: arguments[index].at,

@@ -82,27 +82,27 @@ fn Lowering.add_body(edit self, repeat: Loop, list: Operand, count: Id, at: Size
   @here = start
   @here.last_effects = @last_effects_since(first_step, @responses[first_response..])
   @avoid_responses(first_response, at)
-  @join_ends(ends, at)
+  @merge_ends(ends, at)
 }
 
-fn Lowering.join_ends(edit self, ends: [Point], at: Size) {
+fn Lowering.merge_ends(edit self, ends: [Point], at: Size) {
   proved require every end in ends { end.has_variables_of(@here) }
-  claim if succeeds { @has_joined_ends(old self, ends, ends.size) }
+  claim if succeeds { @has_merged_ends(old self, ends, ends.size) }
 
   for index, end in ends {
-    invariant @has_joined_ends(old self, ends, index)
+    invariant @has_merged_ends(old self, ends, index)
 
-    @join_end(end, at)
+    @merge_end(end, at)
   }
 }
 
 // In a request whose loop ended at this point, each variable has the value that it had there.
-fn Lowering.join_end(edit self, take end: Point, at: Size) {
+fn Lowering.merge_end(edit self, take end: Point, at: Size) {
   proved require end.has_variables_of(@here)
-  claim if succeeds { @has_joined_end(old self, old end) }
+  claim if succeeds { @has_merged_end(old self, old end) }
 
   end.bindings.retain((name, _) => @here.bindings.has(name))
-  @join(end, copy @here, ways_out, at)
+  @merge_variables(end, copy @here, ways_out, at)
 }
 
 fn Lowering.add_passes(edit self, repeat: Loop, list: Operand, count: Id, at: Size) {

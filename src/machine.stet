@@ -7,7 +7,7 @@ import bytes
 import ./alone { Attempt }
 import ./effects { Effect, Stores, ends_with_response }
 import ./need
-import ./plan { Plan, Point, Split, Stage, site_of }
+import ./plan { Plan, StagePoint, Split, Stage, site_of }
 import ./secrecy { public_values }
 import ./steps { Arm, Guard, Id, Operand, Step, Test }
 import ./syntax { Site }
@@ -98,7 +98,7 @@ pub fn run(split: Split, inputs: [Value], stores: Stores, whole: ProofOnly<Trace
         and passes_copies_on(plan, whole, stage, queue)
     }
 
-    invariant are_effects_before(plan, whole, Point { stage, next: 0 }, done, so_far.effects)
+    invariant are_effects_before(plan, whole, StagePoint { stage, next: 0 }, done, so_far.effects)
     invariant need.needs_origin(plan.steps, whole.values)
       or (site == :edge and so_far.deliveries.is_empty())
     invariant every delivery in so_far.deliveries { comes_before_response(delivery, whole.effects) }
@@ -174,8 +174,14 @@ fn run_steps(
   edit effects: List<Effect>,
 ) {
   proved require plan.is_sound() and memory.whole.is_run_of(plan.steps, inputs, stores)
-  proved require memory.is_ready(plan, Point { stage, next: 0 })
-  proved require are_effects_before(plan, memory.whole, Point { stage, next: 0 }, done, effects)
+  proved require memory.is_ready(plan, StagePoint { stage, next: 0 })
+  proved require are_effects_before(
+    plan,
+    memory.whole,
+    StagePoint { stage, next: 0 },
+    done,
+    effects,
+  )
   proved require is_head_start(plan, memory.whole, done)
   proved require site_of(stage) == :origin or memory.has_done(plan, done)
   claim memory.has_all_of(old memory)
@@ -188,8 +194,9 @@ fn run_steps(
   }
 
   for id, step in plan.steps {
-    invariant memory.whole == old memory.whole and memory.is_ready(plan, Point { stage, next: id })
-    invariant are_effects_before(plan, memory.whole, Point { stage, next: id }, done, effects)
+    invariant memory.whole == old memory.whole
+      and memory.is_ready(plan, StagePoint { stage, next: id })
+    invariant are_effects_before(plan, memory.whole, StagePoint { stage, next: id }, done, effects)
 
     if plan.places[id].stage != stage { continue }
     if site_of(stage) == :edge and step.is_effect() and id < done { continue }

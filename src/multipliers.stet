@@ -13,7 +13,7 @@ import ./syntax { Expression }
 import ./values { Function }
 
 pub fn is_multiplier(function: Function, arguments: [Expression]) -> Bool {
-  function is :replace | :join_items and arguments.last()?.form is not some(:literal(_))
+  function is :replace | :join and arguments.last()?.form is not some(:literal(_))
 }
 
 pub fn has_multiplier(expression: Expression) -> Bool {

@@ -149,7 +149,7 @@ test "with branches, each effect has its earliest stage, and nothing comes after
 }
 
 // The stages that the slow model may give each step. It takes no request out of its way.
-fn open_stages(program: Str, steps: [Step]) -> List<List<Stage>> {
+fn stages_on_the_way(program: Str, steps: [Step]) -> List<List<Stage>> {
   effect_stages = stages_of_effects(steps, earliest_stages(parser.parse(program).handler, steps))
   var open = List<List<Stage>>(), effects = 0
   for step in steps {
@@ -203,7 +203,7 @@ test "with branches, no placement that's on each request's way sends fewer bytes
   for seed in 0..2000 {
     program = random_program(seed, Shape { statements: 6 })
     steps = steps_of(program)
-    open = open_stages(program, steps)
+    open = stages_on_the_way(program, steps)
     if steps.all(step => step.guard.is_empty()) or open.count(stages => stages.size > 1) > 14 {
       continue
     }

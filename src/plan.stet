@@ -55,9 +55,9 @@ pub fn Split.of(take plan: Plan, source: Source) -> Split? {
 }
 
 // The moment in a stage when it has run its steps that come before `next`.
-pub data Point { stage: Stage, next: Id }
+pub data StagePoint { stage: Stage, next: Id }
 
-pub fn Plan.end_of(self, stage: Stage) -> Point { Point { stage, next: @steps.size } }
+pub fn Plan.end_of(self, stage: Stage) -> StagePoint { StagePoint { stage, next: @steps.size } }
 
 pub fn Plan.is_sound(self) -> Bool {
   @places.size == @steps.size
@@ -69,7 +69,7 @@ pub fn Plan.is_sound(self) -> Bool {
 pub fn Plan.can_run(self, id: Id) -> Bool {
   step = @steps.get(id) else return false
   place = @places.get(id) else return false
-  point = Point { stage: place.stage, next: id }
+  point = StagePoint { stage: place.stage, next: id }
   step.may_run_at(site_of(place.stage))
     and (if place.copy_at_edge is none {
       @is_reached(place.stage, step.guard)
@@ -110,7 +110,7 @@ fn Plan.can_hand_over(self, stage: Stage) -> Bool {
 }
 
 // Whether the edge can work out one of the origin's steps, in each request that skips its stage.
-fn Plan.can_copy(self, point: Point, step: Step) -> Bool {
+fn Plan.can_copy(self, point: StagePoint, step: Step) -> Bool {
   site_of(point.stage) == :origin
     and point.stage < @hand_overs.size
     and step.mark is none
@@ -124,7 +124,7 @@ fn Plan.can_copy(self, point: Point, step: Step) -> Bool {
 }
 
 // Whether the edge has the value at this point of the origin's stage, while it stands in for that.
-fn Plan.edge_has_value(self, point: Point, guard: [Test], id: Id) -> Bool {
+fn Plan.edge_has_value(self, point: StagePoint, guard: [Test], id: Id) -> Bool {
   if point.stage == 0 or id >= @steps.size or id >= @places.size { return false }
   @has_value(@end_of(point.stage - 1), guard, id)
     or (@places[id].copy_at_edge is not none
@@ -134,16 +134,16 @@ fn Plan.edge_has_value(self, point: Point, guard: [Test], id: Id) -> Bool {
 }
 
 // It needn't have a value that's only used in requests which it hands over.
-pub fn Plan.edge_can_use(self, point: Point, guard: [Test], operand: Operand) -> Bool {
+pub fn Plan.edge_can_use(self, point: StagePoint, guard: [Test], operand: Operand) -> Bool {
   :step(id) = operand else return true
   @edge_has_value(point, guard, id) or @is_reached(point.stage, guard)
 }
 
-pub fn Plan.edge_can_test(self, point: Point, guard: [Test]) -> Bool {
+pub fn Plan.edge_can_test(self, point: StagePoint, guard: [Test]) -> Bool {
   every at in 0..guard.size { @edge_can_use(point, guard[..at], :step(guard[at].id)) }
 }
 
-fn Plan.edge_can_try(self, point: Point, arm: Arm) -> Bool {
+fn Plan.edge_can_try(self, point: StagePoint, arm: Arm) -> Bool {
   @edge_can_test(point, arm.guard) and @edge_can_use(point, arm.guard, arm.value)
 }
 
@@ -159,14 +159,14 @@ pub fn Plan.is_reached(self, stage: Stage, guard: [Test]) -> Bool {
 }
 
 // Whether the half that's running has computed or received the value, given that the guard holds.
-pub fn Plan.has_value(self, point: Point, guard: [Test], id: Id) -> Bool {
+pub fn Plan.has_value(self, point: StagePoint, guard: [Test], id: Id) -> Bool {
   if id >= @steps.size or id >= @places.size { return false }
   place = @places[id]
   (point.follows_step(place, id) and includes(guard, @steps[id].guard))
     or (place.send is some(send) and point.follows_send(send) and includes(guard, send.guard))
 }
 
-pub fn Point.follows_step(self, place: Place, id: Id) -> Bool {
+pub fn StagePoint.follows_step(self, place: Place, id: Id) -> Bool {
   site_of(place.stage) == site_of(@stage)
     and if place.stage == @stage {
       id < @next
@@ -175,7 +175,7 @@ pub fn Point.follows_step(self, place: Place, id: Id) -> Bool {
     }
 }
 
-pub fn Point.follows_send(self, send: Send) -> Bool {
+pub fn StagePoint.follows_send(self, send: Send) -> Bool {
   site_of(send.stage) != site_of(@stage)
     and if send.is_brief { send.stage + 1 == @stage } else { send.stage < @stage }
 }
@@ -191,15 +191,15 @@ pub fn Place.queued_under(self, step: Step, stage: Stage, hands_over: Bool) -> [
   }
 }
 
-fn Plan.can_test(self, point: Point, guard: [Test]) -> Bool {
+fn Plan.can_test(self, point: StagePoint, guard: [Test]) -> Bool {
   every at in 0..guard.size { @has_value(point, guard[..at], guard[at].id) }
 }
 
-fn Plan.can_use(self, point: Point, guard: [Test], operand: Operand) -> Bool {
+fn Plan.can_use(self, point: StagePoint, guard: [Test], operand: Operand) -> Bool {
   if operand is :step(id) { @has_value(point, guard, id) } else { true }
 }
 
-fn Plan.can_try(self, point: Point, arm: Arm) -> Bool {
+fn Plan.can_try(self, point: StagePoint, arm: Arm) -> Bool {
   @can_test(point, arm.guard) and @can_use(point, arm.guard, arm.value)
 }
 

@@ -76,7 +76,7 @@ pub fn estimate(steps: [Step], step: Step) -> Size {
 
 fn result_size(function: Function, operands: [Operand], sizes: [Size]) -> Size {
   match function {
-    :join | :join_items | :append => sizes[0].plus_capped(sizes[1])
+    :concatenate | :join | :append => sizes[0].plus_capped(sizes[1])
     :replace => sizes[0].plus_capped(sizes[2])
     :or_else => max(sizes[0], sizes[1])
     :item => min(sizes[0], usual_size(:text))
@@ -101,7 +101,7 @@ test "a step counts a value by the name that was used last before it" {
 test "a text's size follows from its parts" {
   page = [Step { operation: :input(0), size: 5000 }]
   expect estimate(page, Step {
-    operation: :calculate(:join, [:step(0), :constant(:text("abc"))]),
+    operation: :calculate(:concatenate, [:step(0), :constant(:text("abc"))]),
     holds: :text,
   }) == 5003
 

@@ -34,7 +34,7 @@ fn from_marked_calculations(steps: [Step], used: [List<Id>]) -> List<Bool> {
 
 // Without this, the cut could send a cache hit to the origin just to save some bytes on a miss.
 fn Windows.keep_on_the_way(edit self, id: Id) {
-  if @can_join_fixed_work(id, @by_step[id].first) {
+  if @meets_fixed_work(id, @by_step[id].first) {
     @by_step[id].needs_fixed_work = true
   } else {
     @take_last_stage(id, :edge)
@@ -51,7 +51,7 @@ fn Windows.keep_on_the_way_in_loops(edit self, id: Id, is_from_mark: Bool) {
   // An earlier stage could take a marked argument out of its loop's round trip.
   window = @by_step[id]
   first = if is_from_mark and not is_marked { window.last } else { window.first }
-  if @can_join_fixed_work(id, first) {
+  if @meets_fixed_work(id, first) {
     @by_step[id].needs_fixed_work = true
     return
   }
@@ -62,7 +62,7 @@ fn Windows.keep_on_the_way_in_loops(edit self, id: Id, is_from_mark: Bool) {
 }
 
 // Whether the step's requests have fixed work in a stage that it may have, from this one on.
-fn Windows.can_join_fixed_work(self, id: Id, first: Stage) -> Bool {
+fn Windows.meets_fixed_work(self, id: Id, first: Stage) -> Bool {
   any stage in first..=@by_step[id].last {
     @allows(id, stage) and @fixed.of_any_kind.covers(stage, @steps[id].guard)
   }

@@ -158,7 +158,7 @@ fn growing_steps(steps: [Step]) -> List<Bool> {
   var is_growing = List<Bool>(), first_additions = List<Int>()
   for step in steps {
     pass = step.guard.count(test => steps[test.id].starts_pass)
-    adds = pass > 0 and step.operation is :calculate(:join | :join_items | :append | :replace, _)
+    adds = pass > 0 and step.operation is :calculate(:concatenate | :join | :append | :replace, _)
     first = step.arguments().map(id => first_additions[id]).min() else no_addition
     is_growing.push(adds and first < pass)
     first_additions.push(if adds { min(first, pass) } else { first })

@@ -88,7 +88,7 @@ pub table Function | spelling: Str | notation: Notation | parameters: [Type] | g
   less        | "<"           | :infix(4)  | [:int, :int]          | :bool | true
   greater     | ">"           | :infix(4)  | [:int, :int]          | :bool | true
   or_else     | "??"          | :infix(5)  | [:any, :any]          | :any  | false
-  join        | "++"          | :infix(6)  | [:any, :any]          | :text | false
+  concatenate | "++"          | :infix(6)  | [:any, :any]          | :text | false
   add         | "+"           | :infix(7)  | [:int, :int]          | :int  | false
   subtract    | "-"           | :infix(7)  | [:int, :int]          | :int  | false
   multiply    | "*"           | :infix(8)  | [:int, :int]          | :int  | false
@@ -112,7 +112,7 @@ pub table Function | spelling: Str | notation: Notation | parameters: [Type] | g
   hash        | "hash"        | :call      | [:text]               | :text | true
   sign        | "sign"        | :call      | [:text, :text]        | :text | true
   split       | "split"       | :call      | [:text, :text]        | :list | false
-  join_items  | "join"        | :call      | [:list, :text]        | :text | false
+  join        | "join"        | :call      | [:list, :text]        | :text | false
   size        | "size"        | :call      | [:list]               | :int  | false
   item        | "item"        | :call      | [:list, :int]         | :text | false
   append      | "append"      | :call      | [:list, :text]        | :list | false
@@ -149,7 +149,7 @@ pub fn calculate(function: Function, arguments: [Value]) -> Value? {
     (:at_least, [:int(left), :int(right)]) => :bool(left >= right)
     (:less, [:int(left), :int(right)]) => :bool(left < right)
     (:greater, [:int(left), :int(right)]) => :bool(left > right)
-    (:join, [left, right]) => :text((try left.as_text()) + (try right.as_text()))
+    (:concatenate, [left, right]) => :text((try left.as_text()) + (try right.as_text()))
     (:add, [:int(left), :int(right)]) => :int(try left.checked_add(right))
     (:subtract, [:int(left), :int(right)]) => :int(try left.checked_sub(right))
     (:multiply, [:int(left), :int(right)]) => :int(try left.checked_mul(right))
@@ -174,7 +174,7 @@ pub fn calculate(function: Function, arguments: [Value]) -> Value? {
     (:hash, [:text(text)]) => :text(codec.hex(sha256.sha256(text)))
     (:sign, [:text(key), :text(text)]) => :text(codec.hex(sha256.hmac_bytes(key, text)))
     (:split, [:text(text), :text(part)]) if part != "" => :list(pieces_of(text, part))
-    (:join_items, [:list(items), :text(part)]) => :text(try joined(items, part))
+    (:join, [:list(items), :text(part)]) => :text(try joined(items, part))
     (:size, [:list(items)]) => :int(items.size)
     (:item, [:list(items), :int(at)]) => value_of_item(try items.get(at))
     (:append, [:list(items), :text(text)]) => :list(items + [some(copy text)])

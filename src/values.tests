@@ -18,7 +18,7 @@ test "a calculation that has no answer gives nil" {
   expect on_ints(each(Function.add, Function.multiply), Int.max_value(), 2) == :nil
   expect on_ints(:divide, Int.min_value(), -1) == :nil
   expect on_texts(:to_int, ["12x"]) == :nil and on_texts(:count, ["abc", ""]) == :nil
-  expect apply(:join, [:text("a"), :nil]) == :nil
+  expect apply(:concatenate, [:text("a"), :nil]) == :nil
   expect apply(:first, [:text("a"), :int(-1)]) == :nil
 }
 
@@ -40,7 +40,7 @@ test "nil counts as false, and ?? replaces it" {
 test "texts" {
   expect on_texts(:length, ["né"]) == :int(2)
   expect apply(:first, [:text("née"), :int(2)]) == :text("né")
-  expect apply(:join, [:int(1), :bool(true)]) == :text("1true")
+  expect apply(:concatenate, [:int(1), :bool(true)]) == :text("1true")
   expect on_texts(:count, ["a;b;", ";"]) == :int(2)
   expect on_texts(:before, ["a=b=c", "="]) == :text("a")
     and on_texts(:before, ["a", "="]) == :text("a")
@@ -114,7 +114,7 @@ test "split keeps empty pieces, but an empty text has none" {
 }
 
 test "join undoes split" (text: Text, part: Text) {
-  expect apply(:join_items, [on_texts(:split, [text, part]), :text(part)])
+  expect apply(:join, [on_texts(:split, [text, part]), :text(part)])
     == if part == "" { Value.nil } else { :text(text) }
 }
 
@@ -124,15 +124,14 @@ test "lists" {
   expect apply(:item, [pair, :int(each(-1, 1, 2, Int.min_value()))]) == :nil
   expect apply(:append, [list_of(["a"]), :nil]) == pair
   expect apply(:append, [pair, :text("b")]).literal() == `["a", nil, "b"]`
-  expect apply(:join_items, [pair, :text("")]) == :nil
+  expect apply(:join, [pair, :text("")]) == :nil
   expect apply(:equal, [pair, list_of(["a", none])]).is_true()
   expect apply(:unequal, [list_of([]), each(Value.nil, list_of([none]))]).is_true()
 }
 
 test "any other nil argument of a list's function gives nil" {
   expect apply(:size, [:nil]) == :nil and apply(:item, [:nil, :int(0)]) == :nil
-  expect apply(each(Function.split, Function.join_items, Function.append), [:nil, :text("a")])
-    == :nil
-  expect apply(each(Function.join_items, Function.item), [list_of(["a"]), :nil]) == :nil
+  expect apply(each(Function.split, Function.join, Function.append), [:nil, :text("a")]) == :nil
+  expect apply(each(Function.join, Function.item), [list_of(["a"]), :nil]) == :nil
   expect apply(:split, [:text("a"), :nil]) == :nil
 }

@@ -77,7 +77,7 @@ fn Model.evaluate(edit self, expression: Expression) -> Value {
       first = @evaluate(arguments[0])
       if function.is_settled_by(first) { return function.answer_from(first) }
       given = [first] + arguments[1..].map(argument => @evaluate(argument))
-      if function is :replace | :join_items { @work.push(Work { function, arguments: given }) }
+      if function is :replace | :join { @work.push(Work { function, arguments: given }) }
       apply(function, given)
     }
   }

@@ -495,7 +495,7 @@ spec fn Lowering.avoids(self, before: Lowering, first_exit: Size, end: Int) -> B
 }
 
 // The variable has the value that it had at the end of the side that ran.
-spec fn Lowering.has_joined(self, name: Text, true_end: Point, false_end: Point) -> Bool {
+spec fn Lowering.has_merged(self, name: Text, true_end: Point, false_end: Point) -> Bool {
   every run: History {
     if run.fits(@steps) and holds(@here.guard, run.values) {
       if holds(true_end.guard, run.values) {

@@ -182,7 +182,7 @@ spec fn Lowering.avoids_responses(self, before: Lowering, first: Size) -> Bool {
     }
 }
 
-spec fn Lowering.has_joined_end(self, before: Lowering, end: Point) -> Bool {
+spec fn Lowering.has_merged_end(self, before: Lowering, end: Point) -> Bool {
   @only_rebinds(before) and every run: History, variables: SpecMap<Text, Value> {
     if run.fits(@steps)
         and holds(@here.guard, run.values)
@@ -196,7 +196,7 @@ spec fn Lowering.has_joined_end(self, before: Lowering, end: Point) -> Bool {
   }
 }
 
-spec fn Lowering.has_joined_ends(self, before: Lowering, ends: [Point], count: Int) -> Bool {
+spec fn Lowering.has_merged_ends(self, before: Lowering, ends: [Point], count: Int) -> Bool {
   @only_rebinds(before) and every run: History, variables: SpecMap<Text, Value> {
     if run.fits(@steps)
         and holds(@here.guard, run.values)

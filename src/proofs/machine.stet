@@ -21,7 +21,7 @@ spec fn Memory.has_all_of(self, other: Memory) -> Bool {
 }
 
 // It has all that was computed here, or sent here, before this point.
-spec fn Memory.is_ready(self, plan: Plan, point: Point) -> Bool {
+spec fn Memory.is_ready(self, plan: Plan, point: StagePoint) -> Bool {
   @is_right()
     and @values.size == plan.steps.size
     and plan.places.size == plan.steps.size
@@ -94,7 +94,7 @@ spec fn Memory.can_evaluate(self, step: Step) -> Bool {
 // A value is only used under a guard that includes the one under which it was made or sent.
 proof fn step_can_run(plan: Plan, memory: Memory, id: Id) {
   require id < plan.steps.size, id < plan.places.size, plan.can_run(id)
-  require memory.is_ready(plan, Point { stage: plan.places[id].stage, next: id })
+  require memory.is_ready(plan, StagePoint { stage: plan.places[id].stage, next: id })
   claim memory.can_test(plan.steps[id].guard)
   claim if holds(plan.steps[id].guard, memory.whole.values) { memory.can_evaluate(plan.steps[id]) }
 }
@@ -164,7 +164,7 @@ spec fn Memory.can_end(self, plan: Plan, stage: Stage) -> Bool {
 }
 
 // The edge is at this point of a stage that it stands in for.
-spec fn Memory.is_standing_in(self, plan: Plan, point: Point) -> Bool {
+spec fn Memory.is_standing_in(self, plan: Plan, point: StagePoint) -> Bool {
   point.stage > 0
     and @is_ready(plan, plan.end_of(point.stage - 1))
     and is_skipped(plan, @whole, point.stage)
@@ -174,7 +174,7 @@ spec fn Memory.is_standing_in(self, plan: Plan, point: Point) -> Bool {
 proof fn edge_has_operand(
   plan: Plan,
   memory: Memory,
-  point: Point,
+  point: StagePoint,
   guard: [Test],
   operand: Operand,
 ) {
@@ -182,13 +182,13 @@ proof fn edge_has_operand(
   claim if holds(guard, memory.whole.values) { memory.can_use(operand) }
 }
 
-proof fn edge_has_conditions(plan: Plan, memory: Memory, point: Point, guard: [Test]) {
+proof fn edge_has_conditions(plan: Plan, memory: Memory, point: StagePoint, guard: [Test]) {
   require memory.is_standing_in(plan, point), plan.edge_can_test(point, guard)
   claim memory.can_test(guard)
 }
 
 proof fn copy_can_run(plan: Plan, memory: Memory, stage: Stage, id: Id) {
-  spec point = Point { stage: plan.places[id].stage, next: id }
+  spec point = StagePoint { stage: plan.places[id].stage, next: id }
   spec step = plan.steps[id]
 
   require id < plan.steps.size, id < plan.places.size, plan.can_run(id)
@@ -234,7 +234,12 @@ proof fn value_can_be_queued(
   if plan.places[id].stage == stage + 1
       and plan.places[id].copy_at_edge is not none
       and not is_handing_over {
-    edge_has_conditions(plan, memory, Point { stage: stage + 1, next: id }, plan.steps[id].guard)
+    edge_has_conditions(
+      plan,
+      memory,
+      StagePoint { stage: stage + 1, next: id },
+      plan.steps[id].guard,
+    )
   }
 }
 
@@ -262,7 +267,7 @@ spec fn Memory.has_done(self, plan: Plan, done: Int) -> Bool {
 spec fn are_effects_before(
   plan: Plan,
   whole: Trace,
-  point: Point,
+  point: StagePoint,
   done: Id,
   effects: [Effect],
 ) -> Bool {
@@ -291,7 +296,7 @@ proof fn effect_is_next(
   require are_effects_before(
     plan,
     whole,
-    Point { stage: plan.places[id].stage, next: id },
+    StagePoint { stage: plan.places[id].stage, next: id },
     done,
     effects,
   )
