@@ -4,6 +4,7 @@ import ./lowering
 import ./narrowing
 import ./parser
 import ./steps { Step }
+import ./templates { Filler }
 
 const declarations = `
   edge store cache: text ~5kb { "/hot": "cached" }
@@ -23,6 +24,17 @@ pub fn program_with(body: Str) -> Text {
 
 pub fn steps_of(program: Str) -> List<Step> {
   narrowing.narrow(lowering.lower(parser.parse(program)))
+}
+
+// The program with another text in place of each rough size that's written in it, such as " ~40".
+pub fn resized(program: Str, size: Str) -> Text {
+  pieces = program.split_text(" ~").list()
+  var text = Text(pieces[0])
+  for piece in pieces[1..] {
+    text.add(size + piece[piece.bytes.find_where(byte => byte is ' ' | ',' | ')' | '\n') else 0..])
+  }
+
+  text
 }
 
 // In these, T is a text that the edge may have, S any text, and C a condition.
@@ -70,35 +82,25 @@ const meeting_conditions: [Str] = [
   "(C or C)",
 ]
 
+fn meeting_parts(hole: Str, depth: Int) -> [Str] {
+  match hole {
+    "T" => if depth < 3 { meeting_texts } else { meeting_texts[..5] }
+    "S" => ["T", "s", "key", "(T ?? keys[path])", "(T ?? key)"]
+    "C" => if depth < 3 { meeting_conditions } else { meeting_conditions[..5] }
+    else => []
+  }
+}
+
 // A program whose branches often meet, and whose requests often skip all that's at the origin.
 pub fn meeting_branches(seed: Int) -> Text {
-  var rng = random.new(seed), body = ""
-  for _ in 0..1 + rng.below(6) {
-    body.add(filled(meeting_statements[rng.below(meeting_statements.size)], edit rng) + "\n")
+  var filler = Filler.new(seed), body = ""
+  for _ in 0..1 + filler.below(6) {
+    body.add(filler.fill(filler.pick(meeting_statements), meeting_parts) + "\n")
   }
 
   start =
     `origin let id = upper(path) central let key = "hush" var a = path var b = nil var s = body`
-  program_with("{start}\n{body}respond 200, {filled("T", edit rng)}")
-}
-
-fn filled(template: Str, edit rng: random.Rng, depth: Int = 0) -> Text {
-  var text = ""
-  for letter in template.chars {
-    choices: [Str] = match letter {
-      'T' => if depth < 3 { meeting_texts } else { meeting_texts[..5] }
-      'S' => ["T", "s", "key", "(T ?? keys[path])", "(T ?? key)"]
-      'C' => if depth < 3 { meeting_conditions } else { meeting_conditions[..5] }
-      else => {
-        text.push_char(letter)
-        continue
-      }
-    }
-
-    text.add(filled(choices[rng.below(choices.size)], edit rng, depth + 1))
-  }
-
-  text
+  program_with("{start}\n{body}respond 200, {filler.fill("T", meeting_parts)}")
 }
 
 // What may be inside a condition that a request for "/hot" settles at the edge.
@@ -118,54 +120,41 @@ const settled_statements: [Str] = [
 
 // A program whose requests often get under a condition that's only central-only for others.
 pub fn settled_handler(seed: Int) -> Text {
-  var rng = random.new(seed), body = `if is_free { S S } else { S } if is_free { S }`, count = 0
-  while body.contains("S") {
+  var filler = Filler.new(seed), count = 0
+  var body = filler.fill(`if is_free { S S } else { S } if is_free { S }`, (hole, _) => {
+    if hole != "S" { return [] }
     count += 1
-    choices = if count < 8 { settled_statements } else { settled_statements[..1] }
-    (start, some(rest)) = body.cut_text("S") else panic("it has an S")
-    body = start + choices[rng.below(choices.size)].replace("N", "n{count}") + rest
-  }
+    if count < 8 { settled_statements } else { settled_statements[..1] }
+  })
 
-  for (letter, choices) in [
-    ("C", [`T == ""`, `T != ""`, `T == ""`]),
-    ("T", ["path", "body", "path", "body", `"a"`, "s"]),
-  ] {
-    while body.cut_text(letter) is (start, some(rest)) {
-      body = start + choices[rng.below(choices.size)] + rest
-    }
-  }
-
+  body = filler.fill_each(body, "C", [`T == ""`, `T != ""`, `T == ""`])
+  body = filler.fill_each(body, "T", ["path", "body", "path", "body", `"a"`, "s"])
   program_with(
     "let is_free = path == \"/hot\" or keys[path] == nil var s = body\n{body}\nrespond 200, path"
   )
 }
 
-// Calculations of any size, between stages that the edge may stand in for. Each N is a new name,
+// Calculations of any size, between stages that the edge may stand in for. Each NEW is a new name,
 // and each V a recent one.
 pub fn sized_handler(seed: Int, size_seed: Int) -> Text {
   lines: [Str] = [
-    `let N ~SIZE = upper(V)`,
-    `let N ~SIZE = V ++ V`,
-    `origin let N ~SIZE = lower(V)`,
-    `let N ~SIZE = pages[V]`,
-    `let N ~SIZE = V audit(V)`,
-    `let N ~SIZE = V log(V)`,
-    `let N ~SIZE = cache[path] ?? pages[path] if N == V { audit("") }`,
-    `let N ~SIZE = cache[path] ?? pages[V] if N == nil { audit(V) }`,
+    `let NEW ~SIZE = upper(V)`,
+    `let NEW ~SIZE = V ++ V`,
+    `origin let NEW ~SIZE = lower(V)`,
+    `let NEW ~SIZE = pages[V]`,
+    `let NEW ~SIZE = V audit(V)`,
+    `let NEW ~SIZE = V log(V)`,
+    `let NEW ~SIZE = cache[path] ?? pages[path] if NEW == V { audit("") }`,
+    `let NEW ~SIZE = cache[path] ?? pages[V] if NEW == nil { audit(V) }`,
   ]
 
-  var rng = random.new(seed), sizes = random.new(size_seed), names: List<Text> = ["body"], body = ""
+  var filler = Filler.new(seed)
+  var sizes = random.new(size_seed)
+  var names: List<Text> = ["body"]
+  var body = ""
   for number in 0..8 {
-    line = lines[rng.below(lines.size)].replace("SIZE", "{1 << sizes.below(16)}")
-    for letter in line.chars {
-      body.add(match letter {
-        'N' => "v{number}"
-        'V' => rng.choice(names.last_items(3)) else panic("there's a name")
-        else => "{letter}"
-      })
-    }
-
-    body.add("\n")
+    line = filler.pick(lines).replace("SIZE", "{1 << sizes.below(16)}").replace("NEW", "v{number}")
+    body.add(filler.fill_each(line, "V", names.last_items(3).map(name => name[..])) + "\n")
     names.push("v{number}")
   }
 
@@ -179,8 +168,8 @@ const lines_before_use: [Str] = [
   `x = (x ?? "") ++ path REST`,
   `if NEAR { x = upper(x) } REST`,
   `if NEAR { if NEAR { respond 400, "" } x = upper(x) } REST`,
-  `for ID in ["a", "b"] max 3 { x = x ++ ID } REST`,
-  `for ID in ["a", "b"] max 3 { if NEAR { break } x = lower(x) } REST`,
+  `for N in ["a", "b"] max 3 { x = x ++ N } REST`,
+  `for N in ["a", "b"] max 3 { if NEAR { break } x = lower(x) } REST`,
   `if FAR { respond 400, "" } REST`,
   `if NEAR and FAR { respond 400, "" } REST`,
   `if FAR { if NEAR { respond 400, "" } } REST`,
@@ -190,7 +179,7 @@ const lines_before_use: [Str] = [
   `if FAR or replace(path, "o", path) == "" { REST }`,
   `if FAR { USE("") } else { REST }`,
   `if NEAR { REST }`,
-  `for ID in split(path, "o") max 2 { if FAR { respond 400, "" } } REST`,
+  `for N in split(path, "o") max 2 { if FAR { respond 400, "" } } REST`,
 ]
 
 const small_uses: [Str] = [
@@ -198,24 +187,20 @@ const small_uses: [Str] = [
   `if FAR and length(replace(path, "o", path)) < length(x) { USE("") }`,
   `if length(x) > 20 { USE("") }`,
   `let part = first(x, 14) if FAR { USE(part) }`,
-  `let digest = hash(x) for ID in split(FAR ++ "", "e") max 3 { USE(digest) }`,
-  `for ID in split(path, "o") max 3 { if FAR { USE(sign(ID, x)) } }`,
+  `let digest = hash(x) for N in split(FAR ++ "", "e") max 3 { USE(digest) }`,
+  `for N in split(path, "o") max 3 { if FAR { USE(sign(N, x)) } }`,
 ]
 
 // A program that has a text of 5,000 bytes at one site, and only needs a few of them at the other.
 pub fn shrinking_handler(seed: Int) -> Text {
-  var rng = random.new(seed), body = "REST"
-  for number in 0..rng.below(5) {
-    line = lines_before_use[rng.below(lines_before_use.size)]
-    body = body.replace("REST", line.replace("ID", "id_{number}"))
-  }
+  var filler = Filler.new(seed)
+  lines = filler.below(5)
+  var body = filler.fill("REST", (hole, depth) => {
+    if hole != "REST" { [] } else if depth < lines { lines_before_use } else { small_uses }
+  })
 
-  body = body.replace("REST", small_uses[rng.below(small_uses.size)].replace("ID", "id"))
-  while body.cut_text("NEAR") is (start, some(rest)) {
-    body = start + [`path == "/hot"`, `path != "/cold"`, `contains(x, path)`][rng.below(3)] + rest
-  }
-
-  (large, store, action) = match rng.below(6) {
+  body = filler.fill_each(body, "NEAR", [`path == "/hot"`, `path != "/cold"`, `contains(x, path)`])
+  (large, store, action) = match filler.below(6) {
     0..=2 => ("body", "far", "audit")
     3 => ("pages[path]", "near", "log")
     4 => ("titles[path] ?? pages[path]", "near", "log")
@@ -259,14 +244,23 @@ const loop_texts: [Str] = [
   "lower(T)",
 ]
 
+fn loop_parts(hole: Str, depth: Int) -> [Str] {
+  match hole {
+    "S" => if depth < 2 { loop_statements } else { loop_statements[..6] }
+    "T" => if depth < 3 { loop_texts } else { loop_texts[..4] }
+    "C" => meeting_conditions[..3]
+    else => []
+  }
+}
+
 // A program with no marks, and a loop that has room for more items than any request has.
 pub fn looping_handler(seed: Int) -> Text {
-  var rng = random.new(seed)
-  before = looping_text("S ".repeat(rng.below(3)), edit rng).replace("id", "path")
-  after = looping_text("S ".repeat(rng.below(3)), edit rng).replace("id", "path")
-  rest = ["", "S", "S S", "if C \{ S break } S", "for more in ids max 3 \{ S }"][rng.below(5)]
-  body = looping_text("{loop_statements[rng.below(4)]} {rest}", edit rng)
-  items = ["body", `body ++ first(pages["/hot"], 0)`][rng.below(2)]
+  var filler = Filler.new(seed)
+  before = filler.fill("S ".repeat(filler.below(3)), loop_parts).replace("id", "path")
+  after = filler.fill("S ".repeat(filler.below(3)), loop_parts).replace("id", "path")
+  rest = filler.pick(["", "S", "S S", "if C \{ S break } S", "for more in ids max 3 \{ S }"])
+  body = filler.fill("{filler.pick(loop_statements[..4])} {rest}", loop_parts)
+  items = filler.pick(["body", `body ++ first(pages["/hot"], 0)`])
   requests = ["", "/hot", "/cold", "/hot,/none", "/cold,/hot"].map(
     ids => "request(path: \"/cold\", body: \"{ids}\")"
   )
@@ -275,45 +269,15 @@ pub fn looping_handler(seed: Int) -> Text {
     {before}
     for id in ids max 4 \{ {body} }
     {after}
-    respond 200, {looping_text("T", edit rng).replace("id", "path")}
+    respond 200, {filler.fill("T", loop_parts).replace("id", "path")}
     """)
     + requests.join("\n")
 }
 
-fn looping_text(template: Str, edit rng: random.Rng, depth: Int = 0) -> Text {
-  var text = ""
-  for letter in template.chars {
-    choices: [Str] = match letter {
-      'S' => if depth < 2 { loop_statements } else { loop_statements[..6] }
-      'T' => if depth < 3 { loop_texts } else { loop_texts[..4] }
-      'C' => meeting_conditions[..3]
-      else => {
-        text.push_char(letter)
-        continue
-      }
-    }
-
-    text.add(looping_text(choices[rng.below(choices.size)], edit rng, depth + 1))
-  }
-
-  text
-}
-
-// The program with another text in place of each rough size that's written in it, such as " ~40".
-pub fn resized(program: Str, size: Str) -> Text {
-  pieces = program.split_text(" ~").list()
-  var text = Text(pieces[0])
-  for piece in pieces[1..] {
-    text.add(size + piece[piece.bytes.find_where(byte => byte is ' ' | ',' | ')' | '\n') else 0..])
-  }
-
-  text
-}
-
-// In these, S is a statement, C a condition, R a `replace` or a `join`, and B a large text. N is a
-// new name, and I the innermost loop's item. The first few of each kind end the recursion.
-table replacing_parts(letter: Char) -> [Str] {
-  'S'  => [
+// In these, S is a statement, C a condition, R a `replace` or a `join`, and B a large text. The
+// first four of each kind end the recursion.
+table replacing_parts(hole: Str) -> [Str] {
+  "S"  => [
     `audit(hash(R))`,
     `log(hash(R))`,
     `a = first(R, 9)`,
@@ -332,7 +296,7 @@ table replacing_parts(letter: Char) -> [Str] {
     `for N in split(path, "/") max 2 { S if C { respond 400, a } }`,
     `for N in split(path, "n") max 2 { if C { if C { break } } S } else { a = replace(B, "N", a) }`,
   ]
-  'C'  => [
+  "C"  => [
     `path == "/hot"`,
     `page == nil`,
     `pages[I] != nil`,
@@ -346,7 +310,7 @@ table replacing_parts(letter: Char) -> [Str] {
     `(page == nil or contains(R, "b") or C)`,
     `release(keys[path] ?? replace(body, "N", I) == a)`,
   ]
-  'R'  => [
+  "R"  => [
     `replace(B, "N", I)`,
     `replace(body, "N", I)`,
     `join(split(B, "e"), I ++ "N")`,
@@ -355,39 +319,17 @@ table replacing_parts(letter: Char) -> [Str] {
     `(page ?? R)`,
     `(cache[path] ?? R ?? R)`,
   ]
-  'B'  => ["body", "page", "a", "(cache[path] ?? pages[path])"]
+  "B"  => ["body", "page", "a", "(cache[path] ?? pages[path])"]
   else => []
 }
 
 // A program whose requests skip many `replace`s and `join`s. None has a literal as its last
 // argument, and no two have the same arguments.
 pub fn replacing_handler(seed: Int) -> Text {
-  var rng = random.new(seed), names = 0
-  body = replacing_text("S S", "path", 0, edit rng, edit names)
+  var filler = Filler.new(seed)
+  body = filler.fill("S S", (hole, depth) => {
+    if depth < 3 { replacing_parts(hole) } else { replacing_parts(hole).first_items(4) }
+  })
+
   program_with(`let page = pages[path] let dash = "-" var a = path ` + body + ` respond 200, a`)
-}
-
-fn replacing_text(
-  template: Str,
-  outer_item: Str,
-  depth: Int,
-  edit rng: random.Rng,
-  edit names: Int,
-) -> Text {
-  names += 1
-  name = "n{names}"
-  item: Text = if template.starts_with("for") { name } else { outer_item }
-  var text = ""
-  for letter in template.chars {
-    parts = replacing_parts(letter)
-    if parts.is_empty() {
-      text.push_char(letter)
-      continue
-    }
-
-    part = parts[rng.below(if depth < 3 { parts.size } else { 4 })]
-    text.add(replacing_text(part, item, depth + 1, edit rng, edit names))
-  }
-
-  text.replace("N", name).replace("I", item)
 }
