@@ -1,34 +1,16 @@
 import random
 import ./effects { Effect, Stores }
-import ./interpreter
 import ./machine { Message, Run }
 import ./need_model { needs_origin }
 import ./parser
 import ./plan { site_of }
 import ./random_programs { Shape, random_program, secret_prefix }
+import ./runs { page_trips, runs_of, trips_by, trips_of }
 import ./samples {
   looping_handler, meeting_branches, program_with, replacing_handler, resized, settled_handler,
   shrinking_handler, sized_handler,
 }
-import ./unsplit
 import ./values { Value }
-
-// Runs a program's requests on its two halves, which must do just what the handler does.
-fn runs_of(program: Str) -> List<Run> {
-  source = parser.parse(program)
-  split = compile(source)
-  var stores = Stores.of(source), runs = List<Run>()
-  for request in source.requests {
-    whole = unsplit.run(split.plan.steps, request.values, stores)
-    run = machine.run(split, request.values, stores, proof_only(whole))
-    expect run.effects == interpreter.run(source.handler, request, stores)
-    expect run.deliveries.size == 2 * run.round_trips()
-    stores.commit(run.effects)
-    runs.push(run)
-  }
-
-  runs
-}
 
 fn messages_to_edge(program: Str) -> List<Message> {
   runs_of(program)
@@ -134,17 +116,14 @@ test "a release on a side that's skipped tells the edge nothing, and takes no tr
       `.replace("CONDITION", condition)
   )
   expect messages_to_edge(program) == messages_to_edge(program.replace("secret", "other"))
-  expect trips(`central let key = "hush" respond 200, cache[path] ?? release(sign(key, path))`)
+  expect page_trips(`central let key = "hush" respond 200, cache[path] ?? release(sign(key, path))`)
     == [0, 1, 1]
 }
 
 test "a calculation at the edge can be used under a central-only condition" {
-  expect trips(`edge let x = hash(body) if keys[path] != nil { audit(x) } respond 200, ""`)
+  expect page_trips(`edge let x = hash(body) if keys[path] != nil { audit(x) } respond 200, ""`)
     == [1, 1, 1]
 }
-
-// The round trips for a page that's cached, one that's at the origin, and one that's nowhere.
-fn trips(body: Str) -> List<Int> { runs_of(program_with(body)).map(run => run.round_trips()) }
 
 test "releasing a mask takes the round trips that releasing a hash does" {
   set_time_limit(120s)
@@ -156,8 +135,7 @@ test "releasing a mask takes the round trips that releasing a hash does" {
     if not hashing.contains("release(hash(") { continue }
 
     masking = hashing.replace("release(hash(", "release(mask(")
-    expect runs_of(masking).map(run => run.round_trips())
-      == runs_of(hashing).map(run => run.round_trips())
+    expect trips_of(masking) == trips_of(hashing)
     _ = expect_no_needless_trip(masking)
     compared += 1
   }
@@ -174,17 +152,17 @@ test "a released mask is the same whichever half works it out" {
 }
 
 test "a request only goes to the origin if it has something to do there" {
-  expect trips(`respond 200, path`) == [0, 0, 0]
-  expect trips(`respond 200, hash(cache[path] ?? pages[path])`) == [0, 1, 1]
-  expect trips(`let big = body ++ body if cache[path] == nil { audit(big) } respond 200, ""`)
+  expect page_trips(`respond 200, path`) == [0, 0, 0]
+  expect page_trips(`respond 200, hash(cache[path] ?? pages[path])`) == [0, 1, 1]
+  expect page_trips(`let big = body ++ body if cache[path] == nil { audit(big) } respond 200, ""`)
     == [0, 1, 1]
-  expect trips(
+  expect page_trips(
     `if path == "/hot" { audit("") } else if path == "/cold" { audit("") } respond 200, ""`
   ) == [1, 1, 0]
 }
 
 test "a hit stays at the edge, though there's a second fallback" {
-  expect trips(`respond 200, cache[path] ?? pages[path] ?? pages["/cold"]`) == [0, 1, 1]
+  expect page_trips(`respond 200, cache[path] ?? pages[path] ?? pages["/cold"]`) == [0, 1, 1]
 }
 
 test "a chain of `and`, `or` or `??` goes to the origin just for the reads that it gets to" {
@@ -204,10 +182,10 @@ test "a chain of `and`, `or` or `??` goes to the origin just for the reads that 
 }
 
 test "the origin's work is grouped, unless an effect at the edge comes between" {
-  expect trips(`audit(pages[upper(pages[path])]) respond 200, ""`) == [1, 1, 1]
-  expect trips(`audit("") log("") audit("") respond 200, ""`) == [2, 2, 2]
-  expect trips(`if pages[path] == nil { log("") } audit("") respond 200, ""`) == [1, 1, 2]
-  expect trips(`
+  expect page_trips(`audit(pages[upper(pages[path])]) respond 200, ""`) == [1, 1, 1]
+  expect page_trips(`audit("") log("") audit("") respond 200, ""`) == [2, 2, 2]
+  expect page_trips(`if pages[path] == nil { log("") } audit("") respond 200, ""`) == [1, 1, 2]
+  expect page_trips(`
     if path != "/hot" { if pages[path] == nil { log("") respond 404, "" } }
     audit("")
     respond 200, ""
@@ -216,21 +194,21 @@ test "the origin's work is grouped, unless an effect at the edge comes between" 
 }
 
 test "a marked calculation doesn't wait for a condition, if that would take another trip" {
-  expect trips(`
+  expect page_trips(`
     let token = release(sign(keys[path], path))
     if cache[path] != nil { respond 200, token }
     respond 404, ""
     `)
     == [1, 1, 1]
-  expect trips(`edge let x = hash(body) if pages[path] != nil { audit(x) } respond 200, ""`)
+  expect page_trips(`edge let x = hash(body) if pages[path] != nil { audit(x) } respond 200, ""`)
     == [1, 1, 1]
 }
 
 test "but it does wait if that keeps a request from the origin, or costs no trip" {
   value = each("origin let x = hash(path)", "origin let y = hash(path) edge let x = upper(y)")
   rest = ` if cache[cache[path] ?? pages[path]] == nil { log(x) } respond 200, ""`
-  expect trips(value + rest) == [1, 2, 2]
-  expect trips(value + rest.replace("==", "!=")) == [0, 1, 1]
+  expect page_trips(value + rest) == [1, 2, 2]
+  expect page_trips(value + rest.replace("==", "!=")) == [0, 1, 1]
   expect times_body_is_sent(`
     audit("")
     origin let x = upper(body)
@@ -243,7 +221,7 @@ test "but it does wait if that keeps a request from the origin, or costs no trip
 test "where branches meet, only a miss goes to the origin, and it goes once" {
   mark = each("", "edge ")
   rest = `let x = hash(body) if (cache[path] ?? pages[path]) == nil { audit(x) } respond 200, ""`
-  expect trips(mark + rest) == [0, 1, 1]
+  expect page_trips(mark + rest) == [0, 1, 1]
 }
 
 fn is_at_origin(effect: Effect) -> Bool {
@@ -267,15 +245,13 @@ test "sizes never change a request's round trips" {
   seed = each(0..1000)
   shape = Shape { has_lists: each(false, true) }
   changed = random_program(seed, Shape { ..shape, has_other_sizes: true })
-  expect runs_of(random_program(seed, shape)).map(run => run.round_trips())
-    == runs_of(changed).map(run => run.round_trips())
+  expect trips_of(random_program(seed, shape)) == trips_of(changed)
 }
 
 test "nor does leaving them out or making them the largest, and no estimate is a mistake" {
   set_time_limit(120s)
   program = random_program(each(0..300), Shape { has_lists: each(false, true) })
-  expect runs_of(resized(program, each("", " ~{Size.largest()}"))).map(run => run.round_trips())
-    == runs_of(program).map(run => run.round_trips())
+  expect trips_of(resized(program, each("", " ~{Size.largest()}"))) == trips_of(program)
 }
 
 test "nor do they when a calculation fits no stage that all its requests go through" {
@@ -293,20 +269,7 @@ test "nor do they when a calculation fits no stage that all its requests go thro
     .replace("~100kb", "~1")
     .replace("~40", "~64kb")
     .replace("cache: text ~5kb", "cache: text ~2kb")
-  expect runs_of(program).map(run => run.round_trips())
-    == runs_of(changed).map(run => run.round_trips())
-}
-
-fn trips_by(plan: Plan, source: Source) -> List<Int> {
-  split = Split.of(plan, source) else panic("the plan is sound")
-  stores = Stores.of(source)
-  var trips = List<Int>()
-  for request in source.requests {
-    whole = unsplit.run(plan.steps, request.values, stores)
-    trips.push(machine.run(split, request.values, stores, proof_only(whole)).round_trips())
-  }
-
-  trips
+  expect trips_of(program) == trips_of(changed)
 }
 
 // Sizes choose between these two plans, so this tries the second even where it would lose.
@@ -363,8 +326,7 @@ test "a large value stays where it is if a small result will do, whatever branch
     runs = runs_of(program)
     expect (seed, runs.all(run => run.bytes_to(:origin) + run.bytes_to(:edge) < 1000))
       == (seed, true)
-    expect runs_of(resized(program, " ~1")).map(run => run.round_trips())
-      == runs.map(run => run.round_trips())
+    expect trips_of(resized(program, " ~1")) == runs.map(run => run.round_trips())
   }
 }
 
@@ -376,7 +338,7 @@ test "a loop doesn't send a large value to the origin to test it against a miss"
     respond 200, ""
     `
   expect times_body_is_sent(handler) == [0, 0, 0]
-  expect trips(handler) == [1, 2, 2]
+  expect page_trips(handler) == [1, 2, 2]
 }
 
 test "a calculation doesn't run ahead of a central-only condition, or if it's marked" {
@@ -425,14 +387,14 @@ test "a value that keeps doubling is only worked out where the handler does that
       }
       `,
   )
-  expect trips(handler.replace("DOUBLINGS", "x = x ++ x ".repeat(45)) + ` respond 200, ""`)
+  expect page_trips(handler.replace("DOUBLINGS", "x = x ++ x ".repeat(45)) + ` respond 200, ""`)
     == [1, 1, 1]
 }
 
 test "skipping a replace doesn't keep a marked calculation out of the branch that uses it" {
   start = `let page = pages[path] edge let x = hash(page ?? replace(page, "o", path))`
-  expect trips(start + ` if body == "" { audit(x) } audit("") respond 200, ""`) == [1, 1, 1]
-  expect trips(`
+  expect page_trips(start + ` if body == "" { audit(x) } audit("") respond 200, ""`) == [1, 1, 1]
+  expect page_trips(`
     audit("")
     log("")
     origin let x = hash(cache[path] ?? replace(body, "o", path))
@@ -443,7 +405,7 @@ test "skipping a replace doesn't keep a marked calculation out of the branch tha
 }
 
 test "nor does it make one wait for a condition, if that would take another trip" {
-  expect trips(`
+  expect page_trips(`
     let token = release(sign(keys[path] ?? replace(body, "o", path), path))
     if cache[path] != nil { respond 200, token }
     respond 404, ""
@@ -452,7 +414,7 @@ test "nor does it make one wait for a condition, if that would take another trip
 }
 
 test "nor does it make the replace's marked argument wait for the left side" {
-  expect trips(`
+  expect page_trips(`
     edge let name = upper(path)
     origin let x = after(path, "?") ?? replace(path, "o", name)
     if cache[path] == nil { respond 404, x }
@@ -468,8 +430,7 @@ test "where a replace or a join has to wait, no trip is needless and sizes chang
     program = replacing_handler(seed).replace("page = pages[path]", "page = cache[path]")
     unneeded += expect_no_needless_trip(program)
     for handler in [program, replacing_handler(seed)] {
-      expect runs_of(resized(handler, " ~1")).map(run => run.round_trips())
-        == runs_of(handler).map(run => run.round_trips())
+      expect trips_of(resized(handler, " ~1")) == trips_of(handler)
     }
   }
 
@@ -512,15 +473,15 @@ test "however a page is made of parts, the cached ones cost no trip" {
 }
 
 test "a request that skips a central-only value doesn't go to the origin for it" {
-  expect trips(`if path == "/cold" and keys[path] == nil { audit(path) } respond 200, ""`)
+  expect page_trips(`if path == "/cold" and keys[path] == nil { audit(path) } respond 200, ""`)
     == [0, 1, 0]
-  expect trips(`
+  expect page_trips(`
     central let key = "hush"
     if path != "/cold" or key == body {} else { audit(path) }
     respond 200, ""
     `)
     == [0, 1, 0]
-  expect trips(`
+  expect page_trips(`
     var key = body
     if path == "/hot" { key = keys[path] }
     respond 200, release(sign(key, path))
@@ -536,9 +497,10 @@ test "but it does for a variable that may be assigned under a condition that it 
     `s = lower(path) if s == body { audit("") } }`,
     `if body == "" { s = "a" } } if s == body { audit("") }`,
   )
-  expect trips(start + rest + ` respond 200, ""`) == [1, 1, 1]
-  expect trips(start + `s = "a" let t = lower(path) if t == body { audit(s) } } respond 200, ""`)
-    == [0, 1, 1]
+  expect page_trips(start + rest + ` respond 200, ""`) == [1, 1, 1]
+  expect page_trips(
+    start + `s = "a" let t = lower(path) if t == body { audit(s) } } respond 200, ""`
+  ) == [0, 1, 1]
 }
 
 test "sizes don't decide whether the edge can stand in for a stage" {
@@ -548,15 +510,13 @@ test "sizes don't decide whether the edge can stand in for a stage" {
     if (cache[path] ?? pages[path]) == wanted { audit("") }
     respond 200, ""
     `)
-  expect runs_of(program.replace("~100kb", each("~100kb", "~1"))).map(run => run.round_trips())
-    == [1, 2, 2]
+  expect trips_of(program.replace("~100kb", each("~100kb", "~1"))) == [1, 2, 2]
 }
 
 test "nor do they change the round trips in any handler with such stages" {
   set_time_limit(120s)
   for seed in 0..3000 {
-    expect runs_of(sized_handler(seed, 2 * seed)).map(run => run.round_trips())
-      == runs_of(sized_handler(seed, 2 * seed + 1)).map(run => run.round_trips())
+    expect trips_of(sized_handler(seed, 2 * seed)) == trips_of(sized_handler(seed, 2 * seed + 1))
   }
 }
 
@@ -586,7 +546,7 @@ test "a loop through a cache takes a trip for each miss, whatever its limit" {
     for id in ids max LIMIT { page = page ++ (cache[id] ?? pages[id]) }
     respond 200, page
     `
-  expect trips(handler.replace("LIMIT", each("4", "5", "200"))) == [0, 2, 2]
+  expect page_trips(handler.replace("LIMIT", each("4", "5", "200"))) == [0, 2, 2]
 }
 
 test "a request whose loop ends at the origin doesn't go back to the edge for the other passes" {
@@ -597,12 +557,12 @@ test "a request whose loop ends at the origin doesn't go back to the edge for th
     audit("done")
     respond 200, ""
     `
-  expect trips(handler.replace("ITEMS", `["a", "b"]`)) == [2, 2, 2]
-  expect trips(handler.replace("ITEMS", `split(first(pages[path], 0), ",")`)) == [1, 1, 1]
+  expect page_trips(handler.replace("ITEMS", `["a", "b"]`)) == [2, 2, 2]
+  expect page_trips(handler.replace("ITEMS", `split(first(pages[path], 0), ",")`)) == [1, 1, 1]
 }
 
 test "a list that's only central-only in other requests costs no trip for passes that aren't made" {
-  expect trips(`
+  expect page_trips(`
     var ids = []
     if path == "/hot" { ids = split(keys[path], ",") }
     for id in ids max 4 { audit(id) } else {}
@@ -612,7 +572,7 @@ test "a list that's only central-only in other requests costs no trip for passes
 }
 
 test "a loop's marked calculations share the round trip of its effects" {
-  expect trips(`
+  expect page_trips(`
     var all = ""
     for id in ["a", "b"] max 5 {
       origin let digest = hash(id)
@@ -624,7 +584,7 @@ test "a loop's marked calculations share the round trip of its effects" {
     respond 200, all
     `)
     == [1, 1, 2]
-  expect trips(`
+  expect page_trips(`
     if path == "/none" { audit("") }
     log("")
     for id in ["a", "b"] max 5 {

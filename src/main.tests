@@ -1,5 +1,6 @@
 // These tests run the real main on a simulated machine.
 import server/scenarios { CommandResult, run_command, start_command, write_file }
+import ./runs { trips_of }
 
 const article: Str = embed "../examples/article.handler"
 const cart_example: Str = embed "../examples/cart.handler"
@@ -265,18 +266,13 @@ test "passing the line that declares an origin's value isn't needing it" with sc
   with_tool(() => expect_report(marked + `request(path: "/look", token: "t")`, printed))
 }
 
-fn trips(program: Str) -> List<Int> {
-  source = parser.parse(program)
-  report.run_samples(source, compiler.compile(source)).map(run => run.round_trips())
-}
-
 test "the requests of those handlers that do need the origin go there once" {
-  expect trips(missing + `request(path: "/b") request(path: "/c")`) == [1, 1]
-  expect trips(fallbacks + `request(path: "/b") request(path: "/c") request(path: "/d")`)
+  expect trips_of(missing + `request(path: "/b") request(path: "/c")`) == [1, 1]
+  expect trips_of(fallbacks + `request(path: "/b") request(path: "/c") request(path: "/d")`)
     == [1, 1, 1]
-  expect trips(admin + `request(path: "/admin") request(path: "/admin", token: "s1")`) == [1, 1]
-  expect trips(marked + `request(path: "/buy") request(path: "/sell")`) == [1, 1]
-  expect trips(health + `request(path: "/token") request(path: "/other")`) == [1, 1]
+  expect trips_of(admin + `request(path: "/admin") request(path: "/admin", token: "s1")`) == [1, 1]
+  expect trips_of(marked + `request(path: "/buy") request(path: "/sell")`) == [1, 1]
+  expect trips_of(health + `request(path: "/token") request(path: "/other")`) == [1, 1]
 }
 
 test "the handler in README.md has the round trips and the bytes that it gives" with scenarios {
@@ -307,7 +303,7 @@ test "the handler in README.md has the round trips and the bytes that it gives" 
 
 test "a page of 30 parts takes one trip for each part that isn't cached" {
   missed = each<List<Int>>([0], [13], [29], [3, 4, 20])
-  expect trips(fragments(missed)) == [missed.size]
+  expect trips_of(fragments(missed)) == [missed.size]
 }
 
 // ## Lists and loops
@@ -647,7 +643,7 @@ test "the edge can't see which pass had a central-only break" with scenarios {
 }
 
 test "the example's three loops take one trip, where a single loop takes one for each miss" {
-  expect trips(cart_example) == [0, 1, 0]
+  expect trips_of(cart_example) == [0, 1, 0]
 
   (start, some(rest)) = cart_example.cut_text("var cached") else panic("it has that variable")
   single = `
@@ -659,7 +655,7 @@ test "the example's three loops take one trip, where a single loop takes one for
     }
     respond
     `
-  expect trips(start + single + (rest.cut_text("respond").1 else "")) == [0, 2, 0]
+  expect trips_of(start + single + (rest.cut_text("respond").1 else "")) == [0, 2, 0]
 }
 
 // ## Masks
@@ -880,7 +876,7 @@ test "giving a variable a size adds no round trip" {
     }
     request(user: "ann", is_staff: true)
     `
-  expect trips(handler.replace("~10", each("", "~10"))) == [1]
+  expect trips_of(handler.replace("~10", each("", "~10"))) == [1]
 }
 
 // ## Conditions that are only central-only in other requests
@@ -908,7 +904,7 @@ test "the edge works out the conditions inside one that it has settled" with sce
     total              0                0              0
     `
   with_tool(() => expect_report(staff, printed))
-  expect trips(staff + `request(is_staff: true, method: "POST") request(method: "GET")`)
+  expect trips_of(staff + `request(is_staff: true, method: "POST") request(method: "GET")`)
     == [0, 0, 1, 1]
 }
 

@@ -1,14 +1,11 @@
-import ./effects { Stores }
 import ./hoisting
-import ./machine
 import ./parser
 import ./placement
 import ./plan { Split }
 import ./random_programs { random_program }
+import ./runs { trips_by }
 import ./samples { meeting_branches, program_with, steps_of }
-import ./syntax { Request, Source }
 import ./timetable { Timetable }
-import ./unsplit
 
 fn scheduled(program: Str, has_leeway: Bool) -> (List<Step>, Schedule) {
   steps = steps_of(program)
@@ -37,13 +34,6 @@ fn plain_plan(steps: [Step], schedule: Schedule) -> Plan {
   plan
 }
 
-fn round_trips(plan: Plan, source: Source, request: Request) -> Int {
-  split = Split.of(plan, source) else panic("the plan is sound")
-  stores = Stores.of(source)
-  whole = unsplit.run(plan.steps, request.values, stores)
-  machine.run(split, request.values, stores, proof_only(whole)).round_trips()
-}
-
 test "no request pays a round trip for the edge's standing in" {
   set_time_limit(120s)
   has_leeway = each(false, true)
@@ -52,8 +42,9 @@ test "no request pays a round trip for the edge's standing in" {
     program = if seed % 2 == 0 { meeting_branches(seed) } else { random_program(seed) }
     (source, (steps, schedule)) = (parser.parse(program), scheduled(program, has_leeway))
     (plain, plan) = (plain_plan(steps, schedule), plan_messages(steps, schedule))
-    for request in source.requests {
-      fewer = round_trips(plain, source, request) - round_trips(plan, source, request)
+    plain_trips = trips_by(plain, source)
+    for at, trips in trips_by(plan, source) {
+      fewer = plain_trips[at] - trips
       expect fewer >= 0
       saved += fewer
     }

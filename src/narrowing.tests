@@ -1,13 +1,12 @@
-import ./compiler
+import ./compiler { plan_for }
 import ./effects { Stores }
 import ./lowering
-import ./machine
 import ./parser
 import ./plan { Split, Stage }
 import ./random_programs { random_program }
+import ./runs { trips_by }
 import ./samples { program_with }
 import ./stage_model { earliest_stages, is_on_the_way, stages_of_effects }
-import ./syntax { Source }
 import ./unsplit
 
 test "a calculation moves to the branch that uses it, but a read stays" {
@@ -69,18 +68,6 @@ test "narrowing delays no effect, except to keep requests from going out of thei
   }
 }
 
-fn round_trips(source: Source, steps: [Step]) -> List<Int> {
-  split = Split.of(compiler.plan_for(steps), source) else panic("the plan is sound")
-  stores = Stores.of(source)
-  var trips = List<Int>()
-  for request in source.requests {
-    whole = unsplit.run(steps, request.values, stores)
-    trips.push(machine.run(split, request.values, stores, proof_only(whole)).round_trips())
-  }
-
-  trips
-}
-
 // Had x run in the audit's stage, a hit would have made a second trip for it.
 test "a marked calculation waits for its condition, if only some requests visit a sooner stage" {
   source = parser.parse(program_with(`
@@ -90,7 +77,7 @@ test "a marked calculation waits for its condition, if only some requests visit 
     if cache[path] != nil { respond 200, "hit" }
     respond 200, x
     `))
-  expect round_trips(source, narrow(lowering.lower(source))) == [1, 2, 3]
+  expect trips_by(plan_for(narrow(lowering.lower(source))), source) == [1, 2, 3]
 }
 
 // An effect that comes sooner needs its condition sooner. Where branches meet, that can cost
@@ -105,8 +92,8 @@ test "widening saves far more round trips than it costs" {
     widened = narrow(lowered)
     if widened == narrowest { continue }
 
-    before = round_trips(source, narrowest)
-    for at, trips in round_trips(source, widened) {
+    before = trips_by(plan_for(narrowest), source)
+    for at, trips in trips_by(plan_for(widened), source) {
       saved += max(before[at] - trips, 0)
       lost += max(trips - before[at], 0)
     }
