@@ -64,14 +64,14 @@ test "a request makes no round trip unless the handler's text says that it needs
   expect unneeded > 5000
 }
 
-test "nor does it where branches keep meeting" {
+test "a request makes no needless round trip where branches keep meeting" {
   set_time_limit(120s)
   var unneeded = 0
   for seed in 0..3000 { unneeded += expect_no_needless_trip(meeting_branches(seed)) }
   expect unneeded > 2000
 }
 
-test "nor does it under a condition that's only central-only in other requests" {
+test "a request makes no needless trip under a condition that's only central-only in others" {
   set_time_limit(120s)
   var unneeded = 0
   for seed in 0..3000 { unneeded += expect_no_needless_trip(settled_handler(seed)) }
@@ -204,7 +204,7 @@ test "a marked calculation doesn't wait for a condition, if that would take anot
     == [1, 1, 1]
 }
 
-test "but it does wait if that keeps a request from the origin, or costs no trip" {
+test "a marked calculation waits if that keeps a request from the origin, or costs no trip" {
   value = each("origin let x = hash(path)", "origin let y = hash(path) edge let x = upper(y)")
   rest = ` if cache[cache[path] ?? pages[path]] == nil { log(x) } respond 200, ""`
   expect page_trips(value + rest) == [1, 2, 2]
@@ -248,13 +248,13 @@ test "sizes never change a request's round trips" {
   expect trips_of(random_program(seed, shape)) == trips_of(changed)
 }
 
-test "nor does leaving them out or making them the largest, and no estimate is a mistake" {
+test "leaving sizes out or making them the largest changes no trips, and is no mistake" {
   set_time_limit(120s)
   program = random_program(each(0..300), Shape { has_lists: each(false, true) })
   expect trips_of(resized(program, each("", " ~{Size.largest()}"))) == trips_of(program)
 }
 
-test "nor do they when a calculation fits no stage that all its requests go through" {
+test "sizes change no trips when a calculation fits no stage that all its requests go through" {
   handler = `
     let is_hot = path == "/hot"
     let page = pages[path] ?? (body ?? cache[body])
@@ -352,7 +352,7 @@ test "a calculation doesn't run ahead of a central-only condition, or if it's ma
   expect times_body_is_sent(start + rest + ` } respond 200, ""`) == [1, 1, 1]
 }
 
-test "but it isn't put under a central-only left side for the sake of a replace beside it" {
+test "a calculation isn't put under a central-only left side for a replace beside it" {
   condition = each(
     `keys[path] != nil and length(replace(path, "o", path)) < length(body)`,
     `keys[path] == nil or (contains(body, "x") and contains(replace(path, "o", path), "x"))`,
@@ -361,7 +361,7 @@ test "but it isn't put under a central-only left side for the sake of a replace 
   expect times_body_is_sent(`if ` + condition + ` { audit("") } respond 200, ""`) == [0, 0, 0]
 }
 
-test "one that runs ahead of a check is still only done for the passes that are made" {
+test "a calculation that runs ahead of a check is only done for the passes that are made" {
   runs = runs_of(program_with(`
     if pages[path] == nil { respond 404, "" }
     for id in split(path, "o") max 200 { audit(sign(id, body)) }
@@ -404,7 +404,7 @@ test "skipping a replace doesn't keep a marked calculation out of the branch tha
     == [1, 2, 1]
 }
 
-test "nor does it make one wait for a condition, if that would take another trip" {
+test "skipping a replace doesn't make a marked calculation wait, if that would take a trip" {
   expect page_trips(`
     let token = release(sign(keys[path] ?? replace(body, "o", path), path))
     if cache[path] != nil { respond 200, token }
@@ -413,7 +413,7 @@ test "nor does it make one wait for a condition, if that would take another trip
     == [1, 1, 1]
 }
 
-test "nor does it make the replace's marked argument wait for the left side" {
+test "skipping a replace doesn't make its marked argument wait for the left side" {
   expect page_trips(`
     edge let name = upper(path)
     origin let x = after(path, "?") ?? replace(path, "o", name)
@@ -489,7 +489,7 @@ test "a request that skips a central-only value doesn't go to the origin for it"
     == [1, 0, 0]
 }
 
-test "but it does for a variable that may be assigned under a condition that it settles" {
+test "a variable that may be assigned under a condition that the edge settles takes a trip" {
   start = `var s = "" if path == "/hot" or keys[path] == "" { `
   rest = each(
     `s = "a" } if s == body { audit("") }`,
@@ -513,7 +513,7 @@ test "sizes don't decide whether the edge can stand in for a stage" {
   expect trips_of(program.replace("~100kb", each("~100kb", "~1"))) == [1, 2, 2]
 }
 
-test "nor do they change the round trips in any handler with such stages" {
+test "sizes change no round trips in handlers whose stages the edge may stand in for" {
   set_time_limit(120s)
   for seed in 0..3000 {
     expect trips_of(sized_handler(seed, 2 * seed)) == trips_of(sized_handler(seed, 2 * seed + 1))

@@ -93,7 +93,7 @@ fn note_statements(statements: [Statement], edit scope: Map<Text, Variable>, edi
   }
 }
 
-test "they declare and assign variables with every mark, and have every form of if and loop" {
+test "the random programs have variables with every mark, and every form of if and loop" {
   set_time_limit(120s)
   var seen = Set<Text>(), scope = Map<Text, Variable>()
   texts = programs()

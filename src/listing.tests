@@ -55,7 +55,7 @@ test "a central-only constant is only in the origin's half" {
   expect half(split, :origin).contains("hush") and not half(split, :edge).contains("hush")
 }
 
-test "so is one that's marked or is under a central-only condition, though the edge starts alone" {
+test "a marked or central-only constant stays in the origin's half, though the edge starts alone" {
   secret = each(
     `central let key = "" central let s = body ?? key ?? "hush"`,
     `central let s = path ++ "hush"`,
@@ -194,33 +194,33 @@ test "the printed halves have the handler's effects, and send the messages that 
   expect_halves_are_run(random_program(each(0..400), shape))
 }
 
-test "so do they with lists and loops" {
+test "the printed halves do what's measured, with lists and loops" {
   set_time_limit(120s)
   shape = Shape { statements: each(14, 40), is_mostly_near: each(false, true), has_lists: true }
   expect_halves_are_run(random_program(each(0..400), shape))
 }
 
-test "so do they where the edge tries to do without the origin" {
+test "the printed halves do what's measured, where the edge tries to do without the origin" {
   set_time_limit(120s)
   for seed in 0..2000 { expect_halves_are_run(meeting_branches(seed)) }
 }
 
-test "and where it settles a condition that's central-only in other requests" {
+test "the printed halves do what's measured, where the edge settles a central-only condition" {
   set_time_limit(120s)
   for seed in 0..1000 { expect_halves_are_run(settled_handler(seed)) }
 }
 
-test "and where calculations run ahead of their conditions" {
+test "the printed halves do what's measured, where calculations run ahead of their conditions" {
   set_time_limit(120s)
   for seed in 0..1000 { expect_halves_are_run(shrinking_handler(seed)) }
 }
 
-test "and where it passes a result on to a later stage at the origin" {
+test "the printed halves do what's measured, where the edge passes a result on to the origin" {
   set_time_limit(120s)
   for seed in 0..500 { expect_halves_are_run(sized_handler(seed, seed)) }
 }
 
-test "and where it stands in for the stages of a loop's passes" {
+test "the printed halves do what's measured, where the edge stands in for a loop's stages" {
   set_time_limit(120s)
   for seed in 0..1000 { expect_halves_are_run(looping_handler(seed)) }
 }

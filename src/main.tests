@@ -16,7 +16,7 @@ fn with_tool(scene: fn()) {
   )
 }
 
-test "it prints both halves, and then the requests" with scenarios {
+test "the command prints both halves, and then the requests" with scenarios {
   with_tool(() => {
     parts = ["edge", "origin", "requests"].map(part => run_command("article --only {part}").stdout)
     expect run_command("article") == CommandResult { stdout: parts.join("\n") }
@@ -193,7 +193,7 @@ fn fragments(missed: [Int]) -> Text {
     """
 }
 
-test "so does a page of 30 such parts that are all cached" with scenarios {
+test "a page of 30 parts that are all cached stays at the edge" with scenarios {
   printed = `
     request  round trips  bytes to origin  bytes to edge  response
     1                  0                0              0  200 "abcdefghijklmnopqrstuvwxyzabcd"
@@ -266,7 +266,7 @@ test "passing the line that declares an origin's value isn't needing it" with sc
   with_tool(() => expect_report(marked + `request(path: "/look", token: "t")`, printed))
 }
 
-test "the requests of those handlers that do need the origin go there once" {
+test "where other requests stay at the edge, one that needs the origin goes there once" {
   expect trips_of(missing + `request(path: "/b") request(path: "/c")`) == [1, 1]
   expect trips_of(fallbacks + `request(path: "/b") request(path: "/c") request(path: "/d")`)
     == [1, 1, 1]
@@ -455,7 +455,7 @@ const total = `
   request()
   `
 
-test "so does a request that's answered before a loop" with scenarios {
+test "a request that's answered before a loop stays at the edge" with scenarios {
   printed = `
     request  round trips  bytes to origin  bytes to edge  response
     1                  0                0              0  401 "sign in"
@@ -615,7 +615,7 @@ test "a request that's answered before a loop over central-only keys stays at th
   with_tool(() => expect_report(keys, printed))
 }
 
-test "any other is checked against those keys in one round trip" {
+test "a request is checked against a list of central-only keys in one round trip" {
   set_time_limit(120s)
   requests = `request(path: "/x", key: "old key") request(path: "/x", key: "guess")`
   expect outcomes(keys, each(4, 200), requests) == [(`200 "private"`, 1), (`403 "no"`, 1)]
@@ -896,7 +896,7 @@ const staff = `
   request(user: "bob", is_staff: true)
   `
 
-test "the edge works out the conditions inside one that it has settled" with scenarios {
+test "the edge works out the conditions inside a condition that it has settled" with scenarios {
   printed = `
     request  round trips  bytes to origin  bytes to edge  response
     1                  0                0              0  200 "ok"
@@ -908,7 +908,8 @@ test "the edge works out the conditions inside one that it has settled" with sce
     == [0, 0, 1, 1]
 }
 
-test "declaring a variable inside that condition isn't assigning it there" with scenarios {
+test "declaring a variable inside a condition that the edge settles isn't assigning it there"
+    with scenarios {
   handler = staff.replace(`if method == "POST"`, `let verb = lower(method) if verb == "post"`)
   printed = `
     request  round trips  bytes to origin  bytes to edge  response
@@ -1119,7 +1120,7 @@ test "a replace waits for a size check at the origin, so its template travels" w
   with_tool(() => expect_report(handler.replace("LETTER", shipping_letter), printed))
 }
 
-test "it waits for a size check at the edge too" with scenarios {
+test "a replace waits for a size check at the edge, so its page travels" with scenarios {
   handler = `
     origin store pages: text ~50kb { "/a": LETTER }
     edge store limits: int { "ann": 10 }
@@ -1186,7 +1187,7 @@ test "a replace waits for the left side of an `and`" with scenarios {
   with_tool(() => expect_report(handler.replace("LETTER", shipping_letter), printed))
 }
 
-test "one that has a literal there, or is written above the check, runs beside its large input"
+test "a replace or a join with a literal, or above the check, runs beside its large input"
     with scenarios {
   handler = `
     origin store members: bool { "ann": true }

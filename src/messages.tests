@@ -72,7 +72,7 @@ test "a merge that only one branch uses doesn't make the others hand over" {
     `))
 }
 
-test "nor does standing in ever hand over a request that had no step in the stage" {
+test "standing in never hands over a request that had no step in the stage" {
   set_time_limit(120s)
   for seed in 0..5000 { expect_no_new_hand_over(meeting_branches(seed)) }
 }

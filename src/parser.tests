@@ -60,7 +60,7 @@ test "a loop's limit is a literal from 1 to 200" {
   expect refusal(`handler() { for x xs max 3 {} }`) == "18: expected `in`"
 }
 
-test "a loop's other words are still names" {
+test "a loop's words `in` and `max` can still be names" {
   expect refusal(`handler(in: list, list: list) { for max, item in in max 3 { size = max } }`)
     == "accepted"
   expect refusal(`handler() { for in in max max 3 { format = 1 } }`) == "accepted"

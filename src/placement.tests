@@ -29,7 +29,7 @@ test "a second name for a value counts by its own size" {
   expect stage_of_x(start + `body) audit(x ++ tag) respond 200, ""`) == 0
 }
 
-test "a calculation goes to them even if another value's estimate is far larger" {
+test "a calculation goes to its large values even if another's estimate is far larger" {
   expect stage_of_x(`
     var all = path
     for id in split(path, ",") max 60 { all = before(all, id) ++ after(all, id) }
@@ -124,7 +124,7 @@ test "no placement has fewer stages, or as few and fewer bytes" {
   for seed in 0..5000 { expect_best(tangle(seed)) }
 }
 
-test "nor when calculations are marked" {
+test "with marked calculations, no placement has fewer stages, or as few and fewer bytes" {
   set_time_limit(120s)
   expect_best(steps_of(random_program(each(0..1000), Shape { statements: 7, has_branches: false })))
 }

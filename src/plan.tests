@@ -42,7 +42,7 @@ test "a value has to arrive before it's used" {
   expect is_refused(plan => plan.hand_overs[0].push([Test { id: 2, expected: true }]))
 }
 
-test "it may be used under any guard that has the tests of its own" {
+test "a value may be used under any guard that has the tests of its own" {
   var plan = sound_plan()
   other = Test { id: 1, expected: true }
   plan.steps[3].guard = [other] + if_set

@@ -28,7 +28,7 @@ test "a calculation may be dropped, moved or guarded" {
   expect passes((_, _) => {})
 }
 
-test "but not so that it's missing where it's used" {
+test "a calculation may not be guarded so that it's missing where it's used" {
   expect not passes((after, _) => after[2].guard = [Test { id: 0, expected: false }])
 }
 

@@ -38,7 +38,7 @@ test "a calculation stays out of a stage that its requests might skip" {
   expect choices(`let x = hash(cache[path] ?? pages[path]) respond 200, x`) == [2]
 }
 
-test "nor does it take an earlier stage's value into one that the edge could stand in for" {
+test "a calculation doesn't take an older value into a stage that the edge could stand in for" {
   parts = `
     let a = cache[path] ?? pages[path]
     if a == nil { audit("") }

@@ -22,7 +22,7 @@ test "a calculation that has no answer gives nil" {
   expect apply(:first, [:text("a"), :int(-1)]) == :nil
 }
 
-test "comparisons" (left: Int, right: Int) {
+test "ints are compared by their values" (left: Int, right: Int) {
   expect on_ints(:less, left, right) == :bool(left < right)
   expect on_ints(:greater, right, left) == :bool(left < right)
   expect on_ints(:at_least, left, right) == :bool(not (left < right))
@@ -37,7 +37,7 @@ test "nil counts as false, and ?? replaces it" {
   expect apply(:or_else, [:bool(false), :bool(true)]) == :bool(false)
 }
 
-test "texts" {
+test "the functions on texts give their answers" {
   expect on_texts(:length, ["né"]) == :int(2)
   expect apply(:first, [:text("née"), :int(2)]) == :text("né")
   expect apply(:concatenate, [:int(1), :bool(true)]) == :text("1true")
@@ -61,7 +61,7 @@ test "a mask has a star for each character but the last four" (text: Text) {
   expect on_texts(:mask, [text]) == :text(expected)
 }
 
-test "so it leaves a short text as it is, and nil gives nil" {
+test "a mask leaves a short text as it is, and the mask of nil is nil" {
   short = each("", "7", "1234", "Süßé")
   expect on_texts(:mask, [short]) == :text(short)
   expect apply(:mask, [:nil]) == :nil
@@ -118,7 +118,7 @@ test "join undoes split" (text: Text, part: Text) {
     == if part == "" { Value.nil } else { :text(text) }
 }
 
-test "lists" {
+test "the functions on lists give their answers" {
   pair = list_of(["a", none])
   expect apply(:size, [pair]) == :int(2) and apply(:item, [pair, :int(0)]) == :text("a")
   expect apply(:item, [pair, :int(each(-1, 1, 2, Int.min_value()))]) == :nil
@@ -129,7 +129,7 @@ test "lists" {
   expect apply(:unequal, [list_of([]), each(Value.nil, list_of([none]))]).is_true()
 }
 
-test "any other nil argument of a list's function gives nil" {
+test "a nil argument of a list's function gives nil, unless it's the item to append" {
   expect apply(:size, [:nil]) == :nil and apply(:item, [:nil, :int(0)]) == :nil
   expect apply(each(Function.split, Function.join, Function.append), [:nil, :text("a")]) == :nil
   expect apply(each(Function.join, Function.item), [list_of(["a"]), :nil]) == :nil
