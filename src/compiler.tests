@@ -1,55 +1,21 @@
 import random
-import ./effects { Effect, Stores }
-import ./machine { Message, Run }
-import ./need_model { needs_origin }
+import ./effects { Effect }
 import ./parser
-import ./plan { site_of }
-import ./random_programs { Shape, random_program, secret_prefix }
-import ./runs { page_trips, runs_of, trips_by, trips_of }
+import ./random_programs { Shape, random_program }
+import ./runs {
+  expect_no_needless_trip, page_trips, runs_of, times_body_is_sent, trips_by, trips_of,
+}
 import ./samples {
   looping_handler, meeting_branches, program_with, replacing_handler, resized, settled_handler,
   shrinking_handler, sized_handler,
 }
 import ./values { Value }
 
-fn messages_to_edge(program: Str) -> List<Message> {
-  runs_of(program)
-    .flat_map(run => run.deliveries.map(delivery => delivery.message))
-    .filter(message => site_of(message.stage) == :edge)
-}
-
-// A released mask could show one at the end of a longer text, as NOTES.md says, but none here does.
-test "a random handler is split, does the same, and sends the edge no central-only text" {
-  set_time_limit(120s)
-  for message in messages_to_edge(random_program(each(0..600), Shape {
-    statements: each(5, 14, 60),
-    has_lists: each(false, true),
-  })) {
-    for (_, value) in message.values { expect not value.literal().contains(secret_prefix[..1]) }
-  }
-}
-
 test "no message is sent after the response" {
   set_time_limit(120s)
   for run in runs_of(random_program(each(0..1000), Shape { has_lists: each(false, true) })) {
     expect run.deliveries.all(delivery => delivery.effects_before < run.effects.size)
   }
-}
-
-// Returns the number of requests that don't need the origin, by the handler's text.
-fn expect_no_needless_trip(program: Str) -> Int {
-  source = parser.parse(program)
-  var stores = Stores.of(source), unneeded = 0
-  for at, run in runs_of(program) {
-    if not needs_origin(source, source.requests[at], stores) {
-      expect (program, run.deliveries) == (program, [])
-      unneeded += 1
-    }
-
-    stores.commit(run.effects)
-  }
-
-  unneeded
 }
 
 test "a request makes no round trip unless the handler's text says that it needs the origin" {
@@ -78,77 +44,9 @@ test "a request makes no needless trip under a condition that's only central-onl
   expect unneeded > 800
 }
 
-test "with nothing released, the edge gets the same messages whatever the central stores hold" {
-  set_time_limit(120s)
-  seed = each(0..600)
-  shape = Shape { has_releases: false, has_lists: each(false, true) }
-  program = random_program(seed, shape)
-  changed = random_program(seed, Shape { ..shape, has_other_secrets: true })
-  expect changed != program
-  expect messages_to_edge(program) == messages_to_edge(changed)
-}
-
-test "a handler that may leak is refused, or else tells the edge nothing" {
-  set_time_limit(120s)
-  shape = Shape { has_releases: false, has_leaks: true, has_lists: each(false, true) }
-  var refusals = 0
-  for seed in 0..1000 {
-    messages = messages_to_edge(random_program(seed, shape)) catch mistake {
-      expect mistake.message.contains("central-only")
-      refusals += 1
-      continue
-    }
-
-    changed = random_program(seed, Shape { ..shape, has_other_secrets: true })
-    expect messages == messages_to_edge(changed)
-  }
-
-  expect 100 < refusals < 900
-}
-
-test "a release on a side that's skipped tells the edge nothing, and takes no trip" {
-  condition = each(`path == "" and`, `path != "" or`, `(path == "") ??`)
-  program = program_with(
-    `
-      let key = keys["/hot"]
-      let is_right = CONDITION release(starts_with(key, "sec"))
-      respond 200, is_right ++ ""
-      `.replace("CONDITION", condition)
-  )
-  expect messages_to_edge(program) == messages_to_edge(program.replace("secret", "other"))
-  expect page_trips(`central let key = "hush" respond 200, cache[path] ?? release(sign(key, path))`)
-    == [0, 1, 1]
-}
-
 test "a calculation at the edge can be used under a central-only condition" {
   expect page_trips(`edge let x = hash(body) if keys[path] != nil { audit(x) } respond 200, ""`)
     == [1, 1, 1]
-}
-
-test "releasing a mask takes the round trips that releasing a hash does" {
-  set_time_limit(120s)
-  var compared = 0
-  for seed in 0..1500 {
-    // With no writes and no two secrets compared, a mask and a hash lead to the same branches.
-    hashing = meeting_branches(seed)
-    if ["] = ", " and ", " or "].any(part => hashing.contains(part)) { continue }
-    if not hashing.contains("release(hash(") { continue }
-
-    masking = hashing.replace("release(hash(", "release(mask(")
-    expect trips_of(masking) == trips_of(hashing)
-    _ = expect_no_needless_trip(masking)
-    compared += 1
-  }
-
-  expect compared > 200
-}
-
-test "a released mask is the same whichever half works it out" {
-  runs = runs_of(
-    program_with(`respond 200, release(mask(first(cache[path], 4) ?? first(keys["/hot"], 3)))`)
-  )
-  expect runs.map(run => (run.round_trips(), run.effects.last()?.values[1].literal()))
-    == [(0, `"****"`), (1, `"***"`), (1, `"***"`)]
 }
 
 test "a request only goes to the origin if it has something to do there" {
@@ -288,14 +186,6 @@ test "leeway for calculations changes no request's round trips" {
   timetable = Timetable.new(steps)
   expect trips_by(plan_with(steps, placement.place(timetable.with_leeway())), source)
     == trips_by(plan_with(steps, placement.place(timetable)), source)
-}
-
-fn times_body_is_sent(body: Str) -> List<Int> {
-  runs_of(program_with(body)).map(run => {
-    run.deliveries.sum(
-      delivery => delivery.message.values.count(((_, value)) => value == :text("b"))
-    )
-  })
 }
 
 test "a value is sent once, and not at all where it's known not to be needed" {
@@ -613,25 +503,4 @@ test "a loop logs each of its items in order, up to a break, or else none of the
   expect logged
     == items.first_items(if count > limit { 0 } else { stop + 1 }).map(id => Value.text(id))
   expect effects.last()?.values[0] == :int(if count > limit { 500 } else { 200 })
-}
-
-test "the edge gets the same messages however long a central-only list is" {
-  program = `
-    central store keys: list { "k": ITEMS }
-    origin store pages: text origin action audit(text) edge action log(text)
-    handler(key: text) {
-      log("before")
-      for known in keys["k"] max 3 { audit(pages[known]) if known == key { break } } else { audit(key) }
-      log("after")
-      respond 200, pages[key]
-    }
-    request(key: "b")
-    `
-  items = each("nil", `["a"]`, `["b", "c"]`, `["a", nil, "c"]`, `["a", "b", "c", "d"]`)
-  [one, other] = [items, "[]"].map(list => {
-    runs_of(program.replace("ITEMS", list))[0].deliveries
-      .map(delivery => (delivery.message, delivery.size))
-  }) else panic("there are two")
-
-  expect one == other
 }

@@ -1,19 +1,25 @@
 // These tests run the real main on a simulated machine.
 import server/scenarios { CommandResult, run_command, start_command, write_file }
 import ./runs { trips_of }
+import ./samples { article, cart_example, login, upload }
 
-const article: Str = embed "../examples/article.handler"
-const cart_example: Str = embed "../examples/cart.handler"
-const login: Str = embed "../examples/login.handler"
-const upload: Str = embed "../examples/upload.handler"
-
-fn with_tool(scene: fn()) {
+pub fn with_tool(scene: fn()) {
   scenarios.run(
     main,
     autostart: false,
     files: [("article", article), ("login", login), ("upload", upload)],
     scene,
   )
+}
+
+pub fn expect_report(handler: Str, printed: Str, options: Str = "") {
+  expect run_command("- --only requests {options}".trim(), input: handler) == CommandResult {
+    stdout: "{printed}\n\nEach had the same response and effects as the unsplit handler.\n",
+  }
+}
+
+pub fn expect_mistake(handler: Str, message: Str) {
+  expect run_command("-", input: handler) == CommandResult { exit_code: 1, stderr: "-:{message}\n" }
 }
 
 test "the command prints both halves, and then the requests" with scenarios {
@@ -109,12 +115,6 @@ test "a reader that goes away ends the tool with 141" with scenarios {
 }
 
 // ## Requests that need nothing from the origin
-
-fn expect_report(handler: Str, printed: Str, options: Str = "") {
-  expect run_command("- --only requests {options}".trim(), input: handler) == CommandResult {
-    stdout: "{printed}\n\nEach had the same response and effects as the unsplit handler.\n",
-  }
-}
 
 const health = `
   handler(path: text ~20) {
@@ -491,10 +491,6 @@ test "a loop's reads share a round trip, and its limit costs no bytes" {
   expect outcomes(saving, limit, `request(user: "ann")`) == [(`200 "total: 105"`, 1)]
 }
 
-fn expect_mistake(handler: Str, message: Str) {
-  expect run_command("-", input: handler) == CommandResult { exit_code: 1, stderr: "-:{message}\n" }
-}
-
 test "nested loops whose limits multiply to over 200 are refused" with scenarios {
   handler = `
     edge action log(text)
@@ -508,25 +504,6 @@ test "nested loops whose limits multiply to over 200 are refused" with scenarios
     `
   with_tool(() => {
     expect_mistake(handler, "5:5: the limits of nested loops can multiply to at most 200")
-  })
-}
-
-test "the edge can't count a central-only list's items" with scenarios {
-  handler = `
-    central store keys: list { "api": ["new key", "old key"] }
-    origin action alert(text)
-    edge action log(text)
-
-    handler() {
-      for known in keys["api"] max 4 { log("one more") } else { alert("too many keys") }
-      respond 200, "ok"
-    }
-    `
-  with_tool(() => {
-    expect_mistake(
-      handler,
-      "6:36: this runs at the edge, so it can't depend on a central-only value",
-    )
   })
 }
 
@@ -621,27 +598,6 @@ test "a request is checked against a list of central-only keys in one round trip
   expect outcomes(keys, each(4, 200), requests) == [(`200 "private"`, 1), (`403 "no"`, 1)]
 }
 
-test "the edge can't see which pass had a central-only break" with scenarios {
-  handler = `
-    central store pins: text { "ann": "1234" }
-    edge action log(text)
-
-    handler(guesses: list) {
-      for guess in guesses max 3 {
-        log(guess)
-        if pins["ann"] == guess { break }
-      }
-      respond 200, "ok"
-    }
-    `
-  with_tool(() => {
-    expect_mistake(
-      handler,
-      "6:5: this runs at the edge, so it can't depend on a central-only value",
-    )
-  })
-}
-
 test "the example's three loops take one trip, where a single loop takes one for each miss" {
   expect trips_of(cart_example) == [0, 1, 0]
 
@@ -656,186 +612,6 @@ test "the example's three loops take one trip, where a single loop takes one for
     respond
     `
   expect trips_of(start + single + (rest.cut_text("respond").1 else "")) == [0, 2, 0]
-}
-
-// ## Masks
-
-test "a mask counts characters as length does, and takes no round trip" with scenarios {
-  handler = `
-    edge action log(text)
-
-    handler(number: text ~20) {
-      log(mask(number))
-      respond 200, "length " ++ (length(mask(number)) ?? 0)
-    }
-
-    request(number: "4242424242424242")
-    request(number: "12345")
-    request(number: "555-0142")
-    request(number: "4000 0566 55 56")
-    request(number: "Zoë Müller-Süß")
-    request()
-    `
-  printed = `
-    request 1 (number: "4242424242424242")
-      log("************4242")
-      respond 200, "length 16"
-
-    request 2 (number: "12345")
-      log("*2345")
-      respond 200, "length 5"
-
-    request 3 (number: "555-0142")
-      log("****0142")
-      respond 200, "length 8"
-
-    request 4 (number: "4000 0566 55 56")
-      log("***********5 56")
-      respond 200, "length 15"
-
-    request 5 (number: "Zoë Müller-Süß")
-      log("**********-Süß")
-      respond 200, "length 14"
-
-    request 6 (number: nil)
-      log(nil)
-      respond 200, "length 0"
-
-    request  round trips  bytes to origin  bytes to edge  response
-    1                  0                0              0  200 "length 16"
-    2                  0                0              0  200 "length 5"
-    3                  0                0              0  200 "length 8"
-    4                  0                0              0  200 "length 15"
-    5                  0                0              0  200 "length 14"
-    6                  0                0              0  200 "length 0"
-    total              0                0              0
-    `
-  with_tool(() => expect_report(handler, printed, options: "--trace"))
-}
-
-test "a variable or an action can be called mask too" with scenarios {
-  handler = `
-    edge store phones: text ~12 { "ann": "555-0142", "bob": "020 7946 0958" }
-    edge action mask(text)
-
-    handler(users: text ~40) {
-      var shown = []
-      for user in split(users, ",") max 5 {
-        let mask = mask(phones[user]) ?? "none"
-        mask(mask)
-        shown = append(shown, mask)
-      }
-      respond 200, join(shown, ", ")
-    }
-
-    request(users: "bob,cy,ann")
-    `
-  printed = `
-    request 1 (users: "bob,cy,ann")
-      phones["bob"]
-      mask("*********0958")
-      phones["cy"]
-      mask("none")
-      phones["ann"]
-      mask("****0142")
-      respond 200, "*********0958, none, ****0142"
-
-    request  round trips  bytes to origin  bytes to edge  response
-    1                  0                0              0  200 "*********0958, none, ****0142"
-    total              0                0              0
-    `
-  with_tool(() => expect_report(handler, printed, options: "--trace"))
-}
-
-// A handler that responds with this expression, which starts at 4:16.
-fn card_page(body: Str) -> Text {
-  `
-    central store cards: text ~16 { "ann": "4242424242424242" }
-
-    handler(user: text ~20) {
-      respond 200, BODY
-    }
-    `.replace("BODY", body)
-}
-
-test "a mask takes one text, and is central-only if that is" with scenarios {
-  with_tool(() => {
-    expect_mistake(card_page("mask(4242424242)"), "4:21: expected text, but this is int")
-    expect_mistake(card_page("mask(user, 4)"), "4:16: expected 1 argument, but this has 2")
-    expect_mistake(
-      card_page("mask(cards[user])"),
-      "4:3: this runs at the edge, so it can't depend on a central-only value",
-    )
-  })
-}
-
-test "the edge gets the released mask of a card's number in one round trip" with scenarios {
-  handler = `
-    central store cards: text ~16 { "ann": "4242424242424242", "bob": "378282246310005" }
-
-    handler(user: text ~20) {
-      if user == nil { respond 401, "sign in" }
-      let shown = release(mask(cards[user]))
-      respond 200, "we'll charge " ++ (shown ?? "no card")
-    }
-
-    request(user: "ann")
-    request(user: "bob")
-    request(user: "cy")
-    request()
-    `
-  printed = `
-    request  round trips  bytes to origin  bytes to edge  response
-    1                  1               18             25  200 "we'll charge ************4242"
-    2                  1               18             24  200 "we'll charge ***********0005"
-    3                  1               17              8  200 "we'll charge no card"
-    4                  0                0              0  401 "sign in"
-    total              3               53             57
-    `
-  with_tool(() => expect_report(handler, printed))
-}
-
-test "the mistake that lists what can be released names mask" with scenarios {
-  with_tool(() => {
-    expect_mistake(
-      card_page("release(first(cards[user], 6))"),
-      "4:16: only a comparison, a `hash`, a `sign` or a `mask` can be released",
-    )
-  })
-}
-
-const pins = `
-  central store mask: text ~4 { "ann": "7391" }
-  central action check(text)
-
-  handler(user: text ~20) {
-    let pin = mask[user]
-    check(mask(pin))
-    let shown = release(mask(pin))
-    respond 200, shown
-  }
-
-  request(user: "ann")
-  `
-
-test "a PIN's released mask is all stars, though the origin's own is the PIN" with scenarios {
-  printed = `
-    request 1 (user: "ann")
-      == edge to origin, 12 bytes: user = "ann"
-      mask["ann"]
-      check("7391")
-      == origin to edge, 13 bytes: shown = "****"
-      respond 200, "****"
-
-    request  round trips  bytes to origin  bytes to edge  response
-    1                  1               12             13  200 "****"
-    total              1               12             13
-    `
-  with_tool(() => {
-    expect_report(pins, printed, options: "--trace")
-    origin = run_command("- --only origin", input: pins).stdout
-    expect origin.contains("check(mask(pin))") and origin.contains("shown = release(mask(pin))")
-  })
 }
 
 // ## Sizes

@@ -3,6 +3,7 @@ import ./compiler
 import ./effects { Stores }
 import ./interpreter
 import ./machine { Run }
+import ./need_model { needs_origin }
 import ./parser
 import ./plan { Plan, Split }
 import ./samples { program_with }
@@ -42,4 +43,29 @@ pub fn trips_by(plan: Plan, source: Source) -> List<Int> {
   split = Split.of(plan, source) else panic("the plan is sound")
   stores = Stores.of(source)
   source.requests.map(request => checked_run(source, split, request, stores).round_trips())
+}
+
+// Returns the number of requests that don't need the origin, by the handler's text.
+pub fn expect_no_needless_trip(program: Str) -> Int {
+  source = parser.parse(program)
+  var stores = Stores.of(source), unneeded = 0
+  for at, run in runs_of(program) {
+    if not needs_origin(source, source.requests[at], stores) {
+      expect (program, run.deliveries) == (program, [])
+      unneeded += 1
+    }
+
+    stores.commit(run.effects)
+  }
+
+  unneeded
+}
+
+// How often each request of `page_trips` has its body in a message.
+pub fn times_body_is_sent(body: Str) -> List<Int> {
+  runs_of(program_with(body)).map(run => {
+    run.deliveries.sum(
+      delivery => delivery.message.values.count(((_, value)) => value == :text("b"))
+    )
+  })
 }

@@ -6,6 +6,11 @@ import ./parser
 import ./steps { Step }
 import ./templates { Filler }
 
+pub const article: Str = embed "../examples/article.handler"
+pub const cart_example: Str = embed "../examples/cart.handler"
+pub const login: Str = embed "../examples/login.handler"
+pub const upload: Str = embed "../examples/upload.handler"
+
 const declarations = `
   edge store cache: text ~5kb { "/hot": "cached" }
   origin store pages: text ~5kb { "/hot": "stored", "/cold": "stored" }
