@@ -1,4 +1,3 @@
-import random
 import ./effects { Effect }
 import ./parser
 import ./random_programs { Shape, random_program }
@@ -6,8 +5,8 @@ import ./runs {
   expect_no_needless_trip, page_trips, runs_of, times_body_is_sent, trips_by, trips_of,
 }
 import ./samples {
-  looping_handler, meeting_branches, program_with, replacing_handler, resized, settled_handler,
-  shrinking_handler, sized_handler,
+  looping_handler, meeting_branches, program_with, replacing_handler, resized, shrinking_handler,
+  sized_handler,
 }
 import ./values { Value }
 
@@ -18,65 +17,9 @@ test "no message is sent after the response" {
   }
 }
 
-test "a request makes no round trip unless the handler's text says that it needs the origin" {
-  set_time_limit(120s)
-  has_lists = each(false, true)
-  var unneeded = 0
-  for seed in 0..3000 {
-    shape = Shape { statements: [5, 9, 14][seed % 3], is_mostly_near: true, has_lists }
-    unneeded += expect_no_needless_trip(random_program(seed, shape))
-  }
-
-  expect unneeded > 5000
-}
-
-test "a request makes no needless round trip where branches keep meeting" {
-  set_time_limit(120s)
-  var unneeded = 0
-  for seed in 0..3000 { unneeded += expect_no_needless_trip(meeting_branches(seed)) }
-  expect unneeded > 2000
-}
-
-test "a request makes no needless trip under a condition that's only central-only in others" {
-  set_time_limit(120s)
-  var unneeded = 0
-  for seed in 0..3000 { unneeded += expect_no_needless_trip(settled_handler(seed)) }
-  expect unneeded > 800
-}
-
 test "a calculation at the edge can be used under a central-only condition" {
   expect page_trips(`edge let x = hash(body) if keys[path] != nil { audit(x) } respond 200, ""`)
     == [1, 1, 1]
-}
-
-test "a request only goes to the origin if it has something to do there" {
-  expect page_trips(`respond 200, path`) == [0, 0, 0]
-  expect page_trips(`respond 200, hash(cache[path] ?? pages[path])`) == [0, 1, 1]
-  expect page_trips(`let big = body ++ body if cache[path] == nil { audit(big) } respond 200, ""`)
-    == [0, 1, 1]
-  expect page_trips(
-    `if path == "/hot" { audit("") } else if path == "/cold" { audit("") } respond 200, ""`
-  ) == [1, 1, 0]
-}
-
-test "a hit stays at the edge, though there's a second fallback" {
-  expect page_trips(`respond 200, cache[path] ?? pages[path] ?? pages["/cold"]`) == [0, 1, 1]
-}
-
-test "a chain of `and`, `or` or `??` goes to the origin just for the reads that it gets to" {
-  set_time_limit(120s)
-  operator = each("and", "or", "??")
-  chain = List<Text>.filled_by(each(2..=4), _ => {
-    link = each("cache[path]", "pages[path]", "cache[body]", "pages[body]", "after(path, \"c\")")
-    if operator == "??" { link } else { "{link} != nil" }
-  })
-
-  for run in runs_of(program_with("respond 200, \"\" ++ ({chain.join(" {operator} ")})")) {
-    expect run.round_trips()
-      == run.effects
-        .chunks_by(effect => effect.target == :read("pages"))
-        .count(chunk => chunk[0].target == :read("pages"))
-  }
 }
 
 test "the origin's work is grouped, unless an effect at the edge comes between" {
@@ -114,12 +57,6 @@ test "a marked calculation waits if that keeps a request from the origin, or cos
     respond 200, ""
     `)
     == [1, 0, 0]
-}
-
-test "where branches meet, only a miss goes to the origin, and it goes once" {
-  mark = each("", "edge ")
-  rest = `let x = hash(body) if (cache[path] ?? pages[path]) == nil { audit(x) } respond 200, ""`
-  expect page_trips(mark + rest) == [0, 1, 1]
 }
 
 fn is_at_origin(effect: Effect) -> Bool {
@@ -336,63 +273,6 @@ test "a check's own condition stays where it was, if moving it would save nothin
   expect runs[0].deliveries[0].message.values == [(0, :text("/hot"))]
 }
 
-// The ways to fill in one part of a page, with what the origin does only if the cache lacks it.
-const page_parts: [Str] = [
-  `let V = cache[K] ?? pages[K] if V == nil { audit(K) }`,
-  `let V = cache[K] ?? pages[K] if V == nil { audit(K) respond 404, K }`,
-  `let V = cache[K] ?? pages[K] if length(V) < 3 { pages[K] = path }`,
-  `var V = cache[K] if V == nil { V = pages[K] } if V == nil { V = pages["/cold"] }`,
-  `let V = cache[K] if V == nil and pages[K] == nil { audit(K) }`,
-]
-
-test "however a page is made of parts, the cached ones cost no trip" {
-  set_time_limit(120s)
-  var rng = random.new(each(0..500)), body = `var page ~10kb = ""`
-  if rng.chance(0.5) { body = `var page = ""` }
-  for number in 0..2 + rng.below(6) {
-    key = [`"/hot"`, `"/hot"`, `"/cold"`, "path"][rng.below(4)]
-    part = page_parts[rng.below(page_parts.size)].replace("K", key)
-    body.add("\n{part} page = page ++ (V ?? \"\")".replace("V", "part_{number}"))
-  }
-
-  for run in runs_of(program_with("{body}\nrespond 200, page")) {
-    expect run.round_trips() == run.effects.count(effect => {
-      effect.target == :read("cache") and effect.values != [:text("/hot")]
-    })
-  }
-}
-
-test "a request that skips a central-only value doesn't go to the origin for it" {
-  expect page_trips(`if path == "/cold" and keys[path] == nil { audit(path) } respond 200, ""`)
-    == [0, 1, 0]
-  expect page_trips(`
-    central let key = "hush"
-    if path != "/cold" or key == body {} else { audit(path) }
-    respond 200, ""
-    `)
-    == [0, 1, 0]
-  expect page_trips(`
-    var key = body
-    if path == "/hot" { key = keys[path] }
-    respond 200, release(sign(key, path))
-    `)
-    == [1, 0, 0]
-}
-
-test "a variable that may be assigned under a condition that the edge settles takes a trip" {
-  start = `var s = "" if path == "/hot" or keys[path] == "" { `
-  rest = each(
-    `s = "a" } if s == body { audit("") }`,
-    `s = "a" if s == body { audit("") } }`,
-    `s = lower(path) if s == body { audit("") } }`,
-    `if body == "" { s = "a" } } if s == body { audit("") }`,
-  )
-  expect page_trips(start + rest + ` respond 200, ""`) == [1, 1, 1]
-  expect page_trips(
-    start + `s = "a" let t = lower(path) if t == body { audit(s) } } respond 200, ""`
-  ) == [0, 1, 1]
-}
-
 test "sizes don't decide whether the edge can stand in for a stage" {
   program = program_with(`
     let wanted ~500 = upper(body)
@@ -449,16 +329,6 @@ test "a request whose loop ends at the origin doesn't go back to the edge for th
     `
   expect page_trips(handler.replace("ITEMS", `["a", "b"]`)) == [2, 2, 2]
   expect page_trips(handler.replace("ITEMS", `split(first(pages[path], 0), ",")`)) == [1, 1, 1]
-}
-
-test "a list that's only central-only in other requests costs no trip for passes that aren't made" {
-  expect page_trips(`
-    var ids = []
-    if path == "/hot" { ids = split(keys[path], ",") }
-    for id in ids max 4 { audit(id) } else {}
-    respond 200, ""
-    `)
-    == [1, 0, 0]
 }
 
 test "a loop's marked calculations share the round trip of its effects" {

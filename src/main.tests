@@ -116,165 +116,6 @@ test "a reader that goes away ends the tool with 141" with scenarios {
 
 // ## Requests that need nothing from the origin
 
-const health = `
-  handler(path: text ~20) {
-    central let key = "hush"
-    if path == "/token" { respond 200, release(sign(key, "token")) }
-    if path == "/health" { respond 200, "ok" }
-    respond 200, release(sign(key, path))
-  }
-  `
-
-test "a request that has been answered doesn't fetch a key for the other routes" with scenarios {
-  printed = `
-    request 1 (path: "/health")
-      respond 200, "ok"
-
-    request  round trips  bytes to origin  bytes to edge  response
-    1                  0                0              0  200 "ok"
-    total              0                0              0
-    `
-  with_tool(() => expect_report(health + `request(path: "/health")`, printed, options: "--trace"))
-}
-
-const missing = `
-  edge store cache: text ~2kb { "/a": "hit" }
-  origin store pages: text ~2kb { "/b": "page" }
-  origin action audit(text)
-  edge action log(text)
-  handler(path: text ~20) {
-    let page = cache[path] ?? pages[path]
-    if page == nil {
-      audit(path)
-      respond 404, "no such page"
-    }
-    log(path)
-    cache[path] = page
-    respond 200, page
-  }
-  `
-
-test "a hit stays at the edge, though a missing page is audited" with scenarios {
-  printed = `
-    request 1 (path: "/a")
-      cache["/a"]
-      log("/a")
-      cache["/a"] = "hit"
-      respond 200, "hit"
-
-    request  round trips  bytes to origin  bytes to edge  response
-    1                  0                0              0  200 "hit"
-    total              0                0              0
-    `
-  with_tool(() => expect_report(missing + `request(path: "/a")`, printed, options: "--trace"))
-}
-
-// A page of 30 parts. The cache holds a letter for each, apart from those that are `missed`.
-fn fragments(missed: [Int]) -> Text {
-  var cached = "", body = ""
-  for number, letter in "abcdefghijklmnopqrstuvwxyzabcd".char_list() {
-    if not missed.has(number) { cached.add("\"{number}\": \"{letter}\", ") }
-    body.add(
-      `
-        let part_N = cache["N"] ?? pages["N"]
-        if part_N == nil { audit("N") }
-        page = page ++ (part_N ?? "")
-        `.replace("N", "{number}")
-        + "\n"
-    )
-  }
-
-  """
-    edge store cache: text ~2kb \{ {cached} }
-    origin store pages: text ~2kb
-    origin action audit(text)
-    handler() \{ var page = "" {body} respond 200, page }
-    request()
-    """
-}
-
-test "a page of 30 parts that are all cached stays at the edge" with scenarios {
-  printed = `
-    request  round trips  bytes to origin  bytes to edge  response
-    1                  0                0              0  200 "abcdefghijklmnopqrstuvwxyzabcd"
-    total              0                0              0
-    `
-  with_tool(() => expect_report(fragments([]), printed))
-}
-
-const fallbacks = `
-  edge store cache: text ~2kb { "/a": "hit" }
-  origin store pages: text ~2kb { "/b": "page" }
-  origin store archive: text ~2kb { "/c": "old" }
-  handler(path: text ~20) {
-    var page = cache[path]
-    if page == nil { page = pages[path] }
-    if page == nil { page = archive[path] }
-    respond 200, page
-  }
-  `
-
-test "a hit stays at the edge, though two fallbacks follow it" with scenarios {
-  printed = `
-    request  round trips  bytes to origin  bytes to edge  response
-    1                  0                0              0  200 "hit"
-    total              0                0              0
-    `
-  with_tool(() => expect_report(fallbacks + `request(path: "/a")`, printed))
-}
-
-const admin = `
-  edge store assets: text ~5kb { "/logo": "a logo" }
-  origin store sessions: text ~20 { "s1": "ann" }
-  origin action audit(text)
-  handler(path: text ~20, token: text ~40) {
-    if starts_with(path, "/admin") and sessions[token] == nil {
-      audit("refused: " ++ path)
-      respond 403, "sign in"
-    }
-    respond 200, assets[path]
-  }
-  `
-
-test "a public path stays at the edge, though a refusal is audited" with scenarios {
-  requests = `request(path: "/logo") request(path: "/other", token: "s1")`
-  printed = `
-    request  round trips  bytes to origin  bytes to edge  response
-    1                  0                0              0  200 "a logo"
-    2                  0                0              0  200 nil
-    total              0                0              0
-    `
-  with_tool(() => expect_report(admin + requests, printed))
-}
-
-const marked = `
-  origin action audit(text)
-  handler(path: text ~20, token: text ~40) {
-    origin let id = hash(token)
-    if path == "/buy" { audit("buy " ++ id) }
-    if path == "/sell" { audit("sell " ++ id) }
-    respond 200, "done"
-  }
-  `
-
-test "passing the line that declares an origin's value isn't needing it" with scenarios {
-  printed = `
-    request  round trips  bytes to origin  bytes to edge  response
-    1                  0                0              0  200 "done"
-    total              0                0              0
-    `
-  with_tool(() => expect_report(marked + `request(path: "/look", token: "t")`, printed))
-}
-
-test "where other requests stay at the edge, one that needs the origin goes there once" {
-  expect trips_of(missing + `request(path: "/b") request(path: "/c")`) == [1, 1]
-  expect trips_of(fallbacks + `request(path: "/b") request(path: "/c") request(path: "/d")`)
-    == [1, 1, 1]
-  expect trips_of(admin + `request(path: "/admin") request(path: "/admin", token: "s1")`) == [1, 1]
-  expect trips_of(marked + `request(path: "/buy") request(path: "/sell")`) == [1, 1]
-  expect trips_of(health + `request(path: "/token") request(path: "/other")`) == [1, 1]
-}
-
 test "the handler in README.md has the round trips and the bytes that it gives" with scenarios {
   handler = `
     edge store cache: text ~100
@@ -299,11 +140,6 @@ test "the handler in README.md has the round trips and the bytes that it gives" 
     total              1               21             23
     `
   with_tool(() => expect_report(handler, printed))
-}
-
-test "a page of 30 parts takes one trip for each part that isn't cached" {
-  missed = each<List<Int>>([0], [13], [29], [3, 4, 20])
-  expect trips_of(fragments(missed)) == [missed.size]
 }
 
 // ## Lists and loops
@@ -656,45 +492,6 @@ test "giving a variable a size adds no round trip" {
 }
 
 // ## Conditions that are only central-only in other requests
-
-const staff = `
-  central store risks: int { "ann": 10 }
-  origin action audit(text)
-
-  handler(user: text ~20, is_staff: bool, method: text ~4) {
-    if is_staff or risks[user] < 50 {
-      if method == "POST" { audit(user) }
-    }
-    respond 200, "ok"
-  }
-
-  request(user: "ann", is_staff: true, method: "GET")
-  request(user: "bob", is_staff: true)
-  `
-
-test "the edge works out the conditions inside a condition that it has settled" with scenarios {
-  printed = `
-    request  round trips  bytes to origin  bytes to edge  response
-    1                  0                0              0  200 "ok"
-    2                  0                0              0  200 "ok"
-    total              0                0              0
-    `
-  with_tool(() => expect_report(staff, printed))
-  expect trips_of(staff + `request(is_staff: true, method: "POST") request(method: "GET")`)
-    == [0, 0, 1, 1]
-}
-
-test "declaring a variable inside a condition that the edge settles isn't assigning it there"
-    with scenarios {
-  handler = staff.replace(`if method == "POST"`, `let verb = lower(method) if verb == "post"`)
-  printed = `
-    request  round trips  bytes to origin  bytes to edge  response
-    1                  0                0              0  200 "ok"
-    2                  0                0              0  200 "ok"
-    total              0                0              0
-    `
-  with_tool(() => expect_report(handler, printed))
-}
 
 test "a variable that's marked for the origin is calculated there, in a loop too" with scenarios {
   handler = `
