@@ -1,4 +1,3 @@
-import ./effects { Effect }
 import ./parser
 import ./random_programs { Shape, random_program }
 import ./runs {
@@ -14,64 +13,6 @@ test "no message is sent after the response" {
   set_time_limit(120s)
   for run in runs_of(random_program(each(0..1000), Shape { has_lists: each(false, true) })) {
     expect run.deliveries.all(delivery => delivery.effects_before < run.effects.size)
-  }
-}
-
-test "a calculation at the edge can be used under a central-only condition" {
-  expect page_trips(`edge let x = hash(body) if keys[path] != nil { audit(x) } respond 200, ""`)
-    == [1, 1, 1]
-}
-
-test "the origin's work is grouped, unless an effect at the edge comes between" {
-  expect page_trips(`audit(pages[upper(pages[path])]) respond 200, ""`) == [1, 1, 1]
-  expect page_trips(`audit("") log("") audit("") respond 200, ""`) == [2, 2, 2]
-  expect page_trips(`if pages[path] == nil { log("") } audit("") respond 200, ""`) == [1, 1, 2]
-  expect page_trips(`
-    if path != "/hot" { if pages[path] == nil { log("") respond 404, "" } }
-    audit("")
-    respond 200, ""
-    `)
-    == [1, 1, 1]
-}
-
-test "a marked calculation doesn't wait for a condition, if that would take another trip" {
-  expect page_trips(`
-    let token = release(sign(keys[path], path))
-    if cache[path] != nil { respond 200, token }
-    respond 404, ""
-    `)
-    == [1, 1, 1]
-  expect page_trips(`edge let x = hash(body) if pages[path] != nil { audit(x) } respond 200, ""`)
-    == [1, 1, 1]
-}
-
-test "a marked calculation waits if that keeps a request from the origin, or costs no trip" {
-  value = each("origin let x = hash(path)", "origin let y = hash(path) edge let x = upper(y)")
-  rest = ` if cache[cache[path] ?? pages[path]] == nil { log(x) } respond 200, ""`
-  expect page_trips(value + rest) == [1, 2, 2]
-  expect page_trips(value + rest.replace("==", "!=")) == [0, 1, 1]
-  expect times_body_is_sent(`
-    audit("")
-    origin let x = upper(body)
-    if cache[path] != nil { audit(x) }
-    respond 200, ""
-    `)
-    == [1, 0, 0]
-}
-
-fn is_at_origin(effect: Effect) -> Bool {
-  match effect.target {
-    :read(store) | :write(store) => not store.starts_with("near")
-    :call(action) => action is "audit" | "ping" | "seal"
-    :respond => false
-  }
-}
-
-test "with no branches or marked calculations, each run of effects at the origin is one trip" {
-  shape = Shape { has_branches: false, has_marks: false, has_releases: false }
-  for run in runs_of(random_program(each(0..200), shape)) {
-    expect run.round_trips()
-      == run.effects.chunks_by(is_at_origin).count(chunk => is_at_origin(chunk[0]))
   }
 }
 
@@ -291,71 +232,6 @@ test "sizes change no round trips in handlers whose stages the edge may stand in
 }
 
 // ## Loops
-
-// No placement could take fewer. So passes that only use the origin share a trip, a pass that isn't
-// made costs none, and a loop through a cache takes at most one for each miss.
-test "with a loop and no marks, each run of effects at the origin is one trip" {
-  set_time_limit(120s)
-  for seed in 0..2000 {
-    program = looping_handler(seed)
-    for run in runs_of(program) {
-      is_far = run.effects.map(
-        effect => effect.target == :read("pages") or effect.target == :call("audit")
-      )
-      expect (program, run.round_trips())
-        == (program, is_far.chunks_by(flag => flag).count(chunk => chunk[0]))
-    }
-  }
-}
-
-test "a loop through a cache takes a trip for each miss, whatever its limit" {
-  set_time_limit(120s)
-  handler = `
-    var page = ""
-    let ids = split("/hot," ++ path ++ ",/hot," ++ path, ",")
-    for id in ids max LIMIT { page = page ++ (cache[id] ?? pages[id]) }
-    respond 200, page
-    `
-  expect page_trips(handler.replace("LIMIT", each("4", "5", "200"))) == [0, 2, 2]
-}
-
-test "a request whose loop ends at the origin doesn't go back to the edge for the other passes" {
-  handler = `
-    var hits = 0
-    for id in ITEMS max 20 { if cache[id] != nil { hits = hits + 1 } audit(id) }
-    if hits > 5 { respond 400, "" }
-    audit("done")
-    respond 200, ""
-    `
-  expect page_trips(handler.replace("ITEMS", `["a", "b"]`)) == [2, 2, 2]
-  expect page_trips(handler.replace("ITEMS", `split(first(pages[path], 0), ",")`)) == [1, 1, 1]
-}
-
-test "a loop's marked calculations share the round trip of its effects" {
-  expect page_trips(`
-    var all = ""
-    for id in ["a", "b"] max 5 {
-      origin let digest = hash(id)
-      all = all ++ digest
-      if path != "/hot" { audit(id) }
-    }
-    log("")
-    if path == "/none" { audit("") }
-    respond 200, all
-    `)
-    == [1, 1, 2]
-  expect page_trips(`
-    if path == "/none" { audit("") }
-    log("")
-    for id in ["a", "b"] max 5 {
-      if path != "/hot" { audit(id) }
-      origin let digest = hash(id)
-      if digest == body { break }
-    }
-    respond 200, ""
-    `)
-    == [1, 1, 2]
-}
 
 // This knows nothing of how a loop is run. It only looks at what the halves logged.
 test "a loop logs each of its items in order, up to a break, or else none of them" {

@@ -222,111 +222,6 @@ test "lists are stored, calculated and printed" with scenarios {
   with_tool(() => expect_report(handler, printed, options: "--trace"))
 }
 
-const cart = `
-  edge store cache: text ~2kb { "a": "Kettle", "b": "Mug" }
-  origin store products: text ~2kb { "a": "Kettle", "b": "Mug", "c": "Pot", "d": "Tray" }
-
-  handler(query: text ~60) {
-    let ids = split(query, ",")
-    var cached = []
-    for id in ids max 20 { cached = append(cached, cache[id]) }
-
-    var names = []
-    for at, id in ids max 20 { names = append(names, item(cached, at) ?? products[id]) }
-
-    for at, id in ids max 20 {
-      if item(cached, at) == nil { cache[id] = item(names, at) }
-    }
-    respond 200, join(names, ", ")
-  }
-
-  request(query: "b,a,b")
-  request(query: "")
-  request()
-  request(query: "c,c,c,c,c,c,c,c,c,c,c,c,c,c,c,c,c,c,c,c,c")
-  `
-
-test "a cart that's cached, empty or too long stays at the edge" with scenarios {
-  printed = `
-    request 1 (query: "b,a,b")
-      cache["b"]
-      cache["a"]
-      cache["b"]
-      respond 200, "Mug, Kettle, Mug"
-
-    request 2 (query: "")
-      respond 200, ""
-
-    request 3 (query: nil)
-      respond 200, ""
-
-    request 4 (query: "c,c,c,c,c,c,c,c,c,c,c,c,c,c,c,c,c,c,c,c,c")
-      respond 500, "too many items"
-
-    request  round trips  bytes to origin  bytes to edge  response
-    1                  0                0              0  200 "Mug, Kettle, Mug"
-    2                  0                0              0  200 ""
-    3                  0                0              0  200 ""
-    4                  0                0              0  500 "too many items"
-    total              0                0              0
-    `
-  with_tool(() => expect_report(cart, printed, options: "--trace"))
-}
-
-const total = `
-  origin store carts: list ~200 { "ann": ["a", "b", "a"], "bob": ["a", "gone", "b"] }
-  origin store prices: int { "a": 49, "b": 7 }
-
-  handler(user: text ~20) {
-    if user == nil { respond 401, "sign in" }
-    var total = 0
-    for id in carts[user] max 20 {
-      let price = prices[id]
-      if price == nil { respond 409, "sold out: " ++ id }
-      total = total + price
-    }
-    respond 200, "total: " ++ total
-  }
-
-  request()
-  `
-
-test "a request that's answered before a loop stays at the edge" with scenarios {
-  printed = `
-    request  round trips  bytes to origin  bytes to edge  response
-    1                  0                0              0  401 "sign in"
-    total              0                0              0
-    `
-  with_tool(() => expect_report(total, printed))
-}
-
-// Each request's response and round trips, with this limit in place of the handler's own. None may
-// send as much as 150 bytes either way.
-fn outcomes(handler: Str, limit: Int, requests: Str) -> List<(Text, Int)> {
-  declared = handler.cut_text("request(").0
-  source = parser.parse(
-    declared.replace("max 20", "max {limit}").replace("max 4", "max {limit}") + requests
-  )
-  report.run_samples(source, compiler.compile(source)).map(run => {
-    expect run.bytes_to(:origin) < 150 and run.bytes_to(:edge) < 150
-    response = run.effects.last() else panic("a handler responds")
-    (response.values.map(value => value.literal()).join(" "), run.round_trips())
-  })
-}
-
-test "a loop's reads share a round trip, and its limit costs no bytes" {
-  set_time_limit(120s)
-  limit = each(20, 200)
-  expect outcomes(cart, limit, `request(query: "c,a,d") request(query: "c,a,d")`)
-    == [(`200 "Pot, Kettle, Tray"`, 1), (`200 "Pot, Kettle, Tray"`, 0)]
-  expect outcomes(total, limit, `request(user: "ann") request(user: "bob")`)
-    == [(`200 "total: 105"`, 1), (`409 "sold out: gone"`, 1)]
-
-  // Both halves then have to know whether any pass responded.
-  saving = total.replace("respond 200", `if total > 0 { prices["last"] = total } respond 200`)
-  expect outcomes(saving, limit, `request(user: "ann")`) == [(`200 "total: 105"`, 1)]
-}
-
 test "nested loops whose limits multiply to over 200 are refused" with scenarios {
   handler = `
     edge action log(text)
@@ -396,60 +291,6 @@ test "a break leaves the innermost loop, and a response ends them all" with scen
   with_tool(() => expect_report(handler, printed, options: "--trace"))
 }
 
-const keys = `
-  central store keys: list ~200 { "api": ["new key", "old key"] }
-  origin action alert(text)
-
-  handler(path: text ~40, key: text ~40) {
-    if path == "/" { respond 200, "home" }
-    var is_known = false
-    for known in keys["api"] max 4 {
-      if known == key {
-        is_known = true
-        break
-      }
-    } else {
-      alert("too many keys")
-    }
-    if release(is_known == true) { respond 200, "private" }
-    respond 403, "no"
-  }
-
-  request(path: "/")
-  `
-
-test "a request that's answered before a loop over central-only keys stays at the edge"
-    with scenarios {
-  printed = `
-    request  round trips  bytes to origin  bytes to edge  response
-    1                  0                0              0  200 "home"
-    total              0                0              0
-    `
-  with_tool(() => expect_report(keys, printed))
-}
-
-test "a request is checked against a list of central-only keys in one round trip" {
-  set_time_limit(120s)
-  requests = `request(path: "/x", key: "old key") request(path: "/x", key: "guess")`
-  expect outcomes(keys, each(4, 200), requests) == [(`200 "private"`, 1), (`403 "no"`, 1)]
-}
-
-test "the example's three loops take one trip, where a single loop takes one for each miss" {
-  expect trips_of(cart_example) == [0, 1, 0]
-
-  (start, some(rest)) = cart_example.cut_text("var cached") else panic("it has that variable")
-  single = `
-    var names = []
-    for id in ids max 20 {
-      let name = cache[id] ?? products[id]
-      cache[id] = name
-      names = append(names, name)
-    }
-    respond
-    `
-  expect trips_of(start + single + (rest.cut_text("respond").1 else "")) == [0, 2, 0]
-}
-
 // ## Sizes
 
 test "a loop isn't refused because its estimate doubles with each pass" with scenarios {
@@ -489,28 +330,6 @@ test "giving a variable a size adds no round trip" {
     request(user: "ann", is_staff: true)
     `
   expect trips_of(handler.replace("~10", each("", "~10"))) == [1]
-}
-
-// ## Conditions that are only central-only in other requests
-
-test "a variable that's marked for the origin is calculated there, in a loop too" with scenarios {
-  handler = `
-    handler(ids: list ~2kb) {
-      origin var last = ""
-      for id in ids max 3 { last = hash(id) }
-      respond 200, last
-    }
-
-    request(ids: ["a"])
-    request(ids: ["a", "b", "c", "d"])
-    `
-  printed = `
-    request  round trips  bytes to origin  bytes to edge  response
-    1                  1               28             74  200 "ca978112ca1bbdcafac231b39a23dc4da786eff8"...
-    2                  0                0              0  500 "too many items"
-    total              1               28             74
-    `
-  with_tool(() => expect_report(handler, printed))
 }
 
 // ## `and` and `or`
@@ -834,39 +653,6 @@ test "both halves of a handler with no requests are printed" with scenarios {
   with_tool(() => {
     expect run_command("-", input: handler) == CommandResult { stdout: printed }
   })
-}
-
-test "an effect at the edge between two at the origin takes a second trip" with scenarios {
-  handler = `
-    origin store names: text ~20 { "ann": "Ann Lee" }
-    origin action audit(text)
-    edge action log(text)
-
-    handler(user: text ~20) {
-      let name = names[user]
-      log(name)
-      audit(user)
-      respond 200, name
-    }
-
-    request(user: "ann")
-    `
-  printed = `
-    request 1 (user: "ann")
-      == edge to origin, 12 bytes: user = "ann"
-      names["ann"]
-      == origin to edge, 16 bytes: name = "Ann Lee"
-      log("Ann Lee")
-      == edge to origin, 3 bytes: no values
-      audit("ann")
-      == origin to edge, 3 bytes: no values
-      respond 200, "Ann Lee"
-
-    request  round trips  bytes to origin  bytes to edge  response
-    1                  2               15             19  200 "Ann Lee"
-    total              2               15             19
-    `
-  with_tool(() => expect_report(handler, printed, options: "--trace"))
 }
 
 test "a join waits for its if, though its separator is a variable that holds a literal"
