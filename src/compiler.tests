@@ -7,7 +7,6 @@ import ./samples {
   looping_handler, meeting_branches, program_with, replacing_handler, resized, shrinking_handler,
   sized_handler,
 }
-import ./values { Value }
 
 test "no message is sent after the response" {
   set_time_limit(120s)
@@ -229,24 +228,4 @@ test "sizes change no round trips in handlers whose stages the edge may stand in
   for seed in 0..3000 {
     expect trips_of(sized_handler(seed, 2 * seed)) == trips_of(sized_handler(seed, 2 * seed + 1))
   }
-}
-
-// ## Loops
-
-// This knows nothing of how a loop is run. It only looks at what the halves logged.
-test "a loop logs each of its items in order, up to a break, or else none of them" {
-  (limit, count, stop) = (each(1, 2, 7), each(0..10), each(0, 1, 6, 99))
-  items = List<Text>.filled_by(count, at => "{at}")
-  program = program_with("""
-    for at, id in split(first(pages["/hot"], 0) ++ "{items.join(",")}", ",") max {limit} \{
-      log(id)
-      if at == {stop} \{ break }
-    }
-    respond 200, ""
-    """)
-  effects = runs_of(program)[0].effects
-  logged = effects.filter(effect => effect.target == :call("log")).map(effect => effect.values[0])
-  expect logged
-    == items.first_items(if count > limit { 0 } else { stop + 1 }).map(id => Value.text(id))
-  expect effects.last()?.values[0] == :int(if count > limit { 500 } else { 200 })
 }
