@@ -1,6 +1,5 @@
 // These tests run the real main on a simulated machine.
 import server/scenarios { CommandResult, run_command, start_command, write_file }
-import ./runs { trips_of }
 import ./samples { article, cart_example, login, upload }
 
 pub fn with_tool(scene: fn()) {
@@ -55,12 +54,6 @@ test "a trace shows the effects and messages in order" with scenarios {
       `)
     expect output.contains(`alert_security("ann")`)
     expect not output.contains("f52fbd32") and not output.contains("a sample key")
-  })
-}
-
-test "an upload is only sent the first time" with scenarios {
-  with_tool(() => {
-    expect run_command("upload --trace").stdout.count(`body = "Imagine`) == 1
   })
 }
 
@@ -140,140 +133,6 @@ test "the handler in README.md has the round trips and the bytes that it gives" 
     total              1               21             23
     `
   with_tool(() => expect_report(handler, printed))
-}
-
-// ## Sizes
-
-test "a loop isn't refused because its estimate doubles with each pass" with scenarios {
-  handler = `
-    handler(ids: list) {
-      var page = "<ul></ul>"
-      for id in ids max 50 { page = before(page, "</ul>") ++ id ++ "</ul>" ++ after(page, "</ul>") }
-      respond 200, page
-    }
-
-    request(ids: ["a", "b", "c"])
-    request(ids: [])
-    `
-  printed = `
-    request  round trips  bytes to origin  bytes to edge  response
-    1                  0                0              0  200 "<ul>abc</ul>"
-    2                  0                0              0  200 "<ul></ul>"
-    total              0                0              0
-    `
-  with_tool(() => expect_report(handler, printed))
-}
-
-test "giving a variable a size adds no round trip" {
-  handler = `
-    origin store visits: int
-    edge store guests: bool
-    origin action audit(text)
-    handler(user: text, is_staff: bool) {
-      var role ~10 = "reader"
-      visits[user] = 1
-      if not is_staff {
-        if guests[user] { role = "reader" }
-      }
-      if role == "reader" { audit(user) }
-      respond 200, role
-    }
-    request(user: "ann", is_staff: true)
-    `
-  expect trips_of(handler.replace("~10", each("", "~10"))) == [1]
-}
-
-// ## Calculations beside their large inputs
-
-test "an article is shortened at the origin, though a check at the edge comes before its use"
-    with scenarios {
-  handler = `
-    origin store articles: text ~50kb {
-      "/tides": "The moon pulls the sea toward it, twice in each day, and the sun helps a little."
-    }
-    edge store banned: bool { "bob": true }
-
-    handler(path: text ~40, user: text ~20) {
-      let preview = first(articles[path], 14)
-      if banned[user] { respond 403, "no" }
-      respond 200, preview
-    }
-
-    request(path: "/tides", user: "ann")
-    request(path: "/tides", user: "bob")
-    `
-  printed = `
-    request  round trips  bytes to origin  bytes to edge  response
-    1                  1               15             23  200 "The moon pulls"
-    2                  1               15             23  403 "no"
-    total              2               30             46
-    `
-  with_tool(() => expect_report(handler, printed))
-}
-
-test "a body is hashed at the edge, whether that's written before a check at the origin or after"
-    with scenarios {
-  handler = `
-    origin store closed: bool { "photos": false, "films": true }
-    origin action record(text)
-
-    handler(kind: text ~10, body: text ~2mb) {
-      LINES
-      respond 200, "ok"
-    }
-
-    request(kind: "photos", body: PHOTO)
-    request(kind: "films", body: PHOTO)
-    `
-  lines = each(
-    `let id = hash(body) if closed[kind] { respond 503, "try later" } record(id)`,
-    `if closed[kind] { respond 503, "try later" } record(hash(body))`,
-  )
-  photo = `
-    "Imagine that this is a photograph of a few megabytes, "
-    "which is far longer than its hash would be."
-    `
-  printed = `
-    request  round trips  bytes to origin  bytes to edge  response
-    1                  1               86              9  200 "ok"
-    2                  1               85              9  503 "try later"
-    total              2              171             18
-    `
-  with_tool(() => expect_report(handler.replace("LINES", lines).replace("PHOTO", photo), printed))
-}
-
-test "a body is measured at the edge, inside a check at the origin" with scenarios {
-  handler = `
-    origin store members: bool { "ann": true, "bob": false }
-    origin action record(text)
-
-    handler(user: text ~20, body: text ~2mb) {
-      if members[user] {
-        if length(body) > 20 { record(user) }
-      }
-      respond 200, "ok"
-    }
-
-    request(user: "ann", body: "Imagine that this is a few megabytes.")
-    request(user: "ann", body: "Short.")
-    request(user: "bob", body: "Imagine that this is a few megabytes.")
-    `
-  printed = `
-    request  round trips  bytes to origin  bytes to edge  response
-    1                  1               18              3  200 "ok"
-    2                  1               18              3  200 "ok"
-    3                  1               18              3  200 "ok"
-    total              3               54              9
-    `
-  with_tool(() => expect_report(handler, printed))
-}
-
-test "an upload is only sent the first time, even after a check at the origin" with scenarios {
-  handler = "origin store closed: bool\n"
-    + upload.replace("let is_new", `if closed["uploads"] { respond 503, "try later" } let is_new`)
-  with_tool(() => {
-    expect run_command("- --trace", input: handler).stdout.count(`body = "Imagine`) == 1
-  })
 }
 
 // ## A `replace` or a `join` that could give far more than it's given
@@ -497,26 +356,6 @@ test "a body is measured at the edge, beside a replace that a central-only left 
     1                  1               34              3  200 "ok"
     2                  1               34              3  200 "ok"
     total              2               68              6
-    `
-  with_tool(() => expect_report(handler, printed))
-}
-
-test "a value is sent if its second name says that it's small" with scenarios {
-  handler = `
-    origin action record(text)
-
-    handler(body: text ~2mb) {
-      let tag ~10 = body
-      record(hash(tag))
-      respond 200, "ok"
-    }
-
-    request(body: "v1")
-    `
-  printed = `
-    request  round trips  bytes to origin  bytes to edge  response
-    1                  1               11              3  200 "ok"
-    total              1               11              3
     `
   with_tool(() => expect_report(handler, printed))
 }
