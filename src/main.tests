@@ -1,6 +1,7 @@
-// These tests run the real main on a simulated machine.
+// These tests run the real main on a simulated machine. They cover its options, its output and its
+// exit codes. The tests in rules/ share the helpers here.
 import server/scenarios { CommandResult, run_command, start_command, write_file }
-import ./samples { article, cart_example, login, upload }
+import ./samples { article, login, upload }
 
 pub fn with_tool(scene: fn()) {
   scenarios.run(
@@ -90,15 +91,6 @@ test "a byte-order mark isn't counted as a column" with scenarios {
   })
 }
 
-test "a program that has lost any one word is split or refused, with no panic" {
-  words = each(article, cart_example, login, upload).split_text(" ")
-  for lost in 0..words.size {
-    source = parser.parse((words[..lost] + words[lost + 1..]).join(" ")) catch _ { continue }
-    split = compiler.compile(source) catch _ { continue }
-    expect report.run_samples(source, split).size == source.requests.size
-  }
-}
-
 test "a reader that goes away ends the tool with 141" with scenarios {
   with_tool(() => {
     process = start_command("article")
@@ -133,138 +125,6 @@ test "the handler in README.md has the round trips and the bytes that it gives" 
     total              1               21             23
     `
   with_tool(() => expect_report(handler, printed))
-}
-
-// ## A `replace` or a `join` that could give far more than it's given
-
-const shipping_letter =
-  `"Dear {name}, your order has shipped, and should be with you in two days. "`
-    + `"Thank you for shopping with us, {name}!"`
-
-test "a replace waits for a size check at the origin, so its template travels" with scenarios {
-  handler = `
-    origin store limits: int { "ann": 10 }
-    origin action record(text)
-
-    handler(user: text, template: text ~50kb, name: text) {
-      edge let letters = length(name)
-      if letters > limits[user] { respond 413, "name too long" }
-      record(hash(replace(template, "{name}", name)))
-      respond 200, "ok"
-    }
-
-    request(user: "ann", template: LETTER, name: "Ann")
-    request(user: "ann", template: LETTER, name: "Annnnnnnnnnnnnnnnnnn")
-    `
-  printed = `
-    request  round trips  bytes to origin  bytes to edge  response
-    1                  1              146              9  200 "ok"
-    2                  1              163              9  413 "name too long"
-    total              2              309             18
-    `
-  with_tool(() => expect_report(handler.replace("LETTER", shipping_letter), printed))
-}
-
-test "a replace waits for a size check at the edge, so its page travels" with scenarios {
-  handler = `
-    origin store pages: text ~50kb { "/a": LETTER }
-    edge store limits: int { "ann": 10 }
-
-    handler(user: text, path: text, name: text) {
-      let page = pages[path]
-      if length(name) > limits[user] { respond 413, "name too long" }
-      respond 200, first(replace(page, "{name}", name), 8)
-    }
-
-    request(user: "ann", path: "/a", name: "Ann")
-    request(user: "ann", path: "/a", name: "Annnnnnnnnnnnnnnnnnn")
-    `
-  printed = `
-    request  round trips  bytes to origin  bytes to edge  response
-    1                  1               11            122  200 "Dear Ann"
-    2                  1               11            122  413 "name too long"
-    total              2               22            244
-    `
-  with_tool(() => expect_report(handler.replace("LETTER", shipping_letter), printed))
-}
-
-test "a join waits for its if, unless its separator is a literal" with scenarios {
-  handler = `
-    origin store members: bool { "ann": true }
-    origin action record(text)
-
-    handler(user: text, rows: list ~50kb, glue: text) {
-      if members[user] { record(hash(join(rows, glue))) }
-      respond 200, "ok"
-    }
-
-    request(user: "ann", rows: ["a", "b", "c"], glue: ", ")
-    request(user: "bob", rows: ["a", "b", "c"], glue: ", ")
-    `
-  printed = `
-    request  round trips  bytes to origin  bytes to edge  response
-    1                  1               32              3  200 "ok"
-    2                  1               32              3  200 "ok"
-    total              2               64              6
-    `
-  with_tool(() => expect_report(handler, printed))
-}
-
-test "a replace waits for the left side of an `and`" with scenarios {
-  handler = `
-    origin store members: bool { "ann": true }
-    origin action record(text)
-
-    handler(user: text, template: text ~50kb, name: text) {
-      if members[user] and contains(replace(template, "{name}", name), "Dear Ann") { record(user) }
-      respond 200, "ok"
-    }
-
-    request(user: "ann", template: LETTER, name: "Ann")
-    request(user: "bob", template: LETTER, name: "Bob")
-    `
-  printed = `
-    request  round trips  bytes to origin  bytes to edge  response
-    1                  1              140              3  200 "ok"
-    2                  1              140              3  200 "ok"
-    total              2              280              6
-    `
-  with_tool(() => expect_report(handler.replace("LETTER", shipping_letter), printed))
-}
-
-test "a replace or a join with a literal, or above the check, runs beside its large input"
-    with scenarios {
-  handler = `
-    origin store members: bool { "ann": true }
-    origin action record(text)
-
-    handler(user: text, template: text ~50kb, part: text, name: text) {
-      LINES
-      respond 200, "ok"
-    }
-
-    request(user: "ann", template: LETTER, part: "{name}", name: "Ann")
-    `.replace("LETTER", shipping_letter)
-  with_literals = `
-    if members[user] { record(hash(join(split(replace(template, part, "you"), " "), "+"))) }
-    `
-  above_check = `
-    let letter = replace(template, "{name}", name)
-    if not members[user] { respond 403, "no" }
-    record(hash(letter))
-    `
-  with_tool(() => {
-    expect_report(handler.replace("LINES", with_literals), `
-      request  round trips  bytes to origin  bytes to edge  response
-      1                  1               83              3  200 "ok"
-      total              1               83              3
-      `)
-    expect_report(handler.replace("LINES", above_check), `
-      request  round trips  bytes to origin  bytes to edge  response
-      1                  1               83              9  200 "ok"
-      total              1               83              9
-      `)
-  })
 }
 
 // ## The halves, and where values go
@@ -306,58 +166,6 @@ test "both halves of a handler with no requests are printed" with scenarios {
   with_tool(() => {
     expect run_command("-", input: handler) == CommandResult { stdout: printed }
   })
-}
-
-test "a join waits for its if, though its separator is a variable that holds a literal"
-    with scenarios {
-  handler = `
-    origin store members: bool { "ann": true }
-    origin action record(text)
-
-    handler(user: text, rows: list ~50kb) {
-      let glue = ", "
-      if members[user] { record(hash(join(rows, glue))) }
-      respond 200, "ok"
-    }
-
-    request(user: "ann", rows: ["a", "b", "c"])
-    `
-  printed = `
-    request 1 (user: "ann", rows: ["a", "b", "c"])
-      == edge to origin, 24 bytes: user = "ann", rows = ["a", "b", "c"]
-      members["ann"]
-      record("47a28732d68d18b819f3d2088e11a4b5f5b55d6bc3f0ee0cb6fcc651f1158753")
-      == origin to edge, 3 bytes: no values
-      respond 200, "ok"
-
-    request  round trips  bytes to origin  bytes to edge  response
-    1                  1               24              3  200 "ok"
-    total              1               24              3
-    `
-  with_tool(() => expect_report(handler, printed, options: "--trace"))
-}
-
-test "a body is measured at the edge, beside a replace that a central-only left side may skip"
-    with scenarios {
-  handler = `
-    central store keys: text { "ann": "k" }
-    origin action record(text)
-
-    handler(user: text ~20, greeting: text ~20, body: text ~2mb) {
-      if keys[user] != nil and length(replace(greeting, "{name}", user)) < length(body) { record(user) }
-      respond 200, "ok"
-    }
-
-    request(user: "ann", greeting: "Hi {name}", body: "Imagine that this is a few megabytes.")
-    request(user: "bob", greeting: "Hi {name}", body: "Imagine that this is a few megabytes.")
-    `
-  printed = `
-    request  round trips  bytes to origin  bytes to edge  response
-    1                  1               34              3  200 "ok"
-    2                  1               34              3  200 "ok"
-    total              2               68              6
-    `
-  with_tool(() => expect_report(handler, printed))
 }
 
 test "each pass of a loop is printed inside the one before" with scenarios {
