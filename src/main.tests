@@ -99,9 +99,26 @@ test "a reader that goes away ends the tool with 141" with scenarios {
   })
 }
 
-// ## Requests that need nothing from the origin
+// ## The examples
 
-test "the handler in README.md has the round trips and the bytes that it gives" with scenarios {
+const readme: Str = embed "../README.md"
+const preview: Str = embed "../examples/preview.handler"
+
+fn is_in_readme(block: Str) -> Bool {
+  readme.contains(block.lines().map(line => if line == "" { "" } else { "    {line}" }).join("\n"))
+}
+
+test "the example in README.md runs as it's shown" with scenarios {
+  arguments = "examples/preview.handler --only {each("requests", "origin")}"
+  expect is_in_readme(preview) and is_in_readme("tmp/edgesplit {arguments}")
+  with_tool(() => {
+    write_file("examples/preview.handler", preview)
+    result = run_command(arguments)
+    expect result.exit_code == 0 and result.stdout != "" and is_in_readme(result.stdout)
+  })
+}
+
+test "the report gives the round trips and the bytes of a miss and then a hit" with scenarios {
   handler = `
     edge store cache: text ~100
     origin store articles: text ~50kb { "/tides": "The moon pulls the sea toward it." }
@@ -127,7 +144,7 @@ test "the handler in README.md has the round trips and the bytes that it gives" 
   with_tool(() => expect_report(handler, printed))
 }
 
-// ## The halves, and where values go
+// ## The printed halves
 
 test "both halves of a handler with no requests are printed" with scenarios {
   handler = `
