@@ -43,6 +43,12 @@ test "a value with two names counts by the one that was read last" {
   expect named(lists + "for x in few max 2 \{ let other = all }", "x").size == 90
 }
 
+test "the side of an `and` that branches keeps its own size, as any condition does" {
+  start = "let flag = n > 0 let other ~7 = flag let a = other and "
+  expect named(start + "path == nil", "a").other_sizes == [(2, 7)]
+  expect named(start + "pages[path] == nil", "a").other_sizes == []
+}
+
 test "an estimate stops at 2^56 bytes" {
   growth = each(" a = a ++ a", ` a = replace(a, "x", a)`, ` a = join(append(split(a, ","), a), a)`)
   expect named("var a = path" + growth.repeat(60), "a").size == 1 << 56
