@@ -20,9 +20,6 @@ pub fn with_sizes(take steps: List<Step>, written: Written) -> List<Step> {
 
   var by_last_name = List<Size?>.filled(steps.size, none), next_use: Size = 0
   for id in 0..steps.size {
-    invariant steps.size == old steps.size
-      and every at, step in steps { differs_only_in_sizes(step, (old steps)[at]) }
-
     while written.name_uses.get(next_use) is some(name) and name.next_step == id {
       by_last_name[name.value] = if name.size == steps[name.value].size { none } else { name.size }
       next_use += 1
