@@ -104,6 +104,7 @@ fn Lowering.add_step(
   step.mark = mark_for(step, wanted, @uses_central(step), at)
   step.inherits_mark = wanted is none and step.is_central()
   @steps.push(step)
+  @written.own_sizes.push(none)
   @steps.size - 1
 }
 

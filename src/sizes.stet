@@ -4,8 +4,9 @@ import ./values { Function, Type }
 
 // What a handler's text says about sizes.
 pub data Written {
-  own_sizes: Map<Id, Size> = Map(),  // From the field, store or variable that first has the value.
-  name_uses: List<NameUse> = [],     // In the order that the steps were added.
+  // For each step, the size of the field, store or variable that first has its value.
+  own_sizes: List<Size?> = [],
+  name_uses: List<NameUse> = [],  // In the order that the steps were added.
 }
 
 // The handler gets a value from a variable that has this size, when it's about to add `next_step`.
@@ -19,19 +20,21 @@ pub fn with_sizes(take steps: List<Step>, written: Written) -> List<Step> {
     and every id, step in result { differs_only_in_sizes(step, (old steps)[id]) }
 
   var by_last_name = List<Size?>.filled(steps.size, none), next_use: Size = 0
+  var has_other_sizes = false  // Most handlers have none, and needn't look for them.
   for id in 0..steps.size {
     while written.name_uses.get(next_use) is some(name) and name.next_step == id {
       by_last_name[name.value] = if name.size == steps[name.value].size { none } else { name.size }
+      if by_last_name[name.value] is not none { has_other_sizes = true }
       next_use += 1
     }
 
     // The sides of an `and` or an `or` that branches are conditions, which keep their own sizes.
-    if not steps[id].is_and_or {
+    if has_other_sizes and not steps[id].is_and_or {
       steps[id].other_sizes =
         steps[id].arguments().filter_map(value => (value, try by_last_name[value]))
     }
 
-    steps[id].size = written.own_sizes.get(id) else estimate(steps, steps[id])
+    steps[id].size = written.own_sizes[id] else estimate(steps, steps[id])
   }
 
   steps
@@ -91,7 +94,7 @@ test "a step counts a value by the name that was used last before it" {
     NameUse { value: 0, size: 8, next_step: 1 },
     NameUse { value: 0, size: none, next_step: 3 },
   ]
-  sized = with_sizes(steps, Written { own_sizes: Map.of_pairs([(0, 5000)]), name_uses })
+  sized = with_sizes(steps, Written { own_sizes: [5000, none, none, none], name_uses })
   expect sized.map(step => step.size) == [5000, 8, 8, 5000]
 }
 

@@ -8,7 +8,7 @@ import ./plan { Stage, site_of }
 import ./sizes
 import ./stage_guards { StageGuards }
 import ./standing_in { can_stand_in }
-import ./steps { Id, Step, Test, is_inside, shared_size }
+import ./steps { Id, Step, is_inside, shared_size }
 import ./syntax { Site }
 
 part timetable_windows, timetable_detours, timetable_leeway

@@ -54,17 +54,15 @@ fn Windows.loosened(take self, visits: StageGuards) -> Windows {
   windows
 }
 
-fn Leeway.is_loose(self, id: Id) -> Bool { @loose[id] is not none }
-
 // Whether a loose step could be in this stage without costing any request a trip.
-fn Leeway.costs_no_trip(self, id: Id, guard: [Test], stage: Stage) -> Bool {
-  Loose { usual, stand_in_stage } = @loose[id] else panic("the step is loose")
+fn Leeway.costs_no_trip(self, loose: Loose, step: Step, stage: Stage) -> Bool {
+  usual = loose.usual
   @is_free[stage]
-    or stand_in_stage == stage
-    or @visits.covers(stage, guard)
+    or loose.stand_in_stage == stage
+    or @visits.covers(stage, step.guard)
     or (usual.first <= stage <= usual.last
       and usual.has_site_of(stage)
-      and usual.avoids_detours(@fixed, guard, stage))
+      and usual.avoids_detours(@fixed, step, stage))
 }
 
 // A stage of the edge's costs no trip if no request goes from one stage at the origin to a later
@@ -103,8 +101,9 @@ fn Windows.loosen(edit self, id: Id, is_growing: Bool, edit leeway: Leeway) {
   @used[id] = @awaited_when_loose(id, is_growing)
   var first = @ready_stage(@used[id])
   stand_in_stage = if @can_stand_in_at(step, first) { some(first) } else { none }
-  leeway.loose[id] = Loose { usual: @by_step[id], stand_in_stage }
-  while not leeway.costs_no_trip(id, step.guard, first) { first += 1 }
+  loose = Loose { usual: @by_step[id], stand_in_stage }
+  while not leeway.costs_no_trip(loose, step, first) { first += 1 }
+  leeway.loose[id] = loose
   @by_step[id] = Window { first, last: leeway.is_free.size - 1, site: none }
 }
 
@@ -172,7 +171,7 @@ const no_addition = Int.max_value()
 // The values that a step may need to have sent, or to be sent for. A condition that it needn't wait
 // for is one if it could be known at the other site by then.
 pub fn Windows.may_use(self, id: Id) -> List<Id> {
-  if not (@leeway is some(leeway) and leeway.is_loose(id)) { return @used[id] }
+  if not (@leeway is some(leeway) and leeway.loose[id] is not none) { return @used[id] }
 
   var used = copy @used[id]
   for site in Site.all {

@@ -29,20 +29,20 @@ pub type Windows {
 // Whether the step may have this stage of its window.
 fn Windows.allows(self, id: Id, stage: Stage) -> Bool {
   if not @by_step[id].has_site_of(stage) { return false }
-  if @leeway is some(leeway) and leeway.is_loose(id) {
-    leeway.costs_no_trip(id, @steps[id].guard, stage)
+  if @leeway is some(leeway) and leeway.loose[id] is some(loose) {
+    leeway.costs_no_trip(loose, @steps[id], stage)
   } else {
-    @by_step[id].avoids_detours(@fixed, @steps[id].guard, stage)
+    @by_step[id].avoids_detours(@fixed, @steps[id], stage)
   }
 }
 
 fn Window.has_site_of(self, stage: Stage) -> Bool { @site != site_of(stage).other() }
 
-fn Window.avoids_detours(self, fixed: FixedWork, guard: [Test], stage: Stage) -> Bool {
+fn Window.avoids_detours(self, fixed: FixedWork, step: Step, stage: Stage) -> Bool {
   needs_origin_work =
     site_of(stage) == :origin and @needs_origin_work_after is some(limit) and stage > limit
-  (not @needs_fixed_work or fixed.of_any_kind.covers(stage, guard))
-    and (not needs_origin_work or fixed.for_origin.covers(stage, guard))
+  (not @needs_fixed_work or fixed.of_any_kind.covers(stage, step.guard))
+    and (not needs_origin_work or fixed.for_origin.covers(stage, step.guard))
 }
 
 fn Windows.first_stage_at(self, id: Id, site: Site, ready: Stage) -> Stage? {
